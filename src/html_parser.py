@@ -1,0 +1,118 @@
+"""The Python side of html_parser.stet.
+
+The methods named parse_ and set_cdata_mode replace those where html.parser reads a page differently
+from a browser, since each difference could hide a picture or a script.
+"""
+import re
+from html.parser import HTMLParser
+
+from stet import Attribute, Event, Tag
+
+COMMENT = re.compile(r"<!--(?:-?>|.*?--!?>)", re.DOTALL)
+SCRIPT_MARKER = re.compile(r"<!(?=--)|-->|</?script(?=[\t\n\f\r />])", re.IGNORECASE | re.ASCII)
+
+
+class ScriptEnd:
+    """Finds a script's end tag. After <!--, a script may write a whole <script></script> of its own."""
+
+    def search(self, source, start):
+        in_comment = in_inner_script = False
+        for marker in SCRIPT_MARKER.finditer(source, start):
+            text = marker.group().lower()
+            if text == "<!":
+                in_comment = True
+            elif text == "-->":
+                in_comment = in_inner_script = False
+            elif text == "<script":
+                in_inner_script = in_comment
+            elif in_inner_script:
+                in_inner_script = False
+            else:
+                return marker
+        return None
+
+
+class Recorder(HTMLParser):
+    CDATA_CONTENT_ELEMENTS = ("script", "style", "title", "textarea", "iframe", "xmp", "noembed", "noframes")
+
+    def __init__(self):
+        super().__init__()
+        self.events = []
+        self.svg_depth = 0
+        self.style_pieces = None  # a list while a style element is open
+
+    def handle_starttag(self, tag, attrs):
+        self.finish_style()
+        attributes = [Attribute(name, value or "") for name, value in attrs]
+        self.events.append(Event.start(Tag(tag, attributes)))
+        if tag == "svg":
+            self.svg_depth += 1
+        elif tag == "style":
+            self.style_pieces = []
+
+    def handle_endtag(self, tag):
+        self.finish_style()
+        self.events.append(Event.end(tag))
+        if tag == "svg" and self.svg_depth > 0:
+            self.svg_depth -= 1
+
+    def handle_data(self, data):
+        if self.style_pieces is not None:
+            self.style_pieces.append(data)
+
+    def handle_pi(self, data):
+        """Reports an SVG file's <?xml-stylesheet href="a.css"?> as a tag of that name."""
+        if data.startswith("xml-stylesheet"):
+            self.events.extend(parse("<" + data.rstrip("?") + ">"))
+
+    def finish_style(self):
+        if self.style_pieces is not None:
+            self.events.append(Event.style_text("".join(self.style_pieces)))
+            self.style_pieces = None
+
+    def set_cdata_mode(self, elem, **options):
+        """In SVG, no element holds raw text. Elsewhere, even </style x> ends it."""
+        if self.svg_depth == 0:
+            super().set_cdata_mode(elem, **options)
+            end_tag = re.compile(rf"</{elem}(?=[\t\n\f\r />])", re.IGNORECASE | re.ASCII)
+            self.interesting = ScriptEnd() if elem == "script" else end_tag
+
+    def parse_endtag(self, i):
+        if self.cdata_elem is None:
+            return super().parse_endtag(i)
+        self.handle_endtag(self.cdata_elem)
+        self.clear_cdata_mode()
+        return self.position_after(">", i)
+
+    def parse_comment(self, i, report=True):
+        """<!--> is a whole comment, and --!> ends one."""
+        comment = COMMENT.match(self.rawdata, i)
+        return comment.end() if comment else -1
+
+    def parse_html_declaration(self, i):
+        """Outside SVG, <![ begins a comment that the next > ends."""
+        if self.svg_depth == 0 or not self.rawdata.startswith("<![CDATA[", i):
+            return self.position_after(">", i)
+        end = self.position_after("]]>", i)
+        if end >= 0:
+            self.handle_data(self.rawdata[i + len("<![CDATA["):end - len("]]>")])
+        return end
+
+    def position_after(self, text, start):
+        position = self.rawdata.find(text, start)
+        return position + len(text) if position >= 0 else -1
+
+    def finish(self):
+        """Stands in for close(), which takes quadratic time on a tag that never ends."""
+        if self.cdata_elem is not None:
+            self.handle_data(self.rawdata)
+        self.finish_style()
+        if self.cdata_elem is None and self.rawdata.startswith("<"):
+            self.events.append(Event.cut_short)
+
+
+def parse(source):
+    recorder = Recorder()
+    recorder.feed(source)
+    recorder.finish()
+    return recorder.events

@@ -1,0 +1,25 @@
+// Splits a page into tags with Python's html.parser. html_parser.py answers the port, in a sandbox
+// with no files and no network. It only reports what's written, and page.stet decides what it
+// means.
+import glue
+
+pub data Attribute { name: Text, value: Text }
+
+// Names are in lower case, and character references in values have been decoded.
+pub data Tag { name: Text, attributes: List<Attribute> }
+
+pub type Event =
+  | start(Tag)
+  | end(Text)
+  | style_text(Text)  // all of a style element's text, which comes straight after its start
+  | cut_short         // the parser gave up on a tag or a comment that never ends
+
+pub port HtmlParser {
+  parse(source: Str) readonly -> List<Event> fails glue.LibraryError
+}
+
+// If an attribute is repeated, browsers keep the first.
+pub fn Tag.get(self, name: Str) -> Str? {
+  attribute = try @attributes.first_where(each => each.name == name)
+  attribute.value
+}

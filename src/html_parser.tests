@@ -1,0 +1,55 @@
+import html
+
+fn outline(source: Str) -> Text {
+  HtmlParser.parse(source)
+    .map(event => match event {
+      :start(tag) => tag.name + tag.attributes.map(each => " {each.name}={each.value}").join("")
+      :end(name) => "/{name}"
+      :style_text(text) => "[{text}]"
+      :cut_short => "cut short"
+    })
+    .join(", ")
+}
+
+test outline {
+  `<IMG Src="a&amp;b.png" hidden>`              => "img src=a&b.png hidden="
+  `<style>a > b &amp; <i></style>`              => "style, [a > b &amp; <i>], /style"
+  `<style>never closed`                         => "style, [never closed]"
+  `<svg><style><![CDATA[a > b]]></style></svg>` => "svg, style, [a > b], /style, /svg"
+  `<svg><title><image href=a /></title>`        => "svg, title, image href=a, /image, /title"
+  `<?xml-stylesheet href="a.css"?>`             => "xml-stylesheet href=a.css"
+  `<p><img src="a.png><script>`                 => "p, cut short"
+  `<p><!-- <img>`                               => "p, cut short"
+  `<script><!--<script></script><img></script>` => "script, /script"
+  `<p>R&D`                                      => "p"
+}
+
+table Piece         | source: Str {
+  picture           | `<img src="a.png">`
+  open_comment      | "<!--"
+  empty_comment     | "<!-->"
+  close_comment     | "-->"
+  odd_close_comment | "--!>"
+  marked_section    | "<![x"
+  cdata             | "<![CDATA["
+  conditional       | "<![endif]>"
+  open_script       | "<script>"
+  close_script      | "</script x>"
+  open_style        | "<style>"
+  close_style       | "</STYLE/>"
+  open_title        | "<title>"
+  close_title       | "</title>"
+  open_frame        | "<iframe src=b.html>"
+  close_frame       | "</iframe>"
+  stray             | " < > "
+}
+
+// Stet's own tokenizer follows the HTML standard, and shares no code with Python's.
+test "it finds the tags that a browser would" (pieces: List<Piece>) {
+  source = pieces.map(piece => piece.source).join("")
+  found =
+    HtmlParser.parse(source).filter_map(event => if event is :start(tag) { tag.name } else { none })
+  expected =
+    html.tokens(source).filter_map(token => if token is :start(tag) { tag.name } else { none })
+  expect found == expected
+}
