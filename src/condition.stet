@@ -1,0 +1,200 @@
+// Media queries, and the other conditions that decide whether something loads on a screen.
+import ./css_syntax { Node }
+import ./screen { Screen }
+
+// `maybe` is for what a screen's size and density don't settle, such as a preference for dark
+// colors.
+pub type Truth = no | maybe | yes
+
+pub fn both(a: Truth, b: Truth) -> Truth {
+  if Int(a) < Int(b) { a } else { b }
+}
+
+fn either(a: Truth, b: Truth) -> Truth {
+  if Int(a) > Int(b) { a } else { b }
+}
+
+table opposite(truth: Truth) -> Truth {
+  :no    => :yes
+  :maybe => :maybe
+  :yes   => :no
+}
+
+pub type Feature = width | height | aspect_ratio | resolution
+
+pub table Comparison | symbol: Str {
+  below              | "<"
+  at_most            | "<="
+  equal              | "="
+  at_least           | ">="
+  above              | ">"
+}
+
+pub type Condition =
+  | fixed(Truth)
+  | compare(Feature, Comparison, F64)
+  | all_of(List<Condition>)
+  | any_of(List<Condition>)
+  | none_of(List<Condition>)
+
+pub const always: Condition = :fixed(:yes)
+pub const unknown: Condition = :fixed(:maybe)
+
+pub fn Condition.on(self, screen: Screen) -> Truth {
+  match self {
+    :fixed(truth) => truth
+    :compare(feature, comparison, value) => {
+      actual = measure(feature, screen) else return :maybe
+      if holds(actual, comparison, value) { :yes } else { :no }
+    }
+    :all_of(parts) => {
+      var truth = Truth.yes
+      for part in parts { truth = both(truth, part.on(screen)) }
+      truth
+    }
+    :any_of(parts) => any_on(parts, screen)
+    :none_of(parts) => opposite(any_on(parts, screen))
+  }
+}
+
+fn any_on(conditions: [Condition], screen: Screen) -> Truth {
+  var truth = Truth.no
+  for condition in conditions { truth = either(truth, condition.on(screen)) }
+  truth
+}
+
+fn measure(feature: Feature, screen: Screen) -> F64? {
+  match feature {
+    :resolution => screen.pixel_ratio()
+    :width => F64(try screen.viewport?.width)
+    :height => F64(try screen.viewport?.height)
+    :aspect_ratio => F64(try screen.viewport?.width) / F64(try screen.viewport?.height)
+  }
+}
+
+fn holds(actual: F64, comparison: Comparison, value: F64) -> Bool {
+  match comparison {
+    :below => actual < value
+    :at_most => actual <= value
+    :equal => actual == value
+    :at_least => actual >= value
+    :above => actual > value
+  }
+}
+
+// Reads a list of media queries. Whatever isn't understood may or may not hold.
+pub fn read_media(nodes: [Node]) -> Condition {
+  if css_syntax.trim(nodes).is_empty() { return always }
+  :any_of(css_syntax.items(nodes).map(query => read_query(css_syntax.without_spaces(query))))
+}
+
+fn is_keyword(node: Node, keyword: Str) -> Bool {
+  node is :word(word) and word.equals_no_case_ascii(keyword)
+}
+
+fn read_query(nodes: [Node]) -> Condition {
+  first = nodes.first() else return unknown
+  if is_keyword(first, "not") { return :none_of([read_terms(nodes[1..])]) }
+  read_terms(if is_keyword(first, "only") { nodes[1..] } else { nodes })
+}
+
+// Reads terms that are all joined by `and`, or all by `or`.
+fn read_terms(nodes: [Node]) -> Condition {
+  if nodes.size % 2 == 0 { return unknown }
+
+  var terms = List<Condition>(), joins = List<Node>()
+  for at, node in nodes {
+    if at % 2 == 0 { terms.push(read_term(node)) } else { joins.push(node) }
+  }
+
+  if joins.all(join => is_keyword(join, "and")) { return :all_of(terms) }
+  if joins.all(join => is_keyword(join, "or")) { :any_of(terms) } else { unknown }
+}
+
+fn read_term(node: Node) -> Condition {
+  if is_keyword(node, "all") or is_keyword(node, "screen") { return always }
+  if node is :word(_) { return :fixed(:no) }  // Another medium, such as print.
+
+  :call("", inner) = node else return unknown
+  nodes = css_syntax.without_spaces(inner)
+  if nodes.any(each => each is :call("", _)) { return read_query(nodes) }
+
+  text = css_syntax.spelling(nodes).lower_ascii()
+  match text.cut(':') {
+    (name, some(value)) => read_plain_test(name, value) else unknown
+    (_, none) => read_range(text) else unknown
+  }
+}
+
+// Reads a test such as (min-width: 300px).
+fn read_plain_test(name: Str, value: Str) -> Condition? {
+  if name == "orientation" and value == "portrait" { return :compare(:aspect_ratio, :at_most, 1.0) }
+  if name == "orientation" and value == "landscape" { return :compare(:aspect_ratio, :above, 1.0) }
+
+  standard = name.trim_prefix("-webkit-").trim_prefix("-o-").replace("-moz-", "")
+  if standard.strip_prefix("min-") is some(feature) { return read_test(feature, :at_least, value) }
+  if standard.strip_prefix("max-") is some(feature) { return read_test(feature, :at_most, value) }
+  read_test(standard, :equal, value)
+}
+
+const comparison_signs = ascii_set("<=>")
+
+// Reads a test such as (width>=300px) or (1x<resolution<=2x).
+fn read_range(text: Str) -> Condition? {
+  var tests = List<Condition>(), rest = text
+  while rest.find_in(comparison_signs) is some(start) {
+    end = rest.skip(start, comparison_signs)
+    comparison = try Comparison.all.first_where(each => each.symbol == rest[start..end])
+    left = rest[..start]
+    rest = rest[end..]
+    right = rest[..(rest.find_in(comparison_signs) else rest.size)]
+    tests.push(
+      try (read_test(left, comparison, right) else read_test(right, mirrored(comparison), left))
+    )
+  }
+
+  if tests.is_empty() { none } else { :all_of(tests) }
+}
+
+table mirrored(comparison: Comparison) -> Comparison {
+  :below    => :above
+  :at_most  => :at_least
+  :equal    => :equal
+  :at_least => :at_most
+  :above    => :below
+}
+
+fn read_test(feature: Str, comparison: Comparison, value: Str) -> Condition? {
+  match feature {
+    "width" => :compare(:width, comparison, try read_pixels(value))
+    "height" => :compare(:height, comparison, try read_pixels(value))
+    "aspect-ratio" => :compare(:aspect_ratio, comparison, try read_ratio(value))
+    "device-pixel-ratio" => :compare(:resolution, comparison, try read_ratio(value))
+    "resolution" => :compare(:resolution, comparison, try read_resolution(value))
+    else => none
+  }
+}
+
+// Reads a number that has this unit and isn't negative.
+pub fn read_amount(text: Str, unit: Str) -> F64? {
+  number = try (try text.lower_ascii().strip_suffix(unit)).to_float()
+  if 0.0 <= number < F64.infinity() { number } else { none }
+}
+
+pub fn read_pixels(text: Str) -> F64? {
+  if text == "0" { return 0.0 }
+  if (read_amount(text, "rem") else read_amount(text, "em")) is some(ems) { return ems * 16.0 }
+  read_amount(text, "px")
+}
+
+pub fn read_resolution(text: Str) -> F64? {
+  if read_amount(text, "dpi") is some(dots) { return dots / 96.0 }
+  if read_amount(text, "dpcm") is some(dots) { return dots * 2.54 / 96.0 }
+  read_amount(text, "dppx") else read_amount(text, "x")
+}
+
+fn read_ratio(text: Str) -> F64? {
+  (over, under) = text.cut('/')
+  divisor = try read_amount(under else "1", "")
+  if divisor == 0.0 { none } else { (try read_amount(over, "")) / divisor }
+}

@@ -1,0 +1,50 @@
+import ./screen { Dimensions }
+
+const rectangle_at_2x = Screen { viewport: Dimensions { width: 300, height: 250 }, density: 2 }
+
+fn on_rectangle(queries: Str) -> Truth { read_media(css_syntax.parse(queries)).on(rectangle_at_2x) }
+
+test on_rectangle {
+  ""                                         => :yes
+  "print"                                    => :no
+  "not print"                                => :yes
+  "print, SCREEN"                            => :yes
+  "only screen and (min-resolution: 192dpi)" => :yes
+  "(min-resolution: 2.01dppx)"               => :no
+  "(max-resolution: 70dpcm)"                 => :no
+  "(-webkit-min-device-pixel-ratio: 1.5)"    => :yes
+  "(min--moz-device-pixel-ratio: 3), (-o-min-device-pixel-ratio: 5/2)" => :no
+  "(resolution >= 2x)"                       => :yes
+  "(resolution > 2x)"                        => :no
+  "(1x < resolution <= 2x)"                  => :yes
+  "(2x < resolution <= 3x)"                  => :no
+  "(width: 300px) and (max-height: 16em)"    => :yes
+  "(min-width: 301px) or (not (orientation: portrait))" => :yes
+  "not screen and (min-aspect-ratio: 6 / 5)" => :no
+  "(prefers-color-scheme: dark)"             => :maybe
+  "not (prefers-color-scheme: dark)"         => :maybe
+  "(hover) and (min-resolution: 3x)"         => :no
+  "(min-width: calc(1px + 2px))"             => :maybe
+  "(min-width: nanpx)"                       => :maybe
+  "screen and"                               => :maybe
+}
+
+test "in a nested frame, the density is known and the width isn't" {
+  in_frame = Screen { viewport: none, density: 2 }
+  expect read_media(css_syntax.parse("(min-width: 1px)")).on(in_frame) == :maybe
+  expect read_media(css_syntax.parse("(resolution: 2x)")).on(in_frame) == :yes
+}
+
+test "a range means the same from either side" (comparison: Comparison, offset: Bool?) {
+  width = match offset {
+    none => 300
+    some(true) => 301
+    some(false) => 299
+  }
+
+  expected = (comparison.symbol.has('<') and 300 < width)
+    or (comparison.symbol.has('=') and 300 == width)
+    or (comparison.symbol.has('>') and 300 > width)
+  expect (on_rectangle("(width {comparison.symbol} {width}px)") == :yes) == expected
+  expect (on_rectangle("({width}px {mirrored(comparison).symbol} width)") == :yes) == expected
+}
