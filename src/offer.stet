@@ -1,0 +1,137 @@
+// Alternatives, such as a picture's sources or a font's formats, and which of them a screen takes.
+import ./address { Base, Target }
+import ./condition { Condition, Truth }
+import ./css_syntax { Node }
+import ./screen { Screen }
+
+// What a srcset says about a file: the density that it's drawn for, or its width in pixels.
+pub type Sharpness = density(F64) | width(Int)
+pub data Candidate { target: Target, sharpness: Sharpness = :density(1.0) }
+
+// One entry of a `sizes` attribute, which says how wide a picture is drawn.
+pub data DrawnWidth { condition: Condition, length: Length }
+pub type Length = pixels(F64) | percent_of_viewport(F64) | unknown
+
+// A browser takes the first offer whose condition holds, and then one of its candidates.
+pub data Offer { condition: Condition, candidates: List<Candidate>, sizes: List<DrawnWidth> = [] }
+
+pub fn Offer.only(take target: Target, take when: Condition = condition.always) -> Offer {
+  Offer { condition: when, candidates: [Candidate { target }] }
+}
+
+// Returns every target that the screen might take. There are several only if a condition or a
+// width isn't settled by the screen, and even then a browser loads just one of them.
+pub fn possible_targets(offers: [Offer], screen: Screen) -> List<Target> {
+  var targets = List<Target>()
+  for offer in offers {
+    truth = offer.condition.on(screen)
+    if truth == :no { continue }
+    for width in possible_widths(offer.sizes, screen) {
+      targets.append(targets_at(offer.candidates, width, screen))
+    }
+
+    if truth == :yes { break }
+  }
+
+  targets
+}
+
+// A width is none if only layout could tell it.
+fn possible_widths(sizes: [DrawnWidth], screen: Screen) -> List<F64?> {
+  var widths = List<F64?>()
+  for size in sizes {
+    truth = size.condition.on(screen)
+    if truth != :no { widths.push(size.length.on(screen)) }
+    if truth == :yes { return widths }
+  }
+
+  widths.push(Length.percent_of_viewport(100.0).on(screen))
+  widths
+}
+
+fn Length.on(self, screen: Screen) -> F64? {
+  match self {
+    :pixels(pixels) => pixels
+    :percent_of_viewport(percent) => F64(try screen.viewport?.width) * percent / 100.0
+    :unknown => none
+  }
+}
+
+fn targets_at(candidates: [Candidate], drawn_width: F64?, screen: Screen) -> List<Target> {
+  var densities = List<F64>()
+  for candidate in candidates {
+    densities.push(match candidate.sharpness {
+      :density(density) => density
+      :width(width) => F64(width) / (drawn_width else return candidates.map(each => each.target))
+    })
+  }
+
+  chosen = best_density(densities, screen.pixel_ratio()) else return []
+  [candidates[chosen].target]
+}
+
+// Chooses the lowest density that's sharp enough, or else the highest. The first wins a tie.
+fn best_density(densities: [F64], wanted: F64) -> Size? {
+  densities.find_min_by(density => if density >= wanted { (0, density) } else { (1, -density) })
+}
+
+const spaces = ascii_set(" \t\n\r\x0c")
+const separators = ascii_set(" \t\n\r\x0c,")
+
+// Reads a srcset as the HTML standard does. An address may contain commas, and a candidate whose
+// descriptor is wrong is dropped.
+pub fn read_srcset(srcset: Str, base: Base) -> List<Candidate> {
+  var candidates = List<Candidate>(), rest = srcset
+  loop {
+    rest = rest[rest.skip(0, separators)..]
+    if rest.is_empty() { return candidates }
+
+    var written = rest[..(rest.find_in(spaces) else rest.size)], descriptor: Str = ""
+    rest = rest[written.size..]
+    if written.ends_with(",") {
+      written = written.trim_chars(",")
+    } else {
+      descriptor = rest[..rest.find_or_end(',')]
+      rest = rest[descriptor.size..]
+    }
+
+    if read_sharpness(descriptor) is some(sharpness) {
+      candidates.push(Candidate { target: base.resolve(written), sharpness })
+    }
+  }
+}
+
+fn read_sharpness(descriptor: Str) -> Sharpness? {
+  // A height may come with a width, and has no effect.
+  words = descriptor.words().filter(word => not word.ends_with("h"))
+  if words.is_empty() { return :density(1.0) }
+
+  [word] = words else return none
+  if word.strip_suffix("w")?.parse_digits(10) is some(width) and width > 0 { return :width(width) }
+  :density(try condition.read_amount(word, "x"))
+}
+
+pub fn read_sizes(nodes: [Node]) -> List<DrawnWidth> {
+  css_syntax.items(nodes).filter_map(item => {
+    last = try item.last()
+    length = read_length(css_syntax.spelling([last]))
+    DrawnWidth { condition: condition.read_media(item[..item.size - 1]), length }
+  })
+}
+
+fn read_length(text: Str) -> Length {
+  if condition.read_pixels(text) is some(pixels) { return :pixels(pixels) }
+  :percent_of_viewport(condition.read_amount(text, "vw") else return :unknown)
+}
+
+// Whether current browsers take a media type, or a font format.
+pub fn support_for(format: Str) -> Truth {
+  match format.cut(';').0.trim().lower_ascii() {
+    "" | "image/avif" | "image/gif" | "image/jpeg" | "image/png" | "image/svg+xml" | "image/webp" =>
+      :yes
+    "audio/mp4" | "audio/mpeg" | "video/mp4" | "video/webm" => :yes
+    "opentype" | "truetype" | "woff" | "woff2" => :yes
+    "embedded-opentype" | "svg" => :no
+    else => :maybe
+  }
+}
