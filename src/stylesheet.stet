@@ -27,9 +27,13 @@ pub fn read_sheet(source: Str, base: Base, when: Condition = condition.always) -
 }
 
 // Reads a style attribute. Nothing else competes with it, since selectors aren't matched.
-pub fn read_inline(source: Str, base: Base, when: Condition) -> List<Rule> {
+pub fn read_inline(source: Str, base: Base) -> List<Rule> {
   nodes = css_syntax.parse(source)
-  read_block(nodes, Context { base, selectors: [own_selector(nodes, base)], condition: when })
+  read_block(nodes, Context {
+    base,
+    selectors: [own_selector(nodes, base)],
+    condition: condition.always,
+  })
 }
 
 // Returns a selector that only a block with the same effect can have.

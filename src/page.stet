@@ -1,0 +1,302 @@
+// Works out what the tags of an HTML page or an SVG document refer to.
+import ./address { Base, Target }
+import ./condition { Condition }
+import ./css_syntax
+import ./html_parser { HtmlParser, Tag }
+import ./kind { Kind }
+import ./offer { Candidate, Offer }
+import ./screen { Dimensions, Pixels }
+import ./stylesheet { Import, Rule }
+
+// One thing that a page loads, from one of its offers. A document's own references load too.
+pub data Reference { kind: Kind, offers: List<Offer>, is_document: Bool = false }
+
+pub data Page {
+  references: List<Reference> = [],  // a script that's written in the page has the target :script
+  styles: List<Rule> = [],
+  links: List<Target> = [],  // these don't load with the page
+  declared_size: Dimensions? = none,
+  is_cut_short: Bool = false,
+}
+
+// Returns the page, and then the pages that are written inside its frames' srcdoc attributes.
+pub fn read(source: Str, base: Base) -> List<Page> {
+  var pages = List<Page>(), waiting: List<(Text, Base)> = [(source, base)]
+  while waiting.pop() is some((next_source, next_base)) {
+    var reader = Reader { base: next_base }
+    for event in HtmlParser.parse(next_source) {
+      match event {
+        :start(tag) => reader.start(tag)
+        :end(name) => reader.end(name)
+        :style_text(text) => reader.add_style(text)
+        :cut_short => reader.page.is_cut_short = true
+      }
+    }
+
+    reader.close_player()
+    waiting.append(take reader.inline_frames)
+    pages.push(take reader.page)
+  }
+
+  pages
+}
+
+type Reader {
+  base: Base,
+  has_base_tag: Bool = false,
+  page: Page = Page {},
+  inline_frames: List<(Text, Base)> = [],
+  picture_sources: List<Offer>? = none,  // from a <picture> up to its <img>
+  player: Reference? = none,             // the <video> or <audio> that's open
+  style_condition: Condition = condition.always,
+  inert_depth: Size = 0,  // how many <noscript> and <template> elements are open
+}
+
+fn Reader.start(edit self, tag: Tag) {
+  @read_common_attributes(tag)
+  match tag.name {
+    "a" | "area" => if href(tag) is some(written) { @page.links.push(@base.resolve(written)) }
+    "audio" => @open_player(:audio, tag)
+    "base" => if not @has_base_tag and tag.get("href") is some(written) {
+      @base = @base.moved_to(written)
+      @has_base_tag = true
+    }
+    "embed" | "frame" => @add_frame(tag.get("src"))
+    "feimage" | "image" => @add(:picture, href(tag) else tag.get("src"))
+    "iframe" => @read_iframe(tag)
+    "img" => @read_img(tag)
+    "input" => if word(tag, "type") == "image" { @add(:picture, tag.get("src")) }
+    "link" => @read_link(tag)
+    "meta" => @read_meta(tag)
+    "noscript" | "template" => @inert_depth += 1
+    "object" => @add_frame(tag.get("data"))
+    "picture" => @picture_sources = some([])
+    "script" => @read_script(tag)
+    "source" => @read_source(tag)
+    "style" => @style_condition = @applies(tag)
+    "track" => @add(:other, tag.get("src"))
+    "use" => @add(:picture, href(tag), is_document: true)
+    "video" => @open_player(:video, tag)
+    "xml-stylesheet" => @add_sheet(tag)
+    else => {}
+  }
+}
+
+fn Reader.end(edit self, name: Str) {
+  match name {
+    "audio" | "video" => @close_player()
+    "noscript" | "template" => if @inert_depth > 0 { @inert_depth -= 1 }
+    "picture" => @picture_sources = none
+    else => {}
+  }
+}
+
+// Returns an attribute whose value is a keyword, or "" if it's missing.
+fn word(tag: Tag, name: Str) -> Text { (tag.get(name) else "").trim().lower_ascii() }
+
+fn href(tag: Tag) -> Str? { tag.get("href") else tag.get("xlink:href") }
+
+fn media(tag: Tag) -> Condition {
+  condition.read_media(css_syntax.parse(tag.get("media") else ""))
+}
+
+fn Reader.add(edit self, kind: Kind, written: Str?, is_document: Bool = false) {
+  target = @base.resolve(written else return)
+  @page.references.push(Reference { kind, offers: [Offer.only(target)], is_document })
+}
+
+// Records something that the page has, though it needs no request.
+fn Reader.note(edit self, kind: Kind, take target: Target) {
+  @page.references.push(Reference { kind, offers: [Offer.only(target, :fixed(:no))] })
+}
+
+fn Reader.read_common_attributes(edit self, tag: Tag) {
+  for attribute in tag.attributes {
+    match attribute.name {
+      "style" => @add_inline_style(attribute.value)
+      "background" => if tag.name is "body" | "table" | "tbody" | "td" | "tfoot" | "th" | "thead"
+          | "tr" {
+        @add(:picture, attribute.value)
+      }
+      "clip-path" | "cursor" | "fill" | "filter" | "mask" | "stroke" => if attribute.value.has(
+        '('
+      ) {
+        @add_inline_style("{attribute.name}: {attribute.value}")
+      }
+      "action" | "formaction" | "href" | "xlink:href" => if @base.resolve(attribute.value)
+          is :script {
+        @note(:script, :script)
+      }
+      name => if name.starts_with("on") { @note(:script, :script) }
+    }
+  }
+}
+
+fn Reader.read_script(edit self, tag: Tag) {
+  // Any other type might be run, if only by another script.
+  if word(tag, "type") is "application/json" | "application/ld+json" { return }
+  @note(:script, :script)
+  @add(:script, tag.get("src") else href(tag))
+}
+
+// Styles that may not apply are still charged, but never replace another style's picture.
+fn Reader.applies(self, tag: Tag) -> Condition {
+  is_doubtful = @inert_depth > 0
+    or tag.get("disabled") is not none
+    or word(tag, "rel").words().has("alternate")
+    or word(tag, "type") is not "" | "text/css"
+  if is_doubtful { :all_of([condition.unknown, media(tag)]) } else { media(tag) }
+}
+
+fn Reader.add_style(edit self, source: Str) {
+  @page.styles.append(stylesheet.read_sheet(source, @base, @style_condition))
+}
+
+fn Reader.add_inline_style(edit self, source: Str) {
+  @page.styles.append(stylesheet.read_inline(source, @base))
+}
+
+fn Reader.add_sheet(edit self, tag: Tag) {
+  target = @base.resolve(tag.get("href") else return)
+  @page.styles.push(:imports(Import { target, condition: @applies(tag) }))
+}
+
+fn Reader.read_link(edit self, tag: Tag) {
+  target = @base.resolve(tag.get("href") else "")
+  relations = word(tag, "rel")
+  for relation in relations.words() {
+    match relation {
+      "stylesheet" => @add_sheet(tag)
+      "modulepreload" => @add(:script, tag.get("href"))
+      "prefetch" | "preload" => @page.references.push(Reference {
+        kind: preloaded_kind(word(tag, "as")),
+        offers: @picture_offers(tag, "href", "imagesrcset", "imagesizes", media(tag)),
+      })
+      "dns-prefetch" | "preconnect" => if target is :outside(_) { @note(:other, target) }
+      else => @page.links.push(target)  // A browser doesn't fetch a frame's icon, for instance.
+    }
+  }
+}
+
+table preloaded_kind(destination: Str) -> Kind {
+  "audio"  => :audio
+  "font"   => :font
+  "image"  => :picture
+  "script" => :script
+  "style"  => :stylesheet
+  "video"  => :video
+  else     => :other
+}
+
+fn Reader.read_meta(edit self, tag: Tag) {
+  content = tag.get("content") else return
+  if word(tag, "name") == "ad.size" and @page.declared_size is none {
+    @page.declared_size = read_ad_size(content)
+  }
+
+  // As in "5; url='next.html'". The next page loads without a click, so it's charged as a frame.
+  if word(tag, "http-equiv") == "refresh" and content.find_in(delay_ends) is some(at) {
+    var rest = content[at + 1..].trim()
+    if rest.cut('=') is (key, some(value)) and key.trim().equals_no_case_ascii("url") {
+      rest = value
+    }
+
+    @add_frame(rest.trim().trim_chars(quotes))
+  }
+}
+
+const delay_ends = ascii_set(";,")
+const quotes = ascii_set(`"'`)
+
+// Reads "width=300,height=250". A size of 0 is the convention for a banner that fits any space.
+fn read_ad_size(content: Str) -> Dimensions? {
+  var width: Pixels? = none, height: Pixels? = none
+  for setting in content.split_in(delay_ends) {
+    (name, some(value)) = setting.cut('=') else continue
+    pixels = Pixels.of(try value.trim().to_int())
+    if name.trim().equals_no_case_ascii("width") { width = pixels }
+    if name.trim().equals_no_case_ascii("height") { height = pixels }
+  }
+
+  Dimensions { width: try width, height: try height }
+}
+
+fn Reader.read_iframe(edit self, tag: Tag) {
+  source = tag.get("srcdoc") else return @add_frame(tag.get("src"))
+  @inline_frames.push((source, @base))
+  @note(:frame, :nothing)
+  if tag.get("src") is some(written) { @page.links.push(@base.resolve(written)) }
+}
+
+fn Reader.add_frame(edit self, written: Str?) {
+  kind = framed_kind(address.extension((written else return).cut('#').0.cut('?').0))
+  @add(kind, written, is_document: kind == :frame)
+}
+
+table framed_kind(extension: Str) -> Kind {
+  "avif" or "gif" or "jpeg" or "jpg" or "png" or "webp" => :picture
+  "mp4" or "webm"                  => :video
+  "m4a" or "mp3" or "ogg" or "wav" => :audio
+  else                             => :frame
+}
+
+fn Reader.read_img(edit self, tag: Tag) {
+  sources = @picture_sources.take() else []
+  own = @picture_offers(tag, "src", "srcset", "sizes", condition.always)
+  @page.references.push(Reference { kind: :picture, offers: sources + own })
+}
+
+// The plain address is one more candidate for 1x, unless the set is by width and so replaces it.
+fn Reader.picture_offers(
+  self,
+  tag: Tag,
+  plain: Str,
+  set: Str,
+  sizes: Str,
+  when: Condition,
+) -> List<Offer> {
+  var offers: List<Offer> = [@set_offer(tag, set, sizes, when)]
+  target = @base.resolve(tag.get(plain) else "")
+  if target is :nothing { return offers }
+
+  if offers[0].candidates.any(candidate => candidate.sharpness is :width(_)) {
+    offers.push(Offer.only(target, :fixed(:no)))
+  } else {
+    offers[0].candidates.push(Candidate { target })
+  }
+
+  offers
+}
+
+fn Reader.set_offer(self, tag: Tag, set: Str, sizes: Str, take when: Condition) -> Offer {
+  Offer {
+    condition: when,
+    candidates: offer.read_srcset(tag.get(set) else "", @base),
+    sizes: offer.read_sizes(css_syntax.parse(tag.get(sizes) else "")),
+  }
+}
+
+fn Reader.read_source(edit self, tag: Tag) {
+  when = Condition.all_of([:fixed(offer.support_for(word(tag, "type"))), media(tag)])
+  if tag.get("src") is some(written) and edit @player is some(player) {
+    player.offers.push(Offer.only(@base.resolve(written), when))
+    return
+  }
+
+  source = @set_offer(tag, "srcset", "sizes", when)
+  if not source.candidates.is_empty() and edit @picture_sources is some(sources) {
+    sources.push(source)
+  }
+}
+
+fn Reader.open_player(edit self, kind: Kind, tag: Tag) {
+  @close_player()
+  @add(:picture, tag.get("poster"))
+  var offers = List<Offer>()
+  if tag.get("src") is some(written) { offers.push(Offer.only(@base.resolve(written))) }
+  @player = Reference { kind, offers }
+}
+
+fn Reader.close_player(edit self) {
+  if @player.take() is some(player) { @page.references.push(player) }
+}

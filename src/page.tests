@@ -1,0 +1,86 @@
+import ./screen { Screen }
+
+const rectangle_at_2x = Screen { viewport: Dimensions { width: 300, height: 250 }, density: 2 }
+
+fn pages_of(source: Str) -> List<Page> { read(source, :folder([])) }
+
+fn names(offers: [Offer]) -> Text {
+  offer.possible_targets(offers, rectangle_at_2x)
+    .map(target => match target {
+      :file(path) => Text(path)
+      :outside(outside) => outside.address
+      else => "{target}"
+    })
+    .join("|")
+}
+
+// Lists what the tags load at 2x, with | between alternatives.
+fn loads(source: Str) -> Text {
+  pages_of(source)
+    .flat_map(page => page.references)
+    .filter(reference => names(reference.offers) != "")
+    .map(reference => "{reference.kind} {names(reference.offers)}")
+    .join(", ")
+}
+
+test loads {
+  `<img src=a src=b><input type=IMAGE src=c><input src=d><td background=e>` => "picture a, picture c, picture e"
+  `<img src=a srcset="b 2x">`                                  => "picture b"
+  `<img src=a srcset="b 0.5x">`                                => "picture a"
+  `<img src=a srcset="b 100w">`                                => "picture b"
+  `<picture><source srcset=a media=print><source srcset="b, c 2x"><img src=d></picture>` => "picture c"
+  `<picture><source srcset=a type=image/jxl><source><img src=b></picture>` => "picture a|b"
+  `<picture><source srcset=a><img src=b><img src=c>`           => "picture a, picture c"
+  `<source srcset=a><img src=b>`                               => "picture b"
+  `<video poster=a><source src=b type=video/ogg><source src=c><source src=d>` => "picture a, video b|c"
+  `<audio src=a><source src=b><track src=c></audio>`           => "other c, audio a"
+  `<iframe src=a.html></iframe><embed src="b.png?1"><object data=c.svg>` => "frame a.html, picture b.png, frame c.svg"
+  `<iframe src=a srcdoc="<img src=b>"></iframe>`               => "picture b"
+  `<base href=x/><base href=y/><iframe srcdoc="<img src=b>"></iframe>` => "picture x/b"
+  `<meta http-equiv=Refresh content="5; URL='//a.test/?b=c'">` => "frame https://a.test/?b=c"
+  `<link rel=preload as=image href=a imagesrcset="b 2x"><link rel=icon href=c>` => "picture b"
+  `<svg><image xlink:href=a /><use href="b#c" /></svg>`        => "picture a, picture b"
+  `<a href=a><!-- <img src=b> --><noscript><img src=c></noscript></a>` => "picture c"
+  `<script src=a>"<img src=b>"</script>`                       => "script a"
+}
+
+fn has_script(source: Str) -> Bool {
+  pages_of(source).any(page => page.references.any(reference => reference.kind == :script))
+}
+
+test has_script {
+  `<script>go()</script>`                                  => true
+  `<svg><script>go()</script></svg>`                       => true
+  `<body ONLOAD="go()">`                                   => true
+  `<a href=" java&#10;script:go()">`                       => true
+  `<link rel=modulepreload href=a>`                        => true
+  `<iframe srcdoc="&lt;script>go()&lt;/script>"></iframe>` => true
+  `<script type="application/ld+json">{}</script>`         => false
+  `<!-- <script>go()</script> --><p title="<script>">`     => false
+}
+
+fn styles(source: Str) -> List<Text> {
+  pages_of(source)[0].styles.map(rule => match rule {
+    :imports(sheet) => "import {sheet.condition.on(rectangle_at_2x)}"
+    :declares(declaration) =>
+      "{names(declaration.layers[0])} {declaration.condition.on(rectangle_at_2x)}"
+  })
+}
+
+test styles {
+  `<link rel=StyleSheet href=a media=print><link rel="alternate stylesheet" href=b>` => ["import no", "import maybe"]
+  `<style media=print>p{mask:url(a)}</style><p style="mask:url(b)">`                 => ["a no", "b yes"]
+  `<noscript><style>p{mask:url(a)}</style></noscript><style>p{mask:url(b)}`          => ["a maybe", "b yes"]
+  `<?xml-stylesheet href="a"?><svg><path fill="url(b#c)"/>`                          => ["import yes", "b yes"]
+}
+
+fn declared(content: Str) -> Text? {
+  pages_of(`<meta name=ad.size content="` + content + `">`)[0].declared_size?.label()
+}
+
+test declared {
+  "width=300,height=250"     => "300x250"
+  "height = 90, width = 728" => "728x90"
+  "width=0,height=0"         => none
+  "width=300"                => none
+}
