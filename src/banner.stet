@@ -1,0 +1,119 @@
+// A banner's files, and all the pages and stylesheets that its first page leads to on any screen.
+import glue
+import extra/mime
+import ./address { Base, FilePath, Target }
+import ./kind { Kind }
+import ./offer { Offer }
+import ./page { Page }
+import ./screen { Dimensions }
+import ./stylesheet { Rule }
+
+// The size in bytes of each regular file in the folder.
+pub type Files = Map<FilePath, Size>
+
+// One file's reference to something, whether or not any screen takes it.
+pub data Mention { source: FilePath, kind: Kind, target: Target }
+
+pub data Banner {
+  entry: FilePath,
+  files: Files,
+  pages: Map<FilePath, List<Page>> = Map(),  // each is followed by those in its srcdoc attributes
+  sheets: Map<FilePath, List<Rule>> = Map(),
+  mentions: Set<Mention> = Set(),
+  linked: Set<FilePath> = Set(),  // files that a click leads to, and icons
+}
+
+pub data Unreadable { path: FilePath, reason: Text }
+
+type Document = page(FilePath) | sheet(FilePath)
+
+// `read_file` is only called with paths that are in `files`.
+pub fn read<E>(
+  take entry: FilePath,
+  take files: Files,
+  read_file: fn(FilePath) -> List<u8> fails E,
+) -> Banner {
+  if not files.has(entry) {
+    fail Unreadable { path: entry, reason: "the folder has no such page" }
+  }
+
+  var banner = Banner { entry, files }, found = Set.of([Document.page(entry)]), done = 0
+  while done < found.size {
+    match found.key_at(done) {
+      :page(path) => banner.add_page(path, read_file(path), edit found)
+      :sheet(path) => banner.add_sheet(path, read_file(path), edit found)
+    }
+
+    done += 1
+  }
+
+  banner
+}
+
+const too_deep = "its styles have brackets that are nested too deeply"
+
+fn Banner.add_page(edit self, path: FilePath, bytes: [u8], edit found: Set<Document>) {
+  pages = page.read(mime.decode_web_page_lossy(bytes, "text/html"), Base.of_file(path)) catch e {
+    fail match e {
+      TooDeep(_) => Unreadable { path, reason: too_deep }
+      glue.LibraryError(error) => Unreadable { path, reason: "html.parser failed: {error.message}" }
+    }
+  }
+
+  for each_page in pages {
+    @add_rules(path, each_page.styles, edit found)
+    for reference in each_page.references {
+      for target in all_targets(reference.offers) {
+        @mentions.add(Mention { source: path, kind: reference.kind, target })
+        if reference.is_document and @file_at(target) is some(file) and is_page(file) {
+          found.add(:page(file))
+        }
+      }
+    }
+
+    for target in each_page.links {
+      file = @file_at(target) else continue
+      @linked.add(file)
+      if is_page(file) { found.add(:page(file)) }
+    }
+  }
+
+  @pages[path] = pages
+}
+
+fn Banner.add_sheet(edit self, path: FilePath, bytes: [u8], edit found: Set<Document>) {
+  source = mime.decode_web_page_lossy(bytes, "text/css")
+  rules = stylesheet.read_sheet(source, Base.of_file(path)) catch TooDeep(_) {
+    fail Unreadable { path, reason: too_deep }
+  }
+
+  @add_rules(path, rules, edit found)
+  @sheets[path] = rules
+}
+
+fn Banner.add_rules(edit self, source: FilePath, rules: [Rule], edit found: Set<Document>) {
+  for rule in rules {
+    match rule {
+      :imports(sheet) => {
+        @mentions.add(Mention { source, kind: :stylesheet, target: sheet.target })
+        if @file_at(sheet.target) is some(file) { found.add(:sheet(file)) }
+      }
+      :declares(declaration) => for target in declaration.layers.flat_map(all_targets) {
+        @mentions.add(Mention { source, kind: declaration.kind, target })
+      }
+    }
+  }
+}
+
+fn all_targets(offers: [Offer]) -> List<Target> {
+  offers.flat_map(each_offer => each_offer.candidates.map(candidate => candidate.target))
+}
+
+fn is_page(path: FilePath) -> Bool { address.extension(path) is "htm" | "html" | "svg" | "xhtml" }
+
+// Returns none unless the target is a file that the folder has.
+pub fn Banner.file_at(self, target: Target) -> FilePath? {
+  if target is :file(path) and @files.has(path) { path } else { none }
+}
+
+pub fn Banner.declared_size(self) -> Dimensions? { @pages[@entry][0].declared_size }

@@ -1,0 +1,44 @@
+import ./samples { banner_of }
+
+test "frames, imports and linked pages are each read once, even in a cycle" {
+  sample = banner_of(
+    [
+      (
+        "index.html",
+        `<iframe src=in/frame.html></iframe><a href=terms.html><img src=logo.svg></a>`,
+      ),
+      ("in/frame.html", `<link rel=stylesheet href=a.css><iframe src=../index.html></iframe>`),
+      ("in/a.css", `@import "../b.css"; @import "gone.css";`),
+      ("b.css", `@import "in/a.css"; p { background: url(in/x.png) }`),
+      ("terms.html", ""),
+    ],
+    [("logo.svg", 1), ("in/x.png", 1), ("spare.html", 1)],
+  )
+  expect sample.pages.keys() == ["index.html", "in/frame.html", "terms.html"]
+  expect sample.sheets.keys() == ["in/a.css", "b.css"]
+  expect sample.mentions.has(Mention { source: "b.css", kind: :picture, target: :file("in/x.png") })
+}
+
+test "a page is read in the encoding that it names" {
+  windows_1252 = concat([`<meta charset=windows-1252><img src="caf`, [0xe9], `.png">`])
+  utf_16 = concat([[0xff, 0xfe], `<img src="café.png">`.char_list().flat_map(c => [u8(Int(c)), 0])])
+  for bytes in [windows_1252, utf_16] {
+    sample = read("index.html", Map.of_pairs([("index.html", 1)]), _ => bytes)
+    expect sample.mentions.map(mention => mention.target) == [:file("café.png")]
+  }
+}
+
+test "a stylesheet's byte order mark doesn't hide its first rule" {
+  sample = banner_of([
+    ("index.html", `<link rel=stylesheet href=a.css>`),
+    ("a.css", "\u{feff}@import 'b.css';"),
+    ("b.css", ""),
+  ])
+  expect sample.sheets.has("b.css")
+}
+
+test "what can't be read is named" {
+  expect banner_of([("other.html", "")]) fails Unreadable { path: "index.html", .. }
+  deep = "<style>" + "(".repeat(300)
+  expect banner_of([("index.html", deep)]) fails Unreadable { path: "index.html", .. }
+}
