@@ -1,0 +1,116 @@
+// What a banner has on any screen: its kinds of content, its broken references, what couldn't be
+// checked, and what it never uses.
+import ./address { FilePath }
+import ./banner { Banner, Mention }
+import ./kind { Kind }
+
+fn is_script(mention: Mention) -> Bool { mention.kind == :script or mention.target is :script }
+
+pub fn has_kind(banner: Banner, kind: Kind) -> Bool {
+  banner.mentions.any(mention => match kind {
+    :script => is_script(mention)
+    :frame => mention.kind == :frame  // Even an empty frame is a frame.
+    else => mention.kind == kind and mention.target is not :nothing
+  })
+}
+
+pub fn outside_hosts(banner: Banner) -> Set<Text> {
+  claim every mention in banner.mentions {
+    if mention.target is :outside(outside) { result.has(outside.host) }
+  }
+
+  claim every host in result {
+    any mention in banner.mentions { mention.target is :outside(outside) and outside.host == host }
+  }
+
+  var hosts = Set<Text>()
+  for mention in banner.mentions {
+    if mention.target is :outside(outside) { hosts.add(outside.host) }
+  }
+
+  hosts
+}
+
+pub type Fault = missing(FilePath) | escapes(Text) | invalid(Text)
+
+pub fn fault_in(banner: Banner, mention: Mention) -> Fault? {
+  match mention.target {
+    :file(path) => if banner.files.has(path) { none } else { :missing(path) }
+    :escapes(written) => :escapes(written)
+    :invalid(written) => :invalid(written)
+    :outside(_) | :embedded | :script | :nothing => none
+  }
+}
+
+pub fn has_faults(banner: Banner) -> Bool {
+  banner.mentions.any(mention => fault_in(banner, mention) is not none)
+}
+
+// A reason why a banner may load more than was traced.
+pub type Gap =
+  | script
+  | outside(Text)     // this address wasn't fetched
+  | framed(FilePath)  // a frame shows this file, which isn't a page
+  | embedded          // a page or a stylesheet in a data: address
+  | cut_short
+
+pub fn gap_in(banner: Banner, mention: Mention) -> Gap? {
+  if mention.target is :outside(outside) { return :outside(outside.address) }
+  if is_script(mention) { return :script }
+
+  match mention.target {
+    :embedded if mention.kind is :frame | :stylesheet => :embedded
+    :file(path)
+      if mention.kind == :frame and banner.files.has(path) and not banner.pages.has(path) =>
+        :framed(path)
+    else => none
+  }
+}
+
+pub fn is_fully_checked(banner: Banner) -> Bool {
+  banner.mentions.all(mention => gap_in(banner, mention) is none)
+    and cut_short_pages(banner).is_empty()
+}
+
+fn cut_short_pages(banner: Banner) -> List<FilePath> {
+  banner.pages.filter_map((path, pages) => if pages.any(page => page.is_cut_short) {
+    path
+  } else {
+    none
+  })
+}
+
+// Returns each gap once, with the file that it's in.
+pub fn gaps(banner: Banner) -> List<(FilePath, Gap)> {
+  var found = Set<(FilePath, Gap)>()
+  for mention in banner.mentions {
+    if gap_in(banner, mention) is some(gap) { found.add((mention.source, gap)) }
+  }
+
+  for path in cut_short_pages(banner) { found.add((path, :cut_short)) }
+  found.into_list()
+}
+
+// An alternative that none of today's screens takes is still in use, so it isn't listed.
+pub fn unused_files(banner: Banner) -> Set<FilePath> {
+  claim every path: FilePath {
+    result.has(path)
+      == (banner.files.has(path)
+        and path != banner.entry
+        and not banner.linked.has(path)
+        and every mention in banner.mentions { mention.target != :file(path) })
+  }
+
+  var unused = Set<FilePath>()
+  for path, _ in banner.files {
+    if path != banner.entry and not banner.linked.has(path) { unused.add(path) }
+  }
+
+  for mention in banner.mentions {
+    if mention.target is :file(path) { unused.swap_remove(path) }
+  }
+
+  unused
+}
+
+pub fn folder_bytes(banner: Banner) -> Int { banner.files.values().sum() }

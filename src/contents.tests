@@ -1,0 +1,66 @@
+import ./samples { banner_of }
+
+fn page_of(source: Str) -> Banner {
+  banner_of([("index.html", source)], [("a.png", 1), ("a.swf", 1)])
+}
+
+fn kinds(source: Str) -> List<Kind> {
+  sample = page_of(source)
+  Kind.all.filter(kind => has_kind(sample, kind))
+}
+
+test kinds {
+  `<svg><path fill="url(#glow)"/></svg>`                            => []
+  `<iframe src="javascript:go()"></iframe>`                         => [:frame, :script]
+  `<iframe srcdoc="<video src=a.mp4>"></iframe>`                    => [:frame, :video]
+  `<style>@media print { @font-face { src: url(data:,) } }</style>` => [:font]
+}
+
+fn faults(source: Str) -> List<Fault> {
+  sample = page_of(source)
+  found = sample.mentions.filter_map(mention => fault_in(sample, mention))
+  expect has_faults(sample) == not found.is_empty()
+  found
+}
+
+test faults {
+  `<img src=a.png><a href="%%CLICK_URL%%"></a><a href=/home></a>` => []
+  `<img src=A.PNG srcset="../a.png 9x">`                          => [:escapes("../a.png"), :missing("A.PNG")]
+  `<img src="ftp://a.test/a.png">`                                => [:invalid("ftp://a.test/a.png")]
+}
+
+fn gaps_of(source: Str) -> List<Gap> {
+  sample = page_of(source)
+  expect is_fully_checked(sample) == gaps(sample).is_empty()
+  gaps(sample).map(((_, gap)) => gap)
+}
+
+test gaps_of {
+  `<img src="data:,"><a href="https://shop.test/"></a>` => []
+  `<p onclick=a() onload=b()>`                          => [:script]
+  `<script src=//a.test/a.js></script>`                 => [:script, :outside("https://a.test/a.js")]
+  `<embed src=a.swf>`                                   => [:framed("a.swf")]
+  `<iframe src="data:text/html,<script>"></iframe>`     => [:embedded]
+  `<img src="a.png><script>`                            => [:cut_short]
+}
+
+test "a script in a nested frame is found" {
+  sample = banner_of([("index.html", "<object data=b.svg>"), ("b.svg", "<svg onload=go()>")])
+  expect gaps(sample) == [("b.svg", :script)]
+}
+
+test "fallbacks and linked pages are in use, but what only an unused file names isn't" {
+  sample = banner_of(
+    [
+      (
+        "index.html",
+        `<a href=terms.html><img src=old.png srcset="new.png 1w, //cdn.test/a 9w"></a>`,
+      ),
+      ("terms.html", `<img src=seal.png>`),
+      ("draft.html", `<img src=draft.png>`),
+    ],
+    [("old.png", 1), ("new.png", 1), ("seal.png", 1), ("draft.png", 1)],
+  )
+  expect unused_files(sample) == Set.of([FilePath("draft.html"), "draft.png"])
+  expect outside_hosts(sample).keys() == ["cdn.test"]
+}
