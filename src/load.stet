@@ -8,6 +8,13 @@ pub fn Request.bytes(self) -> Size {
   if self is :file(_, bytes) { bytes } else { 0 }
 }
 
+pub fn Request.name(self) -> Str {
+  match self {
+    :file(path, _) => path
+    :outside(address) => address
+  }
+}
+
 // The requests of which a browser makes exactly one. Usually the screen leaves just one.
 pub type Choice = List<Request> where it.size > 0
 

@@ -1,0 +1,66 @@
+import ./samples { banner_of }
+import ./screen { Density, Dimensions }
+
+// Names the files that load, apart from the first page.
+fn loaded(texts: [(Str, Str)], density: Density) -> Text {
+  screen = Screen { viewport: Dimensions { width: 300, height: 250 }, density }
+  load = load_on(banner_of(texts, [("a", 100), ("b", 200), ("c", 300)]), screen)
+  expect load.requests[0].name() == "index.html"
+  load.requests[1..].map(request => request.name()).sorted().join(" ")
+}
+
+fn with_page(source: Str, density: Density) -> Text { loaded([("index.html", source)], density) }
+
+test with_page {
+  `<img src=a><img src="./x/../%61?v=2"><p style="mask:url(a)">`, 1     => "a"
+  `<img src=//a.test/a><img src="https://A.test/a#b"><img src=gone>`, 1 => "https://a.test/a"
+  `<img src=a srcset="b 2x, c 3x">`, 2                                  => "b"
+  `<img srcset="a 1w, b 2w" sizes=auto><img srcset="b 2w, a 1w" sizes=auto>`, 1 => "b"
+  `<img srcset="a 300w, c 600w">`, 1                                    => "a"
+  `<iframe srcdoc="<img srcset='a 300w, c 600w'>"></iframe>`, 1         => "c"
+}
+
+fn with_css(css: Str, density: Density) -> Text { with_page("<style>{css}</style>", density) }
+
+test with_css {
+  `p{background:url(a)} @media (min-resolution:2x){p{background-image:url(b)}}`, 1 => "a"
+  `p{background:url(a)} @media (min-resolution:2x){p{background-image:url(b)}}`, 2 => "b"
+  `p,q{mask:url(a)} @media (min-resolution:2x){p{mask:url(b)}}`, 2       => "a b"
+  `p{mask:url(a)!important} p{mask:url(b)}`, 1                           => "a"
+  `p{mask:url(c)} p{mask:image-set("a" 1x,"b" 2x)}`, 2                   => "b"
+  `p{mask:url(a),url(b)} p{mask:url(c)}`, 1                              => "c"
+  `p{mask:url(a)} p{mask:none}`, 1                                       => ""
+  `p{mask:url(a)} p{mask:-moz-linear-gradient(red,blue)}`, 1             => "a"
+  `p{mask:url(a)} @media (prefers-color-scheme:dark){p{mask:url(b)}}`, 1 => "b"
+  `p{mask:url(c)} @media (prefers-color-scheme:dark){p{mask:url(b)}}`, 1 => "c"
+  `@font-face{src:url(c);src:url(a) format("woff2"),url(b)}`, 1          => "a"
+}
+
+test "a stylesheet is always fetched, but its pictures only load where it applies" {
+  texts: List<(Str, Str)> = [
+    (
+      "index.html",
+      `<link rel=stylesheet href=1.css><link rel=stylesheet href=2.css media="(resolution:2x)">`,
+    ),
+    ("1.css", `p{mask:url(a)}`),
+    ("2.css", `@import "3.css"; p{mask:url(b)}`),
+    ("3.css", `@import "2.css"; p{mask:url(c)}`),
+  ]
+  expect loaded(texts, 1) == "1.css 2.css 3.css a"
+  expect loaded(texts, 2) == "1.css 2.css 3.css b"
+}
+
+test "a sheet that's linked twice counts from its later place" {
+  links =
+    `<link rel=stylesheet href=1.css><style>p{mask:url(b)}</style><link rel=stylesheet href=1.css>`
+  expect loaded([("index.html", links), ("1.css", `p{mask:url(a)}`)], 1) == "1.css a"
+}
+
+test "a frame has its own styles, and a linked page doesn't load" {
+  texts: List<(Str, Str)> = [
+    ("index.html", `<style>p{mask:url(a)}</style><iframe src=in/1.html></iframe><a href=2.html>`),
+    ("in/1.html", `<style>p{mask:url(../b)}</style><iframe src=../index.html></iframe>`),
+    ("2.html", `<img src=c>`),
+  ]
+  expect loaded(texts, 1) == "a b in/1.html"
+}
