@@ -1,3 +1,5 @@
+import json { Json }
+
 // What a referenced file is used as. Publishers forbid content by these names.
 pub table Kind | plural: Str {
   frame        | "nested frames"
@@ -9,3 +11,5 @@ pub table Kind | plural: Str {
   audio        | "audio"
   other        | "other files"
 }
+
+pub Kind is Json
