@@ -1,0 +1,139 @@
+// Decides which placements a banner is eligible for.
+import ./banner { Banner }
+import ./contents
+import ./kind { Kind }
+import ./load { Load }
+import ./placement { Placement }
+import ./screen { Density, Dimensions, Screen }
+import ./trace
+
+pub type Refusal =
+  | wrong_size(Dimensions)  // the size that the banner declares
+  | broken_references
+  | too_heavy(Density, bytes: Int, limit: Size)
+  | too_many_requests(Density, count: Int, limit: Size)
+  | folder_too_heavy(bytes: Int, limit: Size)
+  | host_not_allowed(Text)
+  | forbidden(Kind)
+
+// `partly_checked` means that no limit is broken by what could be traced.
+pub type Verdict = eligible | partly_checked | refused(List<Refusal>)
+
+pub data Inspection {
+  loads: Map<Screen, Load>,  // for every screen of every placement
+  verdicts: List<Verdict>,   // in the placements' order
+}
+
+// A banner that declares its size is only ever shown at that size. Any other fills the placement.
+pub fn screen_for(banner: Banner, placement: Placement, density: Density) -> Screen {
+  Screen { viewport: (banner.declared_size() else placement.dimensions()), density }
+}
+
+spec fn is_within(amount: Int, limit: Size?) -> Bool {
+  if limit is some(most) { amount <= most } else { true }
+}
+
+spec fn meets_limits(banner: Banner, placement: Placement, loads: Map<Screen, Load>) -> Bool {
+  meets_content_limits(banner, placement) and meets_load_limits(banner, placement, loads)
+}
+
+spec fn meets_content_limits(banner: Banner, placement: Placement) -> Bool {
+  (banner.declared_size() is none or banner.declared_size() == placement.dimensions())
+    and not contents.has_faults(banner)
+    and is_within(contents.folder_bytes(banner), placement.max_folder_bytes)
+    and (every kind in placement.forbids { not contents.has_kind(banner, kind) })
+    and (every mention in banner.mentions {
+      if mention.target is :outside(outside) { placement.allows(outside.host) }
+    })
+}
+
+spec fn meets_load_limits(banner: Banner, placement: Placement, loads: Map<Screen, Load>) -> Bool {
+  every density in placement.densities {
+    loads.get(screen_for(banner, placement, density)) is some(load)
+      and is_within(load.bytes(), placement.max_bytes)
+      and is_within(load.requests.size, placement.max_requests)
+  }
+}
+
+pub fn inspect(banner: Banner, placements: [Placement]) -> Inspection {
+  claim result.verdicts.size == placements.size
+
+  // Each screen has the load that was traced for it.
+  claim every screen, load in result.loads { load == trace.load_on(banner, screen) }
+
+  // A placement refuses a banner exactly when the banner breaks one of its limits.
+  claim every i in 0..placements.size {
+    (result.verdicts[i] is :refused(_)) == not meets_limits(banner, placements[i], result.loads)
+  }
+
+  // No banner is passed as fully checked while it has a script or loads from another server.
+  claim every i in 0..placements.size {
+    if result.verdicts[i] is :eligible {
+      every mention in banner.mentions {
+        mention.kind != :script and mention.target is not :script | :outside(_)
+      }
+    }
+  }
+
+  var loads = Map<Screen, Load>()
+  for placement in placements {
+    for density in placement.densities {
+      screen = screen_for(banner, placement, density)
+      if not loads.has(screen) { loads[screen] = trace.load_on(banner, screen) }
+    }
+  }
+
+  verdicts = placements.map(placement => judge(banner, placement, loads))
+  Inspection { loads, verdicts }
+}
+
+fn judge(banner: Banner, placement: Placement, loads: Map<Screen, Load>) -> Verdict {
+  claim (result is :refused(_)) == not meets_limits(banner, placement, loads)
+  claim if result is :eligible { contents.is_fully_checked(banner) }
+
+  refusals = content_refusals(banner, placement) + load_refusals(banner, placement, loads)
+  if not refusals.is_empty() { return :refused(refusals) }
+  if contents.is_fully_checked(banner) { :eligible } else { :partly_checked }
+}
+
+fn content_refusals(banner: Banner, placement: Placement) -> List<Refusal> {
+  claim result.is_empty() == meets_content_limits(banner, placement)
+
+  var refusals = List<Refusal>()
+  if banner.declared_size() is some(size) and size != placement.dimensions() {
+    refusals.push(:wrong_size(size))
+  }
+
+  if contents.has_faults(banner) { refusals.push(:broken_references) }
+
+  forbidden = placement.forbids.filter(kind => contents.has_kind(banner, kind))
+  refusals.append(forbidden.map(kind => :forbidden(kind)))
+
+  strangers = contents.outside_hosts(banner).keys().filter(host => not placement.allows(host))
+  refusals.append(strangers.map(host => :host_not_allowed(host)))
+
+  folder_bytes = contents.folder_bytes(banner)
+  if placement.max_folder_bytes is some(limit) and folder_bytes > limit {
+    refusals.push(:folder_too_heavy(folder_bytes, limit))
+  }
+
+  refusals
+}
+
+fn load_refusals(banner: Banner, placement: Placement, loads: Map<Screen, Load>) -> List<Refusal> {
+  claim result.is_empty() == meets_load_limits(banner, placement, loads)
+
+  var refusals = List<Refusal>()
+  for density in placement.densities {
+    load = loads[screen_for(banner, placement, density)]
+    if placement.max_bytes is some(limit) and load.bytes() > limit {
+      refusals.push(:too_heavy(density, load.bytes(), limit))
+    }
+
+    if placement.max_requests is some(limit) and load.requests.size > limit {
+      refusals.push(:too_many_requests(density, load.requests.size, limit))
+    }
+  }
+
+  refusals
+}
