@@ -7,6 +7,7 @@ import ./banner
 import ./folder { BannerFolder }
 import ./placement
 import ./report
+import ./savings
 import ./verdict { Verdict }
 
 // Traces what an HTML banner loads, and says which placements' limits it meets.
@@ -35,7 +36,8 @@ fn run(options: Options) -> u8 {
   source = BannerFolder.open(options.banner.path())
   traced = banner.read(FilePath(options.page), source.files(), path => source.read(path))
   inspection = verdict.inspect(traced, placements)
-  io.write_stdout(report.write(traced, placements, inspection))
+  possible_savings = savings.find(traced, inspection.loads, path => source.read(path))
+  io.write_stdout(report.write(traced, placements, inspection, possible_savings))
   exit_code(inspection.verdicts)
 }
 

@@ -21,7 +21,7 @@ fn with_banner(page: Str, scene: fn()) {
   })
 }
 
-test "the report has the placements, what loads and what's unused" with scenarios {
+test "the report has the placements, what loads, what's unused and the savings" with scenarios {
   with_banner(`<img src=img/a.png srcset="img/b.png 2x">`, () => {
     expected = """
       Banner
@@ -45,6 +45,10 @@ test "the report has the placements, what loads and what's unused" with scenario
 
       Unused files
         notes.txt  1 byte
+
+      Largest savings
+        300 bytes  off the load    give 2x screens the files for 1x
+           1 byte  off the folder  remove the unused files
       """
     expect run_command("ad --limits limits.json") == CommandResult { stdout: expected + "\n" }
   })
@@ -55,6 +59,7 @@ test "a banner with a script is marked, and exits with 3" with scenarios {
     run = run_command("ad -l limits.json")
     expect run.exit_code == 3 and not run.stdout.contains("eligible")
     expect run.stdout.contains("Only partly checked\n  index.html has a script, which wasn't run\n")
+    expect run.stdout.contains("remove the unused files, if nothing unchecked needs them")
   })
 }
 

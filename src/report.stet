@@ -5,12 +5,18 @@ import ./banner { Banner }
 import ./contents { Fault, Gap }
 import ./load { Load, Request }
 import ./placement { Placement }
+import ./savings { Saving }
 import ./screen { Screen, density_label }
 import ./verdict { Inspection, Refusal, Verdict }
 
 type Rows = List<List<Text>>
 
-pub fn write(banner: Banner, placements: [Placement], inspection: Inspection) -> Text {
+pub fn write(
+  banner: Banner,
+  placements: [Placement],
+  inspection: Inspection,
+  savings: [Saving],
+) -> Text {
   size = banner.declared_size()?.label() else "no declared size"
   file_count = banner.files.size.with_noun("file", "files")
   [
@@ -23,6 +29,7 @@ pub fn write(banner: Banner, placements: [Placement], inspection: Inspection) ->
     section("Why it's refused", refusal_rows(placements, inspection.verdicts)),
     loads_sections(inspection.loads),
     section("Unused files", unused_rows(banner), [:left, :right]),
+    section("Largest savings", saving_rows(banner, savings), [:right]),
   ]
     .filter(text => not text.is_empty())
     .join("\n")
@@ -175,4 +182,21 @@ fn unused_rows(banner: Banner) -> Rows {
     .keys()
     .sorted_by(path => (-banner.files[path], path[..]))
     .map(path => row(path, [bytes(banner.files[path])]))
+}
+
+const savings_shown = 10
+
+fn saving_rows(banner: Banner, savings: [Saving]) -> Rows {
+  caution = if contents.is_fully_checked(banner) { "" } else { ", if nothing unchecked needs them" }
+  savings.first_items(savings_shown).map(saving => {
+    (place, advice) = match saving.change {
+      :remove_unused => ("folder", "remove the unused files{caution}")
+      :merge_copies(paths) => ("load", "refer to just one of the identical {paths.join(", ")}")
+      :strip_metadata(path) => ("load", "strip the metadata from {path}")
+      :use_lower_density(from, to) =>
+        ("load", "give {density_label(from)} screens the files for {density_label(to)}")
+    }
+
+    row(bytes(saving.bytes), ["off the {place}", advice])
+  })
 }
