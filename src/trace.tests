@@ -1,3 +1,4 @@
+import ./contents
 import ./samples { banner_of }
 import ./screen { Density, Dimensions }
 
@@ -63,4 +64,60 @@ test "a frame has its own styles, and a linked page doesn't load" {
     ("2.html", `<img src=c>`),
   ]
   expect loaded(texts, 1) == "a b in/1.html"
+}
+
+table Picture | bytes: Size {
+  a           | 100
+  b           | 200
+  c           | 300
+}
+
+type Technique = plain | srcset | picture_tag | media_rule | image_set
+type Location = first_page | frame | inline_frame
+data Artwork { technique: Technique, location: Location, normal: Picture, sharp: Picture }
+
+fn markup(artwork: Artwork, id: Int) -> Text {
+  folder = if artwork.location == :frame { "../" } else { "" }
+  (normal, sharp) = ("{folder}{artwork.normal}", "{folder}./{artwork.sharp}?{id}")
+  match artwork.technique {
+    :plain => "<img src={normal}>"
+    :srcset => "<img src={normal} srcset='{sharp} 2x'>"
+    :picture_tag =>
+      "<picture><source srcset={sharp} media='(resolution > 1x)'><img src={normal}></picture>"
+    :media_rule => "<style>#p{id}\{mask:url({normal})} @media (min-resolution:97dpi)\{#p{id}\{mask:url({sharp})}}</style>"
+    :image_set => "<p style='mask:image-set(url({sharp}) 2x, url({normal}) 1x)'>"
+  }
+}
+
+test "a screen is charged once for each file that it shows, and for no other" (
+  artworks: List<Artwork>,
+) {
+  var sources = List.filled(3, Text(""))
+  for id, artwork in artworks { sources[Int(artwork.location)].add(markup(artwork, id)) }
+  first = "{sources[0]}<iframe src=in/1.html></iframe><iframe srcdoc=\"{sources[2]}\"></iframe>"
+  sample = banner_of(
+    [("index.html", first), ("in/1.html", sources[1])],
+    Picture.all.map(picture => (picture.name, picture.bytes)),
+  )
+
+  densities: List<Density> = [1, 1.5, 3]
+  for density in densities {
+    shown = Picture.all.filter(picture => artworks.any(artwork => {
+      picture
+        == if density == 1 or artwork.technique == :plain { artwork.normal } else { artwork.sharp }
+    }))
+
+    load = load_on(sample, Screen { viewport: none, density })
+    expect load.requests.size == 2 + shown.size
+    expect load.bytes() == first.size + sources[1].size + shown.sum(picture => picture.bytes)
+  }
+
+  unused = contents.unused_files(sample)
+  for picture in Picture.all {
+    is_used = artworks.any(artwork => {
+      artwork.normal == picture or (artwork.sharp == picture and artwork.technique != :plain)
+    })
+
+    expect unused.has(FilePath(picture.name)) == not is_used
+  }
 }
