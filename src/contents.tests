@@ -36,12 +36,13 @@ fn gaps_of(source: Str) -> List<Gap> {
 }
 
 test gaps_of {
-  `<img src="data:,"><a href="https://shop.test/"></a>` => []
-  `<p onclick=a() onload=b()>`                          => [:script]
-  `<script src=//a.test/a.js></script>`                 => [:script, :outside("https://a.test/a.js")]
-  `<embed src=a.swf>`                                   => [:framed("a.swf")]
-  `<iframe src="data:text/html,<script>"></iframe>`     => [:embedded]
-  `<img src="a.png><script>`                            => [:cut_short]
+  `<img src="data:,"><a href="https://shop.test/"></a>`  => []
+  `<p onclick=a() onload=b()>`                           => [:script]
+  `<script src=//a.test/a.js></script>`                  => [:script, :outside("https://a.test/a.js")]
+  `<embed src=a.swf>`                                    => [:framed("a.swf")]
+  `<iframe src="data:text/html,<script>"></iframe>`      => [:embedded]
+  `<iframe src="data:text/html,<script>a.png"></iframe>` => [:embedded]
+  `<img src="a.png><script>`                             => [:cut_short]
 }
 
 test "a script in a nested frame is found" {

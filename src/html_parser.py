@@ -12,6 +12,11 @@ COMMENT = re.compile(r"<!--(?:-?>|.*?--!?>)", re.DOTALL)
 SCRIPT_MARKER = re.compile(r"<!(?=--)|-->|</?script(?=[\t\n\f\r />])", re.IGNORECASE | re.ASCII)
 
 
+def without_namespace(tag):
+    """Some editors write an SVG file's elements as in <svg:script>."""
+    return tag.rpartition(":")[2]
+
+
 class ScriptEnd:
     """Finds a script's end tag. After <!--, a script may write a whole <script></script> of its own."""
 
@@ -42,6 +47,7 @@ class Recorder(HTMLParser):
         self.style_pieces = None  # a list while a style element is open
 
     def handle_starttag(self, tag, attrs):
+        tag = without_namespace(tag)
         self.finish_style()
         attributes = [Attribute(name, value or "") for name, value in attrs]
         self.events.append(Event.start(Tag(tag, attributes)))
@@ -51,6 +57,7 @@ class Recorder(HTMLParser):
             self.style_pieces = []
 
     def handle_endtag(self, tag):
+        tag = without_namespace(tag)
         self.finish_style()
         self.events.append(Event.end(tag))
         if tag == "svg" and self.svg_depth > 0:

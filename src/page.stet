@@ -229,7 +229,11 @@ fn Reader.read_iframe(edit self, tag: Tag) {
 }
 
 fn Reader.add_frame(edit self, written: Str?) {
-  kind = framed_kind(address.extension((written else return).cut('#').0.cut('?').0))
+  kind = match @base.resolve(written else return) {
+    :file(path) => framed_kind(address.extension(path))
+    else => Kind.frame
+  }
+
   @add(kind, written, is_document: kind == :frame)
 }
 

@@ -51,6 +51,7 @@ fn has_script(source: Str) -> Bool {
 test has_script {
   `<script>go()</script>`                                  => true
   `<svg><script>go()</script></svg>`                       => true
+  `<svg:svg><svg:script>go()</svg:script></svg:svg>`       => true
   `<body ONLOAD="go()">`                                   => true
   `<a href=" java&#10;script:go()">`                       => true
   `<link rel=modulepreload href=a>`                        => true
