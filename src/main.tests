@@ -59,6 +59,7 @@ test "a banner with a script is marked, and exits with 3" with scenarios {
     run = run_command("ad -l limits.json")
     expect run.exit_code == 3 and not run.stdout.contains("eligible")
     expect run.stdout.contains("Only partly checked\n  index.html has a script, which wasn't run\n")
+    expect run.stdout.contains("Unused files, if nothing unchecked needs them")
     expect run.stdout.contains("remove the unused files, if nothing unchecked needs them")
   })
 }

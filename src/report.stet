@@ -28,7 +28,7 @@ pub fn write(
     placements_section(banner, placements, inspection),
     section("Why it's refused", refusal_rows(placements, inspection.verdicts)),
     loads_sections(inspection.loads),
-    section("Unused files", unused_rows(banner), [:left, :right]),
+    section("Unused files{caution(banner)}", unused_rows(banner), [:left, :right]),
     section("Largest savings", saving_rows(banner, savings), [:right]),
   ]
     .filter(text => not text.is_empty())
@@ -177,6 +177,11 @@ fn weight_cell(request: Request) -> Text {
 
 fn row(heading: Str, cells: [Text]) -> List<Text> { [Text(heading)] + cells }
 
+// A script may load a file that nothing else refers to.
+fn caution(banner: Banner) -> Str {
+  if contents.is_fully_checked(banner) { "" } else { ", if nothing unchecked needs them" }
+}
+
 fn unused_rows(banner: Banner) -> Rows {
   contents.unused_files(banner)
     .keys()
@@ -187,10 +192,9 @@ fn unused_rows(banner: Banner) -> Rows {
 const savings_shown = 10
 
 fn saving_rows(banner: Banner, savings: [Saving]) -> Rows {
-  caution = if contents.is_fully_checked(banner) { "" } else { ", if nothing unchecked needs them" }
   savings.first_items(savings_shown).map(saving => {
     (place, advice) = match saving.change {
-      :remove_unused => ("folder", "remove the unused files{caution}")
+      :remove_unused => ("folder", "remove the unused files{caution(banner)}")
       :merge_copies(paths) => ("load", "refer to just one of the identical {paths.join(", ")}")
       :strip_metadata(path) => ("load", "strip the metadata from {path}")
       :use_lower_density(from, to) =>
