@@ -7,9 +7,34 @@
 - **Is a click-through link an "outside address"?** Today it isn't, since nothing loads from it.
 
 ## Rules that must always hold
-1. A banner is never called eligible for a placement whose limits it breaks on any of that placement's screens, and never refused by one whose limits it meets.
+1. A banner is never called eligible for a placement whose limits it breaks on any of that placement's screens, and never refused by one whose limits it meets when it's counted as below.
 2. A file counts once, however often and by whatever spelling it's referred to.
 3. A screen is charged for just one of a picture's alternatives.
 4. Nothing outside the banner's folder is read or counted, whatever its paths and links say.
 5. A banner with scripts is always marked as only partly checked, and its scripts never run.
-6. A file that the banner can load is never listed as unused.
+6. A file that the banner's pages or styles can load is never listed as unused. If only part of the banner was checked, the list carries a warning.
+
+## Other rules
+What's charged:
+- A screen takes the lowest density on offer that's at least its own, or else the highest.
+- The browser is a current one, which takes AVIF, WebP, WOFF2, MP4 and WebM.
+- Where size and density don't settle a choice, the alternative that makes the whole load heaviest is charged. That covers dark mode, rare formats, `@supports`, `@layer`, `calc()` and the width of a nested frame.
+- Selectors aren't matched against the page, so every style's picture and every `@font-face` is charged. A declaration only replaces another that has the same selector and property, and `none` is the only value without a picture that does.
+- A stylesheet is charged on every screen, and its pictures only where its media query may hold.
+- Lazy pictures, preloads, whole videos, the contents of `<noscript>` and `<template>`, and the page that a refresh leads to are all charged.
+- A `data:` address makes no request. An outside address makes one, of unknown weight.
+- An SVG that's shown as a picture loads nothing more. One in a frame, an object or a `<use>` is followed like a page.
+- Icons, and pages of the banner that a link leads to, are in use but aren't charged.
+
+What's refused:
+- Hosts, forbidden content and broken references are judged on the whole banner, including linked pages and alternatives that no screen takes.
+- Every placement refuses a banner with a broken reference: a missing file, a symbolic link, an address that can't be loaded, or a path that leaves the folder. Names are case-sensitive. A path that starts with `/` leaves the folder, and so does one that climbs out and comes back.
+- A link that leads nowhere isn't broken, since it's often a macro such as `%%CLICK_URL%%`.
+- Styles with brackets over 256 deep can't be inspected.
+
+What's only partly checked:
+- Scripts include `on…` attributes and `javascript:` addresses, but not JSON in a `<script>`.
+- Outside addresses, pages and stylesheets in `data:` addresses, framed files that aren't pages, and a tag or a comment that never ends also leave a banner partly checked.
+
+Savings:
+- The ten largest are shown, from unused files, identical files that load together, PNG and JPEG metadata, and using a lower density's files. Each is the most that it could save on one screen, so they don't add up.

@@ -1,0 +1,2 @@
+<!doctype html>
+<img src="img/logo.svg" alt=""> Half price
