@@ -63,6 +63,7 @@ fn with_base(href: Str, written: Str) -> Target {
 
 test with_base {
   "img/", "a.png"              => :file("img/a.png")
+  "img/x/..", "a.png"          => :file("img/a.png")
   "img/page.html", "../a.png"  => :file("a.png")
   "", "a.png"                  => :file("a.png")
   "data:,", "a.png"            => :file("a.png")

@@ -26,6 +26,8 @@ test on_rectangle {
   "(hover) and (min-resolution: 3x)"         => :no
   "(min-width: calc(1px + 2px))"             => :maybe
   "(min-width: nanpx)"                       => :maybe
+  "(orientation: landscape)"                 => :yes
+  "(aspect-ratio: 1/0)"                      => :maybe
   "screen and"                               => :maybe
 }
 

@@ -39,6 +39,7 @@ test gaps_of {
   `<img src="data:,"><a href="https://shop.test/"></a>`  => []
   `<p onclick=a() onload=b()>`                           => [:script]
   `<script src=//a.test/a.js></script>`                  => [:script, :outside("https://a.test/a.js")]
+  `<link rel=preconnect href=//a.test>`                  => [:outside("https://a.test/")]
   `<embed src=a.swf>`                                    => [:framed("a.swf")]
   `<iframe src="data:text/html,<script>"></iframe>`      => [:embedded]
   `<iframe src="data:text/html,<script>a.png"></iframe>` => [:embedded]

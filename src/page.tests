@@ -33,6 +33,7 @@ test loads {
   `<picture><source srcset=a><img src=b><img src=c>`           => "picture a, picture c"
   `<source srcset=a><img src=b>`                               => "picture b"
   `<video poster=a><source src=b type=video/ogg><source src=c><source src=d>` => "picture a, video b|c"
+  `<video><source src=a type="video/webm; codecs=vp9"><source src=b type=video/mp4>` => "video a"
   `<audio src=a><source src=b><track src=c></audio>`           => "other c, audio a"
   `<iframe src=a.html></iframe><embed src="b.png?1"><object data=c.svg>` => "frame a.html, picture b.png, frame c.svg"
   `<iframe src=a srcdoc="<img src=b>"></iframe>`               => "picture b"

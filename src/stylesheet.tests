@@ -49,6 +49,8 @@ fn competes(first: Str, second: Str) -> Bool { subjects(first) == subjects(secon
 test competes {
   `a > b { background: url(x) }`, `@media print{a>b{BACKGROUND-IMAGE:url(y)}}` => true
   `a, b { mask: url(x) }`, `a,b { @media print { -webkit-mask: url(y) } }`     => true
+  `a { border-image: url(x) 3 }`, `a { border-image-source: url(y) }`          => true
+  `a { list-style: url(x) }`, `a { list-style-image: url(y) }`                 => true
   `a b { background: url(x) }`, `ab { background: url(y) }`                    => false
   `a { background: url(x) }`, `a { mask: url(y) }`                             => false
   `a { --x: url(x) }`, `a { --X: url(y) }`                                     => false
