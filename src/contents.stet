@@ -1,12 +1,23 @@
 // What a banner has on any screen: its kinds of content, its broken references, what couldn't be
 // checked, and what it never uses.
-import ./address { FilePath }
+import ./address { FilePath, Target }
 import ./banner { Banner, Mention }
 import ./kind { Kind }
 
 fn is_script(mention: Mention) -> Bool { mention.kind == :script or mention.target is :script }
 
+// A javascript: address is a script whatever it's used as. Scripts and frames need no address.
+pub spec fn counts_as(mention: Mention, kind: Kind) -> Bool {
+  match mention.target {
+    :script => kind == :script or kind == mention.kind
+    :nothing => kind == mention.kind and kind is :script | :frame
+    :file(_) | :outside(_) | :embedded | :escapes(_) | :invalid(_) => kind == mention.kind
+  }
+}
+
 pub fn has_kind(banner: Banner, kind: Kind) -> Bool {
+  claim result == any mention in banner.mentions { counts_as(mention, kind) }
+
   banner.mentions.any(mention => match kind {
     :script => is_script(mention)
     :frame => mention.kind == :frame  // Even an empty frame is a frame.
@@ -33,7 +44,13 @@ pub fn outside_hosts(banner: Banner) -> Set<Text> {
 
 pub type Fault = missing(FilePath) | escapes(Text) | invalid(Text)
 
+pub spec fn is_broken(banner: Banner, target: Target) -> Bool {
+  target is :escapes(_) | :invalid(_) or (target is :file(path) and not banner.files.has(path))
+}
+
 pub fn fault_in(banner: Banner, mention: Mention) -> Fault? {
+  claim (result is not none) == is_broken(banner, mention.target)
+
   match mention.target {
     :file(path) => if banner.files.has(path) { none } else { :missing(path) }
     :escapes(written) => :escapes(written)
@@ -67,7 +84,26 @@ pub fn gap_in(banner: Banner, mention: Mention) -> Gap? {
   }
 }
 
+// Whether it's no script, and all that it could lead to has been read.
+spec fn is_seen_through(banner: Banner, mention: Mention) -> Bool {
+  mention.kind != :script and match mention.target {
+    :script | :outside(_) => false
+    :embedded => mention.kind is not :frame | :stylesheet
+    :file(path) => mention.kind != :frame or banner.pages.has(path) or not banner.files.has(path)
+    :nothing | :escapes(_) | :invalid(_) => true
+  }
+}
+
+pub spec fn hides_nothing(banner: Banner) -> Bool {
+  (every mention in banner.mentions { is_seen_through(banner, mention) })
+    and every _, pages in banner.pages {
+      every page in pages { not page.is_cut_short }
+    }
+}
+
 pub fn is_fully_checked(banner: Banner) -> Bool {
+  claim result == hides_nothing(banner)
+
   banner.mentions.all(mention => gap_in(banner, mention) is none)
     and cut_short_pages(banner).is_empty()
 }

@@ -24,7 +24,19 @@ pub type Load { pub readonly requests: List<Request> = [] }
     every j in 0..i { @requests[i] != @requests[j] }
   }
 
-pub fn Load.bytes(self) -> Int { @requests.sum(request => request.bytes()) }
+// The sizes of the requested files, added up exactly.
+pub spec fn weight_of(requests: [Request]) -> Int {
+  requests.sum(request => match request {
+    :file(_, size) => size
+    :outside(_) => 0
+  })
+}
+
+pub fn Load.bytes(self) -> Int {
+  claim result == weight_of(@requests)
+
+  @requests.sum(request => request.bytes())
+}
 
 // Returns the heaviest load that a browser could come to, which also has the most requests.
 pub fn worst_case(choices: [Choice]) -> Load {

@@ -40,7 +40,19 @@ pub fn read(source: [u8]) -> List<Placement> { json.decode_strict<LimitsFile>(so
 pub fn Placement.dimensions(self) -> Dimensions { Dimensions { width: @width, height: @height } }
 
 // "*.cdn.example" covers every host below cdn.example, but not that host itself.
+pub spec fn covers(pattern: [u8], host: [u8]) -> Bool {
+  if pattern is ['*', '.', ..] { is_below(host, pattern[2..]) } else { host == pattern }
+}
+
+// The domain has to be whole names at the host's end, so evilcdn.example isn't below cdn.example.
+spec fn is_below(host: [u8], domain: [u8]) -> Bool {
+  dot = host.size - domain.size - 1
+  dot >= 0 and host[dot] == '.' and host[dot + 1..] == domain
+}
+
 pub fn Placement.allows(self, host: Str) -> Bool {
+  claim result == any pattern in @allowed_hosts { covers(pattern, host) }
+
   @allowed_hosts.any(pattern => {
     if pattern.starts_with("*.") { host.ends_with(pattern[1..]) } else { host == pattern }
   })

@@ -2,8 +2,8 @@
 import ./banner { Banner }
 import ./contents
 import ./kind { Kind }
-import ./load { Load }
-import ./placement { Placement }
+import ./load { Load, weight_of }
+import ./placement { Placement, covers }
 import ./screen { Density, Dimensions, Screen }
 import ./trace
 
@@ -33,24 +33,30 @@ spec fn is_within(amount: Int, limit: Size?) -> Bool {
   if limit is some(most) { amount <= most } else { true }
 }
 
+// These don't call the code that adds up bytes or recognizes a host, a kind or a broken reference,
+// so a slip in that code can't change what's claimed.
 spec fn meets_limits(banner: Banner, placement: Placement, loads: Map<Screen, Load>) -> Bool {
   meets_content_limits(banner, placement) and meets_load_limits(banner, placement, loads)
 }
 
 spec fn meets_content_limits(banner: Banner, placement: Placement) -> Bool {
   (banner.declared_size() is none or banner.declared_size() == placement.dimensions())
-    and not contents.has_faults(banner)
-    and is_within(contents.folder_bytes(banner), placement.max_folder_bytes)
-    and (every kind in placement.forbids { not contents.has_kind(banner, kind) })
+    and is_within(banner.files.values().sum(), placement.max_folder_bytes)
+    and (every mention in banner.mentions { not contents.is_broken(banner, mention.target) })
+    and (every kind in placement.forbids {
+      every mention in banner.mentions { not contents.counts_as(mention, kind) }
+    })
     and (every mention in banner.mentions {
-      if mention.target is :outside(outside) { placement.allows(outside.host) }
+      if mention.target is :outside(outside) {
+        any pattern in placement.allowed_hosts { covers(pattern, outside.host) }
+      }
     })
 }
 
 spec fn meets_load_limits(banner: Banner, placement: Placement, loads: Map<Screen, Load>) -> Bool {
   every density in placement.densities {
     loads.get(screen_for(banner, placement, density)) is some(load)
-      and is_within(load.bytes(), placement.max_bytes)
+      and is_within(weight_of(load.requests), placement.max_bytes)
       and is_within(load.requests.size, placement.max_requests)
   }
 }
@@ -75,6 +81,11 @@ pub fn inspect(banner: Banner, placements: [Placement]) -> Inspection {
     }
   }
 
+  // Nor is one marked as partly checked without a reason.
+  claim every verdict in result.verdicts {
+    if verdict is not :refused(_) { (verdict is :eligible) == contents.hides_nothing(banner) }
+  }
+
   var loads = Map<Screen, Load>()
   for placement in placements {
     for density in placement.densities {
@@ -89,7 +100,7 @@ pub fn inspect(banner: Banner, placements: [Placement]) -> Inspection {
 
 fn judge(banner: Banner, placement: Placement, loads: Map<Screen, Load>) -> Verdict {
   claim (result is :refused(_)) == not meets_limits(banner, placement, loads)
-  claim if result is :eligible { contents.is_fully_checked(banner) }
+  claim if result is not :refused(_) { (result is :eligible) == contents.hides_nothing(banner) }
 
   refusals = content_refusals(banner, placement) + load_refusals(banner, placement, loads)
   if not refusals.is_empty() { return :refused(refusals) }
