@@ -10,9 +10,16 @@ fn kinds(source: Str) -> List<Kind> {
 }
 
 test kinds {
-  `<svg><path fill="url(#glow)"/></svg>`                            => []
-  `<iframe src="javascript:go()"></iframe>`                         => [:frame, :script]
-  `<iframe srcdoc="<video src=a.mp4>"></iframe>`                    => [:frame, :video]
+  `<iframe></iframe>`                            => [:frame]
+  `<link rel=stylesheet href=a.css><audio src=a.mp3><track src=a.vtt>` => [:stylesheet, :audio, :other]
+  `<embed src=a.mp4><object data=a.wav></object><iframe src=a.png>` => [:picture, :video, :audio]
+  `<link rel=preload as=font href=a><link rel=prefetch as=script href=b>` => [:script, :font]
+  `<svg><a><set attributeName=href to="javascript:go()"/></a></svg>` => [:script]
+  `<svg><a><animate attributeName=href values="#a; javascript:go()"/>` => [:script]
+  `<svg><a x:href="javascript:go()"/></svg>`     => [:script]
+  `<svg><path fill="url(#glow)"/></svg>`         => []
+  `<iframe src="javascript:go()"></iframe>`      => [:frame, :script]
+  `<iframe srcdoc="<video src=a.mp4>"></iframe>` => [:frame, :video]
   `<style>@media print { @font-face { src: url(data:,) } }</style>` => [:font]
 }
 

@@ -2,7 +2,7 @@
 import ./address { Base, Target }
 import ./condition { Condition }
 import ./css_syntax
-import ./html_parser { HtmlParser, Tag }
+import ./html_parser { Attribute, HtmlParser, Tag }
 import ./kind { Kind }
 import ./offer { Candidate, Offer }
 import ./screen { Dimensions, Pixels }
@@ -123,12 +123,17 @@ fn Reader.read_common_attributes(edit self, tag: Tag) {
       ) {
         @add_inline_style("{attribute.name}: {attribute.value}")
       }
-      "action" | "formaction" | "href" | "xlink:href" => if @base.resolve(attribute.value)
-          is :script {
-        @note(:script, :script)
-      }
-      name => if name.starts_with("on") { @note(:script, :script) }
+      else => if @runs_script(attribute) { @note(:script, :script) }
     }
+  }
+}
+
+fn Reader.runs_script(self, attribute: Attribute) -> Bool {
+  // An SVG animation can give a link its address, and an SVG file chooses its own name for xlink.
+  match attribute.name.cut_last(':').1 else attribute.name {
+    "action" | "formaction" | "from" | "href" | "to" => @base.resolve(attribute.value) is :script
+    "values" => attribute.value.split(';').any(value => @base.resolve(value) is :script)
+    else => attribute.name.starts_with("on")
   }
 }
 
@@ -222,7 +227,7 @@ fn read_ad_size(content: Str) -> Dimensions? {
 }
 
 fn Reader.read_iframe(edit self, tag: Tag) {
-  source = tag.get("srcdoc") else return @add_frame(tag.get("src"))
+  source = tag.get("srcdoc") else return @add_frame(tag.get("src") else "")
   @inline_frames.push((source, @base))
   @note(:frame, :nothing)
   if tag.get("src") is some(written) { @page.links.push(@base.resolve(written)) }
