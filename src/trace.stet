@@ -1,11 +1,10 @@
 // Follows a banner from its first page, to find what one screen loads.
 import ./address { FilePath, Target }
 import ./banner { Banner }
-import ./condition { Truth }
+import ./cascade
 import ./load { Choice, Load, Request }
 import ./offer
 import ./screen { Screen }
-import ./stylesheet { Declaration, Rule }
 
 pub fn load_on(banner: Banner, screen: Screen) -> Load {
   load.worst_case(choices_on(banner, screen))
@@ -28,7 +27,9 @@ fn choices_on(banner: Banner, screen: Screen) -> List<Choice> {
         }
       }
 
-      add_styles(banner, page.styles, page_screen, edit choices)
+      for offers in cascade.loaded_by(banner, page.styles, page_screen) {
+        add_choice(banner, offer.possible_targets(offers, page_screen), edit choices)
+      }
     }
 
     done += 1
@@ -51,53 +52,4 @@ fn request_for(banner: Banner, target: Target) -> Request? {
     :outside(outside) => :outside(outside.address)
     :embedded | :script | :nothing | :escapes(_) | :invalid(_) => none
   }
-}
-
-// A declaration that applies on the screen, or may.
-data Contender { declaration: read Declaration, truth: Truth }
-
-fn add_styles(banner: Banner, styles: [Rule], screen: Screen, edit choices: Set<Choice>) {
-  var contenders = Map<Text, List<Contender>>(), opened = Set<(FilePath, Truth)>()
-
-  // Rules come off this stack last first, which is their order of strength. So a sheet that's
-  // imported again has nothing new to say.
-  var waiting = List<(read Rule, Truth)>()
-  for rule in styles { waiting.push((rule, :yes)) }
-  while waiting.pop() is some((rule, outer)) {
-    match rule {
-      :imports(sheet) => {
-        add_choice(banner, [sheet.target], edit choices)
-        truth = condition.both(outer, sheet.condition.on(screen))
-        if banner.file_at(sheet.target) is some(path) and opened.add((path, truth)) {
-          for inner in banner.sheets[path] { waiting.push((inner, truth)) }
-        }
-      }
-      :declares(declaration) => {
-        truth = condition.both(outer, declaration.condition.on(screen))
-        if truth == :no { continue }
-        for subject in declaration.subjects {
-          contenders.get_or_insert(subject, []).push(Contender { declaration, truth })
-        }
-      }
-    }
-  }
-
-  for _, rivals in contenders {
-    for targets in winning_layers(rivals, screen) { add_choice(banner, targets, edit choices) }
-  }
-}
-
-// Returns what each layer may show, from declarations for one selector and property, latest first.
-fn winning_layers(rivals: [Contender], screen: Screen) -> List<List<Target>> {
-  var layers = List<List<Target>>()
-  for rival in rivals.sorted_by(each => not each.declaration.is_important) {
-    for at, offers in rival.declaration.layers {
-      if at == layers.size { layers.push([]) }
-      layers[at].append(offer.possible_targets(offers, screen))
-    }
-
-    if rival.truth == :yes { break }
-  }
-
-  layers
 }
