@@ -30,9 +30,22 @@ pub table Comparison | symbol: Str {
   above              | ">"
 }
 
+// A float that's kept as its bits, so that what holds it can be in a Set.
+pub type Amount { bits: u64 }
+
+pub fn Amount.new(value: F64) -> Amount { Amount { bits: value.bits() } }
+pub fn Amount.value(self) -> F64 { F64.from_bits(@bits) }
+
+// How far one answer to a question holds: throughout the browser, as for dark mode, in one page, as
+// for a frame's width, or only for the element that asks.
+pub type Scope = browser | page | element
+
+pub fn narrowest(scopes: [Scope]) -> Scope { scopes.max_by(scope => Int(scope)) else :browser }
+
 pub type Condition =
   | fixed(Truth)
-  | compare(Feature, Comparison, F64)
+  | question(Scope, Text)  // the screen doesn't answer it, but the same text gets the same answer
+  | compare(Feature, Comparison, Amount)
   | all_of(List<Condition>)
   | any_of(List<Condition>)
   | none_of(List<Condition>)
@@ -43,9 +56,10 @@ pub const unknown: Condition = :fixed(:maybe)
 pub fn Condition.on(self, screen: Screen) -> Truth {
   match self {
     :fixed(truth) => truth
-    :compare(feature, comparison, value) => {
+    :question(_, _) => :maybe
+    :compare(feature, comparison, amount) => {
       actual = measure(feature, screen) else return :maybe
-      if holds(actual, comparison, value) { :yes } else { :no }
+      if holds(actual, comparison, amount.value()) { :yes } else { :no }
     }
     :all_of(parts) => {
       var truth = Truth.yes
@@ -61,6 +75,35 @@ fn any_on(conditions: [Condition], screen: Screen) -> Truth {
   var truth = Truth.no
   for condition in conditions { truth = either(truth, condition.on(screen)) }
   truth
+}
+
+// Returns the condition without the parts that the screen settles.
+pub fn Condition.left_open(self, screen: Screen) -> Condition {
+  truth = @on(screen)
+  if truth != :maybe { return :fixed(truth) }
+
+  open: Condition = match self {
+    :all_of(parts) => :all_of(open_parts(parts, screen))
+    :any_of(parts) => :any_of(open_parts(parts, screen))
+    :none_of(parts) => :none_of(open_parts(parts, screen))
+    :fixed(_) | :question(_, _) | :compare(_, _, _) => self
+  }
+
+  if open is :all_of([only]) | :any_of([only]) { only } else { open }
+}
+
+fn open_parts(parts: [Condition], screen: Screen) -> List<Condition> {
+  parts.filter_map(part => if part.on(screen) == :maybe { part.left_open(screen) } else { none })
+}
+
+pub fn Condition.scope(self) -> Scope {
+  match self {
+    :fixed(:maybe) => :element  // Nothing says that two of these ask the same thing.
+    :fixed(_) | :compare(:resolution, _, _) => :browser
+    :compare(_, _, _) => :page
+    :question(scope, _) => scope
+    :all_of(parts) | :any_of(parts) | :none_of(parts) => narrowest(parts.map(part => part.scope()))
+  }
 }
 
 fn measure(feature: Feature, screen: Screen) -> F64? {
@@ -92,15 +135,22 @@ fn is_keyword(node: Node, keyword: Str) -> Bool {
   node is :word(word) and word.equals_no_case_ascii(keyword)
 }
 
+fn question_in(nodes: [Node]) -> Condition {
+  text = nodes.map(node => css_syntax.spelling([node])).join(" ").lower_ascii()
+  is_about_size =
+    ["width", "height", "aspect-ratio", "orientation"].any(name => text.contains(name))
+  :question(if is_about_size { :page } else { :browser }, text)
+}
+
 fn read_query(nodes: [Node]) -> Condition {
-  first = nodes.first() else return unknown
+  first = nodes.first() else return question_in(nodes)
   if is_keyword(first, "not") { return :none_of([read_terms(nodes[1..])]) }
   read_terms(if is_keyword(first, "only") { nodes[1..] } else { nodes })
 }
 
 // Reads terms that are all joined by `and`, or all by `or`.
 fn read_terms(nodes: [Node]) -> Condition {
-  if nodes.size % 2 == 0 { return unknown }
+  if nodes.size % 2 == 0 { return question_in(nodes) }
 
   var terms = List<Condition>(), joins = List<Node>()
   for at, node in nodes {
@@ -108,28 +158,33 @@ fn read_terms(nodes: [Node]) -> Condition {
   }
 
   if joins.all(join => is_keyword(join, "and")) { return :all_of(terms) }
-  if joins.all(join => is_keyword(join, "or")) { :any_of(terms) } else { unknown }
+  if joins.all(join => is_keyword(join, "or")) { :any_of(terms) } else { question_in(nodes) }
 }
 
 fn read_term(node: Node) -> Condition {
   if is_keyword(node, "all") or is_keyword(node, "screen") { return always }
   if node is :word(_) { return :fixed(:no) }  // Another medium, such as print.
 
-  :call("", inner) = node else return unknown
+  :call("", inner) = node else return question_in([node])
   nodes = css_syntax.without_spaces(inner)
   if nodes.any(each => each is :call("", _)) { return read_query(nodes) }
 
   text = css_syntax.spelling(nodes).lower_ascii()
   match text.cut(':') {
-    (name, some(value)) => read_plain_test(name, value) else unknown
-    (_, none) => read_range(text) else unknown
+    (name, some(value)) => read_plain_test(name, value) else question_in(nodes)
+    (_, none) => read_range(text) else question_in(nodes)
   }
 }
 
 // Reads a test such as (min-width: 300px).
 fn read_plain_test(name: Str, value: Str) -> Condition? {
-  if name == "orientation" and value == "portrait" { return :compare(:aspect_ratio, :at_most, 1.0) }
-  if name == "orientation" and value == "landscape" { return :compare(:aspect_ratio, :above, 1.0) }
+  if name == "orientation" and value == "portrait" {
+    return :compare(:aspect_ratio, :at_most, Amount(1.0))
+  }
+
+  if name == "orientation" and value == "landscape" {
+    return :compare(:aspect_ratio, :above, Amount(1.0))
+  }
 
   standard = name.trim_prefix("-webkit-").trim_prefix("-o-").replace("-moz-", "")
   if standard.strip_prefix("min-") is some(feature) { return read_test(feature, :at_least, value) }
@@ -166,11 +221,11 @@ table mirrored(comparison: Comparison) -> Comparison {
 
 fn read_test(feature: Str, comparison: Comparison, value: Str) -> Condition? {
   match feature {
-    "width" => :compare(:width, comparison, try read_pixels(value))
-    "height" => :compare(:height, comparison, try read_pixels(value))
-    "aspect-ratio" => :compare(:aspect_ratio, comparison, try read_ratio(value))
-    "device-pixel-ratio" => :compare(:resolution, comparison, try read_ratio(value))
-    "resolution" => :compare(:resolution, comparison, try read_resolution(value))
+    "width" => :compare(:width, comparison, Amount(try read_pixels(value)))
+    "height" => :compare(:height, comparison, Amount(try read_pixels(value)))
+    "aspect-ratio" => :compare(:aspect_ratio, comparison, Amount(try read_ratio(value)))
+    "device-pixel-ratio" => :compare(:resolution, comparison, Amount(try read_ratio(value)))
+    "resolution" => :compare(:resolution, comparison, Amount(try read_resolution(value)))
     else => none
   }
 }

@@ -50,3 +50,37 @@ test "a range means the same from either side" (comparison: Comparison, offset: 
   expect (on_rectangle("(width {comparison.symbol} {width}px)") == :yes) == expected
   expect (on_rectangle("({width}px {mirrored(comparison).symbol} width)") == :yes) == expected
 }
+
+fn open_in_frame(queries: Str) -> Condition {
+  read_media(css_syntax.parse(queries)).left_open(Screen { viewport: none, density: 2 })
+}
+
+fn ask_the_same(first: Str, second: Str) -> Bool { open_in_frame(first) == open_in_frame(second) }
+
+test ask_the_same {
+  "(hover: none)", "print, screen and (HOVER:none) and (resolution: 2x)" => true
+  "(min-width: 16px)", "(width >= 1em)"  => true
+  "(hover: none)", "(hover: hover)"      => false
+  "(hover)", "not (hover)"               => false
+  "(min-width: 1px)", "(max-width: 1px)" => false
+}
+
+fn scope_in_frame(queries: Str) -> Scope { open_in_frame(queries).scope() }
+
+test scope_in_frame {
+  "(prefers-color-scheme: dark)"        => :browser
+  "(hover), print and (width: 1px)"     => :browser
+  "(hover) and (orientation: portrait)" => :page
+  "not (min-width: calc(1px + 2px))"    => :page
+}
+
+test "what's left open is as true as the whole condition" (whole: Condition, screen: Screen) {
+  expect whole.left_open(screen).on(screen) == whole.on(screen)
+}
+
+test "what a frame leaves open decides as the whole condition would, at any size" (
+  whole: Condition,
+  screen: Screen,
+) {
+  expect whole.left_open(Screen { ..screen, viewport: none }).on(screen) == whole.on(screen)
+}

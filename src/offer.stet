@@ -1,16 +1,20 @@
 // Alternatives, such as a picture's sources or a font's formats, and which of them a screen takes.
 import ./address { Base, Target }
-import ./condition { Condition, Truth }
+import ./condition { Amount, Condition }
 import ./css_syntax { Node }
 import ./screen { Screen }
 
 // What a srcset says about a file: the density that it's drawn for, or its width in pixels.
-pub type Sharpness = density(F64) | width(Int)
-pub data Candidate { target: Target, sharpness: Sharpness = :density(1.0) }
+pub type Sharpness = density(Amount) | width(Int)
+pub data Candidate { target: Target, sharpness: Sharpness = :density(Amount(1.0)) }
 
 // One entry of a `sizes` attribute, which says how wide a picture is drawn.
 pub data DrawnWidth { condition: Condition, length: Length }
-pub type Length = pixels(F64) | percent_of_viewport(F64) | unknown
+
+pub type Length =
+  | pixels(Amount)
+  | percent_of_viewport(Amount)
+  | formula(Text)  // such as calc(…), which isn't worked out
 
 // A browser takes the first offer whose condition holds, and then one of its candidates.
 pub data Offer { condition: Condition, candidates: List<Candidate>, sizes: List<DrawnWidth> = [] }
@@ -45,15 +49,15 @@ fn possible_widths(sizes: [DrawnWidth], screen: Screen) -> List<F64?> {
     if truth == :yes { return widths }
   }
 
-  widths.push(Length.percent_of_viewport(100.0).on(screen))
+  widths.push(Length.percent_of_viewport(Amount(100.0)).on(screen))
   widths
 }
 
 fn Length.on(self, screen: Screen) -> F64? {
   match self {
-    :pixels(pixels) => pixels
-    :percent_of_viewport(percent) => F64(try screen.viewport?.width) * percent / 100.0
-    :unknown => none
+    :pixels(pixels) => pixels.value()
+    :percent_of_viewport(percent) => F64(try screen.viewport?.width) * percent.value() / 100.0
+    :formula(_) => none
   }
 }
 
@@ -61,7 +65,7 @@ fn targets_at(candidates: [Candidate], drawn_width: F64?, screen: Screen) -> Lis
   var densities = List<F64>()
   for candidate in candidates {
     densities.push(match candidate.sharpness {
-      :density(density) => density
+      :density(density) => density.value()
       :width(width) => F64(width) / (drawn_width else return candidates.map(each => each.target))
     })
   }
@@ -104,11 +108,11 @@ pub fn read_srcset(srcset: Str, base: Base) -> List<Candidate> {
 fn read_sharpness(descriptor: Str) -> Sharpness? {
   // A height may come with a width, and has no effect.
   words = descriptor.words().filter(word => not word.ends_with("h"))
-  if words.is_empty() { return :density(1.0) }
+  if words.is_empty() { return :density(Amount(1.0)) }
 
   [word] = words else return none
   if word.strip_suffix("w")?.parse_digits(10) is some(width) and width > 0 { return :width(width) }
-  :density(try condition.read_amount(word, "x"))
+  :density(Amount(try condition.read_amount(word, "x")))
 }
 
 pub fn read_sizes(nodes: [Node]) -> List<DrawnWidth> {
@@ -120,18 +124,18 @@ pub fn read_sizes(nodes: [Node]) -> List<DrawnWidth> {
 }
 
 fn read_length(text: Str) -> Length {
-  if condition.read_pixels(text) is some(pixels) { return :pixels(pixels) }
-  :percent_of_viewport(condition.read_amount(text, "vw") else return :unknown)
+  if condition.read_pixels(text) is some(pixels) { return :pixels(Amount(pixels)) }
+  :percent_of_viewport(Amount(condition.read_amount(text, "vw") else return :formula(text)))
 }
 
 // Whether current browsers take a media type, or a font format.
-pub fn support_for(format: Str) -> Truth {
+pub fn support_for(format: Str) -> Condition {
   match format.cut(';').0.trim().lower_ascii() {
     "" | "image/avif" | "image/gif" | "image/jpeg" | "image/png" | "image/svg+xml" | "image/webp" =>
-      :yes
-    "audio/mp4" | "audio/mpeg" | "video/mp4" | "video/webm" => :yes
-    "opentype" | "truetype" | "woff" | "woff2" => :yes
-    "embedded-opentype" | "svg" => :no
-    else => :maybe
+      condition.always
+    "audio/mp4" | "audio/mpeg" | "video/mp4" | "video/webm" => condition.always
+    "opentype" | "truetype" | "woff" | "woff2" => condition.always
+    "embedded-opentype" | "svg" => :fixed(:no)
+    else => :question(:browser, "format {format}")
   }
 }

@@ -286,7 +286,7 @@ fn Reader.set_offer(self, tag: Tag, set: Str, sizes: Str, take when: Condition) 
 }
 
 fn Reader.read_source(edit self, tag: Tag) {
-  when = Condition.all_of([:fixed(offer.support_for(word(tag, "type"))), media(tag)])
+  when = Condition.all_of([offer.support_for(word(tag, "type")), media(tag)])
   if tag.get("src") is some(written) and edit @player is some(player) {
     player.offers.push(Offer.only(@base.resolve(written), when))
     return

@@ -1,6 +1,6 @@
 // Finds what a stylesheet imports, and which of its declarations load pictures or fonts.
 import ./address { Base, Target }
-import ./condition { Condition }
+import ./condition { Amount, Condition }
 import ./css_syntax { Node }
 import ./kind { Kind }
 import ./offer { Candidate, Offer }
@@ -68,7 +68,8 @@ fn Context.entered(self, prelude: [Node], block: [Node]) -> Context {
   match name {
     "media" => @only_if(condition.read_media(prelude[1..]))
     // A rule in one of these may not apply, or may not win, so it never hides an earlier rule.
-    "container" | "layer" | "starting-style" | "supports" => @only_if(condition.unknown)
+    "container" | "layer" | "starting-style" => @only_if(condition.unknown)
+    "supports" => @only_if(:question(:browser, css_syntax.spelling(prelude)))
     "font-face" => Context { ..self, selectors: [own_selector(block, @base)], is_font_face: true }
     else => Context { ..self, selectors: ["{outer}\{{selector_text(prelude)}"] }
   }
@@ -151,8 +152,7 @@ fn read_fallbacks(value: [Node], base: Base) -> List<Offer> {
   var offers = List<Offer>()
   for item in css_syntax.items(value) {
     match item {
-      [:url(written), ..] =>
-        offers.push(Offer.only(base.resolve(written), :fixed(support_in(item))))
+      [:url(written), ..] => offers.push(Offer.only(base.resolve(written), support_in(item)))
       [:call("image-set" | "-webkit-image-set", set), ..] =>
         offers.append(read_image_set(set, base))
       else => {}
@@ -163,7 +163,7 @@ fn read_fallbacks(value: [Node], base: Base) -> List<Offer> {
 }
 
 // Looks for the format("woff2") or type("image/avif") that may follow an address.
-fn support_in(item: [Node]) -> condition.Truth {
+fn support_in(item: [Node]) -> Condition {
   for node in item {
     if node is :call("format" | "type", arguments)
         and css_syntax.trim(arguments) is [:string(format) | :word(format), ..] {
@@ -171,7 +171,7 @@ fn support_in(item: [Node]) -> condition.Truth {
     }
   }
 
-  :yes
+  condition.always
 }
 
 fn add_layers(value: [Node], base: Base, edit layers: List<List<Offer>>) {
@@ -187,7 +187,7 @@ fn add_layers(value: [Node], base: Base, edit layers: List<List<Offer>>) {
 
 // A browser chooses among the formats that it knows, which may be all or only the common ones.
 fn read_image_set(set: [Node], base: Base) -> List<Offer> {
-  var all = List<Candidate>(), common = List<Candidate>()
+  var all = List<Candidate>(), common = List<Candidate>(), formats = List<Condition>()
   for item in css_syntax.items(set) {
     [:url(written) | :string(written), ..] = item else continue
     densities = item.filter_map(node => if node is :word(word) {
@@ -196,14 +196,15 @@ fn read_image_set(set: [Node], base: Base) -> List<Offer> {
       none
     })
 
-    sharpness = offer.Sharpness.density(densities.first() else 1.0)
+    sharpness = offer.Sharpness.density(Amount(densities.first() else 1.0))
     candidate = Candidate { target: base.resolve(written), sharpness }
     all.push(candidate)
-    if support_in(item) == :yes { common.push(candidate) }
+    formats.push(support_in(item))
+    if support_in(item) == condition.always { common.push(candidate) }
   }
 
   [
-    Offer { condition: condition.unknown, candidates: all },
+    Offer { condition: :all_of(formats), candidates: all },
     Offer { condition: condition.always, candidates: common },
   ]
 }
