@@ -1,5 +1,5 @@
 // Decides what a page's styles load on one screen, where some declarations replace others.
-import ./address { FilePath }
+import ./address { FilePath, Target }
 import ./banner { Banner }
 import ./condition { Condition, Truth }
 import ./offer { Offer }
@@ -11,35 +11,63 @@ data Contender { declaration: read Declaration, condition: Condition }
 
 // Returns the offers for each stylesheet, picture and font that loads.
 pub fn loaded_by(banner: Banner, styles: [Rule], screen: Screen) -> List<List<Offer>> {
-  var loaded = List<List<Offer>>()
-  var contenders = Map<Text, List<Contender>>(), opened = Set<(FilePath, Truth)>()
+  (sheets, contenders) = follow_imports(banner, styles, screen)
+  var by_subject = Map<Text, List<Size>>()
+  for at, contender in contenders {
+    for subject in contender.declaration.subjects { by_subject.get_or_insert(subject, []).push(at) }
+  }
+
+  // Selectors that are always listed together have the same winner.
+  var loaded: List<List<Offer>> = sheets.map(sheet => [Offer.only(sheet)])
+  for rivals in Set.of(by_subject.values()) {
+    loaded.append(layers_of(possible_winners(rivals.map(at => contenders[at])), screen))
+  }
+
+  loaded
+}
+
+// Returns the sheets that are fetched, and the declarations that may apply, latest first.
+fn follow_imports(
+  banner: Banner,
+  styles: [Rule],
+  screen: Screen,
+) -> (List<Target>, List<Contender>) {
+  var sheets = List<Target>(), found = List<(read Declaration, Condition)>()
+  var opened = Map<FilePath, Set<Truth>>(), has_lost_condition = false
 
   // Rules come off this stack last first, which is their order of strength. So a sheet that's
-  // imported again has nothing new to say.
-  var waiting = List<(read Rule, Truth)>()
-  for rule in styles { waiting.push((rule, :yes)) }
+  // imported again has no new declarations, though it may have a new condition for them.
+  var waiting = List<(read Rule, Condition)>()
+  for rule in styles { waiting.push((rule, condition.always)) }
   while waiting.pop() is some((rule, outer)) {
     match rule {
       :imports(sheet) => {
-        loaded.push([Offer.only(sheet.target)])
-        truth = condition.both(outer, sheet.condition.on(screen))
-        if banner.file_at(sheet.target) is some(path) and opened.add((path, truth)) {
-          for inner in banner.sheets[path] { waiting.push((inner, truth)) }
+        sheets.push(sheet.target)
+        path = banner.file_at(sheet.target) else continue
+        when = nested(outer, sheet.condition, screen)
+        if when.on(screen) == :maybe and opened.has(path) { has_lost_condition = true }
+        if opened.get_or_insert(path, Set()).add(when.on(screen)) {
+          for inner in banner.sheets[path] { waiting.push((inner, when)) }
         }
       }
-      :declares(declaration) => {
-        truth = condition.both(outer, declaration.condition.on(screen))
-        if truth == :no { continue }
-        for subject in declaration.subjects {
-          contenders.get_or_insert(subject, [])
-            .push(Contender { declaration, condition: :fixed(truth) })
-        }
-      }
+      :declares(declaration) => found.push((declaration, outer))
     }
   }
 
-  for _, rivals in contenders { loaded.append(layers_of(possible_winners(rivals), screen)) }
-  loaded
+  var contenders = List<Contender>()
+  for (declaration, outer) in found {
+    trusted: Condition = if has_lost_condition { :fixed(outer.on(screen)) } else { outer }
+    when = Condition.all_of([trusted, declaration.condition]).left_open(screen)
+    if when != :fixed(:no) { contenders.push(Contender { declaration, condition: when }) }
+  }
+
+  (sheets, contenders)
+}
+
+// Two open conditions become an unknown one, so that they don't pile up along a chain of imports.
+fn nested(outer: Condition, inner: Condition, screen: Screen) -> Condition {
+  if outer.on(screen) == :maybe and inner.on(screen) == :maybe { return condition.unknown }
+  Condition.all_of([outer, inner]).left_open(screen)
 }
 
 // Takes the declarations for one selector and property, latest first. Returns the strongest first.

@@ -1,6 +1,6 @@
 // Alternatives, such as a picture's sources or a font's formats, and which of them a screen takes.
 import ./address { Base, Target }
-import ./condition { Amount, Condition }
+import ./condition { Amount, Condition, Scope }
 import ./css_syntax { Node }
 import ./screen { Screen }
 
@@ -15,6 +15,7 @@ pub type Length =
   | pixels(Amount)
   | percent_of_viewport(Amount)
   | formula(Text)  // such as calc(…), which isn't worked out
+  | laid_out       // the element's own width
 
 // A browser takes the first offer whose condition holds, and then one of its candidates.
 pub data Offer { condition: Condition, candidates: List<Candidate>, sizes: List<DrawnWidth> = [] }
@@ -40,6 +41,37 @@ pub fn possible_targets(offers: [Offer], screen: Screen) -> List<Target> {
   targets
 }
 
+// Returns the offers without what the screen settles, so that two lists can be compared.
+pub fn left_open(offers: [Offer], screen: Screen) -> List<Offer> {
+  var open = List<Offer>()
+  for offer in offers {
+    truth = offer.condition.on(screen)
+    if truth != :no { open.push(offer.left_open(screen)) }
+    if truth == :yes { break }
+  }
+
+  open
+}
+
+fn Offer.left_open(self, screen: Screen) -> Offer {
+  when = @condition.left_open(screen)
+  if possible_targets([self], screen) is [target] { return Offer.only(target, when) }
+
+  candidates =
+    @candidates.sorted_by(each => if each.sharpness is :width(width) { width } else { 0 })
+  Offer { condition: when, candidates, sizes: @sizes }
+}
+
+// How far a browser's choice holds, among offers that were left open.
+pub fn scope_of(offers: [Offer]) -> Scope {
+  condition.narrowest(offers.map(offer => offer.condition.scope()) + offers.map(scope_of_width))
+}
+
+fn scope_of_width(offer: Offer) -> Scope {
+  if offer.sizes.any(size => size.length is :laid_out) { return :element }
+  if offer.candidates.size > 1 { :page } else { :browser }
+}
+
 // A width is none if only layout could tell it.
 fn possible_widths(sizes: [DrawnWidth], screen: Screen) -> List<F64?> {
   var widths = List<F64?>()
@@ -57,7 +89,7 @@ fn Length.on(self, screen: Screen) -> F64? {
   match self {
     :pixels(pixels) => pixels.value()
     :percent_of_viewport(percent) => F64(try screen.viewport?.width) * percent.value() / 100.0
-    :formula(_) => none
+    :formula(_) | :laid_out => none
   }
 }
 
@@ -115,15 +147,17 @@ fn read_sharpness(descriptor: Str) -> Sharpness? {
   :density(Amount(try condition.read_amount(word, "x")))
 }
 
-pub fn read_sizes(nodes: [Node]) -> List<DrawnWidth> {
+// Only a lazy picture waits for layout, which is what `auto` asks for.
+pub fn read_sizes(nodes: [Node], is_lazy: Bool = false) -> List<DrawnWidth> {
   css_syntax.items(nodes).filter_map(item => {
     last = try item.last()
-    length = read_length(css_syntax.spelling([last]))
+    length = read_length(css_syntax.spelling([last]), is_lazy)
     DrawnWidth { condition: condition.read_media(item[..item.size - 1]), length }
   })
 }
 
-fn read_length(text: Str) -> Length {
+fn read_length(text: Str, is_lazy: Bool) -> Length {
+  if is_lazy and text.equals_no_case_ascii("auto") { return :laid_out }
   if condition.read_pixels(text) is some(pixels) { return :pixels(Amount(pixels)) }
   :percent_of_viewport(Amount(condition.read_amount(text, "vw") else return :formula(text)))
 }

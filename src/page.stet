@@ -278,10 +278,12 @@ fn Reader.picture_offers(
 }
 
 fn Reader.set_offer(self, tag: Tag, set: Str, sizes: Str, take when: Condition) -> Offer {
+  // A source is as lazy as the <img> that's still to come.
+  is_lazy = tag.name == "source" or word(tag, "loading") == "lazy"
   Offer {
     condition: when,
     candidates: offer.read_srcset(tag.get(set) else "", @base),
-    sizes: offer.read_sizes(css_syntax.parse(tag.get(sizes) else "")),
+    sizes: offer.read_sizes(css_syntax.parse(tag.get(sizes) else ""), is_lazy),
   }
 }
 

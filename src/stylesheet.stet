@@ -185,9 +185,9 @@ fn add_layers(value: [Node], base: Base, edit layers: List<List<Offer>>) {
   }
 }
 
-// A browser chooses among the formats that it knows, which may be all or only the common ones.
+// A browser chooses among the formats that it knows, which may be only the common ones.
 fn read_image_set(set: [Node], base: Base) -> List<Offer> {
-  var all = List<Candidate>(), common = List<Candidate>(), formats = List<Condition>()
+  var all = List<Candidate>(), common = List<Candidate>(), rare = List<Offer>()
   for item in css_syntax.items(set) {
     [:url(written) | :string(written), ..] = item else continue
     densities = item.filter_map(node => if node is :word(word) {
@@ -199,12 +199,18 @@ fn read_image_set(set: [Node], base: Base) -> List<Offer> {
     sharpness = offer.Sharpness.density(Amount(densities.first() else 1.0))
     candidate = Candidate { target: base.resolve(written), sharpness }
     all.push(candidate)
-    formats.push(support_in(item))
-    if support_in(item) == condition.always { common.push(candidate) }
+    support = support_in(item)
+    if support == condition.always {
+      common.push(candidate)
+    } else {
+      rare.push(Offer.only(candidate.target, support))
+    }
   }
 
-  [
-    Offer { condition: :all_of(formats), candidates: all },
-    Offer { condition: condition.always, candidates: common },
-  ]
+  fallback = Offer { condition: condition.always, candidates: common }
+  if Set.of(rare.map(each => each.condition)).keys() is [support] {
+    return [Offer { condition: support, candidates: all }, fallback]
+  }
+
+  rare + [fallback]  // With several rare formats, any one may be the best that a browser knows.
 }

@@ -1,6 +1,7 @@
 import ./contents
 import ./samples { banner_of }
 import ./screen { Density, Dimensions }
+import ./address { FilePath }
 
 // Names the files that load, apart from the first page.
 fn loaded(texts: [(Str, Str)], density: Density) -> Text {
@@ -34,6 +35,8 @@ test with_css {
   `p{mask:url(a)} p{mask:-moz-linear-gradient(red,blue)}`, 1             => "a"
   `p{mask:url(a)} @media (prefers-color-scheme:dark){p{mask:url(b)}}`, 1 => "b"
   `p{mask:url(c)} @media (prefers-color-scheme:dark){p{mask:url(b)}}`, 1 => "c"
+  `@layer{p,q{mask:url(a)} p,q{mask:url(b)}}`, 1                         => "b"
+  `p{mask:image-set("a" type("image/jxl"), "c" type("image/heic"), "b")}`, 1 => "c"
   `@font-face{src:url(c);src:url(a) format("woff2"),url(b)}`, 1          => "a"
 }
 
@@ -64,6 +67,62 @@ test "a frame has its own styles, and a linked page doesn't load" {
     ("2.html", `<img src=c>`),
   ]
   expect loaded(texts, 1) == "a b in/1.html"
+}
+
+const dark = "(prefers-color-scheme: dark)"
+const light = "(prefers-color-scheme: light)"
+
+fn picture(media: Str, source: Str, fallback: Str) -> Text {
+  "<picture><source media='{media}' srcset={source}><img src={fallback}></picture>"
+}
+
+fn styled(selector: Str, media: Str, source: Str, fallback: Str) -> Text {
+  "<style>{selector}\{mask:url({fallback})} @media {media}\{{selector}\{mask:url({source})}}</style>"
+}
+
+fn with_both(first: Str, second: Str) -> Text { with_page("{first}{second}", 1) }
+
+// Two pictures with the same files are one choice only if a browser has to choose alike for both.
+test with_both {
+  picture(dark, "a", "b"), picture(dark, "a", "b")                    => "b"
+  picture(dark, "a", "b"), styled("p", "screen and {dark}", "a", "b") => "b"
+  styled("p", dark, "a", "b"), styled("q", dark, "a", "b")            => "b"
+  picture(dark, "a", "b"), picture(dark, "b", "a")                    => "a b"
+  picture(dark, "a", "b"), picture(light, "a", "b")                   => "a b"
+  styled("p", dark, "a", "b"), styled("q", dark, "b", "a")            => "a b"
+  styled("p", dark, "a", "b"), styled("q", light, "a", "b")           => "a b"
+}
+
+fn with_sizes(first: Str, second: Str) -> Text {
+  with_both("<img srcset='a 100w, b 200w' {first}>", "<img srcset='a 100w, b 200w' {second}>")
+}
+
+test with_sizes {
+  "sizes=calc(9px)", "sizes=calc(9px)"                 => "b"
+  "sizes=calc(9px)", "sizes=calc(200px)"               => "a b"
+  "sizes=auto loading=lazy", "sizes=auto loading=lazy" => "a b"
+}
+
+fn in_two_frames(source: Str) -> Text {
+  with_page("<iframe srcdoc=\"{source}\"></iframe>".repeat(2), 1)
+}
+
+test in_two_frames {
+  picture(dark, "a", "b")                 => "b"
+  picture("(min-width: 200px)", "a", "b") => "a b"
+}
+
+// The page's own style shows b for p and for q, and the sheets that are named after them show a.
+fn with_links(links: [(Str, Str)]) -> Text {
+  tags = links.map(((name, media)) => "<link rel=stylesheet href={name} media='{media}'>")
+  page = `<style>p,q{mask:url(b)}</style>` + tags.join("")
+  loaded([("index.html", page), ("p", `p{mask:url(a)}`), ("q", `q{mask:url(a)}`)], 1)
+}
+
+test with_links {
+  [("p", dark), ("q", dark)]               => "b p q"
+  [("p", dark), ("q", light)]              => "a b p q"
+  [("p", light), ("p", dark), ("q", dark)] => "a b p q"
 }
 
 table Picture | bytes: Size {
