@@ -20,6 +20,7 @@ What's charged:
 - The browser is a current one, which takes AVIF, WebP, WOFF2, MP4 and WebM.
 - Where size and density don't settle a choice, the alternative that makes the whole load heaviest is charged. That covers dark mode, rare formats, `@supports`, `@layer`, `calc()` and the width of a nested frame.
 - Two pictures with the same files share one choice only if they have the same unsettled conditions, in the same order. Dark mode and formats are the same throughout a banner, a width throughout one page, and `sizes=auto` on a lazy picture is its own.
+- A page that's in several frames may have another width in each, and so take another alternative. Frames that form a cycle count as repeating without end.
 - Selectors aren't matched against the page, so every style's picture and every `@font-face` is charged. A declaration only replaces another that has the same selector and property, and `none` is the only value without a picture that does.
 - A stylesheet is charged on every screen, and its pictures only where its media query may hold.
 - Lazy pictures, preloads, whole videos, the contents of `<noscript>` and `<template>`, and the page that a refresh leads to are all charged.

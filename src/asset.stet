@@ -5,8 +5,11 @@ import ./load { Choice, Request }
 import ./offer { Offer }
 import ./screen { Screen }
 
-// A page, by its file and its position among that file's srcdoc pages.
-pub data PageId { path: FilePath, position: Size }
+// A file that's shown as the banner itself, or in a frame.
+pub data View { path: FilePath, is_framed: Bool }
+
+// A page, by its position among those of its file. All but the first come from srcdoc attributes.
+pub data PageId { view: View, position: Size }
 
 // `item` is a position among the things that the page loads.
 pub type Chooser = browser | page(PageId) | element(PageId, item: Size)

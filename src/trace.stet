@@ -1,9 +1,10 @@
 // Follows a banner from its first page, to find what one screen loads.
-import ./asset { Asset, PageId }
+import ./asset { Asset, PageId, View }
 import ./banner { Banner }
 import ./cascade
 import ./load { Choice, Load }
-import ./offer
+import ./offer { Offer }
+import ./page { Page }
 import ./screen { Screen }
 
 pub fn load_on(banner: Banner, screen: Screen) -> Load {
@@ -11,36 +12,98 @@ pub fn load_on(banner: Banner, screen: Screen) -> Load {
 }
 
 fn choices_on(banner: Banner, screen: Screen) -> List<Choice> {
-  var assets = Set.of([Asset { choice: [:file(banner.entry, banner.files[banner.entry])] }])
-  var shown = Set.of([banner.entry]), done = 0
-  while done < shown.size {
-    path = copy shown.key_at(done)
-    for position, page in banner.pages[path] {
-      page_screen = if done == 0 and position == 0 {
-        screen
-      } else {
-        Screen { ..screen, viewport: none }
-      }
+  views = views_on(banner, screen)
+  assets = assets_in(banner, views, screen)
+  assets.map(each => each.choice) + repeated_choices(banner, assets, screen)
+}
 
-      loaded = page.references.map(reference => reference.offers)
-        + cascade.loaded_by(banner, page.styles, page_screen)
-      id = PageId { path, position }
-      for item, offers in loaded {
+fn first_view(banner: Banner) -> View { View { path: banner.entry, is_framed: false } }
+
+// Only the first page is known to fill the viewport.
+fn screen_of(id: PageId, screen: Screen) -> Screen {
+  if id.view.is_framed or id.position > 0 { Screen { ..screen, viewport: none } } else { screen }
+}
+
+fn views_on(banner: Banner, screen: Screen) -> List<View> {
+  var views = Set.of([first_view(banner)]), done = 0
+  while done < views.size {
+    views.extend(frames_in(banner, views.key_at(done), screen))
+    done += 1
+  }
+
+  views.into_list()
+}
+
+// Returns a view for each frame, so one may be listed several times.
+fn frames_in(banner: Banner, view: View, screen: Screen) -> List<View> {
+  var frames = List<View>()
+  for position, page in banner.pages[view.path] {
+    page_screen = screen_of(PageId { view, position }, screen)
+    for reference in page.references {
+      if not reference.is_document { continue }
+      for target in offer.possible_targets(reference.offers, page_screen) {
+        if target is :file(path) and banner.pages.has(path) {
+          frames.push(View { path, is_framed: true })
+        }
+      }
+    }
+  }
+
+  frames
+}
+
+fn assets_in(banner: Banner, views: [View], screen: Screen) -> List<Asset> {
+  var assets = Set.of([Asset { choice: [:file(banner.entry, banner.files[banner.entry])] }])
+  for view in views {
+    for position, page in banner.pages[view.path] {
+      id = PageId { view, position }
+      page_screen = screen_of(id, screen)
+      for item, offers in loaded_by(banner, page, page_screen) {
         if Asset.of(offers, banner.files, page_screen, id, item) is some(found) {
           assets.put(found)
         }
       }
-
-      for reference in page.references {
-        if not reference.is_document { continue }
-        for target in offer.possible_targets(reference.offers, page_screen) {
-          if target is :file(framed) and banner.pages.has(framed) { shown.add(framed) }
-        }
-      }
     }
-
-    done += 1
   }
 
-  assets.map(each => each.choice)
+  assets.into_list()
+}
+
+fn loaded_by(banner: Banner, page: Page, screen: Screen) -> List<List<Offer>> {
+  page.references.map(reference => reference.offers)
+    + cascade.loaded_by(banner, page.styles, screen)
+}
+
+// A page that's in several frames chooses again in each, since their widths may differ.
+fn repeated_choices(banner: Banner, assets: [Asset], screen: Screen) -> List<Choice> {
+  most = assets
+      .filter_map(each => if each.chooser is :browser { none } else { each.choice.size })
+      .max()
+    else return []
+  showings = count_showings(banner, screen, most)
+  var choices = List<Choice>()
+  for each in assets {
+    :page(id) | :element(id, _) = each.chooser else continue
+    count = showings[id.view]
+    if count >= each.choice.size {
+      for request in each.choice { choices.push([request]) }
+    } else {
+      choices.grow_by(count - 1, each.choice)
+    }
+  }
+
+  choices
+}
+
+// Counts how often each view is shown, up to `most`, which is what a cycle of frames comes to.
+fn count_showings(banner: Banner, screen: Screen, most: Int) -> Map<View, Int> {
+  var showings = Map<View, Int>(), frames = Map<View, List<View>>()
+  var waiting: List<View> = [first_view(banner)]
+  while waiting.pop() is some(view) {
+    if showings.get(view) == most { continue }
+    showings.increment(view)
+    waiting.extend(frames.get_or_insert_by(view, () => frames_in(banner, view, screen)))
+  }
+
+  showings
 }

@@ -112,6 +112,36 @@ test in_two_frames {
   picture("(min-width: 200px)", "a", "b") => "a b"
 }
 
+fn with_frames(in_first_page: Str, in_middle_page: Str) -> Text {
+  loaded(
+    [
+      ("index.html", frames(in_first_page)),
+      ("1.html", frames(in_middle_page)),
+      ("2.html", `<img srcset="a 100w, b 200w, c 300w">`),
+      ("3.html", picture(dark, "a", "b")),
+    ],
+    1,
+  )
+}
+
+fn frames(names: Str) -> Text {
+  names.words().map(name => "<iframe src={name}.html></iframe>").join("")
+}
+
+// Each frame that shows a page may have another width.
+test with_frames {
+  "2", ""      => "2.html c"
+  "2 2", ""    => "2.html b c"
+  "1 1", "2"   => "1.html 2.html b c"
+  "1 2", "2 2" => "1.html 2.html a b c"
+  "3 3", ""    => "3.html b"
+}
+
+test "the first page has another width where it's framed" {
+  expect with_page(`<img srcset="a 100w, b 300w"><iframe src=index.html?again></iframe>`, 1)
+    == "a b"
+}
+
 // The page's own style shows b for p and for q, and the sheets that are named after them show a.
 fn with_links(links: [(Str, Str)]) -> Text {
   tags = links.map(((name, media)) => "<link rel=stylesheet href={name} media='{media}'>")

@@ -43,6 +43,10 @@ expect_load("sheets", {"index.html": "<link rel=stylesheet href=0.css>", **sheet
 frames = {f"{n}.html": f"<iframe src={(n + 1) % COUNT}.html></iframe>" * 2 for n in range(COUNT)}
 expect_load("frames", {"index.html": "<iframe src=0.html></iframe>", **frames})
 
+# A page that frames itself may have any number of widths, so it can load each of its alternatives.
+srcset = ", ".join(f"{name} {n + 1}w" for n, name in enumerate(pictures))
+expect_load("widths", {"index.html": f'<iframe src=index.html></iframe><img srcset="{srcset}">', **pictures})
+
 expect_load("embedded", {"index.html": '<img src="data:image/png;base64,' + "A" * 10_000_000 + '">'})
 
 lines = inspect("unclosed", {"index.html": "<a " * 100_000}, 3)
