@@ -61,7 +61,7 @@ fn Banner.add_page(edit self, path: FilePath, bytes: [u8], edit found: Set<Docum
   }
 
   for each_page in pages {
-    @add_rules(path, each_page.styles, edit found)
+    for rules in each_page.cascades() { @add_rules(path, rules, edit found) }
     for reference in each_page.references {
       for target in all_targets(reference.offers) {
         @mentions.add(Mention { source: path, kind: reference.kind, target })

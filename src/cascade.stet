@@ -7,7 +7,10 @@ import ./screen { Screen }
 import ./stylesheet { Declaration, Rule }
 
 // A declaration that applies on the screen, or may. The condition includes those of its imports.
-data Contender { declaration: read Declaration, condition: Condition }
+data Contender { declaration: read Declaration, condition: Condition, is_layered: Bool }
+
+// What a rule takes from the imports that lead to it.
+data Route { condition: Condition = condition.always, is_layered: Bool = false }
 
 // Returns the offers for each stylesheet, picture and font that loads.
 pub fn loaded_by(banner: Banner, styles: [Rule], screen: Screen) -> List<List<Offer>> {
@@ -32,22 +35,27 @@ fn follow_imports(
   styles: [Rule],
   screen: Screen,
 ) -> (List<Target>, List<Contender>) {
-  var sheets = List<Target>(), found = List<(read Declaration, Condition)>()
-  var opened = Map<FilePath, Set<Truth>>(), has_lost_condition = false
+  var sheets = List<Target>(), found = List<(read Declaration, Route)>()
+  var opened = Map<FilePath, Set<(Truth, Bool)>>(), has_lost_condition = false
 
   // Rules come off this stack last first, which is their order of strength. So a sheet that's
   // imported again has no new declarations, though it may have a new condition for them.
-  var waiting = List<(read Rule, Condition)>()
-  for rule in styles { waiting.push((rule, condition.always)) }
+  var waiting = List<(read Rule, Route)>()
+  for rule in styles { waiting.push((rule, Route {})) }
   while waiting.pop() is some((rule, outer)) {
     match rule {
       :imports(sheet) => {
         sheets.push(sheet.target)
         path = banner.file_at(sheet.target) else continue
-        when = nested(outer, sheet.condition, screen)
-        if when.on(screen) == :maybe and opened.has(path) { has_lost_condition = true }
-        if opened.get_or_insert(path, Set()).add(when.on(screen)) {
-          for inner in banner.sheets[path] { waiting.push((inner, when)) }
+        route = Route {
+          condition: nested(outer.condition, sheet.condition, screen),
+          is_layered: outer.is_layered or sheet.is_layered,
+        }
+
+        truth = route.condition.on(screen)
+        if truth == :maybe and opened.has(path) { has_lost_condition = true }
+        if opened.get_or_insert(path, Set()).add((truth, route.is_layered)) {
+          for inner in banner.sheets[path] { waiting.push((inner, route)) }
         }
       }
       :declares(declaration) => found.push((declaration, outer))
@@ -56,9 +64,17 @@ fn follow_imports(
 
   var contenders = List<Contender>()
   for (declaration, outer) in found {
-    trusted: Condition = if has_lost_condition { :fixed(outer.on(screen)) } else { outer }
+    trusted: Condition = if has_lost_condition {
+      :fixed(outer.condition.on(screen))
+    } else {
+      outer.condition
+    }
+
     when = Condition.all_of([trusted, declaration.condition]).left_open(screen)
-    if when != :fixed(:no) { contenders.push(Contender { declaration, condition: when }) }
+    is_layered = outer.is_layered or declaration.is_layered
+    if when != :fixed(:no) {
+      contenders.push(Contender { declaration, condition: when, is_layered })
+    }
   }
 
   (sheets, contenders)
@@ -72,12 +88,18 @@ fn nested(outer: Condition, inner: Condition, screen: Screen) -> Condition {
 
 // Takes the declarations for one selector and property, latest first. Returns the strongest first.
 fn possible_winners(rivals: [Contender]) -> List<Contender> {
-  var ranked = rivals.sorted_by(rival => not rival.declaration.is_important)
+  var ranked = rivals.sorted_by(rival => rank(rival.declaration.is_important, rival.is_layered))
   if ranked.find_where(rival => rival.condition == condition.always) is some(at) {
     ranked.truncate(at + 1)
   }
 
   ranked
+}
+
+table rank(is_important: Bool, is_layered: Bool) -> Int {
+  true  | true  => 0
+  true  | false => 1
+  false | _     => 2
 }
 
 // Only one declaration wins, so their first layers are alternatives, and so are their second.

@@ -131,10 +131,6 @@ pub fn read_media(nodes: [Node]) -> Condition {
   :any_of(css_syntax.items(nodes).map(query => read_query(css_syntax.without_spaces(query))))
 }
 
-fn is_keyword(node: Node, keyword: Str) -> Bool {
-  node is :word(word) and word.equals_no_case_ascii(keyword)
-}
-
 fn question_in(nodes: [Node]) -> Condition {
   text = nodes.map(node => css_syntax.spelling([node])).join(" ").lower_ascii()
   is_about_size =
@@ -144,8 +140,8 @@ fn question_in(nodes: [Node]) -> Condition {
 
 fn read_query(nodes: [Node]) -> Condition {
   first = nodes.first() else return question_in(nodes)
-  if is_keyword(first, "not") { return :none_of([read_terms(nodes[1..])]) }
-  read_terms(if is_keyword(first, "only") { nodes[1..] } else { nodes })
+  if first.is_keyword("not") { return :none_of([read_terms(nodes[1..])]) }
+  read_terms(if first.is_keyword("only") { nodes[1..] } else { nodes })
 }
 
 // Reads terms that are all joined by `and`, or all by `or`.
@@ -157,12 +153,12 @@ fn read_terms(nodes: [Node]) -> Condition {
     if at % 2 == 0 { terms.push(read_term(node)) } else { joins.push(node) }
   }
 
-  if joins.all(join => is_keyword(join, "and")) { return :all_of(terms) }
-  if joins.all(join => is_keyword(join, "or")) { :any_of(terms) } else { question_in(nodes) }
+  if joins.all(join => join.is_keyword("and")) { return :all_of(terms) }
+  if joins.all(join => join.is_keyword("or")) { :any_of(terms) } else { question_in(nodes) }
 }
 
 fn read_term(node: Node) -> Condition {
-  if is_keyword(node, "all") or is_keyword(node, "screen") { return always }
+  if node.is_keyword("all") or node.is_keyword("screen") { return always }
   if node is :word(_) { return :fixed(:no) }  // Another medium, such as print.
 
   :call("", inner) = node else return question_in([node])

@@ -123,6 +123,10 @@ fn add_escaped(edit input: scan.Scanner, edit text: Text) {
   if not input.eat("\r\n") and input.peek_byte() is some(c) and spaces.has(c) { _ = input.next() }
 }
 
+pub fn Node.is_keyword(self, keyword: Str) -> Bool {
+  self is :word(word) and word.equals_no_case_ascii(keyword)
+}
+
 pub fn without_spaces(nodes: [Node]) -> List<Node> { nodes.filter(node => node is not :space) }
 
 // Splits a list at its commas, and trims the spaces around each item.

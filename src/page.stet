@@ -14,9 +14,14 @@ pub data Reference { kind: Kind, offers: List<Offer>, is_document: Bool = false 
 pub data Page {
   references: List<Reference> = [],  // a script that's written in the page has the target :script
   styles: List<Rule> = [],
-  links: List<Target> = [],  // these don't load with the page
+  shadow_styles: List<List<Rule>> = [],  // each shadow tree's styles compete only among themselves
+  links: List<Target> = [],              // these don't load with the page
   declared_size: Dimensions? = none,
   is_cut_short: Bool = false,
+}
+
+pub fn Page.cascades(self) -> List<[Rule]> {
+  [@styles[..]] + @shadow_styles.map(rules => rules[..])
 }
 
 // Returns the page, and then the pages that are written inside its frames' srcdoc attributes.
@@ -34,6 +39,7 @@ pub fn read(source: Str, base: Base) -> List<Page> {
     }
 
     reader.close_player()
+    while not reader.templates.is_empty() { reader.close_template() }
     waiting.append(take reader.inline_frames)
     pages.push(take reader.page)
   }
@@ -49,8 +55,12 @@ type Reader {
   picture_sources: List<Offer>? = none,  // from a <picture> up to its <img>
   player: Reference? = none,             // the <video> or <audio> that's open
   style_condition: Condition = condition.always,
-  inert_depth: Size = 0,  // how many <noscript> and <template> elements are open
+  first_title: Text? = none,  // of the styles that have one
+  noscript_depth: Size = 0,
+  templates: List<Template> = [],  // those that are open
 }
+
+type Template = inert | shadow_tree(first_style: Size)
 
 fn Reader.start(edit self, tag: Tag) {
   @read_common_attributes(tag)
@@ -68,12 +78,13 @@ fn Reader.start(edit self, tag: Tag) {
     "input" => if word(tag, "type") == "image" { @add(:picture, tag.get("src")) }
     "link" => @read_link(tag)
     "meta" => @read_meta(tag)
-    "noscript" | "template" => @inert_depth += 1
+    "noscript" => @noscript_depth += 1
     "object" => @add_frame(tag.get("data"))
     "picture" => @picture_sources = some([])
     "script" => @read_script(tag)
     "source" => @read_source(tag)
-    "style" => @style_condition = @applies(tag)
+    "style" => @style_condition = @read_style_condition(tag)
+    "template" => @open_template(tag)
     "track" => @add(:other, tag.get("src"))
     "use" => @add(:picture, href(tag), is_document: true)
     "video" => @open_player(:video, tag)
@@ -85,9 +96,21 @@ fn Reader.start(edit self, tag: Tag) {
 fn Reader.end(edit self, name: Str) {
   match name {
     "audio" | "video" => @close_player()
-    "noscript" | "template" => if @inert_depth > 0 { @inert_depth -= 1 }
+    "noscript" => if @noscript_depth > 0 { @noscript_depth -= 1 }
     "picture" => @picture_sources = none
+    "template" => @close_template()
     else => {}
+  }
+}
+
+fn Reader.open_template(edit self, tag: Tag) {
+  is_shadow_tree = word(tag, "shadowrootmode") is "open" | "closed"
+  @templates.push(if is_shadow_tree { :shadow_tree(@page.styles.size) } else { :inert })
+}
+
+fn Reader.close_template(edit self) {
+  if @templates.pop() is some(:shadow_tree(first_style)) {
+    @page.shadow_styles.push(@page.styles.split_off(first_style))
   }
 }
 
@@ -145,8 +168,13 @@ fn Reader.read_script(edit self, tag: Tag) {
 }
 
 // Styles that may not apply are still charged, but never replace another style's picture.
-fn Reader.applies(self, tag: Tag) -> Condition {
-  is_doubtful = @inert_depth > 0
+fn Reader.read_style_condition(edit self, tag: Tag) -> Condition {
+  title = tag.get("title") else ""
+  if title != "" and @first_title is none { @first_title = title }
+
+  is_doubtful = @noscript_depth > 0
+    or @templates.has(:inert)
+    or (title != "" and @first_title != title)
     or tag.get("disabled") is not none
     or word(tag, "rel").words().has("alternate")
     or word(tag, "type") is not "" | "text/css"
@@ -163,7 +191,8 @@ fn Reader.add_inline_style(edit self, source: Str) {
 
 fn Reader.add_sheet(edit self, tag: Tag) {
   target = @base.resolve(tag.get("href") else return)
-  @page.styles.push(:imports(Import { target, condition: @applies(tag) }))
+  when = @read_style_condition(tag)
+  @page.styles.push(:imports(Import { target, condition: when }))
 }
 
 fn Reader.read_link(edit self, tag: Tag) {

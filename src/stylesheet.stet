@@ -6,12 +6,13 @@ import ./kind { Kind }
 import ./offer { Candidate, Offer }
 
 // A browser fetches an imported sheet on every screen, but only applies it if the condition holds.
-pub data Import { target: Target, condition: Condition }
+pub data Import { target: Target, condition: Condition, is_layered: Bool = false }
 
 pub data Declaration {
   kind: Kind,
   subjects: List<Text>,  // a selector and a property each: declarations that share one compete
   is_important: Bool,
+  is_layered: Bool,  // whether it's in an @layer
   condition: Condition,
   layers: List<List<Offer>>,  // each is loaded, as in `background: url(a), url(b)`
 }
@@ -19,7 +20,13 @@ pub data Declaration {
 pub type Rule = imports(Import) | declares(Declaration)
 
 // Where a block is: the selectors or the at-rule that it belongs to, and when it applies.
-data Context { base: Base, selectors: List<Text>, condition: Condition, is_font_face: Bool = false }
+data Context {
+  base: Base,
+  selectors: List<Text>,
+  condition: Condition,
+  is_font_face: Bool = false,
+  is_layered: Bool = false,
+}
 
 // Returns the rules in the order that they're written.
 pub fn read_sheet(source: Str, base: Base, when: Condition = condition.always) -> List<Rule> {
@@ -67,10 +74,11 @@ fn Context.entered(self, prelude: [Node], block: [Node]) -> Context {
 
   match name {
     "media" => @only_if(condition.read_media(prelude[1..]))
-    // A rule in one of these may not apply, or may not win, so it never hides an earlier rule.
-    "container" | "layer" | "starting-style" => @only_if(condition.unknown)
+    // The layers' order isn't worked out, so a rule in one never hides another rule.
+    "layer" => Context { ..@only_if(condition.unknown), is_layered: true }
     "supports" => @only_if(:question(:browser, css_syntax.spelling(prelude)))
     "font-face" => Context { ..self, selectors: [own_selector(block, @base)], is_font_face: true }
+    // Such as @container, which may hold for some of a selector's elements and not for others.
     else => Context { ..self, selectors: ["{outer}\{{selector_text(prelude)}"] }
   }
 }
@@ -117,6 +125,7 @@ fn read_statement(nodes: [Node], context: Context) -> Rule? {
     kind: if context.is_font_face { :font } else { :picture },
     subjects: context.selectors.map(selector => "{selector}\{{name}"),
     is_important,
+    is_layered: context.is_layered,
     condition: context.condition,
     layers,
   })
@@ -138,13 +147,24 @@ fn longhand(property: Str) -> Text {
 fn read_import(nodes: [Node], context: Context) -> Import? {
   [:url(written) | :string(written), ..] = nodes else return none
   var conditions: List<Condition> = [context.condition], media = css_syntax.trim(nodes[1..])
-  while media is [:word("layer") | :call("layer" | "supports", _), ..] {
+  has_layer =
+    media is [:call("layer", _), ..] or (media is [first, ..] and first.is_keyword("layer"))
+  if has_layer {
     conditions.push(condition.unknown)
     media = css_syntax.trim(media[1..])
   }
 
+  if media is [:call("supports", feature), ..] {
+    conditions.push(:question(:browser, "@supports ({css_syntax.spelling(feature)})"))
+    media = css_syntax.trim(media[1..])
+  }
+
   conditions.push(condition.read_media(media))
-  Import { target: context.base.resolve(written), condition: :all_of(conditions) }
+  Import {
+    target: context.base.resolve(written),
+    condition: :all_of(conditions),
+    is_layered: has_layer,
+  }
 }
 
 // Reads a list of which only the first usable address loads, as a font's `src` is.

@@ -71,7 +71,7 @@ fn assets_in(banner: Banner, views: [View], screen: Screen) -> List<Asset> {
 
 fn loaded_by(banner: Banner, page: Page, screen: Screen) -> List<List<Offer>> {
   page.references.map(reference => reference.offers)
-    + cascade.loaded_by(banner, page.styles, screen)
+    + page.cascades().flat_map(rules => cascade.loaded_by(banner, rules, screen))
 }
 
 // A page that's in several frames chooses again in each, since their widths may differ.

@@ -1,0 +1,63 @@
+// In these tests, the file "old" is heavier than "new", so it's charged unless it's surely
+// replaced.
+import ./samples { banner_of }
+import ./screen { Dimensions }
+import ./trace
+
+const rectangle_at_2x = Screen { viewport: Dimensions { width: 300, height: 250 }, density: 2 }
+
+// Names the pictures that are charged.
+fn with_page(source: Str) -> Text {
+  sample = banner_of(
+    [
+      ("index.html", source),
+      ("old.css", `p{mask:url(old)}`),
+      ("new.css", `p{mask:url(new)}`),
+      ("important.css", `p{mask:url(old)!important}`),
+    ],
+    [("old", 200), ("new", 100)],
+  )
+  load = trace.load_on(sample, rectangle_at_2x)
+  ["old", "new"].filter(name => load.requests.any(request => request.name() == name)).join(" ")
+}
+
+fn with_css(css: Str) -> Text { with_page("<style>{css}</style>") }
+
+test "an important declaration in a layer beats a later one outside it" {
+  layered = each(
+    `@layer x { p{mask:url(old)!important} }`,
+    `@import "important.css" layer;`,
+    `@import "important.css" LAYER;`,
+    `@import "important.css" layer(x); @import "important.css" (hover);`,
+  )
+  expect with_css(layered + `p{mask:url(new)!important}`) == "old"
+}
+
+test with_css {
+  `@layer x { p{mask:url(old)} } p{mask:url(new)}`                           => "new"
+  `@media (hover) { p{mask:url(old)!important} } p{mask:url(new)!important}` => "new"
+  `p{mask:url(old)} @container (width > 9px) { p{mask:url(new)} }`           => "old new"
+  `p{mask:url(old); @starting-style { mask:url(new) } }`                     => "old new"
+}
+
+test "a shadow tree has a cascade of its own" {
+  shadow =
+    `<div><template shadowrootmode=open><template></template><link rel=stylesheet href=old.css>`
+  own = `<style>p{mask:url(new)}</style>`
+  expect with_page("{shadow}</template></div>{own}") == "old new"
+  expect with_page("{own}{shadow}") == "old new"
+}
+
+fn with_titles(first: Str, second: Str) -> Text {
+  with_page(
+    "<link rel=stylesheet href=old.css title='{first}'><link rel=stylesheet href=new.css title='{second}'>"
+  )
+}
+
+// Of the sheets that have a title, only those with the first one apply.
+test with_titles {
+  "", "Night"    => "new"
+  "Day", ""      => "new"
+  "Day", "Day"   => "new"
+  "Day", "Night" => "old"
+}
