@@ -61,3 +61,77 @@ test with_titles {
   "Day", "Day"   => "new"
   "Day", "Night" => "old"
 }
+
+fn after_old(css: Str) -> Text {
+  with_page("<link rel=stylesheet href=old.css><style>{css}</style>")
+}
+
+test "an @import at the top of a sheet replaces a picture" {
+  before = each("", `@charset "utf-8";`, `@layer a, b;`, `@import "old.css";`, `<!-- /* note */`)
+  expect after_old(before + `@import "new.css";`) == "new"
+}
+
+test "an @import anywhere else doesn't" {
+  css = each(
+    `q { color: red } @import "new.css";`,
+    `@media print {} @import "new.css"`,
+    `@namespace x url(y); @import "new.css";`,
+    `@import "old.css"; @layer a; @import "new.css";`,
+    `@import "old.css";; @import "new.css";`,
+    `@media all { @import "new.css"; }`,
+    `q { @import "new.css"; }`,
+  )
+  expect after_old(css) == "old"
+  expect with_page(`<link rel=stylesheet href=old.css><p style="@import 'new.css'">`) == "old"
+}
+
+test "a late @import is still charged, since a browser may have dropped the rules before it" {
+  expect with_css(`q:unknown {} @import "new.css";`) == "new"
+}
+
+test "a stray semicolon spoils the next rule, and no other" {
+  expect after_old(`q{}; p{mask:url(new)}`) == "old"
+  expect after_old(`color: red; @layer a; @media all { p{mask:url(new)} }`) == "old"
+  expect after_old(`@media all { q{}; p{mask:url(new)} }`) == "old"
+  expect after_old(`q{}; q{} p{mask:url(new)}`) == "new"
+  expect after_old(`p { color: red;; @media all { color: red; mask:url(new) } }`) == "new"
+}
+
+fn listed_with(selector: Str) -> Text { after_old("p, {selector} \{ mask:url(new) }") }
+
+test "one selector that a browser may not know spoils its whole list" {
+  selector = each(
+    "",
+    "::-moz-selection",
+    "a:hovr",
+    "a:not(:hovr)",
+    "a:nth-child(x)",
+    "#1st",
+    ".2x",
+    "a..b",
+    "a >",
+    "> a",
+    "a > > b",
+    "a*",
+    "a::before b",
+    "[1]",
+    "a /deep/ b",
+  )
+
+  // The rule may be accepted after all, so the second selector is charged for its picture too.
+  expect listed_with(selector) == "old new"
+  expect after_old(`{ p{mask:url(new)} }`) == "old"
+}
+
+test "common selectors don't" {
+  selector = each(
+    "*",
+    "a#b.c:hover",
+    ".a .b>#c ~ d",
+    ".a::before",
+    "a:after",
+    "a:nth-child(2):not(.b)",
+    `[hidden][a="b"].c`,
+  )
+  expect listed_with(selector) == "new"
+}

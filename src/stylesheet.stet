@@ -4,6 +4,7 @@ import ./condition { Amount, Condition }
 import ./css_syntax { Node }
 import ./kind { Kind }
 import ./offer { Candidate, Offer }
+import ./selector
 
 // A browser fetches an imported sheet on every screen, but only applies it if the condition holds.
 pub data Import { target: Target, condition: Condition, is_layered: Bool = false }
@@ -19,18 +20,24 @@ pub data Declaration {
 
 pub type Rule = imports(Import) | declares(Declaration)
 
+type Contents = rules | properties | font_face
+
 // Where a block is: the selectors or the at-rule that it belongs to, and when it applies.
 data Context {
   base: Base,
   selectors: List<Text>,
   condition: Condition,
-  is_font_face: Bool = false,
+  holds: Contents = :rules,
   is_layered: Bool = false,
 }
 
 // Returns the rules in the order that they're written.
 pub fn read_sheet(source: Str, base: Base, when: Condition = condition.always) -> List<Rule> {
-  read_block(css_syntax.parse(source), Context { base, selectors: [""], condition: when })
+  read_block(
+    css_syntax.parse(source),
+    Context { base, selectors: [""], condition: when },
+    takes_imports: true,
+  )
 }
 
 // Reads a style attribute. Nothing else competes with it, since selectors aren't matched.
@@ -40,46 +47,92 @@ pub fn read_inline(source: Str, base: Base) -> List<Rule> {
     base,
     selectors: [own_selector(nodes, base)],
     condition: condition.always,
+    holds: :properties,
   })
 }
 
 // Returns a selector that only a block with the same effect can have.
 fn own_selector(block: [Node], base: Base) -> Text { "{base} {css_syntax.spelling(block)}" }
 
-fn read_block(nodes: [Node], context: Context) -> List<Rule> {
+fn read_block(nodes: [Node], context: Context, takes_imports: Bool = false) -> List<Rule> {
   var rules = List<Rule>(), start = 0
-  for at, node in nodes {
-    if node is not :block(_) | :mark(';') { continue }
+  var place: Place = if takes_imports { :top } else { :body }
+  for at in 0..=nodes.size {
+    if at < nodes.size and nodes[at] is not :block(_) | :mark(';') { continue }
     before = css_syntax.trim(nodes[start..at])
     start = at + 1
-    if node is :block(inner) {
-      rules.append(read_block(inner, context.entered(before, inner)))
-    } else if read_statement(before, context) is some(rule) {
-      rules.push(rule)
+    if nodes.get(at) is some(:block(inner)) {
+      inside = context.entered(before, inner)
+      rules.append(
+        read_block(
+          inner,
+          if place == :spoiled { inside.only_if(condition.unknown) } else { inside },
+        )
+      )
+      place = :body
+      continue
     }
+
+    rule = if before is [:at_word("import"), ..] {
+      read_import(css_syntax.trim(before[1..]), context, is_in_place: place is :top | :imports)
+    } else {
+      read_declaration(before, context)
+    }
+
+    if rule is some(found) { rules.push(found) }
+    if context.holds == :rules { place = place.after(before) }
   }
 
-  if read_statement(css_syntax.trim(nodes[start..]), context) is some(rule) { rules.push(rule) }
   rules
 }
 
-fn Context.entered(self, prelude: [Node], block: [Node]) -> Context {
-  outer = @selectors.join(",")
-  [:at_word(name), ..] = prelude else {
-    // Splitting nested lists too would multiply them at each level.
-    items = css_syntax.items(prelude).map(item => selector_text(item))
-    if outer.is_empty() { return Context { ..self, selectors: items } }
-    return Context { ..self, selectors: ["{outer}\{{items.join(",")}"] }
-  }
+// How far a list of rules has come. A browser drops an @import in the body. It reads a stray
+// semicolon as part of the next selector, which spoils everything to the end of that rule.
+type Place = top | imports | body | spoiled
 
+fn Place.after(self, statement: [Node]) -> Place {
+  [:at_word(name), ..] = statement else return :spoiled
+  match (self, name) {
+    (:spoiled, _) => :spoiled
+    (:top, "charset" | "layer") => :top
+    (:top | :imports, "import") => :imports
+    else => :body
+  }
+}
+
+// What a browser may drop is still charged, but only as an alternative to what it would replace.
+fn acceptance_of(nodes: [Node]) -> Condition {
+  :question(:browser, "accepts {css_syntax.spelling(nodes)}")
+}
+
+fn Context.in_style_rule(self, prelude: [Node]) -> Context {
+  items = css_syntax.items(prelude)
+  outer = @selectors.join(",")
+  var selectors = items.map(selector.spelling)
+
+  // Splitting nested lists too would multiply them at each level.
+  if not outer.is_empty() { selectors = ["{outer}\{{selectors.join(",")}"] }
+  inside = Context { ..self, selectors, holds: :properties }
+
+  // One bad selector drops its whole list. By itself, it only competes with others just as bad.
+  is_alone = items is [only] and not only.is_empty()
+  if is_alone or items.all(selector.is_surely_valid) {
+    inside
+  } else {
+    inside.only_if(acceptance_of(prelude))
+  }
+}
+
+fn Context.entered(self, prelude: [Node], block: [Node]) -> Context {
+  [:at_word(name), ..] = prelude else return @in_style_rule(prelude)
   match name {
     "media" => @only_if(condition.read_media(prelude[1..]))
     // The layers' order isn't worked out, so a rule in one never hides another rule.
     "layer" => Context { ..@only_if(condition.unknown), is_layered: true }
     "supports" => @only_if(:question(:browser, css_syntax.spelling(prelude)))
-    "font-face" => Context { ..self, selectors: [own_selector(block, @base)], is_font_face: true }
+    "font-face" => Context { ..self, selectors: [own_selector(block, @base)], holds: :font_face }
     // Such as @container, which may hold for some of a selector's elements and not for others.
-    else => Context { ..self, selectors: ["{outer}\{{selector_text(prelude)}"] }
+    else => Context { ..self, selectors: ["{@selectors.join(",")}\{{selector.spelling(prelude)}"] }
   }
 }
 
@@ -87,21 +140,7 @@ fn Context.only_if(self, take inner: Condition) -> Context {
   Context { ..self, condition: :all_of([@condition, inner]) }
 }
 
-// Spells a selector the same way whether or not it has been minified.
-fn selector_text(selector: [Node]) -> Text {
-  var text = css_syntax.spelling(selector)
-  for combinator in [">", "+", "~"] {
-    text = text.replace(" {combinator}", combinator).replace("{combinator} ", combinator)
-  }
-
-  text
-}
-
-fn read_statement(nodes: [Node], context: Context) -> Rule? {
-  if nodes is [:at_word("import"), ..] {
-    return :imports(try read_import(css_syntax.trim(nodes[1..]), context))
-  }
-
+fn read_declaration(nodes: [Node], context: Context) -> Rule? {
   tokens = css_syntax.without_spaces(nodes)
   [:word(property), :mark(':'), ..] = tokens else return none
   is_important =
@@ -110,7 +149,7 @@ fn read_statement(nodes: [Node], context: Context) -> Rule? {
   name = longhand(property)
 
   var layers = List<List<Offer>>()
-  if context.is_font_face or name == "cursor" {
+  if context.holds == :font_face or name == "cursor" {
     offers = read_fallbacks(value, context.base)
     if not offers.is_empty() { layers.push(offers) }
   } else {
@@ -122,7 +161,7 @@ fn read_statement(nodes: [Node], context: Context) -> Rule? {
   if layers.is_empty() and not is_none { return none }
 
   :declares(Declaration {
-    kind: if context.is_font_face { :font } else { :picture },
+    kind: if context.holds == :font_face { :font } else { :picture },
     subjects: context.selectors.map(selector => "{selector}\{{name}"),
     is_important,
     is_layered: context.is_layered,
@@ -144,7 +183,7 @@ fn longhand(property: Str) -> Text {
   }
 }
 
-fn read_import(nodes: [Node], context: Context) -> Import? {
+fn read_import(nodes: [Node], context: Context, is_in_place: Bool) -> Rule? {
   [:url(written) | :string(written), ..] = nodes else return none
   var conditions: List<Condition> = [context.condition], media = css_syntax.trim(nodes[1..])
   has_layer =
@@ -160,11 +199,14 @@ fn read_import(nodes: [Node], context: Context) -> Import? {
   }
 
   conditions.push(condition.read_media(media))
-  Import {
+
+  // A late one still counts if the browser has dropped all that came before it.
+  if not is_in_place { conditions.push(condition.unknown) }
+  :imports(Import {
     target: context.base.resolve(written),
     condition: :all_of(conditions),
     is_layered: has_layer,
-  }
+  })
 }
 
 // Reads a list of which only the first usable address loads, as a font's `src` is.
