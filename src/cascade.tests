@@ -135,3 +135,28 @@ test "common selectors don't" {
   )
   expect listed_with(selector) == "new"
 }
+
+// A declaration replaces a picture only if a browser is sure to accept it.
+test after_old {
+  `p { mask: url(new) no-repeat 0 0 / 50% ! important }` => "new"
+  `p { mask: url(new) norepeat }`                        => "old"
+  `p { mask: url(new) norepeat !important }`             => "old"
+  `p { mask: url(new) !important !important }`           => "old"
+  `p { mask-image: url(new) no-repeat }`                 => "old"
+  `p { mask: url(new) color: red }`                      => "old"
+  `p { mask: url(new) --> }`                             => "old"
+  `p { mask: image-set() }`                              => "old"
+  `p { mask: none\9 }`                                   => "old"
+}
+
+test "one that may be dropped is still charged if it's the heavier" {
+  expect with_css(`p { mask: url(new); mask: url(old) var(--place) }`) == "old"
+}
+
+test "fonts and keyframes have rules of their own" {
+  expect with_css(`@font-face { src: url(old); src: local(A), url(new) format("woff") }`) == "new"
+  expect with_css(`@keyframes a { to { mask: url(old); mask: url(new) } }`) == "new"
+  expect with_css(`@keyframes a { to { mask: url(old); mask: url(new) !important } }`) == "old"
+  dropped = each(`none`, `url(new) !important`, `url(new) format("svg")`, `url(new) woff`)
+  expect with_css("@font-face \{ src: url(old); src: {dropped} }") == "old"
+}

@@ -12,6 +12,7 @@ pub type Node =
   | block(List<Node>)
   | mark(Char)
   | space
+  | flaw  // follows a string or an address that a browser would reject
 
 const spaces = ascii_set(" \t\n\r\x0c")
 
@@ -29,30 +30,31 @@ fn read_nodes(edit input: scan.Scanner, closer: Char?) -> List<Node> {
     if input.eat("/*") {
       _ = input.eat_until_text("*/")
       _ = input.eat("*/")
-    } else if input.eat("<!--") or input.eat("-->") or not input.eat_while(spaces).is_empty() {
+    } else if (closer is none and (input.eat("<!--") or input.eat("-->")))
+        or not input.eat_while(spaces).is_empty() {
       if nodes.last() is not some(:space) { nodes.push(:space) }
+    } else if c is '"' | '\'' {
+      add_string(edit input, edit nodes)
     } else if is_word_char(c) or c == '\\' {
       word = read_word(edit input)
       name = word.lower_ascii()
       if not input.eat("(") {
         nodes.push(:word(word))
       } else if name == "url" and not is_at_quote(edit input) {
-        nodes.push(read_unquoted_url(edit input))
+        add_unquoted_url(edit input, edit nodes)
       } else {
         arguments = read_nodes(edit input, ')')
-        nodes.push(
-          if name == "url" and arguments.first() is some(:string(address)) {
-            :url(address)
-          } else {
-            :call(name, arguments)
-          }
-        )
+        if name == "url" and arguments.first() is some(:string(address)) {
+          nodes.push(:url(address))
+          if trim(arguments).size > 1 { nodes.push(:flaw) }
+        } else {
+          nodes.push(:call(name, arguments))
+        }
       }
     } else {
       _ = input.next()
       if closer == c { break }
       nodes.push(match c {
-        '"' | '\'' => read_string(edit input, c)
         '@' => :at_word(read_word(edit input).lower_ascii())
         '(' => :call("", read_nodes(edit input, ')'))
         '[' => :brackets(read_nodes(edit input, ']'))
@@ -74,7 +76,12 @@ fn read_word(edit input: scan.Scanner) -> Text {
   loop {
     word.add(input.eat_chars_while(is_word_char))
     if not input.eat("\\") { return word }
-    add_escaped(edit input, edit word)
+
+    // Any but a letter keeps its backslash, since .a\:hover isn't .a:hover and \31 isn't a number.
+    var escaped = ""
+    add_escaped(edit input, edit escaped)
+    if not (escaped.get(0) is some(c) and c.is_letter()) { word.push('\\') }
+    word.add(escaped)
   }
 }
 
@@ -84,23 +91,32 @@ fn is_at_quote(edit input: scan.Scanner) -> Bool {
   input.peek() is some('"' | '\'')
 }
 
-fn read_unquoted_url(edit input: scan.Scanner) -> Node {
-  var address = ""
+fn add_unquoted_url(edit input: scan.Scanner, edit nodes: List<Node>) {
+  var address = "", has_space = false, is_flawed = false
   while input.next() is some(c) and c != ')' {
+    if c is ' ' | '\t' | '\n' | '\r' | '\x0c' {
+      has_space = true
+    } else if has_space or c is '"' | '\'' | '(' | '\x00'..='\x1f' | '\x7f' {
+      is_flawed = true
+    }
+
     if c == '\\' { add_escaped(edit input, edit address) } else { address.push_char(c) }
   }
 
-  :url(address.trim_chars(spaces))
+  nodes.push(:url(address.trim_chars(spaces)))
+  if is_flawed { nodes.push(:flaw) }
 }
 
 // A line break ends a string, so a missing quote doesn't swallow the rest of the stylesheet.
-fn read_string(edit input: scan.Scanner, quote: Char) -> Node {
+fn add_string(edit input: scan.Scanner, edit nodes: List<Node>) {
+  quote = input.next()
   var text = ""
-  while input.next() is some(c) and c != quote and c is not '\n' | '\r' | '\x0c' {
+  while input.next() is some(c) and c != quote {
+    if c is '\n' | '\r' | '\x0c' { return nodes.append([:string(text), :flaw]) }
     if c == '\\' { add_escaped(edit input, edit text) } else { text.push_char(c) }
   }
 
-  :string(text)
+  nodes.push(:string(text))
 }
 
 // Reads what follows a backslash: a line break, up to six hex digits, or any other character.
@@ -125,6 +141,13 @@ fn add_escaped(edit input: scan.Scanner, edit text: Text) {
 
 pub fn Node.is_keyword(self, keyword: Str) -> Bool {
   self is :word(word) and word.equals_no_case_ascii(keyword)
+}
+
+// Whether a word is a number without a sign or an exponent, followed by this unit.
+pub fn is_amount(word: Str, unit: Str) -> Bool {
+  (whole, fraction) = (word.strip_suffix(unit) else return false).cut('.')
+  digits = fraction else whole
+  not digits.is_empty() and (whole + digits).bytes.all(c => c.is_digit())
 }
 
 pub fn without_spaces(nodes: [Node]) -> List<Node> { nodes.filter(node => node is not :space) }
@@ -154,6 +177,7 @@ pub fn spelling(nodes: [Node]) -> Text {
       :block(inner) => "\{{spelling(inner)}}"
       :mark(c) => "{c}"
       :space => " "
+      :flaw => "\u{fffd}"
     })
   }
 

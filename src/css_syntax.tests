@@ -5,8 +5,10 @@ test parse {
   `50%url(a.png`                 => [:word("50"), :mark('%'), :url("a.png")]
   `/* url(a.png) */"url(b.png)"` => [:string("url(b.png)")]
   `'\41 \'\110000'`              => [:string("A'\u{fffd}")]
-  "'open\nx"                     => [:string("open"), :word("x")]
+  "'open\nx"                     => [:string("open"), :flaw, :word("x")]
   `@MEDIA(a){[}]`                => [:at_word("media"), :call("", [:word("a")]), :block([:brackets([:mark('}')])])]
+  `url(a b)`                     => [:url("a b"), :flaw]
+  `.\61\:b`                      => [:word(`.a\:b`)]
   "<!-- a -->"                   => [:space, :word("a"), :space]
 }
 

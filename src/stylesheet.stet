@@ -2,6 +2,7 @@
 import ./address { Base, Target }
 import ./condition { Amount, Condition }
 import ./css_syntax { Node }
+import ./css_value
 import ./kind { Kind }
 import ./offer { Candidate, Offer }
 import ./selector
@@ -28,6 +29,7 @@ data Context {
   selectors: List<Text>,
   condition: Condition,
   holds: Contents = :rules,
+  is_in_keyframes: Bool = false,
   is_layered: Bool = false,
 }
 
@@ -132,11 +134,15 @@ fn Context.entered(self, prelude: [Node], block: [Node]) -> Context {
     "supports" => @only_if(:question(:browser, css_syntax.spelling(prelude)))
     "font-face" => Context { ..self, selectors: [own_selector(block, @base)], holds: :font_face }
     // Such as @container, which may hold for some of a selector's elements and not for others.
-    else => Context { ..self, selectors: ["{@selectors.join(",")}\{{selector.spelling(prelude)}"] }
+    else => Context {
+      ..self,
+      selectors: ["{@selectors.join(",")}\{{selector.spelling(prelude)}"],
+      is_in_keyframes: name.ends_with("keyframes"),
+    }
   }
 }
 
-fn Context.only_if(self, take inner: Condition) -> Context {
+fn Context.only_if(self, inner: Condition) -> Context {
   Context { ..self, condition: :all_of([@condition, inner]) }
 }
 
@@ -160,14 +166,36 @@ fn read_declaration(nodes: [Node], context: Context) -> Rule? {
   is_none = value is [:word(word)] and word.equals_no_case_ascii("none")
   if layers.is_empty() and not is_none { return none }
 
+  when = if is_surely_accepted(nodes, property, is_important, context) {
+    context.condition
+  } else {
+    Condition.all_of([context.condition, acceptance_of(nodes)])
+  }
+
   :declares(Declaration {
     kind: if context.holds == :font_face { :font } else { :picture },
     subjects: context.selectors.map(selector => "{selector}\{{name}"),
     is_important,
     is_layered: context.is_layered,
-    condition: context.condition,
+    condition: when,
     layers,
   })
+}
+
+fn is_surely_accepted(
+  declaration: [Node],
+  property: Str,
+  is_important: Bool,
+  context: Context,
+) -> Bool {
+  colon = declaration.find(:mark(':')) else return false
+  bang = if is_important { declaration.find_last_where(node => node is :mark('!')) } else { none }
+  value = declaration[colon + 1..(bang else declaration.size)]
+  if context.holds == :font_face {
+    return not is_important and css_value.is_surely_font_source(property, value)
+  }
+
+  not (is_important and context.is_in_keyframes) and css_value.is_surely_valid(property, value)
 }
 
 // Returns the one name that stands for all the properties that set the same picture.

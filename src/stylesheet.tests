@@ -25,7 +25,7 @@ fn outline(source: Str) -> Text {
 test outline {
   `@import "a"; @IMPORT url(b) print; @import 'c' layer(x) screen`            => "import a yes, import b no, import c maybe"
   `@namespace url(a); p { color: red; content: "url(b)" /* url(c) */ }`       => ""
-  `p{background:url(a),cross-fade(url(b),url(c))}`                            => "picture a b c yes"
+  `p{background:url(a),cross-fade(url(b),url(c))}`                            => "picture a b c maybe"
   `p { background: NONE !important }`                                         => "picture  yes"
   `p { background: image-set("a" 1x, url(b) 2dppx, "c" 3x) }`                 => "picture b yes"
   `p { background: image-set("a" type("image/jxl"), "b" type("image/png")) }` => "picture a|b yes"
@@ -53,6 +53,7 @@ test competes {
   `a { list-style: url(x) }`, `a { list-style-image: url(y) }`                 => true
   `a b { background: url(x) }`, `ab { background: url(y) }`                    => false
   `a { background: url(x) }`, `a { mask: url(y) }`                             => false
+  `.a:hover { mask: url(x) }`, `.a\:hover { mask: url(y) }`                    => false
   `a { --x: url(x) }`, `a { --X: url(y) }`                                     => false
   `a { b { background: url(x) } }`, `b { background: url(y) }`                 => false
   `@keyframes a { to { background: url(x) } }`, `@keyframes b { to { background: url(y) } }` => false
