@@ -22,7 +22,7 @@ What's charged:
 - Two pictures with the same files share one choice only if they have the same unsettled conditions, in the same order. Dark mode and formats are the same throughout a banner, a width throughout one page, and `sizes=auto` on a lazy picture is its own.
 - A page that's in several frames may have another width in each, and so take another alternative. Frames that form a cycle count as repeating without end.
 - Selectors aren't matched against the page, so every style's picture and every `@font-face` is charged. A declaration only replaces another that has the same selector and property, and `none` is the only value without a picture that does.
-- A style that a browser may drop never replaces a picture, and is charged as an alternative to it. That covers an `@import` after other rules, a rule after a stray semicolon, a list with an unusual selector, and a value that isn't in a common form, such as one with a typing mistake, a gradient or `var()`.
+- A style that a browser may drop never replaces a picture, and is charged as an alternative to it. That covers an `@import` after other rules, a rule after a stray semicolon, a list with an unusual selector, a media query with a mistake or an old prefix, and a value that isn't in a common form, such as one with a typing mistake, a gradient or `var()`.
 - Pictures in `@container`, `@starting-style` or a shadow tree's styles are charged as well as those outside, since they may be on other elements or at another moment.
 - A stylesheet is charged on every screen, and its pictures only where its media query may hold.
 - Lazy pictures, preloads, whole videos, the contents of `<noscript>` and `<template>`, and the page that a refresh leads to are all charged.

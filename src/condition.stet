@@ -128,7 +128,14 @@ fn holds(actual: F64, comparison: Comparison, value: F64) -> Bool {
 // Reads a list of media queries. Whatever isn't understood may or may not hold.
 pub fn read_media(nodes: [Node]) -> Condition {
   if css_syntax.trim(nodes).is_empty() { return always }
-  :any_of(css_syntax.items(nodes).map(query => read_query(css_syntax.without_spaces(query))))
+  :any_of(css_syntax.items(nodes).map(item => {
+    query = css_syntax.without_spaces(item)
+    if has_old_dialect(query) {
+      :all_of([question_in(query), read_query(query)])
+    } else {
+      read_query(query)
+    }
+  }))
 }
 
 fn question_in(nodes: [Node]) -> Condition {
@@ -138,38 +145,74 @@ fn question_in(nodes: [Node]) -> Condition {
   :question(if is_about_size { :page } else { :browser }, text)
 }
 
+// A medium, such as screen, can only come first, and only `and` can follow it.
 fn read_query(nodes: [Node]) -> Condition {
   first = nodes.first() else return question_in(nodes)
-  if first.is_keyword("not") { return :none_of([read_terms(nodes[1..])]) }
-  read_terms(if first.is_keyword("only") { nodes[1..] } else { nodes })
+  rest = if first.is_keyword("not") or first.is_keyword("only") { nodes[1..] } else { nodes }
+  [:word(name), ..] = rest else return read_condition(nodes)
+  medium = read_medium(name) else return question_in(nodes)
+  if not is_joined_by(rest, "and") { return question_in(nodes) }
+
+  whole = Condition.all_of([medium] + read_groups(rest))
+  if first.is_keyword("not") { :none_of([whole]) } else { whole }
 }
 
-// Reads terms that are all joined by `and`, or all by `or`.
-fn read_terms(nodes: [Node]) -> Condition {
-  if nodes.size % 2 == 0 { return question_in(nodes) }
+fn read_medium(name: Str) -> Condition? {
+  match name.lower_ascii() {
+    "all" | "screen" => always
+    "and" | "layer" | "not" | "only" | "or" => none
+    else => if name.has('.') or name.trim_prefix("-").get(0)?.is_digit() != false {
+      none
+    } else {
+      :fixed(:no)
+    }
+  }
+}
 
-  var terms = List<Condition>(), joins = List<Node>()
-  for at, node in nodes {
-    if at % 2 == 0 { terms.push(read_term(node)) } else { joins.push(node) }
+fn read_condition(nodes: [Node]) -> Condition {
+  if nodes is [first, :call(_, _)] and first.is_keyword("not") {
+    return :none_of(read_groups(nodes[1..]))
   }
 
-  if joins.all(join => join.is_keyword("and")) { return :all_of(terms) }
-  if joins.all(join => join.is_keyword("or")) { :any_of(terms) } else { question_in(nodes) }
+  if nodes is not [:call(_, _), ..] { return question_in(nodes) }
+  if is_joined_by(nodes, "and") { return :all_of(read_groups(nodes)) }
+  if is_joined_by(nodes, "or") { :any_of(read_groups(nodes)) } else { question_in(nodes) }
 }
 
-fn read_term(node: Node) -> Condition {
-  if node.is_keyword("all") or node.is_keyword("screen") { return always }
-  if node is :word(_) { return :fixed(:no) }  // Another medium, such as print.
+// Whether all that follows the first node is groups in parentheses, with this word before each.
+fn is_joined_by(nodes: [Node], word: Str) -> Bool {
+  nodes[1..].chunks(2).all(pair => pair is [join, :call(_, _)] and join.is_keyword(word))
+}
 
-  :call("", inner) = node else return question_in([node])
+fn read_groups(nodes: [Node]) -> List<Condition> {
+  nodes.filter_map(node => match node {
+    :call("", inner) => read_group(inner)
+    :call(_, _) => question_in([node])
+    else => none
+  })
+}
+
+fn read_group(inner: [Node]) -> Condition {
   nodes = css_syntax.without_spaces(inner)
-  if nodes.any(each => each is :call("", _)) { return read_query(nodes) }
+  if nodes.any(each => each is :call("", _)) { return read_condition(nodes) }
+  if has_split_token(inner) { return question_in(nodes) }
 
   text = css_syntax.spelling(nodes).lower_ascii()
   match text.cut(':') {
     (name, some(value)) => read_plain_test(name, value) else question_in(nodes)
     (_, none) => read_range(text) else question_in(nodes)
   }
+}
+
+// As in `2 dppx` or `> =`.
+fn has_split_token(nodes: [Node]) -> Bool {
+  for at in 0..nodes.size {
+    if nodes[at..] is [:word(_), :space, :word(_), ..] | [:mark(_), :space, :mark('='), ..] {
+      return true
+    }
+  }
+
+  false
 }
 
 // Reads a test such as (min-width: 300px).
@@ -182,10 +225,25 @@ fn read_plain_test(name: Str, value: Str) -> Condition? {
     return :compare(:aspect_ratio, :above, Amount(1.0))
   }
 
-  standard = name.trim_prefix("-webkit-").trim_prefix("-o-").replace("-moz-", "")
+  standard = if name.ends_with("device-pixel-ratio") {
+    name.trim_prefix("-webkit-").trim_prefix("-o-").replace("-moz-", "")
+  } else {
+    Text(name)
+  }
+
   if standard.strip_prefix("min-") is some(feature) { return read_test(feature, :at_least, value) }
   if standard.strip_prefix("max-") is some(feature) { return read_test(feature, :at_most, value) }
   read_test(standard, :equal, value)
+}
+
+// Of the old ways to ask for the pixel ratio, all browsers know only -webkit- with a plain number.
+fn has_old_dialect(nodes: [Node]) -> Bool {
+  nodes.any(node => match node {
+    :word(word) => word.lower_ascii().ends_with("device-pixel-ratio")
+      and (not word.lower_ascii().starts_with("-webkit-") or nodes.has(:mark('/')))
+    :call(_, inner) => has_old_dialect(inner)
+    else => false
+  })
 }
 
 const comparison_signs = ascii_set("<=>")
@@ -228,8 +286,10 @@ fn read_test(feature: Str, comparison: Comparison, value: Str) -> Condition? {
 
 // Reads a number that has this unit and isn't negative.
 pub fn read_amount(text: Str, unit: Str) -> F64? {
-  number = try (try text.lower_ascii().strip_suffix(unit)).to_float()
-  if 0.0 <= number < F64.infinity() { number } else { none }
+  lower = text.lower_ascii()
+  digits = try lower.strip_suffix(unit)
+  number = try digits.to_float()
+  if 0.0 <= number < F64.infinity() and not digits.ends_with(".") { number } else { none }
 }
 
 pub fn read_pixels(text: Str) -> F64? {

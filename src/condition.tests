@@ -84,3 +84,28 @@ test "what a frame leaves open decides as the whole condition would, at any size
 ) {
   expect whole.left_open(Screen { ..screen, viewport: none }).on(screen) == whole.on(screen)
 }
+
+// If one of these were taken to hold, it would hide the picture that a browser falls back on.
+test "a query that a browser may drop never surely holds" {
+  query = each(
+    "(min-device-pixel-ratio: 2)",
+    "(min--moz-device-pixel-ratio: 2)",
+    "(-o-min-device-pixel-ratio: 2/1)",
+    "(-webkit-min-device-pixel-ratio: 3/2)",
+    "not all and (min-device-pixel-ratio: 3)",
+    "(-webkit-min-width: 1px)",
+    "(min-resolution: 2 dppx)",
+    "(min-resolution: 2.x)",
+    "(min - width: 1px)",
+    "(width > = 1px)",
+    "screen or (width: 1px)",
+    "(width: 300px) and screen",
+    "only (width: 300px)",
+    "not (width: 1px) and (height: 1px)",
+    "not and",
+    "not 3d",
+    "(screen and (width: 300px))",
+  )
+  expect on_rectangle(query) == :maybe
+  expect on_rectangle("{query}, (min-resolution: 2x)") == :yes
+}
