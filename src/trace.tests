@@ -1,4 +1,6 @@
+import ./browser { Visit }
 import ./contents
+import ./design { Art, Design, Item, Query, Style }
 import ./samples { banner_of }
 import ./screen { Density, Dimensions }
 import ./address { FilePath }
@@ -208,5 +210,62 @@ test "a screen is charged once for each file that it shows, and for no other" (
     })
 
     expect unused.has(FilePath(picture.name)) == not is_used
+  }
+}
+
+fn rectangle_at(density: Int) -> Screen {
+  Screen {
+    viewport: Dimensions { width: 300, height: 250 },
+    density: if density == 1 { 1 } else { 2 },
+  }
+}
+
+fn expect_no_visit_exceeds_the_charge(drawn: Design) {
+  sample = drawn.banner()
+  for density in 1..=2 {
+    load = load_on(sample, rectangle_at(density))
+    (bytes, requests) = browser.worst_visit(drawn, density)
+    expect load.bytes() >= bytes and load.requests.size >= requests
+  }
+}
+
+test "no visit loads more than its screen is charged for" (drawn: Design) {
+  expect_no_visit_exceeds_the_charge(drawn)
+}
+
+fn choice_between(
+  is_styled: Bool,
+  selectors: design.Selectors,
+  query: Query,
+  source: Art,
+) -> List<Item> {
+  fallback: Art = if source == :a { :b } else { :a }
+  if not is_styled { return [:picture(query, source, fallback)] }
+  [
+    :style(Style { selectors, query: :everywhere, layers: [fallback] }),
+    :style(Style { selectors, query, layers: [source] }),
+  ]
+}
+
+// Generated designs seldom have two such pictures with nothing else that loads their files.
+test "nor does it for any two pictures that have the same files" {
+  first = choice_between(each(false, true), :p, each(Query.dark, :wide), :a)
+  second = choice_between(each(false, true), :q, each(Query.all), each(Art.a, :b))
+  page = design.Page { items: first + second }
+  expect_no_visit_exceeds_the_charge(Design { first: page })
+  expect_no_visit_exceeds_the_charge(Design { inner: page, frames: [:narrow] })
+  expect_no_visit_exceeds_the_charge(Design { inner: page, frames: [:narrow, :wide] })
+}
+
+test "where the screen settles everything, it's charged for exactly what a visit loads" (
+  drawn: Design,
+) {
+  settled = drawn.settled()
+  sample = settled.banner()
+  for density in 1..=2 {
+    load = load_on(sample, rectangle_at(density))
+    fetched = browser.requests(settled, Visit { density, is_dark: false })
+    expect load.requests.map(request => Text(request.name())).sorted() == fetched.keys().sorted()
+    expect load.bytes() == browser.weight(settled, fetched)
   }
 }
