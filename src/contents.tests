@@ -1,3 +1,4 @@
+import ./design { Design }
 import ./samples { banner_of }
 
 fn page_of(source: Str) -> Banner {
@@ -72,4 +73,19 @@ test "fallbacks and linked pages are in use, but what only an unused file names 
   )
   expect unused_files(sample) == Set.of([FilePath("draft.html"), "draft.png"])
   expect outside_hosts(sample).keys() == ["cdn.test"]
+}
+
+test "a generated banner's unused files are those that its first page doesn't lead to" (
+  drawn: Design,
+) {
+  reach = drawn.reach()
+  var used: List<Str> = ["index.html"]
+  if not drawn.frames.is_empty() { used.push("in/frame.html") }
+  for sheet in reach.sheets { used.push(sheet.path) }
+  for art in reach.art {
+    used.push(if art == :extra { drawn.extra.address } else { art.name })
+  }
+
+  unused = unused_files(drawn.banner()).map(path => Text(path))
+  expect unused.sorted() == drawn.file_sizes().keys().filter(path => not used.has(path)).sorted()
 }

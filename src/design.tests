@@ -124,7 +124,7 @@ fn Design.html(self, page: Page, top: Str) -> Text {
     :link(link) => "<link rel=stylesheet href={top}{link.sheet.path} media='{link.query.text}'>"
   })
 
-  tags.join("") + (page.script?.markup else "")
+  "<!doctype html>" + tags.join("") + (page.script?.markup else "")
 }
 
 fn Design.css(self, sheet: Sheet) -> Text {
@@ -183,4 +183,35 @@ fn settled_sheet(sheet: Sheet) -> Sheet {
     imports: sheet.imports.map(link => Link { ..link, query: settled_query(link.query, true) }),
     styles: sheet.styles.map(style => settled_style(style, true)),
   }
+}
+
+// All that the first page leads to, whether or not any screen takes it.
+pub data Reach { art: Set<Art> = Set(), sheets: Set<SheetName> = Set(), has_script: Bool = false }
+
+pub fn Design.reach(self) -> Reach {
+  var reach = Reach {}
+  reach.add_page(self, @first)
+  if not @frames.is_empty() { reach.add_page(self, @inner) }
+  reach
+}
+
+fn Reach.add_page(edit self, design: Design, page: Page) {
+  if page.script is not none { @has_script = true }
+  for item in page.items {
+    match item {
+      :img(art) => @art.add(art)
+      :srcset(first, second) | :picture(_, first, second) => @art.extend([first, second])
+      :style(style) => @art.extend(style.layers)
+      :link(link) => @add_sheet(design, link.sheet)
+    }
+  }
+}
+
+fn Reach.add_sheet(edit self, design: Design, name: SheetName) {
+  if not @sheets.add(name) { return }
+
+  sheet = design.sheets[Int(name)]
+  for style in sheet.styles { @art.extend(style.layers) }
+  for link in sheet.imports { @add_sheet(design, link.sheet) }
+  if sheet.late_import is some(link) { @add_sheet(design, link.sheet) }
 }

@@ -1,3 +1,5 @@
+import ./browser
+import ./design { Design }
 import ./samples { banner_of }
 
 const open_slot = Placement { publisher: "Daily", name: "Side", width: 300, height: 250 }
@@ -57,4 +59,90 @@ test "an outside host has to be allowed, even for an alternative that no screen 
 test "a broken reference is refused everywhere" {
   expect verdict_on(each("<img src=gone>", "<img src=../a>"), open_slot)
     == :refused([:broken_references])
+}
+
+table Hosts | pattern: Str | covered: Str {
+  exact     | "cdn.test"   | "cdn.test"
+  wildcard  | "*.cdn.test" | "img.cdn.test"
+  unrelated | "other.test" | "other.test"
+}
+
+fn expected_refusals(drawn: Design, hosts: Hosts, forbidden: Kind) -> List<Refusal> {
+  reach = drawn.reach()
+  var refusals = List<Refusal>()
+  if reach.art.has(:extra) and drawn.extra is :missing | :escaping {
+    refusals.push(:broken_references)
+  }
+
+  has_forbidden = match forbidden {
+    :frame => not drawn.frames.is_empty()
+    :stylesheet => not reach.sheets.is_empty()
+    :script => reach.has_script
+    :picture => not reach.art.is_empty()
+    :font | :video | :audio | :other => false
+  }
+
+  if has_forbidden { refusals.push(:forbidden(forbidden)) }
+  if reach.art.has(:extra) and drawn.extra.host is some(host) and host != hosts.covered {
+    refusals.push(:host_not_allowed(host))
+  }
+
+  refusals
+}
+
+fn expected_verdict(drawn: Design, refusals: [Refusal]) -> Verdict {
+  if not refusals.is_empty() { return :refused(refusals) }
+
+  reach = drawn.reach()
+  has_outside_address = reach.art.has(:extra) and drawn.extra.host is not none
+  if reach.has_script or has_outside_address { :partly_checked } else { :eligible }
+}
+
+test "a generated banner gets the verdict that its content calls for" (drawn: Design) {
+  var placements = List<Placement>(), expected = List<Verdict>()
+  for hosts in Hosts.all {
+    for kind in Kind.all {
+      placements.push(Placement {
+        ..open_slot,
+        allowed_hosts: [placement.HostPattern(hosts.pattern)],
+        forbids: [kind],
+      })
+
+      expected.push(expected_verdict(drawn, expected_refusals(drawn, hosts, kind)))
+    }
+  }
+
+  expect inspect(drawn.banner(), placements).verdicts == expected
+}
+
+// Returns a placement whose limits the model browser's worst visits just meet.
+fn tightest_slot(drawn: Design) -> Placement {
+  (normal, retina) = (browser.worst_visit(drawn, 1), browser.worst_visit(drawn, 2))
+  Placement {
+    ..open_slot,
+    max_bytes: max(normal.0, retina.0),
+    max_requests: max(normal.1, retina.1),
+    max_folder_bytes: drawn.file_sizes().values().sum(),
+    allowed_hosts: ["cdn.test"],
+  }
+}
+
+test "a generated banner is refused if some visit passes a limit, even by one" (drawn: Design) {
+  slot = tightest_slot(drawn)
+  too_tight = [
+    Placement { ..slot, max_bytes: slot.max_bytes.map(limit => limit - 1) },
+    Placement { ..slot, max_requests: slot.max_requests.map(limit => limit - 1) },
+    Placement { ..slot, max_folder_bytes: slot.max_folder_bytes.map(limit => limit - 1) },
+  ]
+  verdicts = inspect(drawn.banner(), too_tight).verdicts
+  expect verdicts[0] is :refused(reasons) and reasons.any(each => each is :too_heavy(_, _, _))
+  expect verdicts[1] is :refused(reasons)
+    and reasons.any(each => each is :too_many_requests(_, _, _))
+  expect verdicts[2] is :refused(reasons) and reasons.any(each => each is :folder_too_heavy(_, _))
+}
+
+test "one that the screen settles isn't refused for limits that it just meets" (drawn: Design) {
+  settled = drawn.settled()
+  expect inspect(settled.banner(), [tightest_slot(settled)]).verdicts
+    == [expected_verdict(settled, expected_refusals(settled, :exact, :other))]
 }
