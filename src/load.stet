@@ -117,6 +117,12 @@ fn Matching.admit(
   choices: [Choice],
   offered_by: Map<Request, List<Seat>>,
 ) {
+  // Most requests find a free seat, which saves a search through every seat that's taken.
+  if offered_by[request].first_where(seat => @picks[seat.choice] is none) is some(free) {
+    @picks[free.choice] = free.position
+    return
+  }
+
   // Each seat is paired with the earlier one whose pick would move into it.
   var seats: List<(Seat, Size?)> = offered_by[request].map(seat => (seat, none))
   var visited = Set<Size>(), next = 0

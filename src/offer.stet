@@ -31,14 +31,18 @@ pub fn possible_targets(offers: [Offer], screen: Screen) -> List<Target> {
   for offer in offers {
     truth = offer.condition.on(screen)
     if truth == :no { continue }
-    for width in possible_widths(offer.sizes, screen) {
-      targets.append(targets_at(offer.candidates, width, screen))
-    }
-
+    offer.add_targets(screen, edit targets)
     if truth == :yes { break }
   }
 
   targets
+}
+
+fn Offer.add_targets(self, screen: Screen, edit targets: List<Target>) {
+  if @candidates is [only] { return targets.push(only.target) }
+  for width in possible_widths(@sizes, screen) {
+    targets.append(targets_at(@candidates, width, screen))
+  }
 }
 
 // Returns the offers without what the screen settles, so that two lists can be compared.
@@ -55,7 +59,9 @@ pub fn left_open(offers: [Offer], screen: Screen) -> List<Offer> {
 
 fn Offer.left_open(self, screen: Screen) -> Offer {
   when = @condition.left_open(screen)
-  if possible_targets([self], screen) is [target] { return Offer.only(target, when) }
+  var targets = List<Target>()
+  @add_targets(screen, edit targets)
+  if targets is [target] { return Offer.only(target, when) }
 
   candidates =
     @candidates.sorted_by(each => if each.sharpness is :width(width) { width } else { 0 })

@@ -12,8 +12,7 @@ pub fn load_on(banner: Banner, screen: Screen) -> Load {
 }
 
 fn choices_on(banner: Banner, screen: Screen) -> List<Choice> {
-  views = views_on(banner, screen)
-  assets = assets_in(banner, views, screen)
+  assets = assets_on(banner, screen)
   assets.map(each => each.choice) + repeated_choices(banner, assets, screen)
 }
 
@@ -52,26 +51,33 @@ fn frames_in(banner: Banner, view: View, screen: Screen) -> List<View> {
   frames
 }
 
-fn assets_in(banner: Banner, views: [View], screen: Screen) -> List<Asset> {
+fn assets_on(banner: Banner, screen: Screen) -> List<Asset> {
   var assets = Set.of([Asset { choice: [:file(banner.entry, banner.files[banner.entry])] }])
-  for view in views {
+  for view in views_on(banner, screen) {
     for position, page in banner.pages[view.path] {
       id = PageId { view, position }
-      page_screen = screen_of(id, screen)
-      for item, offers in loaded_by(banner, page, page_screen) {
-        if Asset.of(offers, banner.files, page_screen, id, item) is some(found) {
-          assets.put(found)
-        }
-      }
+      for each in take assets_in(banner, page, id, screen_of(id, screen)) { assets.put(each) }
     }
   }
 
   assets.into_list()
 }
 
-fn loaded_by(banner: Banner, page: Page, screen: Screen) -> List<List<Offer>> {
-  page.references.map(reference => reference.offers)
-    + page.cascades().flat_map(rules => cascade.loaded_by(banner, rules, screen))
+fn assets_in(banner: Banner, page: Page, id: PageId, screen: Screen) -> List<Asset> {
+  var assets = List<Asset>()
+  for reference in page.references {
+    assets.push(Asset.of(reference.offers, banner.files, screen, id, assets.size) else continue)
+  }
+
+  for offers in loaded_by_styles(banner, page, screen) {
+    assets.push(Asset.of(offers, banner.files, screen, id, assets.size) else continue)
+  }
+
+  assets
+}
+
+fn loaded_by_styles(banner: Banner, page: Page, screen: Screen) -> List<List<Offer>> {
+  page.cascades().flat_map(rules => cascade.loaded_by(banner, rules, screen))
 }
 
 // A page that's in several frames chooses again in each, since their widths may differ.
