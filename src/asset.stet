@@ -18,8 +18,64 @@ pub type Chooser = browser | page(PageId) | element(PageId, item: Size)
 // enough: one picture may take the first of them in dark mode, and another the second.
 pub data Asset { choice: Choice, open_offers: List<Offer> = [], chooser: Chooser = :browser }
 
+pub spec fn needs_request(target: Target, files: Files) -> Bool {
+  target is :outside(_) or (target is :file(path) and files.has(path))
+}
+
+pub spec fn asks_for(request: Request, target: Target) -> Bool {
+  match request {
+    :file(path, _) => target is :file(wanted) and wanted == path
+    :outside(address) => target is :outside(wanted) and wanted.address == address
+  }
+}
+
+// A request for a file is for one that the folder has, at its size there.
+pub spec fn is_true_to(request: Request, files: Files) -> Bool {
+  if request is :file(path, size) { files.get(path) == size } else { true }
+}
+
+// Whether a choice has just those of these targets that need a request.
+pub spec fn is_choice_of(choice: [Request], targets: [Target], files: Files) -> Bool {
+  (every target in targets {
+    if needs_request(target, files) {
+      any request in choice { asks_for(request, target) }
+    }
+  })
+    and every request in choice {
+      is_true_to(request, files) and any target in targets { asks_for(request, target) }
+    }
+}
+
+// An asset with several alternatives stands only for offers that have its open conditions, and only
+// in its own page, unless those are the same throughout the browser.
+pub spec fn stands_for(
+  asset: Asset,
+  offers: [Offer],
+  files: Files,
+  screen: Screen,
+  page: PageId,
+) -> Bool {
+  is_choice_of(asset.choice, offer.possible_targets(offers, screen), files)
+    and (asset.choice.size == 1
+      or (asset.open_offers == offer.left_open(offers, screen) and is_chosen_in(asset, page)))
+}
+
+spec fn is_chosen_in(asset: Asset, page: PageId) -> Bool {
+  match asset.chooser {
+    :browser => offer.scope_of(asset.open_offers) == :browser
+    :page(own) | :element(own, _) => own == page
+  }
+}
+
+pub spec fn any_needs_request(targets: [Target], files: Files) -> Bool {
+  any target in targets { needs_request(target, files) }
+}
+
 // Returns none if nothing that the screen might take needs a request.
 pub fn Asset.of(offers: [Offer], files: Files, screen: Screen, page: PageId, item: Size) -> Asset? {
+  claim (result is not none) == any_needs_request(offer.possible_targets(offers, screen), files)
+  claim if result is some(asset) { stands_for(asset, offers, files, screen, page) }
+
   choice = try Choice.of(requests_for(offer.possible_targets(offers, screen), files))
   if choice.size == 1 { return Asset { choice } }
 
@@ -34,6 +90,8 @@ pub fn Asset.of(offers: [Offer], files: Files, screen: Screen, page: PageId, ite
 }
 
 fn requests_for(targets: [Target], files: Files) -> List<Request> {
+  claim is_choice_of(result, targets, files)
+
   var requests = targets.filter_map(target => request_for(target, files))
   requests.sort_by(request => request.name())
   requests.dedup()

@@ -1,92 +1,120 @@
-// Follows a banner from its first page, to find what one screen loads.
-import ./asset { Asset, PageId, View }
-import ./banner { Banner }
-import ./cascade
-import ./load { Choice, Load }
-import ./offer { Offer }
-import ./page { Page }
+// Finds what one screen loads, from the pages that it shows.
+import ./asset { Asset, any_needs_request, asks_for, is_true_to, stands_for }
+import ./banner { Banner, Files }
+import ./frames { ShownPage, pages_on }
+import ./load { Choice, Load, Request }
+import ./offer { Offer, possible_targets }
 import ./screen { Screen }
 
+// The offers for each thing that a page's tags and its winning styles load.
+spec fn offers_in(page: ShownPage) -> [List<Offer>] {
+  page.references.map(reference => reference.offers) + page.styled
+}
+
+spec fn is_offered(request: Request, offers: [Offer], screen: Screen) -> Bool {
+  any target in possible_targets(offers, screen) { asks_for(request, target) }
+}
+
+spec fn is_offered_in(request: Request, page: ShownPage) -> Bool {
+  any offers in offers_in(page) { is_offered(request, offers, page.screen) }
+}
+
+// Whether a request is for the first page or for something on offer, at the size that it really
+// has.
+spec fn is_called_for(request: Request, banner: Banner, pages: [ShownPage]) -> Bool {
+  is_true_to(request, banner.files)
+    and (asks_for(request, :file(banner.entry))
+      or any page in pages { is_offered_in(request, page) })
+}
+
 pub fn load_on(banner: Banner, screen: Screen) -> Load {
-  load.worst_case(choices_on(banner, screen))
-}
-
-fn choices_on(banner: Banner, screen: Screen) -> List<Choice> {
-  assets = assets_on(banner, screen)
-  assets.map(each => each.choice) + repeated_choices(banner, assets, screen)
-}
-
-fn first_view(banner: Banner) -> View { View { path: banner.entry, is_framed: false } }
-
-// Only the first page is known to fill the viewport.
-fn screen_of(id: PageId, screen: Screen) -> Screen {
-  if id.view.is_framed or id.position > 0 { Screen { ..screen, viewport: none } } else { screen }
-}
-
-fn views_on(banner: Banner, screen: Screen) -> List<View> {
-  var views = Set.of([first_view(banner)]), done = 0
-  while done < views.size {
-    views.extend(frames_in(banner, views.key_at(done), screen))
-    done += 1
-  }
-
-  views.into_list()
-}
-
-// Returns a view for each frame, so one may be listed several times.
-fn frames_in(banner: Banner, view: View, screen: Screen) -> List<View> {
-  var frames = List<View>()
-  for position, page in banner.pages[view.path] {
-    page_screen = screen_of(PageId { view, position }, screen)
-    for reference in page.references {
-      if not reference.is_document { continue }
-      for target in offer.possible_targets(reference.offers, page_screen) {
-        if target is :file(path) and banner.pages.has(path) {
-          frames.push(View { path, is_framed: true })
-        }
+  // The first page is charged, and so is an alternative for all that a shown page may request.
+  claim any request in result.requests { asks_for(request, :file(banner.entry)) }
+  claim every page in pages_on(banner, screen) {
+    every offers in offers_in(page) {
+      if any_needs_request(possible_targets(offers, page.screen), banner.files) {
+        any request in result.requests { is_offered(request, offers, page.screen) }
       }
     }
   }
 
-  frames
-}
+  // Nothing else is charged, and no file is charged twice.
+  claim every request in result.requests {
+    is_called_for(request, banner, pages_on(banner, screen))
+  }
 
-fn assets_on(banner: Banner, screen: Screen) -> List<Asset> {
-  var assets = Set.of([Asset { choice: [:file(banner.entry, banner.files[banner.entry])] }])
-  for view in views_on(banner, screen) {
-    for position, page in banner.pages[view.path] {
-      id = PageId { view, position }
-      for each in take assets_in(banner, page, id, screen_of(id, screen)) { assets.put(each) }
+  claim every i in 0..result.requests.size {
+    every j in 0..i {
+      if result.requests[i] is :file(path, _) { not asks_for(result.requests[j], :file(path)) }
     }
   }
 
+  assets = assets_of(banner, pages_on(banner, screen))
+  load.worst_case(choices_on(banner, assets, screen))
+}
+
+fn choices_on(banner: Banner, assets: [Asset], screen: Screen) -> List<Choice> {
+  // No two assets share a choice, even if they have the same files.
+  claim result.size >= assets.size and every i, each in assets { result[i] == each.choice }
+  claim every choice in result { is_from(choice, assets) }
+
+  assets.map(each => each.choice) + repeated_choices(banner, assets, screen)
+}
+
+spec fn is_from(choice: [Request], assets: [Asset]) -> Bool {
+  every request in choice {
+    any each in assets { each.choice.has(request) }
+  }
+}
+
+// Whether all that the page may request has an asset, with the same files and open conditions.
+spec fn covers(assets: [Asset], page: ShownPage, files: Files) -> Bool {
+  every offers in offers_in(page) {
+    if any_needs_request(possible_targets(offers, page.screen), files) {
+      any each in assets { stands_for(each, offers, files, page.screen, page.id) }
+    }
+  }
+}
+
+fn assets_of(banner: Banner, pages: [ShownPage]) -> List<Asset> {
+  claim any each in result { each.choice is [:file(path, _)] and path == banner.entry }
+  claim every page in pages { covers(result, page, banner.files) }
+  claim every each in result {
+    every request in each.choice { is_called_for(request, banner, pages) }
+  }
+
+  var assets = Set.of([Asset { choice: [:file(banner.entry, banner.files[banner.entry])] }])
+  for page in pages { assets.extend(assets_in(page, banner.files)) }
   assets.into_list()
 }
 
-fn assets_in(banner: Banner, page: Page, id: PageId, screen: Screen) -> List<Asset> {
-  var assets = List<Asset>()
-  for reference in page.references {
-    assets.push(Asset.of(reference.offers, banner.files, screen, id, assets.size) else continue)
+fn assets_in(page: ShownPage, files: Files) -> List<Asset> {
+  claim covers(result, page, files)
+  claim every each in result {
+    every request in each.choice { is_true_to(request, files) and is_offered_in(request, page) }
   }
 
-  for offers in loaded_by_styles(banner, page, screen) {
-    assets.push(Asset.of(offers, banner.files, screen, id, assets.size) else continue)
+  var assets = List<Asset>()
+  for reference in page.references {
+    assets.push(Asset.of(reference.offers, files, page.screen, page.id, assets.size) else continue)
+  }
+
+  for offers in page.styled {
+    assets.push(Asset.of(offers, files, page.screen, page.id, assets.size) else continue)
   }
 
   assets
 }
 
-fn loaded_by_styles(banner: Banner, page: Page, screen: Screen) -> List<List<Offer>> {
-  page.cascades().flat_map(rules => cascade.loaded_by(banner, rules, screen))
-}
-
 // A page that's in several frames chooses again in each, since their widths may differ.
 fn repeated_choices(banner: Banner, assets: [Asset], screen: Screen) -> List<Choice> {
+  claim every choice in result { is_from(choice, assets) }
+
   most = assets
       .filter_map(each => if each.chooser is :browser { none } else { each.choice.size })
       .max()
     else return []
-  showings = count_showings(banner, screen, most)
+  showings = frames.count_showings(banner, screen, most)
   var choices = List<Choice>()
   for each in assets {
     :page(id) | :element(id, _) = each.chooser else continue
@@ -99,17 +127,4 @@ fn repeated_choices(banner: Banner, assets: [Asset], screen: Screen) -> List<Cho
   }
 
   choices
-}
-
-// Counts how often each view is shown, up to `most`, which is what a cycle of frames comes to.
-fn count_showings(banner: Banner, screen: Screen, most: Int) -> Map<View, Int> {
-  var showings = Map<View, Int>(), frames = Map<View, List<View>>()
-  var waiting: List<View> = [first_view(banner)]
-  while waiting.pop() is some(view) {
-    if showings.get(view) == most { continue }
-    showings.increment(view)
-    waiting.extend(frames.get_or_insert_by(view, () => frames_in(banner, view, screen)))
-  }
-
-  showings
 }

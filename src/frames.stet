@@ -1,0 +1,133 @@
+// Follows frames from a banner's first page, to find the pages that one screen shows.
+import ./asset { PageId, View }
+import ./banner { Banner }
+import ./cascade
+import ./offer { Offer, possible_targets }
+import ./page { Page, Reference }
+import ./screen { Screen }
+
+pub data ShownPage {
+  id: PageId,
+  screen: Screen,  // as this page sees it
+  references: [Reference],
+  styled: List<List<Offer>>,  // what its styles load, after the cascade
+}
+
+spec fn has_its_references(shown: ShownPage, banner: Banner) -> Bool {
+  banner.pages.get(shown.id.view.path)?.get(shown.id.position) is some(page)
+    and identical(shown.references, page.references[..])
+}
+
+pub fn pages_on(banner: Banner, screen: Screen) -> List<ShownPage> {
+  // Every page of every view is listed, and no other.
+  claim every view in views_on(banner, screen) {
+    every position in 0..banner.pages[view.path].size {
+      any shown in result { shown.id == PageId { view, position } }
+    }
+  }
+
+  claim every shown in result { views_on(banner, screen).has(shown.id.view) }
+
+  claim every shown in result {
+    shown.screen == screen_of(shown.id, screen) and has_its_references(shown, banner)
+  }
+
+  var pages = List<ShownPage>()
+  for view in views_on(banner, screen) {
+    for position, page in banner.pages[view.path] {
+      id = PageId { view, position }
+      page_screen = screen_of(id, screen)
+      styled = loaded_by_styles(banner, page, page_screen)
+      pages.push(ShownPage { id, screen: page_screen, references: page.references, styled })
+    }
+  }
+
+  pages
+}
+
+fn loaded_by_styles(banner: Banner, page: Page, screen: Screen) -> List<List<Offer>> {
+  page.cascades().flat_map(rules => cascade.loaded_by(banner, rules, screen))
+}
+
+fn first_view(banner: Banner) -> View { View { path: banner.entry, is_framed: false } }
+
+// Only the first page is known to fill the viewport.
+fn screen_of(id: PageId, screen: Screen) -> Screen {
+  if id.view.is_framed or id.position > 0 { Screen { ..screen, viewport: none } } else { screen }
+}
+
+fn views_on(banner: Banner, screen: Screen) -> List<View> {
+  // The first page is shown, and so is each frame of a page that's shown.
+  claim result.has(first_view(banner))
+  claim every view in result {
+    every frame in frames_in(banner, view, screen) { result.has(frame) }
+  }
+
+  var views = Set.of([first_view(banner)]), done = 0
+  while done < views.size {
+    invariant 0 <= done <= views.size and views.has(first_view(banner))
+    invariant every i in 0..done {
+      every frame in frames_in(banner, views.key_at(i), screen) { views.has(frame) }
+    }
+
+    views.extend(frames_in(banner, views.key_at(done), screen))
+    done += 1
+  }
+
+  views.into_list()
+}
+
+// Returns a view for each frame, so one may be listed several times.
+fn frames_in(banner: Banner, view: View, screen: Screen) -> List<View> {
+  claim every position, page in banner.pages[view.path] {
+    every reference in page.references {
+      has_frames_of(result, banner, reference, screen_of(PageId { view, position }, screen))
+    }
+  }
+
+  var frames = List<View>()
+  for position, page in banner.pages[view.path] {
+    frames.append(frames_in_page(banner, page, screen_of(PageId { view, position }, screen)))
+  }
+
+  frames
+}
+
+fn frames_in_page(banner: Banner, page: Page, screen: Screen) -> List<View> {
+  claim every reference in page.references { has_frames_of(result, banner, reference, screen) }
+
+  var frames = List<View>()
+  for reference in page.references {
+    if not reference.is_document { continue }
+    frames.append(possible_targets(reference.offers, screen).filter_map(target => {
+      if target is :file(path) and banner.pages.has(path) {
+        View { path, is_framed: true }
+      } else {
+        none
+      }
+    }))
+  }
+
+  frames
+}
+
+spec fn has_frames_of(views: [View], banner: Banner, reference: Reference, screen: Screen) -> Bool {
+  not reference.is_document or every target in possible_targets(reference.offers, screen) {
+    if target is :file(path) and banner.pages.has(path) {
+      views.has(View { path, is_framed: true })
+    }
+  }
+}
+
+// Counts how often each view is shown, up to `most`, which is what a cycle of frames comes to.
+pub fn count_showings(banner: Banner, screen: Screen, most: Int) -> Map<View, Int> {
+  var showings = Map<View, Int>(), frames = Map<View, List<View>>()
+  var waiting: List<View> = [first_view(banner)]
+  while waiting.pop() is some(view) {
+    if showings.get(view) == most { continue }
+    showings.increment(view)
+    waiting.extend(frames.get_or_insert_by(view, () => frames_in(banner, view, screen)))
+  }
+
+  showings
+}
