@@ -53,7 +53,30 @@ pub type Condition =
 pub const always: Condition = :fixed(:yes)
 pub const unknown: Condition = :fixed(:maybe)
 
+// One visitor's browser, by the questions that it answers with yes.
+pub type Answers = List<Condition>
+
+// Whether a condition holds for one visitor, for whom nothing is left open.
+pub spec fn is_true(condition: Condition, screen: Screen, answers: Answers) -> Bool {
+  match condition {
+    :fixed(truth) => truth == :yes or (truth == :maybe and answers.has(condition))
+    :question(_, _) => answers.has(condition)
+    :compare(feature, comparison, amount) => match measure(feature, screen) {
+      some(actual) => holds(actual, comparison, amount.value())
+      none => answers.has(condition)
+    }
+    :all_of(parts) => every part in parts { is_true(part, screen, answers) }
+    :any_of(parts) => any part in parts { is_true(part, screen, answers) }
+    :none_of(parts) => every part in parts { not is_true(part, screen, answers) }
+  }
+}
+
+spec fn allows(truth: Truth, fact: Bool) -> Bool { truth == :maybe or (truth == :yes) == fact }
+
 pub fn Condition.on(self, screen: Screen) -> Truth {
+  // A yes or a no is right for every visitor.
+  claim every answers: Answers { allows(result, is_true(self, screen, answers)) }
+
   match self {
     :fixed(truth) => truth
     :question(_, _) => :maybe
@@ -61,17 +84,35 @@ pub fn Condition.on(self, screen: Screen) -> Truth {
       actual = measure(feature, screen) else return :maybe
       if holds(actual, comparison, amount.value()) { :yes } else { :no }
     }
-    :all_of(parts) => {
-      var truth = Truth.yes
-      for part in parts { truth = both(truth, part.on(screen)) }
-      truth
-    }
+    :all_of(parts) => all_on(parts, screen)
     :any_of(parts) => any_on(parts, screen)
     :none_of(parts) => opposite(any_on(parts, screen))
   }
 }
 
+fn all_on(conditions: [Condition], screen: Screen) -> Truth {
+  claim every answers: Answers {
+    allows(result, every each in conditions { is_true(each, screen, answers) })
+  }
+
+  claim if result != :no {
+    every each in conditions { each.on(screen) != :no }
+  }
+
+  var truth = Truth.yes
+  for condition in conditions { truth = both(truth, condition.on(screen)) }
+  truth
+}
+
 fn any_on(conditions: [Condition], screen: Screen) -> Truth {
+  claim every answers: Answers {
+    allows(result, any each in conditions { is_true(each, screen, answers) })
+  }
+
+  claim if result != :yes {
+    every each in conditions { each.on(screen) != :yes }
+  }
+
   var truth = Truth.no
   for condition in conditions { truth = either(truth, condition.on(screen)) }
   truth
@@ -79,6 +120,10 @@ fn any_on(conditions: [Condition], screen: Screen) -> Truth {
 
 // Returns the condition without the parts that the screen settles.
 pub fn Condition.left_open(self, screen: Screen) -> Condition {
+  claim every answers: Answers {
+    is_true(result, screen, answers) == is_true(self, screen, answers)
+  }
+
   truth = @on(screen)
   if truth != :maybe { return :fixed(truth) }
 
@@ -93,6 +138,24 @@ pub fn Condition.left_open(self, screen: Screen) -> Condition {
 }
 
 fn open_parts(parts: [Condition], screen: Screen) -> List<Condition> {
+  claim every answers: Answers {
+    every part in parts {
+      if part.on(screen) == :maybe {
+        any open in result {
+          is_true(open, screen, answers) == is_true(part, screen, answers)
+        }
+      }
+    }
+  }
+
+  claim every answers: Answers {
+    every open in result {
+      any part in parts {
+        is_true(open, screen, answers) == is_true(part, screen, answers)
+      }
+    }
+  }
+
   parts.filter_map(part => if part.on(screen) == :maybe { part.left_open(screen) } else { none })
 }
 

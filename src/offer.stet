@@ -1,6 +1,6 @@
 // Alternatives, such as a picture's sources or a font's formats, and which of them a screen takes.
 import ./address { Base, Target }
-import ./condition { Amount, Condition, Scope }
+import ./condition { Amount, Answers, Condition, Scope, is_true }
 import ./css_syntax { Node }
 import ./screen { Screen }
 
@@ -24,9 +24,49 @@ pub fn Offer.only(take target: Target, take when: Condition = condition.always) 
   Offer { condition: when, candidates: [Candidate { target }] }
 }
 
+spec fn is_taken(offers: [Offer], at: Int, screen: Screen, answers: Answers) -> Bool {
+  0 <= at < offers.size
+    and is_true(offers[at].condition, screen, answers)
+    and every earlier in 0..at { not is_true(offers[earlier].condition, screen, answers) }
+}
+
+spec fn takes(offers: [Offer], offer: Offer, screen: Screen, answers: Answers) -> Bool {
+  any at in 0..offers.size {
+    is_taken(offers, at, screen, answers) and offers[at] == offer
+  }
+}
+
+spec fn none_is_true(offers: [Offer], screen: Screen, answers: Answers) -> Bool {
+  every offer in offers { not is_true(offer.condition, screen, answers) }
+}
+
+spec fn has_one_of(targets: [Target], candidates: [Candidate]) -> Bool {
+  candidates.is_empty() or any candidate in candidates { targets.has(candidate.target) }
+}
+
+spec fn is_candidate(target: Target, candidates: [Candidate]) -> Bool {
+  any candidate in candidates { candidate.target == target }
+}
+
 // Returns every target that the screen might take. There are several only if a condition or a
 // width isn't settled by the screen, and even then a browser loads just one of them.
 pub fn possible_targets(offers: [Offer], screen: Screen) -> List<Target> {
+  // No offer that a visitor takes is left out.
+  claim every answers: Answers {
+    every at, offer in offers {
+      if is_taken(offers, at, screen, answers) { has_one_of(result, offer.candidates) }
+    }
+  }
+
+  // An offer that can't hold is left out, and so is any after one that has to.
+  claim every target in result {
+    any at, offer in offers {
+      is_candidate(target, offer.candidates)
+        and offer.condition.on(screen) != :no
+        and every earlier in 0..at { offers[earlier].condition.on(screen) != :yes }
+    }
+  }
+
   var targets = List<Target>()
   for offer in offers {
     truth = offer.condition.on(screen)
@@ -39,6 +79,11 @@ pub fn possible_targets(offers: [Offer], screen: Screen) -> List<Target> {
 }
 
 fn Offer.add_targets(self, screen: Screen, edit targets: List<Target>) {
+  claim has_one_of(targets, @candidates) and every target in old targets { targets.has(target) }
+  claim every target in targets {
+    (old targets).has(target) or is_candidate(target, @candidates)
+  }
+
   if @candidates is [only] { return targets.push(only.target) }
   for width in possible_widths(@sizes, screen) {
     targets.append(targets_at(@candidates, width, screen))
@@ -47,10 +92,48 @@ fn Offer.add_targets(self, screen: Screen, edit targets: List<Target>) {
 
 // Returns the offers without what the screen settles, so that two lists can be compared.
 pub fn left_open(offers: [Offer], screen: Screen) -> List<Offer> {
+  // A visitor takes the same offer from both lists. So if two lists leave the same offers open,
+  // nobody takes one offer from the first and another from the second.
+  claim every answers: Answers {
+    every at, offer in offers {
+      if is_taken(offers, at, screen, answers) {
+        takes(result, offer.left_open(screen), screen, answers)
+      }
+    }
+  }
+
   var open = List<Offer>()
-  for offer in offers {
+  for done, offer in offers {
+    invariant every answers: Answers {
+      if none_is_true(offers[..done], screen, answers) { none_is_true(open, screen, answers) }
+    }
+
+    invariant every answers: Answers {
+      every at in 0..done {
+        if is_taken(offers, at, screen, answers) {
+          takes(open, offers[at].left_open(screen), screen, answers)
+        }
+      }
+    }
+
     truth = offer.condition.on(screen)
+    spec before = open
     if truth != :no { open.push(offer.left_open(screen)) }
+    prove every answers: Answers {
+      every place in 0..before.size {
+        if is_taken(before, place, screen, answers) {
+          is_taken(open, place, screen, answers) and open[place] == before[place]
+        }
+      }
+    }
+
+    prove every answers: Answers {
+      if is_taken(offers, done, screen, answers) {
+        is_taken(open, before.size, screen, answers)
+          and open[before.size] == offer.left_open(screen)
+      }
+    }
+
     if truth == :yes { break }
   }
 
@@ -58,6 +141,10 @@ pub fn left_open(offers: [Offer], screen: Screen) -> List<Offer> {
 }
 
 fn Offer.left_open(self, screen: Screen) -> Offer {
+  claim every answers: Answers {
+    is_true(result.condition, screen, answers) == is_true(@condition, screen, answers)
+  }
+
   when = @condition.left_open(screen)
   var targets = List<Target>()
   @add_targets(screen, edit targets)
@@ -100,6 +187,10 @@ fn Length.on(self, screen: Screen) -> F64? {
 }
 
 fn targets_at(candidates: [Candidate], drawn_width: F64?, screen: Screen) -> List<Target> {
+  // A srcset leaves just one file, unless it goes by a width that isn't known.
+  claim result.size <= 1
+    or (drawn_width is none and any each in candidates { each.sharpness is :width(_) })
+
   var densities = List<F64>()
   for candidate in candidates {
     densities.push(match candidate.sharpness {
