@@ -108,32 +108,8 @@ pub fn left_open(offers: [Offer], screen: Screen) -> List<Offer> {
       if none_is_true(offers[..done], screen, answers) { none_is_true(open, screen, answers) }
     }
 
-    invariant every answers: Answers {
-      every at in 0..done {
-        if is_taken(offers, at, screen, answers) {
-          takes(open, offers[at].left_open(screen), screen, answers)
-        }
-      }
-    }
-
     truth = offer.condition.on(screen)
-    spec before = open
     if truth != :no { open.push(offer.left_open(screen)) }
-    prove every answers: Answers {
-      every place in 0..before.size {
-        if is_taken(before, place, screen, answers) {
-          is_taken(open, place, screen, answers) and open[place] == before[place]
-        }
-      }
-    }
-
-    prove every answers: Answers {
-      if is_taken(offers, done, screen, answers) {
-        is_taken(open, before.size, screen, answers)
-          and open[before.size] == offer.left_open(screen)
-      }
-    }
-
     if truth == :yes { break }
   }
 

@@ -50,7 +50,14 @@ pub fn load_on(banner: Banner, screen: Screen) -> Load {
   }
 
   assets = assets_of(banner, pages_on(banner, screen))
-  load.worst_case(choices_on(banner, assets, screen))
+  worst = load.worst_case(choices_on(banner, assets, screen))
+
+  // Each asset has a choice, and each choice is charged.
+  prove every each in assets {
+    any request in each.choice { worst.requests.has(request) }
+  }
+
+  worst
 }
 
 fn choices_on(banner: Banner, assets: [Asset], screen: Screen) -> List<Choice> {
