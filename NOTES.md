@@ -20,6 +20,7 @@ What's charged:
 - The browser is a current one, which takes AVIF, WebP, WOFF2, MP4 and WebM.
 - Where size and density don't settle a choice, the alternative that makes the whole load heaviest is charged. That covers dark mode, rare formats, `@supports`, `@layer`, `calc()` and the width of a nested frame. Each picture takes its own worst case, even if no one browser would take them all.
 - Two pictures with the same files share one choice only if they have the same unsettled conditions, in the same order. Dark mode and formats are the same throughout a banner, a width throughout one page, and `sizes=auto` on a lazy picture is its own.
+- If a `<picture>` has some other element before its `<img>`, its sources may not apply, so the `<img>`'s own files are alternatives too.
 - A page that's in several frames may have another width in each, and so take another alternative. Frames that form a cycle count as repeating without end.
 - Selectors aren't matched against the page, so every style's picture and every `@font-face` is charged. A declaration only replaces another that has the same selector and property, and `none` is the only value without a picture that does.
 - A style that a browser may drop never replaces a picture, and is charged as an alternative to it. That covers an `@import` after other rules, a rule after a stray semicolon, a list with an unusual selector, a media query with a mistake or an old prefix, and a value that isn't in a common form, such as one with a typing mistake, a gradient or `var()`.

@@ -53,6 +53,7 @@ type Reader {
   page: Page = Page {},
   inline_frames: List<(Text, Base)> = [],
   picture_sources: List<Offer>? = none,  // from a <picture> up to its <img>
+  is_right_in_picture: Bool = false,     // no other element has opened since the <picture>
   player: Reference? = none,             // the <video> or <audio> that's open
   style_condition: Condition = condition.always,
   first_title: Text? = none,  // of the styles that have one
@@ -64,6 +65,7 @@ type Template = inert | shadow_tree(first_style: Size)
 
 fn Reader.start(edit self, tag: Tag) {
   @read_common_attributes(tag)
+  if tag.name is not "img" | "source" { @is_right_in_picture = tag.name == "picture" }
   match tag.name {
     "a" | "area" => if href(tag) is some(written) { @page.links.push(@base.resolve(written)) }
     "audio" => @open_player(:audio, tag)
@@ -279,7 +281,15 @@ table framed_kind(extension: Str) -> Kind {
 }
 
 fn Reader.read_img(edit self, tag: Tag) {
-  sources = @picture_sources.take() else []
+  var sources = @picture_sources.take() else []
+
+  // A browser ignores the sources if the <img> is wrapped in another element, such as a link.
+  if not @is_right_in_picture {
+    for edit source in sources {
+      source.condition = :all_of([condition.unknown, source.condition])
+    }
+  }
+
   own = @picture_offers(tag, "src", "srcset", "sizes", condition.always)
   @page.references.push(Reference { kind: :picture, offers: sources + own })
 }

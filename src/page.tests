@@ -25,24 +25,25 @@ fn loads(source: Str) -> Text {
 
 test loads {
   `<img src=a src=b><input type=IMAGE src=c><input src=d><td background=e>` => "picture a, picture c, picture e"
-  `<img src=a srcset="b 2x">`                                  => "picture b"
-  `<img src=a srcset="b 0.5x">`                                => "picture a"
-  `<img src=a srcset="b 100w">`                                => "picture b"
+  `<img src=a srcset="b 2x">`                                     => "picture b"
+  `<img src=a srcset="b 0.5x">`                                   => "picture a"
+  `<img src=a srcset="b 100w">`                                   => "picture b"
   `<picture><source srcset=a media=print><source srcset="b, c 2x"><img src=d></picture>` => "picture c"
   `<picture><source srcset=a type=image/jxl><source><img src=b></picture>` => "picture a|b"
-  `<picture><source srcset=a><img src=b><img src=c>`           => "picture a, picture c"
-  `<source srcset=a><img src=b>`                               => "picture b"
+  `<picture><source srcset=a><img src=b><img src=c>`              => "picture a, picture c"
+  `<picture><source srcset=a><a href=c><img src=b></a></picture>` => "picture a|b"
+  `<source srcset=a><img src=b>`                                  => "picture b"
   `<video poster=a><source src=b type=video/ogg><source src=c><source src=d>` => "picture a, video b|c"
   `<video><source src=a type="video/webm; codecs=vp9"><source src=b type=video/mp4>` => "video a"
-  `<audio src=a><source src=b><track src=c></audio>`           => "other c, audio a"
+  `<audio src=a><source src=b><track src=c></audio>`              => "other c, audio a"
   `<iframe src=a.html></iframe><embed src="b.png?1"><object data=c.svg>` => "frame a.html, picture b.png, frame c.svg"
-  `<iframe src=a srcdoc="<img src=b>"></iframe>`               => "picture b"
+  `<iframe src=a srcdoc="<img src=b>"></iframe>`                  => "picture b"
   `<base href=x/><base href=y/><iframe srcdoc="<img src=b>"></iframe>` => "picture x/b"
-  `<meta http-equiv=Refresh content="5; URL='//a.test/?b=c'">` => "frame https://a.test/?b=c"
+  `<meta http-equiv=Refresh content="5; URL='//a.test/?b=c'">`    => "frame https://a.test/?b=c"
   `<link rel=preload as=image href=a imagesrcset="b 2x"><link rel=icon href=c>` => "picture b"
-  `<svg><image xlink:href=a /><use href="b#c" /></svg>`        => "picture a, picture b"
+  `<svg><image xlink:href=a /><use href="b#c" /></svg>`           => "picture a, picture b"
   `<a href=a><!-- <img src=b> --><noscript><img src=c></noscript></a>` => "picture c"
-  `<script src=a>"<img src=b>"</script>`                       => "script a"
+  `<script src=a>"<img src=b>"</script>`                          => "script a"
 }
 
 fn has_script(source: Str) -> Bool {
