@@ -13,6 +13,7 @@ fn with_page(source: Str) -> Text {
       ("index.html", source),
       ("old.css", `p{mask:url(old)}`),
       ("new.css", `p{mask:url(new)}`),
+      ("outer.css", `@import "important.css";`),
       ("important.css", `p{mask:url(old)!important}`),
     ],
     [("old", 200), ("new", 100)],
@@ -28,6 +29,7 @@ test "an important declaration in a layer beats a later one outside it" {
     `@layer x { p{mask:url(old)!important} }`,
     `@import "important.css" layer;`,
     `@import "important.css" LAYER;`,
+    `@import "outer.css" layer;`,
     `@import "important.css" layer(x); @import "important.css" (hover);`,
   )
   expect with_css(layered + `p{mask:url(new)!important}`) == "old"
@@ -46,6 +48,16 @@ test "a shadow tree has a cascade of its own" {
   own = `<style>p{mask:url(new)}</style>`
   expect with_page("{shadow}</template></div>{own}") == "old new"
   expect with_page("{own}{shadow}") == "old new"
+}
+
+test "a sheet that may not apply replaces nothing" {
+  doubtful = each(
+    `<link rel=stylesheet href=new.css disabled>`,
+    `<link rel=stylesheet href=new.css type=text/less>`,
+    `<template><link rel=stylesheet href=new.css></template>`,
+    `<style>@import "new.css" supports(x: y);</style>`,
+  )
+  expect with_page("<link rel=stylesheet href=old.css>{doubtful}") == "old"
 }
 
 fn with_titles(first: Str, second: Str) -> Text {

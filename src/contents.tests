@@ -11,6 +11,8 @@ fn kinds(source: Str) -> List<Kind> {
 }
 
 test kinds {
+  `<link rel=preload as=audio href=a><link rel=preload as=style href=b>` => [:stylesheet, :audio]
+  `<link rel=preload as=video href=a><link rel=preload as=fetch href=b>` => [:video, :other]
   `<iframe></iframe>`                            => [:frame]
   `<link rel=stylesheet href=a.css><audio src=a.mp3><track src=a.vtt>` => [:stylesheet, :audio, :other]
   `<embed src=a.mp4><object data=a.wav></object><iframe src=a.png>` => [:picture, :video, :audio]

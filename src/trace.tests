@@ -1,6 +1,6 @@
 import ./browser { Visit }
 import ./contents
-import ./design { Art, Design, Item, Query, Style }
+import ./design { Art, Design, Item, Link, Query, Sheet, Style }
 import ./samples { banner_of }
 import ./screen { Density, Dimensions }
 import ./address { FilePath }
@@ -39,6 +39,8 @@ test with_css {
   `p{mask:url(c)} @media (prefers-color-scheme:dark){p{mask:url(b)}}`, 1 => "c"
   `@layer{p,q{mask:url(a)} p,q{mask:url(b)}}`, 1                         => "b"
   `p{mask:image-set("a" type("image/jxl"), "c" type("image/heic"), "b")}`, 1 => "c"
+  `p,q{mask:url(b)} @supports (x:y){p{mask:url(a)}} @supports (x:z){q{mask:url(a)}}`, 1 => "a b"
+  `p,q{mask:url(b)} p{mask:url(a) var(--x)} q{mask:url(a) typo}`, 1      => "a b"
   `@font-face{src:url(c);src:url(a) format("woff2"),url(b)}`, 1          => "a"
 }
 
@@ -137,6 +139,19 @@ test with_frames {
   "1 1", "2"   => "1.html 2.html b c"
   "1 2", "2 2" => "1.html 2.html a b c"
   "3 3", ""    => "3.html b"
+}
+
+test "a lazy picture chooses for itself, in each frame and for each source" {
+  lazy = `<picture><source srcset="a 1w, b 2w" sizes=auto><img loading=lazy></picture>`
+  expect with_both(lazy, lazy) == "a b"
+  expect loaded([("index.html", frames("1 1")), ("1.html", lazy)], 1) == "1.html a b"
+}
+
+test "an SVG that's shown as a picture loads nothing more, even if a link leads to it" {
+  expect loaded(
+    [("index.html", `<a href=1.svg><img src=1.svg></a>`), ("1.svg", `<svg><image href=a /></svg>`)],
+    1,
+  ) == "1.svg"
 }
 
 test "the first page has another width where it's framed" {
@@ -255,6 +270,28 @@ test "nor does it for any two pictures that have the same files" {
   expect_no_visit_exceeds_the_charge(Design { first: page })
   expect_no_visit_exceeds_the_charge(Design { inner: page, frames: [:narrow] })
   expect_no_visit_exceeds_the_charge(Design { inner: page, frames: [:narrow, :wide] })
+}
+
+test "nor does it for any conditions on a link and on the import inside it" {
+  (outer, inner) = (each(Query.all), each(Query.all))
+  (plain, imported) = each((Art.a, Art.b), (Art.b, Art.a))
+  first = Sheet { imports: [Link { sheet: :two, query: inner }] }
+  second = Sheet { styles: [Style { selectors: :p, query: :everywhere, layers: [imported] }] }
+
+  // q has the same files as p, under just the inner condition.
+  page = design.Page {
+    items: [
+      :style(Style { selectors: :both, query: :everywhere, layers: [plain] }),
+      :style(Style { selectors: :q, query: inner, layers: [imported] }),
+      :link(Link { sheet: :one, query: outer }),
+    ],
+  }
+
+  expect_no_visit_exceeds_the_charge(Design {
+    inner: page,
+    frames: [:narrow],
+    sheets: [first, second],
+  })
 }
 
 test "where the screen settles everything, it's charged for exactly what a visit loads" (
