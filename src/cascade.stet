@@ -109,14 +109,12 @@ fn layers_of(winners: [Contender], screen: Screen) -> List<List<Offer>> {
 }
 
 fn Contender.offers_for(self, layer: Int, screen: Screen) -> List<Offer> {
+  own = @declaration.layers.get(layer) else return []
   var offers = List<Offer>()
-  if @declaration.layers.get(layer) is some(own) {
-    for each in own {
-      offers.push(Offer { ..each, condition: :all_of([@condition, each.condition]) })
-      if each.condition.on(screen) == :yes { return offers }
-    }
+  for each in own {
+    offers.push(Offer { ..each, condition: :all_of([@condition, each.condition]) })
+    if each.condition.on(screen) == :yes { break }
   }
 
-  // If it wins and has nothing to show in this layer, a weaker declaration doesn't fill the gap.
-  offers + [Offer { condition: @condition, candidates: [] }]
+  offers
 }

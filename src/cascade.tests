@@ -36,10 +36,11 @@ test "an important declaration in a layer beats a later one outside it" {
 }
 
 test with_css {
-  `@layer x { p{mask:url(old)} } p{mask:url(new)}`                           => "new"
-  `@media (hover) { p{mask:url(old)!important} } p{mask:url(new)!important}` => "new"
-  `p{mask:url(old)} @container (width > 9px) { p{mask:url(new)} }`           => "old new"
-  `p{mask:url(old); @starting-style { mask:url(new) } }`                     => "old new"
+  `p,q{mask:url(old)} @media (hover){p,q{mask:url(new)}} @media (pointer){p{mask:none}}` => "old"
+  `@layer x { p{mask:url(old)} } p{mask:url(new)}`                                       => "new"
+  `@media (hover) { p{mask:url(old)!important} } p{mask:url(new)!important}`             => "new"
+  `p{mask:url(old)} @container (width > 9px) { p{mask:url(new)} }`                       => "old new"
+  `p{mask:url(old); @starting-style { mask:url(new) } }`                                 => "old new"
 }
 
 test "a shadow tree has a cascade of its own" {
@@ -55,6 +56,7 @@ test "a sheet that may not apply replaces nothing" {
     `<link rel=stylesheet href=new.css disabled>`,
     `<link rel=stylesheet href=new.css type=text/less>`,
     `<template><link rel=stylesheet href=new.css></template>`,
+    `<style media="(hover)">@import "new.css" (pointer);</style>`,
     `<style>@import "new.css" supports(x: y);</style>`,
   )
   expect with_page("<link rel=stylesheet href=old.css>{doubtful}") == "old"
