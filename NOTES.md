@@ -5,6 +5,7 @@
 - **Is weight measured before or after compression?** Today it's the files' size on disk, which is never less than what a compressing server sends.
 - **Are `a.png?v=1` and `a.png?v=2` one file?** A browser fetches both, but the spec says that a file counts once, so today they're one request.
 - **Is a click-through link an "outside address"?** Today it isn't, since nothing loads from it.
+- **Should a style that can't be verified replace a picture?** Today it doesn't, since only common forms of CSS are recognized. The heavier of the two pictures is charged, so a banner that's just within a limit may be refused.
 
 ## Rules that must always hold
 1. A banner is never called eligible for a placement whose limits it breaks on any of that placement's screens, and never refused by one whose limits it meets when it's counted as below.
@@ -19,7 +20,7 @@ What's charged:
 - A screen takes the lowest density on offer that's at least its own, or else the highest.
 - The browser is a current one, which takes AVIF, WebP, WOFF2, MP4 and WebM.
 - Where size and density don't settle a choice, the alternative that makes the whole load heaviest is charged. That covers dark mode, rare formats, `@supports`, `@layer`, `calc()` and the width of a nested frame. Each picture takes its own worst case, even if no one browser would take them all.
-- Two pictures with the same files share one choice only if they have the same unsettled conditions, in the same order. Dark mode and formats are the same throughout a banner, a width throughout one page, and `sizes=auto` on a lazy picture is its own.
+- Two pictures with the same files share one choice only if they have the same unsettled conditions, in the same order. Dark mode and formats are the same throughout a banner, and a width throughout one page. `sizes=auto` on a lazy picture, `@layer` and a sheet that may be disabled are never taken to be the same twice.
 - If a `<picture>` has some other element before its `<img>`, its sources may not apply, so the `<img>`'s own files are alternatives too.
 - A page that's in several frames may have another width in each, and so take another alternative. Frames that form a cycle count as repeating without end.
 - Selectors aren't matched against the page, so every style's picture and every `@font-face` is charged. A declaration only replaces another that has the same selector and property, and `none` is the only value without a picture that does.
@@ -34,6 +35,7 @@ What's charged:
 What's refused:
 - Hosts, forbidden content and broken references are judged on the whole banner, including linked pages and alternatives that no screen takes.
 - Every placement refuses a banner with a broken reference: a missing file, a symbolic link, an address that can't be loaded, or a path that leaves the folder. Names are case-sensitive. A path that starts with `/` leaves the folder, and so does one that climbs out and comes back.
+- An `<iframe>` is a frame even if it has no address.
 - A link that leads nowhere isn't broken, since it's often a macro such as `%%CLICK_URL%%`.
 - Styles with brackets over 256 deep can't be inspected.
 

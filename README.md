@@ -66,13 +66,24 @@ It's JSON with a list of `placements`, like [example/publishers.json](example/pu
 [NOTES.md](NOTES.md) says how the harder cases are counted.
 
 ## How far to trust it
-**Proved,** for the references and the alternatives that were found:
-- A placement refuses a banner exactly when its size, weight, requests, hosts, kinds of content or broken references break that placement's limits, on any of its densities. Matching a host, recognizing a kind or a broken reference, and adding up the bytes are only tested.
-- A banner in which a script or an outside address was found is never called eligible.
-- No request is counted twice for a screen. That each spelling of a file leads to the same request is only tested.
-- A screen is charged for one of each set of alternatives, and for nothing else. Two are only both charged if another set has one of them.
+**Proved,** for the references that were found and the styles that the cascade left:
+- A placement refuses a banner exactly when its size, weight, requests, hosts, kinds of content or broken references break that placement's limits, on any of its densities. That includes adding up the bytes, matching a host, and deciding that a reference is broken or of a forbidden kind.
+- A banner that isn't refused is called eligible exactly when no script, outside address or unread part was found in it.
+- A screen is charged for the first page. For each thing that it or its frames may request, it's charged for one of the alternatives, and it's charged for nothing that the shown pages don't offer.
+- A file is charged at most once, only if it's in the folder's list, and at its size there.
+- A condition that's called true or false for a screen is so for every visitor, whatever their other settings. No source that a visitor would take is left out of the alternatives, and none is kept if its condition is false or an earlier one's is true. A `srcset` gives one file for each width that's known.
+- Two pictures with alternatives share a choice only if they have the same files under the same unsettled conditions. Two files of one choice are only both charged if another choice has one of them.
 - A file is called unused exactly when it isn't the first page, and no reference or link to it was found.
+
+The proofs cover runs that finish, and don't rule out a panic.
 
 **Checked on every run:** a path that's read has no `..` in it, and is opened below the banner's folder without following links. Python can't reach the banner's files or the network.
 
-**Only tested:** finding the references and the scripts in HTML and CSS, resolving addresses, deciding media queries and the cascade, the savings, and the report's text. The HTML tags are compared with a second tokenizer's, the worst case among alternatives with trying every choice, and whole generated banners with a simple model. Nothing has been compared with a real browser.
+**Only tested:**
+- Reading HTML and CSS: finding the references, their kinds, their conditions and the scripts, and resolving an address to one file or host.
+- The cascade, and which styles a browser is sure to accept.
+- Which density a `srcset` takes, whether a condition has the same answer in another element or frame, that only framed pages are shown, and how many times each is.
+- That the alternatives which are charged make the heaviest load. This is compared with trying every choice.
+- The savings and the report's text.
+
+The HTML tags are compared with a second tokenizer's. Generated banners, with stylesheets, frames, dark mode, scripts, outside addresses and broken references, are compared with a model of a browser as far as their verdicts. No visit may load more than is charged, and where the screen settles everything, the two have to be equal. Nothing has been compared with a real browser.
