@@ -91,3 +91,18 @@ test "a generated banner's unused files are those that its first page doesn't le
   unused = unused_files(drawn.banner()).map(path => Text(path))
   expect unused.sorted() == drawn.file_sizes().keys().filter(path => not used.has(path)).sorted()
 }
+
+fn is_passed_as_whole(name: Str, source: Str) -> Bool {
+  is_fully_checked(banner_of([("index.html", "<iframe src={name}></iframe>"), (name, source)]))
+}
+
+test "a script in an XML file isn't hidden by what only HTML would skip" {
+  (name, source) = each(
+    ("a.xhtml", `<html><textarea><script>go()</script></textarea></html>`),
+    ("a.svg", `<!DOCTYPE svg [<!ENTITY s "&#60;script>go()&#60;/script>">]><svg>&s;</svg>`),
+    ("a.svg", `<?note > <!-- ?><svg><script>go()</script><!-- --></svg>`),
+    ("a.svg", `<_:svg><_:script>go()</_:script></_:svg>`),
+    ("a.svg", `<?xml-stylesheet type="text/xsl" href="a.svg"?><svg/>`),
+  )
+  expect not is_passed_as_whole(name, source)
+}

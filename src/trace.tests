@@ -306,3 +306,9 @@ test "where the screen settles everything, it's charged for exactly what a visit
     expect load.bytes() == browser.weight(settled, fetched)
   }
 }
+
+test "a page is read as XML or as HTML, by its name" {
+  xhtml = `<html><style><![CDATA[p{mask:url(a)}]]></style><svg><image x:href="b"/></svg></html>`
+  expect loaded([("index.html", "<iframe src=1.xhtml>"), ("1.xhtml", xhtml)], 1) == "1.xhtml a b"
+  expect with_page(`<style>p{mask:url(b)}</style><x:style>p{mask:url(a)}</x:style>`, 1) == "b"
+}
