@@ -37,6 +37,33 @@ test "a stylesheet's byte order mark doesn't hide its first rule" {
   expect sample.sheets.has("b.css")
 }
 
+// Each of these is well-formed XML by itself, and loads nothing.
+table Filler      | source: Str {
+  comment         | `<!-- <img src="hidden"/> <![CDATA[ <? -->`
+  odd_comment     | `<!--> <img src="hidden"/> -->`
+  cdata           | `<![CDATA[ > <img src="hidden"/> <!-- <? ]]>`
+  instruction     | `<?note > <img src="hidden"/> <!-- <![CDATA[ ?>`
+  empty_element   | `<title/>`
+  quoted_brackets | `<p title="> ]]> --> ?>"/>`
+}
+
+type Element = iframe | noscript | svg | textarea | title | xmp
+data Level { before: Filler?, element: Element, after: Filler? }
+
+test "in XML, a picture is found inside any elements and between any other markup" (
+  levels: List<Level>,
+) {
+  var source = `<img src="shown"/>`
+  for level in levels {
+    (before, after) = (level.before?.source else "", level.after?.source else "")
+    source = "<{level.element}>{before}{source}{after}</{level.element}>"
+  }
+
+  sample = banner_of([("index.html", "<iframe src=a.xhtml>"), ("a.xhtml", source)])
+  pictures = sample.mentions.keys().filter(mention => mention.kind == :picture)
+  expect pictures.map(mention => mention.target) == [:file("shown")]
+}
+
 test "what can't be read is named" {
   expect banner_of([("other.html", "")]) fails Unreadable { path: "index.html", .. }
   deep = "<style>" + "(".repeat(300)
