@@ -42,6 +42,7 @@ What's refused:
 What's only partly checked:
 - Scripts include `on…` attributes and `javascript:` addresses, but not JSON in a `<script>`.
 - Outside addresses, pages and stylesheets in `data:` addresses, framed files that aren't pages, and a tag or a comment that never ends also leave a banner partly checked.
+- Files that end in .svg or .xhtml are read as XML. One that declares its own entities is partly checked, and XSLT counts as a script.
 
 Savings:
 - The ten largest are shown, from unused files, identical files that load together, PNG and JPEG metadata, and using a lower density's files. Each is the most that it could save on one screen, so they don't add up.

@@ -53,7 +53,8 @@ pub fn read<E>(
 const too_deep = "its styles have brackets that are nested too deeply"
 
 fn Banner.add_page(edit self, path: FilePath, bytes: [u8], edit found: Set<Document>) {
-  pages = page.read(mime.decode_web_page_lossy(bytes, "text/html"), Base.of_file(path)) catch e {
+  source = mime.decode_web_page_lossy(bytes, if is_xml(path) { "text/xml" } else { "text/html" })
+  pages = page.read(source, Base.of_file(path), is_xml(path)) catch e {
     fail match e {
       TooDeep(_) => Unreadable { path, reason: too_deep }
       glue.LibraryError(error) => Unreadable { path, reason: "html.parser failed: {error.message}" }
@@ -109,7 +110,8 @@ fn all_targets(offers: [Offer]) -> List<Target> {
   offers.flat_map(each_offer => each_offer.candidates.map(candidate => candidate.target))
 }
 
-fn is_page(path: FilePath) -> Bool { address.extension(path) is "htm" | "html" | "svg" | "xhtml" }
+fn is_page(path: FilePath) -> Bool { address.extension(path) is "htm" | "html" or is_xml(path) }
+fn is_xml(path: FilePath) -> Bool { address.extension(path) is "svg" | "xhtml" }
 
 // Returns none unless the target is a file that the folder has.
 pub fn Banner.file_at(self, target: Target) -> FilePath? {

@@ -3,6 +3,7 @@
 import ./address { FilePath, Target }
 import ./banner { Banner, Mention }
 import ./kind { Kind }
+import ./page { Doubt }
 
 fn is_script(mention: Mention) -> Bool { mention.kind == :script or mention.target is :script }
 
@@ -69,7 +70,7 @@ pub type Gap =
   | outside(Text)     // this address wasn't fetched
   | framed(FilePath)  // a frame shows this file, which isn't a page
   | embedded          // a page or a stylesheet in a data: address
-  | cut_short
+  | doubt(Doubt)
 
 pub fn gap_in(banner: Banner, mention: Mention) -> Gap? {
   if mention.target is :outside(outside) { return :outside(outside.address) }
@@ -97,7 +98,7 @@ spec fn is_seen_through(banner: Banner, mention: Mention) -> Bool {
 pub spec fn hides_nothing(banner: Banner) -> Bool {
   (every mention in banner.mentions { is_seen_through(banner, mention) })
     and every _, pages in banner.pages {
-      every page in pages { not page.is_cut_short }
+      every page in pages { page.doubts.is_empty() }
     }
 }
 
@@ -105,15 +106,7 @@ pub fn is_fully_checked(banner: Banner) -> Bool {
   claim result == hides_nothing(banner)
 
   banner.mentions.all(mention => gap_in(banner, mention) is none)
-    and cut_short_pages(banner).is_empty()
-}
-
-fn cut_short_pages(banner: Banner) -> List<FilePath> {
-  banner.pages.filter_map((path, pages) => if pages.any(page => page.is_cut_short) {
-    path
-  } else {
-    none
-  })
+    and banner.pages.all((_, pages) => pages.all(page => page.doubts.is_empty()))
 }
 
 // Returns each gap once, with the file that it's in.
@@ -123,7 +116,10 @@ pub fn gaps(banner: Banner) -> List<(FilePath, Gap)> {
     if gap_in(banner, mention) is some(gap) { found.add((mention.source, gap)) }
   }
 
-  for path in cut_short_pages(banner) { found.add((path, :cut_short)) }
+  for path, pages in banner.pages {
+    for doubt in pages.flat_map(page => page.doubts) { found.add((path, :doubt(doubt))) }
+  }
+
   found.into_list()
 }
 

@@ -53,7 +53,7 @@ test gaps_of {
   `<embed src=a.swf>`                                    => [:framed("a.swf")]
   `<iframe src="data:text/html,<script>"></iframe>`      => [:embedded]
   `<iframe src="data:text/html,<script>a.png"></iframe>` => [:embedded]
-  `<img src="a.png><script>`                             => [:cut_short]
+  `<img src="a.png><script>`                             => [:doubt(:cut_short)]
 }
 
 test "a script in a nested frame is found" {

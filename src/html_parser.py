@@ -1,7 +1,8 @@
 """The Python side of html_parser.stet.
 
 The methods named parse_ and set_cdata_mode replace those where html.parser reads a page differently
-from a browser, since each difference could hide a picture or a script.
+from a browser, since each difference could hide a picture or a script. Where we can't be sure to
+read it as a browser does, the page is reported as ambiguous.
 """
 import re
 from html.parser import HTMLParser
@@ -11,10 +12,9 @@ from stet import Attribute, Event, Tag
 COMMENT = re.compile(r"<!--(?:-?>|.*?--!?>)", re.DOTALL)
 SCRIPT_MARKER = re.compile(r"<!(?=--)|-->|</?script(?=[\t\n\f\r />])", re.IGNORECASE | re.ASCII)
 
-
-def without_namespace(tag):
-    """Some editors write an SVG file's elements as in <svg:script>."""
-    return tag.rpartition(":")[2]
+# Any other doctype may declare entities, which can hold markup.
+PLAIN_DOCTYPE = re.compile(r"""<!DOCTYPE(?:[^"'\[>]|"[^">]*"|'[^'>]*')*+>""", re.IGNORECASE)
+XML_ONLY_NAME = re.compile(r"<[_:\x80-\U0010ffff]")
 
 
 class ScriptEnd:
@@ -38,44 +38,71 @@ class ScriptEnd:
 
 
 class Recorder(HTMLParser):
-    CDATA_CONTENT_ELEMENTS = ("script", "style", "title", "textarea", "iframe", "xmp", "noembed", "noframes")
+    """What HTML and XML have in common."""
 
     def __init__(self):
         super().__init__()
         self.events = []
-        self.svg_depth = 0
+        self.is_ambiguous = False
         self.style_pieces = None  # a list while a style element is open
 
     def handle_starttag(self, tag, attrs):
-        tag = without_namespace(tag)
         self.finish_style()
         attributes = [Attribute(name, value or "") for name, value in attrs]
         self.events.append(Event.start(Tag(tag, attributes)))
-        if tag == "svg":
-            self.svg_depth += 1
-        elif tag == "style":
+        if tag == "style":
             self.style_pieces = []
 
     def handle_endtag(self, tag):
-        tag = without_namespace(tag)
         self.finish_style()
         self.events.append(Event.end(tag))
-        if tag == "svg" and self.svg_depth > 0:
-            self.svg_depth -= 1
 
     def handle_data(self, data):
         if self.style_pieces is not None:
             self.style_pieces.append(data)
 
-    def handle_pi(self, data):
-        """Reports an SVG file's <?xml-stylesheet href="a.css"?> as a tag of that name."""
-        if data.startswith("xml-stylesheet"):
-            self.events.extend(parse("<" + data.rstrip("?") + ">"))
-
     def finish_style(self):
         if self.style_pieces is not None:
             self.events.append(Event.style_text("".join(self.style_pieces)))
             self.style_pieces = None
+
+    def read_cdata_section(self, i):
+        end = self.position_after("]]>", i)
+        if end >= 0:
+            self.handle_data(self.rawdata[i + len("<![CDATA["):end - len("]]>")])
+        return end
+
+    def position_after(self, text, start):
+        position = self.rawdata.find(text, start)
+        return position + len(text) if position >= 0 else -1
+
+    def finish(self):
+        """Stands in for close(), which takes quadratic time on a tag that never ends."""
+        if self.cdata_elem is not None:
+            self.handle_data(self.rawdata)
+        self.finish_style()
+        if self.cdata_elem is None and self.rawdata.startswith("<"):
+            self.events.append(Event.cut_short)
+        if self.is_ambiguous:
+            self.events.append(Event.ambiguous)
+
+
+class HtmlRecorder(Recorder):
+    CDATA_CONTENT_ELEMENTS = ("script", "style", "title", "textarea", "iframe", "xmp", "noembed", "noframes")
+
+    def __init__(self):
+        super().__init__()
+        self.svg_depth = 0
+
+    def handle_starttag(self, tag, attrs):
+        super().handle_starttag(tag, attrs)
+        if tag == "svg":
+            self.svg_depth += 1
+
+    def handle_endtag(self, tag):
+        super().handle_endtag(tag)
+        if tag == "svg" and self.svg_depth > 0:
+            self.svg_depth -= 1
 
     def set_cdata_mode(self, elem, **options):
         """In SVG, no element holds raw text. Elsewhere, even </style x> ends it."""
@@ -98,28 +125,47 @@ class Recorder(HTMLParser):
 
     def parse_html_declaration(self, i):
         """Outside SVG, <![ begins a comment that the next > ends."""
-        if self.svg_depth == 0 or not self.rawdata.startswith("<![CDATA[", i):
-            return self.position_after(">", i)
-        end = self.position_after("]]>", i)
-        if end >= 0:
-            self.handle_data(self.rawdata[i + len("<![CDATA["):end - len("]]>")])
+        if self.svg_depth > 0 and self.rawdata.startswith("<![CDATA[", i):
+            return self.read_cdata_section(i)
+        return self.position_after(">", i)
+
+
+class XmlRecorder(Recorder):
+    def feed(self, source):
+        if XML_ONLY_NAME.search(source):
+            self.is_ambiguous = True
+        super().feed(source)
+
+    def handle_starttag(self, tag, attrs):
+        """Some editors write an SVG file's elements as in <svg:script>."""
+        super().handle_starttag(tag.rpartition(":")[2], attrs)
+
+    def handle_endtag(self, tag):
+        super().handle_endtag(tag.rpartition(":")[2])
+
+    def set_cdata_mode(self, elem, **options):
+        """No element holds raw text."""
+
+    def parse_pi(self, i):
+        """Reports <?xml-stylesheet href="a.css"?> as a tag of that name."""
+        end = self.position_after("?>", i)
+        if end >= 0 and self.rawdata.startswith("<?xml-stylesheet", i):
+            self.events.extend(parse("<" + self.rawdata[i + len("<?"):end - len("?>")] + ">", True))
         return end
 
-    def position_after(self, text, start):
-        position = self.rawdata.find(text, start)
-        return position + len(text) if position >= 0 else -1
+    def parse_comment(self, i, report=True):
+        return self.position_after("-->", i + len("<!--"))
 
-    def finish(self):
-        """Stands in for close(), which takes quadratic time on a tag that never ends."""
-        if self.cdata_elem is not None:
-            self.handle_data(self.rawdata)
-        self.finish_style()
-        if self.cdata_elem is None and self.rawdata.startswith("<"):
-            self.events.append(Event.cut_short)
+    def parse_html_declaration(self, i):
+        if self.rawdata.startswith("<![CDATA[", i):
+            return self.read_cdata_section(i)
+        if not PLAIN_DOCTYPE.match(self.rawdata, i):
+            self.is_ambiguous = True
+        return self.position_after(">", i)
 
 
-def parse(source):
-    recorder = Recorder()
+def parse(source, is_xml):
+    recorder = XmlRecorder() if is_xml else HtmlRecorder()
     recorder.feed(source)
     recorder.finish()
     return recorder.events

@@ -13,9 +13,10 @@ pub type Event =
   | end(Text)
   | style_text(Text)  // all of a style element's text, which comes straight after its start
   | cut_short         // the parser gave up on a tag or a comment that never ends
+  | ambiguous         // a browser may find other tags than these
 
 pub port HtmlParser {
-  parse(source: Str) readonly -> List<Event> fails glue.LibraryError
+  parse(source: Str, is_xml: Bool) readonly -> List<Event> fails glue.LibraryError
 }
 
 // If an attribute is repeated, browsers keep the first.

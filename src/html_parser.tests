@@ -1,12 +1,13 @@
 import html
 
 fn outline(source: Str) -> Text {
-  HtmlParser.parse(source)
+  HtmlParser.parse(source, is_xml: source.starts_with("<?xml"))
     .map(event => match event {
       :start(tag) => tag.name + tag.attributes.map(each => " {each.name}={each.value}").join("")
       :end(name) => "/{name}"
       :style_text(text) => "[{text}]"
       :cut_short => "cut short"
+      :ambiguous => "ambiguous"
     })
     .join(", ")
 }
@@ -18,6 +19,8 @@ test outline {
   `<svg><style><![CDATA[a > b]]></style></svg>` => "svg, style, [a > b], /style, /svg"
   `<svg><title><image href=a /></title>`        => "svg, title, image href=a, /image, /title"
   `<?xml-stylesheet href="a.css"?>`             => "xml-stylesheet href=a.css"
+  `<?xml?><!DOCTYPE svg PUBLIC "-//W3C//DTD SVG 1.1//EN" 'svg11.dtd'><svg:g/>` => "g, /g"
+  `<?xml?><!DOCTYPE svg [<!ENTITY a "b">]>`     => "ambiguous"
   `<p><img src="a.png><script>`                 => "p, cut short"
   `<p><!-- <img>`                               => "p, cut short"
   `<script><!--<script></script><img></script>` => "script, /script"
@@ -47,8 +50,8 @@ table Piece         | source: Str {
 // Stet's own tokenizer follows the HTML standard, and shares no code with Python's.
 test "it finds the tags that a browser would" (pieces: List<Piece>) {
   source = pieces.map(piece => piece.source).join("")
-  found =
-    HtmlParser.parse(source).filter_map(event => if event is :start(tag) { tag.name } else { none })
+  found = HtmlParser.parse(source, false)
+    .filter_map(event => if event is :start(tag) { tag.name } else { none })
   expected =
     html.tokens(source).filter_map(token => if token is :start(tag) { tag.name } else { none })
   expect found == expected

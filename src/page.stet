@@ -11,13 +11,19 @@ import ./stylesheet { Import, Rule }
 // One thing that a page loads, from one of its offers. A document's own references load too.
 pub data Reference { kind: Kind, offers: List<Offer>, is_document: Bool = false }
 
+// A reason why a page may load more than was found in it.
+pub table Doubt | description: Str {
+  cut_short     | "a tag or a comment that never ends"
+  ambiguous     | "markup that a browser may read differently"
+}
+
 pub data Page {
   references: List<Reference> = [],  // a script that's written in the page has the target :script
   styles: List<Rule> = [],
   shadow_styles: List<List<Rule>> = [],  // each shadow tree's styles compete only among themselves
   links: List<Target> = [],              // these don't load with the page
   declared_size: Dimensions? = none,
-  is_cut_short: Bool = false,
+  doubts: List<Doubt> = [],
 }
 
 pub fn Page.cascades(self) -> List<[Rule]> {
@@ -25,16 +31,17 @@ pub fn Page.cascades(self) -> List<[Rule]> {
 }
 
 // Returns the page, and then the pages that are written inside its frames' srcdoc attributes.
-pub fn read(source: Str, base: Base) -> List<Page> {
+pub fn read(source: Str, base: Base, is_xml: Bool = false) -> List<Page> {
   var pages = List<Page>(), waiting: List<(Text, Base)> = [(source, base)]
   while waiting.pop() is some((next_source, next_base)) {
     var reader = Reader { base: next_base }
-    for event in HtmlParser.parse(next_source) {
+    for event in HtmlParser.parse(next_source, is_xml and pages.is_empty()) {
       match event {
         :start(tag) => reader.start(tag)
         :end(name) => reader.end(name)
         :style_text(text) => reader.add_style(text)
-        :cut_short => reader.page.is_cut_short = true
+        :cut_short => reader.doubt(:cut_short)
+        :ambiguous => reader.doubt(:ambiguous)
       }
     }
 
@@ -90,7 +97,7 @@ fn Reader.start(edit self, tag: Tag) {
     "track" => @add(:other, tag.get("src"))
     "use" => @add(:picture, href(tag), is_document: true)
     "video" => @open_player(:video, tag)
-    "xml-stylesheet" => @add_sheet(tag)
+    "xml-stylesheet" => @read_xml_stylesheet(tag)
     else => {}
   }
 }
@@ -119,7 +126,12 @@ fn Reader.close_template(edit self) {
 // Returns an attribute whose value is a keyword, or "" if it's missing.
 fn word(tag: Tag, name: Str) -> Text { (tag.get(name) else "").trim().lower_ascii() }
 
-fn href(tag: Tag) -> Str? { tag.get("href") else tag.get("xlink:href") }
+// An SVG file chooses its own name for xlink.
+fn href(tag: Tag) -> Str? {
+  if (tag.get("href") else tag.get("xlink:href")) is some(written) { return written }
+  attribute = try tag.attributes.first_where(each => each.name.ends_with(":href"))
+  attribute.value
+}
 
 fn media(tag: Tag) -> Condition {
   condition.read_media(css_syntax.parse(tag.get("media") else ""))
@@ -134,6 +146,8 @@ fn Reader.add(edit self, kind: Kind, written: Str?, is_document: Bool = false) {
 fn Reader.note(edit self, kind: Kind, take target: Target) {
   @page.references.push(Reference { kind, offers: [Offer.only(target, :fixed(:no))] })
 }
+
+fn Reader.doubt(edit self, doubt: Doubt) { @page.doubts.push_unique(doubt) }
 
 fn Reader.read_common_attributes(edit self, tag: Tag) {
   for attribute in tag.attributes {
@@ -195,6 +209,11 @@ fn Reader.add_sheet(edit self, tag: Tag) {
   target = @base.resolve(tag.get("href") else return)
   when = @read_style_condition(tag)
   @page.styles.push(:imports(Import { target, condition: when }))
+}
+
+// Any type but CSS is taken for XSLT, which is a program that writes the page.
+fn Reader.read_xml_stylesheet(edit self, tag: Tag) {
+  if word(tag, "type") is "" | "text/css" { @add_sheet(tag) } else { @add(:script, href(tag)) }
 }
 
 fn Reader.read_link(edit self, tag: Tag) {

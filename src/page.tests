@@ -2,7 +2,9 @@ import ./screen { Screen }
 
 const rectangle_at_2x = Screen { viewport: Dimensions { width: 300, height: 250 }, density: 2 }
 
-fn pages_of(source: Str) -> List<Page> { read(source, :folder([])) }
+fn pages_of(source: Str) -> List<Page> {
+  read(source, :folder([]), is_xml: source.starts_with("<?xml"))
+}
 
 fn names(offers: [Offer]) -> Text {
   offer.possible_targets(offers, rectangle_at_2x)
@@ -51,15 +53,15 @@ fn has_script(source: Str) -> Bool {
 }
 
 test has_script {
-  `<script>go()</script>`                                  => true
-  `<svg><script>go()</script></svg>`                       => true
-  `<svg:svg><svg:script>go()</svg:script></svg:svg>`       => true
-  `<body ONLOAD="go()">`                                   => true
-  `<a href=" java&#10;script:go()">`                       => true
-  `<link rel=modulepreload href=a>`                        => true
-  `<iframe srcdoc="&lt;script>go()&lt;/script>"></iframe>` => true
-  `<script type="application/ld+json">{}</script>`         => false
-  `<!-- <script>go()</script> --><p title="<script>">`     => false
+  `<script>go()</script>`                                   => true
+  `<svg><script>go()</script></svg>`                        => true
+  `<?xml?><svg:svg><svg:script>go()</svg:script></svg:svg>` => true
+  `<body ONLOAD="go()">`                                    => true
+  `<a href=" java&#10;script:go()">`                        => true
+  `<link rel=modulepreload href=a>`                         => true
+  `<iframe srcdoc="&lt;script>go()&lt;/script>"></iframe>`  => true
+  `<script type="application/ld+json">{}</script>`          => false
+  `<!-- <script>go()</script> --><p title="<script>">`      => false
 }
 
 fn styles(source: Str) -> List<Text> {

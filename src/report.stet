@@ -51,7 +51,7 @@ fn gap_row(source: FilePath, gap: Gap) -> List<Text> {
     :outside(address) => "refers to {address}, which wasn't fetched or weighed"
     :framed(path) => "frames {path}, which isn't a page"
     :embedded => "has a page or a stylesheet in a data: address, which wasn't read"
-    :cut_short => "has a tag or a comment that never ends"
+    :doubt(doubt) => "has {doubt.description}"
   }
 
   ["{source} {reason}"]
