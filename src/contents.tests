@@ -106,3 +106,13 @@ test "a script in an XML file isn't hidden by what only HTML would skip" {
   )
   expect not is_passed_as_whole(name, source)
 }
+
+test "a script isn't hidden by a tag that html.parser splits differently" {
+  source = each(
+    `<p a=="x><script>go()</script>">`,
+    "<p a=\u{a0}\"><script>go()</script>\">",
+    `</p a="><!--"><script>go()</script>-->`,
+    `<title/><!--</title><script>go()</script>-->`,
+  )
+  expect not is_passed_as_whole("a.html", source)
+}

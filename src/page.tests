@@ -45,6 +45,8 @@ test loads {
   `<link rel=preload as=image href=a imagesrcset="b 2x"><link rel=icon href=c>` => "picture b"
   `<svg><image xlink:href=a /><use href="b#c" /></svg>`           => "picture a, picture b"
   `<a href=a><!-- <img src=b> --><noscript><img src=c></noscript></a>` => "picture c"
+  `<video/><source src=a>`                                        => "video a"
+  `<img src="a&region&amp;&reg.b">`                               => "picture a&region&®.b"
   `<script src=a>"<img src=b>"</script>`                          => "script a"
 }
 

@@ -18,6 +18,7 @@ fn with_page(source: Str, density: Density) -> Text { loaded([("index.html", sou
 test with_page {
   `<img src=a><img src="./x/../%61?v=2"><p style="mask:url(a)">`, 1     => "a"
   `<img src=//a.test/a><img src="https://A.test/a#b"><img src=gone>`, 1 => "https://a.test/a"
+  `<style/>p{mask:url(a)}</style>`, 1                                   => "a"
   `<img src=a srcset="b 2x, c 3x">`, 2                                  => "b"
   `<img srcset="a 1w, b 2w" sizes=auto><img srcset="b 2w, a 1w" sizes=auto>`, 1 => "b"
   `<img srcset="a 300w, c 600w">`, 1                                    => "a"
