@@ -56,3 +56,52 @@ test "it finds the tags that a browser would" (pieces: List<Piece>) {
     html.tokens(source).filter_map(token => if token is :start(tag) { tag.name } else { none })
   expect found == expected
 }
+
+fn is_passed_as_sure(events: [Event]) -> Bool { not events.has(:ambiguous) }
+
+fn tags_in(events: [Event]) -> List<Tag> {
+  events.filter_map(event => {
+    :start(tag) = event else return none
+    firsts = tag.attributes.group_by(each => each.name).values().map(repeats => repeats[0])
+    Tag { ..tag, attributes: firsts }
+  })
+}
+
+fn expect_a_browsers_tags(source: Str) {
+  events = HtmlParser.parse(source, false)
+  expected = html.tokens(source).filter_map(token => {
+    :start(tag) = token else return none
+    Tag {
+      name: tag.name,
+      attributes: tag.attributes.map(((name, value)) => Attribute { name, value }),
+    }
+  })
+
+  expect not is_passed_as_sure(events) or tags_in(events) == expected
+}
+
+table Scrap      | source: Str {
+  name           | "a"
+  space          | " "
+  no_break_space | "\u{a0}"
+  equals         | "="
+  quote          | `"`
+  apostrophe     | "'"
+  slash          | "/"
+  close          | ">"
+  open           | "<b"
+  open_end       | "</"
+  null           | "\x00"
+  entity         | "&reg"
+  semicolon      | ";"
+  number         | "&#65"
+}
+
+test "however a tag is written, it's split as in a browser or called ambiguous" (
+  scraps: List<Scrap>,
+) {
+  middle = scraps.map(scrap => scrap.source).join("")
+  for opening in ["<p", "<p a=", `<p a="`, "</p", "<style", "<title></title"] {
+    expect_a_browsers_tags(opening + middle + `><img src="a">`)
+  }
+}
