@@ -5,12 +5,24 @@ from a browser, since each difference could hide a picture or a script. Where we
 read it as a browser does, the page is reported as ambiguous.
 """
 import re
+from html.entities import html5 as ENTITIES
 from html.parser import HTMLParser
 
 from stet import Attribute, Event, Tag
 
 COMMENT = re.compile(r"<!--(?:-?>|.*?--!?>)", re.DOTALL)
 SCRIPT_MARKER = re.compile(r"<!(?=--)|-->|</?script(?=[\t\n\f\r />])", re.IGNORECASE | re.ASCII)
+NAMED_REFERENCE = re.compile(r"&([a-zA-Z0-9]+)([;=]?)")
+
+# html.parser takes any Unicode space for a space and == for =, and ignores quotes in an end tag.
+# It splits the tags that match this as a browser does.
+PLAIN_TAG = re.compile(r"""
+    </? [a-zA-Z] [^\s/>\0]*+
+    (?: [\t\n\f\r /]*+ [^\s/>=\0]++
+        (?: [\t\n\f\r ]*+ = [\t\n\f\r ]*+ (?: "[^"\0]*+" | '[^'\0]*+' | (?![="']) [^\s>\0]*+ ) )?+
+    )*+
+    [\t\n\f\r /]*+ >
+""", re.VERBOSE)
 
 # Any other doctype may declare entities, which can hold markup.
 PLAIN_DOCTYPE = re.compile(r"""<!DOCTYPE(?:[^"'\[>]|"[^">]*"|'[^'>]*')*+>""", re.IGNORECASE)
@@ -35,6 +47,23 @@ class ScriptEnd:
             else:
                 return marker
         return None
+
+
+def escape_unless_whole(reference):
+    """In an attribute, browsers leave &region and &copy=1 alone, where html.parser decodes a part."""
+    name, end = reference.groups()
+    is_whole = name + end in ENTITIES
+    return reference.group() if is_whole else f"&amp;{name}{end}"
+
+
+class LoneTag(HTMLParser):
+    def __init__(self, text):
+        super().__init__()
+        self.attrs = []
+        self.feed(NAMED_REFERENCE.sub(escape_unless_whole, text))
+
+    def handle_starttag(self, tag, attrs):
+        self.attrs = attrs
 
 
 class Recorder(HTMLParser):
@@ -95,9 +124,21 @@ class HtmlRecorder(Recorder):
         self.svg_depth = 0
 
     def handle_starttag(self, tag, attrs):
+        if NAMED_REFERENCE.search(self.get_starttag_text()):
+            # The names stay as they were read, since nothing in a name is decoded.
+            values = LoneTag(self.get_starttag_text()).attrs
+            attrs = [(name, value) for (name, _), (_, value) in zip(attrs, values)]
         super().handle_starttag(tag, attrs)
         if tag == "svg":
             self.svg_depth += 1
+
+    def handle_startendtag(self, tag, attrs):
+        """Only in SVG does a tag that ends in /> close itself."""
+        self.handle_starttag(tag, attrs)
+        if self.svg_depth > 0:
+            self.handle_endtag(tag)
+        elif tag in self.CDATA_CONTENT_ELEMENTS:
+            self.set_cdata_mode(tag)
 
     def handle_endtag(self, tag):
         super().handle_endtag(tag)
@@ -111,12 +152,20 @@ class HtmlRecorder(Recorder):
             end_tag = re.compile(rf"</{elem}(?=[\t\n\f\r />])", re.IGNORECASE | re.ASCII)
             self.interesting = ScriptEnd() if elem == "script" else end_tag
 
+    def parse_starttag(self, i):
+        return self.check_tag(i, super().parse_starttag(i))
+
     def parse_endtag(self, i):
         if self.cdata_elem is None:
-            return super().parse_endtag(i)
+            return self.check_tag(i, super().parse_endtag(i))
         self.handle_endtag(self.cdata_elem)
         self.clear_cdata_mode()
-        return self.position_after(">", i)
+        return self.check_tag(i, self.position_after(">", i))
+
+    def check_tag(self, start, end):
+        if end >= 0 and not PLAIN_TAG.fullmatch(self.rawdata, start, end):
+            self.is_ambiguous = True
+        return end
 
     def parse_comment(self, i, report=True):
         """<!--> is a whole comment, and --!> ends one."""

@@ -24,6 +24,7 @@ test outline {
   `<p><img src="a.png><script>`                 => "p, cut short"
   `<p><!-- <img>`                               => "p, cut short"
   `<script><!--<script></script><img></script>` => "script, /script"
+  `<a b = 'c'd=e/ f/><br/></a >`                => "a b=c d=e/ f=, br, /a"
   `<p>R&D`                                      => "p"
 }
 
@@ -57,8 +58,6 @@ test "it finds the tags that a browser would" (pieces: List<Piece>) {
   expect found == expected
 }
 
-fn is_passed_as_sure(events: [Event]) -> Bool { not events.has(:ambiguous) }
-
 fn tags_in(events: [Event]) -> List<Tag> {
   events.filter_map(event => {
     :start(tag) = event else return none
@@ -77,7 +76,7 @@ fn expect_a_browsers_tags(source: Str) {
     }
   })
 
-  expect not is_passed_as_sure(events) or tags_in(events) == expected
+  expect events.last() is some(:ambiguous | :cut_short) or tags_in(events) == expected
 }
 
 table Scrap      | source: Str {
@@ -97,7 +96,7 @@ table Scrap      | source: Str {
   number         | "&#65"
 }
 
-test "however a tag is written, it's split as in a browser or called ambiguous" (
+test "however a tag is written, it's split as in a browser or the page is doubted" (
   scraps: List<Scrap>,
 ) {
   middle = scraps.map(scrap => scrap.source).join("")
