@@ -116,3 +116,27 @@ test "a script isn't hidden by a tag that html.parser splits differently" {
   )
   expect not is_passed_as_whole("a.html", source)
 }
+
+test "nothing is hidden by an element that holds text in one place and tags in another" {
+  source = each(
+    `<svg><foreignObject><textarea><!--</textarea><script>go()</script>-->`,
+    `<svg><p><style>/*<b>*/p{mask:url(gone)}</style>`,
+    `<div><svg></div><style>/*<b>*/p{mask:url(gone)}</style>`,
+    `<svg><style>a{}<g/>p{mask:url(gone)}</style>`,
+    `<math><style><img onerror=go()>`,
+    `<select><title><script>go()</script>`,
+    `<frameset><style><frame src=gone>`,
+    `<noscript><p title="</noscript><script>go()</script>">`,
+  )
+  expect not is_passed_as_whole("a.html", source)
+}
+
+test "ordinary inline SVG and fallbacks leave no doubt" {
+  source = each(
+    `<svg><title>Logo</title><style><![CDATA[a>b{}]]></style><g><path/></g></svg>`,
+    `<svg><title/></svg><style>p{mask:url("data:image/svg+xml,<svg/>")}</style>`,
+    `<svg><foreignObject><p>Sale</p></foreignObject><path/></svg><style>a>b{}</style>`,
+    `<noscript><img></noscript><noscript><img></noscript><iframe><p>No frames</p></iframe>`,
+  )
+  expect is_passed_as_whole("a.html", source)
+}
