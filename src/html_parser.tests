@@ -104,3 +104,23 @@ test "however a tag is written, it's split as in a browser or the page is doubte
     expect_a_browsers_tags(opening + middle + `><img src="a">`)
   }
 }
+
+type Element = svg | math | foreignobject | mi | g | p | title | style | textarea
+
+type Markup = open(Element) | close(Element) | empty(Element) | comment_around_end(Element) | cdata
+
+test "wherever an element is, it holds what it does in a browser or the page is doubted" (
+  markup: List<Markup>,
+) {
+  pieces: List<Text> = markup.map(each => match each {
+    :open(element) => "<{element}>"
+    :close(element) => "</{element}>"
+    :empty(element) => "<{element}/>"
+    :comment_around_end(element) => "<{element}><!--</{element}><a>-->"
+    :cdata => "<![CDATA[><a>]]>"
+  })
+
+  // A page is often doubted because of its end, so each of its beginnings is tried too.
+  for count in 0..=min(pieces.size, 12) { expect_a_browsers_tags(pieces[..count].join("")) }
+  expect_a_browsers_tags(pieces.join(""))
+}
