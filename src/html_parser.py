@@ -12,6 +12,8 @@ from stet import Attribute, Event, Tag
 
 COMMENT = re.compile(r"<!--(?:-?>|.*?--!?>)", re.DOTALL)
 SCRIPT_MARKER = re.compile(r"<!(?=--)|-->|</?script(?=[\t\n\f\r />])", re.IGNORECASE | re.ASCII)
+MARKUP = re.compile("<")
+STYLE_MARKUP = re.compile("[<&]")
 NAMED_REFERENCE = re.compile(r"&([a-zA-Z0-9]+)([;=]?)")
 
 # html.parser takes any Unicode space for a space and == for =, and ignores quotes in an end tag.
@@ -27,6 +29,12 @@ PLAIN_TAG = re.compile(r"""
 # Any other doctype may declare entities, which can hold markup.
 PLAIN_DOCTYPE = re.compile(r"""<!DOCTYPE(?:[^"'\[>]|"[^">]*"|'[^'>]*')*+>""", re.IGNORECASE)
 XML_ONLY_NAME = re.compile(r"<[_:\x80-\U0010ffff]")
+
+NOWHERE = -1
+
+
+def end_tag(name):
+    return re.compile(rf"</{name}(?=[\t\n\f\r />])", re.IGNORECASE | re.ASCII)
 
 
 class ScriptEnd:
@@ -76,19 +84,27 @@ class Recorder(HTMLParser):
         self.style_pieces = None  # a list while a style element is open
 
     def handle_starttag(self, tag, attrs):
-        self.finish_style()
+        self.interrupt_style()
         attributes = [Attribute(name, value or "") for name, value in attrs]
         self.events.append(Event.start(Tag(tag, attributes)))
         if tag == "style":
             self.style_pieces = []
 
     def handle_endtag(self, tag):
-        self.finish_style()
+        if tag == "style":
+            self.finish_style()
+        self.interrupt_style()
         self.events.append(Event.end(tag))
 
     def handle_data(self, data):
         if self.style_pieces is not None:
             self.style_pieces.append(data)
+
+    def interrupt_style(self):
+        """In SVG and XML, a style's text goes on after a tag, and that part isn't reported."""
+        if self.style_pieces is not None:
+            self.is_ambiguous = True
+        self.finish_style()
 
     def finish_style(self):
         if self.style_pieces is not None:
@@ -116,12 +132,44 @@ class Recorder(HTMLParser):
             self.events.append(Event.ambiguous)
 
 
+class SvgTracker:
+    """Knows whether a tag is inside <svg>, as long as the SVG is tidy and holds no HTML."""
+
+    HOLDS_HTML = {"desc", "foreignobject", "title"}
+    ENDS_SVG = set("""
+        b big blockquote body br center code dd div dl dt em embed font h1 h2 h3 h4 h5 h6 head hr i
+        img li listing menu meta nobr ol p pre ruby s small span strike strong sub sup table tt u ul var
+    """.split())
+    HAS_OWN_RULES = {"frameset", "math", "select"}
+
+    def __init__(self):
+        self.depth = 0
+        self.open_tags = []
+        self.is_lost = False
+
+    def start(self, tag):
+        is_html_in_svg = self.open_tags and (tag in self.ENDS_SVG or self.open_tags[-1] in self.HOLDS_HTML)
+        if is_html_in_svg or tag in self.HAS_OWN_RULES:
+            self.is_lost = True
+        if tag == "svg":
+            self.depth += 1
+        if self.depth > 0:
+            self.open_tags.append(tag)
+
+    def end(self, tag):
+        if self.open_tags and self.open_tags.pop() != tag:
+            self.is_lost = True
+        if tag == "svg" and self.depth > 0:
+            self.depth -= 1
+
+
 class HtmlRecorder(Recorder):
     CDATA_CONTENT_ELEMENTS = ("script", "style", "title", "textarea", "iframe", "xmp", "noembed", "noframes")
 
     def __init__(self):
         super().__init__()
-        self.svg_depth = 0
+        self.svg = SvgTracker()
+        self.noscript_end = None  # where a browser that runs scripts starts to see tags again
 
     def handle_starttag(self, tag, attrs):
         if NAMED_REFERENCE.search(self.get_starttag_text()):
@@ -129,33 +177,40 @@ class HtmlRecorder(Recorder):
             values = LoneTag(self.get_starttag_text()).attrs
             attrs = [(name, value) for (name, _), (_, value) in zip(attrs, values)]
         super().handle_starttag(tag, attrs)
-        if tag == "svg":
-            self.svg_depth += 1
+        self.svg.start(tag)
 
     def handle_startendtag(self, tag, attrs):
         """Only in SVG does a tag that ends in /> close itself."""
         self.handle_starttag(tag, attrs)
-        if self.svg_depth > 0:
+        if self.svg.depth > 0:
             self.handle_endtag(tag)
         elif tag in self.CDATA_CONTENT_ELEMENTS:
             self.set_cdata_mode(tag)
 
     def handle_endtag(self, tag):
         super().handle_endtag(tag)
-        if tag == "svg" and self.svg_depth > 0:
-            self.svg_depth -= 1
+        self.svg.end(tag)
 
     def set_cdata_mode(self, elem, **options):
         """In SVG, no element holds raw text. Elsewhere, even </style x> ends it."""
-        if self.svg_depth == 0:
+        if self.svg.depth == 0:
             super().set_cdata_mode(elem, **options)
-            end_tag = re.compile(rf"</{elem}(?=[\t\n\f\r />])", re.IGNORECASE | re.ASCII)
-            self.interesting = ScriptEnd() if elem == "script" else end_tag
+            self.interesting = ScriptEnd() if elem == "script" else end_tag(elem)
 
     def parse_starttag(self, i):
-        return self.check_tag(i, super().parse_starttag(i))
+        end = self.check_tag(i, super().parse_starttag(i))
+        if end < 0:
+            return end
+        if self.svg.is_lost and self.lasttag in self.CDATA_CONTENT_ELEMENTS:
+            self.check_text(self.lasttag, end)
+        if self.lasttag == "noscript" and self.noscript_end is None:
+            found = end_tag("noscript").search(self.rawdata, end)
+            self.noscript_end = found.start() if found else NOWHERE
+        return end
 
     def parse_endtag(self, i):
+        if i == self.noscript_end:
+            self.noscript_end = None
         if self.cdata_elem is None:
             return self.check_tag(i, super().parse_endtag(i))
         self.handle_endtag(self.cdata_elem)
@@ -167,6 +222,13 @@ class HtmlRecorder(Recorder):
             self.is_ambiguous = True
         return end
 
+    def check_text(self, tag, start):
+        """An element that may or may not hold raw text has to mean the same either way."""
+        markup = (STYLE_MARKUP if tag == "style" else MARKUP).search(self.rawdata, start)
+        is_self_closing = self.get_starttag_text().endswith("/>")
+        if is_self_closing or (markup and not end_tag(tag).match(self.rawdata, markup.start())):
+            self.is_ambiguous = True
+
     def parse_comment(self, i, report=True):
         """<!--> is a whole comment, and --!> ends one."""
         comment = COMMENT.match(self.rawdata, i)
@@ -174,9 +236,18 @@ class HtmlRecorder(Recorder):
 
     def parse_html_declaration(self, i):
         """Outside SVG, <![ begins a comment that the next > ends."""
-        if self.svg_depth > 0 and self.rawdata.startswith("<![CDATA[", i):
+        is_cdata = self.rawdata.startswith("<![CDATA[", i)
+        if is_cdata and self.svg.is_lost:
+            self.is_ambiguous = True
+        if is_cdata and self.svg.depth > 0:
             return self.read_cdata_section(i)
         return self.position_after(">", i)
+
+    def finish(self):
+        # The end of a <noscript> was passed over, in a comment or in another tag.
+        if self.noscript_end not in (None, NOWHERE):
+            self.is_ambiguous = True
+        super().finish()
 
 
 class XmlRecorder(Recorder):
