@@ -140,3 +140,7 @@ test "ordinary inline SVG and fallbacks leave no doubt" {
   )
   expect is_passed_as_whole("a.html", source)
 }
+
+test "a <use> of a file that isn't read as a page leaves a doubt" {
+  expect not is_fully_checked(page_of(`<svg><use href="a.swf#logo"/></svg>`))
+}

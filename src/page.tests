@@ -45,6 +45,10 @@ test loads {
   `<link rel=preload as=image href=a imagesrcset="b 2x"><link rel=icon href=c>` => "picture b"
   `<svg><image xlink:href=a /><use href="b#c" /></svg>`           => "picture a, picture b"
   `<a href=a><!-- <img src=b> --><noscript><img src=c></noscript></a>` => "picture c"
+  `<meta http-equiv=refresh content="0 url=//a.test/">`           => "frame https://a.test/"
+  `<svg><image href=a><animate attributeName=href values="b; c"/></image>` => "picture a, picture b, picture c"
+  `<image src=a srcset="b 2x">`                                   => "picture b"
+  `<link rel=prerender href=//a.test/>`                           => "frame https://a.test/"
   `<video/><source src=a>`                                        => "video a"
   `<img src="a&region&amp;&reg.b">`                               => "picture a&region&®.b"
   `<script src=a>"<img src=b>"</script>`                          => "script a"
