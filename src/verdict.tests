@@ -146,3 +146,59 @@ test "one that the screen settles isn't refused for limits that it just meets" (
   expect inspect(settled.banner(), [tightest_slot(settled)]).verdicts
     == [expected_verdict(settled, expected_refusals(settled, :exact, :other))]
 }
+
+// From the attribute indexes of HTML and SVG, and HTML's obsolete features that browsers keep.
+// Each loads the address that stands in place of the $, without a click or a script.
+fn ways_to_load() -> List<Text> {
+  var ways: List<Text> = [
+    "<input type=image src=$>",
+    "<object data=$>",
+    "<video poster=$>",
+    "<video><source src=$>",
+    "<picture><source srcset=$><img>",
+    "<link rel=preload as=image imagesrcset=$>",
+    "<svg><image><set attributeName=href to=$ />",
+    "<svg><image><animate attributeName=xlink:href from=$ to='#' />",
+    "<svg><use><animate attributeName=href values='#a; $' />",
+  ]
+  for tag in "audio embed frame iframe image img script track video".words() {
+    ways.push("<{tag} src=$>")
+  }
+
+  for tag in "image img".words() { ways.push("<{tag} href='' srcset=$>") }
+  for tag in "body col colgroup table tbody td tfoot th thead tr".words() {
+    ways.push("<{tag} background=$>")
+  }
+
+  for relation in "modulepreload prefetch preload prerender stylesheet".words() {
+    ways.push("<link rel={relation} href=$>")
+  }
+
+  for tag in "feImage filter image linearGradient mpath pattern radialGradient script textPath use".words() {
+    ways.append(["<svg><{tag} href=$ />", "<svg><{tag} xlink:href=$ />"])
+  }
+
+  for name in "clip-path cursor fill filter marker-end marker-mid marker-start mask stroke".words() {
+    ways.push("<svg><path {name}='url($#a)' />")
+  }
+
+  for delay in ["0;", "0,", "0 ", " 1.5 ; "] {
+    for address in ["$", "url=$", "URL = '$'", "'$' ignored", "url='$"] {
+      ways.push("<meta http-equiv=refresh content=\"{delay}{address}\">")
+    }
+  }
+
+  ways
+}
+
+fn is_weighed_and_judged(way: Str) -> Bool {
+  sample = banner_of([("index.html", way.replace("$", "a.svg")), ("a.svg", "<svg/>")])
+  load = trace.load_on(sample, screen_for(sample, open_slot, 1))
+  load.requests.any(request => request.name() == "a.svg")
+    and verdict_on(way.replace("$", "//a.test/a"), open_slot)
+      == :refused([:host_not_allowed("a.test")])
+}
+
+test "however a page loads an address, a file there is weighed and a host is judged" {
+  expect ways_to_load().filter(way => not is_weighed_and_judged(way)) == []
+}
