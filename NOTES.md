@@ -27,7 +27,7 @@ What's charged:
 - A style that a browser may drop never replaces a picture, and is charged as an alternative to it. That covers an `@import` after other rules, a rule after a stray semicolon, a list with an unusual selector, a media query with a mistake or an old prefix, and a value that isn't in a common form, such as one with a typing mistake, a gradient or `var()`.
 - Pictures in `@container`, `@starting-style` or a shadow tree's styles are charged as well as those outside, since they may be on other elements or at another moment.
 - A stylesheet is charged on every screen, and its pictures only where its media query may hold.
-- Lazy pictures, preloads, whole videos, the contents of `<noscript>` and `<template>`, and the page that a refresh leads to are all charged.
+- Lazy pictures, preloads, whole videos, the contents of `<noscript>` and `<template>`, every picture that an SVG animation may show, and the page that a refresh or a prerender leads to are all charged.
 - A `data:` address makes no request. An outside address makes one, of unknown weight.
 - An SVG that's shown as a picture loads nothing more. One in a frame, an object or a `<use>` is followed like a page.
 - Icons, and pages of the banner that a link leads to, are in use but aren't charged.
@@ -41,7 +41,7 @@ What's refused:
 
 What's only partly checked:
 - Scripts include `on…` attributes and `javascript:` addresses, but not JSON in a `<script>`.
-- Outside addresses, pages and stylesheets in `data:` addresses, framed files that aren't pages, a tag or a comment that never ends, and a tag that a browser may split differently, such as one with `==` or a no-break space, also leave a banner partly checked.
+- Outside addresses, pages and stylesheets in `data:` addresses, framed or `<use>`d files that aren't pages, a tag or a comment that never ends, and a tag that a browser may split differently, such as one with `==` or a no-break space, also leave a banner partly checked.
 - After MathML, a `<select>`, a `<frameset>`, or inline SVG that holds HTML or has an unclosed tag, a `<` in the text of an element such as `<style>` leaves a banner partly checked.
 - Files that end in .svg or .xhtml are read as XML. One that declares its own entities is partly checked, and XSLT counts as a script.
 

@@ -138,3 +138,6 @@ pub fn extension(path: Str) -> Text {
   (_, some(ending)) = path.cut_last('.') else return ""
   if ending.has('/') { "" } else { ending.lower_ascii() }
 }
+
+pub fn is_page(path: FilePath) -> Bool { extension(path) is "htm" | "html" or is_xml(path) }
+pub fn is_xml(path: FilePath) -> Bool { extension(path) is "svg" | "xhtml" }

@@ -1,7 +1,7 @@
 // A banner's files, and all the pages and stylesheets that its first page leads to on any screen.
 import glue
 import extra/mime
-import ./address { Base, FilePath, Target }
+import ./address { Base, FilePath, Target, is_page, is_xml }
 import ./kind { Kind }
 import ./offer { Offer }
 import ./page { Page }
@@ -109,9 +109,6 @@ fn Banner.add_rules(edit self, source: FilePath, rules: [Rule], edit found: Set<
 fn all_targets(offers: [Offer]) -> List<Target> {
   offers.flat_map(each_offer => each_offer.candidates.map(candidate => candidate.target))
 }
-
-fn is_page(path: FilePath) -> Bool { address.extension(path) is "htm" | "html" or is_xml(path) }
-fn is_xml(path: FilePath) -> Bool { address.extension(path) is "svg" | "xhtml" }
 
 // Returns none unless the target is a file that the folder has.
 pub fn Banner.file_at(self, target: Target) -> FilePath? {

@@ -15,6 +15,7 @@ pub data Reference { kind: Kind, offers: List<Offer>, is_document: Bool = false 
 pub table Doubt | description: Str {
   cut_short     | "a tag or a comment that never ends"
   ambiguous     | "markup that a browser may read differently"
+  unread_use    | "a <use> of a file that isn't an .svg, which wasn't read"
 }
 
 pub data Page {
@@ -60,8 +61,8 @@ type Reader {
   page: Page = Page {},
   inline_frames: List<(Text, Base)> = [],
   picture_sources: List<Offer>? = none,  // from a <picture> up to its <img>
-  is_right_in_picture: Bool = false,     // no other element has opened since the <picture>
-  player: Reference? = none,             // the <video> or <audio> that's open
+  parent: Text = "",  // the element that was opened last, apart from those that hold nothing
+  player: Reference? = none,  // the <video> or <audio> that's open
   style_condition: Condition = condition.always,
   first_title: Text? = none,  // of the styles that have one
   noscript_depth: Size = 0,
@@ -72,17 +73,24 @@ type Template = inert | shadow_tree(first_style: Size)
 
 fn Reader.start(edit self, tag: Tag) {
   @read_common_attributes(tag)
-  if tag.name is not "img" | "source" { @is_right_in_picture = tag.name == "picture" }
+  if not holds_nothing(tag.name) { @parent = tag.name }
   match tag.name {
     "a" | "area" => if href(tag) is some(written) { @page.links.push(@base.resolve(written)) }
+    "animate" | "set" => @read_animation(tag)
     "audio" => @open_player(:audio, tag)
     "base" => if not @has_base_tag and tag.get("href") is some(written) {
       @base = @base.moved_to(written)
       @has_base_tag = true
     }
     "embed" | "frame" => @add_frame(tag.get("src"))
-    "feimage" | "image" => @add(:picture, href(tag) else tag.get("src"))
+    "feimage" => @add(:picture, href(tag))
+    "filter" | "lineargradient" | "mpath" | "pattern" | "radialgradient" | "textpath" | "use" =>
+      @add_used(href(tag))
     "iframe" => @read_iframe(tag)
+    "image" => {
+      @add(:picture, href(tag))
+      @read_img(tag)  // Outside SVG, it's another name for <img>.
+    }
     "img" => @read_img(tag)
     "input" => if word(tag, "type") == "image" { @add(:picture, tag.get("src")) }
     "link" => @read_link(tag)
@@ -95,14 +103,16 @@ fn Reader.start(edit self, tag: Tag) {
     "style" => @style_condition = @read_style_condition(tag)
     "template" => @open_template(tag)
     "track" => @add(:other, tag.get("src"))
-    "use" => @add(:picture, href(tag), is_document: true)
     "video" => @open_player(:video, tag)
     "xml-stylesheet" => @read_xml_stylesheet(tag)
     else => {}
   }
 }
 
+fn holds_nothing(name: Str) -> Bool { name is "animate" | "img" | "set" | "source" | "track" }
+
 fn Reader.end(edit self, name: Str) {
+  if not holds_nothing(name) { @parent = "" }
   match name {
     "audio" | "video" => @close_player()
     "noscript" => if @noscript_depth > 0 { @noscript_depth -= 1 }
@@ -153,16 +163,40 @@ fn Reader.read_common_attributes(edit self, tag: Tag) {
   for attribute in tag.attributes {
     match attribute.name {
       "style" => @add_inline_style(attribute.value)
-      "background" => if tag.name is "body" | "table" | "tbody" | "td" | "tfoot" | "th" | "thead"
-          | "tr" {
-        @add(:picture, attribute.value)
-      }
-      "clip-path" | "cursor" | "fill" | "filter" | "mask" | "stroke" => if attribute.value.has(
-        '('
-      ) {
-        @add_inline_style("{attribute.name}: {attribute.value}")
+      "background" => if takes_background(tag.name) { @add(:picture, attribute.value) }
+      "clip-path" | "cursor" | "fill" | "filter" | "marker-end" | "marker-mid" | "marker-start"
+          | "mask" | "stroke" => {
+        if attribute.value.has('(') { @add_inline_style("{attribute.name}: {attribute.value}") }
       }
       else => if @runs_script(attribute) { @note(:script, :script) }
+    }
+  }
+}
+
+fn takes_background(name: Str) -> Bool {
+  name is "body" | "col" | "colgroup" | "table" | "tbody" | "td" | "tfoot" | "th" | "thead" | "tr"
+}
+
+// SVG may take a part of another file, which then loads what it refers to.
+fn Reader.add_used(edit self, written: Str?) {
+  if @base.resolve(written else return) is :file(path) and not address.is_page(path) {
+    @doubt(:unread_use)
+  }
+
+  @add(:picture, written, is_document: true)
+}
+
+// An animation may give its element one address after another.
+fn Reader.read_animation(edit self, tag: Tag) {
+  attribute = word(tag, "attributename")
+  if attribute != "href" and not attribute.ends_with(":href") { return }
+
+  values = (tag.get("values") else "").split(';').list()
+  for written in values + ["from", "to"].filter_map(name => tag.get(name)) {
+    match @parent {
+      "a" => @page.links.push(@base.resolve(written))
+      "use" => @add_used(written)
+      else => @add(:picture, written)
     }
   }
 }
@@ -223,6 +257,7 @@ fn Reader.read_link(edit self, tag: Tag) {
     match relation {
       "stylesheet" => @add_sheet(tag)
       "modulepreload" => @add(:script, tag.get("href"))
+      "prerender" => @add_frame(tag.get("href"))
       "prefetch" | "preload" => @page.references.push(Reference {
         kind: preloaded_kind(word(tag, "as")),
         offers: @picture_offers(tag, "href", "imagesrcset", "imagesizes", media(tag)),
@@ -249,24 +284,33 @@ fn Reader.read_meta(edit self, tag: Tag) {
     @page.declared_size = read_ad_size(content)
   }
 
-  // As in "5; url='next.html'". The next page loads without a click, so it's charged as a frame.
-  if word(tag, "http-equiv") == "refresh" and content.find_in(delay_ends) is some(at) {
-    var rest = content[at + 1..].trim()
-    if rest.cut('=') is (key, some(value)) and key.trim().equals_no_case_ascii("url") {
-      rest = value
-    }
+  // The next page loads without a click, so it's charged as a frame.
+  if word(tag, "http-equiv") == "refresh" { @add_frame(refresh_address(content)) }
+}
 
-    @add_frame(rest.trim().trim_chars(quotes))
+const delay_ends = ascii_set(";, \t\n\r\x0c")
+
+// Reads "5; url='next.html'", or as little as "5 next.html".
+fn refresh_address(content: Str) -> Str? {
+  whole = content.trim()
+  var rest = whole[whole.skip(try whole.find_in(delay_ends), delay_ends)..]
+  if rest.cut('=') is (key, some(value)) and key.trim().equals_no_case_ascii("url") {
+    rest = value.trim()
+  }
+
+  match try rest.get(0) {
+    '"' => rest[1..].cut('"').0
+    '\'' => rest[1..].cut('\'').0
+    else => rest
   }
 }
 
-const delay_ends = ascii_set(";,")
-const quotes = ascii_set(`"'`)
+const setting_ends = ascii_set(";,")
 
 // Reads "width=300,height=250". A size of 0 is the convention for a banner that fits any space.
 fn read_ad_size(content: Str) -> Dimensions? {
   var width: Pixels? = none, height: Pixels? = none
-  for setting in content.split_in(delay_ends) {
+  for setting in content.split_in(setting_ends) {
     (name, some(value)) = setting.cut('=') else continue
     pixels = Pixels.of(try value.trim().to_int())
     if name.trim().equals_no_case_ascii("width") { width = pixels }
@@ -303,7 +347,7 @@ fn Reader.read_img(edit self, tag: Tag) {
   var sources = @picture_sources.take() else []
 
   // A browser ignores the sources if the <img> is wrapped in another element, such as a link.
-  if not @is_right_in_picture {
+  if @parent != "picture" {
     for edit source in sources {
       source.condition = :all_of([condition.unknown, source.condition])
     }
