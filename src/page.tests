@@ -27,31 +27,34 @@ fn loads(source: Str) -> Text {
 
 test loads {
   `<img src=a src=b><input type=IMAGE src=c><input src=d><td background=e>` => "picture a, picture c, picture e"
-  `<img src=a srcset="b 2x">`                                     => "picture b"
-  `<img src=a srcset="b 0.5x">`                                   => "picture a"
-  `<img src=a srcset="b 100w">`                                   => "picture b"
+  `<img src=a srcset="b 2x">`                                      => "picture b"
+  `<img src=a srcset="b 0.5x">`                                    => "picture a"
+  `<img src=a srcset="b 100w">`                                    => "picture b"
   `<picture><source srcset=a media=print><source srcset="b, c 2x"><img src=d></picture>` => "picture c"
   `<picture><source srcset=a type=image/jxl><source><img src=b></picture>` => "picture a|b"
-  `<picture><source srcset=a><img src=b><img src=c>`              => "picture a, picture c"
-  `<picture><source srcset=a><a href=c><img src=b></a></picture>` => "picture a|b"
-  `<source srcset=a><img src=b>`                                  => "picture b"
+  `<picture><source srcset=a><img src=b><img src=c>`               => "picture a, picture c"
+  `<picture><source srcset=a><a href=c><img src=b></a></picture>`  => "picture a|b"
+  `<source srcset=a><img src=b>`                                   => "picture b"
   `<video poster=a><source src=b type=video/ogg><source src=c><source src=d>` => "picture a, video b|c"
   `<video><source src=a type="video/webm; codecs=vp9"><source src=b type=video/mp4>` => "video a"
-  `<audio src=a><source src=b><track src=c></audio>`              => "other c, audio a"
+  `<audio src=a><source src=b><track src=c></audio>`               => "other c, audio a"
   `<iframe src=a.html></iframe><embed src="b.png?1"><object data=c.svg>` => "frame a.html, picture b.png, frame c.svg"
-  `<iframe src=a srcdoc="<img src=b>"></iframe>`                  => "picture b"
+  `<iframe src=a srcdoc="<img src=b>"></iframe>`                   => "picture b"
   `<base href=x/><base href=y/><iframe srcdoc="<img src=b>"></iframe>` => "picture x/b"
-  `<meta http-equiv=Refresh content="5; URL='//a.test/?b=c'">`    => "frame https://a.test/?b=c"
+  `<meta http-equiv=Refresh content="5; URL='//a.test/?b=c'">`     => "frame https://a.test/?b=c"
   `<link rel=preload as=image href=a imagesrcset="b 2x"><link rel=icon href=c>` => "picture b"
-  `<svg><image xlink:href=a /><use href="b#c" /></svg>`           => "picture a, picture b"
+  `<svg><image xlink:href=a /><use href="b#c" /></svg>`            => "picture a, picture b"
   `<a href=a><!-- <img src=b> --><noscript><img src=c></noscript></a>` => "picture c"
-  `<meta http-equiv=refresh content="0 url=//a.test/">`           => "frame https://a.test/"
+  `<meta http-equiv=refresh content="0 url=//a.test/">`            => "frame https://a.test/"
   `<svg><image href=a><animate attributeName=href values="b; c"/></image>` => "picture a, picture b, picture c"
-  `<image src=a srcset="b 2x">`                                   => "picture b"
-  `<link rel=prerender href=//a.test/>`                           => "frame https://a.test/"
-  `<video/><source src=a>`                                        => "video a"
-  `<img src="a&region&amp;&reg.b">`                               => "picture a&region&®.b"
-  `<script src=a>"<img src=b>"</script>`                          => "script a"
+  `<image src=a srcset="b 2x">`                                    => "picture b"
+  `<link rel=prerender href=//a.test/>`                            => "frame https://a.test/"
+  `<picture><source srcset=a type=video/mp4><img src=b></picture>` => "picture a|b"
+  `<video><source src=a type="video/mp4; codecs=hvc1"><source src=b>` => "video a|b"
+  `<img src=a srcset="b 2X">`                                      => "picture a"
+  `<video/><source src=a>`                                         => "video a"
+  `<img src="a&region&amp;&reg.b">`                                => "picture a&region&®.b"
+  `<script src=a>"<img src=b>"</script>`                           => "script a"
 }
 
 fn has_script(source: Str) -> Bool {

@@ -29,6 +29,7 @@ test outline {
   `p { background: NONE !important }`                                         => "picture  yes"
   `p { background: image-set("a" 1x, url(b) 2dppx, "c" 3x) }`                 => "picture b yes"
   `p { background: image-set("a" type("image/jxl"), "b" type("image/png")) }` => "picture a|b yes"
+  `@font-face { src: url(a.eot?#iefix), url(b) format("woff2") }`             => "font a.eot|b yes"
   `p { cursor: url(a) 1 1, url(b), auto }`                                    => "picture a yes"
   `@media print { @media (min-resolution: 2x) { p { mask: url(a) } } }`       => "picture a no"
   `@supports (background: url(a)) { p { --hero: url(b) } }`                   => "picture b maybe"
