@@ -18,7 +18,7 @@
 ## Other rules
 What's charged:
 - A screen takes the lowest density on offer that's at least its own, or else the highest.
-- The browser is a current one, which takes AVIF, WebP, WOFF2, MP4 and WebM.
+- The browser is a current one, which takes AVIF, WebP, WOFF2, MP4 and WebM. HEVC, AV1 and a video that's offered as a picture count as rare formats. A video or a font with no stated format goes by its extension.
 - Where size and density don't settle a choice, the alternative that makes the whole load heaviest is charged. That covers dark mode, rare formats, `@supports`, `@layer`, `calc()` and the width of a nested frame. Each picture takes its own worst case, even if no one browser would take them all.
 - Two pictures with the same files share one choice only if they have the same unsettled conditions, in the same order. Dark mode and formats are the same throughout a banner, and a width throughout one page. `sizes=auto` on a lazy picture, `@layer` and a sheet that may be disabled are never taken to be the same twice.
 - If a `<picture>` has some other element before its `<img>`, its sources may not apply, so the `<img>`'s own files are alternatives too.

@@ -210,14 +210,23 @@ pub fn read_srcset(srcset: Str, base: Base) -> List<Candidate> {
   }
 }
 
+// Unlike in CSS, a unit is in lower case and a number has no plus sign.
 fn read_sharpness(descriptor: Str) -> Sharpness? {
-  // A height may come with a width, and has no effect.
-  words = descriptor.words().filter(word => not word.ends_with("h"))
-  if words.is_empty() { return :density(Amount(1.0)) }
+  match descriptor.words().list() {
+    [] => :density(Amount(1.0))
+    [word] if word.ends_with("x") and not word.starts_with("+") =>
+      :density(Amount(try condition.read_amount(word, "x")))
+    [word] => :width(try read_count(word, "w"))
+    // A height may come with a width, and has no effect.
+    [width, height] if read_count(height, "h") is not none => :width(try read_count(width, "w"))
+    [height, width] if read_count(height, "h") is not none => :width(try read_count(width, "w"))
+    else => none
+  }
+}
 
-  [word] = words else return none
-  if word.strip_suffix("w")?.parse_digits(10) is some(width) and width > 0 { return :width(width) }
-  :density(Amount(try condition.read_amount(word, "x")))
+fn read_count(word: Str, unit: Str) -> Int? {
+  count = try word.strip_suffix(unit)?.parse_digits(10)
+  if count > 0 { count } else { none }
 }
 
 // Only a lazy picture waits for layout, which is what `auto` asks for.
@@ -235,14 +244,43 @@ fn read_length(text: Str, is_lazy: Bool) -> Length {
   :percent_of_viewport(Amount(condition.read_amount(text, "vw") else return :formula(text)))
 }
 
+// What a file is for. A format that browsers take for one purpose may be no good for another.
+pub type Purpose = picture | playback | font
+
 // Whether current browsers take a media type, or a font format.
-pub fn support_for(format: Str) -> Condition {
-  match format.cut(';').0.trim().lower_ascii() {
-    "" | "image/avif" | "image/gif" | "image/jpeg" | "image/png" | "image/svg+xml" | "image/webp" =>
-      condition.always
-    "audio/mp4" | "audio/mpeg" | "video/mp4" | "video/webm" => condition.always
-    "opentype" | "truetype" | "woff" | "woff2" => condition.always
-    "embedded-opentype" | "svg" => :fixed(:no)
-    else => :question(:browser, "format {format}")
+pub fn support_for(purpose: Purpose, format: Str) -> Condition {
+  lower = format.lower_ascii()
+  (name, parameters) = lower.cut(';')
+  has_rare_codec = parameters is some(text) and not has_common_codecs(text)
+  if is_common_format(purpose, name.trim()) and not has_rare_codec { return condition.always }
+
+  if purpose == :font and lower is "embedded-opentype" | "svg" { return :fixed(:no) }
+  :question(:browser, "{purpose} format {lower}")
+}
+
+table is_common_format(purpose: Purpose, name: Str) -> Bool {
+  :picture  | "" or "image/avif" or "image/gif" or "image/jpeg" => true
+  :picture  | "image/png" or "image/svg+xml" or "image/webp" => true
+  :playback | "" or "audio/mp4" or "audio/mpeg" or "video/mp4" or "video/webm" => true
+  :font     | "opentype" or "truetype" or "woff" or "woff2" => true
+  _         | _ => false
+}
+
+// As in `video/mp4; codecs="avc1.42e01e, mp4a.40.2"`.
+fn has_common_codecs(parameters: Str) -> Bool {
+  (_, some(codecs)) = parameters.cut_text("codecs=") else return false
+  codecs.replace("\"", "").split(',').all(codec => {
+    codec.trim().cut('.').0 is "avc1" | "mp4a" | "opus" | "vorbis" | "vp09" | "vp8" | "vp9"
+  })
+}
+
+// Whether they take a file whose format isn't given. One with no extension is assumed to work.
+pub fn support_by_name(purpose: Purpose, target: Target) -> Condition {
+  if target is :nothing { return :fixed(:no) }
+  :file(path) = target else return condition.always
+  match (purpose, address.extension(path)) {
+    (_, "") | (:picture, _) | (:playback, "m4a" | "mp3" | "mp4" | "webm") => condition.always
+    (:font, "otf" | "ttf" | "woff" | "woff2") => condition.always
+    (_, extension) => :question(:browser, "{purpose} in .{extension}")
   }
 }

@@ -258,14 +258,23 @@ fn Reader.read_link(edit self, tag: Tag) {
       "stylesheet" => @add_sheet(tag)
       "modulepreload" => @add(:script, tag.get("href"))
       "prerender" => @add_frame(tag.get("href"))
-      "prefetch" | "preload" => @page.references.push(Reference {
-        kind: preloaded_kind(word(tag, "as")),
-        offers: @picture_offers(tag, "href", "imagesrcset", "imagesizes", media(tag)),
-      })
+      "prefetch" => @add(preloaded_kind(word(tag, "as")), tag.get("href"))
+      "preload" => @read_preload(tag)
       "dns-prefetch" | "preconnect" => if target is :outside(_) { @note(:other, target) }
       else => @page.links.push(target)  // A browser doesn't fetch a frame's icon, for instance.
     }
   }
+}
+
+fn Reader.read_preload(edit self, tag: Tag) {
+  kind = preloaded_kind(word(tag, "as"))
+  offers: List<Offer> = if kind == :picture {
+    @picture_offers(tag, "href", "imagesrcset", "imagesizes", media(tag))
+  } else {
+    [Offer.only(@base.resolve(tag.get("href") else ""), media(tag))]
+  }
+
+  @page.references.push(Reference { kind, offers })
 }
 
 table preloaded_kind(destination: Str) -> Kind {
@@ -390,12 +399,22 @@ fn Reader.set_offer(self, tag: Tag, set: Str, sizes: Str, take when: Condition) 
 }
 
 fn Reader.read_source(edit self, tag: Tag) {
-  when = Condition.all_of([offer.support_for(word(tag, "type")), media(tag)])
+  format = word(tag, "type")
   if tag.get("src") is some(written) and edit @player is some(player) {
-    player.offers.push(Offer.only(@base.resolve(written), when))
+    target = @base.resolve(written)
+    support = if format == "" or target is :nothing {
+      offer.support_by_name(:playback, target)
+    } else {
+      offer.support_for(:playback, format)
+    }
+
+    // A browser ignores a source that's wrapped in another element.
+    placing = if @parent is "audio" | "video" { condition.always } else { condition.unknown }
+    player.offers.push(Offer.only(target, :all_of([support, placing, media(tag)])))
     return
   }
 
+  when = Condition.all_of([offer.support_for(:picture, format), media(tag)])
   source = @set_offer(tag, "srcset", "sizes", when)
   if not source.candidates.is_empty() and edit @picture_sources is some(sources) {
     sources.push(source)

@@ -156,7 +156,12 @@ fn read_declaration(nodes: [Node], context: Context) -> Rule? {
 
   var layers = List<List<Offer>>()
   if context.holds == :font_face or name == "cursor" {
-    offers = read_fallbacks(value, context.base)
+    offers = if name == "cursor" {
+      read_cursors(value, context.base)
+    } else {
+      read_font_sources(value, context.base)
+    }
+
     if not offers.is_empty() { layers.push(offers) }
   } else {
     add_layers(value, context.base, edit layers)
@@ -237,12 +242,12 @@ fn read_import(nodes: [Node], context: Context, is_in_place: Bool) -> Rule? {
   })
 }
 
-// Reads a list of which only the first usable address loads, as a font's `src` is.
-fn read_fallbacks(value: [Node], base: Base) -> List<Offer> {
+// Reads a list of which only the first usable address loads.
+fn read_cursors(value: [Node], base: Base) -> List<Offer> {
   var offers = List<Offer>()
   for item in css_syntax.items(value) {
     match item {
-      [:url(written), ..] => offers.push(Offer.only(base.resolve(written), support_in(item)))
+      [:url(written), ..] => offers.push(Offer.only(base.resolve(written)))
       [:call("image-set" | "-webkit-image-set", set), ..] =>
         offers.append(read_image_set(set, base))
       else => {}
@@ -252,12 +257,28 @@ fn read_fallbacks(value: [Node], base: Base) -> List<Offer> {
   offers
 }
 
-// Looks for the format("woff2") or type("image/avif") that may follow an address.
+// A browser skips a source that it can't use or doesn't understand, and loads the next.
+fn read_font_sources(value: [Node], base: Base) -> List<Offer> {
+  css_syntax.items(value).filter_map(item => {
+    [:url(written), ..] = item else return none
+    target = base.resolve(written)
+    when = match css_syntax.without_spaces(item[1..]) {
+      [] => offer.support_by_name(:font, target)
+      [:call("format", arguments)]
+        if css_syntax.trim(arguments) is [:string(format) | :word(format)] =>
+          offer.support_for(:font, format)
+      else => acceptance_of(item[1..])
+    }
+
+    Offer.only(target, when)
+  })
+}
+
+// Looks for the type("image/avif") that may follow an address.
 fn support_in(item: [Node]) -> Condition {
   for node in item {
-    if node is :call("format" | "type", arguments)
-        and css_syntax.trim(arguments) is [:string(format) | :word(format), ..] {
-      return offer.support_for(format)
+    if node is :call("type", arguments) and css_syntax.trim(arguments) is [:string(format), ..] {
+      return offer.support_for(:picture, format)
     }
   }
 
