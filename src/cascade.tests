@@ -174,3 +174,12 @@ test "fonts and keyframes have rules of their own" {
   dropped = each(`none`, `url(new) !important`, `url(new) format("svg")`, `url(new) woff`)
   expect with_css("@font-face \{ src: url(old); src: {dropped} }") == "old"
 }
+
+test "a style for other elements, or for none, replaces nothing" {
+  scoped = "<div><style>@scope\{p\{mask:url(NAME)}}</style></div>"
+  expect with_page(scoped.replace("NAME", "old") + scoped.replace("NAME", "new")) == "old new"
+  expect with_css(`[a="x > y"]{mask:url(old)} [a="x>y"]{mask:url(new)}`) == "old new"
+  expect after_old(`@namespace url(x); p{mask:url(new)}`) == "old new"
+  expect after_old(`@media (1px < width > 0px) { p{mask:url(new)} }`) == "old"
+  expect with_page(`<p style="mask:url(old); @media all { mask:url(new) }">`) == "old"
+}
