@@ -183,3 +183,14 @@ test "a style for other elements, or for none, replaces nothing" {
   expect after_old(`@media (1px < width > 0px) { p{mask:url(new)} }`) == "old"
   expect with_page(`<p style="mask:url(old); @media all { mask:url(new) }">`) == "old"
 }
+
+test "no rule replaces a picture from inside a block that only takes declarations" {
+  block = each(
+    `<p style="mask:url(old); RULE { mask:url(new) }">`,
+    `<style>@keyframes a { to { mask:url(old); RULE { mask:url(new) } } }</style>`,
+    `<style>@font-face { src:url(old); RULE { src:url(new) } }</style>`,
+    `<style>p { mask:url(old); --x: RULE {} mask:url(new) }</style>`,
+  )
+  rule = each("@media all", "@supports (a:b)", "@layer", "@font-face", "&", "")
+  expect with_page(block.replace("RULE", rule)).contains("old")
+}

@@ -51,6 +51,14 @@ test "a range means the same from either side" (comparison: Comparison, offset: 
   expect (on_rectangle("({width}px {mirrored(comparison).symbol} width)") == :yes) == expected
 }
 
+test "a range with two signs is only understood if they point the same way" {
+  (first, second) = (each(Comparison.all).symbol, each(Comparison.all).symbol)
+  is_valid = (first.has('<') and second.has('<')) or (first.has('>') and second.has('>'))
+  expect (on_rectangle("(300px {first} width {second} 300px)") != :maybe) == is_valid
+  expect on_rectangle("(width {first} 300px {second} width)") == :maybe
+  expect on_rectangle("(1px {first} width {second} 300px {first} width)") == :maybe
+}
+
 fn open_in_frame(queries: Str) -> Condition {
   read_media(css_syntax.parse(queries)).left_open(Screen { viewport: none, density: 2 })
 }
