@@ -25,7 +25,7 @@ What's charged:
 - A page that's in several frames may have another width in each, and so take another alternative. Frames that form a cycle count as repeating without end.
 - Selectors aren't matched against the page, so every style's picture and every `@font-face` is charged. A declaration only replaces another that has the same selector and property, and `none` is the only value without a picture that does.
 - A style that a browser may drop never replaces a picture, and is charged as an alternative to it. That covers an `@import` after other rules, a rule after a stray semicolon, a list with an unusual selector, a media query with a mistake or an old prefix, and a value that isn't in a common form, such as one with a typing mistake, a gradient or `var()`.
-- Pictures in `@container`, `@starting-style` or a shadow tree's styles are charged as well as those outside, since they may be on other elements or at another moment.
+- Pictures in `@container`, `@scope`, `@starting-style`, a sheet with `@namespace` or a shadow tree's styles are charged as well as those outside, since they may be on other elements or at another moment.
 - A stylesheet is charged on every screen, and its pictures only where its media query may hold.
 - Lazy pictures, preloads, whole videos, the contents of `<noscript>` and `<template>`, every picture that an SVG animation may show, and the page that a refresh or a prerender leads to are all charged.
 - A `data:` address makes no request. An outside address makes one, of unknown weight.

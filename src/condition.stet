@@ -258,7 +258,7 @@ fn read_groups(nodes: [Node]) -> List<Condition> {
 fn read_group(inner: [Node]) -> Condition {
   nodes = css_syntax.without_spaces(inner)
   if nodes.any(each => each is :call("", _)) { return read_condition(nodes) }
-  if has_split_token(inner) { return question_in(nodes) }
+  if has_split_sign(inner) { return question_in(nodes) }
 
   text = css_syntax.spelling(nodes).lower_ascii()
   match text.cut(':') {
@@ -267,12 +267,10 @@ fn read_group(inner: [Node]) -> Condition {
   }
 }
 
-// As in `2 dppx` or `> =`.
-fn has_split_token(nodes: [Node]) -> Bool {
+// As in `> =`.
+fn has_split_sign(nodes: [Node]) -> Bool {
   for at in 0..nodes.size {
-    if nodes[at..] is [:word(_), :space, :word(_), ..] | [:mark(_), :space, :mark('='), ..] {
-      return true
-    }
+    if nodes[at..] is [:mark(_), :space, :mark('='), ..] { return true }
   }
 
   false
@@ -313,19 +311,21 @@ const comparison_signs = ascii_set("<=>")
 
 // Reads a test such as (width>=300px) or (1x<resolution<=2x).
 fn read_range(text: Str) -> Condition? {
-  var tests = List<Condition>(), rest = text
-  while rest.find_in(comparison_signs) is some(start) {
-    end = rest.skip(start, comparison_signs)
-    comparison = try Comparison.all.first_where(each => each.symbol == rest[start..end])
-    left = rest[..start]
-    rest = rest[end..]
-    right = rest[..(rest.find_in(comparison_signs) else rest.size)]
-    tests.push(
-      try (read_test(left, comparison, right) else read_test(right, mirrored(comparison), left))
-    )
+  (left, comparison, rest) = try cut_at_comparison(text)
+  (middle, second, right) = cut_at_comparison(rest) else {
+    return read_test(left, comparison, rest) else read_test(rest, mirrored(comparison), left)
   }
 
-  if tests.is_empty() { none } else { :all_of(tests) }
+  points_one_way = comparison != :equal and comparison.symbol[0] == second.symbol[0]
+  if not points_one_way { return none }
+  :all_of([try read_test(middle, mirrored(comparison), left), try read_test(middle, second, right)])
+}
+
+fn cut_at_comparison(text: Str) -> (Str, Comparison, Str)? {
+  start = try text.find_in(comparison_signs)
+  end = text.skip(start, comparison_signs)
+  comparison = try Comparison.all.first_where(each => each.symbol == text[start..end])
+  (text[..start], comparison, text[end..])
 }
 
 table mirrored(comparison: Comparison) -> Comparison {

@@ -163,15 +163,18 @@ pub fn trim(nodes: [Node]) -> [Node] {
   nodes[start..end + 1]
 }
 
-// Writes nodes back as text, so that two selectors can be compared.
+// Writes nodes back as text, so that two lists of them can be compared.
 pub fn spelling(nodes: [Node]) -> Text {
   var text = ""
-  for node in nodes {
+  for at, node in nodes {
+    would_join =
+      nodes.get(at - 1) is some(:word(_) | :at_word(_)) and node is :word(_) | :call(_, _) | :url(_)
+    if would_join { text.add("/**/") }
     text.add(match node {
       :word(word) => word
       :at_word(name) => "@{name}"
-      :string(string) => "\"{string}\""
-      :url(address) => "url({address})"
+      :string(string) => quoted(string)
+      :url(address) => "url({quoted(address)})"
       :call(name, inner) => "{name}({spelling(inner)})"
       :brackets(inner) => "[{spelling(inner)}]"
       :block(inner) => "\{{spelling(inner)}}"
@@ -182,4 +185,8 @@ pub fn spelling(nodes: [Node]) -> Text {
   }
 
   text
+}
+
+fn quoted(text: Str) -> Text {
+  "\"" + text.replace("\\", "\\\\").replace("\"", "\\\"") + "\""
 }

@@ -2,14 +2,22 @@
 import ./css_syntax { Node }
 
 // Spells a selector the same way whether or not it has been minified.
-pub fn spelling(selector: [Node]) -> Text {
-  var text = css_syntax.spelling(selector)
-  for combinator in [">", "+", "~"] {
-    text = text.replace(" {combinator}", combinator).replace("{combinator} ", combinator)
+pub fn spelling(selector: [Node]) -> Text { css_syntax.spelling(minified(selector)) }
+
+fn minified(selector: [Node]) -> List<Node> {
+  var nodes = List<Node>()
+  for at, node in selector {
+    match node {
+      :space if is_combinator(selector.get(at - 1)) or is_combinator(selector.get(at + 1)) => {}
+      :call(name, inner) => nodes.push(:call(name, minified(inner)))
+      else => nodes.push(node)
+    }
   }
 
-  text
+  nodes
 }
+
+fn is_combinator(node: read Node?) -> Bool { node is some(:mark('>' | '+' | '~')) }
 
 // This knows only the common forms, so false doesn't mean that the selector is wrong.
 pub fn is_surely_valid(selector: [Node]) -> Bool {

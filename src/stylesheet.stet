@@ -21,7 +21,8 @@ pub data Declaration {
 
 pub type Rule = imports(Import) | declares(Declaration)
 
-type Contents = rules | properties | font_face
+// Only a style rule's properties can have more rules among them.
+type Contents = rules | nested_properties | properties | font_face
 
 // Where a block is: the selectors or the at-rule that it belongs to, and when it applies.
 data Context {
@@ -35,11 +36,11 @@ data Context {
 
 // Returns the rules in the order that they're written.
 pub fn read_sheet(source: Str, base: Base, when: Condition = condition.always) -> List<Rule> {
-  read_block(
-    css_syntax.parse(source),
-    Context { base, selectors: [""], condition: when },
-    takes_imports: true,
-  )
+  nodes = css_syntax.parse(source)
+
+  // With a namespace, a selector may mean other elements than it does in another sheet.
+  outer = if nodes.has(:at_word("namespace")) { own_selector(nodes, base) } else { "" }
+  read_block(nodes, Context { base, selectors: [outer], condition: when }, takes_imports: true)
 }
 
 // Reads a style attribute. Nothing else competes with it, since selectors aren't matched.
@@ -62,14 +63,16 @@ fn read_block(nodes: [Node], context: Context, takes_imports: Bool = false) -> L
   for at in 0..=nodes.size {
     if at < nodes.size and nodes[at] is not :block(_) | :mark(';') { continue }
     before = css_syntax.trim(nodes[start..at])
+    if nodes.get(at) is some(:block(_)) and context.holds != :rules and is_custom_property(before) {
+      continue
+    }
+
     start = at + 1
     if nodes.get(at) is some(:block(inner)) {
       inside = context.entered(before, inner)
+      is_dropped = place == :spoiled or context.holds is :properties | :font_face
       rules.append(
-        read_block(
-          inner,
-          if place == :spoiled { inside.only_if(condition.unknown) } else { inside },
-        )
+        read_block(inner, if is_dropped { inside.only_if(condition.unknown) } else { inside })
       )
       place = :body
       continue
@@ -86,6 +89,12 @@ fn read_block(nodes: [Node], context: Context, takes_imports: Bool = false) -> L
   }
 
   rules
+}
+
+// Its value may have braces in it.
+fn is_custom_property(nodes: [Node]) -> Bool {
+  nodes is [:word(name), :mark(':'), ..] | [:word(name), :space, :mark(':'), ..]
+    and name.starts_with("--")
 }
 
 // How far a list of rules has come. A browser drops an @import in the body. It reads a stray
@@ -114,7 +123,11 @@ fn Context.in_style_rule(self, prelude: [Node]) -> Context {
 
   // Splitting nested lists too would multiply them at each level.
   if not outer.is_empty() { selectors = ["{outer}\{{selectors.join(",")}"] }
-  inside = Context { ..self, selectors, holds: :properties }
+  inside = Context {
+    ..self,
+    selectors,
+    holds: if @is_in_keyframes { :properties } else { :nested_properties },
+  }
 
   // One bad selector drops its whole list. By itself, it only competes with others just as bad.
   is_alone = items is [only] and not only.is_empty()
@@ -133,13 +146,20 @@ fn Context.entered(self, prelude: [Node], block: [Node]) -> Context {
     "layer" => Context { ..@only_if(condition.unknown), is_layered: true }
     "supports" => @only_if(:question(:browser, css_syntax.spelling(prelude)))
     "font-face" => Context { ..self, selectors: [own_selector(block, @base)], holds: :font_face }
+    // Without a selector, it's for whichever element the sheet is in.
+    "scope" if css_syntax.without_spaces(prelude) is not [_, :call("", _), ..] =>
+      @within(own_selector(block, @base))
     // Such as @container, which may hold for some of a selector's elements and not for others.
     else => Context {
-      ..self,
-      selectors: ["{@selectors.join(",")}\{{selector.spelling(prelude)}"],
+      ..@within(selector.spelling(prelude)),
       is_in_keyframes: name.ends_with("keyframes"),
     }
   }
+}
+
+// Declarations in the new context only compete with others that are within the same thing.
+fn Context.within(self, name: Str) -> Context {
+  Context { ..self, selectors: ["{@selectors.join(",")}\{{name}"] }
 }
 
 fn Context.only_if(self, inner: Condition) -> Context {
