@@ -64,3 +64,17 @@ test competes {
 test "nested selector lists don't multiply" {
   expect subjects("a,b\{".repeat(200) + "mask: url(x)").size == 1
 }
+
+test "what's kept of a long block doesn't grow with the square of its length" {
+  declarations = "src:url(a);".repeat(500)
+  rules = each(
+    read_inline(declarations, :folder([])),
+    read_sheet("@font-face\{{declarations}}", :folder([])),
+    read_sheet("@scope\{p\{{declarations}}}", :folder([])),
+    read_sheet("@namespace url(a); p\{{declarations}}", :folder([])),
+  )
+  expect rules.size == 500
+  for rule in rules {
+    expect rule is :declares(declaration) and declaration.subjects.join("").size < 100
+  }
+}
