@@ -1,4 +1,6 @@
 // Finds what a stylesheet imports, and which of its declarations load pictures or fonts.
+import codec
+import sha256
 import ./address { Base, Target }
 import ./condition { Amount, Condition }
 import ./css_syntax { Node }
@@ -54,8 +56,11 @@ pub fn read_inline(source: Str, base: Base) -> List<Rule> {
   })
 }
 
-// Returns a selector that only a block with the same effect can have.
-fn own_selector(block: [Node], base: Base) -> Text { "{base} {css_syntax.spelling(block)}" }
+// Returns a selector that only a block with the same effect can have. It's a digest, since each of
+// the block's declarations keeps a copy.
+fn own_selector(block: [Node], base: Base) -> Text {
+  codec.hex(sha256.sha256("{base} {css_syntax.spelling(block)}"))
+}
 
 fn read_block(nodes: [Node], context: Context, takes_imports: Bool = false) -> List<Rule> {
   var rules = List<Rule>(), start = 0
