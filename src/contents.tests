@@ -144,3 +144,15 @@ test "ordinary inline SVG and fallbacks leave no doubt" {
 test "a <use> of a file that isn't read as a page leaves a doubt" {
   expect not is_fully_checked(page_of(`<svg><use href="a.swf#logo"/></svg>`))
 }
+
+fn with_sheet(page: Str, css: Str) -> Banner {
+  banner_of(
+    [("index.html", "<link rel=stylesheet href=css/a.css>{page}"), ("css/a.css", css)],
+    [("a.png", 1), ("css/a.png", 9)],
+  )
+}
+
+test "a banner isn't passed as whole if a picture's address depends on a variable" {
+  expect not is_fully_checked(with_sheet("", `p { --a: "a.png"; mask: image-set(var(--a) 1x) }`))
+  expect not is_fully_checked(with_sheet(`<p style="--a:url(a.png)">`, `p { mask: var(--a) }`))
+}
