@@ -18,6 +18,7 @@ pub type Target =
   | embedded       // a data: address, whose bytes are in the file that has it
   | script         // a javascript: address
   | nothing        // an empty address, a place in the same page, or about:blank
+  | unknown        // an address that only a browser could work out
   | escapes(Text)  // a path that leaves the banner's folder, as it was written
   | invalid(Text)  // an address that no browser could load, as it was written
 
@@ -42,7 +43,7 @@ pub fn Base.moved_to(self, written: Str) -> Base {
   match @resolve(written) {
     :outside(outside) => :site(outside)
     :escapes(_) => :above_banner
-    :file(_) | :embedded | :script | :nothing | :invalid(_) => self
+    :file(_) | :embedded | :script | :nothing | :unknown | :invalid(_) => self
   }
 }
 

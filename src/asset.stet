@@ -103,6 +103,6 @@ fn request_for(target: Target, files: Files) -> Request? {
   match target {
     :file(path) => :file(path, try files.get(path))
     :outside(outside) => :outside(outside.address)
-    :embedded | :script | :nothing | :escapes(_) | :invalid(_) => none
+    :embedded | :script | :nothing | :unknown | :escapes(_) | :invalid(_) => none
   }
 }

@@ -6,7 +6,7 @@ import ./kind { Kind }
 import ./offer { Offer }
 import ./page { Page }
 import ./screen { Dimensions }
-import ./stylesheet { Rule }
+import ./stylesheet { Rule, Variable }
 
 // The size in bytes of each regular file in the folder.
 pub type Files = Map<FilePath, Size>
@@ -47,6 +47,7 @@ pub fn read<E>(
     done += 1
   }
 
+  banner.mention_moved_variables()
   banner
 }
 
@@ -102,8 +103,43 @@ fn Banner.add_rules(edit self, source: FilePath, rules: [Rule], edit found: Set<
       :declares(declaration) => for target in declaration.layers.flat_map(all_targets) {
         @mentions.add(Mention { source, kind: declaration.kind, target })
       }
+      :uses(_) => {}
     }
   }
+}
+
+// A variable's address is resolved where it's used, but we've resolved it where it's set.
+fn Banner.mention_moved_variables(edit self) {
+  var set_at = Map<Text, Set<Base?>>(), uses = Set<(FilePath, Variable)>()
+  for (source, rules) in @rules_by_file() {
+    for rule in rules {
+      if rule is :uses(variable) { uses.add((source, variable)) }
+      if rule is :declares(declaration)
+          and declaration.variable is some(variable)
+          and declaration.layers.flat_map(all_targets)
+            .any(target => target is not :embedded | :nothing) {
+        set_at.get_or_insert(variable.name, Set()).add(variable.base)
+      }
+    }
+  }
+
+  for (source, variable) in uses {
+    if set_at.get(variable.name) is some(bases) and bases.any(base => base != variable.base) {
+      @mentions.add(Mention { source, kind: :picture, target: :unknown })
+    }
+  }
+}
+
+fn Banner.rules_by_file(self) -> List<(FilePath, [Rule])> {
+  var found = List<(FilePath, [Rule])>()
+  for path, rules in @sheets { found.push((path, rules[..])) }
+  for path, pages in @pages {
+    for each_page in pages {
+      for rules in each_page.cascades() { found.push((path, rules)) }
+    }
+  }
+
+  found
 }
 
 fn all_targets(offers: [Offer]) -> List<Target> {

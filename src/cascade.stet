@@ -59,6 +59,7 @@ fn follow_imports(
         }
       }
       :declares(declaration) => found.push((declaration, outer))
+      :uses(_) => {}
     }
   }
 

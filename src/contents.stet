@@ -12,7 +12,8 @@ pub spec fn counts_as(mention: Mention, kind: Kind) -> Bool {
   match mention.target {
     :script => kind == :script or kind == mention.kind
     :nothing => kind == mention.kind and kind is :script | :frame
-    :file(_) | :outside(_) | :embedded | :escapes(_) | :invalid(_) => kind == mention.kind
+    :file(_) | :outside(_) | :embedded | :unknown | :escapes(_) | :invalid(_) =>
+      kind == mention.kind
   }
 }
 
@@ -56,7 +57,7 @@ pub fn fault_in(banner: Banner, mention: Mention) -> Fault? {
     :file(path) => if banner.files.has(path) { none } else { :missing(path) }
     :escapes(written) => :escapes(written)
     :invalid(written) => :invalid(written)
-    :outside(_) | :embedded | :script | :nothing => none
+    :outside(_) | :embedded | :script | :nothing | :unknown => none
   }
 }
 
@@ -70,6 +71,7 @@ pub type Gap =
   | outside(Text)     // this address wasn't fetched
   | framed(FilePath)  // a frame shows this file, which isn't a page
   | embedded          // a page or a stylesheet in a data: address
+  | unknown_address
   | doubt(Doubt)
 
 pub fn gap_in(banner: Banner, mention: Mention) -> Gap? {
@@ -77,6 +79,7 @@ pub fn gap_in(banner: Banner, mention: Mention) -> Gap? {
   if is_script(mention) { return :script }
 
   match mention.target {
+    :unknown => :unknown_address
     :embedded if mention.kind is :frame | :stylesheet => :embedded
     :file(path)
       if mention.kind == :frame and banner.files.has(path) and not banner.pages.has(path) =>
@@ -88,7 +91,7 @@ pub fn gap_in(banner: Banner, mention: Mention) -> Gap? {
 // Whether it's no script, and all that it could lead to has been read.
 spec fn is_seen_through(banner: Banner, mention: Mention) -> Bool {
   mention.kind != :script and match mention.target {
-    :script | :outside(_) => false
+    :script | :outside(_) | :unknown => false
     :embedded => mention.kind is not :frame | :stylesheet
     :file(path) => mention.kind != :frame or banner.pages.has(path) or not banner.files.has(path)
     :nothing | :escapes(_) | :invalid(_) => true

@@ -78,6 +78,7 @@ fn styles(source: Str) -> List<Text> {
     :imports(sheet) => "import {sheet.condition.on(rectangle_at_2x)}"
     :declares(declaration) =>
       "{names(declaration.layers[0])} {declaration.condition.on(rectangle_at_2x)}"
+    :uses(variable) => "uses {variable.name}"
   })
 }
 

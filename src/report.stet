@@ -51,6 +51,8 @@ fn gap_row(source: FilePath, gap: Gap) -> List<Text> {
     :outside(address) => "refers to {address}, which wasn't fetched or weighed"
     :framed(path) => "frames {path}, which isn't a page"
     :embedded => "has a page or a stylesheet in a data: address, which wasn't read"
+    :unknown_address =>
+      "has a picture that depends on a variable or a function, which wasn't followed"
     :doubt(doubt) => "has {doubt.description}"
   }
 

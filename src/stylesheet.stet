@@ -19,9 +19,14 @@ pub data Declaration {
   is_layered: Bool,  // whether it's in an @layer
   condition: Condition,
   layers: List<List<Offer>>,  // each is loaded, as in `background: url(a), url(b)`
+  variable: Variable?,        // if it sets one
 }
 
-pub type Rule = imports(Import) | declares(Declaration)
+// A custom property, and what addresses start from where it's set or used. A use has no base if it
+// only passes the value on to another.
+pub data Variable { name: Text, base: Base? }
+
+pub type Rule = imports(Import) | declares(Declaration) | uses(Variable)
 
 // Only a style rule's properties can have more rules among them.
 type Contents = rules | nested_properties | properties | font_face
@@ -90,10 +95,22 @@ fn read_block(nodes: [Node], context: Context, takes_imports: Bool = false) -> L
     }
 
     if rule is some(found) { rules.push(found) }
+    add_uses(before, if is_custom_property(before) { none } else { context.base }, edit rules)
     if context.holds == :rules { place = place.after(before) }
   }
 
   rules
+}
+
+fn add_uses(nodes: [Node], base: read Base?, edit rules: List<Rule>) {
+  for node in nodes {
+    :call(function, arguments) = node else continue
+    if function == "var" and css_syntax.trim(arguments) is [:word(name), ..] {
+      rules.push(:uses(Variable { name, base }))
+    }
+
+    add_uses(arguments, base, edit rules)
+  }
 }
 
 // Its value may have braces in it.
@@ -209,6 +226,7 @@ fn read_declaration(nodes: [Node], context: Context) -> Rule? {
     is_layered: context.is_layered,
     condition: when,
     layers,
+    variable: if name.starts_with("--") { Variable { name, base: context.base } } else { none },
   })
 }
 
@@ -343,10 +361,18 @@ fn read_image_set(set: [Node], base: Base) -> List<Offer> {
     }
   }
 
-  fallback = Offer { condition: condition.always, candidates: common }
-  if Set.of(rare.map(each => each.condition)).keys() is [support] {
-    return [Offer { condition: support, candidates: all }, fallback]
+  // With several rare formats, any one may be the best that a browser knows.
+  var offers: List<Offer> = if Set.of(rare.map(each => each.condition)).keys() is [support] {
+    [Offer { condition: support, candidates: all }]
+  } else {
+    rare
   }
 
-  rare + [fallback]  // With several rare formats, any one may be the best that a browser knows.
+  if set.any(may_hide_picture) { offers.push(Offer.only(:unknown, condition.unknown)) }
+  offers + [Offer { condition: condition.always, candidates: common }]
+}
+
+// Such as var() or calc(), which may give an option its address or its density.
+fn may_hide_picture(node: Node) -> Bool {
+  node is :call(name, _) and name != "type" and not name.ends_with("gradient")
 }

@@ -18,6 +18,7 @@ fn outline(source: Str) -> Text {
 
         "{declaration.kind} {layers.join(" ")} {declaration.condition.on(at_2x)}"
       }
+      :uses(variable) => "uses {variable.name}"
     })
     .join(", ")
 }
@@ -40,7 +41,7 @@ test outline {
 fn subjects(source: Str) -> List<Text> {
   read_sheet(source, :folder([])).flat_map(rule => match rule {
     :declares(declaration) => declaration.subjects
-    :imports(_) => List<Text>()
+    :imports(_) | :uses(_) => List<Text>()
   })
 }
 
