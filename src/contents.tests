@@ -191,3 +191,7 @@ test "an image-set that isn't a plain list of files leaves the banner partly che
   )
   expect not is_fully_checked(with_sheet("", "p \{ mask: image-set(\"a.png\" 1x, {option}) }"))
 }
+
+test "a <base> can't hide what a frame shows" {
+  expect not is_passed_as_whole("a.html", `<base href=script.html><iframe src="?x"></iframe>`)
+}

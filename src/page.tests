@@ -52,6 +52,7 @@ test loads {
   `<picture><source srcset=a type=video/mp4><img src=b></picture>` => "picture a|b"
   `<video><source src=a type="video/mp4; codecs=hvc1"><source src=b>` => "video a|b"
   `<img src=a srcset="b 2X">`                                      => "picture a"
+  `<template><base href=x/></template><img src=a>`                 => "picture a"
   `<video/><source src=a>`                                         => "video a"
   `<img src="a&region&amp;&reg.b">`                                => "picture a&region&®.b"
   `<script src=a>"<img src=b>"</script>`                           => "script a"
