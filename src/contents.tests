@@ -195,3 +195,25 @@ test "an image-set that isn't a plain list of files leaves the banner partly che
 test "a <base> can't hide what a frame shows" {
   expect not is_passed_as_whole("a.html", `<base href=script.html><iframe src="?x"></iframe>`)
 }
+
+test "a <base> that a browser may ignore is ignored or doubted, and one in the head is neither" {
+  holder = each("template", "noscript", "svg", "math", "select")
+  sample = page_of("<{holder}><base href=x/></{holder}><img src=a.png>")
+  expect not is_fully_checked(sample) or not unused_files(sample).has("a.png")
+
+  head = `<html><head><meta charset=utf-8><title>Sale</title><base href=x/><img src=../a.png>`
+  expect gaps_of(head) == [] and faults(head) == []
+}
+
+test "an address that leads to the base itself is doubted, unless it's a place in the page" {
+  tag = each(
+    "img src",
+    "img srcset",
+    "iframe src",
+    "object data",
+    "video poster",
+    "link rel=stylesheet href",
+  )
+  expect gaps_of("<base href=a.png><{tag}='{each("?x", " #")}'>") != []
+  expect gaps_of("<base href=a.png><a href='#'><svg><use href='#b'/></svg></a>") == []
+}
