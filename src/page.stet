@@ -16,6 +16,8 @@ pub table Doubt | description: Str {
   cut_short     | "a tag or a comment that never ends"
   ambiguous     | "markup that a browser may read differently"
   unread_use    | "a <use> of a file that isn't an .svg, which wasn't read"
+  late_base     | "a <base> after other content, which a browser may ignore"
+  no_path       | "an address with no path, which wasn't followed"
 }
 
 pub data Page {
@@ -58,6 +60,7 @@ pub fn read(source: Str, base: Base, is_xml: Bool = false) -> List<Page> {
 type Reader {
   base: Base,
   has_base_tag: Bool = false,
+  is_past_head: Bool = false,
   page: Page = Page {},
   inline_frames: List<(Text, Base)> = [],
   picture_sources: List<Offer>? = none,  // from a <picture> up to its <img>
@@ -74,14 +77,12 @@ type Template = inert | shadow_tree(first_style: Size)
 fn Reader.start(edit self, tag: Tag) {
   @read_common_attributes(tag)
   if not holds_nothing(tag.name) { @parent = tag.name }
+  if not belongs_in_head(tag.name) { @is_past_head = true }
   match tag.name {
     "a" | "area" => if href(tag) is some(written) { @page.links.push(@base.resolve(written)) }
     "animate" | "set" => @read_animation(tag)
     "audio" => @open_player(:audio, tag)
-    "base" => if not @has_base_tag and tag.get("href") is some(written) {
-      @base = @base.moved_to(written)
-      @has_base_tag = true
-    }
+    "base" => @read_base(tag)
     "embed" | "frame" => @add_frame(tag.get("src"))
     "feimage" => @add(:picture, href(tag))
     "filter" | "lineargradient" | "mpath" | "pattern" | "radialgradient" | "textpath" | "use" =>
@@ -109,6 +110,10 @@ fn Reader.start(edit self, tag: Tag) {
   }
 }
 
+fn belongs_in_head(name: Str) -> Bool {
+  name is "base" | "head" | "html" | "link" | "meta" | "script" | "style" | "title"
+}
+
 fn holds_nothing(name: Str) -> Bool { name is "animate" | "img" | "set" | "source" | "track" }
 
 fn Reader.end(edit self, name: Str) {
@@ -120,6 +125,15 @@ fn Reader.end(edit self, name: Str) {
     "template" => @close_template()
     else => {}
   }
+}
+
+// Further on it may be in SVG or a <noscript>, for instance, where it has no effect.
+fn Reader.read_base(edit self, tag: Tag) {
+  written = tag.get("href") else return
+  if @has_base_tag or not @templates.is_empty() { return }
+  if @is_past_head { @doubt(:late_base) }
+  @base = @base.moved_to(written)
+  @has_base_tag = true
 }
 
 fn Reader.open_template(edit self, tag: Tag) {
@@ -161,6 +175,7 @@ fn Reader.doubt(edit self, doubt: Doubt) { @page.doubts.push_unique(doubt) }
 
 fn Reader.read_common_attributes(edit self, tag: Tag) {
   for attribute in tag.attributes {
+    if @loads_the_base(tag, attribute) { @doubt(:no_path) }
     match attribute.name {
       "style" => @add_inline_style(attribute.value)
       "background" => if takes_background(tag.name) { @add(:picture, attribute.value) }
@@ -171,6 +186,14 @@ fn Reader.read_common_attributes(edit self, tag: Tag) {
       else => if @runs_script(attribute) { @note(:script, :script) }
     }
   }
+}
+
+// Such an address leads to the page itself, or to whatever file a <base> names.
+fn Reader.loads_the_base(self, tag: Tag, attribute: Attribute) -> Bool {
+  is_loaded = attribute.name is "background" | "data" | "poster" | "src" | "srcset"
+    or (attribute.name == "href" and tag.name == "link")
+  first = attribute.value.trim().get(0)
+  is_loaded and (first == '?' or (first == '#' and @has_base_tag))
 }
 
 fn takes_background(name: Str) -> Bool {
