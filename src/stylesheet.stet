@@ -95,22 +95,26 @@ fn read_block(nodes: [Node], context: Context, takes_imports: Bool = false) -> L
     }
 
     if rule is some(found) { rules.push(found) }
-    add_uses(before, if is_custom_property(before) { none } else { context.base }, edit rules)
+    for name in variables_in(before) {
+      base = if is_custom_property(before) { none } else { context.base }
+      rules.push(:uses(Variable { name, base }))
+    }
+
     if context.holds == :rules { place = place.after(before) }
   }
 
   rules
 }
 
-fn add_uses(nodes: [Node], base: read Base?, edit rules: List<Rule>) {
+fn variables_in(nodes: [Node]) -> List<Text> {
+  var names = List<Text>()
   for node in nodes {
     :call(function, arguments) = node else continue
-    if function == "var" and css_syntax.trim(arguments) is [:word(name), ..] {
-      rules.push(:uses(Variable { name, base }))
-    }
-
-    add_uses(arguments, base, edit rules)
+    if function == "var" and css_syntax.trim(arguments) is [:word(name), ..] { names.push(name) }
+    names.append(variables_in(arguments))
   }
+
+  names
 }
 
 // Its value may have braces in it.
