@@ -28,6 +28,20 @@ test "a page is read in the encoding that it names" {
   }
 }
 
+test "a stylesheet is read in the encoding that it names" {
+  css = each(
+    concat([`@charset "iso-8859-2"; p { mask: url(`, [0xb3], `.png) }`]),
+    concat([`@charset "utf-16"; p { mask: url(ł.png) }`]),
+    concat([`p { mask: url(ł.png) }`]),
+  )
+  files: Files = Map.of_pairs([("index.html", 1), ("a.css", 1)])
+  sample = read("index.html", files, path => {
+    if path == "a.css" { css } else { concat(["<link rel=stylesheet href=a.css>"]) }
+  })
+
+  expect sample.mentions.has(Mention { source: "a.css", kind: :picture, target: :file("ł.png") })
+}
+
 test "a stylesheet's byte order mark doesn't hide its first rule" {
   sample = banner_of([
     ("index.html", `<link rel=stylesheet href=a.css>`),
