@@ -84,13 +84,20 @@ fn Banner.add_page(edit self, path: FilePath, bytes: [u8], edit found: Set<Docum
 }
 
 fn Banner.add_sheet(edit self, path: FilePath, bytes: [u8], edit found: Set<Document>) {
-  source = mime.decode_web_page_lossy(bytes, "text/css")
+  source = mime.decode_web_page_lossy(bytes, sheet_type(bytes))
   rules = stylesheet.read_sheet(source, Base.of_file(path)) catch TooDeep(_) {
     fail Unreadable { path, reason: too_deep }
   }
 
   @add_rules(path, rules, edit found)
   @sheets[path] = rules
+}
+
+// A sheet that can name its encoding in ASCII isn't in UTF-16, whatever it says.
+fn sheet_type(bytes: [u8]) -> Text {
+  rest = bytes.strip_prefix(`@charset "`) else return "text/css"
+  name = rest.cut('"').0.utf8_lossy().lower_ascii()
+  "text/css; charset={if name.starts_with("utf-16") { "utf-8" } else { name }}"
 }
 
 fn Banner.add_rules(edit self, source: FilePath, rules: [Rule], edit found: Set<Document>) {
