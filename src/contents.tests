@@ -217,3 +217,12 @@ test "an address that leads to the base itself is doubted, unless it's a place i
   expect gaps_of("<base href=a.png><{tag}='{each("?x", " #")}'>") != []
   expect gaps_of("<base href=a.png><a href='#'><svg><use href='#b'/></svg></a>") == []
 }
+
+test "an SVG icon is only a picture, so it's in use and what's in it doesn't count" {
+  relation = each("icon", "shortcut icon", "apple-touch-icon", "mask-icon")
+  sample = banner_of([
+    ("index.html", "<link rel='{relation}' href=a.svg>"),
+    ("a.svg", `<svg onload="go()"><image href="gone"/></svg>`),
+  ])
+  expect is_fully_checked(sample) and not has_faults(sample) and unused_files(sample).is_empty()
+}
