@@ -73,6 +73,7 @@ fn Banner.add_page(edit self, path: FilePath, bytes: [u8], edit found: Set<Docum
       }
     }
 
+    @linked.extend(each_page.icons.filter_map(target => @file_at(target)))
     for target in each_page.links {
       file = @file_at(target) else continue
       @linked.add(file)

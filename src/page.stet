@@ -25,6 +25,7 @@ pub data Page {
   styles: List<Rule> = [],
   shadow_styles: List<List<Rule>> = [],  // each shadow tree's styles compete only among themselves
   links: List<Target> = [],              // these don't load with the page
+  icons: List<Target> = [],              // a browser doesn't fetch these for a frame
   declared_size: Dimensions? = none,
   doubts: List<Doubt> = [],
 }
@@ -284,7 +285,11 @@ fn Reader.read_link(edit self, tag: Tag) {
       "prefetch" => @add(preloaded_kind(word(tag, "as")), tag.get("href"))
       "preload" => @read_preload(tag)
       "dns-prefetch" | "preconnect" => if target is :outside(_) { @note(:other, target) }
-      else => @page.links.push(target)  // A browser doesn't fetch a frame's icon, for instance.
+      else => if relations.contains("icon") {
+        @page.icons.push(target)
+      } else {
+        @page.links.push(target)
+      }
     }
   }
 }
