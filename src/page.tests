@@ -97,6 +97,7 @@ fn declared(content: Str) -> Text? {
 test declared {
   "width=300,height=250"     => "300x250"
   "height = 90, width = 728" => "728x90"
+  "width=728px,height=90px"  => "728x90"
   "width=0,height=0"         => none
   "width=300"                => none
 }
