@@ -202,3 +202,14 @@ fn is_weighed_and_judged(way: Str) -> Bool {
 test "however a page loads an address, a file there is weighed and a host is judged" {
   expect ways_to_load().filter(way => not is_weighed_and_judged(way)) == []
 }
+
+test "a banner that declares another size is never eligible, however it's written" {
+  (unit, separator) = (each("", "px", " PX", ".0", "pt"), each(",", "; ", " "))
+  content = each("width=728{unit}{separator}height=90{unit}", "728x90", "width=728")
+  more = each("", ",unit=px", ",")
+  expect verdict_on("<meta name=ad.size content='{content}{more}'>", open_slot) != :eligible
+}
+
+test "one that declares a size of 0 fits any placement" {
+  expect verdict_on(`<meta name=ad.size content="width=0,height=0">`, open_slot) == :eligible
+}
