@@ -45,6 +45,7 @@ What's only partly checked:
 - After MathML, a `<select>`, a `<frameset>`, or inline SVG that holds HTML or has an unclosed tag, a `<` in the text of an element such as `<style>` leaves a banner partly checked.
 - A banner is partly checked if it has an `image-set` with `var()` or `calc()` in it, or a variable with a picture that's used in another folder than it's set in, or is passed on to another variable.
 - So is one with a `<base>` after the page's head, or a `src` that's only a query such as `?x`, or only a `#` after a `<base>`.
+- So is one with an `ad.size` that can't be read. A size of 0 by 0 fits any placement.
 - Files that end in .svg or .xhtml are read as XML. One that declares its own entities is partly checked, and XSLT counts as a script.
 
 Savings:

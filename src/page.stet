@@ -11,13 +11,14 @@ import ./stylesheet { Import, Rule }
 // One thing that a page loads, from one of its offers. A document's own references load too.
 pub data Reference { kind: Kind, offers: List<Offer>, is_document: Bool = false }
 
-// A reason why a page may load more than was found in it.
+// A reason why a page may break a limit, though nothing that was found in it does.
 pub table Doubt | description: Str {
   cut_short     | "a tag or a comment that never ends"
   ambiguous     | "markup that a browser may read differently"
   unread_use    | "a <use> of a file that isn't an .svg, which wasn't read"
   late_base     | "a <base> after other content, which a browser may ignore"
   no_path       | "an address with no path, which wasn't followed"
+  unread_size   | "an ad.size that isn't like width=300,height=250"
 }
 
 pub data Page {
@@ -318,7 +319,7 @@ table preloaded_kind(destination: Str) -> Kind {
 fn Reader.read_meta(edit self, tag: Tag) {
   content = tag.get("content") else return
   if word(tag, "name") == "ad.size" and @page.declared_size is none {
-    @page.declared_size = read_ad_size(content)
+    @read_ad_size(content.lower_ascii())
   }
 
   // The next page loads without a click, so it's charged as a frame.
@@ -345,16 +346,25 @@ fn refresh_address(content: Str) -> Str? {
 const setting_ends = ascii_set(";,")
 
 // Reads "width=300,height=250". A size of 0 is the convention for a banner that fits any space.
-fn read_ad_size(content: Str) -> Dimensions? {
-  var width: Pixels? = none, height: Pixels? = none
-  for setting in content.split_in(setting_ends) {
-    (name, some(value)) = setting.cut('=') else continue
-    pixels = Pixels.of(try value.trim().to_int())
-    if name.trim().equals_no_case_ascii("width") { width = pixels }
-    if name.trim().equals_no_case_ascii("height") { height = pixels }
+fn Reader.read_ad_size(edit self, content: Str) {
+  (width, height) = (pixels_for("width", content), pixels_for("height", content))
+  if width == 0 and height == 0 { return }
+
+  @page.declared_size = dimensions_of(width, height)
+  if @page.declared_size is none { @doubt(:unread_size) }
+}
+
+fn pixels_for(name: Str, settings: Str) -> Int? {
+  for setting in settings.split_in(setting_ends) {
+    (key, some(value)) = setting.cut('=') else continue
+    if key.trim() == name { return value.trim().trim_suffix("px").to_int() }
   }
 
-  Dimensions { width: try width, height: try height }
+  none
+}
+
+fn dimensions_of(width: Int?, height: Int?) -> Dimensions? {
+  Dimensions { width: try Pixels.of(try width), height: try Pixels.of(try height) }
 }
 
 fn Reader.read_iframe(edit self, tag: Tag) {
