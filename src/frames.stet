@@ -13,9 +13,10 @@ pub data ShownPage {
   styled: List<List<Offer>>,  // what its styles load, after the cascade
 }
 
-spec fn has_its_references(shown: ShownPage, banner: Banner) -> Bool {
+spec fn has_its_content(shown: ShownPage, banner: Banner) -> Bool {
   banner.pages.get(shown.id.view.path)?.get(shown.id.position) is some(page)
     and identical(shown.references, page.references[..])
+    and identical(shown.styled, loaded_by_styles(banner, page, shown.screen))
 }
 
 pub fn pages_on(banner: Banner, screen: Screen) -> List<ShownPage> {
@@ -29,23 +30,40 @@ pub fn pages_on(banner: Banner, screen: Screen) -> List<ShownPage> {
   claim every shown in result { views_on(banner, screen).has(shown.id.view) }
 
   claim every shown in result {
-    shown.screen == screen_of(shown.id, screen) and has_its_references(shown, banner)
+    shown.screen == screen_of(shown.id, screen) and has_its_content(shown, banner)
   }
 
   var pages = List<ShownPage>()
-  for view in views_on(banner, screen) {
-    for position, page in banner.pages[view.path] {
-      id = PageId { view, position }
-      page_screen = screen_of(id, screen)
-      styled = loaded_by_styles(banner, page, page_screen)
-      pages.push(ShownPage { id, screen: page_screen, references: page.references, styled })
-    }
+  for view in views_on(banner, screen) { pages.append(pages_in(banner, view, screen)) }
+  pages
+}
+
+fn pages_in(banner: Banner, view: View, screen: Screen) -> List<ShownPage> {
+  from banner
+  claim result.size == banner.pages[view.path].size
+  claim every position, shown in result { shown.id == PageId { view, position } }
+  claim every shown in result {
+    shown.screen == screen_of(shown.id, screen) and has_its_content(shown, banner)
+  }
+
+  var pages = List<ShownPage>()
+  for position, page in banner.pages[view.path] {
+    id = PageId { view, position }
+    page_screen = screen_of(id, screen)
+    styled = loaded_by_styles(banner, page, page_screen)
+    pages.push(ShownPage { id, screen: page_screen, references: page.references, styled })
   }
 
   pages
 }
 
 fn loaded_by_styles(banner: Banner, page: Page, screen: Screen) -> List<List<Offer>> {
+  // Nothing that the cascade leaves is lost, in the page or in a shadow tree.
+  claim every offers in cascade.loaded_by(banner, page.styles, screen) { result.has(offers) }
+  claim every rules in page.shadow_styles {
+    every offers in cascade.loaded_by(banner, rules, screen) { result.has(offers) }
+  }
+
   page.cascades().flat_map(rules => cascade.loaded_by(banner, rules, screen))
 }
 
@@ -53,6 +71,10 @@ fn first_view(banner: Banner) -> View { View { path: banner.entry, is_framed: fa
 
 // Only the first page is known to fill the viewport.
 fn screen_of(id: PageId, screen: Screen) -> Screen {
+  claim result.density == screen.density
+  claim result.viewport
+    == if id.position == 0 and not id.view.is_framed { screen.viewport } else { none }
+
   if id.view.is_framed or id.position > 0 { Screen { ..screen, viewport: none } } else { screen }
 }
 

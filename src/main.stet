@@ -26,6 +26,7 @@ Options is cli.Cli {
 fn exit_code(verdicts: [Verdict]) -> u8 {
   claim (result == 0) == verdicts.any(each => each is :eligible)
   claim (result == 1) == verdicts.all(each => each is :refused(_))
+  claim result is 0 | 1 | 3  // 2 is kept for a banner that couldn't be inspected.
 
   if verdicts.any(each => each is :eligible) { return 0 }
   if verdicts.any(each => each is :partly_checked) { 3 } else { 1 }

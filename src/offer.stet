@@ -121,6 +121,10 @@ fn Offer.left_open(self, screen: Screen) -> Offer {
     is_true(result.condition, screen, answers) == is_true(@condition, screen, answers)
   }
 
+  // It still says which files go with that condition.
+  claim every each in result.candidates { is_candidate(each.target, @candidates) }
+  claim result.candidates.size == @candidates.size or result.candidates.size == 1
+
   when = @condition.left_open(screen)
   var targets = List<Target>()
   @add_targets(screen, edit targets)

@@ -26,6 +26,12 @@ pub data Inspection {
 
 // A banner that declares its size is only ever shown at that size. Any other fills the placement.
 pub fn screen_for(banner: Banner, placement: Placement, density: Density) -> Screen {
+  claim result.density == density
+  claim result.viewport is some(size) and match banner.declared_size() {
+    some(declared) => size == declared
+    none => size.width == placement.width and size.height == placement.height
+  }
+
   Screen { viewport: (banner.declared_size() else placement.dimensions()), density }
 }
 
