@@ -1,5 +1,5 @@
 // Finds what one screen loads, from the pages that it shows.
-import ./asset { Asset, any_needs_request, asks_for, is_true_to, stands_for }
+import ./asset { Asset, View, any_needs_request, asks_for, is_true_to, stands_for }
 import ./banner { Banner, Files }
 import ./frames { ShownPage, pages_on }
 import ./load { Choice, Load, Request }
@@ -49,28 +49,69 @@ pub fn load_on(banner: Banner, screen: Screen) -> Load {
     }
   }
 
-  assets = assets_of(banner, pages_on(banner, screen))
-  worst = load.worst_case(choices_on(banner, assets, screen))
+  // Two alternatives for one thing aren't both charged without a reason.
+  spec on_offer = assets_of(banner, pages_on(banner, screen))
+  claim keeps_alternatives_apart(result.requests, on_offer, showings_on(banner, on_offer, screen))
 
-  // Each asset has a choice, and each choice is charged.
-  prove every each in assets {
-    any request in each.choice { worst.requests.has(request) }
+  assets = assets_of(banner, pages_on(banner, screen))
+  charge(assets, showings_on(banner, assets, screen))
+}
+
+// Once a page is shown as often as an asset has alternatives, counting further changes nothing.
+fn showings_on(banner: Banner, assets: [Asset], screen: Screen) -> Map<View, Int> {
+  sizes = assets.filter_map(each => if each.chooser is :browser { none } else { each.choice.size })
+  frames.count_showings(banner, screen, sizes.max() else 1)
+}
+
+spec fn is_chosen_again(asset: Asset, showings: Map<View, Int>) -> Bool {
+  asset.chooser is :page(id) | :element(id, _)
+    and showings.get(id.view) is some(count)
+    and count > 1
+}
+
+// Either something else may load one of the two, or their page is in several frames.
+spec fn keeps_alternatives_apart(
+  charged: [Request],
+  assets: [Asset],
+  showings: Map<View, Int>,
+) -> Bool {
+  every i, each in assets {
+    every a in charged {
+      every b in charged {
+        if a != b and each.choice.has(a) and each.choice.has(b) {
+          is_chosen_again(each, showings)
+            or any j, other in assets { j != i and (other.choice.has(a) or other.choice.has(b)) }
+        }
+      }
+    }
+  }
+}
+
+fn charge(assets: [Asset], showings: Map<View, Int>) -> Load {
+  claim every each in assets {
+    any request in each.choice { result.requests.has(request) }
   }
 
-  worst
+  claim every request in result.requests {
+    any each in assets { each.choice.has(request) }
+  }
+
+  claim keeps_alternatives_apart(result.requests, assets, showings)
+
+  load.worst_case(choices_for(assets, showings))
 }
 
-fn choices_on(banner: Banner, assets: [Asset], screen: Screen) -> List<Choice> {
+fn choices_for(assets: [Asset], showings: Map<View, Int>) -> List<Choice> {
   // No two assets share a choice, even if they have the same files.
   claim result.size >= assets.size and every i, each in assets { result[i] == each.choice }
-  claim every choice in result { is_from(choice, assets) }
+  claim every i in assets.size..result.size { is_repeat(result[i], assets, showings) }
 
-  assets.map(each => each.choice) + repeated_choices(banner, assets, screen)
+  assets.map(each => each.choice) + repeated_choices(assets, showings)
 }
 
-spec fn is_from(choice: [Request], assets: [Asset]) -> Bool {
+spec fn is_repeat(choice: [Request], assets: [Asset], showings: Map<View, Int>) -> Bool {
   every request in choice {
-    any each in assets { each.choice.has(request) }
+    any each in assets { each.choice.has(request) and is_chosen_again(each, showings) }
   }
 }
 
@@ -114,18 +155,14 @@ fn assets_in(page: ShownPage, files: Files) -> List<Asset> {
 }
 
 // A page that's in several frames chooses again in each, since their widths may differ.
-fn repeated_choices(banner: Banner, assets: [Asset], screen: Screen) -> List<Choice> {
-  claim every choice in result { is_from(choice, assets) }
+fn repeated_choices(assets: [Asset], showings: Map<View, Int>) -> List<Choice> {
+  claim every choice in result { is_repeat(choice, assets, showings) }
 
-  most = assets
-      .filter_map(each => if each.chooser is :browser { none } else { each.choice.size })
-      .max()
-    else return []
-  showings = frames.count_showings(banner, screen, most)
   var choices = List<Choice>()
   for each in assets {
     :page(id) | :element(id, _) = each.chooser else continue
     count = showings[id.view]
+    if count <= 1 { continue }
     if count >= each.choice.size {
       for request in each.choice { choices.push([request]) }
     } else {
