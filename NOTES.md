@@ -1,6 +1,8 @@
 # Notes
 
 ## Open questions about the spec
+- **Must alternatives under different selectors be told apart?** The spec says that alternatives are never all charged. But selectors aren't matched against the page, so `.hero { background: url(a) }` and a 2x rule for `div.hero` are both charged at 2x. So are a layer of one background and another layer of the one that may replace it. Such a banner may be refused though it's within the limit. The alternative is to match selectors, and to weigh whole backgrounds against each other.
+- **Should a variable's picture be followed into another folder?** Today it's weighed from where it's set, and the banner is partly checked. So `style="--hero: url(../a.png)"` for a sheet in css/ is refused as leaving the folder, though it works in a browser. The alternative is to work out which sheets use each variable.
 - **Does a script that nothing refers to make a banner "partly checked"?** Today it doesn't. It can't run, so it's listed as unused. The same goes for a script in an SVG that's only shown as a picture.
 - **Is weight measured before or after compression?** Today it's the files' size on disk, which is never less than what a compressing server sends.
 - **Are `a.png?v=1` and `a.png?v=2` one file?** A browser fetches both, but the spec says that a file counts once, so today they're one request.
@@ -12,7 +14,7 @@
 2. A file counts once, however often and by whatever spelling it's referred to.
 3. A screen is charged for just one of a picture's alternatives.
 4. Nothing outside the banner's folder is read or counted, whatever its paths and links say.
-5. A banner with scripts is always marked as only partly checked, and its scripts never run.
+5. A banner with scripts that could run is always marked as only partly checked, and its scripts never run.
 6. A file that the banner's pages or styles can load is never listed as unused. If only part of the banner was checked, the list carries a warning.
 
 ## Other rules
@@ -28,9 +30,10 @@ What's charged:
 - Pictures in `@container`, `@scope`, `@starting-style`, a sheet with `@namespace` or a shadow tree's styles are charged as well as those outside, since they may be on other elements or at another moment.
 - A stylesheet is charged on every screen, and its pictures only where its media query may hold.
 - Lazy pictures, preloads, whole videos, the contents of `<noscript>` and `<template>`, every picture that an SVG animation may show, and the page that a refresh or a prerender leads to are all charged.
+- Only the first picture in a `cursor` list is charged.
 - A `data:` address makes no request. An outside address makes one, of unknown weight.
 - An SVG that's shown as a picture loads nothing more. One in a frame, an object or a `<use>` is followed like a page.
-- Icons, and pages of the banner that a link leads to, are in use but aren't charged.
+- Icons, and pages of the banner that a link leads to, are in use but aren't charged. An icon isn't opened.
 
 What's refused:
 - Hosts, forbidden content and broken references are judged on the whole banner, including linked pages and alternatives that no screen takes.
