@@ -1,14 +1,5 @@
 # Notes
 
-## Open questions about the spec
-- **Must alternatives under different selectors be told apart?** The spec says that alternatives are never all charged. But selectors aren't matched against the page, so `.hero { background: url(a) }` and a 2x rule for `div.hero` are both charged at 2x. So are a layer of one background and another layer of the one that may replace it. Such a banner may be refused though it's within the limit. The alternative is to match selectors, and to weigh whole backgrounds against each other.
-- **Should a variable's picture be followed into another folder?** Today it's weighed from where it's set, and the banner is partly checked. So `style="--hero: url(../a.png)"` for a sheet in css/ is refused as leaving the folder, though it works in a browser. The alternative is to work out which sheets use each variable.
-- **Does a script that nothing refers to make a banner "partly checked"?** Today it doesn't. It can't run, so it's listed as unused. The same goes for a script in an SVG that's only shown as a picture.
-- **Is weight measured before or after compression?** Today it's the files' size on disk, which is never less than what a compressing server sends.
-- **Are `a.png?v=1` and `a.png?v=2` one file?** A browser fetches both, but the spec says that a file counts once, so today they're one request.
-- **Is a click-through link an "outside address"?** Today it isn't, since nothing loads from it.
-- **Should a style that can't be verified replace a picture?** Today it doesn't, since only common forms of CSS are recognized. The heavier of the two pictures is charged, so a banner that's just within a limit may be refused.
-
 ## Rules that must always hold
 1. A banner is never called eligible for a placement whose limits it breaks on any of that placement's screens, and never refused by one whose limits it meets when it's counted as below.
 2. A file counts once, however often and by whatever spelling it's referred to.
@@ -19,14 +10,18 @@
 
 ## Other rules
 What's charged:
+- Weight is a file's size on disk, before any compression.
+- A query doesn't make a second file, so `a.png?v=1` and `a.png?v=2` are one request.
+- A broken reference isn't counted as a request.
 - A screen takes the lowest density on offer that's at least its own, or else the highest.
 - The browser is a current one, which takes AVIF, WebP, WOFF2, MP4 and WebM. HEVC, AV1 and a video that's offered as a picture count as rare formats. A video or a font with no stated format goes by its extension.
 - Where size and density don't settle a choice, the alternative that makes the whole load heaviest is charged. That covers dark mode, rare formats, `@supports`, `@layer`, `calc()` and the width of a nested frame. Each picture takes its own worst case, even if no one browser would take them all.
+- Each layer of competing backgrounds takes its own worst case.
 - Two pictures with the same files share one choice only if they have the same unsettled conditions, in the same order. Dark mode and formats are the same throughout a banner, and a width throughout one page. `sizes=auto` on a lazy picture, `@layer` and a sheet that may be disabled are never taken to be the same twice.
 - If a `<picture>` has some other element before its `<img>`, its sources may not apply, so the `<img>`'s own files are alternatives too.
 - A page that's in several frames may have another width in each, and so take another alternative. Frames that form a cycle count as repeating without end.
 - Selectors aren't matched against the page, so every style's picture and every `@font-face` is charged. A declaration only replaces another that has the same selector and property, and `none` is the only value without a picture that does.
-- A style that a browser may drop never replaces a picture, and is charged as an alternative to it. That covers an `@import` after other rules, a rule after a stray semicolon, a list with an unusual selector, a media query with a mistake or an old prefix, and a value that isn't in a common form, such as one with a typing mistake, a gradient or `var()`.
+- A style that a browser may drop, or that can't be verified, never replaces a picture, and is charged as an alternative to it. That covers an `@import` after other rules, a rule after a stray semicolon, a list with an unusual selector, a media query with a mistake or an old prefix, and a value that isn't in a common form, such as one with a typing mistake, a gradient or `var()`.
 - Pictures in `@container`, `@scope`, `@starting-style`, a sheet with `@namespace` or a shadow tree's styles are charged as well as those outside, since they may be on other elements or at another moment.
 - A stylesheet is charged on every screen, and its pictures only where its media query may hold.
 - Lazy pictures, preloads, whole videos, the contents of `<noscript>` and `<template>`, every picture that an SVG animation may show, and the page that a refresh or a prerender leads to are all charged.
@@ -39,11 +34,13 @@ What's refused:
 - Hosts, forbidden content and broken references are judged on the whole banner, including linked pages and alternatives that no screen takes.
 - Every placement refuses a banner with a broken reference: a missing file, a symbolic link, an address that can't be loaded, or a path that leaves the folder. Names are case-sensitive. A path that starts with `/` leaves the folder, and so does one that climbs out and comes back.
 - An `<iframe>` is a frame even if it has no address.
+- A click-through link isn't an outside address, since nothing loads from it.
 - A link that leads nowhere isn't broken, since it's often a macro such as `%%CLICK_URL%%`.
 - Styles with brackets over 256 deep can't be inspected.
 
 What's only partly checked:
 - Scripts include `on…` attributes and `javascript:` addresses, but not JSON in a `<script>`.
+- A script that nothing refers to doesn't make a banner partly checked, and is listed as unused. Nor does one in an SVG that's only shown as a picture.
 - Outside addresses, pages and stylesheets in `data:` addresses, framed or `<use>`d files that aren't pages, a tag or a comment that never ends, and a tag that a browser may split differently, such as one with `==` or a no-break space, also leave a banner partly checked.
 - After MathML, a `<select>`, a `<frameset>`, or inline SVG that holds HTML or has an unclosed tag, a `<` in the text of an element such as `<style>` leaves a banner partly checked.
 - A banner is partly checked if it has an `image-set` with `var()` or `calc()` in it, or a variable with a picture that's used in another folder than it's set in, or is passed on to another variable.
