@@ -6,6 +6,11 @@ test from_sheet {
   "..\\img\\a.png"          => :file("img/a.png")
   "x/%2E%2e/a%20b.png"      => :file("css/a b.png")
   "100%.png"                => :file("css/100%.png")
+  "50%%20off.png"           => :file("css/50% off.png")
+  "now%2070%.png"           => :file("css/now 70%.png")
+  "%2%41%g0%25%2541%"       => :file("css/%2A%g0%%41%")
+  "%ff.png"                 => :file("css/%ff.png")
+  "..%2F..%2F100%"          => :invalid("..%2F..%2F100%")
   ""                        => :nothing
   "#clip"                   => :nothing
   "about:blank"             => :nothing
@@ -63,6 +68,7 @@ fn with_base(href: Str, written: Str) -> Target {
 
 test with_base {
   "img/", "a.png"              => :file("img/a.png")
+  "5%%20off/", "a.png"         => :file("5% off/a.png")
   "img/x/..", "a.png"          => :file("img/a.png")
   "img/page.html", "../a.png"  => :file("a.png")
   "", "a.png"                  => :file("a.png")
