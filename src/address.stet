@@ -125,7 +125,7 @@ fn resolve_in_folder(folders: [Text], address: Str, written: Str) -> Target {
 fn follow_path(folders: [Text], address: Str) -> List<Text>? {
   var names = copy folders, ends_in_dots = false
   for part in address.cut('?').0.split('/') {
-    name = part.percent_decode() else Text(part)
+    name = part.percent_decode_lenient().into_text() else Text(part)
     ends_in_dots = name == "." or name == ".."
     if name == ".." { _ = try names.pop() } else if name != "." { names.push(name) }
   }
