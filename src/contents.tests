@@ -176,6 +176,12 @@ test "wherever a variable is set and used, its file is found or the banner is pa
   if set_in == used_in and passed_on_in is none { expect is_fully_checked(sample) }
 }
 
+test "a variable's picture is looked for where the variable is used" {
+  sample = with_sheet(`<p style="--hero: url(../a.png)">`, `p { background: var(--hero) }`)
+  expect not has_faults(sample) and unused_files(sample).keys() == ["css/a.png"]
+  expect gaps(sample) == [("css/a.css", :unknown_address)]
+}
+
 test "a variable without a relative address leaves no doubt" {
   value = each("red", "none", "url(data:,)", "url(#glow)")
   expect is_fully_checked(with_sheet("<p style='--a:{value}'>", `p { background: var(--a) }`))
