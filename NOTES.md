@@ -23,6 +23,7 @@ What's charged:
 - Selectors aren't matched against the page, so every style's picture and every `@font-face` is charged. A declaration only replaces another that has the same selector and property, and `none` is the only value without a picture that does.
 - A style that a browser may drop, or that can't be verified, never replaces a picture, and is charged as an alternative to it. That covers an `@import` after other rules, a rule after a stray semicolon, a list with an unusual selector, a media query with a mistake or an old prefix, and a value that isn't in a common form, such as one with a typing mistake, a gradient or `var()`.
 - Pictures in `@container`, `@scope`, `@starting-style`, a sheet with `@namespace` or a shadow tree's styles are charged as well as those outside, since they may be on other elements or at another moment.
+- A variable's picture is looked for from the folder of each page or stylesheet that uses it, directly or through other variables, and each file that's found is charged. Only if none of them has it is it looked for from where it's set. A use counts if some page has both it and the variable among its styles.
 - A stylesheet is charged on every screen, and its pictures only where its media query may hold.
 - Lazy pictures, preloads, whole videos, the contents of `<noscript>` and `<template>`, every picture that an SVG animation may show, and the page that a refresh or a prerender leads to are all charged.
 - Only the first picture in a `cursor` list is charged.

@@ -6,7 +6,8 @@ import ./kind { Kind }
 import ./offer { Offer }
 import ./page { Page }
 import ./screen { Dimensions }
-import ./stylesheet { Rule, Variable }
+import ./stylesheet { Effect, Rule, Use }
+import ./variables
 
 // The size in bytes of each regular file in the folder.
 pub type Files = Map<FilePath, Size>
@@ -47,6 +48,9 @@ pub fn read<E>(
     done += 1
   }
 
+  // What a variable refers to isn't known until all its uses have been read.
+  variables.resolve_where_used(edit banner)
+  for document in found { banner.mentions.extend(banner.mentions_in(document)) }
   banner.mention_moved_variables()
   banner
 }
@@ -63,13 +67,11 @@ fn Banner.add_page(edit self, path: FilePath, bytes: [u8], edit found: Set<Docum
   }
 
   for each_page in pages {
-    for rules in each_page.cascades() { @add_rules(path, rules, edit found) }
+    for rules in each_page.cascades() { found.extend(@imports_in(rules).map(file => :sheet(file))) }
     for reference in each_page.references {
+      if not reference.is_document { continue }
       for target in all_targets(reference.offers) {
-        @mentions.add(Mention { source: path, kind: reference.kind, target })
-        if reference.is_document and @file_at(target) is some(file) and is_page(file) {
-          found.add(:page(file))
-        }
+        if @file_at(target) is some(file) and is_page(file) { found.add(:page(file)) }
       }
     }
 
@@ -90,7 +92,7 @@ fn Banner.add_sheet(edit self, path: FilePath, bytes: [u8], edit found: Set<Docu
     fail Unreadable { path, reason: too_deep }
   }
 
-  @add_rules(path, rules, edit found)
+  found.extend(@imports_in(rules).map(file => :sheet(file)))
   @sheets[path] = rules
 }
 
@@ -101,24 +103,42 @@ fn sheet_type(bytes: [u8]) -> Text {
   "text/css; charset={if name.starts_with("utf-16") { "utf-8" } else { name }}"
 }
 
-fn Banner.add_rules(edit self, source: FilePath, rules: [Rule], edit found: Set<Document>) {
+pub fn Banner.imports_in(self, rules: [Rule]) -> List<FilePath> {
+  rules.filter_map(rule => if rule is :imports(sheet) { @file_at(sheet.target) } else { none })
+}
+
+fn Banner.mentions_in(self, document: Document) -> List<Mention> {
+  var mentions = List<Mention>()
+  match document {
+    :sheet(source) => mention_rules(source, @sheets[source], edit mentions)
+    :page(source) => for each_page in @pages[source] {
+      for rules in each_page.cascades() { mention_rules(source, rules, edit mentions) }
+      for reference in each_page.references {
+        for target in all_targets(reference.offers) {
+          mentions.push(Mention { source, kind: reference.kind, target })
+        }
+      }
+    }
+  }
+
+  mentions
+}
+
+fn mention_rules(source: FilePath, rules: [Rule], edit mentions: List<Mention>) {
   for rule in rules {
     match rule {
-      :imports(sheet) => {
-        @mentions.add(Mention { source, kind: :stylesheet, target: sheet.target })
-        if @file_at(sheet.target) is some(file) { found.add(:sheet(file)) }
-      }
+      :imports(sheet) => mentions.push(Mention { source, kind: :stylesheet, target: sheet.target })
       :declares(declaration) => for target in declaration.layers.flat_map(all_targets) {
-        @mentions.add(Mention { source, kind: declaration.kind, target })
+        mentions.push(Mention { source, kind: declaration.kind, target })
       }
       :uses(_) => {}
     }
   }
 }
 
-// A variable's address is resolved where it's used, but we've resolved it where it's set.
+// It's only a guess where a variable's picture is, unless it's used in the folder that it's set in.
 fn Banner.mention_moved_variables(edit self) {
-  var set_at = Map<Text, Set<Base?>>(), uses = Set<(FilePath, Variable)>()
+  var set_at = Map<Text, Set<Base>>(), uses = Set<(FilePath, Use)>()
   for (source, rules) in @rules_by_file() {
     for rule in rules {
       if rule is :uses(variable) { uses.add((source, variable)) }
@@ -132,7 +152,8 @@ fn Banner.mention_moved_variables(edit self) {
   }
 
   for (source, variable) in uses {
-    if set_at.get(variable.name) is some(bases) and bases.any(base => base != variable.base) {
+    if set_at.get(variable.name) is some(bases)
+        and bases.any(base => variable.effect != :resolved_from(base)) {
       @mentions.add(Mention { source, kind: :picture, target: :unknown })
     }
   }

@@ -22,11 +22,14 @@ pub data Declaration {
   variable: Variable?,        // if it sets one
 }
 
-// A custom property, and what addresses start from where it's set or used. A use has no base if it
-// only passes the value on to another.
-pub data Variable { name: Text, base: Base? }
+// A custom property, with what addresses start from where it's set.
+pub data Variable { name: Text, base: Base, value: List<Node> }
 
-pub type Rule = imports(Import) | declares(Declaration) | uses(Variable)
+// A var() either has its addresses resolved where it stands, or passes them on to another variable.
+pub data Use { name: Text, effect: Effect }
+pub type Effect = resolved_from(Base) | passed_to(Text)
+
+pub type Rule = imports(Import) | declares(Declaration) | uses(Use)
 
 // Only a style rule's properties can have more rules among them.
 type Contents = rules | nested_properties | properties | font_face
@@ -96,8 +99,13 @@ fn read_block(nodes: [Node], context: Context, takes_imports: Bool = false) -> L
 
     if rule is some(found) { rules.push(found) }
     for name in variables_in(before) {
-      base = if is_custom_property(before) { none } else { context.base }
-      rules.push(:uses(Variable { name, base }))
+      effect: Effect = if is_custom_property(before) and before is [:word(other), ..] {
+        :passed_to(other)
+      } else {
+        :resolved_from(context.base)
+      }
+
+      rules.push(:uses(Use { name, effect }))
     }
 
     if context.holds == :rules { place = place.after(before) }
@@ -210,7 +218,7 @@ fn read_declaration(nodes: [Node], context: Context) -> Rule? {
 
     if not offers.is_empty() { layers.push(offers) }
   } else {
-    add_layers(value, context.base, edit layers)
+    layers = read_layers(value, written => context.base.resolve(written))
   }
 
   // Browsers drop a value that they don't know, so only `none` is trusted to remove a picture.
@@ -230,7 +238,11 @@ fn read_declaration(nodes: [Node], context: Context) -> Rule? {
     is_layered: context.is_layered,
     condition: when,
     layers,
-    variable: if name.starts_with("--") { Variable { name, base: context.base } } else { none },
+    variable: if name.starts_with("--") {
+      Variable { name, base: context.base, value }
+    } else {
+      none
+    },
   })
 }
 
@@ -296,7 +308,7 @@ fn read_cursors(value: [Node], base: Base) -> List<Offer> {
     match item {
       [:url(written), ..] => offers.push(Offer.only(base.resolve(written)))
       [:call("image-set" | "-webkit-image-set", set), ..] =>
-        offers.append(read_image_set(set, base))
+        offers.append(read_image_set(set, written => base.resolve(written)))
       else => {}
     }
   }
@@ -332,19 +344,22 @@ fn support_in(item: [Node]) -> Condition {
   condition.always
 }
 
-fn add_layers(value: [Node], base: Base, edit layers: List<List<Offer>>) {
+pub fn read_layers(value: [Node], resolve: fn(Str) -> Target) -> List<List<Offer>> {
+  var layers = List<List<Offer>>()
   for node in value {
     match node {
-      :url(written) => layers.push([Offer.only(base.resolve(written))])
-      :call("image-set" | "-webkit-image-set", set) => layers.push(read_image_set(set, base))
-      :call(_, arguments) => add_layers(arguments, base, edit layers)
+      :url(written) => layers.push([Offer.only(resolve(written))])
+      :call("image-set" | "-webkit-image-set", set) => layers.push(read_image_set(set, resolve))
+      :call(_, arguments) => layers.append(read_layers(arguments, resolve))
       else => {}
     }
   }
+
+  layers
 }
 
 // A browser chooses among the formats that it knows, which may be only the common ones.
-fn read_image_set(set: [Node], base: Base) -> List<Offer> {
+fn read_image_set(set: [Node], resolve: fn(Str) -> Target) -> List<Offer> {
   var all = List<Candidate>(), common = List<Candidate>(), rare = List<Offer>()
   for item in css_syntax.items(set) {
     [:url(written) | :string(written), ..] = item else continue
@@ -355,7 +370,7 @@ fn read_image_set(set: [Node], base: Base) -> List<Offer> {
     })
 
     sharpness = offer.Sharpness.density(Amount(densities.first() else 1.0))
-    candidate = Candidate { target: base.resolve(written), sharpness }
+    candidate = Candidate { target: resolve(written), sharpness }
     all.push(candidate)
     support = support_in(item)
     if support == condition.always {
