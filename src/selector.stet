@@ -1,4 +1,4 @@
-// Compares selectors, and recognizes those that every browser accepts.
+// Compares selectors, recognizes those that every browser accepts, and reads the simple ones.
 import ./css_syntax { Node }
 
 // Spells a selector the same way whether or not it has been minified.
@@ -21,12 +21,7 @@ fn is_combinator(node: read Node?) -> Bool { node is some(:mark('>' | '+' | '~')
 
 // This knows only the common forms, so false doesn't mean that the selector is wrong.
 pub fn is_surely_valid(selector: [Node]) -> Bool {
-  end = match selector {
-    [.., :mark(':'), :mark(':'), :word("after" | "before")] => selector.size - 3
-    [.., :mark(':'), :word("after" | "before")] => selector.size - 2
-    else => selector.size
-  }
-
+  end = selector.size - part_at_end(selector).0
   selector[..end].split_where(node => node is :mark('>' | '+' | '~')).all(side => {
     css_syntax.trim(side).split_where(node => node is :space).all(is_compound)
   })
@@ -64,4 +59,79 @@ fn are_names(text: Str) -> Bool { text.split('.').all(is_name) }
 fn is_name(text: Str) -> Bool {
   first = text.trim_prefix("-").get(0) else return false
   (first.is_letter() or first == '_' or first >= 0x80) and not text.has('.') and not text.has('\\')
+}
+
+// A selector of the kinds that are matched against a page.
+pub data Selector { steps: List<Step>, part: Part = :element }
+
+// The names that one element has to have, such as div, .hero and #top, and where it has to be from
+// the element of the step before.
+pub data Step { combinator: Combinator, names: List<Text> }
+pub type Combinator = descendant | child
+pub type Part = element | before | after
+
+// Returns none for any other kind, and for one that a browser may not accept.
+pub fn read(selector: [Node]) -> Selector? {
+  (length, part) = part_at_end(selector)
+  var nodes = minified(selector[..selector.size - length])
+  if part != :element and nodes.last() is none | some(:space | :mark('>')) {
+    nodes.push(:mark('*'))
+  }
+
+  var steps = List<Step>(), combinator = Combinator.descendant
+  for side in nodes.split_where(node => node is :mark('>')) {
+    for compound in side.split_where(node => node is :space) {
+      steps.push(Step { combinator, names: try names_in(compound) })
+      combinator = :descendant
+    }
+
+    combinator = :child
+  }
+
+  Selector { steps, part }
+}
+
+// Also returns how many nodes it takes.
+fn part_at_end(selector: [Node]) -> (Size, Part) {
+  [.., :mark(':'), :word(name)] = selector else return (0, :element)
+  length = if selector is [.., :mark(':'), _, _] { 3 } else { 2 }
+  match name {
+    "before" => (length, :before)
+    "after" => (length, :after)
+    else => (0, :element)
+  }
+}
+
+fn names_in(compound: [Node]) -> List<Text>? {
+  if not is_compound(compound) { return none }
+
+  var names = List<Text>()
+  for at, node in compound {
+    if node is :mark('*' | '#') { continue }
+    :word(word) = node else return none
+    parts = word.split('.').list()
+    if compound.get(at - 1) is some(:mark('#')) {
+      names.push("#{parts[0]}")
+    } else if not parts[0].is_empty() {
+      names.push(parts[0])
+    }
+
+    for class in parts[1..] { names.push(".{class}") }
+  }
+
+  names
+}
+
+pub fn is_element_name(name: Str) -> Bool {
+  not name.starts_with("#") and not name.starts_with(".")
+}
+
+// Counts the ids, the classes and the element names.
+pub fn Selector.specificity(self) -> (Int, Int, Int) {
+  names = @steps.flat_map(step => step.names)
+  (
+    names.count(name => name.starts_with("#")),
+    names.count(name => name.starts_with(".")),
+    names.count(is_element_name),
+  )
 }

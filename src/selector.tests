@@ -24,3 +24,36 @@ test "two selectors are spelled alike exactly when they say the same" {
     expect spellings.get_or_insert("{meaning(nodes)}", spelling(nodes)) == spelling(nodes)
   }
 }
+
+fn outline(source: Str) -> Text? {
+  selector = try read(css_syntax.parse(source))
+  steps = selector.steps.map(step => "{step.combinator}({step.names.join(" ")})")
+  "{steps.join(" ")} {selector.part}"
+}
+
+test outline {
+  "*"             => "descendant() element"
+  "div.a#b.c"     => "descendant(div .a #b .c) element"
+  "a  .b > *.c d" => "descendant(a) descendant(.b) child(.c) descendant(d) element"
+  ".a/**/.b"      => "descendant(.a .b) element"
+  ".a::before"    => "descendant(.a) before"
+  ".a:after"      => "descendant(.a) after"
+  ".a ::before"   => "descendant(.a) descendant() before"
+  ".a > ::after"  => "descendant(.a) child() after"
+  "::after"       => "descendant() after"
+}
+
+test "other kinds of selector aren't read, and nor are wrong ones" {
+  others = `a:hover :root a:not(b) a+b a~b [a] &.a svg|a a::marker .a\:b`
+  wrong = "a> >a a>>b a* a/**/b #1 .1 a. # a::before>b a::before::after a:::before"
+  expect "{others} {wrong}".words().filter(source => outline(source) is not none).is_empty()
+  expect outline("") is none
+}
+
+fn specificity_of(source: Str) -> (Int, Int, Int)? { read(css_syntax.parse(source))?.specificity() }
+
+test specificity_of {
+  "* > *"            => (0, 0, 0)
+  "a b > c.d"        => (0, 1, 3)
+  "#a.b.b #c::after" => (2, 2, 0)
+}
