@@ -30,6 +30,9 @@ PLAIN_TAG = re.compile(r"""
 PLAIN_DOCTYPE = re.compile(r"""<!DOCTYPE(?:[^"'\[>]|"[^">]*"|'[^'>]*')*+>""", re.IGNORECASE)
 XML_ONLY_NAME = re.compile(r"<[_:\x80-\U0010ffff]")
 
+# An element's name without its prefix, and the attributes that say which styles it has.
+STYLED_NAME = re.compile(r"(?:^<(?:[^\s/>:]*+:)?|\s(?=(?i:class|id|style)\s*+=))([^\s/>=]++)")
+
 NOWHERE = -1
 
 
@@ -183,6 +186,7 @@ class HtmlRecorder(Recorder):
         """Only in SVG does a tag that ends in /> close itself."""
         self.handle_starttag(tag, attrs)
         if self.svg.depth > 0:
+            self.events.append(Event.self_closed)
             self.handle_endtag(tag)
         elif tag in self.CDATA_CONTENT_ELEMENTS:
             self.set_cdata_mode(tag)
@@ -190,6 +194,11 @@ class HtmlRecorder(Recorder):
     def handle_endtag(self, tag):
         super().handle_endtag(tag)
         self.svg.end(tag)
+
+    def handle_data(self, data):
+        if self.style_pieces is None and self.cdata_elem is None and data.strip("\t\n\f\r "):
+            self.events.append(Event.text)
+        super().handle_data(data)
 
     def set_cdata_mode(self, elem, **options):
         """In SVG, no element holds raw text. Elsewhere, even </style x> ends it."""
@@ -241,7 +250,10 @@ class HtmlRecorder(Recorder):
             self.is_ambiguous = True
         if is_cdata and self.svg.depth > 0:
             return self.read_cdata_section(i)
-        return self.position_after(">", i)
+        end = self.position_after(">", i)
+        if end >= 0 and self.rawdata[i:end].lower().startswith("<!doctype"):
+            self.events.append(Event.doctype(self.rawdata[i + len("<!doctype"):end - len(">")]))
+        return end
 
     def finish(self):
         # The end of a <noscript> was passed over, in a comment or in another tag.
@@ -258,6 +270,9 @@ class XmlRecorder(Recorder):
 
     def handle_starttag(self, tag, attrs):
         """Some editors write an SVG file's elements as in <svg:script>."""
+        for name in STYLED_NAME.findall(self.get_starttag_text()):
+            if name != name.lower():
+                self.events.append(Event.capitals(name.lower()))
         super().handle_starttag(tag.rpartition(":")[2], attrs)
 
     def handle_endtag(self, tag):

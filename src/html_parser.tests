@@ -6,6 +6,10 @@ fn outline(source: Str) -> Text {
       :start(tag) => tag.name + tag.attributes.map(each => " {each.name}={each.value}").join("")
       :end(name) => "/{name}"
       :style_text(text) => "[{text}]"
+      :doctype(text) => "doctype{text}"
+      :text => "text"
+      :self_closed => "self-closed"
+      :capitals(name) => "capitals in {name}"
       :cut_short => "cut short"
       :ambiguous => "ambiguous"
     })
@@ -13,19 +17,21 @@ fn outline(source: Str) -> Text {
 }
 
 test outline {
-  `<IMG Src="a&amp;b.png" hidden>`              => "img src=a&b.png hidden="
-  `<style>a > b &amp; <i></style>`              => "style, [a > b &amp; <i>], /style"
-  `<style>never closed`                         => "style, [never closed]"
-  `<svg><style><![CDATA[a > b]]></style></svg>` => "svg, style, [a > b], /style, /svg"
-  `<svg><title><image href=a /></title>`        => "svg, title, image href=a, /image, /title"
-  `<?xml-stylesheet href="a.css"?>`             => "xml-stylesheet href=a.css"
+  `<IMG Src="a&amp;b.png" hidden>`                => "img src=a&b.png hidden="
+  `<style>a > b &amp; <i></style>`                => "style, [a > b &amp; <i>], /style"
+  `<style>never closed`                           => "style, [never closed]"
+  `<svg><style><![CDATA[a > b]]></style></svg>`   => "svg, style, [a > b], /style, /svg"
+  `<svg><title><image href=a /></title>`          => "svg, title, image href=a, self-closed, /image, /title"
+  `<?xml-stylesheet href="a.css"?>`               => "xml-stylesheet href=a.css"
   `<?xml?><!DOCTYPE svg PUBLIC "-//W3C//DTD SVG 1.1//EN" 'svg11.dtd'><svg:g/>` => "g, /g"
-  `<?xml?><!DOCTYPE svg [<!ENTITY a "b">]>`     => "ambiguous"
-  `<p><img src="a.png><script>`                 => "p, cut short"
-  `<p><!-- <img>`                               => "p, cut short"
-  `<script><!--<script></script><img></script>` => "script, /script"
-  `<a b = 'c'd=e/ f/><br/></a >`                => "a b=c d=e/ f=, br, /a"
-  `<p>R&D`                                      => "p"
+  `<?xml?><!DOCTYPE svg [<!ENTITY a "b">]>`       => "ambiguous"
+  `<p><img src="a.png><script>`                   => "p, cut short"
+  `<p><!-- <img>`                                 => "p, cut short"
+  `<script><!--<script></script><img></script>`   => "script, /script"
+  `<a b = 'c'd=e/ f/><br/></a >`                  => "a b=c d=e/ f=, br, /a"
+  `<!DocType html> <title>a</title>b<p>&#32;</p>` => "doctype html, title, /title, text, p, /p"
+  `<?xml?><X:g viewBox="a"><x:G Class="a">`       => "g viewbox=a, capitals in g, capitals in class, g class=a"
+  `<p>R&D`                                        => "p"
 }
 
 table Piece         | source: Str {

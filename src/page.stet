@@ -4,9 +4,11 @@ import ./condition { Condition }
 import ./css_syntax
 import ./html_parser { Attribute, HtmlParser, Tag }
 import ./kind { Kind }
+import ./nesting { Builder }
 import ./offer { Candidate, Offer }
 import ./screen { Dimensions, Pixels }
 import ./stylesheet { Import, Rule }
+import ./tree { Tree }
 
 // One thing that a page loads, from one of its offers. A document's own references load too.
 pub data Reference { kind: Kind, offers: List<Offer>, is_document: Bool = false }
@@ -27,6 +29,7 @@ pub data Page {
   shadow_styles: List<List<Rule>> = [],  // each shadow tree's styles compete only among themselves
   links: List<Target> = [],              // these don't load with the page
   icons: List<Target> = [],              // a browser doesn't fetch these for a frame
+  tree: Tree? = none,                    // unless it's uncertain how a browser nests the elements
   declared_size: Dimensions? = none,
   doubts: List<Doubt> = [],
 }
@@ -39,19 +42,30 @@ pub fn Page.cascades(self) -> List<[Rule]> {
 pub fn read(source: Str, base: Base, is_xml: Bool = false) -> List<Page> {
   var pages = List<Page>(), waiting: List<(Text, Base)> = [(source, base)]
   while waiting.pop() is some((next_source, next_base)) {
-    var reader = Reader { base: next_base }
-    for event in HtmlParser.parse(next_source, is_xml and pages.is_empty()) {
+    written_as: nesting.Source = if not pages.is_empty() {
+      :srcdoc
+    } else if is_xml {
+      :xml
+    } else {
+      :html
+    }
+
+    var reader = Reader { base: next_base, builder: Builder(written_as) }
+    for event in HtmlParser.parse(next_source, written_as == :xml) {
+      reader.builder.read(event)
       match event {
         :start(tag) => reader.start(tag)
         :end(name) => reader.end(name)
         :style_text(text) => reader.add_style(text)
         :cut_short => reader.doubt(:cut_short)
         :ambiguous => reader.doubt(:ambiguous)
+        :doctype(_) | :text | :self_closed | :capitals(_) => {}
       }
     }
 
     reader.close_player()
     while not reader.templates.is_empty() { reader.close_template() }
+    reader.page.tree = (take reader.builder).finish()
     waiting.append(take reader.inline_frames)
     pages.push(take reader.page)
   }
@@ -61,6 +75,7 @@ pub fn read(source: Str, base: Base, is_xml: Bool = false) -> List<Page> {
 
 type Reader {
   base: Base,
+  builder: Builder,
   has_base_tag: Bool = false,
   is_past_head: Bool = false,
   page: Page = Page {},
