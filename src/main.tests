@@ -102,3 +102,170 @@ test "what can't be inspected exits with 2" with scenarios {
     expect error_from("ad -l limits.json --page ../x.html").contains("inside the banner's folder")
   })
 }
+
+// Returns the exit code and the report, for a banner whose pictures have these sizes.
+fn inspected(texts: [(Str, Str)], sizes: [(Str, Size)], max_bytes: Int) -> CommandResult {
+  write_file("limits.json", one_placement.replace("MAX", "{max_bytes}"))
+  for (path, text) in texts { write_file("ad/{path}", text + "\n") }
+  for (path, size) in sizes { write_file("ad/{path}", path.repeat(size).first_bytes(size)) }
+  run_command("ad --limits limits.json")
+}
+
+const one_placement = `
+  {"placements": [{"publisher": "Daily Post", "name": "Sidebar", "width": 300, "height": 250,
+                   "densities": [1, 2], "max_bytes": MAX}]}
+  `
+
+// Returns the rows of the report's section that has this title, with single spaces.
+fn rows_of(run: CommandResult, title: Str) -> Text {
+  section =
+    run.stdout.split_text("\n\n").first_where(each => each.starts_with(title)) else return ""
+  section.lines()[1..].map(line => line.words().list().join(" ")).join(", ")
+}
+
+fn pictures_in(run: CommandResult) -> Text {
+  rows_of(run, "What loads").split_text(", ").filter(row => row.contains(".png")).join(", ")
+}
+
+test "a picture isn't charged along with its replacement" with scenarios {
+  page = `
+    <!DOCTYPE html>
+    <style>
+    .hero { background: url(a.png) }
+    @media (min-resolution: 2dppx) { div.hero { background: url(b.png) } }
+    </style>
+    <div class=hero></div>
+    `
+  scenarios.run(main, autostart: false, () => {
+    run = inspected([("index.html", page)], [("a.png", 100), ("b.png", 300)], 460)
+    expect pictures_in(run) == "a.png 100 -, b.png - 300" and run.exit_code == 0
+  })
+}
+
+test "importance wins, then a style attribute, then specificity, then order" with scenarios {
+  page = `
+    <!DOCTYPE html>
+    <style>
+    .one { background: url(a.png) }
+    .two { background: url(c.png) !important }
+    #three { background: url(e.png) }
+    @media (min-resolution: 2dppx) { div.three.big { background-image: url(f.png) } }
+    .four { background: url(g.png) }
+    .plain { background: none }
+    </style>
+    <div class=one style="background: url(b.png)"></div>
+    <div class=two style="background: url(d.png)"></div>
+    <div id=three class="three big"></div>
+    <div class="plain four"></div>
+    `
+  sizes: List<(Str, Size)> = [
+    ("a.png", 110),
+    ("b.png", 20),
+    ("c.png", 30),
+    ("d.png", 140),
+    ("e.png", 50),
+    ("f.png", 160),
+    ("g.png", 170),
+  ]
+  scenarios.run(main, autostart: false, () => {
+    run = inspected([("index.html", page)], sizes, 561)
+    expect pictures_in(run) == "b.png 20 20, c.png 30 30, e.png 50 50" and run.exit_code == 0
+    expect rows_of(run, "Unused files") == ""
+  })
+}
+
+test "a picture that wins on any element is charged, and so is one for :hover" with scenarios {
+  page = `
+    <!DOCTYPE html>
+    <style>
+    .tile { background: url(a.png) }
+    .tile::before { content: ""; background: url(c.png) }
+    .tile:hover { background: url(d.png) }
+    @media (min-resolution: 2dppx) {
+      .row > .tile { background: url(b.png) }
+      .row .tile::before { background: url(e.png) }
+    }
+    </style>
+    <div class=row><div class=tile></div><div><div class=tile></div></div></div>
+    `
+  sizes: List<(Str, Size)> = [
+    ("a.png", 100),
+    ("b.png", 200),
+    ("c.png", 30),
+    ("d.png", 40),
+    ("e.png", 60),
+  ]
+  scenarios.run(main, autostart: false, () => {
+    run = inspected([("index.html", page)], sizes, 760)
+    expect pictures_in(run) == "a.png 100 100, b.png - 200, c.png 30 -, d.png 40 40, e.png - 60"
+    expect rows_of(run, "Why") == "Daily Post Sidebar 1 byte too heavy at 2x" and run.exit_code == 1
+  })
+}
+
+test "a rule that matches nothing is charged only if a script may use it" with scenarios {
+  page = `
+    <!DOCTYPE html>
+    <link rel=stylesheet href=css/s.css>
+    <div id=banner class=mpu><div class=bg></div></div>
+    `
+  css = `
+    body { background: url(../paper.png) }
+    .mpu .bg { background: url(../mpu.png) }
+    .leader .bg, .sky .bg { background: url(../wide.png) }
+    @media (min-resolution: 2dppx) { #banner.mpu > .bg { background-image: url(../mpu-2x.png) } }
+    `
+  sizes: List<(Str, Size)> = [
+    ("paper.png", 25),
+    ("mpu.png", 100),
+    ("mpu-2x.png", 250),
+    ("wide.png", 150),
+    ("old.png", 45),
+  ]
+  shown = "mpu-2x.png - 250, mpu.png 100 -, paper.png 25 25"
+  scenarios.run(main, autostart: false, () => {
+    plain = inspected([("index.html", page), ("css/s.css", css)], sizes, 609)
+    expect pictures_in(plain) == shown and plain.exit_code == 0
+    expect rows_of(plain, "Unused files") == "old.png 45 bytes"
+
+    scripted =
+      inspected([("index.html", page + "\n<script>var clickTag = \"\";</script>")], [], 800)
+    expect pictures_in(scripted) == "{shown}, wide.png 150 150" and scripted.exit_code == 3
+  })
+}
+
+test "where dark mode decides the winner, the heavier is charged" with scenarios {
+  page = `
+    <!DOCTYPE html>
+    <style>
+    .logo { background: url(light.png) }
+    @media (prefers-color-scheme: dark) { #ad .logo { background: url(dark.png) } }
+    </style>
+    <div id=ad><div class=logo></div><div class=logo></div></div>
+    `
+  scenarios.run(main, autostart: false, () => {
+    run = inspected([("index.html", page)], [("light.png", 200), ("dark.png", 120)], 412)
+    expect pictures_in(run) == "light.png 200 200" and run.exit_code == 0
+  })
+}
+
+test "a variable that's used in another folder leaves a banner partly checked" with scenarios {
+  page = `<link rel=stylesheet href=css/s.css><div class=hero style="--hero: url(../a.png)"></div>`
+  css = `.hero { background: var(--hero) }`
+  scenarios.run(main, autostart: false, () => {
+    run = inspected([("index.html", page), ("css/s.css", css)], [("a.png", 100)], 500)
+    expect pictures_in(run) == "a.png 100 100" and run.exit_code == 3
+    expect rows_of(run, "Only partly checked")
+      == "css/s.css has a picture that depends on a variable or a function, which wasn't followed"
+  })
+}
+
+test "a name with a percent sign is one file, however it's written" with scenarios {
+  page = `
+    <img src="50%%20off.png"><img src="50% off.png"><img src="50%25%20off.png">
+    <img src="now%2070%.png">
+    `
+  scenarios.run(main, autostart: false, () => {
+    run = inspected([("index.html", page)], [("50% off.png", 100), ("now 70%.png", 60)], 500)
+    expect pictures_in(run) == "50% off.png 100 100, now 70%.png 60 60" and run.exit_code == 0
+  })
+}
