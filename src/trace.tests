@@ -1,6 +1,7 @@
 import ./browser { Visit }
 import ./contents
 import ./design { Art, Design, Item, Link, Query, Sheet, Style }
+import ./layout { Layout }
 import ./samples { banner_of }
 import ./screen { Density, Dimensions }
 import ./address { FilePath }
@@ -305,6 +306,37 @@ test "where the screen settles everything, it's charged for exactly what a visit
     fetched = browser.requests(settled, Visit { density, is_dark: false })
     expect load.requests.map(request => Text(request.name())).sorted() == fetched.keys().sorted()
     expect load.bytes() == browser.weight(settled, fetched)
+  }
+}
+
+fn pictures_charged(sample: Banner, density: Int) -> Set<layout.Picture> {
+  load = load_on(sample, rectangle_at(density))
+  Set.of(load.requests.filter_map(request => layout.Picture.from_name(request.name())))
+}
+
+fn is_within(pictures: Set<layout.Picture>, limit: Set<layout.Picture>) -> Bool {
+  pictures.size <= limit.size
+    and pictures.keys().sum(each => each.bytes) <= limit.keys().sum(each => each.bytes)
+}
+
+test "where the screen settles the styles, just the pictures that win are charged" (drawn: Layout) {
+  settled = drawn.settled()
+  sample = settled.banner()
+  for density in 1..=2 {
+    expect pictures_charged(sample, density) == settled.visits(density)[0]
+  }
+}
+
+test "a picture that wins for no visitor isn't charged" (drawn: Layout) {
+  plain = drawn.plain()
+  visits = plain.visits(2)
+  expect pictures_charged(plain.banner(), 2).all(picture => visits.any(shown => shown.has(picture)))
+}
+
+test "whatever the selectors, no visit loads more than its screen is charged for" (drawn: Layout) {
+  for last_tag in ["", "<script></script>"] {
+    charged = pictures_charged(drawn.banner(last_tag), 2)
+    expect drawn.visits(2).all(shown => is_within(shown, charged))
   }
 }
 
