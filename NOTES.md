@@ -20,7 +20,11 @@ What's charged:
 - Two pictures with the same files share one choice only if they have the same unsettled conditions, in the same order. Dark mode and formats are the same throughout a banner, and a width throughout one page. `sizes=auto` on a lazy picture, `@layer` and a sheet that may be disabled are never taken to be the same twice.
 - If a `<picture>` has some other element before its `<img>`, its sources may not apply, so the `<img>`'s own files are alternatives too.
 - A page that's in several frames may have another width in each, and so take another alternative. Frames that form a cycle count as repeating without end.
-- Selectors aren't matched against the page, so every style's picture and every `@font-face` is charged. A declaration only replaces another that has the same selector and property, and `none` is the only value without a picture that does.
+- Selectors are matched against each page's elements as delivered, with or without scripts, within the limits that README.md gives. For each element and property the winner is the browser's: `!important` first, then a `style` attribute, then specificity, then order. A picture that wins on any element is charged, and one that loses on every element that it matches isn't.
+- A rule that matches nothing isn't charged, unless the banner is only partly checked. Then it's counted by its selector. A list of selectors matches nothing only if none of them matches on that page.
+- A rule that's counted by its selector is charged whatever the page holds. It only replaces, or is replaced by, a declaration that has the same selector and property.
+- `none` is the only value without a picture that replaces one.
+- Hidden elements are matched like any other, including the head and what's in a `<noscript>` or a `<template>`. So is a `::before` or `::after` with no content. Every `@font-face`, keyframe and attribute such as `background` or SVG's `fill` is charged.
 - A style that a browser may drop, or that can't be verified, never replaces a picture, and is charged as an alternative to it. That covers an `@import` after other rules, a rule after a stray semicolon, a list with an unusual selector, a media query with a mistake or an old prefix, and a value that isn't in a common form, such as one with a typing mistake, a gradient or `var()`.
 - Pictures in `@container`, `@scope`, `@starting-style`, a sheet with `@namespace` or a shadow tree's styles are charged as well as those outside, since they may be on other elements or at another moment.
 - A variable's picture is looked for from the folder of each page or stylesheet that uses it, directly or through other variables, and each file that's found is charged. Only if none of them has it is it looked for from where it's set. A use counts if some page has both it and the variable among its styles.
@@ -32,7 +36,7 @@ What's charged:
 - Icons, and pages of the banner that a link leads to, are in use but aren't charged. An icon isn't opened.
 
 What's refused:
-- Hosts, forbidden content and broken references are judged on the whole banner, including linked pages and alternatives that no screen takes.
+- Hosts, forbidden content and broken references are judged on the whole banner, including linked pages, alternatives that no screen takes, and styles that lose or match nothing. Their files aren't listed as unused.
 - Every placement refuses a banner with a broken reference: a missing file, a symbolic link, an address that can't be loaded, or a path that leaves the folder. Names are case-sensitive. A path that starts with `/` leaves the folder, and so does one that climbs out and comes back.
 - In a path, a `%` without two hexadecimal digits after it stands for itself, and the name's other escapes are still decoded.
 - An `<iframe>` is a frame even if it has no address.

@@ -65,6 +65,21 @@ It's JSON with a list of `placements`, like [example/publishers.json](example/pu
 
 [NOTES.md](NOTES.md) says how the harder cases are counted.
 
+## Which styles are matched
+A style's picture is charged if it wins on some element of the page. Selectors are matched if they're made of element names, `*`, classes, ids, the descendant and child combinators, and a final `::before` or `::after`. The `html`, `head`, `body`, `tbody` and `colgroup` that a browser supplies count too.
+
+Any other rule is counted by its selector: its picture is charged unless a rule with the very same selector replaces it, and it replaces no other selector's picture. That goes for a whole rule if one selector in its list:
+- has anything else, such as `:hover`, `:root`, `[hidden]`, `+`, `~` or an escape.
+- is nested in another rule, or is in `@container`, `@scope`, `@starting-style`, a shadow tree or a sheet with `@namespace`.
+- may depend on capital letters, as `clipPath` does in SVG, and as `.hero` does for `class=Hero` under an old doctype.
+- has a combinator, and matches a part of an SVG that a `<use>` could copy.
+- has a name that isn't ASCII, and matches nothing.
+
+All of a page's styles are counted that way if they have `revert-layer`, or if it's uncertain how a browser nests the page's elements:
+- An end tag is stray or out of order, or is left out before the end of the page, as in `<li>a<li>b`.
+- A browser would move, drop or close an element, as with a `<div>` in a `<p>` or straight in a `<table>`, a link in a link, an `<img>` in the head's `<noscript>` or a second `<body>`.
+- The page has MathML, a `<frameset>`, an SVG animation of a class, elements over 500 deep, or markup that leaves it partly checked. Or it's XML, with names in another case than HTML's or SVG's.
+
 ## How far to trust it
 **Proved,** for the references that were found and the styles that the cascade left:
 - A placement refuses a banner exactly when its size, weight, requests, hosts, kinds of content or broken references break that placement's limits, on any of its densities. That includes adding up the bytes, matching a host, and deciding that a reference is broken or of a forbidden kind.

@@ -131,7 +131,7 @@ fn mention_rules(source: FilePath, rules: [Rule], edit mentions: List<Mention>) 
       :declares(declaration) => for target in declaration.layers.flat_map(all_targets) {
         mentions.push(Mention { source, kind: declaration.kind, target })
       }
-      :uses(_) => {}
+      :uses(_) | :rolls_back => {}
     }
   }
 }

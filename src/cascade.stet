@@ -4,7 +4,9 @@ import ./banner { Banner }
 import ./condition { Condition, Truth }
 import ./offer { Offer }
 import ./screen { Screen }
+import ./selector { Selector }
 import ./stylesheet { Declaration, Rule }
+import ./tree { Tree }
 
 // A declaration that applies on the screen, or may. The condition includes those of its imports.
 data Contender { declaration: read Declaration, condition: Condition, is_layered: Bool }
@@ -12,31 +14,147 @@ data Contender { declaration: read Declaration, condition: Condition, is_layered
 // What a rule takes from the imports that lead to it.
 data Route { condition: Condition = condition.always, is_layered: Bool = false }
 
-// Returns the offers for each stylesheet, picture and font that loads.
-pub fn loaded_by(banner: Banner, styles: [Rule], screen: Screen) -> List<List<Offer>> {
-  (sheets, contenders) = follow_imports(banner, styles, screen)
-  var by_subject = Map<Text, List<Size>>()
-  for at, contender in contenders {
-    for subject in contender.declaration.subjects { by_subject.get_or_insert(subject, []).push(at) }
+// The declarations of which just one is used, strongest first, by their places among the
+// contenders.
+type Contest = List<Size>
+
+// Returns the offers for each stylesheet, picture and font that loads. Without a tree, a
+// declaration only competes with those that have the same selector.
+pub fn loaded_by(
+  banner: Banner,
+  styles: [Rule],
+  tree: read Tree?,
+  is_fully_checked: Bool,
+  screen: Screen,
+) -> List<List<Offer>> {
+  Applied { sheets, contenders, may_roll_back } = follow_imports(banner, styles, screen)
+  matches = if tree is some(known) and not may_roll_back {
+    matches_in(known, contenders)
+  } else {
+    Map()
   }
 
-  // Selectors that are always listed together have the same winner.
+  is_matched = contenders.map(each => is_matched_in(matches, each.declaration, is_fully_checked))
+
+  // Selectors that are always listed together have the same winner, and so do elements that match
+  // the same ones.
+  var contests = Set<Contest>(), entries = List<Entry>()
+  for _, rivals in by_subject(contenders) {
+    winners = possible_winners(rivals.map(rival => rival.0), contenders)
+    contests.add(winners.filter(at => not is_matched[at]))
+    if rivals.first_where(rival => is_matched[rival.0]) is some((first, position)) {
+      declaration = contenders[first].declaration
+      entries.push(Entry {
+        selector: declaration.selectors[position],
+        property: declaration.property,
+        winners: winners.filter(at => is_matched[at]),
+      })
+    }
+  }
+
+  for _, rivals in entries.group_by(entry => (Text(entry.property), entry.selector.part)) {
+    contests.extend(contests_on_elements(rivals, matches, contenders))
+  }
+
   var loaded: List<List<Offer>> = sheets.map(sheet => [Offer.only(sheet)])
-  for rivals in Set.of(by_subject.values()) {
-    loaded.append(layers_of(possible_winners(rivals.map(at => contenders[at])), screen))
+  for contest in contests {
+    loaded.append(layers_of(contest.map(at => contenders[at]), screen))
   }
 
   loaded
 }
 
-// Returns the sheets that are fetched, and the declarations that may apply, latest first.
-fn follow_imports(
-  banner: Banner,
-  styles: [Rule],
-  screen: Screen,
-) -> (List<Target>, List<Contender>) {
+// Lists each subject's contenders, and its position among each one's subjects.
+fn by_subject(contenders: [Contender]) -> Map<Text, List<(Size, Size)>> {
+  var rivals = Map<Text, List<(Size, Size)>>()
+  for at, contender in contenders {
+    for position, subject in contender.declaration.subjects {
+      rivals.get_or_insert(subject, []).push((at, position))
+    }
+  }
+
+  rivals
+}
+
+// The elements that each selector matches, or none if that's uncertain.
+type Matches = Map<Selector, List<Size>?>
+
+fn matches_in(tree: Tree, contenders: [Contender]) -> Matches {
+  var matches: Matches = Map()
+  for contender in contenders {
+    for each in contender.declaration.selectors {
+      if not matches.has(each) { matches[each] = tree.matching(each) }
+    }
+  }
+
+  matches
+}
+
+// Whether a rule is charged just where it wins. A script may add an element for one that has none.
+fn is_matched_in(matches: Matches, declaration: Declaration, is_fully_checked: Bool) -> Bool {
+  var has_element = false
+  for each in declaration.selectors {
+    some(some(elements)) = matches.get(each) else return false
+    if not elements.is_empty() { has_element = true }
+  }
+
+  has_element or (is_fully_checked and not declaration.selectors.is_empty())
+}
+
+// What one selector may set a property to, on each element that it matches.
+data Entry { selector: read Selector, property: Str, winners: Contest }
+
+// Takes the entries for one property.
+fn contests_on_elements(
+  entries: [Entry],
+  matches: Matches,
+  contenders: [Contender],
+) -> List<Contest> {
+  var on_element = Map<Size, List<Size>>()
+  for at, entry in entries {
+    for element in matches[entry.selector] else panic("an entry's selector was matched") {
+      on_element.get_or_insert(element, []).push(at)
+    }
+  }
+
+  Set.of(on_element.values()).map(rivals => {
+    ranked = rivals
+      .flat_map(at => entries[at].winners.map(winner => (winner, entries[at].selector)))
+      .sorted_by(((winner, selector)) => (contenders[winner].weakness(selector), winner))
+    without_losers(Set.of(ranked.map(rival => rival.0)).keys(), contenders)
+  })
+}
+
+fn Contender.weakness(self, selector: Selector) -> (Bool, Bool, Int, (Int, Int, Int)) {
+  (ids, classes, names) = selector.specificity()
+  (
+    not @declaration.is_important,
+    not selector.is_style_attribute,
+    @rank(),
+    (-ids, -classes, -names),
+  )
+}
+
+// Drops the declarations that only apply when a stronger one does.
+fn without_losers(ranked: [Size], contenders: [Contender]) -> Contest {
+  var kept: Contest = [], conditions = Set<Condition>()
+  for at in ranked {
+    when = contenders[at].condition
+    if when.scope() == :element or conditions.add(when) { kept.push(at) }
+    if when == condition.always { break }
+  }
+
+  kept
+}
+
+// The sheets that are fetched, and the declarations that may apply, latest first.
+data Applied { sheets: List<Target>, contenders: List<Contender>, may_roll_back: Bool }
+
+fn follow_imports(banner: Banner, styles: [Rule], screen: Screen) -> Applied {
   var sheets = List<Target>(), found = List<(read Declaration, Route)>()
-  var opened = Map<FilePath, Set<(Truth, Bool)>>(), has_lost_condition = false
+  var opened = Map<FilePath, Set<(Truth, Bool)>>()
+  var has_lost_condition = false
+  var may_roll_back = false
 
   // Rules come off this stack last first, which is their order of strength. So a sheet that's
   // imported again has no new declarations, though it may have a new condition for them.
@@ -59,6 +177,7 @@ fn follow_imports(
         }
       }
       :declares(declaration) => found.push((declaration, outer))
+      :rolls_back => may_roll_back = true
       :uses(_) => {}
     }
   }
@@ -78,7 +197,7 @@ fn follow_imports(
     }
   }
 
-  (sheets, contenders)
+  Applied { sheets, contenders, may_roll_back }
 }
 
 // Two open conditions become an unknown one, so that they don't pile up along a chain of imports.
@@ -87,15 +206,17 @@ fn nested(outer: Condition, inner: Condition, screen: Screen) -> Condition {
   Condition.all_of([outer, inner]).left_open(screen)
 }
 
-// Takes the declarations for one selector and property, latest first. Returns the strongest first.
-fn possible_winners(rivals: [Contender]) -> List<Contender> {
-  var ranked = rivals.sorted_by(rival => rank(rival.declaration.is_important, rival.is_layered))
-  if ranked.find_where(rival => rival.condition == condition.always) is some(at) {
+// Takes the declarations for one selector and property, latest first.
+fn possible_winners(rivals: [Size], contenders: [Contender]) -> Contest {
+  var ranked = rivals.sorted_by(rival => contenders[rival].rank())
+  if ranked.find_where(rival => contenders[rival].condition == condition.always) is some(at) {
     ranked.truncate(at + 1)
   }
 
   ranked
 }
+
+fn Contender.rank(self) -> Int { rank(@declaration.is_important, @is_layered) }
 
 table rank(is_important: Bool, is_layered: Bool) -> Int {
   true  | true  => 0

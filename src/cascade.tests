@@ -1,5 +1,6 @@
 // In these tests, the file "old" is heavier than "new", so it's charged unless it's surely
 // replaced.
+import ./contents
 import ./samples { banner_of }
 import ./screen { Dimensions }
 import ./trace
@@ -7,7 +8,7 @@ import ./trace
 const rectangle_at_2x = Screen { viewport: Dimensions { width: 300, height: 250 }, density: 2 }
 
 // Names the pictures that are charged.
-fn with_page(source: Str) -> Text {
+fn charged(source: Str) -> Text {
   sample = banner_of(
     [
       ("index.html", source),
@@ -20,6 +21,14 @@ fn with_page(source: Str) -> Text {
   )
   load = trace.load_on(sample, rectangle_at_2x)
   ["old", "new"].filter(name => load.requests.any(request => request.name() == name)).join(" ")
+}
+
+// The same ones have to be charged whether or not selectors are matched, which a stray tag
+// prevents.
+fn with_page(source: Str) -> Text {
+  matched = charged("<p></p><q></q>{source}")
+  expect charged("</b>{source}") == matched
+  matched
 }
 
 fn with_css(css: Str) -> Text { with_page("<style>{css}</style>") }
@@ -193,4 +202,82 @@ test "no rule replaces a picture from inside a block that only takes declaration
   )
   rule = each("@media all", "@supports (a:b)", "@layer", "@font-face", "&", "")
   expect with_page(block.replace("RULE", rule)).contains("old")
+}
+
+fn on_elements(css: Str) -> Text {
+  charged("<!doctype html><style>{css}</style><div id=a><p class=b></p></div>")
+}
+
+test on_elements {
+  `p{mask:url(new)} *{mask:none}`                              => "new"
+  `div p{mask:url(new)} p{mask:url(old)}`                      => "new"
+  `p, #a p{mask:url(new)} .b{mask:url(old)}`                   => "new"
+  `p, #gone{mask:url(old)} .b{mask:url(new)}`                  => "new"
+  `html > body > div{mask:url(new)} html > div{mask:url(old)}` => "new"
+  `p{mask:url(old)} .b{background:url(new)}`                   => "old new"
+  `p::after{mask:url(old)} .b::before{mask:url(new)}`          => "old new"
+  `p::after{mask:url(old)} .b:after{mask:url(new)}`            => "new"
+  `p{--a:url(old)} .b{--a:url(new)}`                           => "new"
+  `p{mask:url(old)} .b{@media all{mask:url(new)}}`             => "new"
+  `@layer{#a p{mask:url(old)}} p{mask:url(new)}`               => "old"
+  `@media (hover){p{mask:url(old)} .b{mask:url(new)}}`         => "new"
+}
+
+test "only a style that's sure to apply replaces another selector's picture" {
+  stronger = each(
+    `.b{mask:url(new) typo}`,
+    `.b{mask:var(--a)}`,
+    `@media (hover){.b{mask:none}}`,
+    `@layer{.b{mask:url(new)}}`,
+    `a{}; .b{mask:url(new)}`,
+  )
+  expect on_elements("p\{mask:url(old)} {stronger}") == "old"
+}
+
+test "a rule that isn't matched is charged, and replaces no other selector's picture" {
+  rule = each(
+    `.b:hover{$}`,
+    `.b, a:hover{$}`,
+    `div + .b{$}`,
+    `div{.b{$}}`,
+    `@container (width > 1px){.b{$}}`,
+    `@scope (div){.b{$}}`,
+    `@keyframes b{to{$}}`,
+  )
+  expect on_elements(`p{mask:url(old)}` + rule.replace("$", "mask:url(new)")) == "old new"
+  expect on_elements(`#a p{mask:url(new)}` + rule.replace("$", "mask:url(old)")) == "old new"
+}
+
+test "but it still competes under the same selector" {
+  expect on_elements(`.b{mask:url(old)} .b, a:hover{mask:url(new)}`) == "new"
+  expect on_elements(`.b, a:hover{mask:url(old)} a:hover{mask:none} .b{mask:url(new)}`) == "new"
+}
+
+test "a value that rolls the cascade back may uncover a picture" {
+  value = each("revert-layer", "var(--a, REVERT-LAYER)")
+  css = "@layer\{p\{mask:url(old)}} .b\{mask:url(new)} #a p\{all:{value}}"
+  expect on_elements(css) == "old new"
+}
+
+test charged {
+  `<style>p{mask:url(old)}</style><p style="mask:url(new)"></p><p style="mask:url(new)">` => "new"
+  `<style>p{mask:url(old)}</style><p style="mask:url(new)"></p><p>`              => "old new"
+  `<style>p{mask:url(old)}</style><p style="" style="mask:url(new)">`            => "old new"
+  `<style>p{mask:url(new)!important}</style><p style="mask:url(old)">`           => "new"
+  `<style>@layer{p{mask:url(old)!important}}</style><p style="mask:url(new)!important">` => "new"
+  `<style>g{fill:url(old)}</style><svg><g fill="url(new)"/></svg>`               => "old new"
+  `<style>g{fill:none!important}</style><svg fill="url(old)"><g style="fill: url(old)"/></svg>` => "old"
+  `<style>p{mask:url(old)} q{mask:url(new)}</style><p hidden></p><template><q></q></template>` => "old new"
+  `<style>p{mask:url(old)}</style><iframe srcdoc="<p>"></iframe>`                => ""
+  `<style>.a{mask:url(old)}</style><p class=A>`                                  => "old"
+  `<style>p div{mask:url(new)} div{mask:url(old)}</style><p><div></div></p>`     => "old new"
+  `<style>a{mask:url(old)} a{mask:url(new)}</style><script></script>`            => "new"
+  `<style>p, a{mask:url(old)} .b{mask:url(new)}</style><p class=b onclick=go()>` => "new"
+}
+
+test "a picture that isn't charged is still in use, and is still judged" {
+  css = `a{mask:url(old)} b{mask:url(gone)} p{mask:url(//a.test/a)} p.b{mask:none}`
+  sample = banner_of([("index.html", "<style>{css}</style><p class=b>")], [("old", 200)])
+  expect contents.unused_files(sample).is_empty() and contents.has_faults(sample)
+  expect contents.outside_hosts(sample).has("a.test") and contents.has_kind(sample, :picture)
 }

@@ -124,7 +124,7 @@ fn Design.html(self, page: Page, top: Str) -> Text {
     :link(link) => "<link rel=stylesheet href={top}{link.sheet.path} media='{link.query.text}'>"
   })
 
-  "<!doctype html>" + tags.join("") + (page.script?.markup else "")
+  "<!doctype html><p></p><q></q>" + tags.join("") + (page.script?.markup else "")
 }
 
 fn Design.css(self, sheet: Sheet) -> Text {

@@ -2,6 +2,7 @@
 import ./asset { PageId, View }
 import ./banner { Banner }
 import ./cascade
+import ./contents
 import ./offer { Offer, possible_targets }
 import ./page { Page, Reference }
 import ./screen { Screen }
@@ -16,7 +17,10 @@ pub data ShownPage {
 spec fn has_its_content(shown: ShownPage, banner: Banner) -> Bool {
   banner.pages.get(shown.id.view.path)?.get(shown.id.position) is some(page)
     and identical(shown.references, page.references[..])
-    and identical(shown.styled, loaded_by_styles(banner, page, shown.screen))
+    and identical(
+      shown.styled,
+      loaded_by_styles(banner, page, contents.is_fully_checked(banner), shown.screen),
+    )
 }
 
 pub fn pages_on(banner: Banner, screen: Screen) -> List<ShownPage> {
@@ -33,13 +37,18 @@ pub fn pages_on(banner: Banner, screen: Screen) -> List<ShownPage> {
     shown.screen == screen_of(shown.id, screen) and has_its_content(shown, banner)
   }
 
+  is_fully_checked = contents.is_fully_checked(banner)
   var pages = List<ShownPage>()
-  for view in views_on(banner, screen) { pages.append(pages_in(banner, view, screen)) }
+  for view in views_on(banner, screen) {
+    pages.append(pages_in(banner, view, is_fully_checked, screen))
+  }
+
   pages
 }
 
-fn pages_in(banner: Banner, view: View, screen: Screen) -> List<ShownPage> {
+fn pages_in(banner: Banner, view: View, is_fully_checked: Bool, screen: Screen) -> List<ShownPage> {
   from banner
+  proved require is_fully_checked == contents.is_fully_checked(banner)
   claim result.size == banner.pages[view.path].size
   claim every position, shown in result { shown.id == PageId { view, position } }
   claim every shown in result {
@@ -50,21 +59,36 @@ fn pages_in(banner: Banner, view: View, screen: Screen) -> List<ShownPage> {
   for position, page in banner.pages[view.path] {
     id = PageId { view, position }
     page_screen = screen_of(id, screen)
-    styled = loaded_by_styles(banner, page, page_screen)
+    styled = loaded_by_styles(banner, page, is_fully_checked, page_screen)
     pages.push(ShownPage { id, screen: page_screen, references: page.references, styled })
   }
 
   pages
 }
 
-fn loaded_by_styles(banner: Banner, page: Page, screen: Screen) -> List<List<Offer>> {
+fn loaded_by_styles(
+  banner: Banner,
+  page: Page,
+  is_fully_checked: Bool,
+  screen: Screen,
+) -> List<List<Offer>> {
   // Nothing that the cascade leaves is lost, in the page or in a shadow tree.
-  claim every offers in cascade.loaded_by(banner, page.styles, screen) { result.has(offers) }
-  claim every rules in page.shadow_styles {
-    every offers in cascade.loaded_by(banner, rules, screen) { result.has(offers) }
+  claim every offers in cascade.loaded_by(
+    banner, page.styles, page.tree, is_fully_checked, screen,
+  ) {
+    result.has(offers)
   }
 
-  page.cascades().flat_map(rules => cascade.loaded_by(banner, rules, screen))
+  claim every rules in page.shadow_styles {
+    every offers in cascade.loaded_by(banner, rules, none, is_fully_checked, screen) {
+      result.has(offers)
+    }
+  }
+
+  cascade.loaded_by(banner, page.styles, page.tree, is_fully_checked, screen)
+    + page.shadow_styles.flat_map(
+      rules => cascade.loaded_by(banner, rules, none, is_fully_checked, screen)
+    )
 }
 
 fn first_view(banner: Banner) -> View { View { path: banner.entry, is_framed: false } }

@@ -168,7 +168,10 @@ fn Layout.winner(self, path: Path, own: Value?, is_before: Bool, visit: Visit) -
     }
   }
 
-  if own is some(value) { rivals.push(((if value.is_important { 8 } else { 4 }, 0), value)) }
+  if own is some(value) {
+    rivals.push(((if value.is_important { 8 } else { 4 }, 0), value))
+  }
+
   if rivals.sorted_by(rival => rival.0).last() is some((_, value)) { value.layers } else { [] }
 }
 

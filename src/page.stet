@@ -194,7 +194,11 @@ fn Reader.read_common_attributes(edit self, tag: Tag) {
   for attribute in tag.attributes {
     if @loads_the_base(tag, attribute) { @doubt(:no_path) }
     match attribute.name {
-      "style" => @add_inline_style(attribute.value)
+      "style" => if attribute.value == tag.get("style") {
+        @add_style_attribute(attribute.value)
+      } else {
+        @add_inline_style(attribute.value)  // A repeated attribute replaces nothing.
+      }
       "background" => if takes_background(tag.name) { @add(:picture, attribute.value) }
       "clip-path" | "cursor" | "fill" | "filter" | "marker-end" | "marker-mid" | "marker-start"
           | "mask" | "stroke" => {
@@ -273,6 +277,12 @@ fn Reader.read_style_condition(edit self, tag: Tag) -> Condition {
 
 fn Reader.add_style(edit self, source: Str) {
   @page.styles.append(stylesheet.read_sheet(source, @base, @style_condition))
+}
+
+fn Reader.add_style_attribute(edit self, source: Str) {
+  (name, rules) = stylesheet.read_style_attribute(source, @base)
+  if not rules.is_empty() { @builder.add_name(name) }
+  @page.styles.append(rules)
 }
 
 fn Reader.add_inline_style(edit self, source: Str) {

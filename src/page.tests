@@ -80,6 +80,7 @@ fn styles(source: Str) -> List<Text> {
     :declares(declaration) =>
       "{names(declaration.layers[0])} {declaration.condition.on(rectangle_at_2x)}"
     :uses(variable) => "uses {variable.name}"
+    :rolls_back => "rolls back"
   })
 }
 

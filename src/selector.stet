@@ -62,7 +62,12 @@ fn is_name(text: Str) -> Bool {
 }
 
 // A selector of the kinds that are matched against a page.
-pub data Selector { steps: List<Step>, part: Part = :element }
+pub data Selector { steps: List<Step>, part: Part = :element, is_style_attribute: Bool = false }
+
+// Stands for the elements that have one style attribute, which the page's tree knows by this name.
+pub fn Selector.for_attribute(name: Str) -> Selector {
+  Selector { steps: [Step { combinator: :descendant, names: [name] }], is_style_attribute: true }
+}
 
 // The names that one element has to have, such as div, .hero and #top, and where it has to be from
 // the element of the step before.
@@ -122,9 +127,7 @@ fn names_in(compound: [Node]) -> List<Text>? {
   names
 }
 
-pub fn is_element_name(name: Str) -> Bool {
-  not name.starts_with("#") and not name.starts_with(".")
-}
+pub fn is_element_name(name: Str) -> Bool { name.get(0) is not some('#' | '.' | '[') }
 
 // Counts the ids, the classes and the element names.
 pub fn Selector.specificity(self) -> (Int, Int, Int) {

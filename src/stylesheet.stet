@@ -7,14 +7,16 @@ import ./css_syntax { Node }
 import ./css_value
 import ./kind { Kind }
 import ./offer { Candidate, Offer }
-import ./selector
+import ./selector { Selector }
 
 // A browser fetches an imported sheet on every screen, but only applies it if the condition holds.
 pub data Import { target: Target, condition: Condition, is_layered: Bool = false }
 
 pub data Declaration {
   kind: Kind,
-  subjects: List<Text>,  // a selector and a property each: declarations that share one compete
+  subjects: List<Text>,       // a selector and a property each: declarations that share one compete
+  selectors: List<Selector>,  // one for each subject, or none if the rule can't be matched
+  property: Text,
   is_important: Bool,
   is_layered: Bool,  // whether it's in an @layer
   condition: Condition,
@@ -29,7 +31,11 @@ pub data Variable { name: Text, base: Base, value: List<Node> }
 pub data Use { name: Text, effect: Effect }
 pub type Effect = resolved_from(Base) | passed_to(Text)
 
-pub type Rule = imports(Import) | declares(Declaration) | uses(Use)
+pub type Rule =
+  | imports(Import)
+  | declares(Declaration)
+  | uses(Use)
+  | rolls_back  // a value such as revert-layer, which lets a weaker declaration win after all
 
 // Only a style rule's properties can have more rules among them.
 type Contents = rules | nested_properties | properties | font_face
@@ -38,6 +44,7 @@ type Contents = rules | nested_properties | properties | font_face
 data Context {
   base: Base,
   selectors: List<Text>,
+  matchable: List<Selector> = [],  // the same ones, if they can all be matched against a page
   condition: Condition,
   holds: Contents = :rules,
   is_in_keyframes: Bool = false,
@@ -53,7 +60,22 @@ pub fn read_sheet(source: Str, base: Base, when: Condition = condition.always) -
   read_block(nodes, Context { base, selectors: [outer], condition: when }, takes_imports: true)
 }
 
-// Reads a style attribute. Nothing else competes with it, since selectors aren't matched.
+// Also returns a name for the elements that have this style, which its declarations select.
+pub fn read_style_attribute(source: Str, base: Base) -> (Text, List<Rule>) {
+  nodes = css_syntax.parse(source)
+  name = "[style={own_selector(nodes, base)}]"
+  rules = read_block(nodes, Context {
+    base,
+    selectors: [name],
+    matchable: [Selector.for_attribute(name)],
+    condition: condition.always,
+    holds: :properties,
+  })
+
+  (name, rules)
+}
+
+// Reads declarations from another attribute, such as SVG's fill. Nothing competes with them.
 pub fn read_inline(source: Str, base: Base) -> List<Rule> {
   nodes = css_syntax.parse(source)
   read_block(nodes, Context {
@@ -98,6 +120,7 @@ fn read_block(nodes: [Node], context: Context, takes_imports: Bool = false) -> L
     }
 
     if rule is some(found) { rules.push(found) }
+    if rolls_back(before) { rules.push(:rolls_back) }
     for name in variables_in(before) {
       effect: Effect = if is_custom_property(before) and before is [:word(other), ..] {
         :passed_to(other)
@@ -123,6 +146,13 @@ fn variables_in(nodes: [Node]) -> List<Text> {
   }
 
   names
+}
+
+fn rolls_back(nodes: [Node]) -> Bool {
+  nodes.any(node => match node {
+    :call(_, arguments) => rolls_back(arguments)
+    else => node.is_keyword("revert-layer") or node.is_keyword("revert-rule")
+  })
 }
 
 // Its value may have braces in it.
@@ -157,9 +187,11 @@ fn Context.in_style_rule(self, prelude: [Node]) -> Context {
 
   // Splitting nested lists too would multiply them at each level.
   if not outer.is_empty() { selectors = ["{outer}\{{selectors.join(",")}"] }
+  simple = items.filter_map(selector.read)
   inside = Context {
     ..self,
     selectors,
+    matchable: if outer.is_empty() and simple.size == items.size { simple } else { [] },
     holds: if @is_in_keyframes { :properties } else { :nested_properties },
   }
 
@@ -179,7 +211,12 @@ fn Context.entered(self, prelude: [Node], block: [Node]) -> Context {
     // The layers' order isn't worked out, so a rule in one never hides another rule.
     "layer" => Context { ..@only_if(condition.unknown), is_layered: true }
     "supports" => @only_if(:question(:browser, css_syntax.spelling(prelude)))
-    "font-face" => Context { ..self, selectors: [own_selector(block, @base)], holds: :font_face }
+    "font-face" => Context {
+      ..self,
+      selectors: [own_selector(block, @base)],
+      matchable: [],
+      holds: :font_face,
+    }
     // Without a selector, it's for whichever element the sheet is in.
     "scope" if css_syntax.without_spaces(prelude) is not [_, :call("", _), ..] =>
       @within(own_selector(block, @base))
@@ -193,7 +230,7 @@ fn Context.entered(self, prelude: [Node], block: [Node]) -> Context {
 
 // Declarations in the new context only compete with others that are within the same thing.
 fn Context.within(self, name: Str) -> Context {
-  Context { ..self, selectors: ["{@selectors.join(",")}\{{name}"] }
+  Context { ..self, selectors: ["{@selectors.join(",")}\{{name}"], matchable: [] }
 }
 
 fn Context.only_if(self, inner: Condition) -> Context {
@@ -234,6 +271,8 @@ fn read_declaration(nodes: [Node], context: Context) -> Rule? {
   :declares(Declaration {
     kind: if context.holds == :font_face { :font } else { :picture },
     subjects: context.selectors.map(selector => "{selector}\{{name}"),
+    selectors: context.matchable,
+    property: name,
     is_important,
     is_layered: context.is_layered,
     condition: when,

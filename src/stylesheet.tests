@@ -19,6 +19,7 @@ fn outline(source: Str) -> Text {
         "{declaration.kind} {layers.join(" ")} {declaration.condition.on(at_2x)}"
       }
       :uses(variable) => "uses {variable.name}"
+      :rolls_back => "rolls back"
     })
     .join(", ")
 }
@@ -41,7 +42,7 @@ test outline {
 fn subjects(source: Str) -> List<Text> {
   read_sheet(source, :folder([])).flat_map(rule => match rule {
     :declares(declaration) => declaration.subjects
-    :imports(_) | :uses(_) => List<Text>()
+    :imports(_) | :uses(_) | :rolls_back => List<Text>()
   })
 }
 
@@ -70,6 +71,7 @@ test "what's kept of a long block doesn't grow with the square of its length" {
   declarations = "src:url(a);".repeat(500)
   rules = each(
     read_inline(declarations, :folder([])),
+    read_style_attribute(declarations, :folder([])).1,
     read_sheet("@font-face\{{declarations}}", :folder([])),
     read_sheet("@scope\{p\{{declarations}}}", :folder([])),
     read_sheet("@namespace url(a); p\{{declarations}}", :folder([])),

@@ -9,7 +9,15 @@ import ./address { FilePath }
 // Names the files that load, apart from the first page.
 fn loaded(texts: [(Str, Str)], density: Density) -> Text {
   screen = Screen { viewport: Dimensions { width: 300, height: 250 }, density }
-  load = load_on(banner_of(texts, [("a", 100), ("b", 200), ("c", 300)]), screen)
+
+  // Each page gets elements for its styles to match.
+  pages = texts.map(((path, text)) => {
+    (path, if path.ends_with(".html") { "<p></p><q></q>{text}" } else { Text(text) })
+  })
+
+  sample =
+    banner_of(pages.map(((path, text)) => (path, text[..])), [("a", 100), ("b", 200), ("c", 300)])
+  load = load_on(sample, screen)
   expect load.requests[0].name() == "index.html"
   load.requests[1..].map(request => request.name()).sorted().join(" ")
 }
@@ -192,8 +200,8 @@ fn markup(artwork: Artwork, id: Int) -> Text {
     :srcset => "<img src={normal} srcset='{sharp} 2x'>"
     :picture_tag =>
       "<picture><source srcset={sharp} media='(resolution > 1x)'><img src={normal}></picture>"
-    :media_rule => "<style>#p{id}\{mask:url({normal})} @media (min-resolution:97dpi)\{#p{id}\{mask:url({sharp})}}</style>"
-    :image_set => "<p style='mask:image-set(url({sharp}) 2x, url({normal}) 1x)'>"
+    :media_rule => "<style>#p{id}\{mask:url({normal})} @media (min-resolution:97dpi)\{#p{id}\{mask:url({sharp})}}</style><p id=p{id}></p>"
+    :image_set => "<p style='mask:image-set(url({sharp}) 2x, url({normal}) 1x)'></p>"
   }
 }
 
@@ -341,7 +349,7 @@ test "whatever the selectors, no visit loads more than its screen is charged for
 }
 
 test "a page is read as XML or as HTML, by its name" {
-  xhtml = `<html><style><![CDATA[p{mask:url(a)}]]></style><svg><image x:href="b"/></svg></html>`
+  xhtml = `<html><style><![CDATA[p{mask:url(a)}]]></style><p/><svg><image x:href="b"/></svg></html>`
   expect loaded([("index.html", "<iframe src=1.xhtml>"), ("1.xhtml", xhtml)], 1) == "1.xhtml a b"
   expect with_page(`<style>p{mask:url(b)}</style><x:style>p{mask:url(a)}</x:style>`, 1) == "b"
 }
