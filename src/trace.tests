@@ -348,6 +348,39 @@ test "whatever the selectors, no visit loads more than its screen is charged for
   }
 }
 
+test "matching selectors never makes a load heavier" (drawn: Layout) {
+  // A stray end tag prevents matching.
+  (matched, unmatched) = (drawn.banner(), drawn.banner("</b>"))
+  for density in 1..=2 {
+    expect is_within(pictures_charged(matched, density), pictures_charged(unmatched, density))
+  }
+}
+
+// The rules for p give it b, or c in dark mode, and the second p may take a in place of either.
+fn with_tiles(more: Str) -> Text {
+  tiles = styled("p", dark, "c", "b") + "<style>@media (hover)\{.odd\{mask:url(a)}}</style>"
+  with_page("{tiles}<p class=odd></p>{more}", 1)
+}
+
+test "elements that differ in one rule don't each take another of a shared picture's alternatives" {
+  expect with_tiles("") == "a c"
+  expect with_tiles(picture(dark, "c", "b")) == "a c"
+}
+
+test "that costs no other picture what matching saves" {
+  css = `
+    p { mask: url(1) } @media (hover) { p { mask: url(2) } } @media (pointer) { .odd { mask: url(3) } }
+    q { mask: url(4) } @media (hover) { .logo { mask: url(5) } }
+    .gone { mask: url(6) }
+    `
+  sample = banner_of(
+    [("index.html", "<style>{css}</style><p></p><p class=odd></p><q class=logo></q>")],
+    [("1", 500), ("2", 600), ("3", 100), ("4", 20), ("5", 10), ("6", 1)],
+  )
+  names = load_on(sample, rectangle_at(1)).requests.map(request => request.name())
+  expect names.sorted() == ["2", "3", "4", "index.html"]
+}
+
 test "a page is read as XML or as HTML, by its name" {
   xhtml = `<html><style><![CDATA[p{mask:url(a)}]]></style><p/><svg><image x:href="b"/></svg></html>`
   expect loaded([("index.html", "<iframe src=1.xhtml>"), ("1.xhtml", xhtml)], 1) == "1.xhtml a b"
