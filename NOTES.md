@@ -7,6 +7,8 @@
 4. Nothing outside the banner's folder is read or counted, whatever its paths and links say.
 5. A banner with scripts that could run is always marked as only partly checked, and its scripts never run.
 6. A file that the banner's pages or styles can load is never listed as unused. If only part of the banner was checked, the list carries a warning.
+7. In a fully checked banner, no visitor loads more than their screen is charged for, counting each file once.
+8. Matching selectors never gives a screen more bytes or requests than counting every rule by its selector would.
 
 ## Other rules
 What's charged:
@@ -23,6 +25,7 @@ What's charged:
 - Selectors are matched against each page's elements as delivered, with or without scripts, within the limits that README.md gives. For each element and property the winner is the browser's: `!important` first, then a `style` attribute, then specificity, then order. A picture that wins on any element is charged, and one that loses on every element that it matches isn't.
 - A rule that matches nothing isn't charged, unless the banner is only partly checked. Then it's counted by its selector. A list of selectors matches nothing only if none of them matches on that page.
 - A rule that's counted by its selector is charged whatever the page holds. It only replaces, or is replaced by, a declaration that has the same selector and property.
+- Where an unsettled condition decides the winners, each element takes its own worst case, and elements with the same possible winners share one. If that comes to more than counting the same pictures by their selectors, they're counted that way, without those that win nowhere.
 - `none` is the only value without a picture that replaces one.
 - Hidden elements are matched like any other, including the head and what's in a `<noscript>` or a `<template>`. So is a `::before` or `::after` with no content. Every `@font-face`, keyframe and attribute such as `background` or SVG's `fill` is charged.
 - A style that a browser may drop, or that can't be verified, never replaces a picture, and is charged as an alternative to it. That covers an `@import` after other rules, a rule after a stray semicolon, a list with an unusual selector, a media query with a mistake or an old prefix, and a value that isn't in a common form, such as one with a typing mistake, a gradient or `var()`.

@@ -106,3 +106,47 @@ fn request_for(target: Target, files: Files) -> Request? {
     :embedded | :script | :nothing | :unknown | :escapes(_) | :invalid(_) => none
   }
 }
+
+pub spec fn is_part_of(part: Asset, whole: Asset) -> Bool {
+  every request in part.choice { whole.choice.has(request) }
+}
+
+pub spec fn shares_a_file(first: Asset, second: Asset) -> Bool {
+  any request in first.choice { second.choice.has(request) }
+}
+
+// Keeps only the alternatives that one of the others has too.
+pub fn narrowed(assets: [Asset], others: [Asset]) -> List<Asset> {
+  claim every each in result {
+    (any whole in assets { is_part_of(each, whole) }) and every request in each.choice {
+      any other in others { other.choice.has(request) }
+    }
+  }
+
+  known = requests_in(others)
+  assets.filter_map(each => {
+    Asset { ..each, choice: try Choice.of(each.choice.filter(request => known.has(request))) }
+  })
+}
+
+// Each stand-in takes the place of the assets that share a file with it.
+pub fn replaced(assets: [Asset], stand_ins: [Asset]) -> List<Asset> {
+  claim every each in result { assets.has(each) or stand_ins.has(each) }
+  claim every each in stand_ins { result.has(each) }
+  claim every each in assets {
+    result.has(each) or any other in stand_ins { shares_a_file(each, other) }
+  }
+
+  taken = requests_in(stand_ins)
+  assets.filter(each => not each.choice.any(request => taken.has(request))) + stand_ins
+}
+
+fn requests_in(assets: [Asset]) -> Set<Request> {
+  claim every request in result {
+    any each in assets { each.choice.has(request) }
+  }
+
+  var requests = Set<Request>()
+  for each in assets { requests.extend(each.choice) }
+  requests
+}

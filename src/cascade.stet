@@ -18,15 +18,26 @@ data Route { condition: Condition = condition.always, is_layered: Bool = false }
 // contenders.
 type Contest = List<Size>
 
-// Returns the offers for each stylesheet, picture and font that loads. Without a tree, a
-// declaration only competes with those that have the same selector.
+// Two accounts of the offers for each stylesheet, picture and font. Each covers all that may load.
+pub data Loaded {
+  by_element: List<List<Offer>>,
+  by_selector: List<List<Offer>>,  // as if no selector were matched
+}
+
+pub type Account = by_element | by_selector
+
+pub fn Loaded.get(self, account: Account) -> [List<Offer>] {
+  if account == :by_element { @by_element } else { @by_selector }
+}
+
+// Without a tree, a declaration only competes with those that have the same selector.
 pub fn loaded_by(
   banner: Banner,
   styles: [Rule],
   tree: read Tree?,
   is_fully_checked: Bool,
   screen: Screen,
-) -> List<List<Offer>> {
+) -> Loaded {
   Applied { sheets, contenders, may_roll_back } = follow_imports(banner, styles, screen)
   matches = if tree is some(known) and not may_roll_back {
     matches_in(known, contenders)
@@ -38,10 +49,11 @@ pub fn loaded_by(
 
   // Selectors that are always listed together have the same winner, and so do elements that match
   // the same ones.
-  var contests = Set<Contest>(), entries = List<Entry>()
+  var on_elements = Set<Contest>(), under_selectors = Set<Contest>(), entries = List<Entry>()
   for _, rivals in by_subject(contenders) {
     winners = possible_winners(rivals.map(rival => rival.0), contenders)
-    contests.add(winners.filter(at => not is_matched[at]))
+    under_selectors.add(winners)
+    on_elements.add(winners.filter(at => not is_matched[at]))
     if rivals.first_where(rival => is_matched[rival.0]) is some((first, position)) {
       declaration = contenders[first].declaration
       entries.push(Entry {
@@ -53,15 +65,18 @@ pub fn loaded_by(
   }
 
   for _, rivals in entries.group_by(entry => (Text(entry.property), entry.selector.part)) {
-    contests.extend(contests_on_elements(rivals, matches, contenders))
+    on_elements.extend(contests_on_elements(rivals, matches, contenders))
   }
 
-  var loaded: List<List<Offer>> = sheets.map(sheet => [Offer.only(sheet)])
-  for contest in contests {
-    loaded.append(layers_of(contest.map(at => contenders[at]), screen))
+  fetched: List<List<Offer>> = sheets.map(sheet => [Offer.only(sheet)])
+  Loaded {
+    by_element: fetched + offers_of(on_elements, contenders, screen),
+    by_selector: fetched + offers_of(under_selectors, contenders, screen),
   }
+}
 
-  loaded
+fn offers_of(contests: Set<Contest>, contenders: [Contender], screen: Screen) -> List<List<Offer>> {
+  contests.keys().flat_map(contest => layers_of(contest.map(at => contenders[at]), screen))
 }
 
 // Lists each subject's contenders, and its position among each one's subjects.

@@ -1,9 +1,9 @@
 // Follows frames from a banner's first page, to find the pages that one screen shows.
 import ./asset { PageId, View }
 import ./banner { Banner }
-import ./cascade
+import ./cascade { Loaded }
 import ./contents
-import ./offer { Offer, possible_targets }
+import ./offer { possible_targets }
 import ./page { Page, Reference }
 import ./screen { Screen }
 
@@ -11,7 +11,7 @@ pub data ShownPage {
   id: PageId,
   screen: Screen,  // as this page sees it
   references: [Reference],
-  styled: List<List<Offer>>,  // what its styles load, after the cascade
+  styled: Loaded,  // what its styles load, after the cascade
 }
 
 spec fn has_its_content(shown: ShownPage, banner: Banner) -> Bool {
@@ -66,29 +66,29 @@ fn pages_in(banner: Banner, view: View, is_fully_checked: Bool, screen: Screen) 
   pages
 }
 
-fn loaded_by_styles(
-  banner: Banner,
-  page: Page,
-  is_fully_checked: Bool,
-  screen: Screen,
-) -> List<List<Offer>> {
+spec fn includes(whole: Loaded, part: Loaded) -> Bool {
+  (every offers in part.by_element { whole.by_element.has(offers) })
+    and every offers in part.by_selector { whole.by_selector.has(offers) }
+}
+
+fn loaded_by_styles(banner: Banner, page: Page, is_fully_checked: Bool, screen: Screen) -> Loaded {
   // Nothing that the cascade leaves is lost, in the page or in a shadow tree.
-  claim every offers in cascade.loaded_by(
-    banner, page.styles, page.tree, is_fully_checked, screen,
-  ) {
-    result.has(offers)
-  }
-
+  claim includes(
+    result,
+    cascade.loaded_by(banner, page.styles, page.tree, is_fully_checked, screen),
+  )
   claim every rules in page.shadow_styles {
-    every offers in cascade.loaded_by(banner, rules, none, is_fully_checked, screen) {
-      result.has(offers)
-    }
+    includes(result, cascade.loaded_by(banner, rules, none, is_fully_checked, screen))
   }
 
-  cascade.loaded_by(banner, page.styles, page.tree, is_fully_checked, screen)
-    + page.shadow_styles.flat_map(
-      rules => cascade.loaded_by(banner, rules, none, is_fully_checked, screen)
-    )
+  var loaded = cascade.loaded_by(banner, page.styles, page.tree, is_fully_checked, screen)
+  for rules in page.shadow_styles {
+    shadow = cascade.loaded_by(banner, rules, none, is_fully_checked, screen)
+    loaded.by_element.extend(shadow.by_element)
+    loaded.by_selector.extend(shadow.by_selector)
+  }
+
+  loaded
 }
 
 fn first_view(banner: Banner) -> View { View { path: banner.entry, is_framed: false } }

@@ -1,4 +1,5 @@
 // What one screen is charged for.
+import graph { UnionFind }
 import ./address { FilePath }
 
 // The weight of something on another server isn't known.
@@ -75,6 +76,32 @@ pub fn worst_case(choices: [Choice]) -> Load {
   }
 
   Load { requests: requests.keys() }
+}
+
+// Choices that share a request make one part of a load, which nothing outside it affects. Returns
+// all the requests of each part in which the first load has more bytes or requests than the second.
+pub fn heavier_parts(first: Load, second: Load, choices: [Choice]) -> Set<Request> {
+  var numbers = Map<Request, Size>(), parts = UnionFind.new()
+  for choice in choices {
+    for request in choice {
+      if not numbers.has(request) { numbers[request] = numbers.size }
+      _ = parts.union(numbers[request], numbers[choice[0]])
+    }
+  }
+
+  part_of = parts.labels(numbers.size)
+  var extra_bytes = List.filled(numbers.size, 0), extra_requests = List.filled(numbers.size, 0)
+  for (load, sign) in [(first, 1), (second, -1)] {
+    for request in load.requests {
+      extra_bytes[part_of[numbers[request]]] += sign * request.bytes()
+      extra_requests[part_of[numbers[request]]] += sign
+    }
+  }
+
+  Set.of(numbers.keys().filter(request => {
+    part = part_of[numbers[request]]
+    extra_bytes[part] > 0 or extra_requests[part] > 0
+  }))
 }
 
 // Returns the position of the alternative to take from each choice.

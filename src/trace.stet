@@ -1,14 +1,16 @@
 // Finds what one screen loads, from the pages that it shows.
-import ./asset { Asset, View, any_needs_request, asks_for, is_true_to, stands_for }
+import ./asset {
+  Asset, View, any_needs_request, asks_for, is_part_of, is_true_to, shares_a_file, stands_for,
+}
 import ./banner { Banner, Files }
+import ./cascade { Account }
 import ./frames { ShownPage, pages_on }
 import ./load { Choice, Load, Request }
 import ./offer { Offer, possible_targets }
 import ./screen { Screen }
 
-// The offers for each thing that a page's tags and its winning styles load.
-spec fn offers_in(page: ShownPage) -> [List<Offer>] {
-  page.references.map(reference => reference.offers) + page.styled
+spec fn tag_offers(page: ShownPage) -> [List<Offer>] {
+  page.references.map(reference => reference.offers)
 }
 
 spec fn is_offered(request: Request, offers: [Offer], screen: Screen) -> Bool {
@@ -16,7 +18,8 @@ spec fn is_offered(request: Request, offers: [Offer], screen: Screen) -> Bool {
 }
 
 spec fn is_offered_in(request: Request, page: ShownPage) -> Bool {
-  any offers in offers_in(page) { is_offered(request, offers, page.screen) }
+  (any offers in tag_offers(page) { is_offered(request, offers, page.screen) })
+    or any offers in page.styled.by_element { is_offered(request, offers, page.screen) }
 }
 
 // Whether a request is for the first page or for something on offer, at the size that it really
@@ -31,9 +34,24 @@ pub fn load_on(banner: Banner, screen: Screen) -> Load {
   // The first page is charged, and so is an alternative for all that a shown page may request.
   claim any request in result.requests { asks_for(request, :file(banner.entry)) }
   claim every page in pages_on(banner, screen) {
-    every offers in offers_in(page) {
+    every offers in tag_offers(page) {
       if any_needs_request(possible_targets(offers, page.screen), banner.files) {
         any request in result.requests { is_offered(request, offers, page.screen) }
+      }
+    }
+  }
+
+  // For an element's style, that may be an alternative under a selector that has one of its files.
+  spec by_selector = style_assets(pages_on(banner, screen), :by_selector, banner.files)
+  claim every page in pages_on(banner, screen) {
+    every offers in page.styled.by_element {
+      if any_needs_request(possible_targets(offers, page.screen), banner.files) {
+        any request in result.requests {
+          is_offered(request, offers, page.screen) or any each in by_selector {
+            each.choice.has(request)
+              and any common in each.choice { is_offered(common, offers, page.screen) }
+          }
+        }
       }
     }
   }
@@ -50,10 +68,10 @@ pub fn load_on(banner: Banner, screen: Screen) -> Load {
   }
 
   // Two alternatives for one thing aren't both charged without a reason.
-  spec on_offer = assets_of(banner, pages_on(banner, screen))
+  spec on_offer = assets_of(banner, pages_on(banner, screen), screen)
   claim keeps_alternatives_apart(result.requests, on_offer, showings_on(banner, on_offer, screen))
 
-  assets = assets_of(banner, pages_on(banner, screen))
+  assets = assets_of(banner, pages_on(banner, screen), screen)
   charge(assets, showings_on(banner, assets, screen))
 }
 
@@ -115,40 +133,113 @@ spec fn is_repeat(choice: [Request], assets: [Asset], showings: Map<View, Int>) 
   }
 }
 
-// Whether all that the page may request has an asset, with the same files and open conditions.
-spec fn covers(assets: [Asset], page: ShownPage, files: Files) -> Bool {
-  every offers in offers_in(page) {
+// Whether each thing that may need a request has an asset, with the same files and open conditions.
+spec fn covers(assets: [Asset], things: [List<Offer>], page: ShownPage, files: Files) -> Bool {
+  every offers in things {
     if any_needs_request(possible_targets(offers, page.screen), files) {
       any each in assets { stands_for(each, offers, files, page.screen, page.id) }
     }
   }
 }
 
-fn assets_of(banner: Banner, pages: [ShownPage]) -> List<Asset> {
+spec fn is_from(asset: Asset, things: [List<Offer>], page: ShownPage, files: Files) -> Bool {
+  every request in asset.choice {
+    is_true_to(request, files) and any offers in things { is_offered(request, offers, page.screen) }
+  }
+}
+
+fn assets_of(banner: Banner, pages: [ShownPage], screen: Screen) -> List<Asset> {
+  claim every each in tag_assets(banner, pages) { result.has(each) }
+  claim every each in style_assets(pages, :by_element, banner.files) {
+    result.has(each) or any other in result {
+      shares_a_file(each, other) and any whole in style_assets(pages, :by_selector, banner.files) {
+        is_part_of(other, whole)
+      }
+    }
+  }
+
+  claim every each in result {
+    every request in each.choice { is_called_for(request, banner, pages) }
+  }
+
+  tagged = tag_assets(banner, pages)
+  by_element = style_assets(pages, :by_element, banner.files)
+  by_selector = asset.narrowed(style_assets(pages, :by_selector, banner.files), tagged + by_element)
+  stand_ins = lighter_by_selector(banner, tagged, by_element, by_selector, screen)
+  distinct(tagged + asset.replaced(by_element, stand_ins))
+}
+
+// Elements that differ in one unsettled rule each take their own worst case, even among the
+// alternatives that they share, so their selectors may come to less. Returns those that do.
+fn lighter_by_selector(
+  banner: Banner,
+  tagged: [Asset],
+  by_element: [Asset],
+  by_selector: [Asset],
+  screen: Screen,
+) -> List<Asset> {
+  claim every each in result { by_selector.has(each) }
+
+  // Selectors without alternatives are charged for every file, which is never less.
+  if by_selector == by_element or by_selector.all(each => each.choice.size == 1) { return [] }
+
+  (first, second) = (distinct(tagged + by_element), distinct(tagged + by_selector))
+  overcharged = load.heavier_parts(
+    charge(first, showings_on(banner, first, screen)),
+    charge(second, showings_on(banner, second, screen)),
+    (first + by_selector).map(each => each.choice),
+  )
+  by_selector.filter(each => overcharged.has(each.choice[0]))
+}
+
+fn distinct(assets: [Asset]) -> List<Asset> { Set.of(assets).into_list() }
+
+fn tag_assets(banner: Banner, pages: [ShownPage]) -> List<Asset> {
   claim any each in result { each.choice is [:file(path, _)] and path == banner.entry }
-  claim every page in pages { covers(result, page, banner.files) }
+  claim every page in pages { covers(result, tag_offers(page), page, banner.files) }
   claim every each in result {
     every request in each.choice { is_called_for(request, banner, pages) }
   }
 
   var assets = Set.of([Asset { choice: [:file(banner.entry, banner.files[banner.entry])] }])
-  for page in pages { assets.extend(assets_in(page, banner.files)) }
+  for page in pages { assets.extend(tag_assets_in(page, banner.files)) }
   assets.into_list()
 }
 
-fn assets_in(page: ShownPage, files: Files) -> List<Asset> {
-  claim covers(result, page, files)
+fn tag_assets_in(page: ShownPage, files: Files) -> List<Asset> {
+  claim covers(result, tag_offers(page), page, files)
+  claim every each in result { is_from(each, tag_offers(page), page, files) }
+
+  var assets = List<Asset>()
+  for item, reference in page.references {
+    assets.push(Asset.of(reference.offers, files, page.screen, page.id, item) else continue)
+  }
+
+  assets
+}
+
+fn style_assets(pages: [ShownPage], account: Account, files: Files) -> List<Asset> {
+  claim every page in pages { covers(result, page.styled.get(account), page, files) }
   claim every each in result {
-    every request in each.choice { is_true_to(request, files) and is_offered_in(request, page) }
+    any page in pages { is_from(each, page.styled.get(account), page, files) }
   }
 
   var assets = List<Asset>()
-  for reference in page.references {
-    assets.push(Asset.of(reference.offers, files, page.screen, page.id, assets.size) else continue)
+  for page in pages {
+    assets.append(style_assets_in(page, page.styled.get(account), files))
   }
 
-  for offers in page.styled {
-    assets.push(Asset.of(offers, files, page.screen, page.id, assets.size) else continue)
+  assets
+}
+
+fn style_assets_in(page: ShownPage, styled: [List<Offer>], files: Files) -> List<Asset> {
+  claim covers(result, styled, page, files)
+  claim every each in result { is_from(each, styled, page, files) }
+
+  var assets = List<Asset>()
+  for at, offers in styled {
+    item = page.references.size + at
+    assets.push(Asset.of(offers, files, page.screen, page.id, item) else continue)
   }
 
   assets
