@@ -132,14 +132,16 @@ fn contests_on_elements(
     }
   }
 
+  ranks = entries.map(
+    entry => entry.winners.map(winner => (contenders[winner].weakness(entry.selector), winner))
+  )
   Set.of(on_element.values()).map(rivals => {
-    ranked = rivals
-      .flat_map(at => entries[at].winners.map(winner => (winner, entries[at].selector)))
-      .sorted_by(((winner, selector)) => (contenders[winner].weakness(selector), winner))
-    without_losers(Set.of(ranked.map(rival => rival.0)).keys(), contenders)
+    ranked = rivals.flat_map(at => ranks[at]).sorted()
+    without_losers(Set.of(ranked.map(rival => rival.1)).keys(), contenders)
   })
 }
 
+// The least wins: an important declaration, then a style attribute's, then the most specific.
 fn Contender.weakness(self, selector: Selector) -> (Bool, Bool, Int, (Int, Int, Int)) {
   (ids, classes, names) = selector.specificity()
   (

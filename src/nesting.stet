@@ -97,6 +97,7 @@ const spaces = ascii_set(" \t\n\r\x0c")
 
 fn Builder.start(edit self, tag: Tag) {
   @latest = none
+  if @open.size > max_depth { @is_lost = true }
   if @source != :xml {
     @start_in_html(tag)
   } else if tag.name != "xml-stylesheet" {
@@ -120,7 +121,6 @@ fn Builder.start(edit self, tag: Tag) {
 
 fn Builder.start_in_html(edit self, tag: Tag) {
   name = tag.name
-  if @open.size > max_depth { @is_lost = true }
   if @is_in_svg() and @parent() is not "desc" | "foreignobject" | "title" {
     if ends_svg.has(name) { @is_lost = true }
     return @add(name, is_svg: true)

@@ -1,5 +1,5 @@
 // A page's elements, and which of them a selector matches.
-import ./selector { Selector, Step }
+import ./selector { Selector }
 
 // Elements are numbered in the page's order, so those inside one come straight after it.
 pub data Element {
@@ -41,8 +41,18 @@ fn is_among(elements: [Size], element: Size) -> Bool {
 pub fn Tree.matching(self, wanted: Selector) -> List<Size>? {
   var found = List<Size>()
   for at, step in wanted.steps {
-    named = try @with_names(step.names)
-    found = if at == 0 { named } else { @related(named, step, found) }
+    var lists = List<[Size]>()
+    for name in step.names { lists.push(try @with_name(name)) }
+    lists.sort_by(list => list.size)
+    rarest = lists.first() else listed(@by_name, "*")
+
+    var next = if at == 0 { copy rarest } else { @inside(rarest, found) }
+    for other in 1..lists.size { next.retain(each => is_among(lists[other], each)) }
+    if step.combinator == :child {
+      next.retain(each => @elements[each].parent is some(parent) and is_among(found, parent))
+    }
+
+    found = next
   }
 
   if @has_copies and wanted.steps.size > 1 and found.any(at => @elements[at].can_be_copied) {
@@ -52,14 +62,6 @@ pub fn Tree.matching(self, wanted: Selector) -> List<Size>? {
   // Other names may be decoded differently in the page and in its stylesheet.
   is_ascii = wanted.steps.all(step => step.names.all(name => name.is_ascii()))
   if is_ascii or not found.is_empty() { found } else { none }
-}
-
-fn Tree.with_names(self, names: [Text]) -> List<Size>? {
-  var lists = List<[Size]>()
-  for name in names { lists.push(try @with_name(name)) }
-  lists.sort_by(list => list.size)
-  rarest = lists.first() else return copy listed(@by_name, "*")
-  rarest.filter(element => lists[1..].all(list => is_among(list, element)))
 }
 
 fn Tree.with_name(self, name: Str) -> [Size]? {
@@ -94,23 +96,28 @@ pub fn has_capitals_in_svg(name: Str) -> Bool {
       | "lineargradient" | "radialgradient" | "textpath"
 }
 
-// Keeps the candidates that are children or descendants of the others, as the step asks.
-fn Tree.related(self, candidates: [Size], step: Step, others: [Size]) -> List<Size> {
-  if step.combinator == :child {
-    return candidates.filter(
-      at => @elements[at].parent is some(parent) and is_among(others, parent)
-    )
+fn Tree.has_ancestor_among(self, element: Size, others: [Size]) -> Bool {
+  var next = @elements[element].parent
+  while next is some(ancestor) and not is_among(others, ancestor) {
+    next = @elements[ancestor].parent
   }
 
-  var inside = List<Size>(), next = 0, end = 0
-  for candidate in candidates {
-    while others.get(next) is some(other) and other < candidate {
-      end = max(end, @elements[other].end else @elements.size)
-      next += 1
-    }
+  next is not none
+}
 
-    if candidate < end { inside.push(candidate) }
+// Keeps the candidates that are inside one of the others. It goes through the shorter list.
+fn Tree.inside(self, candidates: [Size], others: [Size]) -> List<Size> {
+  if candidates.size < others.size {
+    return candidates.filter(at => @has_ancestor_among(at, others))
   }
 
-  inside
+  var found = List<Size>(), end = 0
+  for other in others {
+    if other < end { continue }  // It's inside the one before.
+    end = @elements[other].end else @elements.size
+    later = candidates[candidates.partition_point(at => at <= other)..]
+    found.extend(later[..later.partition_point(at => at < end)])
+  }
+
+  found
 }

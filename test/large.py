@@ -47,6 +47,16 @@ expect_load("frames", {"index.html": "<iframe src=0.html></iframe>", **frames})
 srcset = ", ".join(f"{name} {n + 1}w" for n, name in enumerate(pictures))
 expect_load("widths", {"index.html": f'<iframe src=index.html></iframe><img srcset="{srcset}">', **pictures})
 
+# Each element's picture is replaced by a rule that has to find it among all the others.
+many = range(COUNT * 10)
+css = "".join(f".a{n} > div {{ mask: url(old.png) }} div #b{n} {{ mask: url({n % COUNT}.png) }}" for n in many)
+page = f"<style>{css}</style>" + "".join(f"<div class=a{n}><div id=b{n}></div></div>" for n in many)
+expect_load("rules", {"index.html": page, "old.png": "x", **pictures}, left_out=["old.png", f"{COUNT}.png"])
+
+# A search that backtracked would try every way to place this selector among the ancestors.
+page = "<style>p " + "div " * 40 + "{ mask: url(a.png) }</style>" + "<div>" * 400
+expect_load("ancestors", {"index.html": page, "a.png": "x"}, left_out=["a.png"])
+
 expect_load("embedded", {"index.html": '<img src="data:image/png;base64,' + "A" * 10_000_000 + '">'})
 
 lines = inspect("unclosed", {"index.html": "<a " * 100_000}, 3)
