@@ -108,7 +108,9 @@ fn request_for(target: Target, files: Files) -> Request? {
 }
 
 pub spec fn is_part_of(part: Asset, whole: Asset) -> Bool {
-  every request in part.choice { whole.choice.has(request) }
+  part.open_offers == whole.open_offers
+    and part.chooser == whole.chooser
+    and every request in part.choice { whole.choice.has(request) }
 }
 
 pub spec fn shares_a_file(first: Asset, second: Asset) -> Bool {

@@ -25,35 +25,51 @@ spec fn is_offered_in(request: Request, page: ShownPage) -> Bool {
 // Whether a request is for the first page or for something on offer, at the size that it really
 // has.
 spec fn is_called_for(request: Request, banner: Banner, pages: [ShownPage]) -> Bool {
+  opaque
   is_true_to(request, banner.files)
     and (asks_for(request, :file(banner.entry))
       or any page in pages { is_offered_in(request, page) })
 }
 
-pub fn load_on(banner: Banner, screen: Screen) -> Load {
-  // The first page is charged, and so is an alternative for all that a shown page may request.
-  claim any request in result.requests { asks_for(request, :file(banner.entry)) }
-  claim every page in pages_on(banner, screen) {
-    every offers in tag_offers(page) {
-      if any_needs_request(possible_targets(offers, page.screen), banner.files) {
-        any request in result.requests { is_offered(request, offers, page.screen) }
-      }
+spec fn charges_its_tags(charged: [Request], page: ShownPage, files: Files) -> Bool {
+  opaque
+  every offers in tag_offers(page) {
+    if any_needs_request(possible_targets(offers, page.screen), files) {
+      any request in charged { is_offered(request, offers, page.screen) }
     }
   }
+}
 
-  // For an element's style, that may be an alternative under a selector that has one of its files.
-  spec by_selector = style_assets(pages_on(banner, screen), :by_selector, banner.files)
-  claim every page in pages_on(banner, screen) {
-    every offers in page.styled.by_element {
-      if any_needs_request(possible_targets(offers, page.screen), banner.files) {
-        any request in result.requests {
-          is_offered(request, offers, page.screen) or any each in by_selector {
-            each.choice.has(request)
-              and any common in each.choice { is_offered(common, offers, page.screen) }
-          }
+// An element's style may be charged as an alternative under a selector that has one of its files.
+spec fn charges_its_styles(
+  charged: [Request],
+  page: ShownPage,
+  by_selector: [Asset],
+  files: Files,
+) -> Bool {
+  opaque
+  every offers in page.styled.by_element {
+    if any_needs_request(possible_targets(offers, page.screen), files) {
+      any request in charged {
+        is_offered(request, offers, page.screen) or any each in by_selector {
+          each.choice.has(request)
+            and any common in each.choice { is_offered(common, offers, page.screen) }
         }
       }
     }
+  }
+}
+
+pub fn load_on(banner: Banner, screen: Screen) -> Load {
+  // The first page is charged, and so is an alternative for all that a shown page may request.
+  claim any request in result.requests { asks_for(request, :file(banner.entry)) }
+  spec by_selector = style_assets(pages_on(banner, screen), :by_selector, banner.files)
+  claim every page in pages_on(banner, screen) {
+    charges_its_tags(result.requests, page, banner.files)
+  }
+
+  claim every page in pages_on(banner, screen) {
+    charges_its_styles(result.requests, page, by_selector, banner.files)
   }
 
   // Nothing else is charged, and no file is charged twice.
@@ -71,8 +87,62 @@ pub fn load_on(banner: Banner, screen: Screen) -> Load {
   spec on_offer = assets_of(banner, pages_on(banner, screen), screen)
   claim keeps_alternatives_apart(result.requests, on_offer, showings_on(banner, on_offer, screen))
 
-  assets = assets_of(banner, pages_on(banner, screen), screen)
+  // Matching selectors never makes a load heavier.
+  tested claim is_no_heavier(result, load_by_selector(banner, screen))
+
+  pages = pages_on(banner, screen)
+  assets = assets_of(banner, pages, screen)
+  charged = charge(assets, showings_on(banner, assets, screen))
+  prove every each in tag_assets(banner, pages) {
+    any request in each.choice { charged.requests.has(request) }
+  }
+
+  proof tags_are_charged(tag_assets(banner, pages), pages, banner.files, charged.requests)
+  proof styles_are_charged(
+    style_assets(pages, :by_element, banner.files),
+    by_selector,
+    assets,
+    pages,
+    banner.files,
+    charged.requests,
+  )
+  charged
+}
+
+spec fn load_by_selector(banner: Banner, screen: Screen) -> Load {
+  pages = pages_on(banner, screen)
+  assets = distinct(tag_assets(banner, pages) + style_assets(pages, :by_selector, banner.files))
   charge(assets, showings_on(banner, assets, screen))
+}
+
+spec fn is_no_heavier(first: Load, second: Load) -> Bool {
+  first.bytes() <= second.bytes() and first.requests.size <= second.requests.size
+}
+
+proof fn tags_are_charged(tagged: [Asset], pages: [ShownPage], files: Files, charged: [Request]) {
+  require every page in pages { covers(tagged, tag_offers(page), page, files) }
+  require every each in tagged {
+    any request in each.choice { charged.has(request) }
+  }
+
+  claim every page in pages { charges_its_tags(charged, page, files) }
+}
+
+proof fn styles_are_charged(
+  by_element: [Asset],
+  by_selector: [Asset],
+  assets: [Asset],
+  pages: [ShownPage],
+  files: Files,
+  charged: [Request],
+) {
+  require every page in pages { covers(by_element, page.styled.by_element, page, files) }
+  require every each in by_element { is_kept_or_replaced(each, assets, by_selector) }
+  require every each in assets {
+    any request in each.choice { charged.has(request) }
+  }
+
+  claim every page in pages { charges_its_styles(charged, page, by_selector, files) }
 }
 
 // Once a page is shown as often as an asset has alternatives, counting further changes nothing.
@@ -148,14 +218,16 @@ spec fn is_from(asset: Asset, things: [List<Offer>], page: ShownPage, files: Fil
   }
 }
 
+spec fn is_kept_or_replaced(asset: Asset, assets: [Asset], by_selector: [Asset]) -> Bool {
+  assets.has(asset) or any other in assets {
+    shares_a_file(asset, other) and any whole in by_selector { is_part_of(other, whole) }
+  }
+}
+
 fn assets_of(banner: Banner, pages: [ShownPage], screen: Screen) -> List<Asset> {
   claim every each in tag_assets(banner, pages) { result.has(each) }
   claim every each in style_assets(pages, :by_element, banner.files) {
-    result.has(each) or any other in result {
-      shares_a_file(each, other) and any whole in style_assets(pages, :by_selector, banner.files) {
-        is_part_of(other, whole)
-      }
-    }
+    is_kept_or_replaced(each, result, style_assets(pages, :by_selector, banner.files))
   }
 
   claim every each in result {
@@ -164,7 +236,15 @@ fn assets_of(banner: Banner, pages: [ShownPage], screen: Screen) -> List<Asset> 
 
   tagged = tag_assets(banner, pages)
   by_element = style_assets(pages, :by_element, banner.files)
+  prove every each in by_element {
+    every request in each.choice { is_called_for(request, banner, pages) }
+  }
+
   by_selector = asset.narrowed(style_assets(pages, :by_selector, banner.files), tagged + by_element)
+  prove every each in by_selector {
+    every request in each.choice { is_called_for(request, banner, pages) }
+  }
+
   stand_ins = lighter_by_selector(banner, tagged, by_element, by_selector, screen)
   distinct(tagged + asset.replaced(by_element, stand_ins))
 }
