@@ -59,7 +59,11 @@ pub fn loaded_by(
       entries.push(Entry {
         selector: declaration.selectors[position],
         property: declaration.property,
-        winners: winners.filter(at => is_matched[at]),
+        rivals: possible_winners(
+          rivals.map(rival => rival.0).filter(at => is_matched[at]),
+          contenders,
+        ),
+        winners: Set.of(winners),
       })
     }
   }
@@ -116,8 +120,9 @@ fn is_matched_in(matches: Matches, declaration: Declaration, is_fully_checked: B
   has_element or (is_fully_checked and not declaration.selectors.is_empty())
 }
 
-// What one selector may set a property to, on each element that it matches.
-data Entry { selector: read Selector, property: Str, winners: Contest }
+// What one selector may set a property to, on each element that it matches. A rival that isn't
+// among its winners is replaced by a rule that isn't matched, but it still beats other selectors.
+data Entry { selector: read Selector, property: Str, rivals: Contest, winners: Set<Size> }
 
 // Takes the entries for one property.
 fn contests_on_elements(
@@ -133,11 +138,12 @@ fn contests_on_elements(
   }
 
   ranks = entries.map(
-    entry => entry.winners.map(winner => (contenders[winner].weakness(entry.selector), winner))
+    entry => entry.rivals.map(rival => (contenders[rival].weakness(entry.selector), rival))
   )
-  Set.of(on_element.values()).map(rivals => {
-    ranked = rivals.flat_map(at => ranks[at]).sorted()
-    without_losers(Set.of(ranked.map(rival => rival.1)).keys(), contenders)
+  Set.of(on_element.values()).map(matching => {
+    ranked = matching.flat_map(at => ranks[at]).sorted()
+    without_losers(Set.of(ranked.map(each => each.1)).keys(), contenders)
+      .filter(rival => matching.any(at => entries[at].winners.has(rival)))
   })
 }
 

@@ -253,6 +253,10 @@ test "but it still competes under the same selector" {
   expect on_elements(`.b, a:hover{mask:url(old)} a:hover{mask:none} .b{mask:url(new)}`) == "new"
 }
 
+test "a rule that it replaces still beats the weaker ones" {
+  expect on_elements(`p{mask:url(old)} .b{mask:url(old)} .b, a:hover{mask:url(new)}`) == "new"
+}
+
 test "a value that rolls the cascade back may uncover a picture" {
   value = each("revert-layer", "var(--a, REVERT-LAYER)")
   css = "@layer\{p\{mask:url(old)}} .b\{mask:url(new)} #a p\{all:{value}}"
