@@ -234,6 +234,20 @@ test "only a style that's sure to apply replaces another selector's picture" {
   expect on_elements("p\{mask:url(old)} {stronger}") == "old"
 }
 
+test "a query with a mistake doesn't hide a picture under the query that was meant" {
+  (meant, written) = each(("(hover: none)", "hover: none"), ("(color >= 8)", "(color > = 8)"))
+  css = "@media {meant}\{p\{mask:url(old)}} @media {written}\{.b\{mask:url(new)}}"
+  expect on_elements(css) == "old"
+}
+
+test "a page's security policy may block the style that would win" {
+  policy = `<meta http-equiv=Content-Security-Policy content="style-src 'self'">`
+  styled = `<link rel=stylesheet href=old.css><p style='mask:url(new)'>`
+  expect charged(policy + styled) == "old new"
+  expect charged("{policy}<iframe srcdoc=\"{styled}\"></iframe>") == "old new"
+  expect charged(policy.replace("style-src", "script-src") + styled) == "new"
+}
+
 test "a rule that isn't matched is charged, and replaces no other selector's picture" {
   rule = each(
     `.b:hover{$}`,
