@@ -75,7 +75,7 @@ Any other rule is counted by its selector: its picture is charged unless a rule 
 - has a combinator, and matches a part of an SVG that a `<use>` could copy.
 - has a name that isn't ASCII, and matches nothing.
 
-All of a page's styles are counted that way if they have `revert-layer`, or if it's uncertain how a browser nests the page's elements:
+All of a page's styles are counted that way if they have `revert-layer`, if a `<meta>` sets a security policy for styles, or if it's uncertain how a browser nests the page's elements:
 - An end tag is stray or out of order, or is left out before the end of the page, as in `<li>a<li>b`.
 - A browser would move, drop or close an element, as with a `<div>` in a `<p>` or straight in a `<table>`, a link in a link, an `<img>` in the head's `<noscript>` or a second `<body>`.
 - The page has MathML, a `<frameset>`, an SVG animation of a class, elements over 500 deep, or markup that leaves it partly checked. Or it's XML, with names in another case than HTML's or SVG's.

@@ -208,13 +208,16 @@ fn question_in(nodes: [Node]) -> Condition {
   :question(if is_about_size { :page } else { :browser }, text)
 }
 
+// It isn't the question that the same words would ask if they were written properly.
+fn mistake_in(nodes: [Node]) -> Condition { question_in([Node.flaw] + nodes) }
+
 // A medium, such as screen, can only come first, and only `and` can follow it.
 fn read_query(nodes: [Node]) -> Condition {
   first = nodes.first() else return question_in(nodes)
   rest = if first.is_keyword("not") or first.is_keyword("only") { nodes[1..] } else { nodes }
   [:word(name), ..] = rest else return read_condition(nodes)
-  medium = read_medium(name) else return question_in(nodes)
-  if not is_joined_by(rest, "and") { return question_in(nodes) }
+  medium = read_medium(name) else return mistake_in(nodes)
+  if not is_joined_by(rest, "and") { return mistake_in(nodes) }
 
   whole = Condition.all_of([medium] + read_groups(rest))
   if first.is_keyword("not") { :none_of([whole]) } else { whole }
@@ -258,7 +261,7 @@ fn read_groups(nodes: [Node]) -> List<Condition> {
 fn read_group(inner: [Node]) -> Condition {
   nodes = css_syntax.without_spaces(inner)
   if nodes.any(each => each is :call("", _)) { return read_condition(nodes) }
-  if has_split_sign(inner) { return question_in(nodes) }
+  if has_split_sign(inner) { return mistake_in(nodes) }
 
   text = css_syntax.spelling(nodes).lower_ascii()
   match text.cut(':') {

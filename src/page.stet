@@ -29,7 +29,7 @@ pub data Page {
   shadow_styles: List<List<Rule>> = [],  // each shadow tree's styles compete only among themselves
   links: List<Target> = [],              // these don't load with the page
   icons: List<Target> = [],              // a browser doesn't fetch these for a frame
-  tree: Tree? = none,                    // unless it's uncertain how a browser nests the elements
+  tree: Tree? = none,                    // if selectors can be matched against it
   declared_size: Dimensions? = none,
   doubts: List<Doubt> = [],
 }
@@ -41,6 +41,7 @@ pub fn Page.cascades(self) -> List<[Rule]> {
 // Returns the page, and then the pages that are written inside its frames' srcdoc attributes.
 pub fn read(source: Str, base: Base, is_xml: Bool = false) -> List<Page> {
   var pages = List<Page>(), waiting: List<(Text, Base)> = [(source, base)]
+  var has_style_policy = false  // A srcdoc page inherits it.
   while waiting.pop() is some((next_source, next_base)) {
     written_as: nesting.Source = if not pages.is_empty() {
       :srcdoc
@@ -65,7 +66,8 @@ pub fn read(source: Str, base: Base, is_xml: Bool = false) -> List<Page> {
 
     reader.close_player()
     while not reader.templates.is_empty() { reader.close_template() }
-    reader.page.tree = (take reader.builder).finish()
+    if reader.has_style_policy { has_style_policy = true }
+    if not has_style_policy { reader.page.tree = (take reader.builder).finish() }
     waiting.append(take reader.inline_frames)
     pages.push(take reader.page)
   }
@@ -78,6 +80,7 @@ type Reader {
   builder: Builder,
   has_base_tag: Bool = false,
   is_past_head: Bool = false,
+  has_style_policy: Bool = false,  // it may block some styles, so that others win
   page: Page = Page {},
   inline_frames: List<(Text, Base)> = [],
   picture_sources: List<Offer>? = none,  // from a <picture> up to its <img>
@@ -345,6 +348,11 @@ fn Reader.read_meta(edit self, tag: Tag) {
   content = tag.get("content") else return
   if word(tag, "name") == "ad.size" and @page.declared_size is none {
     @read_ad_size(content.lower_ascii())
+  }
+
+  if word(tag, "http-equiv") == "content-security-policy"
+      and ["default-src", "style-src"].any(name => word(tag, "content").contains(name)) {
+    @has_style_policy = true
   }
 
   // The next page loads without a click, so it's charged as a frame.
