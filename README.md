@@ -84,10 +84,10 @@ All of a page's styles are counted that way if they have `revert-layer`, if a `<
 **Proved,** for the references that were found and the styles that the cascade left:
 - A placement refuses a banner exactly when its size, weight, requests, hosts, kinds of content or broken references break that placement's limits, on any of its densities. That includes adding up the bytes, matching a host, and deciding that a reference is broken or of a forbidden kind.
 - A banner that isn't refused is called eligible exactly when no script, outside address, unread part or doubtful markup was found in it.
-- A screen is charged for the first page. For each thing that it or its frames may request, it's charged for one of the alternatives, and it's charged for nothing that the shown pages don't offer.
+- A screen is charged for the first page. For each thing that it or its frames may request, it's charged for one of the alternatives. For an element's style, that may instead be an alternative under a selector that has one of its files. It's charged for nothing that the shown pages' tags and winning styles don't offer.
 - A file is charged at most once, only if it's in the folder's list, and at its size there.
 - Given how each single comparison comes out, a condition that's called true or false for a screen is so for every visitor, whatever their other settings. No source that a visitor would take is left out of the alternatives, and none is kept if its condition is false or an earlier one's is true. A `srcset` gives one file for each width that's known.
-- Two pictures with alternatives share a choice only if they have the same files under the same unsettled conditions. Two alternatives for one picture are only both charged to a screen if something else may load one of them, or if their page is counted as being in several frames.
+- Unless they're counted by selector in that way, two pictures with alternatives share a choice only if they have the same files under the same unsettled conditions. Two alternatives for one picture are only both charged to a screen if something else may load one of them, or if their page is counted as being in several frames.
 - A file is called unused exactly when it isn't the first page, and no reference or link to it was found.
 
 The proofs cover runs that finish, and don't rule out a panic.
@@ -95,10 +95,11 @@ The proofs cover runs that finish, and don't rule out a panic.
 **Checked on every run:** a path that's read has no `..` in it, and is opened below the banner's folder without following links. Python can't reach the banner's files or the network.
 
 **Only tested:**
-- Reading HTML and CSS: finding the references, their kinds, their conditions, the scripts and the doubtful markup, and resolving an address to one file or host. So is gathering those references into the one list that hosts, kinds, broken references and unused files are judged by.
-- The cascade, and which styles a browser is sure to accept.
+- Reading HTML and CSS: finding the references, their kinds, their conditions, the scripts and the doubtful markup, and resolving an address to one file or host, or a variable's to its users' files. So is gathering those references into the one list that hosts, kinds, broken references and unused files are judged by.
+- Building a page's tree, matching selectors, the cascade, and which styles a browser is sure to accept.
+- That no visitor loads more than is charged, and that matching selectors never makes a load heavier.
 - Comparing a screen's size or density with a number in a media query, which density a `srcset` takes, whether a condition has the same answer in another element or frame, that only framed pages are shown, how many times each is, and how many alternatives a repeated page is charged for.
 - That the alternatives which are charged make the heaviest load. This is compared with trying every choice.
 - The savings and the report's text.
 
-The HTML tags and their attributes are compared with a second tokenizer's, and have to be the same unless the banner is marked as partly checked. Generated banners, with stylesheets, frames, dark mode, scripts, outside addresses and broken references, are compared with a model of a browser as far as their verdicts. No visit may load more than is charged, and where the screen settles everything, the two have to be equal. Nothing has been compared with a real browser.
+The HTML tags and their attributes are compared with a second tokenizer's, and have to be the same unless the banner is marked as partly checked. Generated banners, with stylesheets, frames, dark mode, scripts, outside addresses and broken references, are compared with a model of a browser as far as their verdicts. No visit may load more than is charged, and where the screen settles everything, the two have to be equal. Generated elements and selectors are compared with another model in the same way, and a picture that wins for no visitor mustn't be charged. The trees are only compared with examples written from the HTML standard. Nothing has been compared with a real browser.
