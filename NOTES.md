@@ -1,14 +1,19 @@
 # Notes
 
+## Open questions
+- Is a stylesheet that a script names one of "the same page's styles"? It's taken not to be. So a picture that's both named and in such a sheet is charged on every screen, which is the heavier reading.
+- Is a listed outside address that ends in .html a "named HTML page"? It's taken not to be, since the team weighed it as something that loads. It's charged, and judged as a frame.
+
 ## Rules that must always hold
 1. A banner is never called eligible for a placement whose limits it breaks on any of that placement's screens, and never refused by one whose limits it meets when it's counted as below.
-2. A file counts once, however often and by whatever spelling it's referred to.
-3. A screen is charged for just one of a picture's alternatives.
-4. Nothing outside the banner's folder is read or counted, whatever its paths and links say.
+2. A file or an address counts once, however often, by whatever spelling and by whatever way it's reached.
+3. A screen is charged for just one of a picture's alternatives, unless something else loads another.
+4. Nothing outside the banner's folder is read or counted, whatever its paths, links and scripts say, and nothing is fetched.
 5. A banner with scripts that could run is always marked as only partly checked, and its scripts never run.
 6. A file that the banner's pages or styles can load is never listed as unused. If only part of the banner was checked, the list carries a warning.
 7. In a fully checked banner, no visitor loads more than their screen is charged for, counting each file once.
 8. Matching selectors never gives a screen more bytes or requests than counting every rule by its selector would.
+9. What scripts name and what the weights give only ever add: no screen has fewer bytes or requests than it would without either or both.
 
 ## Other rules
 What's charged:
@@ -25,21 +30,29 @@ What's charged:
 - Selectors are matched against each page's elements as delivered, with or without scripts, within the limits that README.md gives. For each element and property the winner is the browser's: `!important` first, then a `style` attribute, then specificity, then order. A picture that wins on any element is charged, and one that loses on every element that it matches isn't.
 - A rule that matches nothing isn't charged, unless the banner is only partly checked. Then it's counted by its selector. A list of selectors matches nothing only if none of them matches on that page.
 - A rule that's counted by its selector is charged whatever the page holds. It only replaces, or is replaced by, a declaration that has the same selector and property.
-- Where an unsettled condition decides the winners, each element takes its own worst case, and elements with the same possible winners share one. If that comes to more than counting the same pictures by their selectors, they're counted that way, without those that win nowhere.
+- Where an unsettled condition decides the winners, each element takes its own worst case, and elements with the same possible winners share one. If that comes to more than counting the same pictures by their selectors, they're counted that way, without those that win nowhere. So they are if it comes to less than was charged without the scripts' names or the weights.
 - `none` is the only value without a picture that replaces one.
 - Hidden elements are matched like any other, including the head and what's in a `<noscript>` or a `<template>`. So is a `::before` or `::after` with no content. Every `@font-face`, keyframe and attribute such as `background` or SVG's `fill` is charged.
 - A style that a browser may drop, or that can't be verified, never replaces a picture, and is charged as an alternative to it. That covers an `@import` after other rules, a rule after a stray semicolon, a list with an unusual selector, a media query with a mistake or an old prefix, and a value that isn't in a common form, such as one with a typing mistake, a gradient or `var()`.
 - Pictures in `@container`, `@scope`, `@starting-style`, a sheet with `@namespace` or a shadow tree's styles are charged as well as those outside, since they may be on other elements or at another moment.
-- A variable's picture is looked for from the folder of each page or stylesheet that uses it, directly or through other variables, and each file that's found is charged. Only if none of them has it is it looked for from where it's set. A use counts if some page has both it and the variable among its styles.
+- A variable's picture is looked for from the folder of each page or stylesheet that uses it, directly or through other variables, and each file that's found is charged. Only if none of them has it is it looked for from where it's set. A use counts if some page has both it and the variable among its styles. A use that's only reached through a script adds its file, and takes away none that's charged without it.
 - A stylesheet is charged on every screen, and its pictures only where its media query may hold.
 - Lazy pictures, preloads, whole videos, the contents of `<noscript>` and `<template>`, every picture that an SVG animation may show, and the page that a refresh or a prerender leads to are all charged.
 - Only the first picture in a `cursor` list is charged.
-- A `data:` address makes no request. An outside address makes one, of unknown weight.
+- A `data:` address makes no request. An outside address makes one, whose weight is unknown unless the weights list it.
 - An SVG that's shown as a picture loads nothing more. One in a frame, an object or a `<use>` is followed like a page.
 - Icons, and pages of the banner that a link leads to, are in use but aren't charged. An icon isn't opened.
 
+What scripts name:
+- A script file is read if a tag loads or preloads it as a script, whatever its extension. The text of a `<script>` that has a `src` never runs, and isn't read.
+- A page's `<base>` holds for all its scripts, even those before it.
+- A file in the script's folder comes before a listed address that the name has on the page.
+- Pictures are alternatives across all of one page's scripts, and the first that's named wins a tie, as between `a.png` and `a@1x.png`. Listed addresses are alternatives only if their queries are the same.
+- A link or an icon doesn't decide where a picture loads, so naming its file charges it. A name without a known extension is a picture if its page uses it as one.
+- A named stylesheet is matched against the page's elements. Its rules compete only with its own and those that it imports.
+
 What's refused:
-- Hosts, forbidden content and broken references are judged on the whole banner, including linked pages, alternatives that no screen takes, and styles that lose or match nothing. Their files aren't listed as unused.
+- Hosts, forbidden content and broken references are judged on the whole banner, including linked pages, alternatives that no screen takes, and styles that lose or match nothing. Their files aren't listed as unused. That goes for what a linked page's scripts name, and for the `loads` of any address that the banner refers to.
 - Every placement refuses a banner with a broken reference: a missing file, a symbolic link, an address that can't be loaded, or a path that leaves the folder. Names are case-sensitive. A path that starts with `/` leaves the folder, and so does one that climbs out and comes back.
 - In a path, a `%` without two hexadecimal digits after it stands for itself, and the name's other escapes are still decoded.
 - An `<iframe>` is a frame even if it has no address.
@@ -50,6 +63,7 @@ What's refused:
 What's only partly checked:
 - Scripts include `on…` attributes and `javascript:` addresses, but not JSON in a `<script>`.
 - A script that nothing refers to doesn't make a banner partly checked, and is listed as unused. Nor does one in an SVG that's only shown as a picture.
+- A stylesheet or a page that a script names is checked like any other, so its own outside addresses, scripts and broken references are reported.
 - Outside addresses, pages and stylesheets in `data:` addresses, framed or `<use>`d files that aren't pages, a tag or a comment that never ends, and a tag that a browser may split differently, such as one with `==` or a no-break space, also leave a banner partly checked.
 - After MathML, a `<select>`, a `<frameset>`, or inline SVG that holds HTML or has an unclosed tag, a `<` in the text of an element such as `<style>` leaves a banner partly checked.
 - A banner is partly checked if it has an `image-set` with `var()` or `calc()` in it, or a variable with a picture that's used in another folder than it's set in, or is passed on to another variable.
