@@ -60,6 +60,13 @@ pub fn Base.resolve(self, written: Str) -> Target {
   }
 }
 
+// Returns none unless it's a whole address that begins with http or https.
+pub fn read_web_address(written: Str) -> Outside? {
+  address = clean(written)
+  :outside(outside) = resolve_absolute(try scheme_of(address), address, written) else return none
+  outside
+}
+
 const controls_and_space = ascii_set_where(c => c <= ' ')
 
 // Drops what browsers ignore, including the fragment, and reads a path's backslashes as slashes.
