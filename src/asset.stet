@@ -1,6 +1,6 @@
 // One thing that a screen loads, such as a picture, and what chooses among its alternatives.
 import ./address { FilePath, Target }
-import ./banner { Files }
+import ./banner { Banner }
 import ./load { Choice, Request }
 import ./offer { Offer }
 import ./screen { Screen }
@@ -18,31 +18,35 @@ pub type Chooser = browser | page(PageId) | element(PageId, item: Size)
 // enough: one picture may take the first of them in dark mode, and another the second.
 pub data Asset { choice: Choice, open_offers: List<Offer> = [], chooser: Chooser = :browser }
 
-pub spec fn needs_request(target: Target, files: Files) -> Bool {
-  target is :outside(_) or (target is :file(path) and files.has(path))
+pub spec fn needs_request(target: Target, banner: Banner) -> Bool {
+  target is :outside(_) or (target is :file(path) and banner.files.has(path))
 }
 
 pub spec fn asks_for(request: Request, target: Target) -> Bool {
   match request {
     :file(path, _) => target is :file(wanted) and wanted == path
-    :outside(address) => target is :outside(wanted) and wanted.address == address
+    :outside(address, _) => target is :outside(wanted) and wanted.address == address
   }
 }
 
-// A request for a file is for one that the folder has, at its size there.
-pub spec fn is_true_to(request: Request, files: Files) -> Bool {
-  if request is :file(path, size) { files.get(path) == size } else { true }
+// A request for a file is for one that the folder has, at its size there. One for an address has
+// its listed weight, or none if it isn't listed.
+pub spec fn is_true_to(request: Request, banner: Banner) -> Bool {
+  match request {
+    :file(path, size) => banner.files.get(path) == size
+    :outside(address, bytes) => banner.weights.get(address)?.bytes == bytes
+  }
 }
 
 // Whether a choice has just those of these targets that need a request.
-pub spec fn is_choice_of(choice: [Request], targets: [Target], files: Files) -> Bool {
+pub spec fn is_choice_of(choice: [Request], targets: [Target], banner: Banner) -> Bool {
   (every target in targets {
-    if needs_request(target, files) {
+    if needs_request(target, banner) {
       any request in choice { asks_for(request, target) }
     }
   })
     and every request in choice {
-      is_true_to(request, files) and any target in targets { asks_for(request, target) }
+      is_true_to(request, banner) and any target in targets { asks_for(request, target) }
     }
 }
 
@@ -51,11 +55,11 @@ pub spec fn is_choice_of(choice: [Request], targets: [Target], files: Files) -> 
 pub spec fn stands_for(
   asset: Asset,
   offers: [Offer],
-  files: Files,
+  banner: Banner,
   screen: Screen,
   page: PageId,
 ) -> Bool {
-  is_choice_of(asset.choice, offer.possible_targets(offers, screen), files)
+  is_choice_of(asset.choice, offer.possible_targets(offers, screen), banner)
     and (asset.choice.size == 1
       or (asset.open_offers == offer.left_open(offers, screen) and is_chosen_in(asset, page)))
 }
@@ -67,16 +71,22 @@ spec fn is_chosen_in(asset: Asset, page: PageId) -> Bool {
   }
 }
 
-pub spec fn any_needs_request(targets: [Target], files: Files) -> Bool {
-  any target in targets { needs_request(target, files) }
+pub spec fn any_needs_request(targets: [Target], banner: Banner) -> Bool {
+  any target in targets { needs_request(target, banner) }
 }
 
 // Returns none if nothing that the screen might take needs a request.
-pub fn Asset.of(offers: [Offer], files: Files, screen: Screen, page: PageId, item: Size) -> Asset? {
-  claim (result is not none) == any_needs_request(offer.possible_targets(offers, screen), files)
-  claim if result is some(asset) { stands_for(asset, offers, files, screen, page) }
+pub fn Asset.of(
+  offers: [Offer],
+  banner: Banner,
+  screen: Screen,
+  page: PageId,
+  item: Size,
+) -> Asset? {
+  claim (result is not none) == any_needs_request(offer.possible_targets(offers, screen), banner)
+  claim if result is some(asset) { stands_for(asset, offers, banner, screen, page) }
 
-  choice = try Choice.of(requests_for(offer.possible_targets(offers, screen), files))
+  choice = try Choice.of(requests_for(offer.possible_targets(offers, screen), banner))
   if choice.size == 1 { return Asset { choice } }
 
   open_offers = offer.left_open(offers, screen)
@@ -89,20 +99,20 @@ pub fn Asset.of(offers: [Offer], files: Files, screen: Screen, page: PageId, ite
   Asset { choice, open_offers, chooser }
 }
 
-fn requests_for(targets: [Target], files: Files) -> List<Request> {
-  claim is_choice_of(result, targets, files)
+fn requests_for(targets: [Target], banner: Banner) -> List<Request> {
+  claim is_choice_of(result, targets, banner)
 
-  var requests = targets.filter_map(target => request_for(target, files))
+  var requests = targets.filter_map(target => request_for(target, banner))
   requests.sort_by(request => request.name())
   requests.dedup()
   requests
 }
 
 // A broken reference has no weight to charge, and gets the banner refused anyway.
-fn request_for(target: Target, files: Files) -> Request? {
+fn request_for(target: Target, banner: Banner) -> Request? {
   match target {
-    :file(path) => :file(path, try files.get(path))
-    :outside(outside) => :outside(outside.address)
+    :file(path) => :file(path, try banner.files.get(path))
+    :outside(outside) => :outside(outside.address, banner.weights.get(outside.address)?.bytes)
     :embedded | :script | :nothing | :unknown | :escapes(_) | :invalid(_) => none
   }
 }

@@ -8,6 +8,7 @@ import ./page { Page }
 import ./screen { Dimensions }
 import ./stylesheet { Effect, Rule, Use }
 import ./variables
+import ./weights { Weights }
 
 // The size in bytes of each regular file in the folder.
 pub type Files = Map<FilePath, Size>
@@ -18,6 +19,7 @@ pub data Mention { source: FilePath, kind: Kind, target: Target }
 pub data Banner {
   entry: FilePath,
   files: Files,
+  weights: Weights,
   pages: Map<FilePath, List<Page>> = Map(),  // each is followed by those in its srcdoc attributes
   sheets: Map<FilePath, List<Rule>> = Map(),
   mentions: Set<Mention> = Set(),
@@ -32,13 +34,14 @@ type Document = page(FilePath) | sheet(FilePath)
 pub fn read<E>(
   take entry: FilePath,
   take files: Files,
+  take weights: Weights,
   read_file: fn(FilePath) -> List<u8> fails E,
 ) -> Banner {
   if not files.has(entry) {
     fail Unreadable { path: entry, reason: "the folder has no such page" }
   }
 
-  var banner = Banner { entry, files }, found = Set.of([Document.page(entry)]), done = 0
+  var banner = Banner { entry, files, weights }, found = Set.of([Document.page(entry)]), done = 0
   while done < found.size {
     match found.key_at(done) {
       :page(path) => banner.add_page(path, read_file(path), edit found)

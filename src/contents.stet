@@ -1,6 +1,6 @@
 // What a banner has on any screen: its kinds of content, its broken references, what couldn't be
 // checked, and what it never uses.
-import ./address { FilePath, Target }
+import ./address { FilePath, Outside, Target }
 import ./banner { Banner, Mention }
 import ./kind { Kind }
 import ./page { Doubt }
@@ -69,13 +69,17 @@ pub fn has_faults(banner: Banner) -> Bool {
 pub type Gap =
   | script
   | outside(Text)     // this address wasn't fetched
+  | weighed(Text)     // nor was this one, though the weights list it
   | framed(FilePath)  // a frame shows this file, which isn't a page
   | embedded          // a page or a stylesheet in a data: address
   | unknown_address
   | doubt(Doubt)
 
 pub fn gap_in(banner: Banner, mention: Mention) -> Gap? {
-  if mention.target is :outside(outside) { return :outside(outside.address) }
+  if mention.target is :outside(Outside { address, .. }) {
+    return if banner.weights.has(address) { :weighed(address) } else { :outside(address) }
+  }
+
   if is_script(mention) { return :script }
 
   match mention.target {

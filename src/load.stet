@@ -2,17 +2,17 @@
 import graph { UnionFind }
 import ./address { FilePath }
 
-// The weight of something on another server isn't known.
-pub type Request = file(FilePath, Size) | outside(Text)
+// The weight of something on another server is only known if the weights list it.
+pub type Request = file(FilePath, Size) | outside(Text, Size?)
 
 pub fn Request.bytes(self) -> Size {
-  if self is :file(_, bytes) { bytes } else { 0 }
+  if self is :file(_, bytes) | :outside(_, some(bytes)) { bytes } else { 0 }
 }
 
 pub fn Request.name(self) -> Str {
   match self {
     :file(path, _) => path
-    :outside(address) => address
+    :outside(address, _) => address
   }
 }
 
@@ -25,11 +25,11 @@ pub type Load { pub readonly requests: List<Request> = [] }
     every j in 0..i { @requests[i] != @requests[j] }
   }
 
-// The sizes of the requested files, added up exactly.
+// The known weights of the requests, added up exactly.
 pub spec fn weight_of(requests: [Request]) -> Int {
   requests.sum(request => match request {
-    :file(_, size) => size
-    :outside(_) => 0
+    :file(_, size) | :outside(_, some(size)) => size
+    :outside(_, none) => 0
   })
 }
 

@@ -9,18 +9,23 @@ import ./placement
 import ./report
 import ./savings
 import ./verdict { Verdict }
+import ./weights { Weights }
 
 // Traces what an HTML banner loads, and says which placements' limits it meets.
 data Options {
   banner: cli.File,
   limits: cli.File,               // the publishers' placements, as JSON
+  weights: cli.File?,             // what outside addresses weigh, as JSON
   page: PageName = "index.html",  // the banner's first page, in its folder
 }
 
 type PageName = Text where address.is_file_path(it), "must be a path inside the banner's folder"
 
 Options is cli.Cli {
-  banner as "FOLDER", limits as "-l --limits FILE", page as "--page NAME"
+  banner as "FOLDER",
+  limits as "-l --limits FILE",
+  weights as "--weights FILE",
+  page as "--page NAME"
 }
 
 fn exit_code(verdicts: [Verdict]) -> u8 {
@@ -32,10 +37,15 @@ fn exit_code(verdicts: [Verdict]) -> u8 {
   if verdicts.any(each => each is :partly_checked) { 3 } else { 1 }
 }
 
+fn read_weights(file: cli.File?) -> Weights {
+  if file is some(given) { weights.read(io.read(given.path())) } else { Map() }
+}
+
 fn run(options: Options) -> u8 {
   placements = placement.read(io.read(options.limits.path()))
+  measured = read_weights(options.weights)
   source = BannerFolder.open(options.banner.path())
-  traced = banner.read(FilePath(options.page), source.files(), path => source.read(path))
+  traced = banner.read(FilePath(options.page), source.files(), measured, path => source.read(path))
   inspection = verdict.inspect(traced, placements)
   possible_savings = savings.find(traced, inspection.loads, path => source.read(path))
   io.write_stdout(report.write(traced, placements, inspection, possible_savings))
@@ -48,6 +58,10 @@ fn main() -> u8 {
     message = match e {
       io.Error(error) => error.unquoted()
       json.Error(error) => "{options.limits.text()}: {error}"
+      weights.Invalid(error) => {
+        file = options.weights else panic("only a weights file can be invalid")
+        "{file.text()}: {error.reason}"
+      }
       banner.Unreadable(file) => "{file.path}: {file.reason}"
     }
 

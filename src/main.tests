@@ -269,3 +269,34 @@ test "a name with a percent sign is one file, however it's written" with scenari
     expect pictures_in(run) == "50% off.png 100 100, now 70%.png 60 60" and run.exit_code == 0
   })
 }
+
+test "a listed address counts in the load and the savings, but not in the folder" with scenarios {
+  with_banner(`<img src=//a.test/1.png srcset="//a.test/2.png 2x">`, () => {
+    write_file("weights.json", `{"addresses": [{"address": "https://a.test/2.png", "bytes": 250}]}`)
+    run = run_command("ad -l limits.json --weights weights.json")
+    expect rows_of(run, "Banner").ends_with("4 files, 1,501 bytes")
+    expect rows_of(run, "Only partly checked")
+      == "index.html refers to https://a.test/2.png, which was weighed but not fetched, "
+        + "index.html refers to https://a.test/1.png, which wasn't fetched or weighed"
+    expect pictures_in(run) == "https://a.test/1.png ? -, https://a.test/2.png - 250"
+    expect rows_of(run, "Why").contains("Daily Side 50 bytes too heavy at 2x")
+    expect rows_of(run, "Largest")
+      .ends_with("250 bytes off the load give 2x screens the files for 1x")
+  })
+}
+
+test "weights that can't be used exit with 2, and their file is named" with scenarios {
+  twice = `
+    {"addresses": [{"address": "https://libs.example/player.js", "bytes": 25000},
+                   {"address": "https://LIBS.example:443/player.js", "bytes": 26000}]}
+    `
+  with_banner("<!doctype html><p>Sale</p>", () => {
+    arguments = "ad -l limits.json --weights weights.json"
+    expect error_from(arguments) == "banner-inspector: weights.json: no such file or folder\n"
+    write_file("weights.json", twice)
+    expect error_from(arguments)
+      == "banner-inspector: weights.json: https://libs.example/player.js is listed twice\n"
+    write_file("weights.json", "[")
+    expect error_from(arguments).starts_with("banner-inspector: weights.json: ")
+  })
+}

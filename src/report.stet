@@ -49,6 +49,7 @@ fn gap_row(source: FilePath, gap: Gap) -> List<Text> {
   reason = match gap {
     :script => "has a script, which wasn't run"
     :outside(address) => "refers to {address}, which wasn't fetched or weighed"
+    :weighed(address) => "refers to {address}, which was weighed but not fetched"
     :framed(path) => "frames {path}, which isn't a page"
     :embedded => "has a page or a stylesheet in a data: address, which wasn't read"
     :unknown_address =>
@@ -172,8 +173,8 @@ fn load_rows(loads: [Load]) -> Rows {
 
 fn weight_cell(request: Request) -> Text {
   match request {
-    :file(_, size) => size.with_commas()
-    :outside(_) => "?"
+    :file(_, size) | :outside(_, some(size)) => size.with_commas()
+    :outside(_, none) => "?"
   }
 }
 

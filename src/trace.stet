@@ -2,7 +2,7 @@
 import ./asset {
   Asset, View, any_needs_request, asks_for, is_part_of, is_true_to, shares_a_file, stands_for,
 }
-import ./banner { Banner, Files }
+import ./banner { Banner }
 import ./cascade { Account }
 import ./frames { ShownPage, pages_on }
 import ./load { Choice, Load, Request }
@@ -26,15 +26,15 @@ spec fn is_offered_in(request: Request, page: ShownPage) -> Bool {
 // has.
 spec fn is_called_for(request: Request, banner: Banner, pages: [ShownPage]) -> Bool {
   opaque
-  is_true_to(request, banner.files)
+  is_true_to(request, banner)
     and (asks_for(request, :file(banner.entry))
       or any page in pages { is_offered_in(request, page) })
 }
 
-spec fn charges_its_tags(charged: [Request], page: ShownPage, files: Files) -> Bool {
+spec fn charges_its_tags(charged: [Request], page: ShownPage, banner: Banner) -> Bool {
   opaque
   every offers in tag_offers(page) {
-    if any_needs_request(possible_targets(offers, page.screen), files) {
+    if any_needs_request(possible_targets(offers, page.screen), banner) {
       any request in charged { is_offered(request, offers, page.screen) }
     }
   }
@@ -45,11 +45,11 @@ spec fn charges_its_styles(
   charged: [Request],
   page: ShownPage,
   by_selector: [Asset],
-  files: Files,
+  banner: Banner,
 ) -> Bool {
   opaque
   every offers in page.styled.by_element {
-    if any_needs_request(possible_targets(offers, page.screen), files) {
+    if any_needs_request(possible_targets(offers, page.screen), banner) {
       any request in charged {
         is_offered(request, offers, page.screen) or any each in by_selector {
           each.choice.has(request)
@@ -63,13 +63,11 @@ spec fn charges_its_styles(
 pub fn load_on(banner: Banner, screen: Screen) -> Load {
   // The first page is charged, and so is an alternative for all that a shown page may request.
   claim any request in result.requests { asks_for(request, :file(banner.entry)) }
-  spec by_selector = style_assets(pages_on(banner, screen), :by_selector, banner.files)
-  claim every page in pages_on(banner, screen) {
-    charges_its_tags(result.requests, page, banner.files)
-  }
+  spec by_selector = style_assets(pages_on(banner, screen), :by_selector, banner)
+  claim every page in pages_on(banner, screen) { charges_its_tags(result.requests, page, banner) }
 
   claim every page in pages_on(banner, screen) {
-    charges_its_styles(result.requests, page, by_selector, banner.files)
+    charges_its_styles(result.requests, page, by_selector, banner)
   }
 
   // Nothing else is charged, and no file is charged twice.
@@ -97,13 +95,13 @@ pub fn load_on(banner: Banner, screen: Screen) -> Load {
     any request in each.choice { charged.requests.has(request) }
   }
 
-  proof tags_are_charged(tag_assets(banner, pages), pages, banner.files, charged.requests)
+  proof tags_are_charged(tag_assets(banner, pages), pages, banner, charged.requests)
   proof styles_are_charged(
-    style_assets(pages, :by_element, banner.files),
+    style_assets(pages, :by_element, banner),
     by_selector,
     assets,
     pages,
-    banner.files,
+    banner,
     charged.requests,
   )
   charged
@@ -111,7 +109,7 @@ pub fn load_on(banner: Banner, screen: Screen) -> Load {
 
 spec fn load_by_selector(banner: Banner, screen: Screen) -> Load {
   pages = pages_on(banner, screen)
-  assets = distinct(tag_assets(banner, pages) + style_assets(pages, :by_selector, banner.files))
+  assets = distinct(tag_assets(banner, pages) + style_assets(pages, :by_selector, banner))
   charge(assets, showings_on(banner, assets, screen))
 }
 
@@ -119,13 +117,13 @@ spec fn is_no_heavier(first: Load, second: Load) -> Bool {
   first.bytes() <= second.bytes() and first.requests.size <= second.requests.size
 }
 
-proof fn tags_are_charged(tagged: [Asset], pages: [ShownPage], files: Files, charged: [Request]) {
-  require every page in pages { covers(tagged, tag_offers(page), page, files) }
+proof fn tags_are_charged(tagged: [Asset], pages: [ShownPage], banner: Banner, charged: [Request]) {
+  require every page in pages { covers(tagged, tag_offers(page), page, banner) }
   require every each in tagged {
     any request in each.choice { charged.has(request) }
   }
 
-  claim every page in pages { charges_its_tags(charged, page, files) }
+  claim every page in pages { charges_its_tags(charged, page, banner) }
 }
 
 proof fn styles_are_charged(
@@ -133,16 +131,16 @@ proof fn styles_are_charged(
   by_selector: [Asset],
   assets: [Asset],
   pages: [ShownPage],
-  files: Files,
+  banner: Banner,
   charged: [Request],
 ) {
-  require every page in pages { covers(by_element, page.styled.by_element, page, files) }
+  require every page in pages { covers(by_element, page.styled.by_element, page, banner) }
   require every each in by_element { is_kept_or_replaced(each, assets, by_selector) }
   require every each in assets {
     any request in each.choice { charged.has(request) }
   }
 
-  claim every page in pages { charges_its_styles(charged, page, by_selector, files) }
+  claim every page in pages { charges_its_styles(charged, page, by_selector, banner) }
 }
 
 // Once a page is shown as often as an asset has alternatives, counting further changes nothing.
@@ -204,17 +202,18 @@ spec fn is_repeat(choice: [Request], assets: [Asset], showings: Map<View, Int>) 
 }
 
 // Whether each thing that may need a request has an asset, with the same files and open conditions.
-spec fn covers(assets: [Asset], things: [List<Offer>], page: ShownPage, files: Files) -> Bool {
+spec fn covers(assets: [Asset], things: [List<Offer>], page: ShownPage, banner: Banner) -> Bool {
   every offers in things {
-    if any_needs_request(possible_targets(offers, page.screen), files) {
-      any each in assets { stands_for(each, offers, files, page.screen, page.id) }
+    if any_needs_request(possible_targets(offers, page.screen), banner) {
+      any each in assets { stands_for(each, offers, banner, page.screen, page.id) }
     }
   }
 }
 
-spec fn is_from(asset: Asset, things: [List<Offer>], page: ShownPage, files: Files) -> Bool {
+spec fn is_from(asset: Asset, things: [List<Offer>], page: ShownPage, banner: Banner) -> Bool {
   every request in asset.choice {
-    is_true_to(request, files) and any offers in things { is_offered(request, offers, page.screen) }
+    is_true_to(request, banner)
+      and any offers in things { is_offered(request, offers, page.screen) }
   }
 }
 
@@ -226,8 +225,8 @@ spec fn is_kept_or_replaced(asset: Asset, assets: [Asset], by_selector: [Asset])
 
 fn assets_of(banner: Banner, pages: [ShownPage], screen: Screen) -> List<Asset> {
   claim every each in tag_assets(banner, pages) { result.has(each) }
-  claim every each in style_assets(pages, :by_element, banner.files) {
-    is_kept_or_replaced(each, result, style_assets(pages, :by_selector, banner.files))
+  claim every each in style_assets(pages, :by_element, banner) {
+    is_kept_or_replaced(each, result, style_assets(pages, :by_selector, banner))
   }
 
   claim every each in result {
@@ -235,12 +234,12 @@ fn assets_of(banner: Banner, pages: [ShownPage], screen: Screen) -> List<Asset> 
   }
 
   tagged = tag_assets(banner, pages)
-  by_element = style_assets(pages, :by_element, banner.files)
+  by_element = style_assets(pages, :by_element, banner)
   prove every each in by_element {
     every request in each.choice { is_called_for(request, banner, pages) }
   }
 
-  by_selector = asset.narrowed(style_assets(pages, :by_selector, banner.files), tagged + by_element)
+  by_selector = asset.narrowed(style_assets(pages, :by_selector, banner), tagged + by_element)
   prove every each in by_selector {
     every request in each.choice { is_called_for(request, banner, pages) }
   }
@@ -276,50 +275,50 @@ fn distinct(assets: [Asset]) -> List<Asset> { Set.of(assets).into_list() }
 
 fn tag_assets(banner: Banner, pages: [ShownPage]) -> List<Asset> {
   claim any each in result { each.choice is [:file(path, _)] and path == banner.entry }
-  claim every page in pages { covers(result, tag_offers(page), page, banner.files) }
+  claim every page in pages { covers(result, tag_offers(page), page, banner) }
   claim every each in result {
     every request in each.choice { is_called_for(request, banner, pages) }
   }
 
   var assets = Set.of([Asset { choice: [:file(banner.entry, banner.files[banner.entry])] }])
-  for page in pages { assets.extend(tag_assets_in(page, banner.files)) }
+  for page in pages { assets.extend(tag_assets_in(page, banner)) }
   assets.into_list()
 }
 
-fn tag_assets_in(page: ShownPage, files: Files) -> List<Asset> {
-  claim covers(result, tag_offers(page), page, files)
-  claim every each in result { is_from(each, tag_offers(page), page, files) }
+fn tag_assets_in(page: ShownPage, banner: Banner) -> List<Asset> {
+  claim covers(result, tag_offers(page), page, banner)
+  claim every each in result { is_from(each, tag_offers(page), page, banner) }
 
   var assets = List<Asset>()
   for item, reference in page.references {
-    assets.push(Asset.of(reference.offers, files, page.screen, page.id, item) else continue)
+    assets.push(Asset.of(reference.offers, banner, page.screen, page.id, item) else continue)
   }
 
   assets
 }
 
-fn style_assets(pages: [ShownPage], account: Account, files: Files) -> List<Asset> {
-  claim every page in pages { covers(result, page.styled.get(account), page, files) }
+fn style_assets(pages: [ShownPage], account: Account, banner: Banner) -> List<Asset> {
+  claim every page in pages { covers(result, page.styled.get(account), page, banner) }
   claim every each in result {
-    any page in pages { is_from(each, page.styled.get(account), page, files) }
+    any page in pages { is_from(each, page.styled.get(account), page, banner) }
   }
 
   var assets = List<Asset>()
   for page in pages {
-    assets.append(style_assets_in(page, page.styled.get(account), files))
+    assets.append(style_assets_in(page, page.styled.get(account), banner))
   }
 
   assets
 }
 
-fn style_assets_in(page: ShownPage, styled: [List<Offer>], files: Files) -> List<Asset> {
-  claim covers(result, styled, page, files)
-  claim every each in result { is_from(each, styled, page, files) }
+fn style_assets_in(page: ShownPage, styled: [List<Offer>], banner: Banner) -> List<Asset> {
+  claim covers(result, styled, page, banner)
+  claim every each in result { is_from(each, styled, page, banner) }
 
   var assets = List<Asset>()
   for at, offers in styled {
     item = page.references.size + at
-    assets.push(Asset.of(offers, files, page.screen, page.id, item) else continue)
+    assets.push(Asset.of(offers, banner, page.screen, page.id, item) else continue)
   }
 
   assets

@@ -2,7 +2,7 @@ import ./browser { Visit }
 import ./contents
 import ./design { Art, Design, Item, Link, Query, Sheet, Style }
 import ./layout { Layout }
-import ./samples { banner_of }
+import ./samples { banner_of, weights_of }
 import ./screen { Density, Dimensions }
 import ./address { FilePath }
 
@@ -451,4 +451,21 @@ test "a fallback is charged if what's before it has a mistake" {
     `<div><picture><source srcset=light></div><img src=heavy>`,
   )
   expect reaches_heavy(source, "light")
+}
+
+// Names what loads at 1x apart from the first page, with the weight of each.
+fn with_weights(source: Str) -> Text {
+  weights = weights_of([("x/light", 10, ""), ("x/heavy", 900, "")])
+  sample = banner_of([("index.html", source)], [("a", 100)], weights)
+  load_on(sample, rectangle_at(1)).requests[1..]
+    .map(request => "{request.name().trim_prefix("https://")} {request.bytes()}")
+    .sorted()
+    .join(", ")
+}
+
+test with_weights {
+  `<img src=//x/light><img src="https://X:443/light#b">` => "x/light 10"
+  `<img src=//x/light?b><img src=http://x/light>`        => "http://x/light 0, x/light?b 0"
+  picture(dark, "//x/light", "a")                        => "a 100"
+  picture(dark, "//x/heavy", "a")                        => "x/heavy 900"
 }
