@@ -147,5 +147,7 @@ pub fn extension(path: Str) -> Text {
   if ending.has('/') { "" } else { ending.lower_ascii() }
 }
 
+pub fn Outside.extension(self) -> Text { extension(@address.cut('?').0) }
+
 pub fn is_page(path: FilePath) -> Bool { extension(path) is "htm" | "html" or is_xml(path) }
 pub fn is_xml(path: FilePath) -> Bool { extension(path) is "svg" | "xhtml" }

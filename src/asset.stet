@@ -4,6 +4,7 @@ import ./banner { Banner }
 import ./load { Choice, Request }
 import ./offer { Offer }
 import ./screen { Screen }
+import ./weights
 
 // A file that's shown as the banner itself, or in a frame.
 pub data View { path: FilePath, is_framed: Bool }
@@ -112,9 +113,25 @@ fn requests_for(targets: [Target], banner: Banner) -> List<Request> {
 fn request_for(target: Target, banner: Banner) -> Request? {
   match target {
     :file(path) => :file(path, try banner.files.get(path))
-    :outside(outside) => :outside(outside.address, banner.weights.get(outside.address)?.bytes)
+    :outside(outside) => request_at(outside.address, banner)
     :embedded | :script | :nothing | :unknown | :escapes(_) | :invalid(_) => none
   }
+}
+
+fn request_at(address: Str, banner: Banner) -> Request {
+  :outside(address, banner.weights.get(address)?.bytes)
+}
+
+// Returns all that the weights say is loaded by any of these assets' alternatives.
+pub fn loaded_in_turn(assets: [Asset], banner: Banner) -> List<Request> {
+  weights.loaded_by(banner.weights, addresses_in(assets))
+    .map(loaded => request_at(loaded.address, banner))
+}
+
+fn addresses_in(assets: [Asset]) -> List<Text> {
+  assets.flat_map(each => each.choice.filter_map(request => {
+    if request is :outside(address, _) { address } else { none }
+  }))
 }
 
 pub spec fn is_part_of(part: Asset, whole: Asset) -> Bool {

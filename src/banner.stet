@@ -14,7 +14,12 @@ import ./weights { Weights }
 pub type Files = Map<FilePath, Size>
 
 // One file's reference to something, whether or not any screen takes it.
-pub data Mention { source: FilePath, kind: Kind, target: Target }
+pub data Mention {
+  source: FilePath,
+  kind: Kind,
+  target: Target,
+  is_indirect: Bool = false,  // no tag or style has it, but an outside address loads it
+}
 
 pub data Banner {
   entry: FilePath,
@@ -55,6 +60,7 @@ pub fn read<E>(
   variables.resolve_where_used(edit banner)
   for document in found { banner.mentions.extend(banner.mentions_in(document)) }
   banner.mention_moved_variables()
+  banner.mention_loads()
   banner
 }
 
@@ -159,6 +165,22 @@ fn Banner.mention_moved_variables(edit self) {
         and bases.any(base => variable.effect != :resolved_from(base)) {
       @mentions.add(Mention { source, kind: :picture, target: :unknown })
     }
+  }
+}
+
+// No one file refers to these, so they're put down to the first page.
+fn Banner.mention_loads(edit self) {
+  addresses: List<Text> = @mentions.filter_map(mention => {
+    if mention.target is :outside(outside) { outside.address } else { none }
+  })
+
+  for loaded in weights.loaded_by(@weights, addresses) {
+    @mentions.add(Mention {
+      source: @entry,
+      kind: kind.by_extension(loaded.extension()),
+      target: :outside(loaded),
+      is_indirect: true,
+    })
   }
 }
 

@@ -116,10 +116,11 @@ pub fn is_fully_checked(banner: Banner) -> Bool {
     and banner.pages.all((_, pages) => pages.all(page => page.doubts.is_empty()))
 }
 
-// Returns each gap once, with the file that it's in.
+// Returns each gap once, with the file that it's in. What's only reached through a gap adds none.
 pub fn gaps(banner: Banner) -> List<(FilePath, Gap)> {
   var found = Set<(FilePath, Gap)>()
   for mention in banner.mentions {
+    if mention.is_indirect { continue }
     if gap_in(banner, mention) is some(gap) { found.add((mention.source, gap)) }
   }
 

@@ -1,5 +1,5 @@
 import ./design { Design }
-import ./samples { banner_of }
+import ./samples { banner_of, weights_of }
 
 fn page_of(source: Str) -> Banner {
   banner_of([("index.html", source)], [("a.png", 1), ("a.swf", 1)])
@@ -231,4 +231,20 @@ test "an SVG icon is only a picture, so it's in use and what's in it doesn't cou
     ("a.svg", `<svg onload="go()"><image href="gone"/></svg>`),
   ])
   expect is_fully_checked(sample) and not has_faults(sample) and unused_files(sample).is_empty()
+}
+
+test "what an address loads is judged by its host and its extension, and adds no gap" {
+  weights = weights_of([
+    ("a.test/a", 1, "b.test/b.JS?c.css"),
+    ("b.test/b.JS?c.css", 1, "c.test/c.woff2 c.test/"),
+    ("c.test/c.woff2", 1, ""),
+    ("c.test/", 1, ""),
+    ("shop.test/", 1, "shop.test/a.mp4"),
+    ("shop.test/a.mp4", 1, ""),
+  ])
+  page = `<a href=//shop.test><img src=data:, srcset="//a.test/a 9x"></a>`
+  sample = banner_of([("index.html", page)], weights: weights)
+  expect outside_hosts(sample).keys() == ["a.test", "b.test", "c.test"]
+  expect Kind.all.filter(kind => has_kind(sample, kind)) == [:script, :picture, :font, :other]
+  expect gaps(sample) == [("index.html", :weighed("https://a.test/a"))]
 }

@@ -300,3 +300,58 @@ test "weights that can't be used exit with 2, and their file is named" with scen
     expect error_from(arguments).starts_with("banner-inspector: weights.json: ")
   })
 }
+
+// Inspects a banner with these weights and limits. Unlike in `inspected`, no newlines are added.
+fn weighed(texts: [(Str, Str)], sizes: [(Str, Size)], entries: Str, fields: Str) -> CommandResult {
+  write_file("limits.json", one_placement.replace(`"max_bytes": MAX`, fields))
+  write_file("weights.json", `{"addresses": [` + entries + "]}")
+  for (path, text) in texts { write_file("ad/{path}", text) }
+  for (path, size) in sizes { write_file("ad/{path}", path.repeat(size).first_bytes(size)) }
+  run_command("ad --limits limits.json --weights weights.json")
+}
+
+test "an address is charged with all that it loads, even in a cycle" with scenarios {
+  page = `<!doctype html><link rel="stylesheet" href="https://fonts.example/css?family=Inter">`
+    + `<link rel="stylesheet" href="https://fonts.example/css?family=Lato">`
+  entries = `
+    {"address": "https://FONTS.example:443/css?family=Inter#top", "bytes": 900,
+     "loads": ["https://files.example/more.css", "https://files.example/inter.woff2"]},
+    {"address": "https://files.example/more.css", "bytes": 100,
+     "loads": ["https://files.example/inter.woff2", "https://fonts.example/css?family=Inter"]},
+    {"address": "https://files.example/inter.woff2", "bytes": 21000},
+    {"address": "https://other.example/lib.js", "bytes": 70000}
+    `
+  fields = `
+    "max_bytes": 22000, "allowed_hosts": ["fonts.example", "files.example"],
+    "max_folder_bytes": 500, "forbids": ["script"]
+    `
+  scenarios.run(main, autostart: false, () => {
+    run = weighed([("index.html", page)], [], entries, fields)
+    expect rows_of(run, "What loads")
+      .ends_with("Lato ? ?, index.html 152 152, Total bytes 22,152 22,152, Requests 5 5")
+    expect rows_of(run, "Why")
+      == "Daily Post Sidebar 152 bytes too heavy at 1x, Daily Post Sidebar 152 bytes too heavy at 2x"
+    expect not rows_of(run, "Only partly checked").contains("files.example") and run.exit_code == 1
+  })
+}
+
+test "what a lighter alternative loads is charged beside the heavier one" with scenarios {
+  source = `<picture><source media="(prefers-color-scheme: dark)" srcset="https://cdn.example/`
+  page = "<!doctype html>{source}"
+    + `dark.png"><img src="light.png"></picture>`
+    + source
+    + `badge.png"><img src="badge.png"></picture>`
+  entries = `
+    {"address": "https://cdn.example/dark.png", "bytes": 600},
+    {"address": "https://cdn.example/badge.png", "bytes": 10,
+     "loads": ["https://cdn.example/moved/badge.png"]},
+    {"address": "https://cdn.example/moved/badge.png", "bytes": 70}
+    `
+  fields = `"max_bytes": 1022, "allowed_hosts": ["cdn.example"]`
+  scenarios.run(main, autostart: false, () => {
+    run = weighed([("index.html", page)], [("light.png", 500), ("badge.png", 90)], entries, fields)
+    expect pictures_in(run)
+      == "badge.png 90 90, https://cdn.example/dark.png 600 600, https://cdn.example/moved/badge.png 70 70"
+    expect run.exit_code == 3
+  })
+}

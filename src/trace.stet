@@ -60,6 +60,11 @@ spec fn charges_its_styles(
   }
 }
 
+spec fn loaded_in_turn(banner: Banner, pages: [ShownPage]) -> [Request] {
+  asset.loaded_in_turn(tag_assets(banner, pages), banner)
+    + asset.loaded_in_turn(style_assets(pages, :by_element, banner), banner)
+}
+
 pub fn load_on(banner: Banner, screen: Screen) -> Load {
   // The first page is charged, and so is an alternative for all that a shown page may request.
   claim any request in result.requests { asks_for(request, :file(banner.entry)) }
@@ -70,9 +75,13 @@ pub fn load_on(banner: Banner, screen: Screen) -> Load {
     charges_its_styles(result.requests, page, by_selector, banner)
   }
 
+  // So is all that an address on offer loads, whichever alternative is charged.
+  spec in_turn = loaded_in_turn(banner, pages_on(banner, screen))
+  claim every request in in_turn { result.requests.has(request) }
+
   // Nothing else is charged, and no file is charged twice.
   claim every request in result.requests {
-    is_called_for(request, banner, pages_on(banner, screen))
+    is_called_for(request, banner, pages_on(banner, screen)) or in_turn.has(request)
   }
 
   claim every i in 0..result.requests.size {
@@ -109,7 +118,8 @@ pub fn load_on(banner: Banner, screen: Screen) -> Load {
 
 spec fn load_by_selector(banner: Banner, screen: Screen) -> Load {
   pages = pages_on(banner, screen)
-  assets = distinct(tag_assets(banner, pages) + style_assets(pages, :by_selector, banner))
+  (tagged, styled) = (tag_assets(banner, pages), style_assets(pages, :by_selector, banner))
+  assets = distinct(tagged + onward_assets(tagged, styled, banner) + styled)
   charge(assets, showings_on(banner, assets, screen))
 }
 
@@ -229,8 +239,14 @@ fn assets_of(banner: Banner, pages: [ShownPage], screen: Screen) -> List<Asset> 
     is_kept_or_replaced(each, result, style_assets(pages, :by_selector, banner))
   }
 
+  claim every request in loaded_in_turn(banner, pages) {
+    any each in result { each.choice == [request] }
+  }
+
   claim every each in result {
-    every request in each.choice { is_called_for(request, banner, pages) }
+    every request in each.choice {
+      is_called_for(request, banner, pages) or loaded_in_turn(banner, pages).has(request)
+    }
   }
 
   tagged = tag_assets(banner, pages)
@@ -244,15 +260,23 @@ fn assets_of(banner: Banner, pages: [ShownPage], screen: Screen) -> List<Asset> 
     every request in each.choice { is_called_for(request, banner, pages) }
   }
 
-  stand_ins = lighter_by_selector(banner, tagged, by_element, by_selector, screen)
-  distinct(tagged + asset.replaced(by_element, stand_ins))
+  onward = onward_assets(tagged, by_element, banner)
+  unstyled = tagged + onward
+  stand_ins = lighter_by_selector(banner, unstyled, by_element, by_selector, screen)
+  distinct(unstyled + asset.replaced(by_element, stand_ins))
+}
+
+// What an outside address loads has no alternatives.
+fn onward_assets(tagged: [Asset], styled: [Asset], banner: Banner) -> List<Asset> {
+  requests = asset.loaded_in_turn(tagged, banner) + asset.loaded_in_turn(styled, banner)
+  requests.map(request => Asset { choice: [request] })
 }
 
 // Elements that differ in one unsettled rule each take their own worst case, even among the
 // alternatives that they share, so their selectors may come to less. Returns those that do.
 fn lighter_by_selector(
   banner: Banner,
-  tagged: [Asset],
+  unstyled: [Asset],
   by_element: [Asset],
   by_selector: [Asset],
   screen: Screen,
@@ -262,7 +286,7 @@ fn lighter_by_selector(
   // Selectors without alternatives are charged for every file, which is never less.
   if by_selector == by_element or by_selector.all(each => each.choice.size == 1) { return [] }
 
-  (first, second) = (distinct(tagged + by_element), distinct(tagged + by_selector))
+  (first, second) = (distinct(unstyled + by_element), distinct(unstyled + by_selector))
   overcharged = load.heavier_parts(
     charge(first, showings_on(banner, first, screen)),
     charge(second, showings_on(banner, second, screen)),

@@ -455,7 +455,13 @@ test "a fallback is charged if what's before it has a mistake" {
 
 // Names what loads at 1x apart from the first page, with the weight of each.
 fn with_weights(source: Str) -> Text {
-  weights = weights_of([("x/light", 10, ""), ("x/heavy", 900, "")])
+  weights = weights_of([
+    ("x/light", 10, ""),
+    ("x/heavy", 900, ""),
+    ("x/moved", 1, "x/light"),
+    ("x/ping", 2, "x/pong"),
+    ("x/pong", 3, "x/ping x/moved"),
+  ])
   sample = banner_of([("index.html", source)], [("a", 100)], weights)
   load_on(sample, rectangle_at(1)).requests[1..]
     .map(request => "{request.name().trim_prefix("https://")} {request.bytes()}")
@@ -464,8 +470,13 @@ fn with_weights(source: Str) -> Text {
 }
 
 test with_weights {
-  `<img src=//x/light><img src="https://X:443/light#b">` => "x/light 10"
-  `<img src=//x/light?b><img src=http://x/light>`        => "http://x/light 0, x/light?b 0"
-  picture(dark, "//x/light", "a")                        => "a 100"
-  picture(dark, "//x/heavy", "a")                        => "x/heavy 900"
+  `<img src=//x/light><img src="https://X:443/light#b">`       => "x/light 10"
+  `<img src=//x/light?b><img src=http://x/light>`              => "http://x/light 0, x/light?b 0"
+  picture(dark, "//x/light", "a")                              => "a 100"
+  picture(dark, "//x/heavy", "a")                              => "x/heavy 900"
+  `<img src=//x/moved><img src=//x/light>`                     => "x/light 10, x/moved 1"
+  `<p style="mask:url(//x/ping)">`                             => "x/light 10, x/moved 1, x/ping 2, x/pong 3"
+  picture(dark, "//x/moved", "a")                              => "a 100, x/light 10"
+  `<img src=a srcset="//x/moved 2x">`                          => "a 100"
+  `<style>p{mask:url(//x/moved)}</style><p style="mask:none">` => ""
 }

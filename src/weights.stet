@@ -1,4 +1,5 @@
 // What the team has measured of outside addresses, as the weights file gives it.
+import graph
 import json { Json }
 import ./address { Outside }
 
@@ -44,4 +45,14 @@ pub fn read(source: [u8]) -> Weights {
 fn outside_at(written: Str) -> Outside {
   address.read_web_address(written)
     else fail Invalid { reason: "\"{written}\" isn't an http or https address" }
+}
+
+pub fn loads_of(weights: Weights, address: Str) -> List<Outside> {
+  if weights.get(address) is some(weight) { weight.loads } else { [] }
+}
+
+// Returns what these addresses load, and all that those load in turn.
+pub fn loaded_by(weights: Weights, addresses: [Text]) -> List<Outside> {
+  first = addresses.flat_map(address => loads_of(weights, address))
+  graph.reachable(first, loaded => loads_of(weights, loaded.address)).into_list()
 }
