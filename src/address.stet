@@ -16,7 +16,7 @@ pub type Target =
   | file(FilePath)
   | outside(Outside)
   | embedded       // a data: address, whose bytes are in the file that has it
-  | script         // a javascript: address
+  | script(Text)   // the source in a javascript: address
   | nothing        // an empty address, a place in the same page, or about:blank
   | unknown        // an address that only a browser could work out
   | escapes(Text)  // a path that leaves the banner's folder, as it was written
@@ -43,7 +43,7 @@ pub fn Base.moved_to(self, written: Str) -> Base {
   match @resolve(written) {
     :outside(outside) => :site(outside)
     :escapes(_) => :above_banner
-    :file(_) | :embedded | :script | :nothing | :unknown | :invalid(_) => self
+    :file(_) | :embedded | :script(_) | :nothing | :unknown | :invalid(_) => self
   }
 }
 
@@ -73,8 +73,11 @@ const controls_and_space = ascii_set_where(c => c <= ' ')
 fn clean(written: Str) -> Text {
   address = written.trim_chars(controls_and_space).cut('#').0
   (path, query) = address.cut('?')
-  whole = path.replace("\\", "/") + if query is some(text) { "?{text}" } else { "" }
-  whole.replace("\t", "").replace("\n", "").replace("\r", "")
+  on_one_line(path.replace("\\", "/") + if query is some(text) { "?{text}" } else { "" })
+}
+
+fn on_one_line(address: Str) -> Text {
+  address.replace("\t", "").replace("\n", "").replace("\r", "")
 }
 
 fn scheme_of(address: Str) -> Text? {
@@ -92,12 +95,17 @@ fn resolve_absolute(scheme: Str, address: Str, written: Str) -> Target {
   match scheme {
     "http" | "https" => on_web(scheme, address[scheme.size + 1..]) else :invalid(written)
     "data" => :embedded
-    "javascript" => :script
+    "javascript" => :script(source_in(written))
     "about" => :nothing
     "file" => :escapes(written)
     // A single letter is a drive on the designer's own machine, as in C:/art/logo.png.
     else => if scheme.size == 1 { :escapes(written) } else { :invalid(written) }
   }
+}
+
+// All that follows the scheme is run, including any #.
+fn source_in(written: Str) -> Text {
+  on_one_line(written[written.find_or_end(':') + 1..]).percent_decode_lenient().utf8_lossy()
 }
 
 // `rest` is what follows the scheme. Browsers accept any number of slashes before the host.

@@ -1,26 +1,27 @@
 fn from_sheet(written: Str) -> Target { Base.of_file("css/main.css").resolve(written) }
 
 test from_sheet {
-  "a.png"                   => :file("css/a.png")
-  " ./a.png?v=2#top\n"      => :file("css/a.png")
-  "..\\img\\a.png"          => :file("img/a.png")
-  "x/%2E%2e/a%20b.png"      => :file("css/a b.png")
-  "100%.png"                => :file("css/100%.png")
-  "50%%20off.png"           => :file("css/50% off.png")
-  "now%2070%.png"           => :file("css/now 70%.png")
-  "%2%41%g0%25%2541%"       => :file("css/%2A%g0%%41%")
-  "%ff.png"                 => :file("css/%ff.png")
-  "..%2F..%2F100%"          => :invalid("..%2F..%2F100%")
-  ""                        => :nothing
-  "#clip"                   => :nothing
-  "about:blank"             => :nothing
-  "DATA:image/png;base64,A" => :embedded
-  "Java\nScript:go()"       => :script
-  "img/"                    => :invalid("img/")
-  "..%2F..%2Fsecret"        => :invalid("..%2F..%2Fsecret")
-  "a%00.png"                => :invalid("a%00.png")
-  "ftp://a.test/a.png"      => :invalid("ftp://a.test/a.png")
-  "https://"                => :invalid("https://")
+  "a.png"                    => :file("css/a.png")
+  " ./a.png?v=2#top\n"       => :file("css/a.png")
+  "..\\img\\a.png"           => :file("img/a.png")
+  "x/%2E%2e/a%20b.png"       => :file("css/a b.png")
+  "100%.png"                 => :file("css/100%.png")
+  "50%%20off.png"            => :file("css/50% off.png")
+  "now%2070%.png"            => :file("css/now 70%.png")
+  "%2%41%g0%25%2541%"        => :file("css/%2A%g0%%41%")
+  "%ff.png"                  => :file("css/%ff.png")
+  "..%2F..%2F100%"           => :invalid("..%2F..%2F100%")
+  ""                         => :nothing
+  "#clip"                    => :nothing
+  "about:blank"              => :nothing
+  "DATA:image/png;base64,A"  => :embedded
+  "Java\nScript:go()"        => :script("go()")
+  `javascript:go(%27#a\/b')` => :script(`go('#a\/b')`)
+  "img/"                     => :invalid("img/")
+  "..%2F..%2Fsecret"         => :invalid("..%2F..%2Fsecret")
+  "a%00.png"                 => :invalid("a%00.png")
+  "ftp://a.test/a.png"       => :invalid("ftp://a.test/a.png")
+  "https://"                 => :invalid("https://")
 }
 
 test "a path that leaves the folder is caught, however it's spelled" {

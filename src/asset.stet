@@ -114,7 +114,7 @@ fn request_for(target: Target, banner: Banner) -> Request? {
   match target {
     :file(path) => :file(path, try banner.files.get(path))
     :outside(outside) => request_at(outside.address, banner)
-    :embedded | :script | :nothing | :unknown | :escapes(_) | :invalid(_) => none
+    :embedded | :script(_) | :nothing | :unknown | :escapes(_) | :invalid(_) => none
   }
 }
 

@@ -5,12 +5,12 @@ import ./banner { Banner, Mention }
 import ./kind { Kind }
 import ./page { Doubt }
 
-fn is_script(mention: Mention) -> Bool { mention.kind == :script or mention.target is :script }
+fn is_script(mention: Mention) -> Bool { mention.kind == :script or mention.target is :script(_) }
 
 // A javascript: address is a script whatever it's used as. Scripts and frames need no address.
 pub spec fn counts_as(mention: Mention, kind: Kind) -> Bool {
   match mention.target {
-    :script => kind == :script or kind == mention.kind
+    :script(_) => kind == :script or kind == mention.kind
     :nothing => kind == mention.kind and kind is :script | :frame
     :file(_) | :outside(_) | :embedded | :unknown | :escapes(_) | :invalid(_) =>
       kind == mention.kind
@@ -57,7 +57,7 @@ pub fn fault_in(banner: Banner, mention: Mention) -> Fault? {
     :file(path) => if banner.files.has(path) { none } else { :missing(path) }
     :escapes(written) => :escapes(written)
     :invalid(written) => :invalid(written)
-    :outside(_) | :embedded | :script | :nothing | :unknown => none
+    :outside(_) | :embedded | :script(_) | :nothing | :unknown => none
   }
 }
 
@@ -95,7 +95,7 @@ pub fn gap_in(banner: Banner, mention: Mention) -> Gap? {
 // Whether it's no script, and all that it could lead to has been read.
 spec fn is_seen_through(banner: Banner, mention: Mention) -> Bool {
   mention.kind != :script and match mention.target {
-    :script | :outside(_) | :unknown => false
+    :script(_) | :outside(_) | :unknown => false
     :embedded => mention.kind is not :frame | :stylesheet
     :file(path) => mention.kind != :frame or banner.pages.has(path) or not banner.files.has(path)
     :nothing | :escapes(_) | :invalid(_) => true

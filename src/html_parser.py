@@ -85,9 +85,13 @@ class Recorder(HTMLParser):
         self.events = []
         self.is_ambiguous = False
         self.style_pieces = None  # a list while a style element is open
+        self.script_pieces = None  # likewise for a script element
 
     def handle_starttag(self, tag, attrs):
         self.interrupt_style()
+        if tag == "script":
+            self.finish_script()
+            self.script_pieces = []
         attributes = [Attribute(name, value or "") for name, value in attrs]
         self.events.append(Event.start(Tag(tag, attributes)))
         if tag == "style":
@@ -96,12 +100,16 @@ class Recorder(HTMLParser):
     def handle_endtag(self, tag):
         if tag == "style":
             self.finish_style()
+        if tag == "script":
+            self.finish_script()
         self.interrupt_style()
         self.events.append(Event.end(tag))
 
     def handle_data(self, data):
         if self.style_pieces is not None:
             self.style_pieces.append(data)
+        if self.script_pieces is not None:
+            self.script_pieces.append(data)
 
     def interrupt_style(self):
         """In SVG and XML, a style's text goes on after a tag, and that part isn't reported."""
@@ -113,6 +121,11 @@ class Recorder(HTMLParser):
         if self.style_pieces is not None:
             self.events.append(Event.style_text("".join(self.style_pieces)))
             self.style_pieces = None
+
+    def finish_script(self):
+        if self.script_pieces:
+            self.events.append(Event.script_text("".join(self.script_pieces)))
+        self.script_pieces = None
 
     def read_cdata_section(self, i):
         end = self.position_after("]]>", i)
@@ -129,6 +142,7 @@ class Recorder(HTMLParser):
         if self.cdata_elem is not None:
             self.handle_data(self.rawdata)
         self.finish_style()
+        self.finish_script()
         if self.cdata_elem is None and self.rawdata.startswith("<"):
             self.events.append(Event.cut_short)
         if self.is_ambiguous:

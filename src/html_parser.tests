@@ -5,7 +5,7 @@ fn outline(source: Str) -> Text {
     .map(event => match event {
       :start(tag) => tag.name + tag.attributes.map(each => " {each.name}={each.value}").join("")
       :end(name) => "/{name}"
-      :style_text(text) => "[{text}]"
+      :style_text(text) | :script_text(text) => "[{text}]"
       :doctype(text) => "doctype{text}"
       :text => "text"
       :self_closed => "self-closed"
@@ -27,7 +27,7 @@ test outline {
   `<?xml?><!DOCTYPE svg [<!ENTITY a "b">]>`       => "ambiguous"
   `<p><img src="a.png><script>`                   => "p, cut short"
   `<p><!-- <img>`                                 => "p, cut short"
-  `<script><!--<script></script><img></script>`   => "script, /script"
+  `<script><!--<script></script><img></script>`   => "script, [<!--<script></script><img>], /script"
   `<a b = 'c'd=e/ f/><br/></a >`                  => "a b=c d=e/ f=, br, /a"
   `<!DocType html> <title>a</title>b<p>&#32;</p>` => "doctype html, title, /title, text, p, /p"
   `<?xml?><X:g viewBox="a"><x:G Class="a">`       => "g viewbox=a, capitals in g, capitals in class, g class=a"

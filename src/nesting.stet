@@ -71,7 +71,7 @@ pub fn Builder.read(edit self, event: Event) {
     :self_closed => if not @is_in_svg() { @is_lost = true }
     :capitals(name) => if not tree.has_capitals_in_svg(name) { @is_lost = true }
     :cut_short | :ambiguous => @is_lost = true
-    :style_text(_) => {}
+    :style_text(_) | :script_text(_) => {}
   }
 
   if @stage == :start { @stage = :in_head }

@@ -58,6 +58,7 @@ pub fn read(source: Str, base: Base, is_xml: Bool = false) -> List<Page> {
         :start(tag) => reader.start(tag)
         :end(name) => reader.end(name)
         :style_text(text) => reader.add_style(text)
+        :script_text(text) => if reader.runs_script_text { reader.note(:script, :script(text)) }
         :cut_short => reader.doubt(:cut_short)
         :ambiguous => reader.doubt(:ambiguous)
         :doctype(_) | :text | :self_closed | :capitals(_) => {}
@@ -87,7 +88,8 @@ type Reader {
   parent: Text = "",  // the element that was opened last, apart from those that hold nothing
   player: Reference? = none,  // the <video> or <audio> that's open
   style_condition: Condition = condition.always,
-  first_title: Text? = none,  // of the styles that have one
+  runs_script_text: Bool = false,  // of the <script> that was opened last
+  first_title: Text? = none,       // of the styles that have one
   noscript_depth: Size = 0,
   templates: List<Template> = [],  // those that are open
 }
@@ -207,7 +209,7 @@ fn Reader.read_common_attributes(edit self, tag: Tag) {
           | "mask" | "stroke" => {
         if attribute.value.has('(') { @add_inline_style("{attribute.name}: {attribute.value}") }
       }
-      else => if @runs_script(attribute) { @note(:script, :script) }
+      else => for script in @scripts_in(attribute) { @note(:script, script) }
     }
   }
 }
@@ -248,19 +250,23 @@ fn Reader.read_animation(edit self, tag: Tag) {
   }
 }
 
-fn Reader.runs_script(self, attribute: Attribute) -> Bool {
+fn Reader.scripts_in(self, attribute: Attribute) -> List<Target> {
   // An SVG animation can give a link its address, and an SVG file chooses its own name for xlink.
-  match attribute.name.cut_last(':').1 else attribute.name {
-    "action" | "formaction" | "from" | "href" | "to" => @base.resolve(attribute.value) is :script
-    "values" => attribute.value.split(';').any(value => @base.resolve(value) is :script)
-    else => attribute.name.starts_with("on")
+  addresses: List<Str> = match attribute.name.cut_last(':').1 else attribute.name {
+    "action" | "formaction" | "from" | "href" | "to" => [attribute.value]
+    "values" => attribute.value.split(';').list()
+    else => return if attribute.name.starts_with("on") { [:script(attribute.value)] } else { [] }
   }
+
+  addresses.map(written => @base.resolve(written)).filter(target => target is :script(_))
 }
 
 fn Reader.read_script(edit self, tag: Tag) {
   // Any other type might be run, if only by another script.
-  if word(tag, "type") is "application/json" | "application/ld+json" { return }
-  @note(:script, :script)
+  is_data = word(tag, "type") is "application/json" | "application/ld+json"
+  @runs_script_text = not is_data and tag.get("src") is none
+  if is_data { return }
+  @note(:script, :script(""))  // It's a script even if no text follows.
   @add(:script, tag.get("src") else href(tag))
 }
 

@@ -74,6 +74,24 @@ test has_script {
   `<!-- <script>go()</script> --><p title="<script>">`      => false
 }
 
+fn scripts(source: Str) -> Text {
+  pages_of(source)
+    .flat_map(page => page.references)
+    .flat_map(reference => reference.offers[0].candidates)
+    .filter_map(each => if each.target is :script(text) and text != "" { text } else { none })
+    .join("|")
+}
+
+test scripts {
+  `<script>a &amp; <b></script>c<script type=module>d`                             => "a &amp; <b>|d"
+  `<svg><script>a &amp; <![CDATA[<b>]]><g/>c</script>d<script/>e`                  => "a & <b>c"
+  `<?xml?><x:script>a<!-- b -->c</x:script>d`                                      => "ac"
+  `<p onclick="a(&quot;b&quot;)" title="c()">`                                     => `a("b")`
+  `<a href="javascript:a"><form action="javascript:b"><iframe src="javascript:c">` => "a|b|c"
+  `<svg><set attributeName=x values="#a; javascript:b"/>`                          => "b"
+  `<script>a</script><script type=application/json>b</script><script src=c>d</script>` => "a"
+}
+
 fn styles(source: Str) -> List<Text> {
   pages_of(source)[0].styles.map(rule => match rule {
     :imports(sheet) => "import {sheet.condition.on(rectangle_at_2x)}"

@@ -82,7 +82,7 @@ pub fn inspect(banner: Banner, placements: [Placement]) -> Inspection {
   claim every i in 0..placements.size {
     if result.verdicts[i] is :eligible {
       every mention in banner.mentions {
-        mention.kind != :script and mention.target is not :script | :outside(_)
+        mention.kind != :script and mention.target is not :script(_) | :outside(_)
       }
     }
   }
