@@ -3,6 +3,7 @@ import glue
 import extra/mime
 import ./address { Base, FilePath, Target, is_page, is_xml }
 import ./kind { Kind }
+import ./names
 import ./offer { Offer }
 import ./page { Page }
 import ./screen { Dimensions }
@@ -18,7 +19,7 @@ pub data Mention {
   source: FilePath,
   kind: Kind,
   target: Target,
-  is_indirect: Bool = false,  // no tag or style has it, but an outside address loads it
+  is_indirect: Bool = false,  // a script names it, or an outside address loads it
 }
 
 pub data Banner {
@@ -46,13 +47,17 @@ pub fn read<E>(
     fail Unreadable { path: entry, reason: "the folder has no such page" }
   }
 
-  var banner = Banner { entry, files, weights }, found = Set.of([Document.page(entry)]), done = 0
+  var banner = Banner { entry, files, weights }, found = Set.of([Document.page(entry)])
+  banner.add_documents(edit found, 0, read_file)
+
+  var cache: names.Cache = Map(), done = 0
   while done < found.size {
-    match found.key_at(done) {
-      :page(path) => banner.add_page(path, read_file(path), edit found)
-      :sheet(path) => banner.add_sheet(path, read_file(path), edit found)
+    first_new = found.size
+    if found.key_at(done) is :page(path) {
+      banner.add_names(path, edit found, edit cache, read_file)
     }
 
+    banner.add_documents(edit found, first_new, read_file)
     done += 1
   }
 
@@ -62,6 +67,39 @@ pub fn read<E>(
   banner.mention_moved_variables()
   banner.mention_loads()
   banner
+}
+
+// Reads the documents from `first` on, and all that their tags and styles lead to.
+fn Banner.add_documents<E>(
+  edit self,
+  edit found: Set<Document>,
+  first: Size,
+  read_file: fn(FilePath) -> List<u8> fails E,
+) {
+  var done = first
+  while done < found.size {
+    match found.key_at(done) {
+      :page(path) => @add_page(path, read_file(path), edit found)
+      :sheet(path) => @add_sheet(path, read_file(path), edit found)
+    }
+
+    done += 1
+  }
+}
+
+fn Banner.add_names<E>(
+  edit self,
+  path: FilePath,
+  edit found: Set<Document>,
+  edit cache: names.Cache,
+  read_file: fn(FilePath) -> List<u8> fails E,
+) {
+  for position in 0..@pages[path].size {
+    named = names.on_page(@pages[path][position], self, edit cache, read_file)
+    if named.is_empty() { continue }
+    names.add_to(edit @pages[path][position], named)
+    @follow(@pages[path][position], edit found)
+  }
 }
 
 const too_deep = "its styles have brackets that are nested too deeply"
@@ -75,24 +113,25 @@ fn Banner.add_page(edit self, path: FilePath, bytes: [u8], edit found: Set<Docum
     }
   }
 
-  for each_page in pages {
-    for rules in each_page.cascades() { found.extend(@imports_in(rules).map(file => :sheet(file))) }
-    for reference in each_page.references {
-      if not reference.is_document { continue }
-      for target in all_targets(reference.offers) {
-        if @file_at(target) is some(file) and is_page(file) { found.add(:page(file)) }
-      }
-    }
+  for each_page in pages { @follow(each_page, edit found) }
+  @pages[path] = pages
+}
 
-    @linked.extend(each_page.icons.filter_map(target => @file_at(target)))
-    for target in each_page.links {
-      file = @file_at(target) else continue
-      @linked.add(file)
-      if is_page(file) { found.add(:page(file)) }
+fn Banner.follow(edit self, each_page: Page, edit found: Set<Document>) {
+  for rules in each_page.cascades() { found.extend(@imports_in(rules).map(file => :sheet(file))) }
+  for reference in each_page.references {
+    if not reference.is_document { continue }
+    for target in all_targets(reference.offers) {
+      if @file_at(target) is some(file) and is_page(file) { found.add(:page(file)) }
     }
   }
 
-  @pages[path] = pages
+  @linked.extend(each_page.icons.filter_map(target => @file_at(target)))
+  for target in each_page.links {
+    file = @file_at(target) else continue
+    @linked.add(file)
+    if is_page(file) { found.add(:page(file)) }
+  }
 }
 
 fn Banner.add_sheet(edit self, path: FilePath, bytes: [u8], edit found: Set<Document>) {
@@ -124,7 +163,12 @@ fn Banner.mentions_in(self, document: Document) -> List<Mention> {
       for rules in each_page.cascades() { mention_rules(source, rules, edit mentions) }
       for reference in each_page.references {
         for target in all_targets(reference.offers) {
-          mentions.push(Mention { source, kind: reference.kind, target })
+          mentions.push(Mention {
+            source,
+            kind: reference.kind,
+            target,
+            is_indirect: reference.is_named,
+          })
         }
       }
     }

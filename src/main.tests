@@ -355,3 +355,61 @@ test "what a lighter alternative loads is charged beside the heavier one" with s
     expect run.exit_code == 3
   })
 }
+
+test "the files that a script names are charged, and its other strings are ignored" with scenarios {
+  page = `<!doctype html><img src="img/one.png"><script src="js/main.js"></script>`
+  source = `
+    // Don't use 'img/old.png' any more.
+    var clickTag = "https://shop.example/sale", frames = ['./img/one.png', "img\/two.png?v=2", ~img/three.png~];
+    /* "img/old.png" */
+    var others = ['img/gone.png', '../limits.json', 'see img/old.png', 'img/' + 'old.png', 'img/two.png'];
+    `.replace("~", "`")
+  sizes: List<(Str, Size)> = [
+    ("img/one.png", 100),
+    ("img/two.png", 200),
+    ("img/three.png", 300),
+    ("img/old.png", 400),
+    ("js/img/two.png", 50),
+  ]
+  scenarios.run(main, autostart: false, () => {
+    run = inspected([("index.html", page), ("js/main.js", source)], sizes, 1000)
+    expect pictures_in(run) == "img/one.png 100 100, img/three.png 300 300, img/two.png 200 200"
+    expect rows_of(run, "Unused") == "img/old.png 400 bytes, js/img/two.png 50 bytes"
+    expect run.exit_code == 3
+  })
+}
+
+test "what's named in attributes is charged and judged, and adds no gap" with scenarios {
+  page = `<!doctype html><body onload="addScript('https://libs.example/player.js')">`
+    + `<a href="javascript:play('clip.mp4')">Play</a></body>`
+  entries = `
+    {"address": "https://libs.example/player.js", "bytes": 25000,
+     "loads": ["https://files.example/icons.woff2"]},
+    {"address": "https://files.example/icons.woff2", "bytes": 4000}
+    `
+  fields = `"allowed_hosts": ["libs.example"], "forbids": ["font", "video", "audio"]`
+  scenarios.run(main, autostart: false, () => {
+    run = weighed([("index.html", page)], [("clip.mp4", 600)], entries, fields)
+    expect rows_of(run, "Only partly checked") == "index.html has a script, which wasn't run"
+    expect rows_of(run, "What loads").ends_with("Total bytes 29,727 29,727, Requests 4 4")
+    expect rows_of(run, "Why").replace("Daily Post Sidebar ", "")
+      == "it doesn't accept fonts, it doesn't accept video, files.example isn't an allowed host"
+  })
+}
+
+test "a script that can't run names nothing" with scenarios {
+  texts: List<(Str, Str)> = [
+    (
+      "index.html",
+      `<img src="logo.svg"><script type="application/json">{"picture": "a.png"}</script>`,
+    ),
+    ("logo.svg", `<svg xmlns="http://www.w3.org/2000/svg"><script>show("b.png")</script></svg>`),
+    ("spare.js", `show("c.png");`),
+  ]
+  scenarios.run(main, autostart: false, () => {
+    run = inspected(texts, [("a.png", 100), ("b.png", 200), ("c.png", 300)], 1000)
+    expect pictures_in(run) == "" and run.exit_code == 0
+    expect rows_of(run, "Unused")
+      == "c.png 300 bytes, b.png 200 bytes, a.png 100 bytes, spare.js 15 bytes"
+  })
+}

@@ -11,7 +11,12 @@ import ./stylesheet { Import, Rule }
 import ./tree { Tree }
 
 // One thing that a page loads, from one of its offers. A document's own references load too.
-pub data Reference { kind: Kind, offers: List<Offer>, is_document: Bool = false }
+pub data Reference {
+  kind: Kind,
+  offers: List<Offer>,
+  is_document: Bool = false,
+  is_named: Bool = false,  // it's from a script's string, and not from a tag
+}
 
 // A reason why a page may break a limit, though nothing that was found in it does.
 pub table Doubt | description: Str {
@@ -30,6 +35,7 @@ pub data Page {
   links: List<Target> = [],              // these don't load with the page
   icons: List<Target> = [],              // a browser doesn't fetch these for a frame
   tree: Tree? = none,                    // if selectors can be matched against it
+  base: Base = :folder([]),              // once the whole page has been read
   declared_size: Dimensions? = none,
   doubts: List<Doubt> = [],
 }
@@ -65,6 +71,7 @@ pub fn read(source: Str, base: Base, is_xml: Bool = false) -> List<Page> {
       }
     }
 
+    reader.page.base = reader.base
     reader.close_player()
     while not reader.templates.is_empty() { reader.close_template() }
     if reader.has_style_policy { has_style_policy = true }

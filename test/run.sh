@@ -33,6 +33,14 @@ for name in link.html through/page.html pipe.html; do
   if grep -q secret out; then echo "$name was read"; exit 1; fi
 done
 
+# Nor does a script's name reach them, or anything else outside the folder.
+echo '"a.png"' > private/more.js
+ln -s ../private/more.js ad/link.js
+mkfifo ad/pipe.js
+echo "<script>'link.js', 'through/more.js', 'pipe.js', '../private/more.js', '$PWD/private/more.js'</script>" > ad/index.html
+expect_exit 3
+grep -Eq 'Requests +1 +1 +1' out || { echo "a name was charged: $(cat out)"; exit 1; }
+
 ln -sf ../private/page.html ad/index.html
 expect_exit 2
 expect_text 'the folder has no such page'
