@@ -1,11 +1,12 @@
 // A banner's files, and all the pages and stylesheets that its first page leads to on any screen.
 import glue
+import graph
 import extra/mime
 import ./address { Base, FilePath, Target, is_page, is_xml }
 import ./kind { Kind }
 import ./names
 import ./offer { Offer }
-import ./page { Page }
+import ./page { Page, Reference }
 import ./screen { Dimensions }
 import ./stylesheet { Effect, Rule, Use }
 import ./variables
@@ -63,6 +64,7 @@ pub fn read<E>(
 
   // What a variable refers to isn't known until all its uses have been read.
   variables.resolve_where_used(edit banner)
+  banner.leave_pictures_to_pages()
   for document in found { banner.mentions.extend(banner.mentions_in(document)) }
   banner.mention_moved_variables()
   banner.mention_loads()
@@ -155,26 +157,63 @@ pub fn Banner.imports_in(self, rules: [Rule]) -> List<FilePath> {
   rules.filter_map(rule => if rule is :imports(sheet) { @file_at(sheet.target) } else { none })
 }
 
+// Returns a page's rules and those of their sheets, each with the file that they're in.
+pub fn Banner.styles_of(self, path: FilePath, cascades: [[Rule]]) -> List<(FilePath, [Rule])> {
+  linked = cascades.flat_map(rules => @imports_in(rules))
+  var styles = cascades.map(rules => (path, rules))
+  for sheet in graph.reachable(linked, outer => @imports_in(@sheets[outer])) {
+    styles.push((sheet, @sheets[sheet][..]))
+  }
+
+  styles
+}
+
+fn Banner.leave_pictures_to_pages(edit self) {
+  for path in @pages.keys() {
+    for position in 0..@pages[path].size {
+      if not @pages[path][position].references.any(each => each.is_named) { continue }
+      own = @own_mentions(path, @pages[path][position])
+      names.leave_to_page(edit @pages[path][position], own)
+    }
+  }
+}
+
+// What one page's tags and styles refer to, including those in its sheets.
+fn Banner.own_mentions(self, path: FilePath, each_page: Page) -> List<Mention> {
+  var mentions = List<Mention>()
+  mention_references(path, each_page.references, edit mentions)
+  mentions.retain(mention => not mention.is_indirect)
+  for (source, rules) in @styles_of(path, each_page.cascades()) {
+    mention_rules(source, rules, edit mentions)
+  }
+
+  mentions
+}
+
 fn Banner.mentions_in(self, document: Document) -> List<Mention> {
   var mentions = List<Mention>()
   match document {
     :sheet(source) => mention_rules(source, @sheets[source], edit mentions)
     :page(source) => for each_page in @pages[source] {
       for rules in each_page.cascades() { mention_rules(source, rules, edit mentions) }
-      for reference in each_page.references {
-        for target in all_targets(reference.offers) {
-          mentions.push(Mention {
-            source,
-            kind: reference.kind,
-            target,
-            is_indirect: reference.is_named,
-          })
-        }
-      }
+      mention_references(source, each_page.references, edit mentions)
     }
   }
 
   mentions
+}
+
+fn mention_references(source: FilePath, references: [Reference], edit mentions: List<Mention>) {
+  for reference in references {
+    for target in all_targets(reference.offers) {
+      mentions.push(Mention {
+        source,
+        kind: reference.kind,
+        target,
+        is_indirect: reference.is_named,
+      })
+    }
+  }
 }
 
 fn mention_rules(source: FilePath, rules: [Rule], edit mentions: List<Mention>) {

@@ -413,3 +413,24 @@ test "a script that can't run names nothing" with scenarios {
       == "c.png 300 bytes, b.png 200 bytes, a.png 100 bytes, spare.js 15 bytes"
   })
 }
+
+test "a screen takes one of the named densities, and tags decide for their own" with scenarios {
+  page = `
+    <!doctype html><img src="logo.png" srcset="logo-big.png 2x"><script>
+    new Image().src = devicePixelRatio > 1 ? "bg@2x.jpg" : "bg.jpg";
+    var logos = ["logo.png", "logo-big.png"];
+    </script>
+    `
+  sizes: List<(Str, Size)> = [
+    ("logo.png", 50),
+    ("logo-big.png", 120),
+    ("bg.jpg", 300),
+    ("bg@2x.jpg", 800),
+  ]
+  scenarios.run(main, autostart: false, () => {
+    run = inspected([("index.html", page)], sizes, 1000)
+    expect rows_of(run, "What loads").contains("bg.jpg 300 -, bg@2x.jpg - 800")
+    expect pictures_in(run) == "logo-big.png - 120, logo.png 50 -" and run.exit_code == 1
+    expect rows_of(run, "Largest") == "570 bytes off the load give 2x screens the files for 1x"
+  })
+}

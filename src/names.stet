@@ -1,9 +1,10 @@
 // Finds the files and the listed addresses that a page's scripts name.
 import extra/mime
 import ./address { Base, FilePath, Target }
-import ./banner { Banner }
+import ./banner { Banner, Mention }
+import ./condition { Amount }
 import ./kind { Kind }
-import ./offer { Offer }
+import ./offer { Candidate, Offer, Sharpness }
 import ./page { Page, Reference }
 import ./script
 
@@ -19,14 +20,13 @@ pub fn on_page<E>(
   edit cache: Cache,
   read_file: fn(FilePath) -> List<u8> fails E,
 ) -> List<Name> {
-  from_page: List<Base> = [page.base]
   var names = Set<Name>(), scripts = scripts_of(page), done = 0
   while done < scripts.size {
     found: List<Name> = match scripts.key_at(done) {
-      :script(source) => names_in(source, from_page, banner)
+      :script(source) => names_in(source, [copy page.base], banner)
       :file(path) if banner.files.has(path) => cache.get_or_insert_by((path, page.base), () => {
         source = mime.decode_web_page_lossy(read_file(path), "text/javascript")
-        names_in(source, from_page + [Base.of_file(path)], banner)
+        names_in(source, [copy page.base, Base.of_file(path)], banner)
       })
       else => []
     }
@@ -86,14 +86,55 @@ spec fn is_known(target: Target, banner: Banner) -> Bool {
 }
 
 pub fn add_to(edit page: Page, names: [Name]) {
+  var pictures: Pictures = Map()
   for name in names {
-    match (name.kind, name.target) {
-      (:frame, :file(_)) => page.links.push(name.target)
-      else => page.references.push(Reference {
-        kind: name.kind,
-        offers: [Offer.only(name.target)],
-        is_named: true,
-      })
+    target = name.target
+    match (name.kind, target) {
+      (:frame, :file(_)) => page.links.push(target)
+      (:picture, :file(path)) => add_picture(edit pictures, target, path, none)
+      (:picture, :outside(outside)) => {
+        (path, query) = outside.address.cut('?')
+        add_picture(edit pictures, target, path, query)
+      }
+      else => page.references.push(reference_to(name.kind, [Candidate { target }]))
+    }
+  }
+
+  for _, candidates in pictures { page.references.push(reference_to(:picture, candidates)) }
+}
+
+// A picture's alternatives, by their path without a density, and their query.
+type Pictures = Map<(Text, Text?), List<Candidate>>
+
+fn add_picture(edit pictures: Pictures, take target: Target, path: Str, query: Str?) {
+  (plain, sharpness) = cut_density(path) else (Text(path), Sharpness.density(Amount(1.0)))
+  pictures.get_or_insert((plain, query), []).push(Candidate { target, sharpness })
+}
+
+// Reads a@2x.png as a.png at a density of 2.
+fn cut_density(path: Str) -> (Text, Sharpness)? {
+  (stem, some(extension)) = path.cut_last('.') else return none
+  (plain, some(suffix)) = stem.cut_last('@') else return none
+  if not suffix.bytes.all(c => c.is_digit() or c is '.' | 'x') { return none }
+  ("{plain}.{extension}", :density(Amount(try condition.read_amount(suffix, "x"))))
+}
+
+fn reference_to(kind: Kind, take candidates: List<Candidate>) -> Reference {
+  Reference { kind, offers: [Offer { condition: condition.always, candidates }], is_named: true }
+}
+
+// A page's tags and styles decide which screens load the pictures that they refer to. Such a
+// picture keeps its place among the named alternatives, so a screen that takes it gets no other.
+pub fn leave_to_page(edit page: Page, own: [Mention]) {
+  targets = Set.of(own.map(mention => mention.target))
+  pictures = Set.of(own.filter(mention => mention.kind == :picture).map(mention => mention.target))
+  for edit reference in page.references {
+    if not reference.is_named { continue }
+    for edit candidate in reference.offers[0].candidates {
+      if (reference.kind == :picture and targets.has(candidate.target))
+          or (reference.kind == :other and pictures.has(candidate.target)) {
+        candidate.target = :nothing
+      }
     }
   }
 }

@@ -64,3 +64,45 @@ test "a named page is a link, so it's judged and in use, but isn't charged" {
   expect Kind.all.filter(kind => contents.has_kind(sample, kind)) == [:script, :picture, :audio]
   expect contents.outside_hosts(sample).keys() == ["x"]
 }
+
+// Returns what loads at 1x, 1.5x and 3x, where a script names these files or listed addresses.
+fn by_density(named: Str, markup: Str) -> Text {
+  words = named.words().list()
+  source = words.map(word => "'{word}'").join(", ")
+  sample = banner_of(
+    [("index.html", "<script>{source}</script>{markup}"), ("1.css", `p { mask: url(a@2x.png) }`)],
+    words.filter(word => not word.starts_with("//")).map(word => (word, 1)),
+    weights_of(words.filter_map(word => (try word.strip_prefix("//"), 1, ""))),
+  )
+  "{loaded(sample, 1)} | {loaded(sample, 1.5)} | {loaded(sample, 3)}"
+}
+
+const pair = "a.png a@2x.png"
+
+test by_density {
+  "a@2x.png a@1.5x.png a.png", ""                      => "a.png | a@1.5x.png | a@2x.png"
+  "a@3x.png a@2x.png", ""                              => "a@2x.png | a@2x.png | a@3x.png"
+  "a@1x.png a.png", ""                                 => "a@1x.png | a@1x.png | a@1x.png"
+  "//x/a.png?v=1.0 //x/a@2x.png?v=1.0", ""             => "x/a.png?v=1.0 | x/a@2x.png?v=1.0 | x/a@2x.png?v=1.0"
+  pair, "<img src=a.png>"                              => "a.png | a.png a@2x.png | a.png a@2x.png"
+  pair, "<link rel=stylesheet href=1.css media=print>" => "1.css a.png | 1.css | 1.css"
+  pair, "<link rel=icon href=a.png><a href=a@2x.png>"  => "a.png | a@2x.png | a@2x.png"
+  "a b", "<img src=a srcset='b 2x'>"                   => "a | b | b"
+  "a.png b.png", `<iframe srcdoc="<img src=a.png srcset='b.png 2x'>">` => "a.png b.png | a.png b.png | a.png b.png"
+  "a.mp4", "<video src=data:,><source src=a.mp4>"      => "a.mp4 | a.mp4 | a.mp4"
+}
+
+test "names that differ in anything else aren't alternatives" {
+  named = each(
+    "a.png a@2x.jpg",
+    "a.png in/a@2x.png",
+    "a/b.png a@2x/b.png",
+    "a.png a@2.png",
+    "a.png a@x.png",
+    "a.png a@2e0x.png",
+    "a.json a@2x.json",
+    "//x/a.png?1 //x/a@2x.png?2",
+  )
+  both = named.replace("//", "")
+  expect by_density(named, "") == "{both} | {both} | {both}"
+}

@@ -1,10 +1,8 @@
 // Finds the pictures in CSS variables. A browser resolves their addresses where they're used, which
 // may be in another folder than where they're set.
-import graph
 import ./address { Base, FilePath, Target }
 import ./banner { Banner, Files }
 import ./offer { Offer }
-import ./page { Page }
 import ./stylesheet { Effect, Rule, Variable }
 
 // Where each variable is used, by the file that sets it and its name.
@@ -13,7 +11,9 @@ type Users = Map<(FilePath, Text), Set<Base>>
 pub fn resolve_where_used(edit banner: Banner) {
   var users: Users = Map()
   for path, pages in banner.pages {
-    for each_page in pages { add_users(styles_of(banner, path, each_page), edit users) }
+    for each_page in pages {
+      add_users(banner.styles_of(path, each_page.cascades()), edit users)
+    }
   }
 
   for path, edit rules in banner.sheets { resolve_in(edit rules, path, users, banner.files) }
@@ -25,17 +25,6 @@ pub fn resolve_where_used(edit banner: Banner) {
       }
     }
   }
-}
-
-// Returns a page's own rules and those of its sheets, each with the file that they're in.
-fn styles_of(banner: Banner, path: FilePath, page: Page) -> List<(FilePath, [Rule])> {
-  linked = page.cascades().flat_map(rules => banner.imports_in(rules))
-  var styles = page.cascades().map(rules => (path, rules))
-  for sheet in graph.reachable(linked, outer => banner.imports_in(banner.sheets[outer])) {
-    styles.push((sheet, banner.sheets[sheet][..]))
-  }
-
-  styles
 }
 
 fn add_users(styles: [(FilePath, [Rule])], edit users: Users) {
