@@ -183,7 +183,7 @@ fn Banner.own_mentions(self, path: FilePath, each_page: Page) -> List<Mention> {
   var mentions = List<Mention>()
   mention_references(path, each_page.references, edit mentions)
   mentions.retain(mention => not mention.is_indirect)
-  for (source, rules) in @styles_of(path, each_page.cascades()) {
+  for (source, rules) in @styles_of(path, each_page.own_cascades()) {
     mention_rules(source, rules, edit mentions)
   }
 

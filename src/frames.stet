@@ -72,7 +72,7 @@ spec fn includes(whole: Loaded, part: Loaded) -> Bool {
 }
 
 fn loaded_by_styles(banner: Banner, page: Page, is_fully_checked: Bool, screen: Screen) -> Loaded {
-  // Nothing that the cascade leaves is lost, in the page or in a shadow tree.
+  // Nothing that the cascade leaves is lost, in the page, a shadow tree or a named sheet.
   claim includes(
     result,
     cascade.loaded_by(banner, page.styles, page.tree, is_fully_checked, screen),
@@ -81,11 +81,21 @@ fn loaded_by_styles(banner: Banner, page: Page, is_fully_checked: Bool, screen: 
     includes(result, cascade.loaded_by(banner, rules, none, is_fully_checked, screen))
   }
 
+  claim every rules in page.named_styles {
+    includes(result, cascade.loaded_by(banner, rules, page.tree, is_fully_checked, screen))
+  }
+
   var loaded = cascade.loaded_by(banner, page.styles, page.tree, is_fully_checked, screen)
   for rules in page.shadow_styles {
     shadow = cascade.loaded_by(banner, rules, none, is_fully_checked, screen)
     loaded.by_element.extend(shadow.by_element)
     loaded.by_selector.extend(shadow.by_selector)
+  }
+
+  for rules in page.named_styles {
+    named = cascade.loaded_by(banner, rules, page.tree, is_fully_checked, screen)
+    loaded.by_element.extend(named.by_element)
+    loaded.by_selector.extend(named.by_selector)
   }
 
   loaded

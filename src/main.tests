@@ -434,3 +434,32 @@ test "a screen takes one of the named densities, and tags decide for their own" 
     expect rows_of(run, "Largest") == "570 bytes off the load give 2x screens the files for 1x"
   })
 }
+
+test "named scripts and sheets are followed, and a named page is a link" with scenarios {
+  texts: List<(Str, Str)> = [
+    (
+      "index.html",
+      `<!doctype html><style>.hero { background: url(first.png) }</style><div class="hero"></div><script>import("./js/a.js")</script>`,
+    ),
+    ("js/a.js", `import "./b.js"; addSheet("css/late.css");`),
+    ("js/b.js", `import "./a.js"; show("end.png"); onTerms(() => open("terms.html"));`),
+    (
+      "css/late.css",
+      `.hero { background: url(../late.png) } @media (min-resolution: 2dppx) { .hero { background: url(../sharp.png) } }`,
+    ),
+    ("terms.html", `<img src="seal.png">`),
+  ]
+  sizes: List<(Str, Size)> = [
+    ("first.png", 60),
+    ("late.png", 200),
+    ("sharp.png", 500),
+    ("end.png", 90),
+    ("seal.png", 70),
+  ]
+  scenarios.run(main, autostart: false, () => {
+    run = weighed(texts, sizes, "", `"max_bytes": 2000`)
+    expect pictures_in(run) == "end.png 90 90, first.png 60 60, late.png 200 -, sharp.png - 500"
+    expect rows_of(run, "What loads").ends_with("Total bytes 699 999, Requests 7 7")
+    expect rows_of(run, "Unused") == "" and run.exit_code == 3
+  })
+}

@@ -7,6 +7,7 @@ import ./kind { Kind }
 import ./offer { Candidate, Offer, Sharpness }
 import ./page { Page, Reference }
 import ./script
+import ./stylesheet { Import }
 
 pub data Name { kind: Kind, target: Target }
 
@@ -91,6 +92,8 @@ pub fn add_to(edit page: Page, names: [Name]) {
     target = name.target
     match (name.kind, target) {
       (:frame, :file(_)) => page.links.push(target)
+      (:stylesheet, :file(_)) =>
+        page.named_styles.push([:imports(Import { target, condition: condition.always })])
       (:picture, :file(path)) => add_picture(edit pictures, target, path, none)
       (:picture, :outside(outside)) => {
         (path, query) = outside.address.cut('?')

@@ -106,3 +106,36 @@ test "names that differ in anything else aren't alternatives" {
   both = named.replace("//", "")
   expect by_density(named, "") == "{both} | {both} | {both}"
 }
+
+// The page has the first styles, and its script names two sheets with the others.
+fn styled(own: Str, first: Str, second: Str) -> Banner {
+  banner_of(
+    [
+      ("index.html", "<style>{own}</style><p class=x></p><script>'css/1.css', '2.css'</script>"),
+      ("css/1.css", first),
+      ("2.css", second),
+      ("3.css", `p { mask: url(b) }`),
+    ],
+    [("a", 100), ("b", 200), ("css/a", 1)],
+  )
+}
+
+fn with_sheets(own: Str, first: Str, second: Str) -> Text {
+  sample = styled(own, first, second)
+  expect not contents.has_faults(sample)
+  loaded(sample).words().filter(name => name is not "css/1.css" | "2.css").join(" ")
+}
+
+test with_sheets {
+  `p{mask:url(a)}`, "", `p{mask:none}`               => "a"
+  `p{mask:url(a)!important}`, "", `@import "3.css";` => "3.css a b"
+  "", `p{mask:url(a)}`, `p{mask:url(b)}`             => "b css/a"
+  "", "", `.x{mask:url(a)} p{mask:url(b)}`           => "a"
+  "", "", `.later{mask:url(a)}`                      => "a"
+}
+
+test "a named sheet is checked like any other" {
+  sample = styled("", `@import "//x/a";`, `p { mask: url(gone) }`)
+  expect contents.has_faults(sample)
+  expect contents.gaps(sample) == [("index.html", :script), ("css/1.css", :outside("https://x/a"))]
+}

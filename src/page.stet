@@ -32,6 +32,7 @@ pub data Page {
   references: List<Reference> = [],  // a script that's written in the page has the target :script
   styles: List<Rule> = [],
   shadow_styles: List<List<Rule>> = [],  // each shadow tree's styles compete only among themselves
+  named_styles: List<List<Rule>> = [],   // so do those of each sheet that a script names
   links: List<Target> = [],              // these don't load with the page
   icons: List<Target> = [],              // a browser doesn't fetch these for a frame
   tree: Tree? = none,                    // if selectors can be matched against it
@@ -41,6 +42,10 @@ pub data Page {
 }
 
 pub fn Page.cascades(self) -> List<[Rule]> {
+  @own_cascades() + @named_styles.map(rules => rules[..])
+}
+
+pub fn Page.own_cascades(self) -> List<[Rule]> {
   [@styles[..]] + @shadow_styles.map(rules => rules[..])
 }
 
