@@ -30,7 +30,8 @@ pub data Banner {
   pages: Map<FilePath, List<Page>> = Map(),  // each is followed by those in its srcdoc attributes
   sheets: Map<FilePath, List<Rule>> = Map(),
   mentions: Set<Mention> = Set(),
-  linked: Set<FilePath> = Set(),  // files that a click leads to, and icons
+  linked: Set<FilePath> = Set(),        // files that a click leads to, and icons
+  direct_pages: Set<FilePath> = Set(),  // those that are reached without any script's names
 }
 
 pub data Unreadable { path: FilePath, reason: Text }
@@ -50,6 +51,7 @@ pub fn read<E>(
 
   var banner = Banner { entry, files, weights }, found = Set.of([Document.page(entry)])
   banner.add_documents(edit found, 0, read_file)
+  banner.direct_pages = Set.of(banner.pages.keys())
 
   var cache: names.Cache = Map(), done = 0
   while done < found.size {

@@ -139,3 +139,23 @@ test "a named sheet is checked like any other" {
   expect contents.has_faults(sample)
   expect contents.gaps(sample) == [("index.html", :script), ("css/1.css", :outside("https://x/a"))]
 }
+
+test "a named sheet's use of a variable adds its picture, and takes none away" {
+  (sets, uses) = (`p{--a:url(a)}`, `p{mask:var(--a)}`)
+  expect with_sheets(sets, uses, "") == "a css/a"
+  expect with_sheets(`p{--a:url(../b)}`, uses, "") == "b"
+  expect with_sheets(uses, sets, "") == "a"
+}
+
+test "nor does a named page's use take one away" {
+  link = "<link rel=stylesheet href=css/1.css>"
+  sample = banner_of(
+    [
+      ("index.html", "{link}<script>'1.html'</script>"),
+      ("1.html", "{link}<p style='mask: var(--a)'>"),
+      ("css/1.css", `html { --a: url(a) }`),
+    ],
+    [("a", 1), ("css/a", 100)],
+  )
+  expect loaded(sample) == "a css/1.css css/a"
+}

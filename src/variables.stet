@@ -5,17 +5,16 @@ import ./banner { Banner, Files }
 import ./offer { Offer }
 import ./stylesheet { Effect, Rule, Variable }
 
-// Where each variable is used, by the file that sets it and its name.
-type Users = Map<(FilePath, Text), Set<Base>>
+// The file that sets a variable, and its name.
+type VariableId = (FilePath, Text)
 
-pub fn resolve_where_used(edit banner: Banner) {
-  var users: Users = Map()
-  for path, pages in banner.pages {
-    for each_page in pages {
-      add_users(banner.styles_of(path, each_page.cascades()), edit users)
-    }
-  }
+// Where a variable is used. If it's set without any script's names, the uses that are only reached
+// through those are `added`, and can't take a picture away.
+data Users { first: List<Base>, added: List<Base> }
 
+pub fn resolve_where_used(edit banner: Banner) { resolve_for(edit banner, users_in(banner)) }
+
+fn resolve_for(edit banner: Banner, users: Map<VariableId, Users>) {
   for path, edit rules in banner.sheets { resolve_in(edit rules, path, users, banner.files) }
   for path, edit pages in banner.pages {
     for edit each_page in pages {
@@ -27,8 +26,29 @@ pub fn resolve_where_used(edit banner: Banner) {
   }
 }
 
-fn add_users(styles: [(FilePath, [Rule])], edit users: Users) {
-  var effects = Map<Text, Set<Effect>>(), set_in = Set<(FilePath, Text)>()
+fn users_in(banner: Banner) -> Map<VariableId, Users> {
+  var direct = Map<VariableId, Set<Base>>(), all = Map<VariableId, Set<Base>>()
+  for path, pages in banner.pages {
+    for each_page in pages {
+      add_users(banner.styles_of(path, each_page.cascades()), edit all)
+      if banner.direct_pages.has(path) {
+        add_users(banner.styles_of(path, each_page.own_cascades()), edit direct)
+      }
+    }
+  }
+
+  var users = Map<VariableId, Users>()
+  for id, bases in all {
+    if bases.is_empty() { continue }
+    first = direct.get(id) else bases
+    users[id] = Users { first: first.keys(), added: bases.difference(first).keys() }
+  }
+
+  users
+}
+
+fn add_users(styles: [(FilePath, [Rule])], edit users: Map<VariableId, Set<Base>>) {
+  var effects = Map<Text, Set<Effect>>(), set_in = Set<VariableId>()
   for (path, rules) in styles {
     for rule in rules {
       if rule is :uses(variable) {
@@ -42,12 +62,13 @@ fn add_users(styles: [(FilePath, [Rule])], edit users: Users) {
   }
 
   for (path, name) in set_in {
+    edit bases = users.get_or_insert((path, name), Set())
     var holders = Set.of([name]), done = 0
     while done < holders.size {
       if effects.get(holders.key_at(done)) is some(found) {
         for effect in found {
           match effect {
-            :resolved_from(base) => users.get_or_insert((path, name), Set()).add(base)
+            :resolved_from(base) => bases.add(base)
             :passed_to(other) => holders.add(other)
           }
         }
@@ -58,26 +79,45 @@ fn add_users(styles: [(FilePath, [Rule])], edit users: Users) {
   }
 }
 
-fn resolve_in(edit rules: [Rule], path: FilePath, users: Users, files: Files) {
+fn resolve_in(edit rules: [Rule], path: FilePath, users: Map<VariableId, Users>, files: Files) {
   for edit rule in rules {
     if edit rule is :declares(declaration)
         and declaration.variable is some(variable)
-        and users.get((path, variable.name)) is some(bases) {
-      declaration.layers = layers_for(variable, bases.keys(), files)
+        and users.get((path, variable.name)) is some(found) {
+      declaration.layers = layers_for(variable, found, files)
     }
   }
 }
 
-// Each user loads the picture from its own folder. Where that doesn't have it, another user's file
-// stands in, which is charged anyway.
-fn layers_for(variable: Variable, users: [Base], files: Files) -> List<List<Offer>> {
-  layers = users.flat_map(user => stylesheet.read_layers(variable.value, written => {
-    find_from([user], written, files)
-      else find_from(users, written, files)
-      else variable.base.resolve(written)
-  }))
+// Each user loads the picture from its own folder.
+fn layers_for(variable: Variable, users: Users, files: Files) -> List<List<Offer>> {
+  var layers = if users.first.is_empty() {
+    layers_from([], variable, users, files)
+  } else {
+    Set.of(users.first.flat_map(user => layers_from([user], variable, users, files))).into_list()
+  }
 
-  Set.of(layers).into_list()
+  for layer in users.added.flat_map(user => layers_from([user], variable, users, files)) {
+    layers.push_unique(layer)
+  }
+
+  layers
+}
+
+// Where the folder doesn't have a picture, another user's file stands in, which is charged anyway.
+fn layers_from(
+  folder: [Base],
+  variable: Variable,
+  users: Users,
+  files: Files,
+) -> List<List<Offer>> {
+  stylesheet.read_layers(variable.value, written => {
+    own = variable.base.resolve(written)
+    is_loaded = own is :outside(_) or (own is :file(path) and files.has(path))
+    find_from(folder, written, files)
+      else find_from(users.first, written, files)
+      else if is_loaded { own } else { find_from(users.added, written, files) else own }
+  })
 }
 
 fn find_from(bases: [Base], written: Str, files: Files) -> Target? {
