@@ -173,7 +173,7 @@ pub fn Banner.styles_of(self, path: FilePath, cascades: [[Rule]]) -> List<(FileP
 fn Banner.leave_pictures_to_pages(edit self) {
   for path in @pages.keys() {
     for position in 0..@pages[path].size {
-      if not @pages[path][position].references.any(each => each.is_named) { continue }
+      if not @pages[path][position].has_names() { continue }
       own = @own_mentions(path, @pages[path][position])
       names.leave_to_page(edit @pages[path][position], own)
     }
@@ -279,6 +279,46 @@ fn Banner.rules_by_file(self) -> List<(FilePath, [Rule])> {
   }
 
   found
+}
+
+// Returns banners that load what this one would without its scripts' names, and without its
+// weights, as far as it has either. Their mentions aren't brought up to date.
+pub fn Banner.without_an_addition(self) -> List<Banner> {
+  var lesser = List<Banner>()
+  if @pages.size > @direct_pages.size
+      or @pages.any((_, pages) => pages.any(each => each.has_names())) {
+    lesser.push(@without_names())
+  }
+
+  if not @weights.is_empty() { lesser.push(@without_weights()) }
+  lesser
+}
+
+fn Banner.without_names(self) -> Banner {
+  var lesser = self
+  variables.resolve_without_names(edit lesser)
+  lesser.pages.retain((path, _) => @direct_pages.has(path))
+  for _, edit pages in lesser.pages {
+    for edit each_page in pages {
+      each_page.references.retain(each => not each.is_named)
+      each_page.named_styles.clear()
+    }
+  }
+
+  lesser
+}
+
+fn Banner.without_weights(self) -> Banner {
+  var lesser = Banner { ..self, weights: Map() }
+  for _, edit pages in lesser.pages {
+    for edit each_page in pages {
+      each_page.references.retain(each => {
+        not (each.is_named and all_targets(each.offers).any(target => target is :outside(_)))
+      })
+    }
+  }
+
+  lesser
 }
 
 fn all_targets(offers: [Offer]) -> List<Target> {

@@ -77,6 +77,13 @@ pub fn Layout.settled(self) -> Layout {
 
 // The page weighs the same whatever its last tag is.
 pub fn Layout.banner(self, last_tag: Str = "") -> Banner {
+  banner_of(
+    [("index.html", @page() + last_tag.pad_end(20))],
+    Picture.all.map(picture => (picture.name, picture.bytes)),
+  )
+}
+
+pub fn Layout.page(self) -> Text {
   css = @styles.map(rule_text).join("\n")
   var page = "<!doctype html><style>@layer first_layer, second_layer; {css}</style>"
   for at, element in @elements {
@@ -85,10 +92,7 @@ pub fn Layout.banner(self, last_tag: Str = "") -> Banner {
     page.add("<{element.markup.tag} {element.markup.attributes}{style}>")
   }
 
-  banner_of(
-    [("index.html", page + last_tag.pad_end(20))],
-    Picture.all.map(picture => (picture.name, picture.bytes)),
-  )
+  page
 }
 
 fn declaration_text(value: Value, mistake: Str = "") -> Text {

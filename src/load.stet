@@ -79,13 +79,13 @@ pub fn worst_case(choices: [Choice]) -> Load {
 }
 
 // Choices that share a request make one part of a load, which nothing outside it affects. Returns
-// all the requests of each part in which the first load has more bytes or requests than the second.
-pub fn heavier_parts(first: Load, second: Load, choices: [Choice]) -> Set<Request> {
-  var numbers = Map<Request, Size>(), parts = UnionFind.new()
+// all the names in each part in which the first load has more bytes or requests than the second.
+pub fn heavier_parts(first: Load, second: Load, choices: [Choice]) -> Set<Text> {
+  var numbers = Map<Text, Size>(), parts = UnionFind.new()
   for choice in choices {
     for request in choice {
-      if not numbers.has(request) { numbers[request] = numbers.size }
-      _ = parts.union(numbers[request], numbers[choice[0]])
+      if not numbers.has(request.name()) { numbers[request.name()] = numbers.size }
+      _ = parts.union(numbers[request.name()], numbers[choice[0].name()])
     }
   }
 
@@ -93,13 +93,13 @@ pub fn heavier_parts(first: Load, second: Load, choices: [Choice]) -> Set<Reques
   var extra_bytes = List.filled(numbers.size, 0), extra_requests = List.filled(numbers.size, 0)
   for (load, sign) in [(first, 1), (second, -1)] {
     for request in load.requests {
-      extra_bytes[part_of[numbers[request]]] += sign * request.bytes()
-      extra_requests[part_of[numbers[request]]] += sign
+      extra_bytes[part_of[numbers[request.name()]]] += sign * request.bytes()
+      extra_requests[part_of[numbers[request.name()]]] += sign
     }
   }
 
-  Set.of(numbers.keys().filter(request => {
-    part = part_of[numbers[request]]
+  Set.of(numbers.keys().filter(name => {
+    part = part_of[numbers[name]]
     extra_bytes[part] > 0 or extra_requests[part] > 0
   }))
 }

@@ -41,6 +41,10 @@ pub data Page {
   doubts: List<Doubt> = [],
 }
 
+pub fn Page.has_names(self) -> Bool {
+  not @named_styles.is_empty() or @references.any(each => each.is_named)
+}
+
 pub fn Page.cascades(self) -> List<[Rule]> {
   @own_cascades() + @named_styles.map(rules => rules[..])
 }

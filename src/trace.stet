@@ -287,12 +287,18 @@ fn lighter_by_selector(
   if by_selector == by_element or by_selector.all(each => each.choice.size == 1) { return [] }
 
   (first, second) = (distinct(unstyled + by_element), distinct(unstyled + by_selector))
-  overcharged = load.heavier_parts(
-    charge(first, showings_on(banner, first, screen)),
-    charge(second, showings_on(banner, second, screen)),
-    (first + by_selector).map(each => each.choice),
-  )
-  by_selector.filter(each => overcharged.has(each.choice[0]))
+  choices = (first + by_selector).map(each => each.choice)
+  matched = charge(first, showings_on(banner, first, screen))
+  unmatched = charge(second, showings_on(banner, second, screen))
+  var recounted = load.heavier_parts(matched, unmatched, choices)
+
+  // A part that was counted by selector may have had more requests that way. A name or a weight
+  // mustn't take those away by making the count by element the lighter.
+  for lesser in banner.without_an_addition() {
+    recounted.add_all(load.heavier_parts(load_on(lesser, screen), matched, choices))
+  }
+
+  by_selector.filter(each => recounted.has(each.choice[0].name()))
 }
 
 fn distinct(assets: [Asset]) -> List<Asset> { Set.of(assets).into_list() }

@@ -5,6 +5,7 @@ import ./layout { Layout }
 import ./samples { banner_of, weights_of }
 import ./screen { Density, Dimensions }
 import ./address { FilePath }
+import ./weights { Weights }
 
 // Names the files that load, apart from the first page.
 fn loaded(texts: [(Str, Str)], density: Density) -> Text {
@@ -479,4 +480,74 @@ test with_weights {
   picture(dark, "//x/moved", "a")                              => "a 100, x/light 10"
   `<img src=a srcset="//x/moved 2x">`                          => "a 100"
   `<style>p{mask:url(//x/moved)}</style><p style="mask:none">` => ""
+}
+
+// Checks a page with and without its script's names, its weights, and matching its selectors. The
+// script is in a frame, since naming one of its own page's pictures would add nothing.
+fn expect_only_additions(page: Str, sizes: [(Str, Size)], named: [Text], weights: Weights) {
+  script = named.map(name => "'{name}'").join(",")
+  var loads = List<Load>()
+  for source in [" ".repeat(script.size), script] {
+    for listed in [Weights(), weights] {
+      // A stray end tag prevents matching.
+      pair = ["    ", "</b>"].map(last_tag => {
+        texts: List<(Str, Str)> = [
+          ("index.html", "{page}<iframe srcdoc=\"<script>{source}</script>\"></iframe>{last_tag}"),
+        ]
+        load_on(banner_of(texts, sizes, listed), rectangle_at(2))
+      })
+
+      expect is_at_most(pair[0], pair[1])
+      loads.push(pair[0])
+    }
+  }
+
+  [plain, weighed, with_names, with_both] = loads else panic("there are four loads")
+  expect is_at_most(plain, weighed) and is_at_most(weighed, with_both)
+  expect is_at_most(plain, with_names) and is_at_most(with_names, with_both)
+  expect Set.of(with_both.requests.map(request => request.name())).size == with_both.requests.size
+}
+
+fn is_at_most(first: Load, second: Load) -> Bool {
+  first.bytes() <= second.bytes() and first.requests.size <= second.requests.size
+}
+
+type Hosting = in_folder | unlisted | listed | loads_another
+data Role { hosting: Hosting, is_named: Bool }
+
+test "names and weights only ever add, and matching selectors still never does" (
+  drawn: Layout,
+  roles: [Role; 5],
+) {
+  var page = drawn.page(), named = List<Text>(), entries = List<(Text, Size, Text)>()
+  for at, picture in layout.Picture.all {
+    Role { hosting, is_named } = roles[at]
+    address = if hosting == :in_folder { Text(picture.name) } else { "//x/{picture}" }
+    page = page.replace("url({picture})", "url({address})")
+    if is_named { named.push(address) }
+    if hosting is :listed | :loads_another {
+      loaded = if hosting == :loads_another { entries.last()?.0 else "" } else { "" }
+      entries.push(("x/{picture}", picture.bytes, loaded))
+    }
+  }
+
+  sizes = layout.Picture.all.map(picture => (picture.name, picture.bytes))
+  weights = weights_of(entries.map(((name, bytes, loaded)) => (name[..], bytes, loaded[..])))
+  expect_only_additions(page, sizes, named, weights)
+}
+
+// By element these styles take 1, 2 and 3. By selector they take all but 2, which is lighter but
+// has more requests. Naming 2, or weighing 4 and 5, makes the count by element the lighter.
+test "an addition that changes which count is lighter takes no request away" {
+  css = `
+    p { mask: url(2) } @media (hover) { p { mask: url(1) } } @media (pointer) { .odd { mask: url(3) } }
+    q { mask: url(3) } @media (hover) { .a { mask: url(//x/4) } }
+    @media (pointer) { .b { mask: url(//x/5) } } @media (color) { .c { mask: url(//x/6) } }
+    `
+  expect_only_additions(
+    "<style>{css}</style><p></p><p class=odd></p><q class='a b c'></q>",
+    [("1", 600), ("2", 500), ("3", 20)],
+    [each("", "2")],
+    weights_of([("x/4", each(0, 9000), ""), ("x/5", each(0, 9000), "")]),
+  )
 }

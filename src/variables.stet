@@ -14,6 +14,13 @@ data Users { first: List<Base>, added: List<Base> }
 
 pub fn resolve_where_used(edit banner: Banner) { resolve_for(edit banner, users_in(banner)) }
 
+// Takes back the pictures that were added by what scripts name.
+pub fn resolve_without_names(edit banner: Banner) {
+  var users = users_in(banner)
+  for _, edit each in users { each.added.clear() }
+  resolve_for(edit banner, users)
+}
+
 fn resolve_for(edit banner: Banner, users: Map<VariableId, Users>) {
   for path, edit rules in banner.sheets { resolve_in(edit rules, path, users, banner.files) }
   for path, edit pages in banner.pages {
