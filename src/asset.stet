@@ -122,16 +122,38 @@ fn request_at(address: Str, banner: Banner) -> Request {
   :outside(address, banner.weights.get(address)?.bytes)
 }
 
+pub spec fn is_one_address(asset: Asset, banner: Banner) -> Bool {
+  asset.choice is [:outside(_, _)] and is_true_to(asset.choice[0], banner)
+}
+
+spec fn may_request(assets: [Asset], address: Str) -> Bool {
+  any each in assets {
+    any request in each.choice { request is :outside(wanted, _) and wanted == address }
+  }
+}
+
 // Returns all that the weights say is loaded by any of these assets' alternatives.
-pub fn loaded_in_turn(assets: [Asset], banner: Banner) -> List<Request> {
+pub fn loaded_in_turn(assets: [Asset], banner: Banner) -> List<Asset> {
+  spec loaded = weights.loaded_by(banner.weights, addresses_in(assets))
+  claim every each in result { is_one_address(each, banner) }
+  claim result.size == loaded.size
+    and every i, each in result { asks_for(each.choice[0], :outside(loaded[i])) }
+
   weights.loaded_by(banner.weights, addresses_in(assets))
-    .map(loaded => request_at(loaded.address, banner))
+    .map(each => Asset { choice: [request_at(each.address, banner)] })
 }
 
 fn addresses_in(assets: [Asset]) -> List<Text> {
-  assets.flat_map(each => each.choice.filter_map(request => {
-    if request is :outside(address, _) { address } else { none }
-  }))
+  claim every address: Text { result.has(address) == may_request(assets, address) }
+
+  var addresses = List<Text>()
+  for each in assets {
+    for request in each.choice {
+      if request is :outside(address, _) { addresses.push(address) }
+    }
+  }
+
+  addresses
 }
 
 pub spec fn is_part_of(part: Asset, whole: Asset) -> Bool {

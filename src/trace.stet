@@ -60,11 +60,6 @@ spec fn charges_its_styles(
   }
 }
 
-spec fn loaded_in_turn(banner: Banner, pages: [ShownPage]) -> [Request] {
-  asset.loaded_in_turn(tag_assets(banner, pages), banner)
-    + asset.loaded_in_turn(style_assets(pages, :by_element, banner), banner)
-}
-
 pub fn load_on(banner: Banner, screen: Screen) -> Load {
   // The first page is charged, and so is an alternative for all that a shown page may request.
   claim any request in result.requests { asks_for(request, :file(banner.entry)) }
@@ -76,12 +71,19 @@ pub fn load_on(banner: Banner, screen: Screen) -> Load {
   }
 
   // So is all that an address on offer loads, whichever alternative is charged.
-  spec in_turn = loaded_in_turn(banner, pages_on(banner, screen))
-  claim every request in in_turn { result.requests.has(request) }
+  spec onward = onward_assets(
+    tag_assets(banner, pages_on(banner, screen)),
+    style_assets(pages_on(banner, screen), :by_element, banner),
+    banner,
+  )
+  claim every each in onward {
+    every request in each.choice { result.requests.has(request) }
+  }
 
-  // Nothing else is charged, and no file is charged twice.
+  // Nothing else is charged, and no file or address is charged twice.
   claim every request in result.requests {
-    is_called_for(request, banner, pages_on(banner, screen)) or in_turn.has(request)
+    is_called_for(request, banner, pages_on(banner, screen))
+      or any each in onward { each.choice.has(request) }
   }
 
   claim every i in 0..result.requests.size {
@@ -90,20 +92,30 @@ pub fn load_on(banner: Banner, screen: Screen) -> Load {
     }
   }
 
+  claim every i in 0..result.requests.size {
+    every j in 0..i {
+      if result.requests[i] is :outside(later, _) and result.requests[j] is :outside(earlier, _) {
+        later != earlier
+      }
+    }
+  }
+
   // Two alternatives for one thing aren't both charged without a reason.
-  spec on_offer = assets_of(banner, pages_on(banner, screen), screen)
+  spec floors = lesser_loads(banner, pages_on(banner, screen), screen)
+  spec on_offer = assets_of(banner, pages_on(banner, screen), floors, screen)
   claim keeps_alternatives_apart(result.requests, on_offer, showings_on(banner, on_offer, screen))
 
   // Matching selectors never makes a load heavier.
   tested claim is_no_heavier(result, load_by_selector(banner, screen))
 
   pages = pages_on(banner, screen)
-  assets = assets_of(banner, pages, screen)
+  assets = assets_of(banner, pages, lesser_loads(banner, pages, screen), screen)
   charged = charge(assets, showings_on(banner, assets, screen))
   prove every each in tag_assets(banner, pages) {
     any request in each.choice { charged.requests.has(request) }
   }
 
+  prove every request in charged.requests { is_true_to(request, banner) }
   proof tags_are_charged(tag_assets(banner, pages), pages, banner, charged.requests)
   proof styles_are_charged(
     style_assets(pages, :by_element, banner),
@@ -233,20 +245,17 @@ spec fn is_kept_or_replaced(asset: Asset, assets: [Asset], by_selector: [Asset])
   }
 }
 
-fn assets_of(banner: Banner, pages: [ShownPage], screen: Screen) -> List<Asset> {
+fn assets_of(banner: Banner, pages: [ShownPage], floors: [Load], screen: Screen) -> List<Asset> {
   claim every each in tag_assets(banner, pages) { result.has(each) }
   claim every each in style_assets(pages, :by_element, banner) {
     is_kept_or_replaced(each, result, style_assets(pages, :by_selector, banner))
   }
 
-  claim every request in loaded_in_turn(banner, pages) {
-    any each in result { each.choice == [request] }
-  }
-
+  spec all_onward =
+    onward_assets(tag_assets(banner, pages), style_assets(pages, :by_element, banner), banner)
+  claim every each in all_onward { result.has(each) }
   claim every each in result {
-    every request in each.choice {
-      is_called_for(request, banner, pages) or loaded_in_turn(banner, pages).has(request)
-    }
+    all_onward.has(each) or every request in each.choice { is_called_for(request, banner, pages) }
   }
 
   tagged = tag_assets(banner, pages)
@@ -262,14 +271,19 @@ fn assets_of(banner: Banner, pages: [ShownPage], screen: Screen) -> List<Asset> 
 
   onward = onward_assets(tagged, by_element, banner)
   unstyled = tagged + onward
-  stand_ins = lighter_by_selector(banner, unstyled, by_element, by_selector, screen)
-  distinct(unstyled + asset.replaced(by_element, stand_ins))
+  stand_ins = lighter_by_selector(banner, unstyled, by_element, by_selector, floors, screen)
+  styled = asset.replaced(by_element, stand_ins)
+  prove every each in by_element {
+    is_kept_or_replaced(each, styled, style_assets(pages, :by_selector, banner))
+  }
+
+  distinct(unstyled + styled)
 }
 
-// What an outside address loads has no alternatives.
 fn onward_assets(tagged: [Asset], styled: [Asset], banner: Banner) -> List<Asset> {
-  requests = asset.loaded_in_turn(tagged, banner) + asset.loaded_in_turn(styled, banner)
-  requests.map(request => Asset { choice: [request] })
+  claim every each in result { asset.is_one_address(each, banner) }
+
+  asset.loaded_in_turn(tagged, banner) + asset.loaded_in_turn(styled, banner)
 }
 
 // Elements that differ in one unsettled rule each take their own worst case, even among the
@@ -279,6 +293,7 @@ fn lighter_by_selector(
   unstyled: [Asset],
   by_element: [Asset],
   by_selector: [Asset],
+  floors: [Load],
   screen: Screen,
 ) -> List<Asset> {
   claim every each in result { by_selector.has(each) }
@@ -294,11 +309,26 @@ fn lighter_by_selector(
 
   // A part that was counted by selector may have had more requests that way. A name or a weight
   // mustn't take those away by making the count by element the lighter.
-  for lesser in banner.without_an_addition() {
-    recounted.add_all(load.heavier_parts(load_on(lesser, screen), matched, choices))
+  for floor in floors {
+    recounted.add_all(load.heavier_parts(floor, matched, choices))
   }
 
   by_selector.filter(each => recounted.has(each.choice[0].name()))
+}
+
+// Returns the screen's loads without the scripts' names, and without the weights. They're only
+// worked out if there's a choice between two ways of counting alternatives.
+fn lesser_loads(banner: Banner, pages: [ShownPage], screen: Screen) -> List<Load> {
+  if pages.all(page => page.styled.by_selector.all(offers => offers.size <= 1))
+      or pages.all(page => page.styled.by_selector == page.styled.by_element) {
+    return []
+  }
+
+  banner.without_an_addition().map(lesser => {
+    shown = pages_on(lesser, screen)
+    assets = assets_of(lesser, shown, lesser_loads(lesser, shown, screen), screen)
+    charge(assets, showings_on(lesser, assets, screen))
+  })
 }
 
 fn distinct(assets: [Asset]) -> List<Asset> { Set.of(assets).into_list() }

@@ -47,12 +47,26 @@ fn outside_at(written: Str) -> Outside {
     else fail Invalid { reason: "\"{written}\" isn't an http or https address" }
 }
 
-pub fn loads_of(weights: Weights, address: Str) -> List<Outside> {
+fn loads_of(weights: Weights, address: Str) -> List<Outside> {
   if weights.get(address) is some(weight) { weight.loads } else { [] }
 }
 
 // Returns what these addresses load, and all that those load in turn.
 pub fn loaded_by(weights: Weights, addresses: [Text]) -> List<Outside> {
+  claim every address in addresses {
+    every next in loads_of(weights, address) { result.has(next) }
+  }
+
+  claim every loaded in result {
+    every next in loads_of(weights, loaded.address) { result.has(next) }
+  }
+
+  // An entry that isn't reached adds nothing, even if it's in a cycle.
+  claim every i, loaded in result {
+    (any address in addresses { loads_of(weights, address).has(loaded) })
+      or any j in 0..i { loads_of(weights, result[j].address).has(loaded) }
+  }
+
   first = addresses.flat_map(address => loads_of(weights, address))
   graph.reachable(first, loaded => loads_of(weights, loaded.address)).into_list()
 }
