@@ -8,20 +8,20 @@ from pathlib import Path
 COUNT = 2000
 
 
-def inspect(name, files, exit_code):
+def inspect(name, files, exit_code, options=()):
     """Returns the report's lines, with runs of spaces squeezed."""
     Path(name).mkdir()
     for path, text in files.items():
         Path(name, path).write_text(text)
-    command = [os.environ["PROGRAM"], name, "--limits", "limits.json"]
+    command = [os.environ["PROGRAM"], name, "--limits", "limits.json", *options]
     run = subprocess.run(command, capture_output=True, text=True, timeout=60)
     assert run.returncode == exit_code, (name, run.returncode, run.stderr)
     return [" ".join(line.split()) for line in run.stdout.splitlines()]
 
 
-def expect_load(name, files, left_out=()):
+def expect_load(name, files, left_out=(), exit_code=0):
     loaded = [text for path, text in files.items() if path not in left_out]
-    lines = inspect(name, files, 0)
+    lines = inspect(name, files, exit_code)
     assert f"Total bytes {sum(map(len, loaded)):,}" in lines, name
     assert f"Requests {len(loaded):,}" in lines, name
 
@@ -56,6 +56,25 @@ expect_load("rules", {"index.html": page, "old.png": "x", **pictures}, left_out=
 # A search that backtracked would try every way to place this selector among the ancestors.
 page = "<style>p " + "div " * 40 + "{ mask: url(a.png) }</style>" + "<div>" * 400
 expect_load("ancestors", {"index.html": page, "a.png": "x"}, left_out=["a.png"])
+
+# Each script names a picture and the next script, and the last names the first.
+scripts = {f"{n}.js": f"load('{(n + 1) % COUNT}.js', '{n}.png')" for n in range(COUNT)}
+page = "<script src=0.js></script>"
+expect_load("scripts", {"index.html": page, **scripts, **pictures}, left_out=[f"{COUNT}.png"], exit_code=3)
+
+# Many pages share a large library, which ends in templates that are nested deeply.
+library = "".join(f"f('s{n}', a / 2, /['/]/);" for n in range(100_000)) + "`${" * 100_000 + "'a.png'"
+page = '<iframe srcdoc="<script src=lib.js></script>"></iframe>' * COUNT
+expect_load("library", {"index.html": page, "lib.js": library, "a.png": "x"}, exit_code=3)
+
+# Each address loads the next, and the last loads the first.
+addresses = [
+    {"address": f"https://a.test/{n}", "bytes": 3, "loads": [f"https://a.test/{(n + 1) % len(many)}"]}
+    for n in many
+]
+Path("weights.json").write_text(json.dumps({"addresses": addresses}))
+lines = inspect("weights", {"index.html": "<img src=//a.test/7>"}, 1, ["--weights", "weights.json"])
+assert "Total bytes 60,020" in lines and "Requests 20,001" in lines
 
 expect_load("embedded", {"index.html": '<img src="data:image/png;base64,' + "A" * 10_000_000 + '">'})
 
