@@ -1,6 +1,6 @@
 // A model of what a browser loads for a design. It knows the answer to every condition, reads no
 // HTML or CSS, and shares no code with the inspector.
-import ./design { Art, Design, Link, Page, Query, SheetName, Style, Width }
+import ./design { Art, Design, Link, Page, Query, SheetName, Style, Width, extra_bytes, font_bytes }
 
 pub data Visit { density: Int, is_dark: Bool, width: Width = :wide }
 
@@ -41,6 +41,24 @@ fn show(design: Design, page: Page, visit: Visit, edit fetched: Set<Text>) {
     }
   }
 
+  shown.extend(winning_art(styles, visit) + design.named_art(page))
+  for sheet in page.named_sheets() {
+    named = linked_styles(design, Link { sheet, query: :everywhere }, [], visit, edit fetched)
+    shown.extend(winning_art(named, visit))
+  }
+
+  for art in shown {
+    if art != :extra {
+      fetched.add(art.name)
+    } else if design.extra is not :embedded | :missing | :escaping {
+      fetched.add(design.extra.address)
+      if design.lists_extra() { fetched.add("{design.extra.address}.woff2") }
+    }
+  }
+}
+
+fn winning_art(styles: [Style], visit: Visit) -> List<Art> {
+  var shown = List<Art>()
   for element in ["p", "q"] {
     applied = styles.filter(
       style => style.selectors.text.contains(element)
@@ -53,13 +71,7 @@ fn show(design: Design, page: Page, visit: Visit, edit fetched: Set<Text>) {
     }
   }
 
-  for art in shown {
-    if art != :extra {
-      fetched.add(art.name)
-    } else if design.extra is not :embedded | :missing | :escaping {
-      fetched.add(design.extra.address)
-    }
-  }
+  shown
 }
 
 table strength(is_important: Bool, is_layered: Bool) -> Int {
@@ -89,10 +101,14 @@ fn linked_styles(
   if holds(link.query, visit) { styles + sheet.styles } else { [] }
 }
 
-// The weight of something on another server isn't known.
+// The weight of something on another server is only known if it's listed.
 pub fn weight(design: Design, fetched: Set<Text>) -> Int {
   sizes = design.file_sizes()
-  fetched.keys().sum(name => if name.starts_with("https:") { 0 } else { sizes[name] })
+  fetched.keys().sum(name => {
+    if not name.starts_with("https:") { return sizes[name] }
+    if not design.has_weights { return 0 }
+    if name.ends_with(".woff2") { font_bytes } else { extra_bytes }
+  })
 }
 
 // Returns the most bytes and the most requests that any visit at this density comes to.

@@ -84,7 +84,7 @@ test "a generated banner's unused files are those that its first page doesn't le
   var used: List<Str> = ["index.html"]
   if not drawn.frames.is_empty() { used.push("in/frame.html") }
   for sheet in reach.sheets { used.push(sheet.path) }
-  for art in reach.art {
+  for art in reach.art.union(reach.named) {
     used.push(if art == :extra { drawn.extra.address } else { art.name })
   }
 

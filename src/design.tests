@@ -1,6 +1,6 @@
 // Describes a banner in few enough terms to be generated, and writes its files.
 import ./banner { Banner }
-import ./samples { banner_of }
+import ./samples { banner_of, weights_of }
 
 // With so few pictures, several references often share one.
 pub type Art = a | b | c | extra
@@ -70,7 +70,11 @@ pub table Script | markup: Str {
   address        | "<a href=javascript:go()></a>"
 }
 
-pub data Page { items: Items = [], script: Script? = none }
+pub type Name = art(Art) | sheet(SheetName)
+pub type Names = List<Name> where it.size <= 2
+
+// The names are in the script, if there is one.
+pub data Page { items: Items = [], script: Script? = none, names: Names = [] }
 
 pub type Width = wide | narrow
 pub type Frames = List<Width> where it.size <= 3
@@ -82,11 +86,26 @@ pub data Design {
   frames: Frames = [],
   sheets: [Sheet; 2] = [Sheet {}, Sheet {}],
   extra: Extra = :file,
+  has_weights: Bool = false,
 }
+
+// The weights list an outside extra, and a font beside it that it loads.
+pub const extra_bytes = 30_000
+pub const font_bytes = 5000
+
+pub fn Design.lists_extra(self) -> Bool { @has_weights and @extra.host is not none }
 
 pub fn Design.banner(self) -> Banner {
   texts = @texts()
-  banner_of(texts.map(((path, text)) => (path[..], text[..])), pictures)
+  listed = @extra.address.trim_prefix("https://")
+  font = "{listed}.woff2"
+  entries: List<(Str, Size, Str)> = if @lists_extra() {
+    [(listed, extra_bytes, font), (font, font_bytes, "")]
+  } else {
+    []
+  }
+
+  banner_of(texts.map(((path, text)) => (path[..], text[..])), pictures, weights_of(entries))
 }
 
 pub fn Design.file_sizes(self) -> Map<Text, Int> {
@@ -124,7 +143,13 @@ fn Design.html(self, page: Page, top: Str) -> Text {
     :link(link) => "<link rel=stylesheet href={top}{link.sheet.path} media='{link.query.text}'>"
   })
 
-  "<!doctype html><p></p><q></q>" + tags.join("") + (page.script?.markup else "")
+  strings = page.names.map(name => match name {
+    :art(art) => "'{@address(art, top)}'"
+    :sheet(sheet) => "'{top}{sheet.path}'"
+  })
+
+  script = (page.script?.markup else "").replace("()", "({strings.join(",")})")
+  "<!doctype html><p></p><q></q>" + tags.join("") + script
 }
 
 fn Design.css(self, sheet: Sheet) -> Text {
@@ -186,7 +211,12 @@ fn settled_sheet(sheet: Sheet) -> Sheet {
 }
 
 // All that the first page leads to, whether or not any screen takes it.
-pub data Reach { art: Set<Art> = Set(), sheets: Set<SheetName> = Set(), has_script: Bool = false }
+pub data Reach {
+  art: Set<Art> = Set(),
+  sheets: Set<SheetName> = Set(),
+  has_script: Bool = false,
+  named: Set<Art> = Set(),
+}
 
 pub fn Design.reach(self) -> Reach {
   var reach = Reach {}
@@ -197,6 +227,27 @@ pub fn Design.reach(self) -> Reach {
 
 fn Reach.add_page(edit self, design: Design, page: Page) {
   if page.script is not none { @has_script = true }
+  @add_items(design, page)
+  @named.extend(design.named_art(page))
+  for sheet in page.named_sheets() { @add_sheet(design, sheet) }
+}
+
+pub fn Page.named_sheets(self) -> List<SheetName> {
+  if @script is none { return [] }
+  @names.filter_map(name => if name is :sheet(sheet) { sheet } else { none })
+}
+
+// Leaves out what isn't a file or a listed address, and the page's own pictures.
+pub fn Design.named_art(self, page: Page) -> List<Art> {
+  if page.script is none { return [] }
+  var own = Reach {}
+  own.add_items(self, page)
+  page.names
+    .filter_map(name => if name is :art(art) { art } else { none })
+    .filter(art => not own.art.has(art) and (art != :extra or @extra == :file or @lists_extra()))
+}
+
+fn Reach.add_items(edit self, design: Design, page: Page) {
   for item in page.items {
     match item {
       :img(art) => @art.add(art)

@@ -67,23 +67,26 @@ table Hosts | pattern: Str | covered: Str {
   unrelated | "other.test" | "other.test"
 }
 
-fn expected_refusals(drawn: Design, hosts: Hosts, forbidden: Kind) -> List<Refusal> {
+fn expected_refusals(drawn: Design, hosts: Hosts, forbidden: Kind?) -> List<Refusal> {
   reach = drawn.reach()
   var refusals = List<Refusal>()
   if reach.art.has(:extra) and drawn.extra is :missing | :escaping {
     refusals.push(:broken_references)
   }
 
-  has_forbidden = match forbidden {
+  has_extra = reach.art.has(:extra) or reach.named.has(:extra)
+  has_forbidden = forbidden is some(kind) and match kind {
     :frame => not drawn.frames.is_empty()
     :stylesheet => not reach.sheets.is_empty()
     :script => reach.has_script
     :picture => not reach.art.is_empty()
-    :font | :video | :audio | :other => false
+    :font => has_extra and drawn.lists_extra()
+    :other => not reach.named.is_empty()  // The art's files have no extensions.
+    :video | :audio => false
   }
 
-  if has_forbidden { refusals.push(:forbidden(forbidden)) }
-  if reach.art.has(:extra) and drawn.extra.host is some(host) and host != hosts.covered {
+  if has_forbidden and forbidden is some(kind) { refusals.push(:forbidden(kind)) }
+  if has_extra and drawn.extra.host is some(host) and host != hosts.covered {
     refusals.push(:host_not_allowed(host))
   }
 
@@ -144,7 +147,7 @@ test "a generated banner is refused if some visit passes a limit, even by one" (
 test "one that the screen settles isn't refused for limits that it just meets" (drawn: Design) {
   settled = drawn.settled()
   expect inspect(settled.banner(), [tightest_slot(settled)]).verdicts
-    == [expected_verdict(settled, expected_refusals(settled, :exact, :other))]
+    == [expected_verdict(settled, expected_refusals(settled, :exact, none))]
 }
 
 // From the attribute indexes of HTML and SVG, and HTML's obsolete features that browsers keep.
