@@ -1,5 +1,5 @@
 # Banner Bundle Inspector
-Traces what an HTML banner loads at each screen density, and says which publishers' limits it meets. It follows frames and stylesheets, runs no script and fetches nothing. Pages are read by Python's html.parser, in a sandbox.
+Traces what an HTML banner loads at each screen density, and says which publishers' limits it meets. It follows frames, stylesheets and the names in scripts, but runs no script and fetches nothing. Pages are read by Python's html.parser, in a sandbox.
 
 ## Running it
 Building needs Python 3.11 and a C compiler. Keep the folder tmp/main.foreign beside the program.
@@ -41,7 +41,7 @@ Largest savings
   114 bytes  off the folder  remove the unused files
 ```
 
-The first page is index.html, unless `--page NAME` gives another. Under Placements, the bytes and the requests are those of the placement's worst screen.
+The first page is index.html, unless `--page NAME` gives another. `--weights FILE` says what outside addresses weigh. Under Placements, the bytes and the requests are those of the placement's worst screen.
 
 | Exit code | Meaning |
 |-|-|
@@ -65,6 +65,37 @@ It's JSON with a list of `placements`, like [example/publishers.json](example/pu
 
 [NOTES.md](NOTES.md) says how the harder cases are counted.
 
+## The weights file
+An outside address is a request of unknown weight, shown as `?`, unless this file lists it.
+
+```json
+{"addresses": [
+  {"address": "https://fonts.example/css?family=Inter", "bytes": 900,
+   "loads": ["https://files.example/inter.woff2"]},
+  {"address": "https://files.example/inter.woff2", "bytes": 21000}]}
+```
+
+| Field | Meaning | If it's left out |
+|-|-|-|
+| `address` | An http or https address, listed once. The host's case, a default port and a fragment don't matter, but a query does | required |
+| `bytes` | Its weight, in digits, from 0 to 2^56. It doesn't count in the folder's bytes | required |
+| `loads` | Other listed addresses. They and all that they load are charged to each screen that may request this one, even if a heavier alternative is charged in its place | nothing |
+
+Any other field is an error, and so is a total of 2^62 bytes or more. A listed address still leaves a banner partly checked.
+
+## What scripts name
+Scripts are read for their strings: inline, in the folder's files, in `on…` attributes and in `javascript:` addresses. A whole string is a name if it leads to a file in the banner, from the script's page or else from the script file's folder, or if it's a listed address. What's named is charged wherever that page is shown, whether or not the script would ever load it.
+
+- Pictures such as `bg.jpg` and `bg@2x.jpg` are alternatives, as in a `srcset`. If the page's tags or styles refer to the one that a screen takes, they decide whether it's charged.
+- A named script is read in turn. A named stylesheet's pictures are charged beside the page's own. A named HTML page is a link, and an SVG is only a picture.
+- What's named or in `loads` is judged for hosts, and for forbidden content by its extension, as in [src/kind.stet](src/kind.stet). An unknown extension, or none, is `other`.
+
+This reading has limits, which is why the banner stays partly checked:
+- Strings aren't joined or searched inside, so `"img/" + name`, `"url(a.png)"`, markup and code in strings are all missed. So are the names in a JSON file or an outside script.
+- A template with `${…}` is only a name if that's in its query or its fragment. Strings in the code between the braces are read like any others.
+- The only escape that's decoded is `\/`. Any other backslash is read as it is in an address.
+- A `/` is told from the start of a regular expression by what comes before it. In rare code, such as a division straight after `}`, that's wrong, and later strings may be missed.
+
 ## Which styles are matched
 A style's picture is charged if it wins on some element of the page. Selectors are matched if they're made of element names, `*`, classes, ids, the descendant and child combinators, and a final `::before` or `::after`. The `html`, `head`, `body`, `tbody` and `colgroup` that a browser supplies count too.
 
@@ -84,8 +115,9 @@ All of a page's styles are counted that way if they have `revert-layer`, if a `<
 **Proved,** for the references that were found and the styles that the cascade left:
 - A placement refuses a banner exactly when its size, weight, requests, hosts, kinds of content or broken references break that placement's limits, on any of its densities. That includes adding up the bytes, matching a host, and deciding that a reference is broken or of a forbidden kind.
 - A banner that isn't refused is called eligible exactly when no script, outside address, unread part or doubtful markup was found in it.
-- A screen is charged for the first page. For each thing that it or its frames may request, it's charged for one of the alternatives. For an element's style, that may instead be an alternative under a selector that has one of its files. It's charged for nothing that the shown pages' tags and winning styles don't offer.
-- A file is charged at most once, only if it's in the folder's list, and at its size there.
+- A screen is charged for the first page. For each thing that it or its frames may request, it's charged for one of the alternatives. For an element's style, that may instead be an alternative under a selector that has one of its files. It's also charged for all that the weights say is loaded, directly or in turn, by any of those alternatives. Apart from that, it's charged for nothing that the shown pages' tags, scripts' names and winning styles don't offer.
+- A file is charged at most once, only if it's in the folder's list, and at its size there. An address is charged at most once, at its listed weight if it has one.
+- Given where a script's string leads, it's a name exactly when that's a file in the folder's list or a listed address.
 - Given how each single comparison comes out, a condition that's called true or false for a screen is so for every visitor, whatever their other settings. No source that a visitor would take is left out of the alternatives, and none is kept if its condition is false or an earlier one's is true. A `srcset` gives one file for each width that's known.
 - Unless they're counted by selector in that way, two pictures with alternatives share a choice only if they have the same files under the same unsettled conditions. Two alternatives for one picture are only both charged to a screen if something else may load one of them, or if their page is counted as being in several frames.
 - A file is called unused exactly when it isn't the first page, and no reference or link to it was found.
@@ -96,10 +128,12 @@ The proofs cover runs that finish, and don't rule out a panic.
 
 **Only tested:**
 - Reading HTML and CSS: finding the references, their kinds, their conditions, the scripts and the doubtful markup, and resolving an address to one file or host, or a variable's to its users' files. So is gathering those references into the one list that hosts, kinds, broken references and unused files are judged by.
+- Reading the weights file, and which extension is which kind.
+- Finding a script's strings, which file a name prefers, which named pictures are alternatives, and which are left to the page.
 - Building a page's tree, matching selectors, the cascade, and which styles a browser is sure to accept.
-- That no visitor loads more than is charged, and that matching selectors never makes a load heavier.
+- That no visitor loads more than is charged, that matching selectors never makes a load heavier, and that names and weights never make one lighter.
 - Comparing a screen's size or density with a number in a media query, which density a `srcset` takes, whether a condition has the same answer in another element or frame, that only framed pages are shown, how many times each is, and how many alternatives a repeated page is charged for.
 - That the alternatives which are charged make the heaviest load. This is compared with trying every choice.
 - The savings and the report's text.
 
-The HTML tags and their attributes are compared with a second tokenizer's, and have to be the same unless the banner is marked as partly checked. Generated banners, with stylesheets, frames, dark mode, scripts, outside addresses and broken references, are compared with a model of a browser as far as their verdicts. No visit may load more than is charged, and where the screen settles everything, the two have to be equal. Generated elements and selectors are compared with another model in the same way, and a picture that wins for no visitor mustn't be charged. The trees are only compared with examples written from the HTML standard. Nothing has been compared with a real browser.
+The HTML tags and their attributes are compared with a second tokenizer's, and have to be the same unless the banner is marked as partly checked. Generated banners, with stylesheets, frames, dark mode, scripts and their names, outside addresses and their weights, and broken references, are compared with a model of a browser as far as their verdicts. No visit may load more than is charged, and where the screen settles everything, the two have to be equal. Generated elements and selectors are compared with another model in the same way, and a picture that wins for no visitor mustn't be charged. The trees are only compared with examples written from the HTML standard. Nothing has been compared with a real browser.
