@@ -283,6 +283,13 @@ fn assets_of(banner: Banner, pages: [ShownPage], floors: [Load], screen: Screen)
 fn onward_assets(tagged: [Asset], styled: [Asset], banner: Banner) -> List<Asset> {
   claim every each in result { asset.is_one_address(each, banner) }
 
+  // An address loads the same whether a tag or a style refers to it.
+  claim every each: Asset {
+    result.has(each)
+      == (asset.loaded_in_turn(tagged, banner).has(each)
+        or asset.loaded_in_turn(styled, banner).has(each))
+  }
+
   asset.loaded_in_turn(tagged, banner) + asset.loaded_in_turn(styled, banner)
 }
 
