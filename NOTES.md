@@ -1,8 +1,7 @@
 # Notes
 
 ## Open questions
-- Is a stylesheet that a script names one of "the same page's styles"? It's taken not to be. So a picture that's both named and in such a sheet is charged on every screen, which is the heavier reading.
-- Is a listed outside address that ends in .html a "named HTML page"? It's taken not to be, since the team weighed it as something that loads. It's charged, and judged as a frame.
+None.
 
 ## Rules that must always hold
 1. A banner is never called eligible for a placement whose limits it breaks on any of that placement's screens, and never refused by one whose limits it meets when it's counted as below.
@@ -14,6 +13,10 @@
 7. In a fully checked banner, no visitor loads more than their screen is charged for, counting each file once.
 8. Matching selectors never gives a screen more bytes or requests than counting every rule by its selector would.
 9. What scripts name and what the weights give only ever add: no screen has fewer bytes or requests than it would without either or both.
+10. One placement's free hosts never change another placement's figures or verdict.
+11. Making a host free never raises a placement's Bytes, and changes no reason for refusal but "too heavy".
+
+Rules 7 to 9 hold both for full weights and for the bytes that count for a placement.
 
 ## Other rules
 What's charged:
@@ -49,7 +52,13 @@ What scripts name:
 - A file in the script's folder comes before a listed address that the name has on the page.
 - Pictures are alternatives across all of one page's scripts, and the first that's named wins a tie, as between `a.png` and `a@1x.png`. Listed addresses are alternatives only if their queries are the same.
 - A link or an icon doesn't decide where a picture loads, so naming its file charges it. A name without a known extension is a picture if its page uses it as one.
-- A named stylesheet is matched against the page's elements. Its rules compete only with its own and those that it imports.
+- A named stylesheet is matched against the page's elements. Its rules compete only with its own and those that it imports. It isn't one of the page's own styles, so a picture that's both named and in that sheet is charged on every screen.
+- A named, listed address that ends in .html isn't a link. It's charged, and judged as a frame.
+
+What counts for a placement with free hosts:
+- Its worst case goes by the bytes that count. So where a screen doesn't settle a choice, a light picture that counts is taken over a heavy one that's free, though "What loads" shows the heavy one.
+- So does whether pictures come to more by element than by selector. Those that are counted by selector so that names and weights only add stay that way for every placement.
+- If more would count on a screen without the scripts' names or without the weights, that's what counts.
 
 What's refused:
 - Hosts, forbidden content and broken references are judged on the whole banner, including linked pages, alternatives that no screen takes, and styles that lose or match nothing. Their files aren't listed as unused. That goes for what a linked page's scripts name, and for the `loads` of any address that the banner refers to.
