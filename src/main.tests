@@ -463,3 +463,11 @@ test "named scripts and sheets are followed, and a named page is a link" with sc
     expect rows_of(run, "Unused") == "" and run.exit_code == 3
   })
 }
+
+test "a mistake in the free hosts exits with 2, and its place is named" with scenarios {
+  with_banner("<p>Sale</p>", () => {
+    fields = `1000, "free_hosts": ["https://libs.example"]`
+    write_file("limits.json", one_placement.replace("MAX", fields))
+    expect error_from("ad --limits limits.json").contains("free_hosts[0]")
+  })
+}

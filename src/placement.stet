@@ -14,6 +14,7 @@ pub data Placement {
   max_requests: Size? = none,
   max_folder_bytes: Size? = none,  // of every file, used or not
   allowed_hosts: List<HostPattern> = [],
+  free_hosts: List<HostPattern> = [],  // their bytes don't count toward max_bytes
   forbids: List<Kind> = [],
 }
 
@@ -53,7 +54,17 @@ spec fn is_below(host: [u8], domain: [u8]) -> Bool {
 pub fn Placement.allows(self, host: Str) -> Bool {
   claim result == any pattern in @allowed_hosts { covers(pattern, host) }
 
-  @allowed_hosts.any(pattern => {
+  is_listed(host, @allowed_hosts)
+}
+
+pub fn Placement.is_free(self, host: Str) -> Bool {
+  claim result == any pattern in @free_hosts { covers(pattern, host) }
+
+  is_listed(host, @free_hosts)
+}
+
+fn is_listed(host: Str, patterns: [HostPattern]) -> Bool {
+  patterns.any(pattern => {
     if pattern.starts_with("*.") { host.ends_with(pattern[1..]) } else { host == pattern }
   })
 }

@@ -27,6 +27,9 @@ test "a mistake in the limits is refused" {
     `"allowed_hosts": ["https://a.test"]`,
     `"allowed_hosts": ["*a.test"]`,
     `"allowed_hosts": ["A.test"]`,
+    `"free_hosts": ["*a.test"]`,
+    `"free_hosts": ["A.test"]`,
+    `"free_hosts": "a.test"`,
   )
   expect with_fields(", {field}") fails json.Error { .. }
   expect read(`{"placements": []}`) fails json.Error { .. }
@@ -43,4 +46,11 @@ test is_allowed {
   "x.y.b.test"       => true
   "b.test"           => false
   "evilb.test"       => false
+}
+
+test "free hosts are matched as allowed ones are, and neither list stands for the other" {
+  host = each("a.test", "x.a.test", "a.test.evil.test", "x.y.b.test", "b.test", "evilb.test")
+  generous = with_fields(`, "free_hosts": ["a.test", "*.b.test"]`)
+  expect generous.is_free(host) == is_allowed(host) and not generous.allows(host)
+  expect not with_fields(`, "allowed_hosts": ["a.test", "*.b.test"]`).is_free(host)
 }
