@@ -9,6 +9,13 @@ pub fn Request.bytes(self) -> Size {
   if self is :file(_, bytes) | :outside(_, some(bytes)) { bytes } else { 0 }
 }
 
+// The outside addresses whose bytes a placement doesn't count.
+pub type Free = Set<Text>
+
+fn Request.counted_bytes(self, free: Free) -> Size {
+  if self is :outside(address, _) and free.has(address) { 0 } else { @bytes() }
+}
+
 pub fn Request.name(self) -> Str {
   match self {
     :file(path, _) => path
@@ -39,8 +46,23 @@ pub fn Load.bytes(self) -> Int {
   @requests.sum(request => request.bytes())
 }
 
-// Returns the heaviest load that a browser could come to, which also has the most requests.
-pub fn worst_case(choices: [Choice]) -> Load {
+pub spec fn counted_weight_of(requests: [Request], free: Free) -> Int {
+  requests.sum(request => match request {
+    :file(_, size) => size
+    :outside(address, some(size)) => if free.has(address) { 0 } else { size }
+    :outside(_, none) => 0
+  })
+}
+
+pub fn Load.counted_bytes(self, free: Free) -> Int {
+  claim result == counted_weight_of(@requests, free)
+
+  @requests.sum(request => request.counted_bytes(free))
+}
+
+// Returns the heaviest load that a browser could come to, by the bytes that count. It also has the
+// most requests.
+pub fn worst_case(choices: [Choice], free: Free = Set()) -> Load {
   // Every choice is charged for one of its alternatives, and nothing else is charged.
   claim every choice in choices {
     any request in choice { result.requests.has(request) }
@@ -61,7 +83,7 @@ pub fn worst_case(choices: [Choice]) -> Load {
     }
   }
 
-  picks = heaviest_picks(choices)
+  picks = heaviest_picks(choices, free)
   var requests = Set<Request>()
   for i, choice in choices {
     invariant every j in 0..i {
@@ -80,7 +102,12 @@ pub fn worst_case(choices: [Choice]) -> Load {
 
 // Choices that share a request make one part of a load, which nothing outside it affects. Returns
 // all the names in each part in which the first load has more bytes or requests than the second.
-pub fn heavier_parts(first: Load, second: Load, choices: [Choice]) -> Set<Text> {
+pub fn heavier_parts(
+  first: Load,
+  second: Load,
+  choices: [Choice],
+  free: Free = Set(),
+) -> Set<Text> {
   var numbers = Map<Text, Size>(), parts = UnionFind.new()
   for choice in choices {
     for request in choice {
@@ -93,7 +120,7 @@ pub fn heavier_parts(first: Load, second: Load, choices: [Choice]) -> Set<Text> 
   var extra_bytes = List.filled(numbers.size, 0), extra_requests = List.filled(numbers.size, 0)
   for (load, sign) in [(first, 1), (second, -1)] {
     for request in load.requests {
-      extra_bytes[part_of[numbers[request.name()]]] += sign * request.bytes()
+      extra_bytes[part_of[numbers[request.name()]]] += sign * request.counted_bytes(free)
       extra_requests[part_of[numbers[request.name()]]] += sign
     }
   }
@@ -110,7 +137,7 @@ pub fn heavier_parts(first: Load, second: Load, choices: [Choice]) -> Set<Text> 
 // then counts once. So this matches files to choices, heaviest first, and moves earlier files to
 // other choices where that makes room. The sets of files that can be matched form a matroid, so
 // this greedy order gives both the greatest weight and the greatest count.
-fn heaviest_picks(choices: [Choice]) -> List<Size> {
+fn heaviest_picks(choices: [Choice], free: Free) -> List<Size> {
   var offered_by = Map<Request, List<Seat>>()
   for choice, alternatives in choices {
     for position, request in alternatives {
@@ -123,7 +150,7 @@ fn heaviest_picks(choices: [Choice]) -> List<Size> {
     is_closed: List.filled(choices.size, false),
   }
 
-  for request in offered_by.keys().sorted_by(each => -each.bytes()) {
+  for request in offered_by.keys().sorted_by(each => -each.counted_bytes(free)) {
     matching.admit(request, choices, offered_by)
   }
 

@@ -41,3 +41,27 @@ test "the load is one that can happen, and none is heavier or has more requests"
   expect outcomes.map(outcome => outcome.keys().sum(sample => sample.bytes)).max() == load.bytes()
   expect outcomes.map(outcome => outcome.size).max() == load.requests.size
 }
+
+fn load_with_free(choices: [Alternatives], free: Free) -> Load {
+  worst_case(
+    choices.map(choice => Choice(choice.map(each => Request.outside(each.name, each.bytes)))),
+    free,
+  )
+}
+
+test "a heavy alternative that's free doesn't hide a light one that counts" {
+  free = Set.of([Text("a")])
+  expect load_with_free([[:a, :d]], free).counted_bytes(free) == 1
+}
+
+test "whatever is free, no load has more bytes that count, or more requests" (
+  choices: FewChoices,
+  is_free: [Bool; 5],
+) {
+  free = Set.of(Sample.all.filter(each => is_free[Int(each)]).map(each => Text(each.name)))
+  load = load_with_free(choices, free)
+  outcomes = every_outcome(choices)
+  counted = outcomes.map(outcome => outcome.keys().filter(each => not is_free[Int(each)]))
+  expect counted.map(samples => samples.sum(each => each.bytes)).max() == load.counted_bytes(free)
+  expect outcomes.map(outcome => outcome.size).max() == load.requests.size
+}
