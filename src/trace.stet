@@ -5,7 +5,7 @@ import ./asset {
 import ./banner { Banner }
 import ./cascade { Account }
 import ./frames { ShownPage, pages_on }
-import ./load { Choice, Load, Request }
+import ./load { Choice, Free, Load, Request, counted_weight_of }
 import ./offer { Offer, possible_targets }
 import ./screen { Screen }
 
@@ -60,7 +60,8 @@ spec fn charges_its_styles(
   }
 }
 
-pub fn load_on(banner: Banner, screen: Screen) -> Load {
+// Returns the worst case for a placement that doesn't count the free addresses' bytes.
+pub fn load_on(banner: Banner, screen: Screen, free: Free = Set()) -> Load {
   // The first page is charged, and so is an alternative for all that a shown page may request.
   claim any request in result.requests { asks_for(request, :file(banner.entry)) }
   spec by_selector = style_assets(pages_on(banner, screen), :by_selector, banner)
@@ -102,15 +103,15 @@ pub fn load_on(banner: Banner, screen: Screen) -> Load {
 
   // Two alternatives for one thing aren't both charged without a reason.
   spec floors = lesser_loads(banner, pages_on(banner, screen), screen)
-  spec on_offer = assets_of(banner, pages_on(banner, screen), floors, screen)
+  spec on_offer = assets_of(banner, pages_on(banner, screen), floors, screen, free)
   claim keeps_alternatives_apart(result.requests, on_offer, showings_on(banner, on_offer, screen))
 
   // Matching selectors never makes a load heavier.
-  tested claim is_no_heavier(result, load_by_selector(banner, screen))
+  tested claim is_no_heavier(result, load_by_selector(banner, screen, free), free)
 
   pages = pages_on(banner, screen)
-  assets = assets_of(banner, pages, lesser_loads(banner, pages, screen), screen)
-  charged = charge(assets, showings_on(banner, assets, screen))
+  assets = assets_of(banner, pages, lesser_loads(banner, pages, screen), screen, free)
+  charged = charge(assets, showings_on(banner, assets, screen), free)
   prove every each in tag_assets(banner, pages) {
     any request in each.choice { charged.requests.has(request) }
   }
@@ -128,15 +129,33 @@ pub fn load_on(banner: Banner, screen: Screen) -> Load {
   charged
 }
 
-spec fn load_by_selector(banner: Banner, screen: Screen) -> Load {
+// Returns the most bytes that count on a screen. A name or a weight mustn't lower those either, and
+// `load_on` only sees to that for the full weights.
+pub fn counted_bytes_on(banner: Banner, screen: Screen, free: Free) -> Int {
+  spec own = counted_weight_of(load_on(banner, screen, free).requests, free)
+  spec floors = lesser_loads(banner, pages_on(banner, screen), screen, free)
+  claim result >= own
+    and every floor in floors { result >= counted_weight_of(floor.requests, free) }
+  claim result == own or any floor in floors { result == counted_weight_of(floor.requests, free) }
+
+  var most = load_on(banner, screen, free).counted_bytes(free)
+  for floor in lesser_loads(banner, pages_on(banner, screen), screen, free) {
+    most = max(most, floor.counted_bytes(free))
+  }
+
+  most
+}
+
+spec fn load_by_selector(banner: Banner, screen: Screen, free: Free) -> Load {
   pages = pages_on(banner, screen)
   (tagged, styled) = (tag_assets(banner, pages), style_assets(pages, :by_selector, banner))
   assets = distinct(tagged + onward_assets(tagged, styled, banner) + styled)
-  charge(assets, showings_on(banner, assets, screen))
+  charge(assets, showings_on(banner, assets, screen), free)
 }
 
-spec fn is_no_heavier(first: Load, second: Load) -> Bool {
-  first.bytes() <= second.bytes() and first.requests.size <= second.requests.size
+spec fn is_no_heavier(first: Load, second: Load, free: Free) -> Bool {
+  first.counted_bytes(free) <= second.counted_bytes(free)
+    and first.requests.size <= second.requests.size
 }
 
 proof fn tags_are_charged(tagged: [Asset], pages: [ShownPage], banner: Banner, charged: [Request]) {
@@ -195,7 +214,7 @@ spec fn keeps_alternatives_apart(
   }
 }
 
-fn charge(assets: [Asset], showings: Map<View, Int>) -> Load {
+fn charge(assets: [Asset], showings: Map<View, Int>, free: Free = Set()) -> Load {
   claim every each in assets {
     any request in each.choice { result.requests.has(request) }
   }
@@ -206,7 +225,7 @@ fn charge(assets: [Asset], showings: Map<View, Int>) -> Load {
 
   claim keeps_alternatives_apart(result.requests, assets, showings)
 
-  load.worst_case(choices_for(assets, showings))
+  load.worst_case(choices_for(assets, showings), free)
 }
 
 fn choices_for(assets: [Asset], showings: Map<View, Int>) -> List<Choice> {
@@ -245,7 +264,13 @@ spec fn is_kept_or_replaced(asset: Asset, assets: [Asset], by_selector: [Asset])
   }
 }
 
-fn assets_of(banner: Banner, pages: [ShownPage], floors: [Load], screen: Screen) -> List<Asset> {
+fn assets_of(
+  banner: Banner,
+  pages: [ShownPage],
+  floors: [Load],
+  screen: Screen,
+  free: Free,
+) -> List<Asset> {
   claim every each in tag_assets(banner, pages) { result.has(each) }
   claim every each in style_assets(pages, :by_element, banner) {
     is_kept_or_replaced(each, result, style_assets(pages, :by_selector, banner))
@@ -271,7 +296,7 @@ fn assets_of(banner: Banner, pages: [ShownPage], floors: [Load], screen: Screen)
 
   onward = onward_assets(tagged, by_element, banner)
   unstyled = tagged + onward
-  stand_ins = lighter_by_selector(banner, unstyled, by_element, by_selector, floors, screen)
+  stand_ins = lighter_by_selector(banner, unstyled, by_element, by_selector, floors, screen, free)
   styled = asset.replaced(by_element, stand_ins)
   prove every each in by_element {
     is_kept_or_replaced(each, styled, style_assets(pages, :by_selector, banner))
@@ -302,6 +327,7 @@ fn lighter_by_selector(
   by_selector: [Asset],
   floors: [Load],
   screen: Screen,
+  free: Free,
 ) -> List<Asset> {
   claim every each in result { by_selector.has(each) }
 
@@ -310,14 +336,17 @@ fn lighter_by_selector(
 
   (first, second) = (distinct(unstyled + by_element), distinct(unstyled + by_selector))
   choices = (first + by_selector).map(each => each.choice)
-  matched = charge(first, showings_on(banner, first, screen))
-  unmatched = charge(second, showings_on(banner, second, screen))
-  var recounted = load.heavier_parts(matched, unmatched, choices)
+  showings = showings_on(banner, first, screen)
+  matched = charge(first, showings, free)
+  unmatched = charge(second, showings_on(banner, second, screen), free)
+  var recounted = load.heavier_parts(matched, unmatched, choices, free)
 
   // A part that was counted by selector may have had more requests that way. A name or a weight
-  // mustn't take those away by making the count by element the lighter.
+  // mustn't take those away by making the count by element the lighter. This goes by the full
+  // weights, or else making a host free could tip a part to its heavier count.
+  in_full = if free.is_empty() { matched } else { charge(first, showings) }
   for floor in floors {
-    recounted.add_all(load.heavier_parts(floor, matched, choices))
+    recounted.add_all(load.heavier_parts(floor, in_full, choices))
   }
 
   by_selector.filter(each => recounted.has(each.choice[0].name()))
@@ -325,7 +354,12 @@ fn lighter_by_selector(
 
 // Returns the screen's loads without the scripts' names, and without the weights. They're only
 // worked out if there's a choice between two ways of counting alternatives.
-fn lesser_loads(banner: Banner, pages: [ShownPage], screen: Screen) -> List<Load> {
+fn lesser_loads(
+  banner: Banner,
+  pages: [ShownPage],
+  screen: Screen,
+  free: Free = Set(),
+) -> List<Load> {
   if pages.all(page => page.styled.by_selector.all(offers => offers.size <= 1))
       or pages.all(page => page.styled.by_selector == page.styled.by_element) {
     return []
@@ -333,8 +367,8 @@ fn lesser_loads(banner: Banner, pages: [ShownPage], screen: Screen) -> List<Load
 
   banner.without_an_addition().map(lesser => {
     shown = pages_on(lesser, screen)
-    assets = assets_of(lesser, shown, lesser_loads(lesser, shown, screen), screen)
-    charge(assets, showings_on(lesser, assets, screen))
+    assets = assets_of(lesser, shown, lesser_loads(lesser, shown, screen), screen, free)
+    charge(assets, showings_on(lesser, assets, screen), free)
   })
 }
 

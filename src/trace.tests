@@ -1,3 +1,4 @@
+import arrays
 import ./browser { Visit }
 import ./contents
 import ./design { Art, Design, Item, Link, Query, Sheet, Style }
@@ -5,7 +6,7 @@ import ./layout { Layout }
 import ./samples { banner_of, weights_of }
 import ./screen { Density, Dimensions }
 import ./address { FilePath }
-import ./weights { Weights }
+import ./weights { Weight, Weights }
 
 // Names the files that load, apart from the first page.
 fn loaded(texts: [(Str, Str)], density: Density) -> Text {
@@ -550,4 +551,111 @@ test "an addition that changes which count is lighter takes no request away" {
     [each("", "2")],
     weights_of([("x/4", each(0, 9000), ""), ("x/5", each(0, 9000), "")]),
   )
+}
+
+fn free_of(names: [Str]) -> Free { Set.of(names.map(name => "https://x/{name}")) }
+
+// Returns the bytes that count apart from the first page's, where x/free is free.
+fn counted(source: Str) -> Int {
+  weights = weights_of([("x/free", 900, ""), ("x/paid", 40, "x/free")])
+  sample = banner_of([("index.html", source)], [("a", 100), ("b", 200), ("c", 300)], weights)
+  counted_bytes_on(sample, rectangle_at(1), free_of(["free"])) - source.size
+}
+
+// Each p has one of the first two pictures, and the second p may have the third in its place.
+fn tiles_of(first: Str, second: Str, third: Str) -> Text {
+  styled("p", dark, first, second)
+    + "<style>@media (hover)\{.odd\{mask:url({third})}}</style><p></p><p class=odd></p>"
+}
+
+test counted {
+  `<img src=//x/free><img src=a>`                => 100
+  `<img src=//x/paid>`                           => 40
+  picture(dark, "//x/free", "a")                 => 100
+  picture(dark, "//x/free", "//x/paid")          => 40
+  styled("p", dark, "a", "//x/free") + "<p></p>" => 100
+  tiles_of("b", "c", "//x/free")                 => 300
+  tiles_of("b", "//x/free", "a")                 => 300
+}
+
+table Heft | bytes: Size {
+  light    | 1
+  medium   | 30
+  heavy    | 1000
+  huge     | 9000
+}
+
+type Home = folder | paid_host | free_host
+data Part { heft: Heft, home: Home = :folder, is_named: Bool = false }
+type Cast = [Part; 7]  // for the pictures a to g
+
+// Returns the bytes that count apart from the first page's.
+fn counted_with(page: Str, cast: Cast, has_weights: Bool = true) -> Int {
+  var source = Text(page), script = "", free = List<Str>()
+  var sizes = List<(Str, Size)>(), weights = Weights()
+  for at, name in "a b c d e f g".words().list() {
+    Part { heft, home, is_named } = cast[at]
+    address = if home == :folder { Text(name) } else { "https://x/{name}" }
+    source = source.replace("url({name})", "url({address})")
+    if is_named { script.add("'{address}',") }
+    if home == :free_host { free.push(name) }
+    if home == :folder {
+      sizes.push((name, heft.bytes))
+    } else if has_weights {
+      weights[address] = Weight { bytes: heft.bytes }
+    }
+  }
+
+  source.add("<iframe srcdoc=\"<script>{script}</script>\"></iframe>")
+  sample = banner_of([("index.html", source)], sizes, weights)
+  counted_bytes_on(sample, rectangle_at(2), free_of(free)) - source.size
+}
+
+// By element, the four p take a picture each, and q takes one of f and g. By selector, the p share
+// one of a to d, and q takes both. So either count may be the lighter.
+const tangle = `
+  <style>
+  p { mask: url(a) } @media (hover) { p { mask: url(b) } }
+  @media (color) { p { mask: url(c) } } @media (grid) { p { mask: url(d) } }
+  @media (pointer) { .one { mask: url(e) } } @media (monochrome) { .two { mask: url(e) } }
+  @media (any-hover) { .three { mask: url(e) } }
+  q { mask: url(e) } @media (hover) { .f { mask: url(f) } } @media (color) { .g { mask: url(g) } }
+  </style><p></p><p class=one></p><p class=two></p><p class=three></p><q class="f g"></q>
+  `
+
+test "naming free addresses doesn't lower what counts, though it changes which count is taken" {
+  library = Part { heft: :huge, home: :free_host, is_named: each(false, true) }
+  (small, large) = (Part { heft: :light }, Part { heft: :heavy })
+  expect counted_with(tangle, [library, library, small, small, small, large, large]) == 2002
+}
+
+test "freeing an element's heaviest picture doesn't get both of its others counted" {
+  page = tangle.replace("<p class=one></p><p class=two></p><p class=three></p>", "")
+  (small, large) = (Part { heft: :light }, Part { heft: :heavy })
+  (named, library) = (Part { ..small, is_named: true }, Part { heft: :huge, home: :free_host })
+  expect counted_with(page, [named, small, small, small, library, large, large]) == 1002
+}
+
+fn expect_rules_hold_for_what_counts(page: Str, cast: Cast) {
+  bytes = counted_with(page, cast)
+  for at, part in cast {
+    if part.home != :paid_host { continue }
+    var freer = copy cast
+    freer[at].home = :free_host
+    expect counted_with(page, freer) <= bytes
+  }
+
+  expect counted_with(page, arrays.map(cast, part => Part { ..part, is_named: false })) <= bytes
+  expect counted_with(page, cast, has_weights: false) <= bytes
+
+  // A stray end tag prevents matching.
+  expect bytes <= counted_with("{page}</b>", cast)
+}
+
+test "freeing and matching never add to what counts, and names and weights never take from it" (
+  drawn: Layout,
+  cast: Cast,
+) {
+  expect_rules_hold_for_what_counts(drawn.page(), cast)
+  expect_rules_hold_for_what_counts(tangle, cast)
 }
