@@ -44,6 +44,24 @@ pub fn outside_hosts(banner: Banner) -> Set<Text> {
   hosts
 }
 
+pub fn addresses_on(banner: Banner, hosts: [Text]) -> Set<Text> {
+  claim every address: Text {
+    result.has(address) == any mention in banner.mentions {
+      mention.target is :outside(outside) and outside.address == address and hosts.has(outside.host)
+    }
+  }
+
+  wanted = Set.of(hosts)
+  var addresses = Set<Text>()
+  for mention in banner.mentions {
+    if mention.target is :outside(outside) and wanted.has(outside.host) {
+      addresses.add(outside.address)
+    }
+  }
+
+  addresses
+}
+
 pub type Fault = missing(FilePath) | escapes(Text) | invalid(Text)
 
 pub spec fn is_broken(banner: Banner, target: Target) -> Bool {

@@ -471,3 +471,131 @@ test "a mistake in the free hosts exits with 2, and its place is named" with sce
     expect error_from("ad --limits limits.json").contains("free_hosts[0]")
   })
 }
+
+// Inspects a banner for placements that are called 0, 1 and so on, and have these fields.
+fn placed(page: Str, sizes: [(Str, Size)], entries: Str, fields: [Text]) -> CommandResult {
+  start = `{"publisher": "Daily", "width": 300, "height": 250, "name": `
+  placements = List.filled_by(fields.size, at => "{start}\"{at}\", {fields[at]}}")
+  write_file("limits.json", `{"placements": [` + placements.join(",") + "]}")
+  write_file("weights.json", `{"addresses": [` + entries + "]}")
+  write_file("ad/index.html", page)
+  for (path, size) in sizes { write_file("ad/{path}", path.repeat(size).first_bytes(size)) }
+  run_command("ad --limits limits.json --weights weights.json")
+}
+
+fn bytes_column(run: CommandResult) -> Text {
+  rows = rows_of(run, "Placements")
+  rows.split_text(", ").list()[1..].map(row => row.words().list()[3]).join(" ")
+}
+
+const tween = `<script src="https://libs.example/tween.js"></script>`
+const tween_entry = `{"address": "https://libs.example/tween.js", "bytes": 70000}`
+const allows_libs = `"allowed_hosts": ["libs.example"], `
+const frees_libs = `"free_hosts": ["libs.example"], `
+
+test "a free library is left out for its placement alone" with scenarios {
+  fields = [
+    allows_libs + frees_libs + `"densities": [1], "max_bytes": 1000`,
+    allows_libs + `"densities": [1], "max_bytes": 1000`,
+    allows_libs + `"densities": [1], "max_bytes": 70500, "free_hosts": []`,
+  ]
+  scenarios.run(main, autostart: false, () => {
+    run = placed("{tween}<img src=a.png>".pad_end(100), [("a.png", 400)], tween_entry, fields)
+    expect bytes_column(run) == "500 70,500 70,500" and run.exit_code == 3
+    expect rows_of(run, "Why") == "Daily 1 69,500 bytes too heavy at 1x"
+    expect rows_of(run, "What loads").ends_with("Total bytes 70,500, Requests 3")
+  })
+}
+
+test "each screen is too heavy by what counts on it" with scenarios {
+  page = (tween + `<img src="a.png" srcset="a@2x.png 2x">`).pad_end(100)
+  fields = ["600", "599"].map(
+    limit => allows_libs + frees_libs + `"densities": [1, 2], "max_bytes": ` + limit
+  )
+  scenarios.run(main, autostart: false, () => {
+    run = placed(page, [("a.png", 200), ("a@2x.png", 500)], tween_entry, fields)
+    expect bytes_column(run) == "600 600" and run.exit_code == 3
+    expect rows_of(run, "Why") == "Daily 1 1 byte too heavy at 2x"
+  })
+}
+
+fn freeing(lists: [Str], max_bytes: Int) -> List<Text> {
+  start = `"densities": [1], "allowed_hosts": ["*.example"], "max_bytes": `
+  lists.map(hosts => "{start}{max_bytes}, \"free_hosts\": [{hosts}]")
+}
+
+test "a free host is a whole name, or all that's below one" with scenarios {
+  page = `<img src="https://cdn.example/a.png"><img src="https://EU.cdn.example/b.png">`
+    + `<img src="https://mycdn.example/c.png">`
+  entries = `
+    {"address": "https://cdn.example/a.png", "bytes": 1000},
+    {"address": "https://eu.cdn.example/b.png", "bytes": 2000},
+    {"address": "https://mycdn.example/c.png", "bytes": 4000}
+    `
+  fields = freeing([`"*.cdn.example"`, `"cdn.example"`, `"*.example", "cdn.example"`], 6000)
+  scenarios.run(main, autostart: false, () => {
+    run = placed(page.pad_end(150), [], entries, fields)
+    expect bytes_column(run) == "5,150 6,150 150" and run.exit_code == 3
+    expect rows_of(run, "Why") == "Daily 1 150 bytes too heavy at 1x"
+  })
+}
+
+test "an address goes by its own host, however it's reached" with scenarios {
+  page = `<link rel="stylesheet" href="https://fonts.example/css?family=Inter">`
+    + `<script>load("https://libs.example/tween.js")</script>`
+  fonts = `
+    {"address": "https://fonts.example/css?family=Inter", "bytes": 900,
+     "loads": ["https://files.example/inter.woff2"]},
+    {"address": "https://files.example/inter.woff2", "bytes": 21000},
+    `
+  fields = freeing([`"fonts.example", "libs.example"`, `"files.example", "libs.example"`], 20_000)
+  scenarios.run(main, autostart: false, () => {
+    run = placed(page.pad_end(150), [], fonts + tween_entry, fields)
+    expect bytes_column(run) == "21,150 1,050" and run.exit_code == 3
+    expect rows_of(run, "Why") == "Daily 0 1,150 bytes too heavy at 1x"
+  })
+}
+
+test "a free address is still a request, and its host and its kind are judged" with scenarios {
+  start = frees_libs + `"densities": [1], `
+  fields = [
+    start + allows_libs + `"max_bytes": 1000, "max_requests": 1`,
+    start + `"max_bytes": 1000`,
+    start + allows_libs + `"max_bytes": 1000, "forbids": ["script"]`,
+  ]
+  scenarios.run(main, autostart: false, () => {
+    run = placed(tween.pad_end(60), [], tween_entry, fields)
+    expect bytes_column(run) == "60 60 60" and run.exit_code == 1
+    expect rows_of(run, "Why")
+      == "Daily 0 1 request too many at 1x, Daily 1 libs.example isn't an allowed host, "
+        + "Daily 2 it doesn't accept scripts"
+  })
+}
+
+test "the tables and the savings keep a free address's weight" with scenarios {
+  page = `<img src="https://cdn.example/bg.jpg" srcset="https://cdn.example/bg@2x.jpg 2x">`
+    + `<img src="https://cdn.example/logo.png">`
+  entries = `
+    {"address": "https://cdn.example/bg.jpg", "bytes": 20000},
+    {"address": "https://cdn.example/bg@2x.jpg", "bytes": 55000}
+    `
+  fields = `"max_bytes": 130, "allowed_hosts": ["cdn.example"], "free_hosts": ["cdn.example"]`
+  scenarios.run(main, autostart: false, () => {
+    run = weighed([("index.html", page.pad_end(130))], [], entries, fields)
+    expect rows_of(run, "Placements").ends_with("130 130 3 - partly checked") and run.exit_code == 3
+    expect rows_of(run, "What loads").ends_with("Total bytes 20,130 55,130, Requests 3 3")
+    expect rows_of(run, "Largest") == "35,000 bytes off the load give 2x screens the files for 1x"
+  })
+}
+
+test "a picture counts even if the table shows a heavier, free alternative" with scenarios {
+  page = `<picture><source media="(prefers-color-scheme: dark)" srcset="//cdn.example/dark.png">`
+    + `<img src="light.png"></picture>`
+  entry = `{"address": "https://cdn.example/dark.png", "bytes": 9000}`
+  scenarios.run(main, autostart: false, () => {
+    run = placed(page.pad_end(150), [("light.png", 500)], entry, freeing([`"cdn.example"`], 600))
+    expect bytes_column(run) == "650" and run.exit_code == 1
+    expect rows_of(run, "Why") == "Daily 0 50 bytes too heavy at 1x"
+    expect pictures_in(run) == "https://cdn.example/dark.png 9,000"
+  })
+}

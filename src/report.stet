@@ -91,7 +91,8 @@ fn placements_section(banner: Banner, placements: [Placement], inspection: Inspe
     var most_bytes = 0, most_requests = 0
     for density in placement.densities {
       load = inspection.loads[verdict.screen_for(banner, placement, density)]
-      most_bytes = max(most_bytes, load.bytes())
+      weighing = verdict.weighing_for(banner, placement, density)
+      most_bytes = max(most_bytes, inspection.counted[weighing])
       most_requests = max(most_requests, load.requests.size)
     }
 

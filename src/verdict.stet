@@ -19,9 +19,16 @@ pub type Refusal =
 // `partly_checked` means that no limit is broken by what could be traced.
 pub type Verdict = eligible | partly_checked | refused(List<Refusal>)
 
+// All that decides which bytes count. Placements that agree on it share one figure.
+pub data Weighing { screen: Screen, free_hosts: List<Text> }
+
+pub type Loads = Map<Screen, Load>
+pub type Counted = Map<Weighing, Int>
+
 pub data Inspection {
-  loads: Map<Screen, Load>,  // for every screen of every placement
-  verdicts: List<Verdict>,   // in the placements' order
+  loads: Loads,             // for every screen of every placement
+  counted: Counted,         // the bytes that count for each placement, on each of its screens
+  verdicts: List<Verdict>,  // in the placements' order
 }
 
 // A banner that declares its size is only ever shown at that size. Any other fills the placement.
@@ -35,14 +42,50 @@ pub fn screen_for(banner: Banner, placement: Placement, density: Density) -> Scr
   Screen { viewport: (banner.declared_size() else placement.dimensions()), density }
 }
 
+pub fn weighing_for(banner: Banner, placement: Placement, density: Density) -> Weighing {
+  Weighing {
+    screen: screen_for(banner, placement, density),
+    free_hosts: free_hosts_in(banner, placement),
+  }
+}
+
+fn free_hosts_in(banner: Banner, placement: Placement) -> List<Text> {
+  claim every mention in banner.mentions {
+    if mention.target is :outside(outside) {
+      result.has(outside.host)
+        == any pattern in placement.free_hosts { covers(pattern, outside.host) }
+    }
+  }
+
+  if placement.free_hosts.is_empty() { return [] }
+  contents.outside_hosts(banner).keys().filter(host => placement.is_free(host))
+}
+
+// `load` is the screen's worst case in full. With free hosts, other alternatives may be the worst.
+fn counted_bytes(banner: Banner, weighing: Weighing, load: Load) -> Int {
+  claim if weighing.free_hosts.is_empty() {
+    result == weight_of(load.requests)
+  } else {
+    result == trace.counted_bytes_on(
+      banner,
+      weighing.screen,
+      contents.addresses_on(banner, weighing.free_hosts),
+    )
+  }
+
+  if weighing.free_hosts.is_empty() { return load.bytes() }
+  free = contents.addresses_on(banner, weighing.free_hosts)
+  trace.counted_bytes_on(banner, weighing.screen, free)
+}
+
 spec fn is_within(amount: Int, limit: Size?) -> Bool {
   if limit is some(most) { amount <= most } else { true }
 }
 
 // These don't call the code that adds up bytes or recognizes a host, a kind or a broken reference,
 // so a slip in that code can't change what's claimed.
-spec fn meets_limits(banner: Banner, placement: Placement, loads: Map<Screen, Load>) -> Bool {
-  meets_content_limits(banner, placement) and meets_load_limits(banner, placement, loads)
+spec fn meets_limits(banner: Banner, placement: Placement, loads: Loads, counted: Counted) -> Bool {
+  meets_content_limits(banner, placement) and meets_load_limits(banner, placement, loads, counted)
 }
 
 spec fn meets_content_limits(banner: Banner, placement: Placement) -> Bool {
@@ -59,10 +102,16 @@ spec fn meets_content_limits(banner: Banner, placement: Placement) -> Bool {
     })
 }
 
-spec fn meets_load_limits(banner: Banner, placement: Placement, loads: Map<Screen, Load>) -> Bool {
+spec fn meets_load_limits(
+  banner: Banner,
+  placement: Placement,
+  loads: Loads,
+  counted: Counted,
+) -> Bool {
   every density in placement.densities {
     loads.get(screen_for(banner, placement, density)) is some(load)
-      and is_within(weight_of(load.requests), placement.max_bytes)
+      and counted.get(weighing_for(banner, placement, density)) is some(bytes)
+      and is_within(bytes, placement.max_bytes)
       and is_within(load.requests.size, placement.max_requests)
   }
 }
@@ -73,9 +122,15 @@ pub fn inspect(banner: Banner, placements: [Placement]) -> Inspection {
   // Each screen has the load that was traced for it.
   claim every screen, load in result.loads { load == trace.load_on(banner, screen) }
 
+  // What counts for a placement follows from its own weighing, whatever the others are.
+  claim every weighing, bytes in result.counted {
+    bytes == counted_bytes(banner, weighing, trace.load_on(banner, weighing.screen))
+  }
+
   // A placement refuses a banner exactly when the banner breaks one of its limits.
   claim every i in 0..placements.size {
-    (result.verdicts[i] is :refused(_)) == not meets_limits(banner, placements[i], result.loads)
+    (result.verdicts[i] is :refused(_))
+      == not meets_limits(banner, placements[i], result.loads, result.counted)
   }
 
   // No banner is passed as fully checked while it has a script or loads from another server.
@@ -92,23 +147,28 @@ pub fn inspect(banner: Banner, placements: [Placement]) -> Inspection {
     if verdict is not :refused(_) { (verdict is :eligible) == contents.hides_nothing(banner) }
   }
 
-  var loads = Map<Screen, Load>()
+  var loads = Loads(), counted = Counted()
   for placement in placements {
     for density in placement.densities {
       screen = screen_for(banner, placement, density)
       if not loads.has(screen) { loads[screen] = trace.load_on(banner, screen) }
+
+      weighing = weighing_for(banner, placement, density)
+      if not counted.has(weighing) {
+        counted[weighing] = counted_bytes(banner, weighing, loads[screen])
+      }
     }
   }
 
-  verdicts = placements.map(placement => judge(banner, placement, loads))
-  Inspection { loads, verdicts }
+  verdicts = placements.map(placement => judge(banner, placement, loads, counted))
+  Inspection { loads, counted, verdicts }
 }
 
-fn judge(banner: Banner, placement: Placement, loads: Map<Screen, Load>) -> Verdict {
-  claim (result is :refused(_)) == not meets_limits(banner, placement, loads)
+fn judge(banner: Banner, placement: Placement, loads: Loads, counted: Counted) -> Verdict {
+  claim (result is :refused(_)) == not meets_limits(banner, placement, loads, counted)
   claim if result is not :refused(_) { (result is :eligible) == contents.hides_nothing(banner) }
 
-  refusals = content_refusals(banner, placement) + load_refusals(banner, placement, loads)
+  refusals = content_refusals(banner, placement) + load_refusals(banner, placement, loads, counted)
   if not refusals.is_empty() { return :refused(refusals) }
   if contents.is_fully_checked(banner) { :eligible } else { :partly_checked }
 }
@@ -137,14 +197,20 @@ fn content_refusals(banner: Banner, placement: Placement) -> List<Refusal> {
   refusals
 }
 
-fn load_refusals(banner: Banner, placement: Placement, loads: Map<Screen, Load>) -> List<Refusal> {
-  claim result.is_empty() == meets_load_limits(banner, placement, loads)
+fn load_refusals(
+  banner: Banner,
+  placement: Placement,
+  loads: Loads,
+  counted: Counted,
+) -> List<Refusal> {
+  claim result.is_empty() == meets_load_limits(banner, placement, loads, counted)
 
   var refusals = List<Refusal>()
   for density in placement.densities {
     load = loads[screen_for(banner, placement, density)]
-    if placement.max_bytes is some(limit) and load.bytes() > limit {
-      refusals.push(:too_heavy(density, load.bytes(), limit))
+    bytes = counted[weighing_for(banner, placement, density)]
+    if placement.max_bytes is some(limit) and bytes > limit {
+      refusals.push(:too_heavy(density, bytes, limit))
     }
 
     if placement.max_requests is some(limit) and load.requests.size > limit {
