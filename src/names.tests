@@ -65,6 +65,12 @@ test "a named page is a link, so it's judged and in use, but isn't charged" {
   expect contents.outside_hosts(sample).keys() == ["x"]
 }
 
+test "but a listed address that ends in .html is charged, and judged as a frame" {
+  page = `<script>"//x/1.html"</script>`
+  sample = banner_of([("index.html", page)], [], weights_of([("x/1.html", 1, "")]))
+  expect loaded(sample) == "x/1.html" and contents.has_kind(sample, :frame)
+}
+
 // Returns what loads at 1x, 1.5x and 3x, where a script names these files or listed addresses.
 fn by_density(named: Str, markup: Str) -> Text {
   words = named.words().list()
@@ -132,6 +138,17 @@ test with_sheets {
   "", `p{mask:url(a)}`, `p{mask:url(b)}`             => "b css/a"
   "", "", `.x{mask:url(a)} p{mask:url(b)}`           => "a"
   "", "", `.later{mask:url(a)}`                      => "a"
+}
+
+test "a named sheet doesn't decide where a named picture loads" {
+  sample = banner_of(
+    [
+      ("index.html", `<p></p><script>"1.css", "a.png"</script>`),
+      ("1.css", `@media print { p { mask: url(a.png) } }`),
+    ],
+    [("a.png", 1)],
+  )
+  expect loaded(sample) == "1.css a.png"
 }
 
 test "a named sheet is checked like any other" {
