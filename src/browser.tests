@@ -102,18 +102,20 @@ fn linked_styles(
 }
 
 // The weight of something on another server is only known if it's listed.
-pub fn weight(design: Design, fetched: Set<Text>) -> Int {
+pub fn weight(design: Design, fetched: Set<Text>, free_host: Str? = none) -> Int {
   sizes = design.file_sizes()
   fetched.keys().sum(name => {
     if not name.starts_with("https:") { return sizes[name] }
     if not design.has_weights { return 0 }
+    if free_host is some(host) and name.starts_with("https://{host}/") { return 0 }
     if name.ends_with(".woff2") { font_bytes } else { extra_bytes }
   })
 }
 
 // Returns the most bytes and the most requests that any visit at this density comes to.
-pub fn worst_visit(design: Design, density: Int) -> (Int, Int) {
+pub fn worst_visit(design: Design, density: Int, free_host: Str? = none) -> (Int, Int) {
   dark = requests(design, Visit { density, is_dark: true })
   light = requests(design, Visit { density, is_dark: false })
-  (max(weight(design, dark), weight(design, light)), max(dark.size, light.size))
+  bytes = max(weight(design, dark, free_host), weight(design, light, free_host))
+  (bytes, max(dark.size, light.size))
 }

@@ -150,6 +150,62 @@ test "one that the screen settles isn't refused for limits that it just meets" (
     == [expected_verdict(settled, expected_refusals(settled, :exact, none))]
 }
 
+fn freeing(slot: Placement, hosts: Hosts) -> Placement {
+  Placement { ..slot, free_hosts: [placement.HostPattern(hosts.pattern)] }
+}
+
+fn bytes_for(sample: Banner, slot: Placement, inspection: Inspection) -> List<Int> {
+  slot.densities.map(density => inspection.counted[weighing_for(sample, slot, density)])
+}
+
+type Server = cdn | below_cdn | lookalike
+
+fn hosted_on(drawn: Design, server: Server) -> Design {
+  extra = design.Extra.from_name(server.name) else panic("each server has an extra")
+  Design { ..drawn, extra, has_weights: true }
+}
+
+test "no visit has more bytes that count than Bytes, and a settled one has just as many" (
+  drawn: Design,
+  server: Server,
+) {
+  hosted = hosted_on(drawn, server)
+  slots = Hosts.all.map(hosts => freeing(Placement { ..open_slot, densities: [1, 2] }, hosts))
+  for variant in [hosted, hosted.settled()] {
+    sample = variant.banner()
+    inspection = inspect(sample, slots)
+    for at, hosts in Hosts.all {
+      for density, bytes in bytes_for(sample, slots[at], inspection) {
+        (worst, _) = browser.worst_visit(variant, density + 1, hosts.covered)
+        expect if variant == variant.settled() { bytes == worst } else { bytes >= worst }
+      }
+    }
+  }
+}
+
+fn other_reasons(verdict: Verdict) -> List<Refusal> {
+  :refused(reasons) = verdict else return []
+  reasons.filter(reason => reason is not :too_heavy(_, _, _))
+}
+
+test "a free host only lowers its own placement's bytes" (drawn: Design, server: Server) {
+  sample = hosted_on(drawn, server).banner()
+  plain = Placement { ..open_slot, max_bytes: 50_000, max_requests: 3, forbids: [:font] }
+  slots = Hosts.all.map(hosts => freeing(plain, hosts)) + [plain]
+  together = inspect(sample, slots)
+  in_full = inspect(sample, [plain])
+  expect together.loads == in_full.loads
+  for at, slot in slots {
+    alone = inspect(sample, [slot])
+    expect together.verdicts[at] == alone.verdicts[0]
+    expect bytes_for(sample, slot, together) == bytes_for(sample, slot, alone)
+    expect other_reasons(alone.verdicts[0]) == other_reasons(in_full.verdicts[0])
+    for screen, bytes in bytes_for(sample, slot, alone) {
+      expect bytes <= bytes_for(sample, plain, in_full)[screen]
+    }
+  }
+}
+
 // From the attribute indexes of HTML and SVG, and HTML's obsolete features that browsers keep.
 // Each loads the address that stands in place of the $, without a click or a script.
 fn ways_to_load() -> List<Text> {

@@ -8,12 +8,12 @@ from pathlib import Path
 COUNT = 2000
 
 
-def inspect(name, files, exit_code, options=()):
+def inspect(name, files, exit_code, options=(), limits="limits.json"):
     """Returns the report's lines, with runs of spaces squeezed."""
     Path(name).mkdir()
     for path, text in files.items():
         Path(name, path).write_text(text)
-    command = [os.environ["PROGRAM"], name, "--limits", "limits.json", *options]
+    command = [os.environ["PROGRAM"], name, "--limits", limits, *options]
     run = subprocess.run(command, capture_output=True, text=True, timeout=60)
     assert run.returncode == exit_code, (name, run.returncode, run.stderr)
     return [" ".join(line.split()) for line in run.stdout.splitlines()]
@@ -75,6 +75,17 @@ addresses = [
 Path("weights.json").write_text(json.dumps({"addresses": addresses}))
 lines = inspect("weights", {"index.html": "<img src=//a.test/7>"}, 1, ["--weights", "weights.json"])
 assert "Total bytes 60,020" in lines and "Requests 20,001" in lines
+
+# Each picture is a file or a free address, and no two placements list the same free hosts.
+generous = [
+    {**each, "allowed_hosts": ["a.test"], "free_hosts": ["a.test", f"{n}.test"]}
+    for n, each in enumerate(placements)
+]
+Path("generous.json").write_text(json.dumps({"placements": generous}))
+page = "".join(f'<img sizes=auto srcset="{n}.png 1w, //a.test/{n} 2w">' for n in range(COUNT + 1))
+lines = inspect("free", {"index.html": page, **pictures}, 3, ["--weights", "weights.json"], "generous.json")
+counted = len(page) + sum(map(len, pictures.values()))
+assert sum(f"x250 {counted:,} -" in line for line in lines) == len(generous)
 
 expect_load("embedded", {"index.html": '<img src="data:image/png;base64,' + "A" * 10_000_000 + '">'})
 
