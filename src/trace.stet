@@ -271,6 +271,11 @@ fn assets_of(
   screen: Screen,
   free: Free,
 ) -> List<Asset> {
+  // The proof of load_on makes these calls too.
+  claim tag_assets(banner, pages) returns _
+  claim style_assets(pages, :by_element, banner) returns _
+  claim style_assets(pages, :by_selector, banner) returns _
+
   claim every each in tag_assets(banner, pages) { result.has(each) }
   claim every each in style_assets(pages, :by_element, banner) {
     is_kept_or_replaced(each, result, style_assets(pages, :by_selector, banner))

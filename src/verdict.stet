@@ -43,22 +43,23 @@ pub fn screen_for(banner: Banner, placement: Placement, density: Density) -> Scr
 }
 
 pub fn weighing_for(banner: Banner, placement: Placement, density: Density) -> Weighing {
-  Weighing {
-    screen: screen_for(banner, placement, density),
-    free_hosts: free_hosts_in(banner, placement),
-  }
-}
+  claim result.screen == screen_for(banner, placement, density)
 
-fn free_hosts_in(banner: Banner, placement: Placement) -> List<Text> {
+  // Just those of the banner's hosts that the placement lists are free.
+  claim every host in result.free_hosts {
+    any pattern in placement.free_hosts { covers(pattern, host) }
+  }
+
   claim every mention in banner.mentions {
-    if mention.target is :outside(outside) {
-      result.has(outside.host)
-        == any pattern in placement.free_hosts { covers(pattern, outside.host) }
+    if mention.target is :outside(outside) and placement.is_free(outside.host) {
+      result.free_hosts.has(outside.host)
     }
   }
 
-  if placement.free_hosts.is_empty() { return [] }
-  contents.outside_hosts(banner).keys().filter(host => placement.is_free(host))
+  screen = screen_for(banner, placement, density)
+  if placement.free_hosts.is_empty() { return Weighing { screen, free_hosts: [] } }
+  free_hosts = contents.outside_hosts(banner).keys().filter(host => placement.is_free(host))
+  Weighing { screen, free_hosts }
 }
 
 // `load` is the screen's worst case in full. With free hosts, other alternatives may be the worst.
@@ -204,6 +205,11 @@ fn load_refusals(
   counted: Counted,
 ) -> List<Refusal> {
   claim result.is_empty() == meets_load_limits(banner, placement, loads, counted)
+  claim every refusal in result {
+    if refusal is :too_heavy(density, weight, _) {
+      counted.get(weighing_for(banner, placement, density)) == weight
+    }
+  }
 
   var refusals = List<Refusal>()
   for density in placement.densities {
