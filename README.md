@@ -41,7 +41,7 @@ Largest savings
   114 bytes  off the folder  remove the unused files
 ```
 
-The first page is index.html, unless `--page NAME` gives another. `--weights FILE` says what outside addresses weigh. Under Placements, the bytes and the requests are those of the placement's worst screen.
+The first page is index.html, unless `--page NAME` gives another. `--weights FILE` says what outside addresses weigh. Under Placements, the bytes and the requests are those of the placement's worst screen. Bytes leaves out what comes from its free hosts.
 
 | Exit code | Meaning |
 |-|-|
@@ -61,7 +61,12 @@ It's JSON with a list of `placements`, like [example/publishers.json](example/pu
 | `max_bytes`, `max_requests` | The most that one screen may load, counting the first page | no limit |
 | `max_folder_bytes` | The most for the whole folder, with its unused files | no limit |
 | `allowed_hosts` | Hosts that it may load from. `*.cdn.example` covers those below cdn.example | none |
+| `free_hosts` | Hosts whose bytes don't count towards `max_bytes`. They're written and matched as in `allowed_hosts` | none |
 | `forbids` | Any of `script`, `frame`, `stylesheet`, `picture`, `font`, `video`, `audio` and `other` | nothing |
+
+Each address goes by its own host, so what a free address `loads` from a host that isn't free still counts. A free address is still a request, still leaves the banner partly checked, and is still judged for its kind. Its host still has to be allowed.
+
+A placement's Bytes may be less than the total under "What loads", because those tables and the savings are shared by all placements, and have full weights. It isn't always that total less the free rows. Where dark mode, say, decides between a heavy free picture and a light one that counts, the table shows the heavy one, and Bytes counts the light one.
 
 [NOTES.md](NOTES.md) says how the harder cases are counted.
 
@@ -114,6 +119,7 @@ All of a page's styles are counted that way if they have `revert-layer`, if a `<
 ## How far to trust it
 **Proved,** for the references that were found and the styles that the cascade left:
 - A placement refuses a banner exactly when its size, weight, requests, hosts, kinds of content or broken references break that placement's limits, on any of its densities. That includes adding up the bytes, matching a host, and deciding that a reference is broken or of a forbidden kind.
+- The weight that a placement is judged by leaves out just the addresses on its own free hosts, and no other placement's hosts affect it. With none, it's the screen's full weight. Which alternatives make the worst case is only tested.
 - A banner that isn't refused is called eligible exactly when no script, outside address, unread part or doubtful markup was found in it.
 - A screen is charged for the first page. For each thing that it or its frames may request, it's charged for one of the alternatives. For an element's style, that may instead be an alternative under a selector that has one of its files. It's also charged for all that the weights say is loaded, directly or in turn, by any of those alternatives. Apart from that, it's charged for nothing that the shown pages' tags, scripts' names and winning styles don't offer.
 - A file is charged at most once, only if it's in the folder's list, and at its size there. An address is charged at most once, at its listed weight if it has one.
@@ -131,9 +137,10 @@ The proofs cover runs that finish, and don't rule out a panic.
 - Reading the weights file, and which extension is which kind.
 - Finding a script's strings, which file a name prefers, which named pictures are alternatives, and which are left to the page.
 - Building a page's tree, matching selectors, the cascade, and which styles a browser is sure to accept.
-- That no visitor loads more than is charged, that matching selectors never makes a load heavier, and that names and weights never make one lighter.
+- That no visitor loads more than is charged, that matching selectors never makes a load heavier, and that names and weights never make one lighter. Each is tested for full weights and for the bytes that count.
+- That making a host free never raises Bytes, and changes no other reason for refusal.
 - Comparing a screen's size or density with a number in a media query, which density a `srcset` takes, whether a condition has the same answer in another element or frame, that only framed pages are shown, how many times each is, and how many alternatives a repeated page is charged for.
-- That the alternatives which are charged make the heaviest load. This is compared with trying every choice.
+- That the alternatives which are charged make the heaviest load, in full or by what counts. This is compared with trying every choice.
 - The savings and the report's text.
 
 The HTML tags and their attributes are compared with a second tokenizer's, and have to be the same unless the banner is marked as partly checked. Generated banners, with stylesheets, frames, dark mode, scripts and their names, outside addresses and their weights, and broken references, are compared with a model of a browser as far as their verdicts. No visit may load more than is charged, and where the screen settles everything, the two have to be equal. Generated elements and selectors are compared with another model in the same way, and a picture that wins for no visitor mustn't be charged. The trees are only compared with examples written from the HTML standard. Nothing has been compared with a real browser.
