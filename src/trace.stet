@@ -112,9 +112,6 @@ pub fn load_on(banner: Banner, screen: Screen, free: Free = Set()) -> Load {
   pages = pages_on(banner, screen)
   assets = assets_of(banner, pages, lesser_loads(banner, pages, screen), screen, free)
   charged = charge(assets, showings_on(banner, assets, screen), free)
-  prove every each in tag_assets(banner, pages) {
-    any request in each.choice { charged.requests.has(request) }
-  }
 
   prove every request in charged.requests { is_true_to(request, banner) }
   proof tags_are_charged(tag_assets(banner, pages), pages, banner, charged.requests)
