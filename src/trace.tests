@@ -1,4 +1,3 @@
-import arrays
 import ./browser { Visit }
 import ./contents
 import ./design { Art, Design, Item, Link, Query, Sheet, Style }
@@ -645,7 +644,9 @@ fn expect_rules_hold_for_what_counts(page: Str, cast: Cast) {
     expect counted_with(page, freer) <= bytes
   }
 
-  expect counted_with(page, arrays.map(cast, part => Part { ..part, is_named: false })) <= bytes
+  var unnamed = copy cast
+  for edit part in unnamed { part.is_named = false }
+  expect counted_with(page, unnamed) <= bytes
   expect counted_with(page, cast, has_weights: false) <= bytes
 
   // A stray end tag prevents matching.
