@@ -117,15 +117,20 @@ All of a page's styles are counted that way if they have `revert-layer`, if a `<
 - The page has MathML, a `<frameset>`, an SVG animation of a class, elements over 500 deep, or markup that leaves it partly checked. Or it's XML, with names in another case than HTML's or SVG's.
 
 ## How far to trust it
-**Proved,** for the references that were found and the styles that the cascade left:
-- A placement refuses a banner exactly when its size, weight, requests, hosts, kinds of content or broken references break that placement's limits, on any of its densities. That includes adding up the bytes, matching a host, and deciding that a reference is broken or of a forbidden kind.
-- The weight that a placement is judged by leaves out just the addresses on its own free hosts, and no other placement's hosts affect it. With none, it's the screen's full weight. Which alternatives make the worst case is only tested.
+The proofs start from what was found in the banner: its files, its references, their kinds and the styles that win. Finding those is only tested, and a reference that's missed can make a banner eligible with no warning. [REVIEWS.md](REVIEWS.md) lists the known cases.
+
+**Proved,** given what was found:
+- A placement refuses a banner exactly when its size, weight, requests, hosts, kinds of content or broken references break that placement's limits, on any of its densities. That includes adding up the bytes and matching a host.
+- Of what's charged, a placement's weight leaves out just the addresses on its own free hosts. No other placement's hosts affect it. With no free hosts, it's the screen's full weight.
 - A banner that isn't refused is called eligible exactly when no script, outside address, unread part or doubtful markup was found in it.
-- A screen is charged for the first page. For each thing that it or its frames may request, it's charged for one of the alternatives. For an element's style, that may instead be an alternative under a selector that has one of its files. It's also charged for all that the weights say is loaded, directly or in turn, by any of those alternatives. Apart from that, it's charged for nothing that the shown pages' tags, scripts' names and winning styles don't offer.
-- A file is charged at most once, only if it's in the folder's list, and at its size there. An address is charged at most once, at its listed weight if it has one.
-- Given where a script's string leads, it's a name exactly when that's a file in the folder's list or a listed address.
-- Given how each single comparison comes out, a condition that's called true or false for a screen is so for every visitor, whatever their other settings. No source that a visitor would take is left out of the alternatives, and none is kept if its condition is false or an earlier one's is true. A `srcset` gives one file for each width that's known.
-- Unless they're counted by selector in that way, two pictures with alternatives share a choice only if they have the same files under the same unsettled conditions. Two alternatives for one picture are only both charged to a screen if something else may load one of them, or if their page is counted as being in several frames.
+- A screen is charged for the first page, and for one alternative of each thing that the page or its frames may request. It's also charged for all that the weights say any of those alternatives loads, directly or in turn. Where a style is counted by selector, the alternative may be one of that selector's pictures.
+- Anything else that's charged is offered by a shown page's tags, its scripts' names or its winning styles.
+- A file is charged at most once, only if it's in the folder, and at its size there. An address is charged at most once, at its listed weight if it has one.
+- A script's string counts as a name exactly when it leads to a file in the folder or to a listed address.
+- A condition, such as a media query, that's taken to be true or false on a screen is so for every visitor, whatever their other settings.
+- A source that a visitor would take is never left out of the alternatives. A source is left out if its condition is taken to be false, or an earlier one's to be true.
+- Two pictures with alternatives share one choice only if they have the same files under the same unsettled conditions, or are counted by selector.
+- One choice is charged for just one of its alternatives, unless another choice offers one of them too, or its page is in several frames. It's only tested that a picture is never counted as several choices, which could charge all its alternatives.
 - A file is called unused exactly when it isn't the first page, and no reference or link to it was found.
 
 The proofs cover runs that finish, and don't rule out a panic.
@@ -134,13 +139,16 @@ The proofs cover runs that finish, and don't rule out a panic.
 
 **Only tested:**
 - Reading HTML and CSS: finding the references, their kinds, their conditions, the scripts and the doubtful markup, and resolving an address to one file or host, or a variable's to its users' files. So is gathering those references into the one list that hosts, kinds, broken references and unused files are judged by.
-- Reading the weights file, and which extension is which kind.
+- Reading the limits file, the weights file and the banner's `ad.size`, listing the folder's files and sizes, and which extension is which kind.
 - Finding a script's strings, which file a name prefers, which named pictures are alternatives, and which are left to the page.
 - Building a page's tree, matching selectors, the cascade, and which styles a browser is sure to accept.
 - That no visitor loads more than is charged, that matching selectors never makes a load heavier, and that names and weights never make one lighter. Each is tested for full weights and for the bytes that count.
 - That making a host free never raises Bytes, and changes no other reason for refusal.
-- Comparing a screen's size or density with a number in a media query, which density a `srcset` takes, whether a condition has the same answer in another element or frame, that only framed pages are shown, how many times each is, and how many alternatives a repeated page is charged for.
+- With free hosts, what a screen would load without the scripts' names or without the weights. If more would count that way, the placement is judged by it.
+- Comparing a screen's size or density with a number in a media query, and that a condition which those settle is never left unsettled.
+- Narrowing a `srcset` to the one file that a screen takes, and whether a condition has the same answer in another element or frame.
+- That only framed pages are shown, how many times each is, and how many alternatives a repeated page is charged for.
 - That the alternatives which are charged make the heaviest load, in full or by what counts. This is compared with trying every choice.
-- The savings and the report's text.
+- The savings and the report's text, including the reasons that it gives for a refusal.
 
 The HTML tags and their attributes are compared with a second tokenizer's, and have to be the same unless the banner is marked as partly checked. Generated banners, with stylesheets, frames, dark mode, scripts and their names, outside addresses and their weights, and broken references, are compared with a model of a browser as far as their verdicts. No visit may load more than is charged, and where the screen settles everything, the two have to be equal. Generated elements and selectors are compared with another model in the same way, and a picture that wins for no visitor mustn't be charged. The trees are only compared with examples written from the HTML standard. Nothing has been compared with a real browser.
