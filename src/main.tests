@@ -599,3 +599,22 @@ test "a picture counts even if the table shows a heavier, free alternative" with
     expect pictures_in(run) == "https://cdn.example/dark.png 9,000"
   })
 }
+
+test "a stylesheet and a script are read in their page's encoding" with scenarios {
+  page = `<!doctype html><meta charset=iso-2022-jp><link rel=stylesheet href=a.css><p>Sale</p>`
+    + `<div></div><script src=a.js></script>`
+  letter = "\x1b$B$\"\x1b(B"  // Its second byte is a quote.
+  texts: List<(Str, Str)> = [
+    ("index.html", page),
+    ("a.css", `@import "b.css"; p::before{content:"$"} p{background:url(b.png)}`),
+    ("b.css", `div::before{content:"$"} div{background:url(c.png)}`),
+    ("a.js", `say("$"); show("d.png");`),
+  ]
+  scenarios.run(main, autostart: false, () => {
+    saved = texts.map(((path, text)) => (path, text.replace("$", letter)))
+    sizes: List<(Str, Size)> = [("b.png", 400), ("c.png", 300), ("d.png", 200)]
+    run = inspected(saved.map(((path, text)) => (path, text[..])), sizes, 1000)
+    expect pictures_in(run) == "b.png 400 400, c.png 300 300, d.png 200 200" and run.exit_code == 1
+    expect rows_of(run, "Unused") == ""
+  })
+}
