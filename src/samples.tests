@@ -18,6 +18,13 @@ pub fn banner_of(
   })
 }
 
+// The same, for files that needn't be UTF-8.
+pub fn banner_of_bytes(contents: Map<Text, List<u8>>) -> Banner {
+  var files: banner.Files = Map()
+  for name, bytes in contents { files[FilePath(name)] = bytes.size }
+  banner.read("index.html", files, Map(), path => contents[path])
+}
+
 // Takes each address without its https://, with its bytes and the addresses that it loads.
 pub fn weights_of(entries: [(Str, Size, Str)]) -> Weights {
   Map.of(entries, ((name, bytes, loaded)) => {
