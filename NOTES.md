@@ -46,6 +46,12 @@ What's charged:
 - An SVG that's shown as a picture loads nothing more. One in a frame, an object or a `<use>` is followed like a page.
 - Icons, and pages of the banner that a link leads to, are in use but aren't charged. An icon isn't opened.
 
+Encodings:
+- A stylesheet goes by its byte order mark, then its `@charset`, then its `<link>`'s `charset`, then the page or sheet that loads it. A script goes by its mark, then its tag's `charset`, then its page, and a module is UTF-8. A file that's loaded in two encodings is read in each.
+- A script that another script names is read both in its page's encoding and as a module.
+- A framed page that declares no encoding takes that of the page around it, and so does a `srcdoc`. Its files are still read as UTF-8 if they're valid as that and aren't plain ASCII. If two frames would read it differently, the banner is partly checked.
+- Where nothing declares an encoding that's known, a file is UTF-8 if it's valid as that, and otherwise Windows-1252.
+
 What scripts name:
 - A script file is read if a tag loads or preloads it as a script, whatever its extension. The text of a `<script>` that has a `src` never runs, and isn't read.
 - A page's `<base>` holds for all its scripts, even those before it.

@@ -1,14 +1,14 @@
 // A banner's files, and all the pages and stylesheets that its first page leads to on any screen.
 import glue
 import graph
-import extra/mime
 import ./address { Base, FilePath, Target, is_page, is_xml }
+import ./encoding { Encoding }
 import ./kind { Kind }
 import ./names
 import ./offer { Offer }
 import ./page { Page, Reference }
 import ./screen { Dimensions }
-import ./stylesheet { Effect, Rule, Use }
+import ./stylesheet { Effect, Import, Rule, Use }
 import ./variables
 import ./weights { Weights }
 
@@ -23,20 +23,24 @@ pub data Mention {
   is_indirect: Bool = false,  // a script names it, or an outside address loads it
 }
 
+// A stylesheet is read once for each encoding that it's given by what loads it.
+pub data SheetId { path: FilePath, inherited: Encoding }
+
 pub data Banner {
   entry: FilePath,
   files: Files,
   weights: Weights,
   pages: Map<FilePath, List<Page>> = Map(),  // each is followed by those in its srcdoc attributes
-  sheets: Map<FilePath, List<Rule>> = Map(),
+  sheets: Map<SheetId, List<Rule>> = Map(),
   mentions: Set<Mention> = Set(),
-  linked: Set<FilePath> = Set(),        // files that a click leads to, and icons
-  direct_pages: Set<FilePath> = Set(),  // those that are reached without any script's names
+  linked: Set<FilePath> = Set(),               // files that a click leads to, and icons
+  direct_pages: Set<FilePath> = Set(),         // those that are reached without any script's names
+  lent: Map<FilePath, Set<Encoding>> = Map(),  // to each framed page, by the pages that frame it
 }
 
 pub data Unreadable { path: FilePath, reason: Text }
 
-type Document = page(FilePath) | sheet(FilePath)
+type Document = page(FilePath) | sheet(SheetId)
 
 // `read_file` is only called with paths that are in `files`.
 pub fn read<E>(
@@ -64,6 +68,8 @@ pub fn read<E>(
     done += 1
   }
 
+  banner.doubt_lent_encodings(read_file)
+
   // What a variable refers to isn't known until all its uses have been read.
   variables.resolve_where_used(edit banner)
   banner.leave_pictures_to_pages()
@@ -84,7 +90,7 @@ fn Banner.add_documents<E>(
   while done < found.size {
     match found.key_at(done) {
       :page(path) => @add_page(path, read_file(path), edit found)
-      :sheet(path) => @add_sheet(path, read_file(path), edit found)
+      :sheet(id) => @add_sheet(id, read_file(id.path), edit found)
     }
 
     done += 1
@@ -109,24 +115,63 @@ fn Banner.add_names<E>(
 const too_deep = "its styles have brackets that are nested too deeply"
 
 fn Banner.add_page(edit self, path: FilePath, bytes: [u8], edit found: Set<Document>) {
-  source = mime.decode_web_page_lossy(bytes, if is_xml(path) { "text/xml" } else { "text/html" })
-  pages = page.read(source, Base.of_file(path), is_xml(path)) catch e {
+  media_type = if is_xml(path) { "text/xml" } else { "text/html" }
+  first_guess = Encoding.unstated.decode(bytes, media_type)
+  var pages = read_pages(path, first_guess)
+
+  // As in a browser, a page is read again if its encoding turns out to be another.
+  declared =
+    encoding.of_page(bytes, if is_xml(path) { :unstated } else { pages[0].declared_encoding })
+  read_as = declared.or_else(@lent.get(path)?.key_at(0) else :unstated)
+  source = read_as.decode(bytes, media_type)
+  if source != first_guess { pages = read_pages(path, source) }
+
+  pages[0].declared_encoding = declared
+  for position, edit each_page in pages {
+    each_page.set_encoding(if position == 0 { read_as } else { read_as.lent() })
+    @follow(each_page, edit found)
+  }
+
+  @pages[path] = pages
+}
+
+fn read_pages(path: FilePath, source: Str) -> List<Page> {
+  page.read(source, Base.of_file(path), is_xml(path)) catch e {
     fail match e {
       TooDeep(_) => Unreadable { path, reason: too_deep }
       glue.LibraryError(error) => Unreadable { path, reason: "html.parser failed: {error.message}" }
     }
   }
+}
 
-  for each_page in pages { @follow(each_page, edit found) }
-  @pages[path] = pages
+// A page is only read in one encoding, though each of its frames may lend it another.
+fn Banner.doubt_lent_encodings<E>(edit self, read_file: fn(FilePath) -> List<u8> fails E) {
+  for path, encodings in copy @lent {
+    first = @pages[path][0]
+    others = encodings.keys().filter(other => other != first.encoding)
+    if others.is_empty() or first.declared_encoding is not :unstated { continue }
+
+    styles = @styles_of(path, @pages[path].flat_map(each => each.cascades()))
+    if Set.of(styles.map(each => each.0)).any(file => {
+      bytes = read_file(file)
+      others.any(other => other.decode(bytes) != first.encoding.decode(bytes))
+    }) {
+      @pages[path][0].doubts.push(:two_encodings)
+    }
+  }
 }
 
 fn Banner.follow(edit self, each_page: Page, edit found: Set<Document>) {
-  for rules in each_page.cascades() { found.extend(@imports_in(rules).map(file => :sheet(file))) }
+  for rules in each_page.cascades() { found.extend(@imports_in(rules).map(id => :sheet(id))) }
   for reference in each_page.references {
     if not reference.is_document { continue }
     for target in all_targets(reference.offers) {
-      if @file_at(target) is some(file) and is_page(file) { found.add(:page(file)) }
+      file = @file_at(target) else continue
+      if not is_page(file) { continue }
+      found.add(:page(file))
+      if not is_xml(file) {
+        @lent.get_or_insert(file, Set()).add(each_page.encoding.lent())
+      }
     }
   }
 
@@ -138,25 +183,24 @@ fn Banner.follow(edit self, each_page: Page, edit found: Set<Document>) {
   }
 }
 
-fn Banner.add_sheet(edit self, path: FilePath, bytes: [u8], edit found: Set<Document>) {
-  source = mime.decode_web_page_lossy(bytes, sheet_type(bytes))
-  rules = stylesheet.read_sheet(source, Base.of_file(path)) catch TooDeep(_) {
-    fail Unreadable { path, reason: too_deep }
+fn Banner.add_sheet(edit self, id: SheetId, bytes: [u8], edit found: Set<Document>) {
+  read_as = encoding.of_sheet(bytes, id.inherited)
+  var rules = stylesheet.read_sheet(read_as.decode(bytes), Base.of_file(id.path)) catch TooDeep(_) {
+    fail Unreadable { path: id.path, reason: too_deep }
   }
 
-  found.extend(@imports_in(rules).map(file => :sheet(file)))
-  @sheets[path] = rules
+  stylesheet.pass_on(read_as, edit rules)
+  found.extend(@imports_in(rules).map(inner => :sheet(inner)))
+  @sheets[id] = rules
 }
 
-// A sheet that can name its encoding in ASCII isn't in UTF-16, whatever it says.
-fn sheet_type(bytes: [u8]) -> Text {
-  rest = bytes.strip_prefix(`@charset "`) else return "text/css"
-  name = rest.cut('"').0.utf8_lossy().lower_ascii()
-  "text/css; charset={if name.starts_with("utf-16") { "utf-8" } else { name }}"
+// Returns none unless it's a file that the folder has.
+pub fn Banner.sheet_for(self, sheet: Import) -> SheetId? {
+  SheetId { path: try @file_at(sheet.target), inherited: sheet.encoding }
 }
 
-pub fn Banner.imports_in(self, rules: [Rule]) -> List<FilePath> {
-  rules.filter_map(rule => if rule is :imports(sheet) { @file_at(sheet.target) } else { none })
+pub fn Banner.imports_in(self, rules: [Rule]) -> List<SheetId> {
+  rules.filter_map(rule => if rule is :imports(sheet) { @sheet_for(sheet) } else { none })
 }
 
 // Returns a page's rules and those of their sheets, each with the file that they're in.
@@ -164,7 +208,7 @@ pub fn Banner.styles_of(self, path: FilePath, cascades: [[Rule]]) -> List<(FileP
   linked = cascades.flat_map(rules => @imports_in(rules))
   var styles = cascades.map(rules => (path, rules))
   for sheet in graph.reachable(linked, outer => @imports_in(@sheets[outer])) {
-    styles.push((sheet, @sheets[sheet][..]))
+    styles.push((sheet.path, @sheets[sheet][..]))
   }
 
   styles
@@ -195,7 +239,7 @@ fn Banner.own_mentions(self, path: FilePath, each_page: Page) -> List<Mention> {
 fn Banner.mentions_in(self, document: Document) -> List<Mention> {
   var mentions = List<Mention>()
   match document {
-    :sheet(source) => mention_rules(source, @sheets[source], edit mentions)
+    :sheet(id) => mention_rules(id.path, @sheets[id], edit mentions)
     :page(source) => for each_page in @pages[source] {
       for rules in each_page.cascades() { mention_rules(source, rules, edit mentions) }
       mention_references(source, each_page.references, edit mentions)
@@ -271,7 +315,7 @@ fn Banner.mention_loads(edit self) {
 
 fn Banner.rules_by_file(self) -> List<(FilePath, [Rule])> {
   var found = List<(FilePath, [Rule])>()
-  for path, rules in @sheets { found.push((path, rules[..])) }
+  for id, rules in @sheets { found.push((id.path, rules[..])) }
   for path, pages in @pages {
     for each_page in pages {
       for rules in each_page.cascades() { found.push((path, rules)) }

@@ -15,7 +15,7 @@ test "frames, imports and linked pages are each read once, even in a cycle" {
     [("logo.svg", 1), ("in/x.png", 1), ("spare.html", 1)],
   )
   expect sample.pages.keys() == ["index.html", "in/frame.html", "terms.html"]
-  expect sample.sheets.keys() == ["in/a.css", "b.css"]
+  expect sample.sheets.map((id, _) => id.path) == ["in/a.css", "b.css"]
   expect sample.mentions.has(Mention { source: "b.css", kind: :picture, target: :file("in/x.png") })
 }
 
@@ -48,7 +48,7 @@ test "a stylesheet's byte order mark doesn't hide its first rule" {
     ("a.css", "\u{feff}@import 'b.css';"),
     ("b.css", ""),
   ])
-  expect sample.sheets.has("b.css")
+  expect sample.sheets.any((id, _) => id.path == "b.css")
 }
 
 // Each of these is well-formed XML by itself, and loads nothing.

@@ -1,6 +1,6 @@
 // Decides what a page's styles load on one screen, where some declarations replace others.
-import ./address { FilePath, Target }
-import ./banner { Banner }
+import ./address { Target }
+import ./banner { Banner, SheetId }
 import ./condition { Condition, Truth }
 import ./offer { Offer }
 import ./screen { Screen }
@@ -175,7 +175,7 @@ data Applied { sheets: List<Target>, contenders: List<Contender>, may_roll_back:
 
 fn follow_imports(banner: Banner, styles: [Rule], screen: Screen) -> Applied {
   var sheets = List<Target>(), found = List<(read Declaration, Route)>()
-  var opened = Map<FilePath, Set<(Truth, Bool)>>()
+  var opened = Map<SheetId, Set<(Truth, Bool)>>()
   var has_lost_condition = false
   var may_roll_back = false
 
@@ -187,16 +187,16 @@ fn follow_imports(banner: Banner, styles: [Rule], screen: Screen) -> Applied {
     match rule {
       :imports(sheet) => {
         sheets.push(sheet.target)
-        path = banner.file_at(sheet.target) else continue
+        id = banner.sheet_for(sheet) else continue
         route = Route {
           condition: nested(outer.condition, sheet.condition, screen),
           is_layered: outer.is_layered or sheet.is_layered,
         }
 
         truth = route.condition.on(screen)
-        if truth == :maybe and opened.has(path) { has_lost_condition = true }
-        if opened.get_or_insert(path, Set()).add((truth, route.is_layered)) {
-          for inner in banner.sheets[path] { waiting.push((inner, route)) }
+        if truth == :maybe and opened.has(id) { has_lost_condition = true }
+        if opened.get_or_insert(id, Set()).add((truth, route.is_layered)) {
+          for inner in banner.sheets[id] { waiting.push((inner, route)) }
         }
       }
       :declares(declaration) => found.push((declaration, outer))

@@ -138,3 +138,49 @@ test "a file that two pages load is read for each in its own encoding" {
     ("Т", []),
   ]))
 }
+
+// Names the pictures that a.css refers to.
+fn referred_to(page: [u8], css: [u8]) -> List<Text> {
+  sample = banner_of_bytes(Map.of_pairs([("index.html", copy page), ("a.css", copy css)]))
+  sample.mentions.filter_map(mention => {
+    if mention.kind == :picture and mention.target is :file(path) { Text(path) } else { none }
+  })
+}
+
+const link = "<link rel=stylesheet href=a.css>"
+
+test "where nothing declares an encoding, a sheet is UTF-8 if it can be, or else Windows-1252" {
+  header = each(
+    Text(""),
+    "<meta charset=unheard-of>",
+    "<meta content='charset=koi8-r'>",
+    "<body>{" ".repeat(1024)}<meta charset=koi8-r>",
+  )
+  name = each(concat(["é"]), [0xe9])
+  expect referred_to(concat([header, link]), concat(["p\{mask:url(", name, ")}"])) == ["é"]
+}
+
+fn in_utf16(text: Str) -> List<u8> { text.char_list().flat_map(c => [u8(Int(c)), 0]) }
+
+test "a sheet takes UTF-16 from a page that has its mark, but not from one that only names it" {
+  css = `p{mask:url(é)}`
+  expect referred_to(concat([[0xff, 0xfe], in_utf16(link)]), in_utf16(css)) == ["é"]
+  expect referred_to("<meta charset=utf-16>{link}", css) == ["é"]
+}
+
+test "a frame's files are still read as UTF-8 if that's what they are" {
+  page = "<meta charset=koi8-r><iframe srcdoc='{link}'></iframe>"
+  expect referred_to(page, `p{mask:url(é)}`) == ["é"]
+}
+
+test "a page that reads differently in two frames leaves the banner partly checked" {
+  (letter, is_alike) = each((concat([[0xf4]]), false), (concat(["ф"]), true), (concat(["f"]), true))
+  frame = "<iframe src=2.html></iframe>"
+  sample = banner_of_bytes(Map.of_pairs([
+    ("index.html", concat(["<meta charset=windows-1251><iframe src=1.html></iframe>", frame])),
+    ("1.html", concat(["<meta charset=koi8-r>", frame])),
+    ("2.html", concat([link])),
+    ("a.css", concat([`p::after { content: "`, letter, `" }`])),
+  ]))
+  expect contents.is_fully_checked(sample) == is_alike
+}

@@ -1,8 +1,8 @@
 // Finds the files and the listed addresses that a page's scripts name.
-import extra/mime
 import ./address { Base, FilePath, Target }
 import ./banner { Banner, Mention }
 import ./condition { Amount }
+import ./encoding { Encoding }
 import ./kind { Kind }
 import ./offer { Candidate, Offer, Sharpness }
 import ./page { Page, Reference }
@@ -12,7 +12,7 @@ import ./stylesheet { Import }
 pub data Name { kind: Kind, target: Target }
 
 // What each script file names on the pages that have this base. Pages often share a large library.
-pub type Cache = Map<(FilePath, Base), List<Name>>
+pub type Cache = Map<(FilePath, Encoding, Base), List<Name>>
 
 // Returns each once, including those in the scripts that are named.
 pub fn on_page<E>(
@@ -23,30 +23,40 @@ pub fn on_page<E>(
 ) -> List<Name> {
   var names = Set<Name>(), scripts = scripts_of(page), done = 0
   while done < scripts.size {
-    found: List<Name> = match scripts.key_at(done) {
+    (target, read_as) = scripts.key_at(done)
+    found: List<Name> = match target {
       :script(source) => names_in(source, [copy page.base], banner)
-      :file(path) if banner.files.has(path) => cache.get_or_insert_by((path, page.base), () => {
-        source = mime.decode_web_page_lossy(read_file(path), "text/javascript")
-        names_in(source, [copy page.base, Base.of_file(path)], banner)
-      })
+      :file(path) if banner.files.has(path) => cache.get_or_insert_by(
+        (path, read_as, page.base),
+        () => {
+          names_in(read_as.decode(read_file(path)), [copy page.base, Base.of_file(path)], banner)
+        },
+      )
       else => []
     }
 
     names.extend(found)
-    scripts.extend(found.filter(name => name.kind == :script).map(name => name.target))
+    for name in found {
+      if name.kind != :script { continue }
+
+      // Nothing says whether it's loaded as a module.
+      scripts.add((name.target, page.encoding))
+      if page.encoding is not :unstated { scripts.add((name.target, encoding.utf8)) }
+    }
+
     done += 1
   }
 
   names.into_list()
 }
 
-fn scripts_of(page: Page) -> Set<Target> {
-  var scripts = Set<Target>()
+fn scripts_of(page: Page) -> Set<(Target, Encoding)> {
+  var scripts = Set<(Target, Encoding)>()
   for reference in page.references {
     for each in reference.offers {
       for candidate in each.candidates {
         if reference.kind == :script or candidate.target is :script(_) {
-          scripts.add(candidate.target)
+          scripts.add((candidate.target, reference.encoding.or_else(page.encoding)))
         }
       }
     }
@@ -92,8 +102,9 @@ pub fn add_to(edit page: Page, names: [Name]) {
     target = name.target
     match (name.kind, target) {
       (:frame, :file(_)) => page.links.push(target)
-      (:stylesheet, :file(_)) =>
-        page.named_styles.push([:imports(Import { target, condition: condition.always })])
+      (:stylesheet, :file(_)) => page.named_styles.push([
+        :imports(Import { target, condition: condition.always, encoding: page.encoding }),
+      ])
       (:picture, :file(path)) => add_picture(edit pictures, target, path, none)
       (:picture, :outside(outside)) => {
         (path, query) = outside.address.cut('?')

@@ -2,6 +2,7 @@
 import ./address { Base, Target }
 import ./condition { Condition }
 import ./css_syntax
+import ./encoding { Encoding }
 import ./html_parser { Attribute, HtmlParser, Tag }
 import ./kind { Kind }
 import ./nesting { Builder }
@@ -15,7 +16,8 @@ pub data Reference {
   kind: Kind,
   offers: List<Offer>,
   is_document: Bool = false,
-  is_named: Bool = false,  // it's from a script's string, and not from a tag
+  is_named: Bool = false,          // it's from a script's string, and not from a tag
+  encoding: Encoding = :unstated,  // of a script, if its tag gives it another than its page's
 }
 
 // A reason why a page may break a limit, though nothing that was found in it does.
@@ -26,6 +28,7 @@ pub table Doubt | description: Str {
   late_base     | "a <base> after other content, which a browser may ignore"
   no_path       | "an address with no path, which wasn't followed"
   unread_size   | "an ad.size that isn't like width=300,height=250"
+  two_encodings | "no encoding of its own, and is framed by pages that have different ones"
 }
 
 pub data Page {
@@ -38,7 +41,15 @@ pub data Page {
   tree: Tree? = none,                    // if selectors can be matched against it
   base: Base = :folder([]),              // once the whole page has been read
   declared_size: Dimensions? = none,
+  declared_encoding: Encoding = :unstated,
+  encoding: Encoding = :unstated,  // for the sheets and scripts that declare none
   doubts: List<Doubt> = [],
+}
+
+pub fn Page.set_encoding(edit self, take encoding: Encoding) {
+  stylesheet.pass_on(encoding, edit @styles)
+  for edit rules in @shadow_styles { stylesheet.pass_on(encoding, edit rules) }
+  @encoding = encoding
 }
 
 pub fn Page.has_names(self) -> Bool {
@@ -66,7 +77,12 @@ pub fn read(source: Str, base: Base, is_xml: Bool = false) -> List<Page> {
       :html
     }
 
-    var reader = Reader { base: next_base, builder: Builder(written_as) }
+    var reader = Reader {
+      base: next_base,
+      builder: Builder(written_as),
+      starts_with_charset: next_source.first_bytes(1024).lower_ascii().contains("charset"),
+    }
+
     for event in HtmlParser.parse(next_source, written_as == :xml) {
       reader.builder.read(event)
       match event {
@@ -95,6 +111,8 @@ pub fn read(source: Str, base: Base, is_xml: Bool = false) -> List<Page> {
 type Reader {
   base: Base,
   builder: Builder,
+  starts_with_charset: Bool,  // a browser looks no further into the body for an encoding
+  has_body_tag: Bool = false,
   has_base_tag: Bool = false,
   is_past_head: Bool = false,
   has_style_policy: Bool = false,  // it may block some styles, so that others win
@@ -121,6 +139,7 @@ fn Reader.start(edit self, tag: Tag) {
     "animate" | "set" => @read_animation(tag)
     "audio" => @open_player(:audio, tag)
     "base" => @read_base(tag)
+    "body" => @has_body_tag = true
     "embed" | "frame" => @add_frame(tag.get("src"))
     "feimage" => @add(:picture, href(tag))
     "filter" | "lineargradient" | "mpath" | "pattern" | "radialgradient" | "textpath" | "use" =>
@@ -199,9 +218,16 @@ fn media(tag: Tag) -> Condition {
   condition.read_media(css_syntax.parse(tag.get("media") else ""))
 }
 
+fn charset(tag: Tag) -> Encoding { Encoding.of_label(tag.get("charset") else return :unstated) }
+
 fn Reader.add(edit self, kind: Kind, written: Str?, is_document: Bool = false) {
   target = @base.resolve(written else return)
   @page.references.push(Reference { kind, offers: [Offer.only(target)], is_document })
+}
+
+fn Reader.add_script(edit self, written: Str?, take encoding: Encoding) {
+  target = @base.resolve(written else return)
+  @page.references.push(Reference { kind: :script, offers: [Offer.only(target)], encoding })
 }
 
 // Records something that the page has, though it needs no request.
@@ -283,7 +309,8 @@ fn Reader.read_script(edit self, tag: Tag) {
   @runs_script_text = not is_data and tag.get("src") is none
   if is_data { return }
   @note(:script, :script(""))  // It's a script even if no text follows.
-  @add(:script, tag.get("src") else href(tag))
+  is_module = word(tag, "type") == "module"
+  @add_script(tag.get("src") else href(tag), if is_module { encoding.utf8 } else { charset(tag) })
 }
 
 // Styles that may not apply are still charged, but never replace another style's picture.
@@ -317,7 +344,7 @@ fn Reader.add_inline_style(edit self, source: Str) {
 fn Reader.add_sheet(edit self, tag: Tag) {
   target = @base.resolve(tag.get("href") else return)
   when = @read_style_condition(tag)
-  @page.styles.push(:imports(Import { target, condition: when }))
+  @page.styles.push(:imports(Import { target, condition: when, encoding: charset(tag) }))
 }
 
 // Any type but CSS is taken for XSLT, which is a program that writes the page.
@@ -331,7 +358,7 @@ fn Reader.read_link(edit self, tag: Tag) {
   for relation in relations.words() {
     match relation {
       "stylesheet" => @add_sheet(tag)
-      "modulepreload" => @add(:script, tag.get("href"))
+      "modulepreload" => @add_script(tag.get("href"), encoding.utf8)
       "prerender" => @add_frame(tag.get("href"))
       "prefetch" => @add(preloaded_kind(word(tag, "as")), tag.get("href"))
       "preload" => @read_preload(tag)
@@ -366,7 +393,17 @@ table preloaded_kind(destination: Str) -> Kind {
   else     => :other
 }
 
+fn encoding_in(meta: Tag) -> Encoding {
+  if meta.get("charset") is some(label) { return Encoding.of_declaration(label) }
+  if word(meta, "http-equiv") != "content-type" { return :unstated }
+  encoding.setting_in(word(meta, "content"), "charset")
+}
+
 fn Reader.read_meta(edit self, tag: Tag) {
+  if @starts_with_charset or not @has_body_tag {
+    @page.declared_encoding = @page.declared_encoding.or_else(encoding_in(tag))
+  }
+
   content = tag.get("content") else return
   if word(tag, "name") == "ad.size" and @page.declared_size is none {
     @read_ad_size(content.lower_ascii())

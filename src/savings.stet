@@ -74,7 +74,8 @@ fn identical_files<E>(
   paths: Set<FilePath>,
   read_file: fn(FilePath) -> List<u8> fails E,
 ) -> List<List<FilePath>> {
-  leaves = paths.keys().filter(path => not banner.pages.has(path) and not banner.sheets.has(path))
+  sheets = Set.of(banner.sheets.map((id, _) => id.path))
+  leaves = paths.keys().filter(path => not banner.pages.has(path) and not sheets.has(path))
   var by_digest = Map<[u8; 32], List<FilePath>>()
   for _, same_size in leaves.sorted().group_by(path => banner.files[path]) {
     if same_size.size == 1 { continue }

@@ -5,12 +5,18 @@ import ./address { Base, Target }
 import ./condition { Amount, Condition }
 import ./css_syntax { Node }
 import ./css_value
+import ./encoding { Encoding }
 import ./kind { Kind }
 import ./offer { Candidate, Offer }
 import ./selector { Selector }
 
 // A browser fetches an imported sheet on every screen, but only applies it if the condition holds.
-pub data Import { target: Target, condition: Condition, is_layered: Bool = false }
+pub data Import {
+  target: Target,
+  condition: Condition,
+  is_layered: Bool = false,
+  encoding: Encoding = :unstated,  // for a sheet that declares none
+}
 
 pub data Declaration {
   kind: Kind,
@@ -58,6 +64,13 @@ pub fn read_sheet(source: Str, base: Base, when: Condition = condition.always) -
   // With a namespace, a selector may mean other elements than it does in another sheet.
   outer = if nodes.has(:at_word("namespace")) { own_selector(nodes, base) } else { "" }
   read_block(nodes, Context { base, selectors: [outer], condition: when }, takes_imports: true)
+}
+
+// Gives the sheets that these rules import the encoding of the file that the rules are in.
+pub fn pass_on(encoding: Encoding, edit rules: [Rule]) {
+  for edit rule in rules {
+    if edit rule is :imports(sheet) { sheet.encoding = sheet.encoding.or_else(encoding) }
+  }
 }
 
 // Also returns a name for the elements that have this style, which its declarations select.

@@ -22,7 +22,7 @@ pub fn resolve_without_names(edit banner: Banner) {
 }
 
 fn resolve_for(edit banner: Banner, users: Map<VariableId, Users>) {
-  for path, edit rules in banner.sheets { resolve_in(edit rules, path, users, banner.files) }
+  for id, edit rules in banner.sheets { resolve_in(edit rules, id.path, users, banner.files) }
   for path, edit pages in banner.pages {
     for edit each_page in pages {
       resolve_in(edit each_page.styles, path, users, banner.files)
