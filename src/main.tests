@@ -618,3 +618,16 @@ test "a stylesheet and a script are read in their page's encoding" with scenario
     expect rows_of(run, "Unused") == ""
   })
 }
+
+test "a source takes its lazy picture's auto, and a size for a medium is skipped" with scenarios {
+  page = `
+    <!doctype html><picture><source srcset="a.png 900w, b.png 2700w">
+    <img loading=lazy sizes=auto width=900 height=250 src=a.png></picture>
+    <img srcset="c.png 300w, d.png 900w" sizes="screen and (max-width:400px) 100px, 300px">
+    `
+  sizes: List<(Str, Size)> = [("a.png", 100), ("b.png", 500), ("c.png", 60), ("d.png", 400)]
+  scenarios.run(main, autostart: false, () => {
+    run = inspected([("index.html", page)], sizes, 1000)
+    expect pictures_in(run) == "b.png 500 500, c.png 60 -, d.png - 400" and run.exit_code == 1
+  })
+}
