@@ -120,3 +120,53 @@ test declared {
   "width=0,height=0"         => none
   "width=300"                => none
 }
+
+// What may stand before a size, and whether it holds for a browser that's 300 pixels wide.
+table Query | text: Str                            | holds: Bool {
+  absent    | ""                                   | true
+  narrow    | "(max-width: 400px)"                 | true
+  wide      | "(min-width: 400px)"                 | false
+  not_wide  | "not (min-width: 400px)"             | true
+  screen    | "screen"                             | false
+  all       | "ALL and (min-width: 1px)"           | false
+  only      | "only screen and (max-width: 400px)" | false
+  not_print | "not print"                          | false
+  last      | "(max-width: 400px) and screen"      | false
+}
+
+table Drawn | pixels: Int {
+  small     | 50
+  medium    | 250
+  large     | 450
+}
+
+type Entries = List<(Query, Drawn)> where it.size <= 3
+data Sizes { starts_with_auto: Bool, entries: Entries }
+
+fn attribute_for(sizes: Sizes?) -> Text {
+  Sizes { starts_with_auto, entries } = sizes else return ""
+  listed = entries.map(((query, drawn)) => "{query.text} {drawn.pixels}px")
+  "sizes='{if starts_with_auto { "auto, " } else { "" }}{(listed + ["300px"]).join(", ")}'"
+}
+
+// The widths that a browser may choose by, as the HTML standard has it.
+fn widths_for(own: Sizes?, of_img: Sizes?) -> List<Int> {
+  if (own else of_img)?.starts_with_auto == true { return [50, 250, 300, 450] }
+  [own?.entries.first_where(entry => entry.0.holds)?.1.pixels else 300]
+}
+
+test "a srcset offers just the files that a browser may take, whatever its sizes" (
+  of_img: Sizes?,
+  of_source: Sizes?,
+  is_in_source: Bool,
+) {
+  set = "srcset='100 100w, 500 500w, 600 600w, 900 900w'"
+  img = "<img loading=lazy {attribute_for(of_img)}"
+  (source, widths) = if is_in_source {
+    ("<picture><source {set} {attribute_for(of_source)}>{img}>", widths_for(of_source, of_img))
+  } else {
+    ("{img} {set}>", widths_for(of_img, of_img))
+  }
+
+  expect loads(source) == "picture {widths.map(width => "{width * 2}").join("|")}"
+}
