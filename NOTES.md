@@ -24,6 +24,7 @@ What's charged:
 - A query doesn't make a second file, so `a.png?v=1` and `a.png?v=2` are one request.
 - A broken reference isn't counted as a request.
 - A screen takes the lowest density on offer that's at least its own, or else the highest.
+- A `<source>` without `sizes` takes the `auto` of its lazy `<img>`. A `sizes` entry that names a medium, such as `screen`, is skipped.
 - The browser is a current one, which takes AVIF, WebP, WOFF2, MP4 and WebM. HEVC, AV1 and a video that's offered as a picture count as rare formats. A video or a font with no stated format goes by its extension.
 - Where size and density don't settle a choice, the alternative that makes the whole load heaviest is charged. That covers dark mode, rare formats, `@supports`, `@layer`, `calc()` and the width of a nested frame. Each picture takes its own worst case, even if no one browser would take them all.
 - Each layer of competing backgrounds takes its own worst case.

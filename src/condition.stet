@@ -223,6 +223,8 @@ fn read_query(nodes: [Node]) -> Condition {
   if first.is_keyword("not") { :none_of([whole]) } else { whole }
 }
 
+pub fn is_medium(node: Node) -> Bool { node is :word(name) and read_medium(name) is not none }
+
 fn read_medium(name: Str) -> Condition? {
   match name.lower_ascii() {
     "all" | "screen" => always

@@ -237,6 +237,9 @@ fn read_count(word: Str, unit: Str) -> Int? {
 pub fn read_sizes(nodes: [Node], is_lazy: Bool = false) -> List<DrawnWidth> {
   css_syntax.items(nodes).filter_map(item => {
     last = try item.last()
+
+    // Unlike a media query, an entry can't name a medium, and a browser skips one that does.
+    if item.any(node => condition.is_medium(node) and not node.is_keyword("auto")) { return none }
     length = read_length(css_syntax.spelling([last]), is_lazy)
     DrawnWidth { condition: condition.read_media(item[..item.size - 1]), length }
   })

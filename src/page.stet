@@ -493,6 +493,12 @@ fn Reader.read_img(edit self, tag: Tag) {
   }
 
   own = @picture_offers(tag, "src", "srcset", "sizes", condition.always)
+  if own[0].sizes is [first, ..] and first.length is :laid_out {
+    for edit source in sources {
+      if source.sizes.is_empty() { source.sizes = own[0].sizes }
+    }
+  }
+
   @page.references.push(Reference { kind: :picture, offers: sources + own })
 }
 
