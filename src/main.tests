@@ -631,3 +631,22 @@ test "a source takes its lazy picture's auto, and a size for a medium is skipped
     expect pictures_in(run) == "b.png 500 500, c.png 60 -, d.png - 400" and run.exit_code == 1
   })
 }
+
+test "a page that a form leads to is judged and in use, but isn't charged" with scenarios {
+  page = `
+    <!doctype html><form action="thanks.html?from=ad"><button>Go</button>
+    <button formaction=more.html>More</button></form>
+    <form action=https://shop.example/join></form><form action=%%CLICK_URL%%></form>
+    `
+  texts: List<(Str, Str)> = [
+    ("index.html", page),
+    ("thanks.html", "<img src=b.png><script>count()</script>"),
+    ("more.html", "<img src=c.png>"),
+  ]
+  scenarios.run(main, autostart: false, () => {
+    run = inspected(texts, [("b.png", 400), ("c.png", 300), ("old.png", 50)], 300)
+    expect rows_of(run, "Only partly checked") == "thanks.html has a script, which wasn't run"
+    expect rows_of(run, "Unused") == "old.png 50 bytes"
+    expect pictures_in(run) == "" and run.exit_code == 3
+  })
+}
