@@ -248,3 +248,42 @@ test "what an address loads is judged by its host and its extension, and adds no
   expect Kind.all.filter(kind => has_kind(sample, kind)) == [:script, :picture, :font, :other]
   expect gaps(sample) == [("index.html", :weighed("https://a.test/a"))]
 }
+
+fn findings_with(markup: Str) -> Text {
+  sample = banner_of(
+    [
+      ("index.html", markup),
+      ("in/1.html", `<img src=../a.png><img src=gone><script src=//a.test/a.js></script>`),
+      ("in/2.svg", `<svg><image href="//b.test/b"/></svg>`),
+    ],
+    [("a.png", 1), ("in/terms.pdf", 1)],
+  )
+  used_as = Kind.all.filter(kind => has_kind(sample, kind))
+  hosts = outside_hosts(sample).keys()
+  "{unused_files(sample).keys()} {hosts} {used_as} {has_faults(sample)} {gaps(sample)}"
+}
+
+test "whatever takes a visitor to an address has the effect of a link to it" {
+  way = each(
+    `<map><area href="$"></map>`,
+    `<svg><a xlink:href="$"/></svg>`,
+    `<svg><a><set attributeName=href to="$"/></a></svg>`,
+    `<form action="$"></form>`,
+    `<form><button formaction="$"></button></form>`,
+    `<input type=submit form=elsewhere formaction="$">`,
+    `<form><input type=image formaction="$"></form>`,
+  )
+  address = each(
+    "in/1.html?a#b",
+    "2.svg",
+    "in/terms.pdf",
+    "%%CLICK_URL%%",
+    "../out.html",
+    "//shop.test/",
+    "javascript:go('a.png')",
+    "",
+  )
+  base = each("", "<base href=in/>")
+  expect findings_with(base + way.replace("$", address))
+    == findings_with("{base}<a href=\"{address}\">")
+}
