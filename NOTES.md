@@ -72,6 +72,7 @@ What's refused:
 - Every placement refuses a banner with a broken reference: a missing file, a symbolic link, an address that can't be loaded, or a path that leaves the folder. Names are case-sensitive. A path that starts with `/` leaves the folder, and so does one that climbs out and comes back.
 - In a path, a `%` without two hexadecimal digits after it stands for itself, and the name's other escapes are still decoded.
 - An `<iframe>` is a frame even if it has no address.
+- A form's `action` and a button's or an input's `formaction` are links, under all the rules for links.
 - A click-through link isn't an outside address, since nothing loads from it.
 - A link that leads nowhere isn't broken, since it's often a macro such as `%%CLICK_URL%%`.
 - Styles with brackets over 256 deep can't be inspected.

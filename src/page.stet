@@ -135,22 +135,27 @@ fn Reader.start(edit self, tag: Tag) {
   if not holds_nothing(tag.name) { @parent = tag.name }
   if not belongs_in_head(tag.name) { @is_past_head = true }
   match tag.name {
-    "a" | "area" => if href(tag) is some(written) { @page.links.push(@base.resolve(written)) }
+    "a" | "area" => @add_link(href(tag))
     "animate" | "set" => @read_animation(tag)
     "audio" => @open_player(:audio, tag)
     "base" => @read_base(tag)
     "body" => @has_body_tag = true
+    "button" => @add_link(tag.get("formaction"))
     "embed" | "frame" => @add_frame(tag.get("src"))
     "feimage" => @add(:picture, href(tag))
     "filter" | "lineargradient" | "mpath" | "pattern" | "radialgradient" | "textpath" | "use" =>
       @add_used(href(tag))
+    "form" => @add_link(tag.get("action"))
     "iframe" => @read_iframe(tag)
     "image" => {
       @add(:picture, href(tag))
       @read_img(tag)  // Outside SVG, it's another name for <img>.
     }
     "img" => @read_img(tag)
-    "input" => if word(tag, "type") == "image" { @add(:picture, tag.get("src")) }
+    "input" => {
+      @add_link(tag.get("formaction"))
+      if word(tag, "type") == "image" { @add(:picture, tag.get("src")) }
+    }
     "link" => @read_link(tag)
     "meta" => @read_meta(tag)
     "noscript" => @noscript_depth += 1
@@ -225,6 +230,10 @@ fn Reader.add(edit self, kind: Kind, written: Str?, is_document: Bool = false) {
   @page.references.push(Reference { kind, offers: [Offer.only(target)], is_document })
 }
 
+fn Reader.add_link(edit self, written: Str?) {
+  @page.links.push(@base.resolve(written else return))
+}
+
 fn Reader.add_script(edit self, written: Str?, take encoding: Encoding) {
   target = @base.resolve(written else return)
   @page.references.push(Reference { kind: :script, offers: [Offer.only(target)], encoding })
@@ -285,7 +294,7 @@ fn Reader.read_animation(edit self, tag: Tag) {
   values = (tag.get("values") else "").split(';').list()
   for written in values + ["from", "to"].filter_map(name => tag.get(name)) {
     match @parent {
-      "a" => @page.links.push(@base.resolve(written))
+      "a" => @add_link(written)
       "use" => @add_used(written)
       else => @add(:picture, written)
     }
@@ -463,7 +472,7 @@ fn Reader.read_iframe(edit self, tag: Tag) {
   source = tag.get("srcdoc") else return @add_frame(tag.get("src") else "")
   @inline_frames.push((source, @base))
   @note(:frame, :nothing)
-  if tag.get("src") is some(written) { @page.links.push(@base.resolve(written)) }
+  @add_link(tag.get("src"))
 }
 
 fn Reader.add_frame(edit self, written: Str?) {
