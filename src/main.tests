@@ -650,3 +650,16 @@ test "a page that a form leads to is judged and in use, but isn't charged" with 
     expect pictures_in(run) == "" and run.exit_code == 3
   })
 }
+
+test "a streamed video leaves a banner partly checked" with scenarios {
+  page = `<!doctype html><video autoplay muted src=spot.m3u8></video>`
+  playlist = "#EXTM3U\n#EXT-X-TARGETDURATION:6\n#EXTINF:6,\nspot0.ts\n#EXT-X-ENDLIST"
+  scenarios.run(main, autostart: false, () => {
+    run = inspected([("index.html", page), ("spot.m3u8", playlist)], [("spot0.ts", 900)], 500)
+    expect rows_of(run, "Only partly checked")
+      == "index.html plays spot.m3u8, a playlist that wasn't read"
+    expect rows_of(run, "What loads").contains("spot.m3u8 67 67, Total bytes 127 127")
+    expect rows_of(run, "Unused files, if nothing unchecked needs them") == "spot0.ts 900 bytes"
+    expect run.exit_code == 3
+  })
+}
