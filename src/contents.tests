@@ -287,3 +287,40 @@ test "whatever takes a visitor to an address has the effect of a link to it" {
   expect findings_with(base + way.replace("$", address))
     == findings_with("{base}<a href=\"{address}\">")
 }
+
+table Recording | path: Str      | is_playlist: Bool {
+  hls           | "a.m3u8"       | true
+  list          | "in/a.M3U"     | true
+  dash          | "a.Mpd"        | true
+  whole         | "a.m3u8.mp4"   | false
+  bare          | "a.mpd/stream" | false
+}
+
+table Label | attribute: Str                       | is_playlist: Bool {
+  absent    | ""                                   | false
+  mp4       | "type=video/mp4"                     | false
+  apple     | "type=application/vnd.apple.mpegURL" | true
+  hls       | "type=' application/x-mpegURL; codecs=avc1'" | true
+  list      | "type=audio/mpegurl"                 | true
+  old_list  | "type=audio/x-mpegurl"               | true
+  dash      | "type=application/dash+xml"          | true
+}
+
+test "a video or a sound leaves a banner partly checked exactly when it's a playlist" {
+  player = each(
+    "<video src=$>",
+    "<audio src=$>",
+    "<video><source src=$><source src=b.mp4></video>",
+    "<audio><source src=b.mp4><source media=print src=$></audio>",
+    "<iframe srcdoc=\"<video src=b.mp4><source src=$>\"></iframe>",
+    "<link rel=preload as=video href=$>",
+  )
+  (recording, label) = (each(Recording.all), each(Label.all))
+  page = player.replace("$", "{recording.path}?v=1.0 {label.attribute}")
+
+  // The sample would panic if one of these were opened.
+  sample = banner_of([("index.html", page)], [(recording.path, 1), ("b.mp4", 1)])
+  is_playlist = recording.is_playlist or label.is_playlist
+  expect is_fully_checked(sample) == not is_playlist
+  expect gaps(sample).size == if is_playlist { 1 } else { 0 }
+}
