@@ -101,6 +101,9 @@ This reading has limits, which is why the banner stays partly checked:
 - The only escape that's decoded is `\/`. Any other backslash is read as it is in an address.
 - A `/` is told from the start of a regular expression by what comes before it. In rare code, such as a division straight after `}`, that's wrong, and later strings may be missed.
 
+## Streamed video and sound
+A video or a sound in the folder is a playlist if its name ends in .m3u8, .m3u or .mpd, in capitals or not, or if its `type` is one of HLS, M3U or DASH. A playlist is charged at its own size and isn't read, so what it plays isn't charged or judged, and is listed as unused, with a warning. Even as one source of several, it leaves the banner partly checked.
+
 ## Which styles are matched
 A style's picture is charged if it wins on some element of the page. Selectors are matched if they're made of element names, `*`, classes, ids, the descendant and child combinators, and a final `::before` or `::after`. The `html`, `head`, `body`, `tbody` and `colgroup` that a browser supplies count too.
 

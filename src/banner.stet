@@ -21,6 +21,7 @@ pub data Mention {
   kind: Kind,
   target: Target,
   is_indirect: Bool = false,  // a script names it, or an outside address loads it
+  is_playlist: Bool = false,
 }
 
 // A stylesheet is read once for each encoding that it's given by what loads it.
@@ -257,6 +258,7 @@ fn mention_references(source: FilePath, references: [Reference], edit mentions: 
         kind: reference.kind,
         target,
         is_indirect: reference.is_named,
+        is_playlist: reference.playlists.has(target),
       })
     }
   }

@@ -89,7 +89,8 @@ pub type Gap =
   | outside(Text)     // this address wasn't fetched
   | weighed(Text)     // nor was this one, though the weights list it
   | framed(FilePath)  // a frame shows this file, which isn't a page
-  | embedded          // a page or a stylesheet in a data: address
+  | playlist(FilePath)
+  | embedded  // a page or a stylesheet in a data: address
   | unknown_address
   | doubt(Doubt)
 
@@ -103,6 +104,7 @@ pub fn gap_in(banner: Banner, mention: Mention) -> Gap? {
   match mention.target {
     :unknown => :unknown_address
     :embedded if mention.kind is :frame | :stylesheet => :embedded
+    :file(path) if mention.is_playlist and banner.files.has(path) => :playlist(path)
     :file(path)
       if mention.kind == :frame and banner.files.has(path) and not banner.pages.has(path) =>
         :framed(path)
@@ -115,7 +117,8 @@ spec fn is_seen_through(banner: Banner, mention: Mention) -> Bool {
   mention.kind != :script and match mention.target {
     :script(_) | :outside(_) | :unknown => false
     :embedded => mention.kind is not :frame | :stylesheet
-    :file(path) => mention.kind != :frame or banner.pages.has(path) or not banner.files.has(path)
+    :file(path) => not banner.files.has(path)
+      or (not mention.is_playlist and (mention.kind != :frame or banner.pages.has(path)))
     :nothing | :escapes(_) | :invalid(_) => true
   }
 }

@@ -2,7 +2,7 @@ import ./design { Design }
 import ./samples { banner_of, weights_of }
 
 fn page_of(source: Str) -> Banner {
-  banner_of([("index.html", source)], [("a.png", 1), ("a.swf", 1)])
+  banner_of([("index.html", source)], [("a.png", 1), ("a.swf", 1), ("a.mp4", 1)])
 }
 
 fn kinds(source: Str) -> List<Kind> {
@@ -50,6 +50,8 @@ test gaps_of {
   `<p onclick=a() onload=b()>`                           => [:script]
   `<script src=//a.test/a.js></script>`                  => [:script, :outside("https://a.test/a.js")]
   `<link rel=preconnect href=//a.test>`                  => [:outside("https://a.test/")]
+  `<embed src=a.mp4 type=application/dash+xml>`          => [:playlist("a.mp4")]
+  `<video src=gone.m3u8></video><img src=a.png type=audio/mpegurl>` => []
   `<embed src=a.swf>`                                    => [:framed("a.swf")]
   `<iframe src="data:text/html,<script>"></iframe>`      => [:embedded]
   `<iframe src="data:text/html,<script>a.png"></iframe>` => [:embedded]

@@ -17,6 +17,7 @@ pub data Reference {
   offers: List<Offer>,
   is_document: Bool = false,
   is_named: Bool = false,          // it's from a script's string, and not from a tag
+  playlists: Set<Target> = Set(),  // those of a video's or a sound's files that only list others
   encoding: Encoding = :unstated,  // of a script, if its tag gives it another than its page's
 }
 
@@ -141,7 +142,7 @@ fn Reader.start(edit self, tag: Tag) {
     "base" => @read_base(tag)
     "body" => @has_body_tag = true
     "button" => @add_link(tag.get("formaction"))
-    "embed" | "frame" => @add_frame(tag.get("src"))
+    "embed" | "frame" => @add_embedded(tag, "src")
     "feimage" => @add(:picture, href(tag))
     "filter" | "lineargradient" | "mpath" | "pattern" | "radialgradient" | "textpath" | "use" =>
       @add_used(href(tag))
@@ -159,7 +160,7 @@ fn Reader.start(edit self, tag: Tag) {
     "link" => @read_link(tag)
     "meta" => @read_meta(tag)
     "noscript" => @noscript_depth += 1
-    "object" => @add_frame(tag.get("data"))
+    "object" => @add_embedded(tag, "data")
     "picture" => @picture_sources = some([])
     "script" => @read_script(tag)
     "source" => @read_source(tag)
@@ -389,7 +390,9 @@ fn Reader.read_preload(edit self, tag: Tag) {
     [Offer.only(@base.resolve(tag.get("href") else ""), media(tag))]
   }
 
-  @page.references.push(Reference { kind, offers })
+  var preloaded = Reference { kind, offers }
+  preloaded.note_playlist(tag)
+  @page.references.push(preloaded)
 }
 
 table preloaded_kind(destination: Str) -> Kind {
@@ -484,6 +487,11 @@ fn Reader.add_frame(edit self, written: Str?) {
   @add(kind, written, is_document: kind == :frame)
 }
 
+fn Reader.add_embedded(edit self, tag: Tag, attribute: Str) {
+  @add_frame(tag.get(attribute) else return)
+  @page.references[@page.references.size - 1].note_playlist(tag)
+}
+
 table framed_kind(extension: Str) -> Kind {
   "avif" or "gif" or "jpeg" or "jpg" or "png" or "webp" => :picture
   "mp4" or "webm"                  => :video
@@ -556,6 +564,7 @@ fn Reader.read_source(edit self, tag: Tag) {
     // A browser ignores a source that's wrapped in another element.
     placing = if @parent is "audio" | "video" { condition.always } else { condition.unknown }
     player.offers.push(Offer.only(target, :all_of([support, placing, media(tag)])))
+    player.note_playlist(tag)
     return
   }
 
@@ -569,9 +578,25 @@ fn Reader.read_source(edit self, tag: Tag) {
 fn Reader.open_player(edit self, kind: Kind, tag: Tag) {
   @close_player()
   @add(:picture, tag.get("poster"))
-  var offers = List<Offer>()
-  if tag.get("src") is some(written) { offers.push(Offer.only(@base.resolve(written))) }
-  @player = Reference { kind, offers }
+  var player = Reference { kind, offers: [] }
+  if tag.get("src") is some(written) {
+    player.offers.push(Offer.only(@base.resolve(written)))
+    player.note_playlist(tag)
+  }
+
+  @player = player
+}
+
+// Takes the tag that the last offer is from.
+fn Reference.note_playlist(edit self, tag: Tag) {
+  if @kind is not :video | :audio { return }
+  :file(path) = @offers[@offers.size - 1].candidates[0].target else return
+
+  // The types of HLS and of M3U are spelled in many ways, such as application/x-mpegurl.
+  format = word(tag, "type")
+  is_by_type =
+    ["mpegurl", "dash+xml", "dash.mpd"].any(end => format.cut(';').0.trim().ends_with(end))
+  if is_by_type or address.extension(path) is "m3u" | "m3u8" | "mpd" { @playlists.add(:file(path)) }
 }
 
 fn Reader.close_player(edit self) {

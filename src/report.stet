@@ -51,6 +51,7 @@ fn gap_row(source: FilePath, gap: Gap) -> List<Text> {
     :outside(address) => "refers to {address}, which wasn't fetched or weighed"
     :weighed(address) => "refers to {address}, which was weighed but not fetched"
     :framed(path) => "frames {path}, which isn't a page"
+    :playlist(path) => "plays {path}, a playlist that wasn't read"
     :embedded => "has a page or a stylesheet in a data: address, which wasn't read"
     :unknown_address =>
       "has a picture that depends on a variable or a function, which wasn't followed"
