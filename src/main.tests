@@ -663,3 +663,18 @@ test "a streamed video leaves a banner partly checked" with scenarios {
     expect run.exit_code == 3
   })
 }
+
+test "a picture that loads isn't taken to be replaced" with scenarios {
+  styles = each(
+    Text(`<style>.x{background:url(b.png)} #/**/i{background:none}</style>`),
+    `<style>.x{background:url(b.png)}</style><svg><link rel=stylesheet href=s.css /></svg>`,
+    `<style>@layer l{.x{background:url(b.png)}} .x{background:url(a.png)}`
+      + ` .x{background:revert-layer}</style>`,
+  )
+  page = "<!doctype html>{styles}<div class=x id=i></div>"
+  scenarios.run(main, autostart: false, () => {
+    texts: List<(Str, Str)> = [("index.html", page), ("s.css", `#i{background:none}`)]
+    run = inspected(texts, [("a.png", 100), ("b.png", 500)], 400)
+    expect pictures_in(run) == "b.png 500 500" and run.exit_code == 1
+  })
+}
