@@ -299,3 +299,65 @@ test "a picture that isn't charged is still in use, and is still judged" {
   expect contents.unused_files(sample).is_empty() and contents.has_faults(sample)
   expect contents.outside_hosts(sample).has("a.test") and contents.has_kind(sample, :picture)
 }
+
+// A browser drops a rule or a declaration that has a comment inside one of these.
+const tokens: List<Str> = [
+  "@media",
+  " ",
+  "(",
+  "min-width",
+  ":",
+  "+10px",
+  ")",
+  `{`,
+  "#top",
+  `{`,
+  "background",
+  ":",
+  "url(new)",
+  " ",
+  "50%",
+  " ",
+  "-1.5em",
+  " ",
+  "#fff",
+  "!",
+  "important",
+  "}",
+  "}",
+]
+
+test "a comment only leaves a rule in force if it's between two tokens" {
+  at = each(0..tokens.size)
+  cut = each(0..tokens[at].size)
+  rule =
+    tokens[..at].join("") + "{tokens[at][..cut]}/**/{tokens[at][cut..]}" + tokens[at + 1..].join("")
+  first = each("p", "#top")
+  page = "<style>{first}\{background:url(old)} {rule}</style><p id=top>"
+  expect charged(page).contains("old") == (cut > 0)
+}
+
+// What a tag is written in, and whether every browser applies a <link> or a <style> there.
+table Holder  | markup: Str                                   | takes_link: Bool                   | takes_style: Bool {
+  div         | `<div>$</div>`                                | true                               | true
+  svg         | `<svg>$</svg>`                                | false                              | true
+  group       | `<svg><svg></svg><g>$</g></svg>`              | false                              | true
+  untidy_svg  | `</b><svg><g><foreignObject></g>$</svg>`      | false                              | true
+  html_in_svg | `<svg><foreignObject>$</foreignObject></svg>` | true                               | true
+  after_html  | `<svg><foreignObject></foreignObject>$</svg>` | false                              | true
+  after_svg   | `<svg><path></svg><svg/>$`                    | true                               | true
+  math        | `<math>$</math>`                              | false                              | false
+  select      | `<select>$</select>`                          | false                              | false
+  after_math  | `<math></math>$`                              | true                               | true
+  policy      | `<meta http-equiv=content-security-policy content="style-src 'nonce-a'">$` | false | false
+}
+
+test "a sheet only replaces a picture from where a browser applies it" {
+  holder = each(Holder.all)
+  (tag, is_applied) = each(
+    (`<link rel=stylesheet href=new.css />`, holder.takes_link),
+    (`<style>p{mask:url(new)}</style>`, holder.takes_style),
+  )
+  page = "<link rel=stylesheet href=old.css>" + holder.markup.replace("$", tag)
+  expect with_page(page) == if is_applied { "new" } else { "old" }
+}

@@ -11,7 +11,13 @@ pub table Picture | bytes: Size {
   e               | 160_000
 }
 
-pub type Layers = List<Picture> where it.size <= 2  // With no layers, the value is `none`.
+// What a value with no layers is.
+pub table Blank | keyword: Str {
+  empty         | "none"
+  reverted      | "revert-layer"
+}
+
+pub type Layers = List<Picture> where it.size <= 2
 pub data Value { layers: Layers, is_important: Bool = false }
 
 table Name | text: Str | specificity: Int {
@@ -75,10 +81,42 @@ pub fn Layout.settled(self) -> Layout {
   layout
 }
 
+// Returns it with two of its selectors shared among all its rules, so that these often compete.
+pub fn Layout.crowded(self) -> Layout {
+  var layout = self
+  for at, edit style in layout.styles {
+    style.selectors = if at % 3 == 2 { @styles[1].selectors } else { @styles[0].selectors }
+    for edit each in style.selectors { each.outer = none }
+  }
+
+  layout
+}
+
+// Two rules give .x a picture, on an element that's also #z and perhaps on another. A third has
+// none.
+pub fn any_rollback() -> Layout {
+  special = Element { markup: :special, is_inside: false, style: none }
+  elements: Elements = each([special], [special, Element { ..special, markup: :div }])
+  forms = [Form.plain, :first_layer, :second_layer]
+  Layout {
+    elements,
+    styles: [
+      style_for(:class, [each(Picture.a, :c)], :first_layer, false),
+      style_for(:class, [:b], each(forms), each(false, true)),
+      style_for(each(Name.class, :id, :other), [], each(forms), each(false, true)),
+    ],
+  }
+}
+
+fn style_for(name: Name, layers: Layers, form: Form, is_important: Bool) -> Style {
+  selectors: Selectors = [Selector { outer: none, name, ending: :plain }]
+  Style { selectors, query: :everywhere, value: Value { layers, is_important }, form }
+}
+
 // The page weighs the same whatever its last tag is.
-pub fn Layout.banner(self, last_tag: Str = "") -> Banner {
+pub fn Layout.banner(self, last_tag: Str = "", blank: Blank = :empty) -> Banner {
   banner_of(
-    [("index.html", @page() + last_tag.pad_end(20))],
+    [("index.html", @page().replace("none", blank.keyword) + last_tag.pad_end(20))],
     Picture.all.map(picture => (picture.name, picture.bytes)),
   )
 }
@@ -123,15 +161,15 @@ fn rule_text(style: Style) -> Text {
   if style.form is :first_layer | :second_layer { "@layer {style.form} \{ {rule} }" } else { rule }
 }
 
-data Visit { density: Int, is_dark: Bool, has_touch: Bool, is_hovering: Bool }
+data Visit { density: Int, is_dark: Bool, has_touch: Bool, is_hovering: Bool, blank: Blank }
 
 // Returns the pictures that are shown, for each kind of visitor with this density.
-pub fn Layout.visits(self, density: Int) -> List<Set<Picture>> {
+pub fn Layout.visits(self, density: Int, blank: Blank = :empty) -> List<Set<Picture>> {
   var shown = List<Set<Picture>>()
   for is_dark in [false, true] {
     for has_touch in [false, true] {
       for is_hovering in [false, true] {
-        shown.push(@shown_to(Visit { density, is_dark, has_touch, is_hovering }))
+        shown.push(@shown_to(Visit { density, is_dark, has_touch, is_hovering, blank }))
       }
     }
   }
@@ -176,7 +214,18 @@ fn Layout.winner(self, path: Path, own: Value?, is_before: Bool, visit: Visit) -
     rivals.push(((if value.is_important { 8 } else { 4 }, 0), value))
   }
 
-  if rivals.sorted_by(rival => rival.0).last() is some((_, value)) { value.layers } else { [] }
+  rivals.sort_by(rival => rival.0)
+  while rivals.pop() is some(((top, _), value)) {
+    if visit.blank == :empty or not value.layers.is_empty() { return value.layers }
+    rivals.retain(rival => not is_reverted(rival.0.0, top))
+  }
+
+  []
+}
+
+// A layer is reverted from its normal declarations up to its important ones.
+fn is_reverted(strength: Int, reverter: Int) -> Bool {
+  if reverter is 4 | 8 { strength is 4 | 8 } else { strength >= min(reverter, 8 - reverter) }
 }
 
 // A style attribute has 4, or 8 if it's important.

@@ -349,6 +349,22 @@ test "whatever the selectors, no visit loads more than its screen is charged for
   }
 }
 
+fn expect_rolling_back_is_covered(drawn: Layout) {
+  charged = pictures_charged(drawn.banner("", :reverted), 2)
+  expect drawn.visits(2, :reverted).all(shown => is_within(shown, charged))
+  expect is_within(charged, pictures_charged(drawn.banner("</b>", :reverted), 2))
+}
+
+test "nor does it where values roll the cascade back" (drawn: Layout) {
+  expect_rolling_back_is_covered(drawn)
+  expect_rolling_back_is_covered(drawn.crowded())
+}
+
+// Generated layouts seldom have a layer, a rule above it and a rollback on the same element.
+test "nor for any rollback of a rule above a layer" {
+  expect_rolling_back_is_covered(layout.any_rollback())
+}
+
 test "matching selectors never makes a load heavier" (drawn: Layout) {
   // A stray end tag prevents matching.
   (matched, unmatched) = (drawn.banner(), drawn.banner("</b>"))
