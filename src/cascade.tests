@@ -301,31 +301,9 @@ test "a picture that isn't charged is still in use, and is still judged" {
 }
 
 // A browser drops a rule or a declaration that has a comment inside one of these.
-const tokens: List<Str> = [
-  "@media",
-  " ",
-  "(",
-  "min-width",
-  ":",
-  "+10px",
-  ")",
-  `{`,
-  "#top",
-  `{`,
-  "background",
-  ":",
-  "url(new)",
-  " ",
-  "50%",
-  " ",
-  "-1.5em",
-  " ",
-  "#fff",
-  "!",
-  "important",
-  "}",
-  "}",
-]
+const tokens: List<Str> = `@media| |(|min-width|:|+10px|)|{|#top|{|background|:|$| |50%| |-1.5em| |#fff|!|important|}|}`.split(
+  '|'
+).list()
 
 test "a comment only leaves a rule in force if it's between two tokens" {
   at = each(0..tokens.size)
@@ -333,7 +311,7 @@ test "a comment only leaves a rule in force if it's between two tokens" {
   rule =
     tokens[..at].join("") + "{tokens[at][..cut]}/**/{tokens[at][cut..]}" + tokens[at + 1..].join("")
   first = each("p", "#top")
-  page = "<style>{first}\{background:url(old)} {rule}</style><p id=top>"
+  page = "<style>{first}\{background:url(old)} {rule.replace("$", "url(new)")}</style><p id=top>"
   expect charged(page).contains("old") == (cut > 0)
 }
 

@@ -272,10 +272,10 @@ fn read_group(inner: [Node]) -> Condition {
   }
 }
 
-// As in `> =`.
+// As in `> =` or `+ 1px`.
 fn has_split_sign(nodes: [Node]) -> Bool {
   for at in 0..nodes.size {
-    if nodes[at..] is [:mark(_), :space, :mark('='), ..] { return true }
+    if nodes[at..] is [:mark(_), :space, :mark('='), ..] | [:mark('+'), :space, ..] { return true }
   }
 
   false

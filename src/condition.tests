@@ -25,6 +25,7 @@ test on_rectangle {
   "not (prefers-color-scheme: dark)"         => :maybe
   "(hover) and (min-resolution: 3x)"         => :no
   "(min-width: calc(1px + 2px))"             => :maybe
+  "(min-width: + 1px)"                       => :maybe
   "(min-width: nanpx)"                       => :maybe
   "(orientation: landscape)"                 => :yes
   "(aspect-ratio: 1/0)"                      => :maybe

@@ -12,7 +12,7 @@ pub type Node =
   | block(List<Node>)
   | mark(Char)
   | space
-  | flaw  // follows a string or an address that a browser would reject
+  | flaw  // follows a string, an address or a piece of a token that a browser would reject
 
 const spaces = ascii_set(" \t\n\r\x0c")
 
@@ -30,6 +30,7 @@ fn read_nodes(edit input: scan.Scanner, closer: Char?) -> List<Node> {
     if input.eat("/*") {
       _ = input.eat_until_text("*/")
       _ = input.eat("*/")
+      if input.peek() is some(next) and would_be_one_token(nodes.last(), next) { nodes.push(:flaw) }
     } else if (closer is none and (input.eat("<!--") or input.eat("-->")))
         or not input.eat_while(spaces).is_empty() {
       if nodes.last() is not some(:space) { nodes.push(:space) }
@@ -65,6 +66,16 @@ fn read_nodes(edit input: scan.Scanner, closer: Char?) -> List<Node> {
   }
 
   nodes
+}
+
+// To a browser, #top, 50% and +1 are each one token, which a comment breaks in two.
+fn would_be_one_token(last: read Node?, next: Char) -> Bool {
+  match last {
+    some(:mark('#')) => is_word_char(next) or next == '\\'
+    some(:mark('+')) => next is '0'..='9' | '.'
+    some(:word(_)) => next == '%'
+    else => false
+  }
 }
 
 fn is_word_char(c: Char) -> Bool {
