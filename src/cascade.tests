@@ -336,6 +336,14 @@ test "a sheet only replaces a picture from where a browser applies it" {
     (`<link rel=stylesheet href=new.css />`, holder.takes_link),
     (`<style>p{mask:url(new)}</style>`, holder.takes_style),
   )
-  page = "<link rel=stylesheet href=old.css>" + holder.markup.replace("$", tag)
-  expect with_page(page) == if is_applied { "new" } else { "old" }
+  page = "<p></p><link rel=stylesheet href=old.css>" + holder.markup.replace("$", tag)
+  expect charged(page) == if is_applied { "new" } else { "old" }
+  if not is_applied { expect with_page(page) == "old" }
+}
+
+test "a sheet that a browser ignores doesn't choose the title that applies" {
+  ignored = `<svg><link rel=stylesheet href=outer.css title=Night media=print /></svg>`
+  titled =
+    `<link rel=stylesheet href=old.css title=Day><link rel=stylesheet href=new.css title=Night>`
+  expect with_page(ignored + titled) == "old"
 }

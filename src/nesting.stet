@@ -13,7 +13,11 @@ pub type Builder {
   outer_tags: Set<Text> = Set(),  // which of <html>, <head> and <body> have been written
   latest: Size? = none,           // the element of the last start tag
   is_lost: Bool = false,
+  enclosures: List<Enclosure> = [],  // those that are open, even once the tree is lost
 }
+
+// The elements that change what a browser makes of the tags inside them.
+type Enclosure = svg | foreignobject | math | select | frameset
 
 type Stage = start | in_head | after_head | in_body
 
@@ -56,7 +60,23 @@ pub fn Builder.finish(take self) -> Tree? {
   if builder.is_lost { none } else { take builder.tree }
 }
 
+// Whether every browser takes a <style> or a <link> at this point for what it is in HTML.
+pub fn Builder.takes_styles_from(self, tag: Tag) -> Bool {
+  match @enclosures.last() {
+    none => true
+    some(:math | :select | :frameset) => false
+    some(:svg | :foreignobject) if tag.name != "link" => true
+    some(_) if @source == :xml => tag.get("xmlns") == "http://www.w3.org/1999/xhtml"
+    some(inner) => inner == :foreignobject and not @is_lost
+  }
+}
+
 pub fn Builder.read(edit self, event: Event) {
+  if event is :start(tag) and Enclosure.from_name(tag.name) is some(inner) {
+    @enclosures.push(inner)
+  }
+
+  if event is :end(name) and @enclosures.last()?.name == name { _ = @enclosures.pop() }
   if @is_lost { return }
 
   match event {

@@ -81,6 +81,7 @@ pub fn read(source: Str, base: Base, is_xml: Bool = false) -> List<Page> {
     var reader = Reader {
       base: next_base,
       builder: Builder(written_as),
+      has_style_policy,
       starts_with_charset: next_source.first_bytes(1024).lower_ascii().contains("charset"),
     }
 
@@ -100,7 +101,7 @@ pub fn read(source: Str, base: Base, is_xml: Bool = false) -> List<Page> {
     reader.page.base = reader.base
     reader.close_player()
     while not reader.templates.is_empty() { reader.close_template() }
-    if reader.has_style_policy { has_style_policy = true }
+    has_style_policy = reader.has_style_policy
     if not has_style_policy { reader.page.tree = (take reader.builder).finish() }
     waiting.append(take reader.inline_frames)
     pages.push(take reader.page)
@@ -116,7 +117,7 @@ type Reader {
   has_body_tag: Bool = false,
   has_base_tag: Bool = false,
   is_past_head: Bool = false,
-  has_style_policy: Bool = false,  // it may block some styles, so that others win
+  has_style_policy: Bool,  // it may block some styles, so that others win
   page: Page = Page {},
   inline_frames: List<(Text, Base)> = [],
   picture_sources: List<Offer>? = none,  // from a <picture> up to its <img>
@@ -325,16 +326,30 @@ fn Reader.read_script(edit self, tag: Tag) {
 
 // Styles that may not apply are still charged, but never replace another style's picture.
 fn Reader.read_style_condition(edit self, tag: Tag) -> Condition {
-  title = tag.get("title") else ""
-  if title != "" and @first_title is none { @first_title = title }
-
-  is_doubtful = @noscript_depth > 0
+  may_be_ignored = @noscript_depth > 0
     or @templates.has(:inert)
-    or (title != "" and @first_title != title)
+    or not @builder.takes_styles_from(tag)
     or tag.get("disabled") is not none
     or word(tag, "rel").words().has("alternate")
     or word(tag, "type") is not "" | "text/css"
-  if is_doubtful { :all_of([condition.unknown, media(tag)]) } else { media(tag) }
+
+  // If the first sheet with a title may be ignored, no title is sure to be the first.
+  title = tag.get("title") else ""
+  if title != "" and @first_title is none {
+    @first_title = if may_be_ignored { "" } else { title }
+  }
+
+  if may_be_ignored or (title != "" and @first_title != title) {
+    return :all_of([condition.unknown, media(tag)])
+  }
+
+  if @has_style_policy { :all_of([@passes_policy(tag), media(tag)]) } else { media(tag) }
+}
+
+// A policy treats linked files alike, but may allow just one <style>, by its digest.
+fn Reader.passes_policy(self, tag: Tag) -> Condition {
+  which = if tag.name == "style" { "{@page.styles.size}" } else { word(tag, "nonce") }
+  :question(:page, "the policy allows {tag.name} {which}")
 }
 
 fn Reader.add_style(edit self, source: Str) {
