@@ -35,6 +35,7 @@ What's charged:
 - A rule that matches nothing isn't charged, unless the banner is only partly checked. Then it's counted by its selector. A list of selectors matches nothing only if none of them matches on that page.
 - A rule that's counted by its selector is charged whatever the page holds. It only replaces, or is replaced by, a declaration that has the same selector and property.
 - Where an unsettled condition decides the winners, each element takes its own worst case, and elements with the same possible winners share one. If that comes to more than counting the same pictures by their selectors, they're counted that way, without those that win nowhere. So they are if it comes to less than was charged without the scripts' names or the weights.
+- A picture in an `@layer` that `revert-layer` may uncover is an alternative to the one that replaces it, if all that selector's elements are rolled back alike. Otherwise both are charged. A rule with `revert-rule` replaces nothing.
 - `none` is the only value without a picture that replaces one.
 - Hidden elements are matched like any other, including the head and what's in a `<noscript>` or a `<template>`. So is a `::before` or `::after` with no content. Every `@font-face`, keyframe and attribute such as `background` or SVG's `fill` is charged.
 - A style that a browser may drop, or that can't be verified, never replaces a picture, and is charged as an alternative to it. That covers a `<link>` in an inline `<svg>`, any sheet in MathML or a `<select>` or after a security policy for styles, an `@import` after other rules, a rule after a stray semicolon, a comment inside an id or a number, a list with an unusual selector, a media query with a mistake or an old prefix, and a value that isn't in a common form, such as one with a typing mistake, a gradient or `var()`.

@@ -3,20 +3,21 @@ import ./address { Target }
 import ./banner { Banner, SheetId }
 import ./condition { Condition, Truth }
 import ./offer { Offer }
+import ./rollback
 import ./screen { Screen }
 import ./selector { Selector }
 import ./stylesheet { Declaration, Rule }
 import ./tree { Tree }
 
 // A declaration that applies on the screen, or may. The condition includes those of its imports.
-data Contender { declaration: read Declaration, condition: Condition, is_layered: Bool }
+pub data Contender { declaration: read Declaration, condition: Condition, is_layered: Bool }
 
 // What a rule takes from the imports that lead to it.
 data Route { condition: Condition = condition.always, is_layered: Bool = false }
 
 // The declarations of which just one is used, strongest first, by their places among the
 // contenders.
-type Contest = List<Size>
+pub type Contest = List<Size>
 
 // Two accounts of the offers for each stylesheet, picture and font. Each covers all that may load.
 pub data Loaded {
@@ -50,8 +51,15 @@ pub fn loaded_by(
   // Selectors that are always listed together have the same winner, and so do elements that match
   // the same ones.
   var on_elements = Set<Contest>(), under_selectors = Set<Contest>(), entries = List<Entry>()
+  rollbacks = rollback.find_in(contenders, tree)
   for _, rivals in by_subject(contenders) {
     winners = possible_winners(rivals.map(rival => rival.0), contenders)
+    if may_roll_back {
+      under_selectors.extend(rollbacks.contests_for(rivals, winners, none))
+      on_elements.extend(rollbacks.contests_for(rivals, winners, tree))
+      continue
+    }
+
     under_selectors.add(winners)
     on_elements.add(winners.filter(at => not is_matched[at]))
     if rivals.first_where(rival => is_matched[rival.0]) is some((first, position)) {
@@ -239,7 +247,7 @@ fn possible_winners(rivals: [Size], contenders: [Contender]) -> Contest {
   ranked
 }
 
-fn Contender.rank(self) -> Int { rank(@declaration.is_important, @is_layered) }
+pub fn Contender.rank(self) -> Int { rank(@declaration.is_important, @is_layered) }
 
 table rank(is_important: Bool, is_layered: Bool) -> Int {
   true  | true  => 0

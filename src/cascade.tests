@@ -347,3 +347,31 @@ test "a sheet that a browser ignores doesn't choose the title that applies" {
     `<link rel=stylesheet href=old.css title=Day><link rel=stylesheet href=new.css title=Night>`
   expect with_page(ignored + titled) == "old"
 }
+
+fn after_layer(css: Str) -> Text {
+  on_elements("@layer\{p,div\{mask:url(old)}} div\{mask:none} {css}")
+}
+
+// A layer's picture is only charged where a rollback may uncover it, and then as an alternative.
+test after_layer {
+  `p{mask:url(new)} p{mask:revert-layer}`               => "old"
+  `p{mask:url(new)} .b{all:revert-layer}`               => "old"
+  `p{mask:url(new)} p:hover{mask:revert-layer}`         => "old new"
+  `p{mask:revert-layer} p{mask:url(new)}`               => "new"
+  `p{mask:url(new)!important} p{mask:revert-layer}`     => "new"
+  `p{mask:url(new)} @layer{.b{mask:revert-layer}}`      => "new"
+  `p{mask:url(new)} p{color:revert-layer}`              => "new"
+  `p{mask:url(new)} .gone{mask:revert-layer}`           => "new"
+  `p{mask:url(new)} @media print{p{mask:revert-layer}}` => "new"
+}
+
+test "revert-rule uncovers the rule before it, and revert-layer doesn't" {
+  expect with_css(`p{mask:url(old)} p{mask:url(new); mask:revert-rule}`) == "old"
+  expect with_css(`p{mask:url(old)} p{mask:url(new); mask:revert-layer}`) == "new"
+}
+
+test "a rollback that another uncovers may set the elements apart" {
+  layers = `@layer{p{mask:url(old)}} @layer{p{mask:url(new)} .b{mask:revert-layer}}`
+  css = "{layers} p\{mask:none; mask:revert-layer}"
+  expect charged("<style>{css}</style><p></p><p class=b>") == "old new"
+}

@@ -24,7 +24,8 @@ pub data Declaration {
   selectors: List<Selector>,  // one for each subject, or none if the rule can't be matched
   property: Text,
   is_important: Bool,
-  is_layered: Bool,  // whether it's in an @layer
+  is_layered: Bool,     // whether it's in an @layer
+  reverts_layer: Bool,  // its value may be revert-layer
   condition: Condition,
   layers: List<List<Offer>>,  // each is loaded, as in `background: url(a), url(b)`
   variable: Variable?,        // if it sets one
@@ -119,8 +120,9 @@ fn read_block(nodes: [Node], context: Context, takes_imports: Bool = false) -> L
     if nodes.get(at) is some(:block(inner)) {
       inside = context.entered(before, inner)
       is_dropped = place == :spoiled or context.holds is :properties | :font_face
+      is_doubtful = is_dropped or has_keyword(inner, "revert-rule")
       rules.append(
-        read_block(inner, if is_dropped { inside.only_if(condition.unknown) } else { inside })
+        read_block(inner, if is_doubtful { inside.only_if(condition.unknown) } else { inside })
       )
       place = :body
       continue
@@ -133,7 +135,10 @@ fn read_block(nodes: [Node], context: Context, takes_imports: Bool = false) -> L
     }
 
     if rule is some(found) { rules.push(found) }
-    if rolls_back(before) { rules.push(:rolls_back) }
+    if has_keyword(before, "revert-layer") or has_keyword(before, "revert-rule") {
+      rules.push(:rolls_back)
+    }
+
     for name in variables_in(before) {
       effect: Effect = if is_custom_property(before) and before is [:word(other), ..] {
         :passed_to(other)
@@ -161,10 +166,10 @@ fn variables_in(nodes: [Node]) -> List<Text> {
   names
 }
 
-fn rolls_back(nodes: [Node]) -> Bool {
+fn has_keyword(nodes: [Node], keyword: Str) -> Bool {
   nodes.any(node => match node {
-    :call(_, arguments) => rolls_back(arguments)
-    else => node.is_keyword("revert-layer") or node.is_keyword("revert-rule")
+    :call(_, arguments) => has_keyword(arguments, keyword)
+    else => node.is_keyword(keyword)
   })
 }
 
@@ -273,9 +278,10 @@ fn read_declaration(nodes: [Node], context: Context) -> Rule? {
 
   // Browsers drop a value that they don't know, so only `none` is trusted to remove a picture.
   is_none = value is [:word(word)] and word.equals_no_case_ascii("none")
-  if layers.is_empty() and not is_none { return none }
+  reverts_layer = has_keyword(value, "revert-layer")
+  if layers.is_empty() and not is_none and not reverts_layer { return none }
 
-  when = if is_surely_accepted(nodes, property, is_important, context) {
+  when = if not reverts_layer and is_surely_accepted(nodes, property, is_important, context) {
     context.condition
   } else {
     Condition.all_of([context.condition, acceptance_of(nodes)])
@@ -288,6 +294,7 @@ fn read_declaration(nodes: [Node], context: Context) -> Rule? {
     property: name,
     is_important,
     is_layered: context.is_layered,
+    reverts_layer,
     condition: when,
     layers,
     variable: if name.starts_with("--") {
