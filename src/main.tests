@@ -678,3 +678,26 @@ test "a picture that loads isn't taken to be replaced" with scenarios {
     expect pictures_in(run) == "b.png 500 500" and run.exit_code == 1
   })
 }
+
+test "a picture that can never win isn't charged" with scenarios {
+  dark = `<!doctype html><link rel=stylesheet media="(prefers-color-scheme: dark)"`
+  texts = [
+    (
+      "index.html",
+      "{dark} href=s.css><div class=a></div>" + "<iframe src=f.html></iframe>".repeat(2),
+    ),
+    ("f.html", "{dark} href=t.css><link rel=stylesheet media=print href=t.css><div class=a></div>"),
+    (
+      "s.css",
+      Text(
+        `@media (prefers-color-scheme: dark){.a{background:url(a.png)}} .a{background:url(b.png)}`
+      ),
+    ),
+    ("t.css", Text(`.a{background:url(c.png)} .a{background:url(d.png)}`)),
+  ]
+  sizes: List<(Str, Size)> = [("a.png", 500), ("b.png", 100), ("c.png", 400), ("d.png", 60)]
+  scenarios.run(main, autostart: false, () => {
+    run = inspected(texts.map(((path, text)) => (path[..], text[..])), sizes, 800)
+    expect pictures_in(run) == "b.png 100 100, d.png 60 60" and run.exit_code == 0
+  })
+}
