@@ -181,6 +181,28 @@ pub fn Design.settled(self) -> Design {
   }
 }
 
+// Returns it with only styles that a browser is sure to accept, and dark mode as all that's unsettled.
+pub fn Design.only_dark(self) -> Design {
+  var design = @settled()
+  for edit sheet in design.sheets {
+    for edit link in sheet.imports { link.query = darkened(link.query) }
+    for edit style in sheet.styles { style.query = darkened(style.query) }
+  }
+
+  darken(edit design.first)
+  darken(edit design.inner)
+  design
+}
+
+fn darkened(query: Query) -> Query { if query == :sharp { :dark } else { query } }
+
+fn darken(edit page: Page) {
+  for edit item in page.items {
+    if edit item is :style(style) { style.query = darkened(style.query) }
+    if edit item is :link(link) { link.query = darkened(link.query) }
+  }
+}
+
 table settled_query(query: Query, may_be_framed: Bool) -> Query {
   :dark            | _    => :sharp
   :light           | _    => :everywhere

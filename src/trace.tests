@@ -318,6 +318,41 @@ test "where the screen settles everything, it's charged for exactly what a visit
   }
 }
 
+fn expect_each_request_is_for_some_visitor(drawn: Design) {
+  fetched = browser.requests(drawn, Visit { density: 1, is_dark: true })
+    .union(browser.requests(drawn, Visit { density: 1, is_dark: false }))
+  expect load_on(drawn.banner(), rectangle_at(1)).requests
+    .all(request => fetched.has(request.name()))
+  expect_no_visit_exceeds_the_charge(drawn)
+}
+
+test "however its sheets are linked, a screen is only charged for what some visitor loads" (
+  drawn: Design,
+) {
+  expect_each_request_is_for_some_visitor(drawn.only_dark())
+}
+
+// Generated designs seldom have two rules that compete behind several conditions.
+test "so it is for any conditions on two links, an import and two rules" {
+  queries = [Query.everywhere, :print, :dark]
+  styles: design.Styles = [
+    Style { selectors: :p, query: each(queries), layers: [:c] },
+    Style { selectors: :p, query: each(queries), layers: [:a] },
+  ]
+  page = design.Page {
+    items: [
+      :link(Link { sheet: :one, query: each(queries) }),
+      :link(Link { sheet: each(design.SheetName.all), query: each(queries) }),
+    ],
+  }
+
+  expect_each_request_is_for_some_visitor(Design {
+    inner: page,
+    frames: [:wide, :wide],
+    sheets: [Sheet { imports: [Link { sheet: :two, query: each(queries) }] }, Sheet { styles }],
+  })
+}
+
 fn pictures_charged(sample: Banner, density: Int) -> Set<layout.Picture> {
   load = load_on(sample, rectangle_at(density))
   Set.of(load.requests.filter_map(request => layout.Picture.from_name(request.name())))
