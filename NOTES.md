@@ -32,6 +32,7 @@ What's charged:
 - If a `<picture>` has some other element before its `<img>`, its sources may not apply, so the `<img>`'s own files are alternatives too.
 - A page that's in several frames may have another width in each, and so take another alternative. Frames that form a cycle count as repeating without end.
 - Selectors are matched against each page's elements as delivered, with or without scripts, within the limits that README.md gives. For each element and property the winner is the browser's: `!important` first, then a `style` attribute, then specificity, then order. A picture that wins on any element is charged, and one that loses on every element that it matches isn't.
+- A declaration isn't charged if a stronger one has no unsettled condition that it lacks, counting those of the links and imports that lead to each. Conditions are compared by their words, so nothing follows from dark mode about light mode, or from one width about another. Past eight conditions on one sheet, the rest count as one that's unknown.
 - A rule that matches nothing isn't charged, unless the banner is only partly checked. Then it's counted by its selector. A list of selectors matches nothing only if none of them matches on that page.
 - A rule that's counted by its selector is charged whatever the page holds. It only replaces, or is replaced by, a declaration that has the same selector and property.
 - Where an unsettled condition decides the winners, each element takes its own worst case, and elements with the same possible winners share one. If that comes to more than counting the same pictures by their selectors, they're counted that way, without those that win nowhere. So they are if it comes to less than was charged without the scripts' names or the weights.

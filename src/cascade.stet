@@ -168,27 +168,18 @@ fn Contender.weakness(self, selector: Selector) -> (Bool, Bool, Int, (Int, Int, 
 
 // Drops the declarations that only apply when a stronger one does.
 fn without_losers(ranked: [Size], contenders: [Contender]) -> Contest {
-  var kept: Contest = [], conditions = Set<Condition>()
-  for at in ranked {
-    when = contenders[at].condition
-    if when.scope() == :element or conditions.add(when) { kept.push(at) }
-    if when == condition.always { break }
-  }
-
-  kept
+  if ranked.size <= 1 { return ranked }
+  condition.may_come_first(ranked.map(at => contenders[at].condition)).map(place => ranked[place])
 }
 
 // The sheets that are fetched, and the declarations that may apply, latest first.
 data Applied { sheets: List<Target>, contenders: List<Contender>, may_roll_back: Bool }
 
 fn follow_imports(banner: Banner, styles: [Rule], screen: Screen) -> Applied {
-  var sheets = List<Target>(), found = List<(read Declaration, Route)>()
-  var opened = Map<SheetId, Set<(Truth, Bool)>>()
-  var has_lost_condition = false
-  var may_roll_back = false
+  var sheets = List<Target>(), contenders = List<Contender>(), may_roll_back = false
+  var opened = Map<(SheetId, Bool), List<Condition>>()
 
-  // Rules come off this stack last first, which is their order of strength. So a sheet that's
-  // imported again has no new declarations, though it may have a new condition for them.
+  // Rules come off this stack last first, which is their order of strength.
   var waiting = List<(read Rule, Route)>()
   for rule in styles { waiting.push((rule, Route {})) }
   while waiting.pop() is some((rule, outer)) {
@@ -196,55 +187,55 @@ fn follow_imports(banner: Banner, styles: [Rule], screen: Screen) -> Applied {
       :imports(sheet) => {
         sheets.push(sheet.target)
         id = banner.sheet_for(sheet) else continue
-        route = Route {
-          condition: nested(outer.condition, sheet.condition, screen),
-          is_layered: outer.is_layered or sheet.is_layered,
-        }
-
-        truth = route.condition.on(screen)
-        if truth == :maybe and opened.has(id) { has_lost_condition = true }
-        if opened.get_or_insert(id, Set()).add((truth, route.is_layered)) {
-          for inner in banner.sheets[id] { waiting.push((inner, route)) }
+        is_layered = outer.is_layered or sheet.is_layered
+        edit stronger = opened.get_or_insert((id, is_layered), [])
+        when = outer.condition.along_with(sheet.condition, screen)
+        route = Route { condition: new_condition(when, id, stronger) else continue, is_layered }
+        stronger.push(route.condition)
+        for inner in banner.sheets[id] { waiting.push((inner, route)) }
+      }
+      :declares(declaration) => {
+        when = outer.condition.along_with(declaration.condition, screen)
+        is_layered = outer.is_layered or declaration.is_layered
+        if when != :fixed(:no) {
+          contenders.push(Contender { declaration, condition: when, is_layered })
         }
       }
-      :declares(declaration) => found.push((declaration, outer))
       :rolls_back => may_roll_back = true
       :uses(_) => {}
-    }
-  }
-
-  var contenders = List<Contender>()
-  for (declaration, outer) in found {
-    trusted: Condition = if has_lost_condition {
-      :fixed(outer.condition.on(screen))
-    } else {
-      outer.condition
-    }
-
-    when = Condition.all_of([trusted, declaration.condition]).left_open(screen)
-    is_layered = outer.is_layered or declaration.is_layered
-    if when != :fixed(:no) {
-      contenders.push(Contender { declaration, condition: when, is_layered })
     }
   }
 
   Applied { sheets, contenders, may_roll_back }
 }
 
-// Two open conditions become an unknown one, so that they don't pile up along a chain of imports.
-fn nested(outer: Condition, inner: Condition, screen: Screen) -> Condition {
-  if outer.on(screen) == :maybe and inner.on(screen) == :maybe { return condition.unknown }
-  Condition.all_of([outer, inner]).left_open(screen)
+// Imports can multiply the ways to a sheet, and the terms of each. Past this many of either, one
+// question stands for all the rest.
+const most_told_apart = 8
+
+// Returns none if the sheet has been opened in a stronger place, wherever it would apply here.
+fn new_condition(when: Condition, id: SheetId, stronger: [Condition]) -> Condition? {
+  if when == :fixed(:no) {
+    return if stronger.is_empty() { when } else { none }
+  }
+
+  if stronger.any(other => when.has_terms_of(other)) { return none }
+  if stronger.size < most_told_apart and when.terms().size <= most_told_apart { return when }
+
+  // An unknown term is kept, since it may be a layer's, in which the order isn't worked out.
+  question = Condition.question(:element, "{id} applies")
+  rest = if when.terms().has(condition.unknown) {
+    :all_of([condition.unknown, question])
+  } else {
+    question
+  }
+
+  if stronger.has(rest) { none } else { rest }
 }
 
 // Takes the declarations for one selector and property, latest first.
 fn possible_winners(rivals: [Size], contenders: [Contender]) -> Contest {
-  var ranked = rivals.sorted_by(rival => contenders[rival].rank())
-  if ranked.find_where(rival => contenders[rival].condition == condition.always) is some(at) {
-    ranked.truncate(at + 1)
-  }
-
-  ranked
+  without_losers(rivals.sorted_by(rival => contenders[rival].rank()), contenders)
 }
 
 pub fn Contender.rank(self) -> Int { rank(@declaration.is_important, @is_layered) }

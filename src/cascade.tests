@@ -14,6 +14,7 @@ fn charged(source: Str) -> Text {
       ("index.html", source),
       ("old.css", `p{mask:url(old)}`),
       ("new.css", `p{mask:url(new)}`),
+      ("both.css", `p{mask:url(old)} p{mask:url(new)}`),
       ("outer.css", `@import "important.css";`),
       ("important.css", `p{mask:url(old)!important}`),
     ],
@@ -374,4 +375,16 @@ test "a rollback that another uncovers may set the elements apart" {
   layers = `@layer{p{mask:url(old)}} @layer{p{mask:url(new)} .b{mask:revert-layer}}`
   css = "{layers} p\{mask:none; mask:revert-layer}"
   expect charged("<style>{css}</style><p></p><p class=b>") == "old new"
+}
+
+test "a sheet's own losers aren't charged, however many conditions it's linked under" {
+  queries = List.filled_by(each(1, 2, 20), at => "(color: {at})")
+  links = queries.map(query => "<link rel=stylesheet href=both.css media='{query}'>")
+  expect with_page(links.join("")) == "new"
+}
+
+test "nor is one that a rule under fewer conditions replaces" {
+  loser = `@media (hover) and (color){p{mask:url(old)}}`
+  expect with_css("{loser} @media (color)\{p\{mask:url(new)}}") == "new"
+  expect with_css("{loser} @media (color) and (grid)\{p\{mask:url(new)}}") == "old"
 }

@@ -159,6 +159,69 @@ fn open_parts(parts: [Condition], screen: Screen) -> List<Condition> {
   parts.filter_map(part => if part.on(screen) == :maybe { part.left_open(screen) } else { none })
 }
 
+// Returns the conditions that all have to hold for this one to.
+pub fn Condition.terms(self) -> List<Condition> {
+  claim every screen: Screen {
+    every answers: Answers {
+      is_true(self, screen, answers) == every term in result { is_true(term, screen, answers) }
+    }
+  }
+
+  :all_of(parts) = self else return if self == always { [] } else { [self] }
+  var terms = List<Condition>()
+  for part in parts {
+    for term in part.terms() { terms.push_unique(term) }
+  }
+
+  terms
+}
+
+// Returns what the screen leaves open of two conditions that both have to hold, with no term twice.
+pub fn Condition.along_with(self, other: Condition, screen: Screen) -> Condition {
+  open = Condition.all_of([self, other]).left_open(screen)
+  if open is not :all_of(_) { return open }
+  terms = open.terms()
+  if terms is [only] { only } else { :all_of(terms) }
+}
+
+pub fn Condition.has_terms_of(self, other: Condition) -> Bool {
+  // Then whoever meets this one meets the other.
+  claim every screen: Screen {
+    every answers: Answers {
+      if result and is_true(self, screen, answers) { is_true(other, screen, answers) }
+    }
+  }
+
+  own = @terms()
+  other.terms().all(term => own.has(term))
+}
+
+// Takes the conditions of things of which the first that holds is used. Returns the positions of
+// all but those that only hold when an earlier one does.
+pub fn may_come_first(conditions: [Condition]) -> List<Size> {
+  claim every at in 0..conditions.size {
+    result.has(at) or any earlier in 0..at {
+      conditions[earlier] == always or conditions[at].has_terms_of(conditions[earlier])
+    }
+  }
+
+  var kept = List<Size>(), by_rare_term = Map<Condition, List<Size>>()
+  for at, each in conditions {
+    terms = each.terms()
+    suspects = terms.flat_map(term => copy by_rare_term.get(term) else [])
+    if suspects.any(earlier => earlier < at and each.has_terms_of(conditions[earlier])) { continue }
+    kept.push(at)
+    if each == always { break }
+
+    // Nothing says that two unknown conditions are the same.
+    if terms.has(unknown) { continue }
+    rarest = terms.min_by(term => by_rare_term.get(term)?.size else 0) else continue
+    by_rare_term.get_or_insert(rarest, []).push(at)
+  }
+
+  kept
+}
+
 pub fn Condition.scope(self) -> Scope {
   match self {
     :fixed(:maybe) => :element  // Nothing says that two of these ask the same thing.

@@ -181,7 +181,8 @@ pub fn Design.settled(self) -> Design {
   }
 }
 
-// Returns it with only styles that a browser is sure to accept, and dark mode as all that's unsettled.
+// Returns it with only styles that a browser is sure to accept, and dark mode as all that's
+// unsettled.
 pub fn Design.only_dark(self) -> Design {
   var design = @settled()
   for edit sheet in design.sheets {
@@ -194,7 +195,9 @@ pub fn Design.only_dark(self) -> Design {
   design
 }
 
-fn darkened(query: Query) -> Query { if query == :sharp { :dark } else { query } }
+fn darkened(query: Query) -> Query {
+  if query == :sharp { :dark } else { query }
+}
 
 fn darken(edit page: Page) {
   for edit item in page.items {

@@ -40,6 +40,8 @@ expect_load("pictures", {"index.html": page * 10, **pictures}, left_out=["0.png"
 # Each sheet or page leads to the next twice, and the last leads back to the first.
 sheets = {f"{n}.css": f'@import "{(n + 1) % COUNT}.css" (hover);' * 2 for n in range(COUNT)}
 expect_load("sheets", {"index.html": "<link rel=stylesheet href=0.css>", **sheets})
+sheets = {f"{n}.css": "".join(f'@import "{(n + 1) % COUNT}.css" ({q}: {n});' for q in "ab") for n in range(COUNT)}
+expect_load("routes", {"index.html": "<link rel=stylesheet href=0.css>", **sheets})
 frames = {f"{n}.html": f"<iframe src={(n + 1) % COUNT}.html></iframe>" * 2 for n in range(COUNT)}
 expect_load("frames", {"index.html": "<iframe src=0.html></iframe>", **frames})
 
@@ -52,6 +54,10 @@ many = range(COUNT * 10)
 css = "".join(f".a{n} > div {{ mask: url(old.png) }} div #b{n} {{ mask: url({n % COUNT}.png) }}" for n in many)
 page = f"<style>{css}</style>" + "".join(f"<div class=a{n}><div id=b{n}></div></div>" for n in many)
 expect_load("rules", {"index.html": page, "old.png": "x", **pictures}, left_out=["old.png", f"{COUNT}.png"])
+
+# No rule's conditions cover another's, so each is an alternative to all the rest.
+css = "".join(f"@media (hover) and (color: {n}) and (grid) {{ p {{ mask: url({n % 2}.png) }} }}" for n in many)
+expect_load("conditions", {"index.html": f"<style>{css}</style><p>", "0.png": "", "1.png": "x"}, left_out=["0.png"])
 
 # A search that backtracked would try every way to place this selector among the ancestors.
 page = "<style>p " + "div " * 40 + "{ mask: url(a.png) }</style>" + "<div>" * 400
