@@ -159,18 +159,28 @@ fn open_parts(parts: [Condition], screen: Screen) -> List<Condition> {
   parts.filter_map(part => if part.on(screen) == :maybe { part.left_open(screen) } else { none })
 }
 
+spec fn all_true(conditions: [Condition], screen: Screen, answers: Answers) -> Bool {
+  every each in conditions { is_true(each, screen, answers) }
+}
+
 // Returns the conditions that all have to hold for this one to.
 pub fn Condition.terms(self) -> List<Condition> {
   claim every screen: Screen {
     every answers: Answers {
-      is_true(self, screen, answers) == every term in result { is_true(term, screen, answers) }
+      is_true(self, screen, answers) == all_true(result, screen, answers)
     }
   }
 
   :all_of(parts) = self else return if self == always { [] } else { [self] }
   var terms = List<Condition>()
-  for part in parts {
-    for term in part.terms() { terms.push_unique(term) }
+  for done, part in parts {
+    invariant every screen: Screen {
+      every answers: Answers {
+        all_true(parts[..done], screen, answers) == all_true(terms, screen, answers)
+      }
+    }
+
+    terms.append(part.terms())
   }
 
   terms
@@ -180,7 +190,7 @@ pub fn Condition.terms(self) -> List<Condition> {
 pub fn Condition.along_with(self, other: Condition, screen: Screen) -> Condition {
   open = Condition.all_of([self, other]).left_open(screen)
   if open is not :all_of(_) { return open }
-  terms = open.terms()
+  terms = Set.of(open.terms()).into_list()
   if terms is [only] { only } else { :all_of(terms) }
 }
 
