@@ -701,3 +701,30 @@ test "a picture that can never win isn't charged" with scenarios {
     expect pictures_in(run) == "b.png 100 100, d.png 60 60" and run.exit_code == 0
   })
 }
+
+test "a variable's picture is charged where it's used" with scenarios {
+  page = `
+    <!doctype html><style>
+    :root{--lo:url(a.png);--hi:url(b.png);--old:url(e.png)}
+    .one{background:var(--lo)} .two{background:var(--big,url(c.png))}
+    .gone{background:var(--old)} .tile{background:var(--tile)}
+    @media (min-resolution:2dppx){.one{background:var(--hi)} :root{--big:url(d.png)}}
+    </style><div class=one></div><div class=two></div>
+    <div class=tile style="--tile:url(f.png)"></div><div class=tile style="--tile:url(g.png)"></div>
+    `
+  sizes: List<(Str, Size)> = [
+    ("a.png", 100),
+    ("b.png", 250),
+    ("c.png", 80),
+    ("d.png", 200),
+    ("e.png", 300),
+    ("f.png", 30),
+    ("g.png", 40),
+  ]
+  scenarios.run(main, autostart: false, () => {
+    run = inspected([("index.html", page)], sizes, 1000)
+    expect pictures_in(run)
+      == "a.png 100 -, b.png - 250, c.png 80 -, d.png - 200, f.png 30 30, g.png 40 40"
+    expect rows_of(run, "Unused") == "" and run.exit_code == 0
+  })
+}
