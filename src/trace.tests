@@ -4,6 +4,7 @@ import ./design { Art, Design, Item, Link, Query, Sheet, Style }
 import ./layout { Layout }
 import ./samples { banner_of, weights_of }
 import ./screen { Density, Dimensions }
+import ./theme { Theme }
 import ./address { FilePath }
 import ./weights { Weight, Weights }
 
@@ -408,6 +409,29 @@ test "matching selectors never makes a load heavier" (drawn: Layout) {
   }
 }
 
+test "where the screen settles the variables, just the pictures that are shown are charged" (
+  drawn: Theme,
+) {
+  settled = drawn.settled()
+  sample = settled.banner()
+  for density in 1..=2 {
+    expect pictures_charged(sample, density) == settled.visits(density)[0]
+  }
+}
+
+test "whatever the variables, no visit loads more than is charged, and matching adds nothing" (
+  drawn: Theme,
+) {
+  for script in ["", "<b onclick=go()>"] {
+    (matched, unmatched) = (drawn.banner(script), drawn.banner("{script}</i>"))
+    for density in 1..=2 {
+      charged = pictures_charged(matched, density)
+      expect drawn.visits(density).all(shown => is_within(shown, charged))
+      expect is_within(charged, pictures_charged(unmatched, density))
+    }
+  }
+}
+
 // The rules for p give it b, or c in dark mode, and the second p may take a in place of either.
 fn with_tiles(more: Str) -> Text {
   tiles = styled("p", dark, "c", "b") + "<style>@media (hover)\{.odd\{mask:url(a)}}</style>"
@@ -710,4 +734,8 @@ test "freeing and matching never add to what counts, and names and weights never
 ) {
   expect_rules_hold_for_what_counts(drawn.page(), cast)
   expect_rules_hold_for_what_counts(tangle, cast)
+}
+
+test "nor do they where the pictures are in variables" (drawn: Theme, cast: Cast) {
+  expect_rules_hold_for_what_counts(drawn.page(), cast)
 }
