@@ -197,7 +197,7 @@ fn follow_imports(banner: Banner, styles: [Rule], screen: Screen) -> Applied {
       :declares(declaration) => {
         when = outer.condition.along_with(declaration.condition, screen)
         is_layered = outer.is_layered or declaration.is_layered
-        if when != :fixed(:no) {
+        if when != :fixed(:no) and declaration.competes() {
           contenders.push(Contender { declaration, condition: when, is_layered })
         }
       }

@@ -218,6 +218,7 @@ test on_elements {
   `p{mask:url(old)} .b{background:url(new)}`                   => "old new"
   `p::after{mask:url(old)} .b::before{mask:url(new)}`          => "old new"
   `p::after{mask:url(old)} .b:after{mask:url(new)}`            => "new"
+  `:root{mask:url(new)} html{mask:url(old)}`                   => "old new"
   `p{--a:url(old)} .b{--a:url(new)}`                           => "new"
   `p{mask:url(old)} .b{@media all{mask:url(new)}}`             => "new"
   `@layer{#a p{mask:url(old)}} p{mask:url(new)}`               => "old"

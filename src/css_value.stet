@@ -39,6 +39,25 @@ fn is_well_formed(nodes: [Node]) -> Bool {
   })
 }
 
+// A browser accepts such a value for any property, and only judges it once it's filled in.
+pub fn has_only_sound_variables(value: [Node]) -> Bool {
+  value.all(node => match node {
+    :call("var", arguments) => css_syntax.items(arguments)[0] is [:word(name)]
+      and name.starts_with("--")
+      and name.size > 2
+      and not name.has('.')
+      and has_only_sound_variables(arguments)
+    :call(name, inner) => not is_filled_in(name) and has_only_sound_variables(inner)
+    :block(_) | :mark(';') => false
+    else => is_well_formed([node])
+  })
+}
+
+// Whether a browser replaces this function with something from elsewhere.
+pub fn is_filled_in(function: Str) -> Bool {
+  function is "attr" | "env" | "if" | "inherit" | "var" or function.starts_with("--")
+}
+
 fn is_single_value(property: Str, terms: [Term]) -> Bool {
   match property {
     "border-image" => is_one_image(terms)

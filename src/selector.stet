@@ -112,8 +112,14 @@ fn names_in(compound: [Node]) -> List<Text>? {
 
   var names = List<Text>()
   for at, node in compound {
-    if node is :mark('*' | '#') { continue }
+    if node is :mark('*' | '#' | ':') { continue }
     :word(word) = node else return none
+    if compound.get(at - 1) is some(:mark(':')) {
+      if word != "root" { return none }
+      names.push(root)
+      continue
+    }
+
     parts = word.split('.').list()
     if compound.get(at - 1) is some(:mark('#')) {
       names.push("#{parts[0]}")
@@ -127,14 +133,26 @@ fn names_in(compound: [Node]) -> List<Text>? {
   names
 }
 
-pub fn is_element_name(name: Str) -> Bool { name.get(0) is not some('#' | '.' | '[') }
+pub const root = ":root"
+
+pub fn is_element_name(name: Str) -> Bool { name.get(0) is not some('#' | '.' | ':' | '[') }
+
+pub fn Selector.has_root(self) -> Bool { @steps.any(step => step.names.has(root)) }
+
+// Whether it's for an HTML page's outermost element, whatever else the page holds.
+pub fn Selector.is_for_root(self) -> Bool {
+  @part == :element
+    and @steps is [step]
+    and step.names is [name]
+    and (name == root or name == "html")
+}
 
 // Counts the ids, the classes and the element names.
 pub fn Selector.specificity(self) -> (Int, Int, Int) {
   names = @steps.flat_map(step => step.names)
   (
     names.count(name => name.starts_with("#")),
-    names.count(name => name.starts_with(".")),
+    names.count(name => name.starts_with(".") or name == root),
     names.count(is_element_name),
   )
 }

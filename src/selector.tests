@@ -44,7 +44,7 @@ test outline {
 }
 
 test "other kinds of selector aren't read, and nor are wrong ones" {
-  others = `a:hover :root a:not(b) a+b a~b [a] &.a svg|a a::marker .a\:b`
+  others = `a:hover :root:hover a:not(b) a+b a~b [a] &.a svg|a a::marker .a\:b`
   wrong = "a> >a a>>b a* a/**/b #1 .1 a. # a::before>b a::before::after a:::before"
   expect "{others} {wrong}".words().filter(source => outline(source) is not none).is_empty()
   expect outline("") is none
@@ -54,6 +54,7 @@ fn specificity_of(source: Str) -> (Int, Int, Int)? { read(css_syntax.parse(sourc
 
 test specificity_of {
   "* > *"            => (0, 0, 0)
+  ":root > a"        => (0, 1, 1)
   "a b > c.d"        => (0, 1, 3)
   "#a.b.b #c::after" => (2, 2, 0)
 }

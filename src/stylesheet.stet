@@ -29,7 +29,20 @@ pub data Declaration {
   condition: Condition,
   layers: List<List<Offer>>,  // each is loaded, as in `background: url(a), url(b)`
   variable: Variable?,        // if it sets one
+  formula: Formula?,          // if it uses any
 }
+
+// A value with var() in it. Unless a browser may drop it, it applies under this condition, and not
+// only under its declaration's, which doubts any value that can't be verified as it's written.
+pub data Formula { value: List<Node>, names: List<Text>, base: Base, condition: Condition? }
+
+// A variable's other values only matter to those that use it.
+pub fn Declaration.competes(self) -> Bool {
+  variable = @variable else return true
+  not @layers.is_empty() or @reverts_layer or is_none(variable.value)
+}
+
+pub fn is_none(value: [Node]) -> Bool { value is [only] and only.is_keyword("none") }
 
 // A custom property, with what addresses start from where it's set.
 pub data Variable { name: Text, base: Base, value: List<Node> }
@@ -124,6 +137,13 @@ fn read_block(nodes: [Node], context: Context, takes_imports: Bool = false) -> L
       rules.append(
         read_block(inner, if is_doubtful { inside.only_if(condition.unknown) } else { inside })
       )
+
+      // A registered variable may have other values than those that are set.
+      if css_syntax.without_spaces(before) is [:at_word("property"), name]
+          and read_declaration([name, :mark(':')], inside) is some(found) {
+        rules.push(found)
+      }
+
       place = :body
       continue
     }
@@ -141,7 +161,7 @@ fn read_block(nodes: [Node], context: Context, takes_imports: Bool = false) -> L
 
     for name in variables_in(before) {
       effect: Effect = if is_custom_property(before) and before is [:word(other), ..] {
-        :passed_to(other)
+        :passed_to(longhand(other))
       } else {
         :resolved_from(context.base)
       }
@@ -159,14 +179,17 @@ fn variables_in(nodes: [Node]) -> List<Text> {
   var names = List<Text>()
   for node in nodes {
     :call(function, arguments) = node else continue
-    if function == "var" and css_syntax.trim(arguments) is [:word(name), ..] { names.push(name) }
+    if function is "var" | "inherit" and css_syntax.trim(arguments) is [:word(name), ..] {
+      names.push(longhand(name))
+    }
+
     names.append(variables_in(arguments))
   }
 
   names
 }
 
-fn has_keyword(nodes: [Node], keyword: Str) -> Bool {
+pub fn has_keyword(nodes: [Node], keyword: Str) -> Bool {
   nodes.any(node => match node {
     :call(_, arguments) => has_keyword(arguments, keyword)
     else => node.is_keyword(keyword)
@@ -263,23 +286,16 @@ fn read_declaration(nodes: [Node], context: Context) -> Rule? {
   value = tokens[2..tokens.size - if is_important { 2 } else { 0 }]
   name = longhand(property)
 
-  var layers = List<List<Offer>>()
-  if context.holds == :font_face or name == "cursor" {
-    offers = if name == "cursor" {
-      read_cursors(value, context.base)
-    } else {
-      read_font_sources(value, context.base)
-    }
-
-    if not offers.is_empty() { layers.push(offers) }
+  layers = if context.holds == :font_face and name != "cursor" {
+    as_layer(read_font_sources(value, context.base))
   } else {
-    layers = read_layers(value, written => context.base.resolve(written))
+    read_pictures(name, value, written => context.base.resolve(written))
   }
 
   // Browsers drop a value that they don't know, so only `none` is trusted to remove a picture.
-  is_none = value is [:word(word)] and word.equals_no_case_ascii("none")
-  reverts_layer = has_keyword(value, "revert-layer")
-  if layers.is_empty() and not is_none and not reverts_layer { return none }
+  (reverts_layer, used) = (has_keyword(value, "revert-layer"), variables_in(value))
+  has_variables = name.starts_with("--") or not used.is_empty()
+  if layers.is_empty() and not (is_none(value) or reverts_layer or has_variables) { return none }
 
   when = if not reverts_layer and is_surely_accepted(nodes, property, is_important, context) {
     context.condition
@@ -287,10 +303,15 @@ fn read_declaration(nodes: [Node], context: Context) -> Rule? {
     Condition.all_of([context.condition, acceptance_of(nodes)])
   }
 
+  is_sound = context.holds is :properties | :nested_properties
+    and not (is_important and context.is_in_keyframes)
+    and not reverts_layer
+    and css_value.has_only_sound_variables(value)
+  is_matchable = name.starts_with("--") or not context.matchable.any(each => each.has_root())
   :declares(Declaration {
     kind: if context.holds == :font_face { :font } else { :picture },
     subjects: context.selectors.map(selector => "{selector}\{{name}"),
-    selectors: context.matchable,
+    selectors: if is_matchable { context.matchable } else { [] },
     property: name,
     is_important,
     is_layered: context.is_layered,
@@ -302,7 +323,33 @@ fn read_declaration(nodes: [Node], context: Context) -> Rule? {
     } else {
       none
     },
+    formula: if used.is_empty() {
+      none
+    } else {
+      Formula {
+        value,
+        names: used,
+        base: context.base,
+        condition: if is_sound { context.condition } else { none },
+      }
+    },
   })
+}
+
+pub fn read_pictures(
+  property: Str,
+  value: [Node],
+  resolve: fn(Str) -> Target,
+) -> List<List<Offer>> {
+  if property == "cursor" {
+    as_layer(read_cursors(value, resolve))
+  } else {
+    read_layers(value, resolve)
+  }
+}
+
+fn as_layer(take offers: List<Offer>) -> List<List<Offer>> {
+  if offers.is_empty() { [] } else { [offers] }
 }
 
 fn is_surely_accepted(
@@ -323,7 +370,7 @@ fn is_surely_accepted(
 
 // Returns the one name that stands for all the properties that set the same picture.
 fn longhand(property: Str) -> Text {
-  if property.starts_with("--") { return property }
+  if property.starts_with("--") { return property.replace("\\", "") }
 
   match property.lower_ascii() {
     "background" => "background-image"
@@ -361,13 +408,16 @@ fn read_import(nodes: [Node], context: Context, is_in_place: Bool) -> Rule? {
 }
 
 // Reads a list of which only the first usable address loads.
-fn read_cursors(value: [Node], base: Base) -> List<Offer> {
+fn read_cursors(value: [Node], resolve: fn(Str) -> Target) -> List<Offer> {
   var offers = List<Offer>()
   for item in css_syntax.items(value) {
     match item {
-      [:url(written), ..] => offers.push(Offer.only(base.resolve(written)))
+      [:url(written), ..] => offers.push(Offer.only(resolve(written)))
       [:call("image-set" | "-webkit-image-set", set), ..] =>
-        offers.append(read_image_set(set, written => base.resolve(written)))
+        offers.append(read_image_set(set, resolve))
+      [:call("var", fallback), ..] => for each in read_cursors(fallback, resolve) {
+        offers.push(Offer { ..each, condition: condition.unknown })
+      }
       else => {}
     }
   }

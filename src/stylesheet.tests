@@ -81,3 +81,23 @@ test "what's kept of a long block doesn't grow with the square of its length" {
     expect rule is :declares(declaration) and declaration.subjects.join("").size < 100
   }
 }
+
+// Whether a browser is sure to accept the last declaration, whatever its variables hold.
+fn is_sound(source: Str) -> Bool {
+  read_sheet(source, :folder([])).any(rule => {
+    rule is :declares(declaration) and declaration.formula?.condition is not none
+  })
+}
+
+test is_sound {
+  `p { mask: typo var( --a , f(var(--b,))) !important }` => true
+  `p { mask: var(a) }`                                   => false
+  `p { mask: var(--a b) }`                               => false
+  `p { mask: var(--a.b) }`                               => false
+  `p { mask: var(--a) !ie }`                             => false
+  `p { mask: var(--a) url(a b) }`                        => false
+  `p { mask: var(--a) env(1) }`                          => false
+  `@font-face { src: var(--a) }`                         => false
+  `@counter-style a { symbols: var(--a) }`               => false
+  `@keyframes a { to { mask: var(--a) !important } }`    => false
+}

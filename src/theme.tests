@@ -11,19 +11,19 @@ type Value = picture(Picture) | keyword(Keyword) | variable(Variable, fallback: 
 // With no variable, it sets the background.
 data Declaration { variable: Variable?, value: Value, is_important: Bool }
 
-table Selector | text: Str | specificity: Int {
-  root | ":root" | 10
-  paragraph | "q" | 1
-  class | ".a" | 10
-  html | "html" | 1
-  before | "q::before" | 2
-  hovered | ".a:hover" | 20
+table Selector | text: Str   | specificity: Int {
+  root         | ":root"     | 10
+  paragraph    | "q"         | 1
+  class        | ".a"        | 10
+  html         | "html"      | 1
+  before       | "q::before" | 2
+  hovered      | ".a:hover"  | 20
 }
 
-table Query | text: Str {
+table Query  | text: Str {
   everywhere | "all"
-  sharp | "(min-resolution: 2x)"
-  dark | "(prefers-color-scheme: dark)"
+  sharp      | "(min-resolution: 2x)"
+  dark       | "(prefers-color-scheme: dark)"
 }
 
 data Style { selector: Selector, query: Query, is_layered: Bool, declaration: Declaration }

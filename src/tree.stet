@@ -67,6 +67,8 @@ pub fn Tree.matching(self, wanted: Selector) -> List<Size>? {
 fn Tree.with_name(self, name: Str) -> [Size]? {
   from self
 
+  if name == selector.root { return listed(@by_name, "*").first_items(1) }
+
   lower = name.lower_ascii()
   if selector.is_element_name(name) {
     // Case matters outside HTML, but elements' names reach us in lower case.
