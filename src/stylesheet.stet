@@ -155,10 +155,7 @@ fn read_block(nodes: [Node], context: Context, takes_imports: Bool = false) -> L
     }
 
     if rule is some(found) { rules.push(found) }
-    if has_keyword(before, "revert-layer") or has_keyword(before, "revert-rule") {
-      rules.push(:rolls_back)
-    }
-
+    if rolls_back(before) { rules.push(:rolls_back) }
     for name in variables_in(before) {
       effect: Effect = if is_custom_property(before) and before is [:word(other), ..] {
         :passed_to(longhand(other))
@@ -187,6 +184,10 @@ fn variables_in(nodes: [Node]) -> List<Text> {
   }
 
   names
+}
+
+pub fn rolls_back(nodes: [Node]) -> Bool {
+  has_keyword(nodes, "revert-layer") or has_keyword(nodes, "revert-rule")
 }
 
 pub fn has_keyword(nodes: [Node], keyword: Str) -> Bool {
@@ -369,7 +370,7 @@ fn is_surely_accepted(
 }
 
 // Returns the one name that stands for all the properties that set the same picture.
-fn longhand(property: Str) -> Text {
+pub fn longhand(property: Str) -> Text {
   if property.starts_with("--") { return property.replace("\\", "") }
 
   match property.lower_ascii() {
