@@ -119,8 +119,21 @@ All of a page's styles are counted that way if they have `revert-layer`, if a `<
 - A browser would move, drop or close an element, as with a `<div>` in a `<p>` or straight in a `<table>`, a link in a link, an `<img>` in the head's `<noscript>` or a second `<body>`.
 - The page has MathML, a `<frameset>`, an SVG animation of a class, elements over 500 deep, or markup that leaves it partly checked. Or it's XML, with names in another case than HTML's or SVG's.
 
+## Pictures in variables
+A variable's picture is charged as if it were written where it's used, with the value that each element sets or inherits. So a fallback isn't charged beside the value that replaces it. A picture that no rule uses, or only rules that match nothing, is only charged if the banner is partly checked.
+
+Where it can't be told which value an element takes, the variable's pictures are charged where they're set, and its fallbacks as well. That's so if:
+- a rule that sets it is counted by selector, unless that selector is just `:root` or `html`. So is one that matches nothing in a partly checked banner. Here `:root` is matched like a class.
+- it's set below the root, and the rule that uses it is counted by selector, or matches a part of an SVG that a `<use>` could copy.
+- it's registered by `@property`, is in a cycle, or its value has `revert-layer`, `env()`, `attr()` or the like.
+- a browser may drop the declaration that uses it, or that has another picture or variable along with one that isn't set.
+- its address is a bare string, or its file isn't in the folder of the styles that use it.
+- a shadow tree's styles have it too, or it's in a sheet that a script names and in other styles as well.
+- the page is XML, or has a `<use>` of another file.
+- the value takes over 64 steps or 10,000 bytes to write out, or has over 64 unsettled forms.
+
 ## How far to trust it
-The proofs start from what was found in the banner: its files, its references, their kinds and the styles that win. Finding those is only tested, and a reference that's missed can make a banner eligible with no warning. [REVIEWS.md](REVIEWS.md) lists the known cases.
+The proofs start from what was found in the banner: its files, its references, their kinds and the styles that win. Finding those is only tested, and a reference that's missed can make a banner eligible with no warning. The known cases are listed above.
 
 **Proved,** given what was found:
 - A placement refuses a banner exactly when its size, weight, requests, hosts, kinds of content or broken references break that placement's limits, on any of its densities. That includes adding up the bytes and matching a host.

@@ -5,7 +5,7 @@ import ./address { Base, FilePath, Target, is_page, is_xml }
 import ./encoding { Encoding }
 import ./kind { Kind }
 import ./names
-import ./offer { Offer }
+import ./offer { all_targets }
 import ./page { Page, Reference }
 import ./screen { Dimensions }
 import ./stylesheet { Effect, Import, Rule, Use }
@@ -73,6 +73,7 @@ pub fn read<E>(
 
   // What a variable refers to isn't known until all its uses have been read.
   variables.resolve_where_used(edit banner)
+  variables.drop_those_without_pictures(edit banner)
   banner.leave_pictures_to_pages()
   for document in found { banner.mentions.extend(banner.mentions_in(document)) }
   banner.mention_moved_variables()
@@ -268,7 +269,7 @@ fn mention_rules(source: FilePath, rules: [Rule], edit mentions: List<Mention>) 
   for rule in rules {
     match rule {
       :imports(sheet) => mentions.push(Mention { source, kind: :stylesheet, target: sheet.target })
-      :declares(declaration) => for target in declaration.layers.flat_map(all_targets) {
+      :declares(declaration) => for target in declaration.targets() {
         mentions.push(Mention { source, kind: declaration.kind, target })
       }
       :uses(_) | :rolls_back => {}
@@ -284,8 +285,7 @@ fn Banner.mention_moved_variables(edit self) {
       if rule is :uses(variable) { uses.add((source, variable)) }
       if rule is :declares(declaration)
           and declaration.variable is some(variable)
-          and declaration.layers.flat_map(all_targets)
-            .any(target => target is not :embedded | :nothing) {
+          and declaration.targets().any(target => target is not :embedded | :nothing) {
         set_at.get_or_insert(variable.name, Set()).add(variable.base)
       }
     }
@@ -315,7 +315,7 @@ fn Banner.mention_loads(edit self) {
   }
 }
 
-fn Banner.rules_by_file(self) -> List<(FilePath, [Rule])> {
+pub fn Banner.rules_by_file(self) -> List<(FilePath, [Rule])> {
   var found = List<(FilePath, [Rule])>()
   for id, rules in @sheets { found.push((id.path, rules[..])) }
   for path, pages in @pages {
@@ -365,10 +365,6 @@ fn Banner.without_weights(self) -> Banner {
   }
 
   lesser
-}
-
-fn all_targets(offers: [Offer]) -> List<Target> {
-  offers.flat_map(each_offer => each_offer.candidates.map(candidate => candidate.target))
 }
 
 // Returns none unless the target is a file that the folder has.

@@ -1,16 +1,25 @@
 // Decides what a page's styles load on one screen, where some declarations replace others.
 import ./address { Target }
 import ./banner { Banner, SheetId }
-import ./condition { Condition, Truth }
+import ./condition { Condition }
+import ./filling { Filled, Filling }
 import ./offer { Offer }
 import ./rollback
 import ./screen { Screen }
 import ./selector { Selector }
 import ./stylesheet { Declaration, Rule }
+import ./substitution { Place }
 import ./tree { Tree }
+import ./variables { Sharing }
 
 // A declaration that applies on the screen, or may. The condition includes those of its imports.
-pub data Contender { declaration: read Declaration, condition: Condition, is_layered: Bool }
+pub data Contender {
+  declaration: read Declaration,
+  condition: Condition,
+  route: Condition,  // that of its imports alone
+  is_layered: Bool,
+  filling: Filling = :as_written,
+}
 
 // What a rule takes from the imports that lead to it.
 data Route { condition: Condition = condition.always, is_layered: Bool = false }
@@ -37,16 +46,31 @@ pub fn loaded_by(
   styles: [Rule],
   tree: read Tree?,
   is_fully_checked: Bool,
+  sharing: Sharing,
   screen: Screen,
 ) -> Loaded {
-  Applied { sheets, contenders, may_roll_back } = follow_imports(banner, styles, screen)
-  matches = if tree is some(known) and not may_roll_back {
-    matches_in(known, contenders)
-  } else {
-    Map()
+  applied = follow_imports(banner, styles, screen)
+  var loaded = applied.loaded(tree, is_fully_checked, sharing, screen)
+
+  // Variables were filled in by element, so that account isn't yet as if nothing were matched.
+  if tree is not none and not applied.with_variables.is_empty() {
+    loaded.by_selector = applied.loaded(none, is_fully_checked, sharing, screen).by_selector
   }
 
-  is_matched = contenders.map(each => is_matched_in(matches, each.declaration, is_fully_checked))
+  loaded
+}
+
+fn Applied.loaded(
+  self,
+  tree: read Tree?,
+  is_fully_checked: Bool,
+  sharing: Sharing,
+  screen: Screen,
+) -> Loaded {
+  matches = Matches.of(@contenders, if @may_roll_back { none } else { tree }, is_fully_checked)
+  filled = filling.fill_in(@contenders, matches, sharing, screen)
+  contenders = filled.contenders[..filled.listed]
+  is_matched = contenders.map(each => matches.is_matched(each.declaration))
 
   // Selectors that are always listed together have the same winner, and so do elements that match
   // the same ones.
@@ -54,7 +78,7 @@ pub fn loaded_by(
   rollbacks = rollback.find_in(contenders, tree)
   for _, rivals in by_subject(contenders) {
     winners = possible_winners(rivals.map(rival => rival.0), contenders)
-    if may_roll_back {
+    if @may_roll_back {
       under_selectors.extend(rollbacks.contests_for(rivals, winners, none))
       on_elements.extend(rollbacks.contests_for(rivals, winners, tree))
       continue
@@ -77,18 +101,16 @@ pub fn loaded_by(
   }
 
   for _, rivals in entries.group_by(entry => (Text(entry.property), entry.selector.part)) {
-    on_elements.extend(contests_on_elements(rivals, matches, contenders))
+    on_elements.extend(contests_on_elements(rivals, matches, filled))
   }
 
-  fetched: List<List<Offer>> = sheets.map(sheet => [Offer.only(sheet)])
-  Loaded {
-    by_element: fetched + offers_of(on_elements, contenders, screen),
-    by_selector: fetched + offers_of(under_selectors, contenders, screen),
-  }
-}
+  [by_element, by_selector] = [on_elements, under_selectors].map(contests => {
+    charged = filled.charged(contests.keys(), @with_variables, matches, sharing)
+    @sheets.map(sheet => List.filled(1, Offer.only(sheet)))
+      + charged.flat_map(contest => layers_of(contest.map(at => filled.contenders[at]), screen))
+  }) else panic("there are two accounts")
 
-fn offers_of(contests: Set<Contest>, contenders: [Contender], screen: Screen) -> List<List<Offer>> {
-  contests.keys().flat_map(contest => layers_of(contest.map(at => contenders[at]), screen))
+  Loaded { by_element, by_selector }
 }
 
 // Lists each subject's contenders, and its position among each one's subjects.
@@ -103,14 +125,21 @@ fn by_subject(contenders: [Contender]) -> Map<Text, List<(Size, Size)>> {
   rivals
 }
 
-// The elements that each selector matches, or none if that's uncertain.
-type Matches = Map<Selector, List<Size>?>
+pub type Matches {
+  pub readonly tree: read Tree?,
+  pub readonly is_fully_checked: Bool,
+  // those that each selector matches, unless that's uncertain
+  elements: Map<Selector, List<Size>?>,
+}
 
-fn matches_in(tree: Tree, contenders: [Contender]) -> Matches {
-  var matches: Matches = Map()
+fn Matches.of(contenders: [Contender], tree: read Tree?, is_fully_checked: Bool) -> Matches {
+  from tree
+
+  var matches = Matches { tree, is_fully_checked, elements: Map() }
+  known = tree else return matches
   for contender in contenders {
     for each in contender.declaration.selectors {
-      if not matches.has(each) { matches[each] = tree.matching(each) }
+      if not matches.elements.has(each) { matches.elements[each] = known.matching(each) }
     }
   }
 
@@ -118,14 +147,24 @@ fn matches_in(tree: Tree, contenders: [Contender]) -> Matches {
 }
 
 // Whether a rule is charged just where it wins. A script may add an element for one that has none.
-fn is_matched_in(matches: Matches, declaration: Declaration, is_fully_checked: Bool) -> Bool {
+pub fn Matches.is_matched(self, declaration: Declaration) -> Bool {
   var has_element = false
   for each in declaration.selectors {
-    some(some(elements)) = matches.get(each) else return false
+    some(some(elements)) = @elements.get(each) else return false
     if not elements.is_empty() { has_element = true }
   }
 
-  has_element or (is_fully_checked and not declaration.selectors.is_empty())
+  has_element or (@is_fully_checked and not declaration.selectors.is_empty())
+}
+
+pub fn Matches.elements_of(self, selector: Selector) -> [Size] {
+  from self
+
+  @elements[selector] else panic("its rule is matched")
+}
+
+pub fn Matches.may_be_copied(self, element: Size) -> Bool {
+  @tree is some(tree) and tree.has_copies and tree.elements[element].can_be_copied
 }
 
 // What one selector may set a property to, on each element that it matches. A rival that isn't
@@ -133,30 +172,44 @@ fn is_matched_in(matches: Matches, declaration: Declaration, is_fully_checked: B
 data Entry { selector: read Selector, property: Str, rivals: Contest, winners: Set<Size> }
 
 // Takes the entries for one property.
-fn contests_on_elements(
-  entries: [Entry],
-  matches: Matches,
-  contenders: [Contender],
-) -> List<Contest> {
-  var on_element = Map<Size, List<Size>>()
+fn contests_on_elements(entries: [Entry], matches: Matches, filled: Filled) -> List<Contest> {
+  var on_element = Map<Size, List<Size>>(), alike = Map<List<Size>, List<Size>>()
   for at, entry in entries {
-    for element in matches[entry.selector] else panic("an entry's selector was matched") {
+    for element in matches.elements_of(entry.selector) {
       on_element.get_or_insert(element, []).push(at)
     }
   }
 
+  for element, matching in on_element { alike.get_or_insert(matching, []).push(element) }
+
+  contenders = filled.contenders[..]
   ranks = entries.map(
     entry => entry.rivals.map(rival => (contenders[rival].weakness(entry.selector), rival))
   )
-  Set.of(on_element.values()).map(matching => {
+
+  var contests = List<Contest>()
+  for matching, elements in alike {
     ranked = matching.flat_map(at => ranks[at]).sorted()
-    without_losers(Set.of(ranked.map(each => each.1)).keys(), contenders)
+    contest = without_losers(Set.of(ranked.map(each => each.1)).keys(), contenders)
       .filter(rival => matching.any(at => entries[at].winners.has(rival)))
-  })
+    if not contest.any(at => contenders[at].filling is :by_element) {
+      contests.push(contest)
+      continue
+    }
+
+    for element in elements {
+      place = Place { element, part: entries[0].selector.part }
+      contests.push(without_losers(filled.contest_on(contest, place), contenders))
+    }
+  }
+
+  contests
 }
 
+pub type Weakness = (Bool, Bool, Int, (Int, Int, Int))
+
 // The least wins: an important declaration, then a style attribute's, then the most specific.
-fn Contender.weakness(self, selector: Selector) -> (Bool, Bool, Int, (Int, Int, Int)) {
+pub fn Contender.weakness(self, selector: Selector) -> Weakness {
   (ids, classes, names) = selector.specificity()
   (
     not @declaration.is_important,
@@ -173,11 +226,16 @@ fn without_losers(ranked: [Size], contenders: [Contender]) -> Contest {
 }
 
 // The sheets that are fetched, and the declarations that may apply, latest first.
-data Applied { sheets: List<Target>, contenders: List<Contender>, may_roll_back: Bool }
+data Applied {
+  sheets: List<Target>,
+  contenders: List<Contender>,
+  with_variables: List<read Declaration>,  // those that set or use one, on any screen
+  may_roll_back: Bool,
+}
 
 fn follow_imports(banner: Banner, styles: [Rule], screen: Screen) -> Applied {
   var sheets = List<Target>(), contenders = List<Contender>(), may_roll_back = false
-  var opened = Map<(SheetId, Bool), List<Condition>>()
+  var opened = Map<(SheetId, Bool), List<Condition>>(), with_variables = List<read Declaration>()
 
   // Rules come off this stack last first, which is their order of strength.
   var waiting = List<(read Rule, Route)>()
@@ -197,16 +255,23 @@ fn follow_imports(banner: Banner, styles: [Rule], screen: Screen) -> Applied {
       :declares(declaration) => {
         when = outer.condition.along_with(declaration.condition, screen)
         is_layered = outer.is_layered or declaration.is_layered
-        if when != :fixed(:no) and declaration.competes() {
-          contenders.push(Contender { declaration, condition: when, is_layered })
+        if when != :fixed(:no) {
+          contenders.push(Contender {
+            declaration,
+            condition: when,
+            route: outer.condition,
+            is_layered,
+          })
         }
+
+        if declaration.has_variables() { with_variables.push(declaration) }
       }
       :rolls_back => may_roll_back = true
       :uses(_) => {}
     }
   }
 
-  Applied { sheets, contenders, may_roll_back }
+  Applied { sheets, contenders, with_variables, may_roll_back }
 }
 
 // Imports can multiply the ways to a sheet, and the terms of each. Past this many of either, one
@@ -248,15 +313,30 @@ table rank(is_important: Bool, is_layered: Bool) -> Int {
 
 // Only one declaration wins, so their first layers are alternatives, and so are their second.
 fn layers_of(winners: [Contender], screen: Screen) -> List<List<Offer>> {
-  count = winners.map(winner => winner.declaration.layers.size).max() else 0
-  List.filled_by(count, at => winners.flat_map(winner => winner.offers_for(at, screen)))
+  // The worst case for one declaration's variants is that it applies. Without its own condition,
+  // they share one choice with the variable's other users.
+  sources = winners.map(each => if each.filling is :variant(source, _) { source } else { none })
+  is_alone = Set.of(sources).size == 1
+  count = winners.map(winner => winner.layers().size).max() else 0
+  List.filled_by(count, at => winners.flat_map(winner => {
+    when = if is_alone and winner.filling is :variant(_, variant) {
+      variant.condition
+    } else {
+      winner.condition
+    }
+
+    offers_under(when, winner.layers().get(at) else return [], screen)
+  }))
 }
 
-fn Contender.offers_for(self, layer: Int, screen: Screen) -> List<Offer> {
-  own = @declaration.layers.get(layer) else return []
+fn Contender.layers(self) -> [List<Offer>] {
+  if @filling is :variant(_, variant) { variant.layers } else { @declaration.layers }
+}
+
+fn offers_under(when: Condition, layer: [Offer], screen: Screen) -> List<Offer> {
   var offers = List<Offer>()
-  for each in own {
-    offers.push(Offer { ..each, condition: :all_of([@condition, each.condition]) })
+  for each in layer {
+    offers.push(Offer { ..each, condition: :all_of([when, each.condition]) })
     if each.condition.on(screen) == :yes { break }
   }
 

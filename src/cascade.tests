@@ -219,7 +219,7 @@ test on_elements {
   `p::after{mask:url(old)} .b::before{mask:url(new)}`          => "old new"
   `p::after{mask:url(old)} .b:after{mask:url(new)}`            => "new"
   `:root{mask:url(new)} html{mask:url(old)}`                   => "old new"
-  `p{--a:url(old)} .b{--a:url(new)}`                           => "new"
+  `p{--a:url(old); mask:var(--a)} .b{--a:url(new)}`            => "new"
   `p{mask:url(old)} .b{@media all{mask:url(new)}}`             => "new"
   `@layer{#a p{mask:url(old)}} p{mask:url(new)}`               => "old"
   `@media (hover){p{mask:url(old)} .b{mask:url(new)}}`         => "new"

@@ -6,6 +6,7 @@ import ./contents
 import ./offer { possible_targets }
 import ./page { Page, Reference }
 import ./screen { Screen }
+import ./variables
 
 pub data ShownPage {
   id: PageId,
@@ -72,28 +73,35 @@ spec fn includes(whole: Loaded, part: Loaded) -> Bool {
 }
 
 fn loaded_by_styles(banner: Banner, page: Page, is_fully_checked: Bool, screen: Screen) -> Loaded {
+  spec among = variables.sharing_on(banner, page)
+
   // Nothing that the cascade leaves is lost, in the page, a shadow tree or a named sheet.
   claim includes(
     result,
-    cascade.loaded_by(banner, page.styles, page.tree, is_fully_checked, screen),
+    cascade.loaded_by(banner, page.styles, page.tree, is_fully_checked, among.own, screen),
   )
   claim every rules in page.shadow_styles {
-    includes(result, cascade.loaded_by(banner, rules, none, is_fully_checked, screen))
+    includes(result, cascade.loaded_by(banner, rules, none, is_fully_checked, among.shadow, screen))
   }
 
   claim every rules in page.named_styles {
-    includes(result, cascade.loaded_by(banner, rules, page.tree, is_fully_checked, screen))
+    includes(
+      result,
+      cascade.loaded_by(banner, rules, page.tree, is_fully_checked, among.named, screen),
+    )
   }
 
-  var loaded = cascade.loaded_by(banner, page.styles, page.tree, is_fully_checked, screen)
+  sharing = variables.sharing_on(banner, page)
+  var loaded =
+    cascade.loaded_by(banner, page.styles, page.tree, is_fully_checked, sharing.own, screen)
   for rules in page.shadow_styles {
-    shadow = cascade.loaded_by(banner, rules, none, is_fully_checked, screen)
+    shadow = cascade.loaded_by(banner, rules, none, is_fully_checked, sharing.shadow, screen)
     loaded.by_element.extend(shadow.by_element)
     loaded.by_selector.extend(shadow.by_selector)
   }
 
   for rules in page.named_styles {
-    named = cascade.loaded_by(banner, rules, page.tree, is_fully_checked, screen)
+    named = cascade.loaded_by(banner, rules, page.tree, is_fully_checked, sharing.named, screen)
     loaded.by_element.extend(named.by_element)
     loaded.by_selector.extend(named.by_selector)
   }

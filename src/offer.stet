@@ -24,6 +24,10 @@ pub fn Offer.only(take target: Target, take when: Condition = condition.always) 
   Offer { condition: when, candidates: [Candidate { target }] }
 }
 
+pub fn all_targets(offers: [Offer]) -> List<Target> {
+  offers.flat_map(each_offer => each_offer.candidates.map(candidate => candidate.target))
+}
+
 spec fn is_taken(offers: [Offer], at: Int, screen: Screen, answers: Answers) -> Bool {
   0 <= at < offers.size
     and is_true(offers[at].condition, screen, answers)

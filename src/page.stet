@@ -41,6 +41,7 @@ pub data Page {
   icons: List<Target> = [],              // a browser doesn't fetch these for a frame
   tree: Tree? = none,                    // if selectors can be matched against it
   base: Base = :folder([]),              // once the whole page has been read
+  is_xml: Bool = false,
   declared_size: Dimensions? = none,
   declared_encoding: Encoding = :unstated,
   encoding: Encoding = :unstated,  // for the sheets and scripts that declare none
@@ -99,6 +100,7 @@ pub fn read(source: Str, base: Base, is_xml: Bool = false) -> List<Page> {
     }
 
     reader.page.base = reader.base
+    reader.page.is_xml = written_as == :xml
     reader.close_player()
     while not reader.templates.is_empty() { reader.close_template() }
     has_style_policy = reader.has_style_policy

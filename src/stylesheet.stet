@@ -36,6 +36,14 @@ pub data Declaration {
 // only under its declaration's, which doubts any value that can't be verified as it's written.
 pub data Formula { value: List<Node>, names: List<Text>, base: Base, condition: Condition? }
 
+pub fn Declaration.has_variables(self) -> Bool { @variable is not none or @formula is not none }
+
+pub fn Declaration.names_used(self) -> [Text] {
+  if @formula is some(formula) { formula.names } else { [] }
+}
+
+pub fn Declaration.targets(self) -> List<Target> { @layers.flat_map(offer.all_targets) }
+
 // A variable's other values only matter to those that use it.
 pub fn Declaration.competes(self) -> Bool {
   variable = @variable else return true

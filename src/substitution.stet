@@ -23,7 +23,7 @@ pub type Values {
   settings: Map<Text, Settings>,
   unsure: Set<Text>,  // variables that may have other settings than those
   tree: read Tree?,
-  screen: Screen,
+  pub readonly screen: Screen,
   known: Map<(Text, Place), List<Outcome>?> = Map(),
 }
 

@@ -1,9 +1,11 @@
 // Finds the pictures in CSS variables. A browser resolves their addresses where they're used, which
 // may be in another folder than where they're set.
+import graph
 import ./address { Base, FilePath, Target }
 import ./banner { Banner, Files }
 import ./offer { Offer }
-import ./stylesheet { Effect, Rule, Variable }
+import ./page { Page }
+import ./stylesheet { Declaration, Effect, Rule, Variable }
 
 // The file that sets a variable, and its name.
 type VariableId = (FilePath, Text)
@@ -133,4 +135,109 @@ fn find_from(bases: [Base], written: Str, files: Files) -> Target? {
   }
 
   none
+}
+
+// Most variables hold colors and lengths, and needn't be worked out for each screen.
+pub fn drop_those_without_pictures(edit banner: Banner) {
+  kept = picture_variables(banner)
+  for _, edit rules in banner.sheets { drop_others(edit rules, kept) }
+  for _, edit pages in banner.pages {
+    for edit each_page in pages {
+      drop_others(edit each_page.styles, kept)
+      for edit rules in each_page.shadow_styles { drop_others(edit rules, kept) }
+    }
+  }
+}
+
+// The variables that may hold a picture or `none`, and all that go into a value along with those.
+data PictureVariables { holders: Set<Text>, involved: Set<Text> }
+
+fn picture_variables(banner: Banner) -> PictureVariables {
+  declarations = declarations_in(banner.rules_by_file())
+  var passed_to = Map<Text, List<Text>>(), passed_from = Map<Text, List<Text>>()
+  var first = List<Text>()
+  for each in declarations {
+    variable = each.variable else continue
+    if has_picture(each) { first.push(variable.name) }
+    for name in each.names_used() {
+      passed_to.get_or_insert(name, []).push(variable.name)
+      passed_from.get_or_insert(variable.name, []).push(name)
+    }
+  }
+
+  holders = graph.reachable(first, name => copy passed_to.get(name) else [])
+  used =
+    declarations.filter(each => may_show_picture(each, holders)).flat_map(each => each.names_used())
+  involved = graph.reachable(first + used, name => copy passed_from.get(name) else [])
+  PictureVariables { holders, involved }
+}
+
+fn declarations_in(styles: [(FilePath, [Rule])]) -> List<read Declaration> {
+  var found = List<read Declaration>()
+  for (_, rules) in styles {
+    for rule in rules {
+      if rule is :declares(declaration) and declaration.has_variables() { found.push(declaration) }
+    }
+  }
+
+  found
+}
+
+fn has_picture(declaration: Declaration) -> Bool {
+  not declaration.layers.is_empty()
+    or declaration.reverts_layer
+    or (declaration.variable is some(variable) and stylesheet.is_none(variable.value))
+    or (declaration.formula is some(formula) and stylesheet.has_keyword(formula.value, "none"))
+}
+
+fn may_show_picture(declaration: Declaration, holders: Set<Text>) -> Bool {
+  has_picture(declaration) or declaration.names_used().any(name => holders.has(name))
+}
+
+fn drop_others(edit rules: List<Rule>, kept: PictureVariables) {
+  rules.retain(rule => {
+    :declares(declaration) = rule else return true
+    if declaration.variable is some(variable) { return kept.involved.has(variable.name) }
+    declaration.formula is none or may_show_picture(declaration, kept.holders)
+  })
+}
+
+// What other styles may do with the variables of one cascade.
+pub data Sharing {
+  unsure: Set<Text> = Set(),  // they may set these
+  kept: Set<Text> = Set(),    // they may use these, whose pictures are charged where they're set
+  is_open: Bool = false,      // they may set or use any
+}
+
+pub data Sharings { own: Sharing, shadow: Sharing = Sharing { is_open: true }, named: Sharing }
+
+pub fn sharing_on(banner: Banner, page: Page) -> Sharings {
+  // What a <use> shows of an XML file inherits from the page that has the <use>.
+  is_open = page.is_xml or page.references.any(each => {
+    each.is_document and each.kind == :picture and offer.all_targets(each.offers) != [:nothing]
+  })
+
+  var seen = Set<Text>(), kept = Set<Text>(), in_shadow = Set<Text>()
+  cascades = page.cascades()
+  if cascades.size > 1 {
+    for at, rules in cascades {
+      var names = Set<Text>()
+      for each in declarations_in(banner.styles_of(banner.entry, [rules])) {
+        names.extend(each.names_used())
+        if each.variable is some(variable) { names.add(variable.name) }
+      }
+
+      for name in names {
+        if not seen.add(name) { kept.add(name) }
+      }
+
+      if 1 <= at <= page.shadow_styles.size { in_shadow.add_all(names) }
+    }
+  }
+
+  // A named sheet only adds its pictures, so it mustn't change how the page's own are filled in.
+  Sharings {
+    own: Sharing { unsure: in_shadow, kept, is_open },
+    named: Sharing { unsure: kept, kept, is_open },
+  }
 }

@@ -24,7 +24,7 @@ test "a variable's picture is charged from each folder that uses it, or else fro
   climbs: Bool,
   has_picture: [Bool; 3],
 ) {
-  var css = List.filled(3, Text(""))
+  var css = List.filled(3, Text("")), elements = ""
   css[Int(set_in)].add("html \{ --a: url({if climbs { "../" } else { "" }}a.png) }")
   for id, usage in usages {
     var name = Text("--a")
@@ -33,13 +33,14 @@ test "a variable's picture is charged from each folder that uses it, or else fro
       name.add("-{id}")
     }
 
-    css[Int(usage.home)].add("p \{ background: var({name}) }")
+    css[Int(usage.home)].add("#p{id} \{ background: var({name}) }")
+    elements.add("<p id=p{id}></p>")
   }
 
   pictures = Home.all.filter(home => has_picture[Int(home)]).map(home => home.beside)
   sample = banner_of(
     [
-      ("index.html", "<link rel=stylesheet href=css/1.css><style>{css[0]}</style><p>"),
+      ("index.html", "<link rel=stylesheet href=css/1.css><style>{css[0]}</style>{elements}"),
       ("css/1.css", "@import 'sub/2.css'; {css[1]}"),
       ("css/sub/2.css", css[2]),
     ],
@@ -53,7 +54,7 @@ test "a variable's picture is charged from each folder that uses it, or else fro
 
   var expected = Set.of(usages.filter_map(usage => found[Int(usage.home)]))
   if expected.is_empty() and found[Int(set_in)] is some(path) { expected.add(path) }
-  expect pictures_on(sample) == expected.keys().sorted()
+  expect pictures_on(sample) == if usages.is_empty() { [] } else { expected.keys().sorted() }
   expect contents.has_faults(sample) == expected.is_empty()
   expect contents.unused_files(sample).size == pictures.size - expected.size
   expect contents.is_fully_checked(sample)
@@ -94,4 +95,99 @@ test "a sheet's variable isn't broken by a page that doesn't use it" {
     [("a.png", 1)],
   )
   expect pictures_on(sample) == ["a.png"] and not contents.has_faults(sample)
+}
+
+// Names the pictures that are charged at 1x and at 2x. Each is heavier than the one before.
+fn charged(css: Str, body: Str = "<p></p>") -> Text {
+  sample = banner_of(
+    [
+      (
+        "index.html",
+        "<!doctype html><style>{css.replace("$", ".png")}</style>{body.replace("$", ".png")}",
+      ),
+      ("uses.css", `p { mask: var(--a) }`),
+      ("sets.css", `p { --a: url(c.png); --c: url(d.png) }`),
+      (
+        "uses.svg",
+        `<svg><style>:root { --b: none } g { mask: var(--a), var(--b, url(d.png)) }</style><g id="g"/></svg>`,
+      ),
+    ],
+    [("a.png", 1), ("b.png", 2), ("c.png", 4), ("d.png", 8)],
+  )
+  "{pictures_on(sample, 1).join("")} {pictures_on(sample, 2).join("")}".replace(".png", "")
+}
+
+const pair = `:root{--a:url(a$); --b:url(b$)}`
+const by_density = `p{mask:var(--a)} @media (min-resolution:2x){p{mask:var(--b)}}`
+const script = "<script></script>"
+
+test "a screen takes one of the alternatives in variables, wherever they're set" {
+  holder = each(":root", "html", "body", "*", "p", "html, body")
+  body = each(Text("<p>"), "<p>{script}")
+  expect charged(pair.replace(":root", holder) + by_density, body) == "a b"
+}
+
+test "those on the root don't depend on matching their users" {
+  expect charged(pair + by_density, "<li><li><p></ul>") == "a b"
+  expect charged(pair + by_density.replace("p\{", "p:hover\{")) == "a b"
+}
+
+fn with_pair(css: Str) -> Text { charged(pair + css) }
+
+test with_pair {
+  `p{mask:var(--a, url(c$))}`                          => "a a"
+  `p{mask:var(--c, var(--a, url(c$)))}`                => "a a"
+  `p{mask:url(c$)} p{mask:var(--a) 0 0 / 2ch}`         => "a a"
+  `p{mask:url(c$); --c:none} p{mask:var(--c)}`         => " "
+  `p{mask:url(c$); --c:red} p{mask:var(--c, url(d$))}` => "c c"
+  `p{mask:var(--b)} p{mask:url(a$)}`                   => "a a"
+  `p{mask:var(--a), var(--b)}`                         => "ab ab"
+  `p{cursor:var(--a), var(--b), auto}`                 => "a a"
+  `p{cursor:var(--c, url(c$)), auto}`                  => "c c"
+  `p{mask:image-set(var(--a) 1x, var(--b) 2x)}`        => "a b"
+  `p{--c:var(--a); mask:var(--c); color:var(--b)}`     => "ab ab"
+  `p::before{--a:url(c$)} p::after, p{mask:var(--a)}`  => "a a"
+  `p{--x\2d y:url(c$); mask:var(--x-y)}`               => "c c"
+  `@keyframes k{to{mask:var(--b)}}`                    => "b b"
+  `.gone{mask:var(--a)}`                               => " "
+}
+
+test "a variable that depends on the visitor is one choice, however many rules use it" {
+  theme = `:root{--a:url(a$)} @media (prefers-color-scheme:dark){:root{--a:url(b$)}}`
+  second = each(`q{mask:var(--a)}`, `@media (hover){q{mask:var(--a)}}`, `@layer{q{mask:var(--a)}}`)
+  css = each(Text(theme), "@layer\{{theme}}") + `p{background:var(--a) no-repeat}` + second
+  expect charged(css, "<p></p><q></q>") == "b b"
+}
+
+test "a picture that nothing uses is only charged if the banner is partly checked" {
+  (css, body) = each(
+    (`:root{--a:url(a$)}`, "<p>"),
+    (`:root{--a:url(a$)} .gone{mask:var(--a)}`, "<p>"),
+    (`p{mask:var(--a)}`, `<p></p><q style="--a:url(a$)">`),
+  )
+  expect charged(css, body) == " " and charged(css, "{body}{script}") == "a a"
+}
+
+test "where an element's value can't be told, the variable is charged where it's set" {
+  (more, body) = each(
+    (`p:hover{--a:url(b$)}`, Text("<p>")),
+    (`@keyframes k{to{--a:url(b$)}}`, Text("<p>")),
+    (`.later{--a:url(b$)}`, "<p>{script}"),
+    (`body{--a:url(b$)}`, Text("<p></b>")),
+    (`q{--a:url(b$)} @property --a{syntax:"*"; inherits:false}`, Text("<q><p>")),
+    ("", Text(`<svg><g id=g><a/></g><use href=#g style="--a:url(b$)"/></svg>`)),
+    (
+      "",
+      Text(`<div><template shadowrootmode=open><slot style="--a:url(b$)"></slot></template><p>`),
+    ),
+  )
+  expect charged(`:root{--a:url(a$)} p,a{mask:var(--a, url(c$))}` + more, body) == "abc abc"
+}
+
+test "a variable is charged for the styles of a shadow tree, a named sheet or a used file" {
+  expect charged(pair, `<div><template shadowrootmode=open><link rel=stylesheet href=uses.css>`)
+    == "a a"
+  expect charged(pair + by_density, `<p><script>"uses.css"</script>`) == "a ab"
+  expect charged(pair + by_density, `<p><script>"sets.css"</script>`) == "acd abcd"
+  expect charged(`svg{--a:url(a$)}`, `<svg><use href="uses.svg#g"/></svg>`) == "ad ad"
 }

@@ -59,6 +59,17 @@ expect_load("rules", {"index.html": page, "old.png": "x", **pictures}, left_out=
 css = "".join(f"@media (hover) and (color: {n}) and (grid) {{ p {{ mask: url({n % 2}.png) }} }}" for n in many)
 expect_load("conditions", {"index.html": f"<style>{css}</style><p>", "0.png": "", "1.png": "x"}, left_out=["0.png"])
 
+# Each tile has its own picture in a variable, and many rules share a long one from the root.
+css = f":root {{ --logo: url(data:,{'A' * 1_000_000}) }} .tile {{ mask: var(--tile), var(--logo) }}"
+css += "".join(f"#a{n} {{ --c{n}: red; color: var(--c{n}); background: var(--logo) }}" for n in range(COUNT))
+page = "".join(f'<div id=a{n} class=tile style="--tile: url({n}.png)"></div>' for n in range(COUNT))
+expect_load("tiles", {"index.html": f"<style>{css}</style>{page}", **pictures}, left_out=[f"{COUNT}.png"])
+
+# Each variable is twice the next, so their values can't be written out.
+css = "".join(f"--a{n}: var(--a{n + 1}) var(--a{n + 1}); mask: var(--a{n});" for n in range(COUNT))
+page = f"<style>p {{ {css} --a{COUNT}: url(a.png); background: var(--a0) }}</style><p>"
+expect_load("doubling", {"index.html": page, "a.png": "x"}, exit_code=3)
+
 # A search that backtracked would try every way to place this selector among the ancestors.
 page = "<style>p " + "div " * 40 + "{ mask: url(a.png) }</style>" + "<div>" * 400
 expect_load("ancestors", {"index.html": page, "a.png": "x"}, left_out=["a.png"])
