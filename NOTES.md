@@ -42,7 +42,7 @@ What's charged:
 - A style that a browser may drop, or that can't be verified, never replaces a picture, and is charged as an alternative to it. That covers a `<link>` in an inline `<svg>`, any sheet in MathML or a `<select>` or after a security policy for styles, an `@import` after other rules, a rule after a stray semicolon, a comment inside an id or a number, a list with an unusual selector, a media query with a mistake or an old prefix, and a value that isn't in a common form, such as one with a typing mistake, a gradient or a `var()` that can't be filled in.
 - Pictures in `@container`, `@scope`, `@starting-style`, a sheet with `@namespace` or a shadow tree's styles are charged as well as those outside, since they may be on other elements or at another moment.
 - A value with `var()` that's filled in with a picture, or with `none`, replaces another whatever else it has, since a browser never drops it. One that comes to no picture replaces nothing.
-- A variable that a named sheet shares with its page is also charged where it's set. The page's own uses are filled in as if that sheet weren't there.
+- A page's variable that a named sheet or a shadow tree uses is also charged where it's set. The page's own uses are filled in as if that sheet weren't there.
 - A variable's picture is looked for from the folder of each page or stylesheet that uses it, directly or through other variables, and each file that's found is in use, and is charged with the rule that uses it. Only if none of them has it is it looked for from where it's set. A use counts if some page has both it and the variable among its styles. A use that's only reached through a script adds its file, and takes away none that's charged without it.
 - A stylesheet is charged on every screen, and its pictures only where its media query may hold.
 - Lazy pictures, preloads, whole videos, the contents of `<noscript>` and `<template>`, every picture that an SVG animation may show, and the page that a refresh or a prerender leads to are all charged.

@@ -128,7 +128,7 @@ Where it can't be told which value an element takes, the variable's pictures are
 - it's registered by `@property`, is in a cycle, or its value has `revert-layer`, `env()`, `attr()` or the like.
 - a browser may drop the declaration that uses it, or that has another picture or variable along with one that isn't set.
 - its address is a bare string, or its file isn't in the folder of the styles that use it.
-- a shadow tree's styles have it too, or it's in a sheet that a script names and in other styles as well.
+- a shadow tree's styles set or use it, or a sheet that a script names shares it with other styles.
 - the page is XML, or has a `<use>` of another file.
 - the value takes over 64 steps or 10,000 bytes to write out, or has over 64 unsettled forms.
 

@@ -1,17 +1,16 @@
 // Puts variables' values in the declarations that use them, so that a picture competes where it's
 // used. Where that can't be done, it's charged where it's set.
-import graph
 import ./address { Target }
 import ./cascade { Contender, Contest, Matches }
 import ./condition { Condition }
+import ./css_syntax
 import ./offer { Offer }
 import ./screen { Screen }
 import ./selector { Selector }
 import ./stylesheet { Declaration, Formula }
-import ./substitution { Outcome, Place, Settings, Values }
+import ./substitution { Place, Settings, Values }
 import ./tree { Tree }
-import ./variables { Sharing }
-import ./css_syntax
+import ./variables { Sharing, Sources }
 
 // One value that a declaration may come to, and when it does if the declaration applies.
 pub data Variant { condition: Condition, layers: List<List<Offer>> }
@@ -164,23 +163,15 @@ fn groups_for(
   formula = try user.declaration.formula
   if user.declaration.variable is not none or formula.condition is none { return none }
 
-  // A copy that a <use> shows inherits from other elements than the original does.
   places = if matches.is_matched(user.declaration) {
     user.declaration.selectors.flat_map(each => places_of(each, matches))
   } else {
     []
   }
 
-  is_anywhere = places.is_empty() or places.any(place => matches.may_be_copied(place.element))
-  if is_anywhere {
-    variants = try variants_of(
-      user,
-      formula,
-      try values.fill_in(formula.value, none),
-      targets,
-      values.screen,
-    )
-    return Map.of_pairs([(variants, places)])
+  // A copy that a <use> shows inherits from other elements than the original does.
+  if places.is_empty() or places.any(place => matches.may_be_copied(place.element)) {
+    return Map.of_pairs([(try variants_on(none, user, formula, targets, edit values), places)])
   }
 
   var by_sources = Map<List<Place>, List<Place>>(), groups = Groups()
@@ -189,27 +180,27 @@ fn groups_for(
   }
 
   for _, alike in by_sources {
-    outcomes = try values.fill_in(formula.value, alike[0])
-    groups.get_or_insert(try variants_of(user, formula, outcomes, targets, values.screen), [])
-      .extend(alike)
+    variants = try variants_on(alike[0], user, formula, targets, edit values)
+    groups.get_or_insert(variants, []).extend(alike)
   }
 
   groups
 }
 
-// Returns none if an address isn't one that was found, as when it's meant for another folder.
-fn variants_of(
+// Returns none if the value can't be told, or has an address that wasn't found, as when it's meant
+// for another folder.
+fn variants_on(
+  place: Place?,
   user: Contender,
   formula: Formula,
-  outcomes: [Outcome],
   targets: Set<Target>,
-  screen: Screen,
+  edit values: Values,
 ) -> List<Variant>? {
-  (own, applies) = (user.declaration.targets(), filled_in_when(user, screen))
+  outcomes = try values.fill_in(formula.value, place)
+  (own, applies) = (user.declaration.targets(), filled_in_when(user, values.screen))
+  conditions = outcomes.map(each => applies.along_with(each.condition, values.screen))
   var variants = List<Variant>()
-  for at in condition.may_come_first(
-    outcomes.map(each => applies.along_with(each.condition, screen))
-  ) {
+  for at in condition.may_come_first(conditions) {
     // A script may yet set the variable that's missing, and so show the value's other pictures.
     if outcomes[at].nodes is none and (formula.names.size > 1 or not own.is_empty()) { return none }
     value = css_syntax.without_spaces(outcomes[at].nodes else continue)
@@ -218,11 +209,8 @@ fn variants_of(
       value,
       written => formula.base.resolve(written),
     )
-    if not layers.flat_map(offer.all_targets)
-        .all(target => targets.has(target) or own.has(target)) {
-      return none
-    }
-
+    found = layers.flat_map(offer.all_targets)
+    if not found.all(target => targets.has(target) or own.has(target)) { return none }
     if not layers.is_empty() or stylesheet.is_none(value) {
       variants.push(Variant { condition: outcomes[at].condition, layers })
     }
@@ -242,49 +230,38 @@ pub fn Filled.charged(
 ) -> List<Contest> {
   if sharing.is_open or everywhere.is_empty() { return contests }
 
-  var passed_from = Map<Text, List<Text>>(), unfilled = sharing.kept.keys()
-  for each in everywhere {
-    if (each.variable, each.formula) is (some(variable), some(formula)) {
-      passed_from.get_or_insert(variable.name, []).extend(formula.names)
-    }
-  }
-
+  var unfilled = sharing.kept.keys()
   for at in Set.of(contests.flat_map(contest => contest)) {
     Contender { declaration, filling, .. } = @contenders[at]
-    if filling is :as_written
-        and declaration.variable is none
-        and declaration.formula is some(formula) {
-      unfilled.extend(formula.names)
+    if filling is :as_written and declaration.variable is none {
+      unfilled.extend(declaration.names_used())
     }
   }
 
-  needed = behind(unfilled, passed_from)
+  sources = Sources.of(everywhere)
+  needed = sources.behind(unfilled)
   in_use = if matches.is_fully_checked {
-    none
+    Set()
   } else {
-    in_use_at(everywhere, passed_from, matches.tree)
+    in_use_at(everywhere, sources, matches.tree)
   }
 
   contests.filter(contest => contest.any(at => {
     declaration = @contenders[at].declaration
     variable = declaration.variable else return true
-    needed.has(variable.name)
-      or (in_use is some(places)
-        and not elements_for(declaration, matches.tree)
-          .any(element => places.has((variable.name, element))))
+    if needed.has(variable.name) { return true }
+
+    // What wasn't checked may use a value that no rule does.
+    not matches.is_fully_checked
+      and not elements_for(declaration, matches.tree)
+        .any(element => in_use.has((variable.name, element)))
   }))
 }
 
-// Returns these variables, and all those that their values may come from.
-fn behind(names: [Text], passed_from: Map<Text, List<Text>>) -> Set<Text> {
-  graph.reachable(names, name => copy passed_from.get(name) else [])
-}
-
-// Returns each variable with the elements at which a value for it has a user, on some screen. What
-// wasn't checked may use any other.
+// Returns each variable with the elements at which a value for it has a user, on some screen.
 fn in_use_at(
   everywhere: [read Declaration],
-  passed_from: Map<Text, List<Text>>,
+  sources: Sources,
   tree: read Tree?,
 ) -> Set<(Text, Size)> {
   var users = Map<Text, Set<Size>>(), found = Set<(Text, Size)>()
@@ -295,7 +272,7 @@ fn in_use_at(
   }
 
   for used, elements in users {
-    for name in behind([used], passed_from) {
+    for name in sources.behind([used]) {
       for element in elements {
         var next: Size? = element
         while next is some(at) and found.add((name, at)) { next = tree?.elements[at].parent }

@@ -3,6 +3,7 @@
 import graph
 import ./address { Base, FilePath, Target }
 import ./banner { Banner, Files }
+import ./css_value
 import ./offer { Offer }
 import ./page { Page }
 import ./stylesheet { Declaration, Effect, Rule, Variable }
@@ -149,27 +150,59 @@ pub fn drop_those_without_pictures(edit banner: Banner) {
   }
 }
 
-// The variables that may hold a picture or `none`, and all that go into a value along with those.
-data PictureVariables { holders: Set<Text>, involved: Set<Text> }
+// The variables that may hold a picture, those that may hold `none`, and all that go into a value
+// along with either.
+data PictureVariables { pictures: Set<Text>, blanks: Set<Text>, involved: Set<Text> = Set() }
 
 fn picture_variables(banner: Banner) -> PictureVariables {
   declarations = declarations_in(banner.rules_by_file())
-  var passed_to = Map<Text, List<Text>>(), passed_from = Map<Text, List<Text>>()
-  var first = List<Text>()
+  var passed_to = Map<Text, List<Text>>(), pictures = List<Text>(), blanks = List<Text>()
   for each in declarations {
     variable = each.variable else continue
-    if has_picture(each) { first.push(variable.name) }
-    for name in each.names_used() {
-      passed_to.get_or_insert(name, []).push(variable.name)
-      passed_from.get_or_insert(variable.name, []).push(name)
+    if not each.layers.is_empty() { pictures.push(variable.name) }
+    if stylesheet.has_keyword(variable.value, "none") { blanks.push(variable.name) }
+    for name in each.names_used() { passed_to.get_or_insert(name, []).push(variable.name) }
+  }
+
+  found = PictureVariables {
+    pictures: graph.reachable(pictures, name => copy passed_to.get(name) else []),
+    blanks: graph.reachable(blanks, name => copy passed_to.get(name) else []),
+  }
+
+  used = declarations.filter(each => found.affect(each)).flat_map(each => each.names_used())
+  PictureVariables { ..found, involved: Sources.of(declarations).behind(pictures + used) }
+}
+
+// Whether a declaration that uses variables may show a picture, or replace one.
+fn PictureVariables.affect(self, user: Declaration) -> Bool {
+  formula = user.formula else return false
+  may_be_blank =
+    stylesheet.has_keyword(formula.value, "none") or formula.names.any(name => @blanks.has(name))
+  not user.layers.is_empty()
+    or user.reverts_layer
+    or formula.names.any(name => @pictures.has(name))
+    or (may_be_blank
+      and user.variable is none
+      and css_value.is_surely_valid(user.property, [:word("none")]))
+}
+
+// The variables that each one's values use.
+pub type Sources { by_name: Map<Text, List<Text>> }
+
+pub fn Sources.of(declarations: [read Declaration]) -> Sources {
+  var by_name = Map<Text, List<Text>>()
+  for each in declarations {
+    if each.variable is some(variable) {
+      by_name.get_or_insert(variable.name, []).extend(each.names_used())
     }
   }
 
-  holders = graph.reachable(first, name => copy passed_to.get(name) else [])
-  used =
-    declarations.filter(each => may_show_picture(each, holders)).flat_map(each => each.names_used())
-  involved = graph.reachable(first + used, name => copy passed_from.get(name) else [])
-  PictureVariables { holders, involved }
+  Sources { by_name }
+}
+
+// Returns these variables, and all those that their values may come from.
+pub fn Sources.behind(self, names: [Text]) -> Set<Text> {
+  graph.reachable(names, name => copy @by_name.get(name) else [])
 }
 
 fn declarations_in(styles: [(FilePath, [Rule])]) -> List<read Declaration> {
@@ -183,22 +216,11 @@ fn declarations_in(styles: [(FilePath, [Rule])]) -> List<read Declaration> {
   found
 }
 
-fn has_picture(declaration: Declaration) -> Bool {
-  not declaration.layers.is_empty()
-    or declaration.reverts_layer
-    or (declaration.variable is some(variable) and stylesheet.is_none(variable.value))
-    or (declaration.formula is some(formula) and stylesheet.has_keyword(formula.value, "none"))
-}
-
-fn may_show_picture(declaration: Declaration, holders: Set<Text>) -> Bool {
-  has_picture(declaration) or declaration.names_used().any(name => holders.has(name))
-}
-
 fn drop_others(edit rules: List<Rule>, kept: PictureVariables) {
   rules.retain(rule => {
     :declares(declaration) = rule else return true
     if declaration.variable is some(variable) { return kept.involved.has(variable.name) }
-    declaration.formula is none or may_show_picture(declaration, kept.holders)
+    declaration.formula is none or kept.affect(declaration)
   })
 }
 
@@ -217,27 +239,22 @@ pub fn sharing_on(banner: Banner, page: Page) -> Sharings {
     each.is_document and each.kind == :picture and offer.all_targets(each.offers) != [:nothing]
   })
 
-  var seen = Set<Text>(), kept = Set<Text>(), in_shadow = Set<Text>()
+  var own = Sharing { is_open }, seen = Set<Text>(), repeated = Set<Text>()
   cascades = page.cascades()
-  if cascades.size > 1 {
-    for at, rules in cascades {
-      var names = Set<Text>()
-      for each in declarations_in(banner.styles_of(banner.entry, [rules])) {
-        names.extend(each.names_used())
-        if each.variable is some(variable) { names.add(variable.name) }
-      }
-
-      for name in names {
-        if not seen.add(name) { kept.add(name) }
-      }
-
-      if 1 <= at <= page.shadow_styles.size { in_shadow.add_all(names) }
+  if cascades.size == 1 { return Sharings { own, named: own } }
+  for at, rules in cascades {
+    declarations = declarations_in(banner.styles_of(banner.entry, [rules]))
+    used = declarations.flat_map(each => each.names_used())
+    set: List<Text> = declarations.filter_map(each => each.variable?.name)
+    for name in Set.of(used + set) {
+      if not seen.add(name) { repeated.add(name) }
     }
+
+    if at > 0 { own.kept.extend(used) }
+
+    // A named sheet only adds its pictures, so it mustn't change how the page's own are filled in.
+    if 1 <= at <= page.shadow_styles.size { own.unsure.extend(set) }
   }
 
-  // A named sheet only adds its pictures, so it mustn't change how the page's own are filled in.
-  Sharings {
-    own: Sharing { unsure: in_shadow, kept, is_open },
-    named: Sharing { unsure: kept, kept, is_open },
-  }
+  Sharings { own, named: Sharing { unsure: repeated, kept: repeated, is_open } }
 }

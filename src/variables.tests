@@ -188,6 +188,6 @@ test "a variable is charged for the styles of a shadow tree, a named sheet or a 
   expect charged(pair, `<div><template shadowrootmode=open><link rel=stylesheet href=uses.css>`)
     == "a a"
   expect charged(pair + by_density, `<p><script>"uses.css"</script>`) == "a ab"
-  expect charged(pair + by_density, `<p><script>"sets.css"</script>`) == "acd abcd"
+  expect charged(pair + by_density, `<p><script>"sets.css"</script>`) == "acd bcd"
   expect charged(`svg{--a:url(a$)}`, `<svg><use href="uses.svg#g"/></svg>`) == "ad ad"
 }
