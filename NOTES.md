@@ -1,7 +1,7 @@
 # Notes
 
 ## Open questions
-None.
+- README.md's known faults were left as they behave, as the last ticket asked, though some break the rules below. Queries and a `<picture>` with a `<noscript>` break rule 7, a link to a folder breaks rule 6, and an `image-set` with an old prefix breaks rule 3. Should they be mended?
 
 ## Rules that must always hold
 1. A banner is never called eligible for a placement whose limits it breaks on any of that placement's screens, and never refused by one whose limits it meets when it's counted as below.
@@ -9,7 +9,7 @@ None.
 3. A screen is charged for just one of a picture's alternatives, unless something else loads another.
 4. Nothing outside the banner's folder is read or counted, whatever its paths, links and scripts say, and nothing is fetched.
 5. A banner with scripts that could run is always marked as only partly checked, and its scripts never run.
-6. A file that the banner's pages or styles can load is never listed as unused. If only part of the banner was checked, the list carries a warning.
+6. A file that the banner can load or lead to is never listed as unused without a warning. If only part of the banner was checked, the list carries a warning.
 7. In a fully checked banner, no visitor loads more than their screen is charged for, counting each file once.
 8. Matching selectors never gives a screen more bytes or requests than counting every rule by its selector would.
 9. What scripts name and what the weights give only ever add: no screen has fewer bytes or requests than it would without either or both.
@@ -45,7 +45,7 @@ What's charged:
 - A page's variable that a named sheet or a shadow tree uses is also charged where it's set. The page's own uses are filled in as if that sheet weren't there.
 - A variable's picture is looked for from the folder of each page or stylesheet that uses it, directly or through other variables, and each file that's found is in use, and is charged with the rule that uses it. Only if none of them has it is it looked for from where it's set. A use counts if some page has both it and the variable among its styles. A use that's only reached through a script adds its file, and takes away none that's charged without it.
 - A stylesheet is charged on every screen, and its pictures only where its media query may hold.
-- Lazy pictures, preloads, whole videos, the contents of `<noscript>` and `<template>`, every picture that an SVG animation may show, and the page that a refresh or a prerender leads to are all charged.
+- Lazy pictures, preloads, whole videos that aren't playlists, the contents of `<noscript>` and `<template>`, every picture that an SVG animation may show, and the page that a refresh or a prerender leads to are all charged.
 - Only the first picture in a `cursor` list is charged.
 - A `data:` address makes no request. An outside address makes one, whose weight is unknown unless the weights list it.
 - An SVG that's shown as a picture loads nothing more. One in a frame, an object or a `<use>` is followed like a page.
@@ -88,6 +88,7 @@ What's only partly checked:
 - Outside addresses, pages and stylesheets in `data:` addresses, framed or `<use>`d files that aren't pages, a tag or a comment that never ends, and a tag that a browser may split differently, such as one with `==` or a no-break space, also leave a banner partly checked.
 - After MathML, a `<select>`, a `<frameset>`, or inline SVG that holds HTML or has an unclosed tag, a `<` in the text of an element such as `<style>` leaves a banner partly checked.
 - A banner is partly checked if it has an `image-set` with `var()` or `calc()` in it, or a variable with a picture that's used in another folder than it's set in, or is passed on to another variable.
+- So is one that preloads or embeds a playlist as a video or a sound. A playlist that's missing is only a broken reference.
 - So is one with a `<base>` after the page's head, or a `src` that's only a query such as `?x`, or only a `#` after a `<base>`.
 - So is one with an `ad.size` that can't be read. A size of 0 by 0 fits any placement.
 - Files that end in .svg or .xhtml are read as XML. One that declares its own entities is partly checked, and XSLT counts as a script.

@@ -132,6 +132,34 @@ Where it can't be told which value an element takes, the variable's pictures are
 - the page is XML, or has a `<use>` of another file.
 - the value takes over 64 steps or 10,000 bytes to write out, or has over 64 unsettled forms.
 
+## Known faults
+These can still give a wrong verdict or wrong advice. [REVIEWS.md](REVIEWS.md) has an input for most of them.
+
+Passed, or charged too little, with no warning:
+- An `<iframe>` that shows a picture or a video isn't judged as a frame.
+- A `<picture>` with a second `<img>` in a `<noscript>` is charged for one file, where two may load.
+- `a.png?1` and `a.png?2` are charged as one request, though a browser makes two.
+- An icon's host isn't judged.
+- A kind goes by the tag and not the file, so a prefetched video passes where video is forbidden.
+- A link to a folder, such as `terms/`, doesn't reach its index.html, which isn't judged and is listed as unused.
+- A playlist isn't recognized in a `data:` address, or where only a link leads to it.
+- With several sizes in one folder, the other sizes' files are listed as unused.
+
+Charged too little, or listed as unused, in a banner that's marked as partly checked:
+- An outside video or font with no stated format is taken to work, so the source after it isn't charged.
+- A picture that a script names isn't charged if the page's styles have it too and it loses there. Nor is one that wins once a script removes a class.
+- What a library loads from an attribute such as `data-src` is missed. So are the pictures of a preloaded sheet that a handler switches on.
+- A page that a script puts in a frame is only a link, so it isn't charged.
+- A module's import is looked for beside the page first, where another file may have its name.
+- An `<embed>` of an outside video, or of a .mov, passes where video is forbidden.
+
+Refused, or charged too much:
+- Fallbacks that no current browser loads are charged: a `nomodule` script, an SVG `<image>`'s `src`, a nested `<object>` and `_background`. So is every picture of a `-moz-`, `-o-` or `-ms-image-set`.
+- An `<img>`'s picture is charged beside the `@2x` one that a script swaps in, and that one is charged even at 1x.
+- These are broken references: `mraid.js`, a missing `behavior` file, a doubled slash, and a host that isn't ASCII.
+- A `preconnect`, a `dns-prefetch` and a prefetched picture count as other files, and a page that refreshes to itself as a frame.
+- Any attribute that starts with "on" is a script, such as Inkscape's `only_selected`.
+
 ## How far to trust it
 The proofs start from what was found in the banner: its files, its references, their kinds and the styles that win. Finding those is only tested, and a reference that's missed can make a banner eligible with no warning. The known cases are listed above.
 
@@ -144,6 +172,7 @@ The proofs start from what was found in the banner: its files, its references, t
 - A file is charged at most once, only if it's in the folder, and at its size there. An address is charged at most once, at its listed weight if it has one.
 - A script's string counts as a name exactly when it leads to a file in the folder or to a listed address.
 - A condition, such as a media query, that's taken to be true or false on a screen is so for every visitor, whatever their other settings.
+- Of a list of competing conditions, one is only passed over if every visitor who meets it meets an earlier one too. That two unknown conditions, such as two layers', are never taken for the same is only tested.
 - A source that a visitor would take is never left out of the alternatives. A source is left out if its condition is taken to be false, or an earlier one's to be true.
 - Two pictures with alternatives share one choice only if they have the same files under the same unsettled conditions, or are counted by selector.
 - One choice is charged for just one of its alternatives, unless another choice offers one of them too, or its page is in several frames. It's only tested that a picture is never counted as several choices, which could charge all its alternatives.
@@ -154,10 +183,11 @@ The proofs cover runs that finish, and don't rule out a panic.
 **Checked on every run:** a path that's read has no `..` in it, and is opened below the banner's folder without following links. Python can't reach the banner's files or the network.
 
 **Only tested:**
+- Choosing each file's encoding, and recognizing a playlist.
 - Reading HTML and CSS: finding the references, their kinds, their conditions, the scripts and the doubtful markup, and resolving an address to one file or host, or a variable's to its users' files. So is gathering those references into the one list that hosts, kinds, broken references and unused files are judged by.
 - Reading the limits file, the weights file and the banner's `ad.size`, listing the folder's files and sizes, and which extension is which kind.
 - Finding a script's strings, which file a name prefers, which named pictures are alternatives, and which are left to the page.
-- Building a page's tree, matching selectors, the cascade, and which styles a browser is sure to accept.
+- Building a page's tree, matching selectors, the cascade with its imports and rollbacks, filling in variables, and which styles a browser is sure to accept.
 - That no visitor loads more than is charged, that matching selectors never makes a load heavier, and that names and weights never make one lighter. Each is tested for full weights and for the bytes that count.
 - That making a host free never raises Bytes, and changes no other reason for refusal.
 - With free hosts, what a screen would load without the scripts' names or without the weights. If more would count that way, the placement is judged by it.
@@ -167,4 +197,4 @@ The proofs cover runs that finish, and don't rule out a panic.
 - That the alternatives which are charged make the heaviest load, in full or by what counts. This is compared with trying every choice.
 - The savings and the report's text, including the reasons that it gives for a refusal.
 
-The HTML tags and their attributes are compared with a second tokenizer's, and have to be the same unless the banner is marked as partly checked. Generated banners, with stylesheets, frames, dark mode, scripts and their names, outside addresses and their weights, and broken references, are compared with a model of a browser as far as their verdicts. No visit may load more than is charged, and where the screen settles everything, the two have to be equal. Generated elements and selectors are compared with another model in the same way, and a picture that wins for no visitor mustn't be charged. The trees are only compared with examples written from the HTML standard. Nothing has been compared with a real browser.
+The HTML tags and their attributes are compared with a second tokenizer's, and have to be the same unless the banner is marked as partly checked. Generated banners, with stylesheets, frames, dark mode, scripts and their names, outside addresses and their weights, and broken references, are compared with a model of a browser as far as their verdicts. No visit may load more than is charged, and where the screen settles everything, the two have to be equal. Generated elements and selectors are compared with another model in the same way, and a picture that wins for no visitor mustn't be charged. Generated variables, and what uses them, are compared with a third. The trees are only compared with examples written from the HTML standard. Nothing has been compared with a real browser.

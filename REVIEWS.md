@@ -1,4 +1,5 @@
 # Reviews
+Of the bugs below, the first review's 1 and 2 and the second's 1, 2 and 4 have since been fixed. README.md lists what still stands.
 
 ## 2027-01-08, of 2341a99
 I read all the code, and ran the built program on about 100 handmade inputs: encodings, odd addresses and file names, links and pipes, text that only looks like a reference, broken limits files, and very large pages and styles. There was no panic, and nothing outside the folder was counted. On 3,000 random banners with competing styles, under every set of three free hosts, freeing a host never raised Bytes or changed Requests, and names and weights never lowered either. I found no bug in free hosts.
