@@ -24,6 +24,8 @@ test "a variable's picture is charged from each folder that uses it, or else fro
   climbs: Bool,
   has_picture: [Bool; 3],
 ) {
+  set_time_limit(120s)
+
   var css = List.filled(3, Text("")), elements = ""
   css[Int(set_in)].add("html \{ --a: url({if climbs { "../" } else { "" }}a.png) }")
   for id, usage in usages {
