@@ -105,9 +105,9 @@ This reading has limits, which is why the banner stays partly checked:
 A video or a sound in the folder is a playlist if its name ends in .m3u8, .m3u or .mpd, in capitals or not, or if its `type` is one of HLS, M3U or DASH. A playlist is charged at its own size and isn't read, so what it plays isn't charged or judged, and is listed as unused, with a warning. Even as one source of several, it leaves the banner partly checked.
 
 ## Which styles are matched
-A style's picture is charged if it wins on some element of the page. Selectors are matched if they're made of element names, `*`, classes, ids, the descendant and child combinators, and a final `::before` or `::after`. The `html`, `head`, `body`, `tbody` and `colgroup` that a browser supplies count too.
+A style's picture is charged if it wins on some element of the page, and isn't if it loses on every element that it matches. Selectors are matched if they're made of element names, `*`, classes, ids, the descendant and child combinators, and a final `::before` or `::after`. The `html`, `head`, `body`, `tbody` and `colgroup` that a browser supplies count too.
 
-Any other rule is counted by its selector: its picture is charged unless a rule with the very same selector replaces it, and it replaces no other selector's picture. That goes for a whole rule if one selector in its list:
+Any other rule is counted by its selector: whatever the page holds, its picture is charged unless a declaration with the very same selector and property replaces it, and it replaces no other selector's picture. That goes for a whole rule if one selector in its list:
 - has anything else, such as `:hover`, `:root`, `[hidden]`, `+`, `~` or an escape.
 - is nested in another rule, or is in `@container`, `@scope`, `@starting-style`, a shadow tree or a sheet with `@namespace`.
 - may depend on capital letters, as `clipPath` does in SVG, and as `.hero` does for `class=Hero` under an old doctype.
@@ -138,7 +138,7 @@ These can still give a wrong verdict or wrong advice. [REVIEWS.md](REVIEWS.md) h
 Passed, or charged too little, with no warning:
 - An `<iframe>` that shows a picture or a video isn't judged as a frame.
 - A `<picture>` with a second `<img>` in a `<noscript>` is charged for one file, where two may load.
-- `a.png?1` and `a.png?2` are charged as one request, though a browser makes two.
+- A query doesn't make a second file, so `a.png?1` and `a.png?2` are charged as one request, though a browser makes two.
 - An icon's host isn't judged.
 - A kind goes by the tag and not the file, so a prefetched video passes where video is forbidden.
 - A link to a folder, such as `terms/`, doesn't reach its index.html, which isn't judged and is listed as unused.
