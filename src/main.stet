@@ -52,7 +52,7 @@ fn run(options: Options) -> u8 {
   exit_code(inspection.verdicts)
 }
 
-fn main() -> u8 {
+pub fn main() -> u8 {
   options = cli.read<Options>("banner-inspector") catch e { return cli.report(e) }
   run(options) catch e {
     message = match e {

@@ -1,7 +1,26 @@
 // These tests run the real main on a simulated machine.
-import server/scenarios { CommandResult, run_command, write_file }
+import server/scenarios { CommandResult }
+import ./command { inspected }
 
-const limits = `
+// The limits file for one placement, which has these fields.
+fn sidebar(fields: Str) -> Text {
+  `{"placements": [{"publisher": "Daily Post", "name": "Sidebar", "width": 300, "height": 250, `
+    + "\"densities\": [1, 2], {fields}}]}"
+}
+
+fn at_most(max_bytes: Int) -> Text { sidebar("\"max_bytes\": {max_bytes}") }
+
+// The limits file for placements that are called 0, 1 and so on, and have these fields.
+fn numbered(fields: [Text]) -> Text {
+  start = `{"publisher": "Daily", "width": 300, "height": 250, "name": `
+  placements = List.filled_by(fields.size, at => "{start}\"{at}\", {fields[at]}}")
+  `{"placements": [` + placements.join(",") + "]}"
+}
+
+// The weights file that has these entries.
+fn listing(entries: Str) -> Text { `{"addresses": [` + entries + "]}" }
+
+const two_placements = `
   {"placements": [
     {"publisher": "Daily", "name": "Side", "width": 300, "height": 250,
      "densities": [2, 1], "max_bytes": 1200},
@@ -10,111 +29,91 @@ const limits = `
   ]}
   `
 
-fn with_banner(page: Str, scene: fn()) {
-  scenarios.run(main, autostart: false, () => {
-    write_file("limits.json", limits)
-    write_file("ad/index.html", page.pad_end(1000))
-    write_file("ad/img/a.png", "a".repeat(100))
-    write_file("ad/img/b.png", "b".repeat(400))
-    write_file("ad/notes.txt", "n")
-    scene()
-  })
+const sample_sizes: List<(Str, Size)> = [("img/a.png", 100), ("img/b.png", 400), ("notes.txt", 1)]
+
+// Inspects a page that's padded to 1,000 bytes, beside the sample files.
+fn with_page(
+  page: Str,
+  arguments: Str = "ad -l limits.json",
+  weights: Str? = none,
+) -> CommandResult {
+  inspected([("index.html", page.pad_end(1000))], sample_sizes, two_placements, weights, arguments)
 }
 
 test "the report has the placements, what loads, what's unused and the savings" with scenarios {
-  with_banner(`<img src=img/a.png srcset="img/b.png 2x">`, () => {
-    expected = """
-      Banner
-        index.html: no declared size, 4 files, 1,501 bytes
+  expected = """
+    Banner
+      index.html: no declared size, 4 files, 1,501 bytes
 
-      Placements
-        Publisher  Placement  Size     Bytes  Limit  Requests  Limit  Verdict
-        Daily      Side       300x250  1,400  1,200         2      -  refused
-        Weekly     Box        300x250  1,100      -         2      2  eligible
+    Placements
+      Publisher  Placement  Size     Bytes  Limit  Requests  Limit  Verdict
+      Daily      Side       300x250  1,400  1,200         2      -  refused
+      Weekly     Box        300x250  1,100      -         2      2  eligible
 
-      Why it's refused
-        Daily  Side  200 bytes too heavy at 2x
+    Why it's refused
+      Daily  Side  200 bytes too heavy at 2x
 
-      What loads at 300x250
-        File            1x     2x
-        img/a.png      100      -
-        img/b.png        -    400
-        index.html   1,000  1,000
-        Total bytes  1,100  1,400
-        Requests         2      2
+    What loads at 300x250
+      File            1x     2x
+      img/a.png      100      -
+      img/b.png        -    400
+      index.html   1,000  1,000
+      Total bytes  1,100  1,400
+      Requests         2      2
 
-      Unused files
-        notes.txt  1 byte
+    Unused files
+      notes.txt  1 byte
 
-      Largest savings
-        300 bytes  off the load    give 2x screens the files for 1x
-           1 byte  off the folder  remove the unused files
-      """
-    expect run_command("ad --limits limits.json") == CommandResult { stdout: expected + "\n" }
-  })
+    Largest savings
+      300 bytes  off the load    give 2x screens the files for 1x
+         1 byte  off the folder  remove the unused files
+    """
+  expect with_page(`<img src=img/a.png srcset="img/b.png 2x">`)
+    == CommandResult { stdout: expected + "\n" }
 }
 
 test "a banner with a script is marked, and exits with 3" with scenarios {
-  with_banner(`<body onclick="go()">`, () => {
-    run = run_command("ad -l limits.json")
-    expect run.exit_code == 3 and not run.stdout.contains("eligible")
-    expect run.stdout.contains("Only partly checked\n  index.html has a script, which wasn't run\n")
-    expect run.stdout.contains("Unused files, if nothing unchecked needs them")
-    expect run.stdout.contains("remove the unused files, if nothing unchecked needs them")
-  })
+  run = with_page(`<body onclick="go()">`)
+  expect run.exit_code == 3 and not run.stdout.contains("eligible")
+  expect run.stdout.contains("Only partly checked\n  index.html has a script, which wasn't run\n")
+  expect run.stdout.contains("Unused files, if nothing unchecked needs them")
+  expect run.stdout.contains("remove the unused files, if nothing unchecked needs them")
 }
 
 test "a banner that's refused everywhere exits with 1, and is still marked" with scenarios {
-  with_banner(`<script src=//a.test/a.js></script><img src="../limits.json">`, () => {
-    run = run_command("ad -l limits.json")
-    expect run.exit_code == 1 and run.stdout.contains("Only partly checked")
-    expect run.stdout.contains("index.html refers to ../limits.json, which leaves the folder")
-    expect run.stdout.contains("Weekly  Box   a.test isn't an allowed host")
-  })
+  run = with_page(`<script src=//a.test/a.js></script><img src="../limits.json">`)
+  expect run.exit_code == 1 and run.stdout.contains("Only partly checked")
+  expect run.stdout.contains("index.html refers to ../limits.json, which leaves the folder")
+  expect run.stdout.contains("Weekly  Box   a.test isn't an allowed host")
 }
 
 test "a banner can't put its own lines or escape codes in the report" with scenarios {
-  with_banner(`<img src="x%0AWeekly%1b[2J.png">`, () => {
-    expect run_command("ad -l limits.json").stdout.contains("x\u{fffd}Weekly\u{fffd}[2J.png")
-  })
+  expect with_page(`<img src="x%0AWeekly%1b[2J.png">`).stdout
+    .contains("x\u{fffd}Weekly\u{fffd}[2J.png")
 }
 
 test "another page can be the first" with scenarios {
-  with_banner("", () => {
-    write_file("ad/img/ad.html", "<img src=a.png>")
-    run = run_command("ad -l limits.json --page img/ad.html")
-    expect run.exit_code == 0 and run.stdout.contains("Total bytes  115  115")
-  })
+  texts: List<(Str, Str)> = [("index.html", ""), ("img/ad.html", "<img src=a.png>")]
+  arguments = "ad -l limits.json --page img/ad.html"
+  run = inspected(texts, sample_sizes, two_placements, arguments: arguments)
+  expect run.exit_code == 0 and run.stdout.contains("Total bytes  115  115")
 }
 
-fn error_from(arguments: Str) -> Text {
-  run = run_command(arguments)
+fn error_from(run: CommandResult) -> Text {
   expect run.exit_code == 2 and run.stdout == ""
   run.stderr
 }
 
 test "what can't be inspected exits with 2" with scenarios {
-  with_banner("", () => {
-    write_file("bad.json", `{"placements": []}`)
-    expect error_from("gone -l limits.json") == "banner-inspector: gone: no such file or folder\n"
-    expect error_from("ad -l bad.json").contains("needs at least one placement")
-    expect error_from("ad/img -l limits.json").contains("index.html: the folder has no such page")
-    expect error_from("ad -l limits.json --page ../x.html").contains("inside the banner's folder")
-  })
+  expect error_from(with_page("", "gone -l limits.json"))
+    == "banner-inspector: gone: no such file or folder\n"
+  expect error_from(inspected([("index.html", "")], [], `{"placements": []}`))
+    .contains("needs at least one placement")
+  expect error_from(with_page("", "ad/img -l limits.json"))
+    .contains("index.html: the folder has no such page")
+  expect error_from(with_page("", "ad -l limits.json --page ../x.html"))
+    .contains("inside the banner's folder")
 }
-
-// Returns the exit code and the report, for a banner whose pictures have these sizes.
-fn inspected(texts: [(Str, Str)], sizes: [(Str, Size)], max_bytes: Int) -> CommandResult {
-  write_file("limits.json", one_placement.replace("MAX", "{max_bytes}"))
-  for (path, text) in texts { write_file("ad/{path}", text + "\n") }
-  for (path, size) in sizes { write_file("ad/{path}", path.repeat(size).first_bytes(size)) }
-  run_command("ad --limits limits.json")
-}
-
-const one_placement = `
-  {"placements": [{"publisher": "Daily Post", "name": "Sidebar", "width": 300, "height": 250,
-                   "densities": [1, 2], "max_bytes": MAX}]}
-  `
 
 // Returns the rows of the report's section that has this title, with single spaces.
 fn rows_of(run: CommandResult, title: Str) -> Text {
@@ -136,10 +135,8 @@ test "a picture isn't charged along with its replacement" with scenarios {
     </style>
     <div class=hero></div>
     `
-  scenarios.run(main, autostart: false, () => {
-    run = inspected([("index.html", page)], [("a.png", 100), ("b.png", 300)], 460)
-    expect pictures_in(run) == "a.png 100 -, b.png - 300" and run.exit_code == 0
-  })
+  run = inspected([("index.html", page)], [("a.png", 100), ("b.png", 300)], at_most(459))
+  expect pictures_in(run) == "a.png 100 -, b.png - 300" and run.exit_code == 0
 }
 
 test "importance wins, then a style attribute, then specificity, then order" with scenarios {
@@ -167,11 +164,9 @@ test "importance wins, then a style attribute, then specificity, then order" wit
     ("f.png", 160),
     ("g.png", 170),
   ]
-  scenarios.run(main, autostart: false, () => {
-    run = inspected([("index.html", page)], sizes, 561)
-    expect pictures_in(run) == "b.png 20 20, c.png 30 30, e.png 50 50" and run.exit_code == 0
-    expect rows_of(run, "Unused files") == ""
-  })
+  run = inspected([("index.html", page)], sizes, at_most(560))
+  expect pictures_in(run) == "b.png 20 20, c.png 30 30, e.png 50 50" and run.exit_code == 0
+  expect rows_of(run, "Unused files") == ""
 }
 
 test "a picture that wins on any element is charged, and so is one for :hover" with scenarios {
@@ -195,11 +190,9 @@ test "a picture that wins on any element is charged, and so is one for :hover" w
     ("d.png", 40),
     ("e.png", 60),
   ]
-  scenarios.run(main, autostart: false, () => {
-    run = inspected([("index.html", page)], sizes, 760)
-    expect pictures_in(run) == "a.png 100 100, b.png - 200, c.png 30 -, d.png 40 40, e.png - 60"
-    expect rows_of(run, "Why") == "Daily Post Sidebar 1 byte too heavy at 2x" and run.exit_code == 1
-  })
+  run = inspected([("index.html", page)], sizes, at_most(759))
+  expect pictures_in(run) == "a.png 100 100, b.png - 200, c.png 30 -, d.png 40 40, e.png - 60"
+  expect rows_of(run, "Why") == "Daily Post Sidebar 1 byte too heavy at 2x" and run.exit_code == 1
 }
 
 test "a rule that matches nothing is charged only if a script may use it" with scenarios {
@@ -222,15 +215,13 @@ test "a rule that matches nothing is charged only if a script may use it" with s
     ("old.png", 45),
   ]
   shown = "mpu-2x.png - 250, mpu.png 100 -, paper.png 25 25"
-  scenarios.run(main, autostart: false, () => {
-    plain = inspected([("index.html", page), ("css/s.css", css)], sizes, 609)
-    expect pictures_in(plain) == shown and plain.exit_code == 0
-    expect rows_of(plain, "Unused files") == "old.png 45 bytes"
+  plain = inspected([("index.html", page), ("css/s.css", css)], sizes, at_most(607))
+  expect pictures_in(plain) == shown and plain.exit_code == 0
+  expect rows_of(plain, "Unused files") == "old.png 45 bytes"
 
-    scripted =
-      inspected([("index.html", page + "\n<script>var clickTag = \"\";</script>")], [], 800)
-    expect pictures_in(scripted) == "{shown}, wide.png 150 150" and scripted.exit_code == 3
-  })
+  with_script = page + `<script>var clickTag = "";</script>`
+  scripted = inspected([("index.html", with_script), ("css/s.css", css)], sizes, at_most(800))
+  expect pictures_in(scripted) == "{shown}, wide.png 150 150" and scripted.exit_code == 3
 }
 
 test "where dark mode decides the winner, the heavier is charged" with scenarios {
@@ -242,21 +233,17 @@ test "where dark mode decides the winner, the heavier is charged" with scenarios
     </style>
     <div id=ad><div class=logo></div><div class=logo></div></div>
     `
-  scenarios.run(main, autostart: false, () => {
-    run = inspected([("index.html", page)], [("light.png", 200), ("dark.png", 120)], 412)
-    expect pictures_in(run) == "light.png 200 200" and run.exit_code == 0
-  })
+  run = inspected([("index.html", page)], [("light.png", 200), ("dark.png", 120)], at_most(411))
+  expect pictures_in(run) == "light.png 200 200" and run.exit_code == 0
 }
 
 test "a variable that's used in another folder leaves a banner partly checked" with scenarios {
   page = `<link rel=stylesheet href=css/s.css><div class=hero style="--hero: url(../a.png)"></div>`
   css = `.hero { background: var(--hero) }`
-  scenarios.run(main, autostart: false, () => {
-    run = inspected([("index.html", page), ("css/s.css", css)], [("a.png", 100)], 500)
-    expect pictures_in(run) == "a.png 100 100" and run.exit_code == 3
-    expect rows_of(run, "Only partly checked")
-      == "css/s.css has a picture that depends on a variable or a function, which wasn't followed"
-  })
+  run = inspected([("index.html", page), ("css/s.css", css)], [("a.png", 100)], at_most(500))
+  expect pictures_in(run) == "a.png 100 100" and run.exit_code == 3
+  expect rows_of(run, "Only partly checked")
+    == "css/s.css has a picture that depends on a variable or a function, which wasn't followed"
 }
 
 test "a name with a percent sign is one file, however it's written" with scenarios {
@@ -264,25 +251,21 @@ test "a name with a percent sign is one file, however it's written" with scenari
     <img src="50%%20off.png"><img src="50% off.png"><img src="50%25%20off.png">
     <img src="now%2070%.png">
     `
-  scenarios.run(main, autostart: false, () => {
-    run = inspected([("index.html", page)], [("50% off.png", 100), ("now 70%.png", 60)], 500)
-    expect pictures_in(run) == "50% off.png 100 100, now 70%.png 60 60" and run.exit_code == 0
-  })
+  run = inspected([("index.html", page)], [("50% off.png", 100), ("now 70%.png", 60)], at_most(500))
+  expect pictures_in(run) == "50% off.png 100 100, now 70%.png 60 60" and run.exit_code == 0
 }
 
 test "a listed address counts in the load and the savings, but not in the folder" with scenarios {
-  with_banner(`<img src=//a.test/1.png srcset="//a.test/2.png 2x">`, () => {
-    write_file("weights.json", `{"addresses": [{"address": "https://a.test/2.png", "bytes": 250}]}`)
-    run = run_command("ad -l limits.json --weights weights.json")
-    expect rows_of(run, "Banner").ends_with("4 files, 1,501 bytes")
-    expect rows_of(run, "Only partly checked")
-      == "index.html refers to https://a.test/2.png, which was weighed but not fetched, "
-        + "index.html refers to https://a.test/1.png, which wasn't fetched or weighed"
-    expect pictures_in(run) == "https://a.test/1.png ? -, https://a.test/2.png - 250"
-    expect rows_of(run, "Why").contains("Daily Side 50 bytes too heavy at 2x")
-    expect rows_of(run, "Largest")
-      .ends_with("250 bytes off the load give 2x screens the files for 1x")
-  })
+  entry = `{"address": "https://a.test/2.png", "bytes": 250}`
+  run = with_page(`<img src=//a.test/1.png srcset="//a.test/2.png 2x">`, weights: listing(entry))
+  expect rows_of(run, "Banner").ends_with("4 files, 1,501 bytes")
+  expect rows_of(run, "Only partly checked")
+    == "index.html refers to https://a.test/2.png, which was weighed but not fetched, "
+      + "index.html refers to https://a.test/1.png, which wasn't fetched or weighed"
+  expect pictures_in(run) == "https://a.test/1.png ? -, https://a.test/2.png - 250"
+  expect rows_of(run, "Why").contains("Daily Side 50 bytes too heavy at 2x")
+  expect rows_of(run, "Largest")
+    .ends_with("250 bytes off the load give 2x screens the files for 1x")
 }
 
 test "weights that can't be used exit with 2, and their file is named" with scenarios {
@@ -290,24 +273,12 @@ test "weights that can't be used exit with 2, and their file is named" with scen
     {"addresses": [{"address": "https://libs.example/player.js", "bytes": 25000},
                    {"address": "https://LIBS.example:443/player.js", "bytes": 26000}]}
     `
-  with_banner("<!doctype html><p>Sale</p>", () => {
-    arguments = "ad -l limits.json --weights weights.json"
-    expect error_from(arguments) == "banner-inspector: weights.json: no such file or folder\n"
-    write_file("weights.json", twice)
-    expect error_from(arguments)
-      == "banner-inspector: weights.json: https://libs.example/player.js is listed twice\n"
-    write_file("weights.json", "[")
-    expect error_from(arguments).starts_with("banner-inspector: weights.json: ")
-  })
-}
-
-// Inspects a banner with these weights and limits. Unlike in `inspected`, no newlines are added.
-fn weighed(texts: [(Str, Str)], sizes: [(Str, Size)], entries: Str, fields: Str) -> CommandResult {
-  write_file("limits.json", one_placement.replace(`"max_bytes": MAX`, fields))
-  write_file("weights.json", `{"addresses": [` + entries + "]}")
-  for (path, text) in texts { write_file("ad/{path}", text) }
-  for (path, size) in sizes { write_file("ad/{path}", path.repeat(size).first_bytes(size)) }
-  run_command("ad --limits limits.json --weights weights.json")
+  page = "<!doctype html><p>Sale</p>"
+  expect error_from(with_page(page, "ad -l limits.json --weights weights.json"))
+    == "banner-inspector: weights.json: no such file or folder\n"
+  expect error_from(with_page(page, weights: twice))
+    == "banner-inspector: weights.json: https://libs.example/player.js is listed twice\n"
+  expect error_from(with_page(page, weights: "[")).starts_with("banner-inspector: weights.json: ")
 }
 
 test "an address is charged with all that it loads, even in a cycle" with scenarios {
@@ -325,14 +296,12 @@ test "an address is charged with all that it loads, even in a cycle" with scenar
     "max_bytes": 22000, "allowed_hosts": ["fonts.example", "files.example"],
     "max_folder_bytes": 500, "forbids": ["script"]
     `
-  scenarios.run(main, autostart: false, () => {
-    run = weighed([("index.html", page)], [], entries, fields)
-    expect rows_of(run, "What loads")
-      .ends_with("Lato ? ?, index.html 152 152, Total bytes 22,152 22,152, Requests 5 5")
-    expect rows_of(run, "Why")
-      == "Daily Post Sidebar 152 bytes too heavy at 1x, Daily Post Sidebar 152 bytes too heavy at 2x"
-    expect not rows_of(run, "Only partly checked").contains("files.example") and run.exit_code == 1
-  })
+  run = inspected([("index.html", page)], [], sidebar(fields), listing(entries))
+  expect rows_of(run, "What loads")
+    .ends_with("Lato ? ?, index.html 152 152, Total bytes 22,152 22,152, Requests 5 5")
+  expect rows_of(run, "Why")
+    == "Daily Post Sidebar 152 bytes too heavy at 1x, Daily Post Sidebar 152 bytes too heavy at 2x"
+  expect not rows_of(run, "Only partly checked").contains("files.example") and run.exit_code == 1
 }
 
 test "what a lighter alternative loads is charged beside the heavier one" with scenarios {
@@ -348,12 +317,15 @@ test "what a lighter alternative loads is charged beside the heavier one" with s
     {"address": "https://cdn.example/moved/badge.png", "bytes": 70}
     `
   fields = `"max_bytes": 1022, "allowed_hosts": ["cdn.example"]`
-  scenarios.run(main, autostart: false, () => {
-    run = weighed([("index.html", page)], [("light.png", 500), ("badge.png", 90)], entries, fields)
-    expect pictures_in(run)
-      == "badge.png 90 90, https://cdn.example/dark.png 600 600, https://cdn.example/moved/badge.png 70 70"
-    expect run.exit_code == 3
-  })
+  run = inspected(
+    [("index.html", page)],
+    [("light.png", 500), ("badge.png", 90)],
+    sidebar(fields),
+    listing(entries),
+  )
+  expect pictures_in(run)
+    == "badge.png 90 90, https://cdn.example/dark.png 600 600, https://cdn.example/moved/badge.png 70 70"
+  expect run.exit_code == 3
 }
 
 test "the files that a script names are charged, and its other strings are ignored" with scenarios {
@@ -371,12 +343,10 @@ test "the files that a script names are charged, and its other strings are ignor
     ("img/old.png", 400),
     ("js/img/two.png", 50),
   ]
-  scenarios.run(main, autostart: false, () => {
-    run = inspected([("index.html", page), ("js/main.js", source)], sizes, 1000)
-    expect pictures_in(run) == "img/one.png 100 100, img/three.png 300 300, img/two.png 200 200"
-    expect rows_of(run, "Unused") == "img/old.png 400 bytes, js/img/two.png 50 bytes"
-    expect run.exit_code == 3
-  })
+  run = inspected([("index.html", page), ("js/main.js", source)], sizes, at_most(1000))
+  expect pictures_in(run) == "img/one.png 100 100, img/three.png 300 300, img/two.png 200 200"
+  expect rows_of(run, "Unused") == "img/old.png 400 bytes, js/img/two.png 50 bytes"
+  expect run.exit_code == 3
 }
 
 test "what's named in attributes is charged and judged, and adds no gap" with scenarios {
@@ -388,13 +358,11 @@ test "what's named in attributes is charged and judged, and adds no gap" with sc
     {"address": "https://files.example/icons.woff2", "bytes": 4000}
     `
   fields = `"allowed_hosts": ["libs.example"], "forbids": ["font", "video", "audio"]`
-  scenarios.run(main, autostart: false, () => {
-    run = weighed([("index.html", page)], [("clip.mp4", 600)], entries, fields)
-    expect rows_of(run, "Only partly checked") == "index.html has a script, which wasn't run"
-    expect rows_of(run, "What loads").ends_with("Total bytes 29,727 29,727, Requests 4 4")
-    expect rows_of(run, "Why").replace("Daily Post Sidebar ", "")
-      == "it doesn't accept fonts, it doesn't accept video, files.example isn't an allowed host"
-  })
+  run = inspected([("index.html", page)], [("clip.mp4", 600)], sidebar(fields), listing(entries))
+  expect rows_of(run, "Only partly checked") == "index.html has a script, which wasn't run"
+  expect rows_of(run, "What loads").ends_with("Total bytes 29,727 29,727, Requests 4 4")
+  expect rows_of(run, "Why").replace("Daily Post Sidebar ", "")
+    == "it doesn't accept fonts, it doesn't accept video, files.example isn't an allowed host"
 }
 
 test "a script that can't run names nothing" with scenarios {
@@ -406,12 +374,10 @@ test "a script that can't run names nothing" with scenarios {
     ("logo.svg", `<svg xmlns="http://www.w3.org/2000/svg"><script>show("b.png")</script></svg>`),
     ("spare.js", `show("c.png");`),
   ]
-  scenarios.run(main, autostart: false, () => {
-    run = inspected(texts, [("a.png", 100), ("b.png", 200), ("c.png", 300)], 1000)
-    expect pictures_in(run) == "" and run.exit_code == 0
-    expect rows_of(run, "Unused")
-      == "c.png 300 bytes, b.png 200 bytes, a.png 100 bytes, spare.js 15 bytes"
-  })
+  run = inspected(texts, [("a.png", 100), ("b.png", 200), ("c.png", 300)], at_most(1000))
+  expect pictures_in(run) == "" and run.exit_code == 0
+  expect rows_of(run, "Unused")
+    == "c.png 300 bytes, b.png 200 bytes, a.png 100 bytes, spare.js 14 bytes"
 }
 
 test "a screen takes one of the named densities, and tags decide for their own" with scenarios {
@@ -427,12 +393,10 @@ test "a screen takes one of the named densities, and tags decide for their own" 
     ("bg.jpg", 300),
     ("bg@2x.jpg", 800),
   ]
-  scenarios.run(main, autostart: false, () => {
-    run = inspected([("index.html", page)], sizes, 1000)
-    expect rows_of(run, "What loads").contains("bg.jpg 300 -, bg@2x.jpg - 800")
-    expect pictures_in(run) == "logo-big.png - 120, logo.png 50 -" and run.exit_code == 1
-    expect rows_of(run, "Largest") == "570 bytes off the load give 2x screens the files for 1x"
-  })
+  run = inspected([("index.html", page)], sizes, at_most(1000))
+  expect rows_of(run, "What loads").contains("bg.jpg 300 -, bg@2x.jpg - 800")
+  expect pictures_in(run) == "logo-big.png - 120, logo.png 50 -" and run.exit_code == 1
+  expect rows_of(run, "Largest") == "570 bytes off the load give 2x screens the files for 1x"
 }
 
 test "named scripts and sheets are followed, and a named page is a link" with scenarios {
@@ -456,31 +420,16 @@ test "named scripts and sheets are followed, and a named page is a link" with sc
     ("end.png", 90),
     ("seal.png", 70),
   ]
-  scenarios.run(main, autostart: false, () => {
-    run = weighed(texts, sizes, "", `"max_bytes": 2000`)
-    expect pictures_in(run) == "end.png 90 90, first.png 60 60, late.png 200 -, sharp.png - 500"
-    expect rows_of(run, "What loads").ends_with("Total bytes 699 999, Requests 7 7")
-    expect rows_of(run, "Unused") == "" and run.exit_code == 3
-  })
+  run = inspected(texts, sizes, at_most(2000), listing(""))
+  expect pictures_in(run) == "end.png 90 90, first.png 60 60, late.png 200 -, sharp.png - 500"
+  expect rows_of(run, "What loads").ends_with("Total bytes 699 999, Requests 7 7")
+  expect rows_of(run, "Unused") == "" and run.exit_code == 3
 }
 
 test "a mistake in the free hosts exits with 2, and its place is named" with scenarios {
-  with_banner("<p>Sale</p>", () => {
-    fields = `1000, "free_hosts": ["https://libs.example"]`
-    write_file("limits.json", one_placement.replace("MAX", fields))
-    expect error_from("ad --limits limits.json").contains("free_hosts[0]")
-  })
-}
-
-// Inspects a banner for placements that are called 0, 1 and so on, and have these fields.
-fn placed(page: Str, sizes: [(Str, Size)], entries: Str, fields: [Text]) -> CommandResult {
-  start = `{"publisher": "Daily", "width": 300, "height": 250, "name": `
-  placements = List.filled_by(fields.size, at => "{start}\"{at}\", {fields[at]}}")
-  write_file("limits.json", `{"placements": [` + placements.join(",") + "]}")
-  write_file("weights.json", `{"addresses": [` + entries + "]}")
-  write_file("ad/index.html", page)
-  for (path, size) in sizes { write_file("ad/{path}", path.repeat(size).first_bytes(size)) }
-  run_command("ad --limits limits.json --weights weights.json")
+  limits = sidebar(`"max_bytes": 1000, "free_hosts": ["https://libs.example"]`)
+  expect error_from(inspected([("index.html", "<p>Sale</p>")], [], limits))
+    .contains("free_hosts[0]")
 }
 
 fn bytes_column(run: CommandResult) -> Text {
@@ -499,12 +448,15 @@ test "a free library is left out for its placement alone" with scenarios {
     allows_libs + `"densities": [1], "max_bytes": 1000`,
     allows_libs + `"densities": [1], "max_bytes": 70500, "free_hosts": []`,
   ]
-  scenarios.run(main, autostart: false, () => {
-    run = placed("{tween}<img src=a.png>".pad_end(100), [("a.png", 400)], tween_entry, fields)
-    expect bytes_column(run) == "500 70,500 70,500" and run.exit_code == 3
-    expect rows_of(run, "Why") == "Daily 1 69,500 bytes too heavy at 1x"
-    expect rows_of(run, "What loads").ends_with("Total bytes 70,500, Requests 3")
-  })
+  run = inspected(
+    [("index.html", "{tween}<img src=a.png>".pad_end(100))],
+    [("a.png", 400)],
+    numbered(fields),
+    listing(tween_entry),
+  )
+  expect bytes_column(run) == "500 70,500 70,500" and run.exit_code == 3
+  expect rows_of(run, "Why") == "Daily 1 69,500 bytes too heavy at 1x"
+  expect rows_of(run, "What loads").ends_with("Total bytes 70,500, Requests 3")
 }
 
 test "each screen is too heavy by what counts on it" with scenarios {
@@ -512,11 +464,14 @@ test "each screen is too heavy by what counts on it" with scenarios {
   fields = ["600", "599"].map(
     limit => allows_libs + frees_libs + `"densities": [1, 2], "max_bytes": ` + limit
   )
-  scenarios.run(main, autostart: false, () => {
-    run = placed(page, [("a.png", 200), ("a@2x.png", 500)], tween_entry, fields)
-    expect bytes_column(run) == "600 600" and run.exit_code == 3
-    expect rows_of(run, "Why") == "Daily 1 1 byte too heavy at 2x"
-  })
+  run = inspected(
+    [("index.html", page)],
+    [("a.png", 200), ("a@2x.png", 500)],
+    numbered(fields),
+    listing(tween_entry),
+  )
+  expect bytes_column(run) == "600 600" and run.exit_code == 3
+  expect rows_of(run, "Why") == "Daily 1 1 byte too heavy at 2x"
 }
 
 fn freeing(lists: [Str], max_bytes: Int) -> List<Text> {
@@ -533,11 +488,9 @@ test "a free host is a whole name, or all that's below one" with scenarios {
     {"address": "https://mycdn.example/c.png", "bytes": 4000}
     `
   fields = freeing([`"*.cdn.example"`, `"cdn.example"`, `"*.example", "cdn.example"`], 6000)
-  scenarios.run(main, autostart: false, () => {
-    run = placed(page.pad_end(150), [], entries, fields)
-    expect bytes_column(run) == "5,150 6,150 150" and run.exit_code == 3
-    expect rows_of(run, "Why") == "Daily 1 150 bytes too heavy at 1x"
-  })
+  run = inspected([("index.html", page.pad_end(150))], [], numbered(fields), listing(entries))
+  expect bytes_column(run) == "5,150 6,150 150" and run.exit_code == 3
+  expect rows_of(run, "Why") == "Daily 1 150 bytes too heavy at 1x"
 }
 
 test "an address goes by its own host, however it's reached" with scenarios {
@@ -549,11 +502,14 @@ test "an address goes by its own host, however it's reached" with scenarios {
     {"address": "https://files.example/inter.woff2", "bytes": 21000},
     `
   fields = freeing([`"fonts.example", "libs.example"`, `"files.example", "libs.example"`], 20_000)
-  scenarios.run(main, autostart: false, () => {
-    run = placed(page.pad_end(150), [], fonts + tween_entry, fields)
-    expect bytes_column(run) == "21,150 1,050" and run.exit_code == 3
-    expect rows_of(run, "Why") == "Daily 0 1,150 bytes too heavy at 1x"
-  })
+  run = inspected(
+    [("index.html", page.pad_end(150))],
+    [],
+    numbered(fields),
+    listing(fonts + tween_entry),
+  )
+  expect bytes_column(run) == "21,150 1,050" and run.exit_code == 3
+  expect rows_of(run, "Why") == "Daily 0 1,150 bytes too heavy at 1x"
 }
 
 test "a free address is still a request, and its host and its kind are judged" with scenarios {
@@ -563,13 +519,11 @@ test "a free address is still a request, and its host and its kind are judged" w
     start + `"max_bytes": 1000`,
     start + allows_libs + `"max_bytes": 1000, "forbids": ["script"]`,
   ]
-  scenarios.run(main, autostart: false, () => {
-    run = placed(tween.pad_end(60), [], tween_entry, fields)
-    expect bytes_column(run) == "60 60 60" and run.exit_code == 1
-    expect rows_of(run, "Why")
-      == "Daily 0 1 request too many at 1x, Daily 1 libs.example isn't an allowed host, "
-        + "Daily 2 it doesn't accept scripts"
-  })
+  run = inspected([("index.html", tween.pad_end(60))], [], numbered(fields), listing(tween_entry))
+  expect bytes_column(run) == "60 60 60" and run.exit_code == 1
+  expect rows_of(run, "Why")
+    == "Daily 0 1 request too many at 1x, Daily 1 libs.example isn't an allowed host, "
+      + "Daily 2 it doesn't accept scripts"
 }
 
 test "the tables and the savings keep a free address's weight" with scenarios {
@@ -580,24 +534,25 @@ test "the tables and the savings keep a free address's weight" with scenarios {
     {"address": "https://cdn.example/bg@2x.jpg", "bytes": 55000}
     `
   fields = `"max_bytes": 130, "allowed_hosts": ["cdn.example"], "free_hosts": ["cdn.example"]`
-  scenarios.run(main, autostart: false, () => {
-    run = weighed([("index.html", page.pad_end(130))], [], entries, fields)
-    expect rows_of(run, "Placements").ends_with("130 130 3 - partly checked") and run.exit_code == 3
-    expect rows_of(run, "What loads").ends_with("Total bytes 20,130 55,130, Requests 3 3")
-    expect rows_of(run, "Largest") == "35,000 bytes off the load give 2x screens the files for 1x"
-  })
+  run = inspected([("index.html", page.pad_end(130))], [], sidebar(fields), listing(entries))
+  expect rows_of(run, "Placements").ends_with("130 130 3 - partly checked") and run.exit_code == 3
+  expect rows_of(run, "What loads").ends_with("Total bytes 20,130 55,130, Requests 3 3")
+  expect rows_of(run, "Largest") == "35,000 bytes off the load give 2x screens the files for 1x"
 }
 
 test "a picture counts even if the table shows a heavier, free alternative" with scenarios {
   page = `<picture><source media="(prefers-color-scheme: dark)" srcset="//cdn.example/dark.png">`
     + `<img src="light.png"></picture>`
   entry = `{"address": "https://cdn.example/dark.png", "bytes": 9000}`
-  scenarios.run(main, autostart: false, () => {
-    run = placed(page.pad_end(150), [("light.png", 500)], entry, freeing([`"cdn.example"`], 600))
-    expect bytes_column(run) == "650" and run.exit_code == 1
-    expect rows_of(run, "Why") == "Daily 0 50 bytes too heavy at 1x"
-    expect pictures_in(run) == "https://cdn.example/dark.png 9,000"
-  })
+  run = inspected(
+    [("index.html", page.pad_end(150))],
+    [("light.png", 500)],
+    numbered(freeing([`"cdn.example"`], 600)),
+    listing(entry),
+  )
+  expect bytes_column(run) == "650" and run.exit_code == 1
+  expect rows_of(run, "Why") == "Daily 0 50 bytes too heavy at 1x"
+  expect pictures_in(run) == "https://cdn.example/dark.png 9,000"
 }
 
 test "a stylesheet and a script are read in their page's encoding" with scenarios {
@@ -610,13 +565,11 @@ test "a stylesheet and a script are read in their page's encoding" with scenario
     ("b.css", `div::before{content:"$"} div{background:url(c.png)}`),
     ("a.js", `say("$"); show("d.png");`),
   ]
-  scenarios.run(main, autostart: false, () => {
-    saved = texts.map(((path, text)) => (path, text.replace("$", letter)))
-    sizes: List<(Str, Size)> = [("b.png", 400), ("c.png", 300), ("d.png", 200)]
-    run = inspected(saved.map(((path, text)) => (path, text[..])), sizes, 1000)
-    expect pictures_in(run) == "b.png 400 400, c.png 300 300, d.png 200 200" and run.exit_code == 1
-    expect rows_of(run, "Unused") == ""
-  })
+  saved = texts.map(((path, text)) => (path, text.replace("$", letter)))
+  sizes: List<(Str, Size)> = [("b.png", 400), ("c.png", 300), ("d.png", 200)]
+  run = inspected(saved.map(((path, text)) => (path, text[..])), sizes, at_most(1000))
+  expect pictures_in(run) == "b.png 400 400, c.png 300 300, d.png 200 200" and run.exit_code == 1
+  expect rows_of(run, "Unused") == ""
 }
 
 test "a source takes its lazy picture's auto, and a size for a medium is skipped" with scenarios {
@@ -626,10 +579,8 @@ test "a source takes its lazy picture's auto, and a size for a medium is skipped
     <img srcset="c.png 300w, d.png 900w" sizes="screen and (max-width:400px) 100px, 300px">
     `
   sizes: List<(Str, Size)> = [("a.png", 100), ("b.png", 500), ("c.png", 60), ("d.png", 400)]
-  scenarios.run(main, autostart: false, () => {
-    run = inspected([("index.html", page)], sizes, 1000)
-    expect pictures_in(run) == "b.png 500 500, c.png 60 -, d.png - 400" and run.exit_code == 1
-  })
+  run = inspected([("index.html", page)], sizes, at_most(1000))
+  expect pictures_in(run) == "b.png 500 500, c.png 60 -, d.png - 400" and run.exit_code == 1
 }
 
 test "a page that a form leads to is judged and in use, but isn't charged" with scenarios {
@@ -643,25 +594,25 @@ test "a page that a form leads to is judged and in use, but isn't charged" with 
     ("thanks.html", "<img src=b.png><script>count()</script>"),
     ("more.html", "<img src=c.png>"),
   ]
-  scenarios.run(main, autostart: false, () => {
-    run = inspected(texts, [("b.png", 400), ("c.png", 300), ("old.png", 50)], 300)
-    expect rows_of(run, "Only partly checked") == "thanks.html has a script, which wasn't run"
-    expect rows_of(run, "Unused") == "old.png 50 bytes"
-    expect pictures_in(run) == "" and run.exit_code == 3
-  })
+  run = inspected(texts, [("b.png", 400), ("c.png", 300), ("old.png", 50)], at_most(300))
+  expect rows_of(run, "Only partly checked") == "thanks.html has a script, which wasn't run"
+  expect rows_of(run, "Unused") == "old.png 50 bytes"
+  expect pictures_in(run) == "" and run.exit_code == 3
 }
 
 test "a streamed video leaves a banner partly checked" with scenarios {
   page = `<!doctype html><video autoplay muted src=spot.m3u8></video>`
   playlist = "#EXTM3U\n#EXT-X-TARGETDURATION:6\n#EXTINF:6,\nspot0.ts\n#EXT-X-ENDLIST"
-  scenarios.run(main, autostart: false, () => {
-    run = inspected([("index.html", page), ("spot.m3u8", playlist)], [("spot0.ts", 900)], 500)
-    expect rows_of(run, "Only partly checked")
-      == "index.html plays spot.m3u8, a playlist that wasn't read"
-    expect rows_of(run, "What loads").contains("spot.m3u8 67 67, Total bytes 127 127")
-    expect rows_of(run, "Unused files, if nothing unchecked needs them") == "spot0.ts 900 bytes"
-    expect run.exit_code == 3
-  })
+  run = inspected(
+    [("index.html", page), ("spot.m3u8", playlist)],
+    [("spot0.ts", 900)],
+    at_most(500),
+  )
+  expect rows_of(run, "Only partly checked")
+    == "index.html plays spot.m3u8, a playlist that wasn't read"
+  expect rows_of(run, "What loads").contains("spot.m3u8 66 66, Total bytes 125 125")
+  expect rows_of(run, "Unused files, if nothing unchecked needs them") == "spot0.ts 900 bytes"
+  expect run.exit_code == 3
 }
 
 test "a picture that loads isn't taken to be replaced" with scenarios {
@@ -672,11 +623,9 @@ test "a picture that loads isn't taken to be replaced" with scenarios {
       + ` .x{background:revert-layer}</style>`,
   )
   page = "<!doctype html>{styles}<div class=x id=i></div>"
-  scenarios.run(main, autostart: false, () => {
-    texts: List<(Str, Str)> = [("index.html", page), ("s.css", `#i{background:none}`)]
-    run = inspected(texts, [("a.png", 100), ("b.png", 500)], 400)
-    expect pictures_in(run) == "b.png 500 500" and run.exit_code == 1
-  })
+  texts: List<(Str, Str)> = [("index.html", page), ("s.css", `#i{background:none}`)]
+  run = inspected(texts, [("a.png", 100), ("b.png", 500)], at_most(400))
+  expect pictures_in(run) == "b.png 500 500" and run.exit_code == 1
 }
 
 test "a picture that can never win isn't charged" with scenarios {
@@ -696,10 +645,8 @@ test "a picture that can never win isn't charged" with scenarios {
     ("t.css", Text(`.a{background:url(c.png)} .a{background:url(d.png)}`)),
   ]
   sizes: List<(Str, Size)> = [("a.png", 500), ("b.png", 100), ("c.png", 400), ("d.png", 60)]
-  scenarios.run(main, autostart: false, () => {
-    run = inspected(texts.map(((path, text)) => (path[..], text[..])), sizes, 800)
-    expect pictures_in(run) == "b.png 100 100, d.png 60 60" and run.exit_code == 0
-  })
+  run = inspected(texts.map(((path, text)) => (path[..], text[..])), sizes, at_most(800))
+  expect pictures_in(run) == "b.png 100 100, d.png 60 60" and run.exit_code == 0
 }
 
 test "a variable's picture is charged where it's used" with scenarios {
@@ -721,10 +668,8 @@ test "a variable's picture is charged where it's used" with scenarios {
     ("f.png", 30),
     ("g.png", 40),
   ]
-  scenarios.run(main, autostart: false, () => {
-    run = inspected([("index.html", page)], sizes, 1000)
-    expect pictures_in(run)
-      == "a.png 100 -, b.png - 250, c.png 80 -, d.png - 200, f.png 30 30, g.png 40 40"
-    expect rows_of(run, "Unused") == "" and run.exit_code == 0
-  })
+  run = inspected([("index.html", page)], sizes, at_most(1000))
+  expect pictures_in(run)
+    == "a.png 100 -, b.png - 250, c.png 80 -, d.png - 200, f.png 30 30, g.png 40 40"
+  expect rows_of(run, "Unused") == "" and run.exit_code == 0
 }
