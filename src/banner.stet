@@ -8,8 +8,9 @@ import ./names
 import ./offer { all_targets }
 import ./page { Page, Reference }
 import ./screen { Dimensions }
-import ./stylesheet { Effect, Import, Rule, Use }
-import ./variables
+import ./stylesheet { Import, Rule }
+import ./variable_folders
+import ./variable_pruning
 import ./weights { Weights }
 
 // The size in bytes of each regular file in the folder.
@@ -72,11 +73,14 @@ pub fn read<E>(
   banner.doubt_lent_encodings(read_file)
 
   // What a variable refers to isn't known until all its uses have been read.
-  variables.resolve_where_used(edit banner)
-  variables.drop_those_without_pictures(edit banner)
+  variable_folders.resolve_where_used(edit banner)
+  variable_pruning.drop_those_without_pictures(edit banner)
   banner.leave_pictures_to_pages()
   for document in found { banner.mentions.extend(banner.mentions_in(document)) }
-  banner.mention_moved_variables()
+  for source in variable_folders.files_with_guesses(banner) {
+    banner.mentions.add(Mention { source, kind: :picture, target: :unknown })
+  }
+
   banner.mention_loads()
   banner
 }
@@ -205,13 +209,16 @@ pub fn Banner.imports_in(self, rules: [Rule]) -> List<SheetId> {
   rules.filter_map(rule => if rule is :imports(sheet) { @sheet_for(sheet) } else { none })
 }
 
+// Returns the sheets that these rules import, directly or in turn.
+pub fn Banner.sheets_behind(self, cascades: [[Rule]]) -> Set<SheetId> {
+  linked = cascades.flat_map(rules => @imports_in(rules))
+  graph.reachable(linked, outer => @imports_in(@sheets[outer]))
+}
+
 // Returns a page's rules and those of their sheets, each with the file that they're in.
 pub fn Banner.styles_of(self, path: FilePath, cascades: [[Rule]]) -> List<(FilePath, [Rule])> {
-  linked = cascades.flat_map(rules => @imports_in(rules))
   var styles = cascades.map(rules => (path, rules))
-  for sheet in graph.reachable(linked, outer => @imports_in(@sheets[outer])) {
-    styles.push((sheet.path, @sheets[sheet][..]))
-  }
+  for sheet in @sheets_behind(cascades) { styles.push((sheet.path, @sheets[sheet][..])) }
 
   styles
 }
@@ -277,28 +284,6 @@ fn mention_rules(source: FilePath, rules: [Rule], edit mentions: List<Mention>) 
   }
 }
 
-// It's only a guess where a variable's picture is, unless it's used in the folder that it's set in.
-fn Banner.mention_moved_variables(edit self) {
-  var set_at = Map<Text, Set<Base>>(), uses = Set<(FilePath, Use)>()
-  for (source, rules) in @rules_by_file() {
-    for rule in rules {
-      if rule is :uses(variable) { uses.add((source, variable)) }
-      if rule is :declares(declaration)
-          and declaration.variable is some(variable)
-          and declaration.targets().any(target => target is not :embedded | :nothing) {
-        set_at.get_or_insert(variable.name, Set()).add(variable.base)
-      }
-    }
-  }
-
-  for (source, variable) in uses {
-    if set_at.get(variable.name) is some(bases)
-        and bases.any(base => variable.effect != :resolved_from(base)) {
-      @mentions.add(Mention { source, kind: :picture, target: :unknown })
-    }
-  }
-}
-
 // No one file refers to these, so they're put down to the first page.
 fn Banner.mention_loads(edit self) {
   addresses: List<Text> = @mentions.filter_map(mention => {
@@ -342,7 +327,7 @@ pub fn Banner.without_an_addition(self) -> List<Banner> {
 
 fn Banner.without_names(self) -> Banner {
   var lesser = self
-  variables.resolve_without_names(edit lesser)
+  variable_folders.resolve_without_names(edit lesser)
   lesser.pages.retain((path, _) => @direct_pages.has(path))
   for _, edit pages in lesser.pages {
     for edit each_page in pages {

@@ -10,7 +10,7 @@ import ./selector { Selector }
 import ./stylesheet { Declaration, Rule }
 import ./substitution { Place }
 import ./tree { Tree }
-import ./variables { Sharing }
+import ./variable_sharing { Sharing }
 
 // A declaration that applies on the screen, or may. The condition includes those of its imports.
 pub data Contender {

@@ -10,7 +10,8 @@ import ./selector { Selector }
 import ./stylesheet { Declaration, Formula }
 import ./substitution { Place, Settings, Values }
 import ./tree { Tree }
-import ./variables { Sharing, Sources }
+import ./variable_sharing { Sharing }
+import ./variables { Sources }
 
 // One value that a declaration may come to, and when it does if the declaration applies.
 pub data Variant { condition: Condition, layers: List<List<Offer>> }

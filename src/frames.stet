@@ -6,7 +6,7 @@ import ./contents
 import ./offer { possible_targets }
 import ./page { Page, Reference }
 import ./screen { Screen }
-import ./variables
+import ./variable_sharing
 
 pub data ShownPage {
   id: PageId,
@@ -73,7 +73,7 @@ spec fn includes(whole: Loaded, part: Loaded) -> Bool {
 }
 
 fn loaded_by_styles(banner: Banner, page: Page, is_fully_checked: Bool, screen: Screen) -> Loaded {
-  spec among = variables.sharing_on(banner, page)
+  spec among = variable_sharing.on_page(banner, page)
 
   // Nothing that the cascade leaves is lost, in the page, a shadow tree or a named sheet.
   claim includes(
@@ -91,7 +91,7 @@ fn loaded_by_styles(banner: Banner, page: Page, is_fully_checked: Bool, screen: 
     )
   }
 
-  sharing = variables.sharing_on(banner, page)
+  sharing = variable_sharing.on_page(banner, page)
   var loaded =
     cascade.loaded_by(banner, page.styles, page.tree, is_fully_checked, sharing.own, screen)
   for rules in page.shadow_styles {

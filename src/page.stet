@@ -49,8 +49,7 @@ pub data Page {
 }
 
 pub fn Page.set_encoding(edit self, take encoding: Encoding) {
-  stylesheet.pass_on(encoding, edit @styles)
-  for edit rules in @shadow_styles { stylesheet.pass_on(encoding, edit rules) }
+  @edit_own_cascades((edit rules) => stylesheet.pass_on(encoding, edit rules))
   @encoding = encoding
 }
 
@@ -64,6 +63,11 @@ pub fn Page.cascades(self) -> List<[Rule]> {
 
 pub fn Page.own_cascades(self) -> List<[Rule]> {
   [@styles[..]] + @shadow_styles.map(rules => rules[..])
+}
+
+pub fn Page.edit_own_cascades(edit self, change: fn(edit List<Rule>)) {
+  change(edit @styles)
+  for edit rules in @shadow_styles { change(edit rules) }
 }
 
 // Returns the page, and then the pages that are written inside its frames' srcdoc attributes.
