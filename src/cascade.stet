@@ -11,6 +11,7 @@ import ./stylesheet { Declaration, Rule }
 import ./substitution { Place }
 import ./tree { Tree }
 import ./variable_sharing { Sharing }
+import ./variables { Flow }
 
 // A declaration that applies on the screen, or may. The condition includes those of its imports.
 pub data Contender {
@@ -105,7 +106,7 @@ fn Applied.loaded(
   }
 
   [by_element, by_selector] = [on_elements, under_selectors].map(contests => {
-    charged = filled.charged(contests.keys(), @with_variables, matches, sharing)
+    charged = filled.charged(contests.keys(), @with_variables, @flow, matches, sharing)
     @sheets.map(sheet => List.filled(1, Offer.only(sheet)))
       + charged.flat_map(contest => layers_of(contest.map(at => filled.contenders[at]), screen))
   }) else panic("there are two accounts")
@@ -230,11 +231,12 @@ data Applied {
   sheets: List<Target>,
   contenders: List<Contender>,
   with_variables: List<read Declaration>,  // those that set or use one, on any screen
+  flow: Flow,
   may_roll_back: Bool,
 }
 
 fn follow_imports(banner: Banner, styles: [Rule], screen: Screen) -> Applied {
-  var sheets = List<Target>(), contenders = List<Contender>(), may_roll_back = false
+  var sheets = List<Target>(), contenders = List<Contender>(), may_roll_back = false, flow = Flow()
   var opened = Map<(SheetId, Bool), List<Condition>>(), with_variables = List<read Declaration>()
 
   // Rules come off this stack last first, which is their order of strength.
@@ -267,11 +269,11 @@ fn follow_imports(banner: Banner, styles: [Rule], screen: Screen) -> Applied {
         if declaration.has_variables() { with_variables.push(declaration) }
       }
       :rolls_back => may_roll_back = true
-      :uses(_) => {}
+      :uses(used) => flow.add(used)
     }
   }
 
-  Applied { sheets, contenders, with_variables, may_roll_back }
+  Applied { sheets, contenders, with_variables, flow, may_roll_back }
 }
 
 // Imports can multiply the ways to a sheet, and the terms of each. Past this many of either, one

@@ -11,7 +11,7 @@ import ./stylesheet { Declaration, Formula }
 import ./substitution { Place, Settings, Values }
 import ./tree { Tree }
 import ./variable_sharing { Sharing }
-import ./variables { Sources }
+import ./variables { Flow }
 
 // One value that a declaration may come to, and when it does if the declaration applies.
 pub data Variant { condition: Condition, layers: List<List<Offer>> }
@@ -175,9 +175,10 @@ fn groups_for(
     return Map.of_pairs([(try variants_on(none, user, formula, targets, edit values), places)])
   }
 
+  names = formula.names()
   var by_sources = Map<List<Place>, List<Place>>(), groups = Groups()
   for place in places {
-    by_sources.get_or_insert(try values.sources_of(formula.names, place), []).push(place)
+    by_sources.get_or_insert(try values.sources_of(names, place), []).push(place)
   }
 
   for _, alike in by_sources {
@@ -203,7 +204,10 @@ fn variants_on(
   var variants = List<Variant>()
   for at in condition.may_come_first(conditions) {
     // A script may yet set the variable that's missing, and so show the value's other pictures.
-    if outcomes[at].nodes is none and (formula.names.size > 1 or not own.is_empty()) { return none }
+    if outcomes[at].nodes is none and (formula.names().size > 1 or not own.is_empty()) {
+      return none
+    }
+
     value = css_syntax.without_spaces(outcomes[at].nodes else continue)
     layers = stylesheet.read_pictures(
       user.declaration.property,
@@ -226,6 +230,7 @@ pub fn Filled.charged(
   self,
   contests: List<Contest>,
   everywhere: [read Declaration],
+  flow: Flow,
   matches: Matches,
   sharing: Sharing,
 ) -> List<Contest> {
@@ -239,13 +244,8 @@ pub fn Filled.charged(
     }
   }
 
-  sources = Sources.of(everywhere)
-  needed = sources.behind(unfilled)
-  in_use = if matches.is_fully_checked {
-    Set()
-  } else {
-    in_use_at(everywhere, sources, matches.tree)
-  }
+  needed = flow.upstream_of(unfilled)
+  in_use = if matches.is_fully_checked { Set() } else { in_use_at(everywhere, flow, matches.tree) }
 
   contests.filter(contest => contest.any(at => {
     declaration = @contenders[at].declaration
@@ -260,20 +260,16 @@ pub fn Filled.charged(
 }
 
 // Returns each variable with the elements at which a value for it has a user, on some screen.
-fn in_use_at(
-  everywhere: [read Declaration],
-  sources: Sources,
-  tree: read Tree?,
-) -> Set<(Text, Size)> {
+fn in_use_at(everywhere: [read Declaration], flow: Flow, tree: read Tree?) -> Set<(Text, Size)> {
   var users = Map<Text, Set<Size>>(), found = Set<(Text, Size)>()
   for each in everywhere {
     (none, some(formula)) = (each.variable, each.formula) else continue
     elements = [Size(0)] + elements_for(each, tree)
-    for name in formula.names { users.get_or_insert(name, Set()).extend(elements) }
+    for name in formula.names() { users.get_or_insert(name, Set()).extend(elements) }
   }
 
   for used, elements in users {
-    for name in sources.behind([used]) {
+    for name in flow.upstream_of([used]) {
       for element in elements {
         var next: Size? = element
         while next is some(at) and found.add((name, at)) { next = tree?.elements[at].parent }

@@ -34,12 +34,14 @@ pub data Declaration {
 
 // A value with var() in it. Unless a browser may drop it, it applies under this condition, and not
 // only under its declaration's, which doubts any value that can't be verified as it's written.
-pub data Formula { value: List<Node>, names: List<Text>, base: Base, condition: Condition? }
+pub data Formula { value: List<Node>, base: Base, condition: Condition? }
+
+pub fn Formula.names(self) -> List<Text> { variables_in(@value) }
 
 pub fn Declaration.has_variables(self) -> Bool { @variable is not none or @formula is not none }
 
-pub fn Declaration.names_used(self) -> [Text] {
-  if @formula is some(formula) { formula.names } else { [] }
+pub fn Declaration.names_used(self) -> List<Text> {
+  if @formula is some(formula) { formula.names() } else { [] }
 }
 
 pub fn Declaration.targets(self) -> List<Target> { @layers.flat_map(offer.all_targets) }
@@ -56,6 +58,7 @@ pub fn is_none(value: [Node]) -> Bool { value is [only] and only.is_keyword("non
 pub data Variable { name: Text, base: Base, value: List<Node> }
 
 // A var() either has its addresses resolved where it stands, or passes them on to another variable.
+// Every var() has one, even in a statement that can't be read as a declaration.
 pub data Use { name: Text, effect: Effect }
 pub type Effect = resolved_from(Base) | passed_to(Text)
 
@@ -337,7 +340,6 @@ fn read_declaration(nodes: [Node], context: Context) -> Rule? {
     } else {
       Formula {
         value,
-        names: used,
         base: context.base,
         condition: if is_sound { context.condition } else { none },
       }

@@ -3,7 +3,8 @@
 import ./address { Base, FilePath, Target }
 import ./banner { Banner, Files }
 import ./offer { Offer }
-import ./stylesheet { Effect, Rule, Use, Variable }
+import ./stylesheet { Rule, Use, Variable }
+import ./variables { Flow }
 
 // The file that sets a variable, and its name.
 type VariableId = (FilePath, Text)
@@ -52,11 +53,14 @@ fn users_in(banner: Banner) -> Map<VariableId, Users> {
 }
 
 fn add_users(styles: [(FilePath, [Rule])], edit users: Map<VariableId, Set<Base>>) {
-  var effects = Map<Text, Set<Effect>>(), set_in = Set<VariableId>()
+  var flow = Flow(), used_from = Map<Text, Set<Base>>(), set_in = Set<VariableId>()
   for (path, rules) in styles {
     for rule in rules {
-      if rule is :uses(variable) {
-        effects.get_or_insert(variable.name, Set()).add(variable.effect)
+      if rule is :uses(used) {
+        flow.add(used)
+        if used.effect is :resolved_from(base) {
+          used_from.get_or_insert(used.name, Set()).add(base)
+        }
       }
 
       if rule is :declares(declaration) and declaration.variable is some(variable) {
@@ -67,18 +71,8 @@ fn add_users(styles: [(FilePath, [Rule])], edit users: Map<VariableId, Set<Base>
 
   for (path, name) in set_in {
     edit bases = users.get_or_insert((path, name), Set())
-    var holders = Set.of([name]), done = 0
-    while done < holders.size {
-      if effects.get(holders.key_at(done)) is some(found) {
-        for effect in found {
-          match effect {
-            :resolved_from(base) => bases.add(base)
-            :passed_to(other) => holders.add(other)
-          }
-        }
-      }
-
-      done += 1
+    for holder in flow.downstream_of([name]) {
+      if used_from.get(holder) is some(found) { bases.add_all(found) }
     }
   }
 }

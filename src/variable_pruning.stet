@@ -1,10 +1,9 @@
 // Drops the CSS variables that have nothing to do with pictures. Most hold colors and lengths, and
 // needn't be worked out for each screen.
-import graph
 import ./banner { Banner }
 import ./css_value
 import ./stylesheet { Declaration, Rule }
-import ./variables { Sources }
+import ./variables { Flow }
 
 pub fn drop_those_without_pictures(edit banner: Banner) {
   kept = picture_variables(banner)
@@ -21,41 +20,51 @@ pub fn drop_those_without_pictures(edit banner: Banner) {
 data PictureVariables { pictures: Set<Text>, blanks: Set<Text>, involved: Set<Text> = Set() }
 
 fn picture_variables(banner: Banner) -> PictureVariables {
-  declarations = variables.declarations_in(banner.rules_by_file().map(((_, rules)) => rules))
-  var passed_to = Map<Text, List<Text>>(), pictures = List<Text>(), blanks = List<Text>()
+  styles = banner.rules_by_file().map(((_, rules)) => rules)
+  (declarations, flow) = (variables.declarations_in(styles), Flow.of(styles))
+  var pictures = List<Text>(), blanks = List<Text>()
   for each in declarations {
     variable = each.variable else continue
     if not each.layers.is_empty() { pictures.push(variable.name) }
     if stylesheet.has_keyword(variable.value, "none") { blanks.push(variable.name) }
-    for name in each.names_used() { passed_to.get_or_insert(name, []).push(variable.name) }
   }
 
   found = PictureVariables {
-    pictures: graph.reachable(pictures, name => copy passed_to.get(name) else []),
-    blanks: graph.reachable(blanks, name => copy passed_to.get(name) else []),
+    pictures: flow.downstream_of(pictures),
+    blanks: flow.downstream_of(blanks),
   }
 
-  used = declarations.filter(each => found.affect(each)).flat_map(each => each.names_used())
-  PictureVariables { ..found, involved: Sources.of(declarations).behind(pictures + used) }
+  used = declarations.flat_map(each => if found.affect(each) { each.names_used() } else { [] })
+  PictureVariables { ..found, involved: flow.upstream_of(pictures + used) }
 }
 
 // Whether a declaration that uses variables may show a picture, or replace one.
 fn PictureVariables.affect(self, user: Declaration) -> Bool {
   formula = user.formula else return false
+  names = formula.names()
   may_be_blank =
-    stylesheet.has_keyword(formula.value, "none") or formula.names.any(name => @blanks.has(name))
+    stylesheet.has_keyword(formula.value, "none") or names.any(name => @blanks.has(name))
   not user.layers.is_empty()
     or user.reverts_layer
-    or formula.names.any(name => @pictures.has(name))
+    or names.any(name => @pictures.has(name))
     or (may_be_blank
       and user.variable is none
       and css_value.is_surely_valid(user.property, [:word("none")]))
 }
 
+fn PictureVariables.need(self, rule: Rule) -> Bool {
+  match rule {
+    :declares(declaration) => if declaration.variable is some(variable) {
+      @involved.has(variable.name)
+    } else {
+      declaration.formula is none or @affect(declaration)
+    }
+    :uses(used) =>
+      @pictures.has(used.name) or (used.effect is :passed_to(output) and @involved.has(output))
+    :imports(_) | :rolls_back => true
+  }
+}
+
 fn drop_others(edit rules: List<Rule>, kept: PictureVariables) {
-  rules.retain(rule => {
-    :declares(declaration) = rule else return true
-    if declaration.variable is some(variable) { return kept.involved.has(variable.name) }
-    declaration.formula is none or kept.affect(declaration)
-  })
+  rules.retain(rule => kept.need(rule))
 }

@@ -6,25 +6,38 @@
 // which of them other styles may set or use, and filling.stet puts their values where they're used,
 // as substitution.stet works them out.
 import graph
-import ./stylesheet { Declaration, Rule }
+import ./stylesheet { Declaration, Rule, Use }
 
-// The variables that each one's values use.
-pub type Sources { by_name: Map<Text, List<Text>> }
+// In `--b: var(--a)`, --a is an input of --b, and --b is an output of --a.
+pub type Flow { inputs: Map<Text, List<Text>>, outputs: Map<Text, List<Text>> }
 
-pub fn Sources.of(declarations: [read Declaration]) -> Sources {
-  var by_name = Map<Text, List<Text>>()
-  for each in declarations {
-    if each.variable is some(variable) {
-      by_name.get_or_insert(variable.name, []).extend(each.names_used())
+pub fn Flow.new() -> Flow { Flow { inputs: Map(), outputs: Map() } }
+
+pub fn Flow.of(styles: [[Rule]]) -> Flow {
+  var flow = Flow()
+  for rules in styles {
+    for rule in rules {
+      if rule is :uses(used) { flow.add(used) }
     }
   }
 
-  Sources { by_name }
+  flow
+}
+
+pub fn Flow.add(edit self, used: Use) {
+  :passed_to(output) = used.effect else return
+  @inputs.get_or_insert(output, []).push(used.name)
+  @outputs.get_or_insert(used.name, []).push(output)
 }
 
 // Returns these variables, and all those that their values may come from.
-pub fn Sources.behind(self, names: [Text]) -> Set<Text> {
-  graph.reachable(names, name => copy @by_name.get(name) else [])
+pub fn Flow.upstream_of(self, names: [Text]) -> Set<Text> {
+  graph.reachable(names, name => copy @inputs.get(name) else [])
+}
+
+// Returns these variables, and all those that they may be passed on to, nearest first.
+pub fn Flow.downstream_of(self, names: [Text]) -> Set<Text> {
+  graph.reachable(names, name => copy @outputs.get(name) else [])
 }
 
 // Returns the declarations that set or use a variable.
