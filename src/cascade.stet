@@ -317,8 +317,8 @@ table rank(is_important: Bool, is_layered: Bool) -> Int {
 fn layers_of(winners: [Contender], screen: Screen) -> List<List<Offer>> {
   // The worst case for one declaration's variants is that it applies. Without its own condition,
   // they share one choice with the variable's other users.
-  sources = winners.map(each => if each.filling is :variant(source, _) { source } else { none })
-  is_alone = Set.of(sources).size == 1
+  declarations = winners.map(each => if each.filling is :variant(at, _) { at } else { none })
+  is_alone = Set.of(declarations).size == 1
   count = winners.map(winner => winner.layers().size).max() else 0
   List.filled_by(count, at => winners.flat_map(winner => {
     when = if is_alone and winner.filling is :variant(_, variant) {

@@ -18,8 +18,8 @@ pub data Variant { condition: Condition, layers: List<List<Offer>> }
 
 pub type Filling =
   | as_written
-  | by_element                      // it stands for other variants on different elements
-  | variant(source: Size, Variant)  // the variants of one declaration have the same source
+  | by_element                           // it stands for other variants on different elements
+  | variant(declared_at: Size, Variant)  // with its declaration's position among the contenders
 
 pub type Filled {
   pub readonly contenders: List<Contender> = [],
@@ -41,16 +41,16 @@ pub fn fill_in(
     if each.declaration.variable is none { [] } else { each.declaration.targets() }
   }))
 
-  for source, contender in contenders {
+  for declared_at, contender in contenders {
     if not contender.declaration.competes() { continue }
     told = if sharing.is_open { none } else { groups_for(contender, matches, targets, edit values) }
     match take told {
       none => filled.contenders.push(contender)
       some(groups) if groups.size == 1 =>
-        filled.contenders.append(contenders_for(contender, source, groups.key_at(0), screen))
+        filled.contenders.append(contenders_for(contender, declared_at, groups.key_at(0), screen))
       some(groups) => {
         // It mustn't replace anything by itself, since some of its variants may not.
-        waiting.push((filled.contenders.size, source, groups))
+        waiting.push((filled.contenders.size, declared_at, groups))
         when = contender.condition.along_with(condition.unknown, screen)
         filled.contenders.push(Contender { ..contender, condition: when, filling: :by_element })
       }
@@ -58,10 +58,12 @@ pub fn fill_in(
   }
 
   filled.listed = filled.contenders.size
-  for (at, source, groups) in waiting {
+  for (at, declared_at, groups) in waiting {
     for variants, places in groups {
       first = filled.contenders.size
-      filled.contenders.append(contenders_for(contenders[source], source, variants, screen))
+      filled.contenders.append(
+        contenders_for(contenders[declared_at], declared_at, variants, screen)
+      )
       contest = List.filled_by(filled.contenders.size - first, offset => Size(first + offset))
       for place in places { filled.on_element[(at, place)] = contest }
     }
@@ -79,7 +81,7 @@ pub fn Filled.contest_on(self, contest: Contest, place: Place) -> Contest {
 
 fn contenders_for(
   user: Contender,
-  source: Size,
+  declared_at: Size,
   variants: [Variant],
   screen: Screen,
 ) -> List<Contender> {
@@ -88,7 +90,7 @@ fn contenders_for(
   variants.map(variant => Contender {
     ..user,
     condition: filled_in_when(user, screen).along_with(variant.condition, screen),
-    filling: :variant(source, variant),
+    filling: :variant(declared_at, variant),
   })
 }
 
@@ -176,12 +178,12 @@ fn groups_for(
   }
 
   names = formula.names()
-  var by_sources = Map<List<Place>, List<Place>>(), groups = Groups()
+  var by_origins = Map<List<Place>, List<Place>>(), groups = Groups()
   for place in places {
-    by_sources.get_or_insert(try values.sources_of(names, place), []).push(place)
+    by_origins.get_or_insert(try values.origins_of(names, place), []).push(place)
   }
 
-  for _, alike in by_sources {
+  for _, alike in by_origins {
     variants = try variants_on(alike[0], user, formula, targets, edit values)
     groups.get_or_insert(variants, []).extend(alike)
   }

@@ -41,22 +41,22 @@ const most_steps = 64
 const most_outcomes = 64
 const most_bytes = 10_000
 
-// Returns the place that each variable's value is inherited from, or none if that can't be told.
-// Without a place, it has to be the same for every element.
-pub fn Values.sources_of(self, names: [Text], place: Place?) -> List<Place>? {
-  var sources = List<Place>()
-  for name in names { sources.push(try @source_of(name, place)) }
-  sources
+// Returns each variable's origin, which is the place that its value is inherited from, or none if
+// that can't be told. Without a place, it has to be the same for every element.
+pub fn Values.origins_of(self, names: [Text], place: Place?) -> List<Place>? {
+  var origins = List<Place>()
+  for name in names { origins.push(try @origin_of(name, place)) }
+  origins
 }
 
-fn Values.source_of(self, name: Str, place: Place?) -> Place? {
+fn Values.origin_of(self, name: Str, place: Place?) -> Place? {
   if @unsure.has(name) { return none }
   settings = @settings.get(name) else return root
   if settings.size == 1 and settings.has(root) { return root }
 
-  var source = try place
-  while not settings.has(source) and @parent_of(source) is some(parent) { source = parent }
-  source
+  var origin = try place
+  while not settings.has(origin) and @parent_of(origin) is some(parent) { origin = parent }
+  origin
 }
 
 fn Values.parent_of(self, place: Place) -> Place? {
@@ -121,22 +121,22 @@ fn Values.only_if(self, when: Condition, outcomes: [Outcome]) -> List<Outcome> {
 }
 
 fn Values.value_of(edit self, name: Str, place: Place?, steps: Int) -> List<Outcome>? {
-  source = try @source_of(name, place)
-  if @known.get((name, source)) is some(outcomes) { return outcomes }
+  origin = try @origin_of(name, place)
+  if @known.get((name, origin)) is some(outcomes) { return outcomes }
   if steps > most_steps { return none }
 
-  @known[(name, source)] = none  // A cycle finds this.
+  @known[(name, origin)] = none  // A cycle finds this.
   var outcomes = List<Outcome>()
-  for (when, value) in copy @settings.get(name)?.get(source) else [] {
-    outcomes.append(@only_if(when, try @value_set_to(value, name, source, steps)))
+  for (when, value) in copy @settings.get(name)?.get(origin) else [] {
+    outcomes.append(@only_if(when, try @value_set_to(value, name, origin, steps)))
   }
 
   if not outcomes.any(each => each.condition == condition.always) {
-    outcomes.append(try @inherited(name, source, steps))
+    outcomes.append(try @inherited(name, origin, steps))
   }
 
   kept = within_limits(outcomes)
-  @known[(name, source)] = kept
+  @known[(name, origin)] = kept
   kept
 }
 
@@ -144,12 +144,12 @@ fn Values.value_set_to(
   edit self,
   value: [Node],
   name: Str,
-  source: Place,
+  origin: Place,
   steps: Int,
 ) -> List<Outcome>? {
   if value is [only] and only.is_keyword("initial") { return [Outcome { nodes: none }] }
   if value is [only] and inheriting.any(keyword => only.is_keyword(keyword)) {
-    return @inherited(name, source, steps)
+    return @inherited(name, origin, steps)
   }
 
   // In a fallback, such a keyword may or may not be for the variable itself.
@@ -157,12 +157,12 @@ fn Values.value_set_to(
     return none
   }
 
-  if stylesheet.rolls_back(value) { none } else { @fill_in(value, source, steps) }
+  if stylesheet.rolls_back(value) { none } else { @fill_in(value, origin, steps) }
 }
 
 const inheriting: List<Str> = ["inherit", "revert", "unset"]
 
-fn Values.inherited(edit self, name: Str, source: Place, steps: Int) -> List<Outcome>? {
-  parent = @parent_of(source) else return [Outcome { nodes: none }]
+fn Values.inherited(edit self, name: Str, origin: Place, steps: Int) -> List<Outcome>? {
+  parent = @parent_of(origin) else return [Outcome { nodes: none }]
   @value_of(name, parent, steps + 1)
 }
