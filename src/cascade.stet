@@ -7,7 +7,7 @@ import ./offer { Offer }
 import ./rollback
 import ./screen { Screen }
 import ./selector { Selector }
-import ./stylesheet { Declaration, Rule }
+import ./stylesheet { Declaration, Rule, Subject }
 import ./substitution { Place }
 import ./tree { Tree }
 import ./variable_sharing { Sharing }
@@ -77,25 +77,22 @@ fn Applied.loaded(
   // the same ones.
   var on_elements = Set<Contest>(), under_selectors = Set<Contest>(), entries = List<Entry>()
   rollbacks = rollback.find_in(contenders, tree)
-  for _, rivals in by_subject(contenders) {
-    winners = possible_winners(rivals.map(rival => rival.0), contenders)
+  for rivalry in rivalries_among(contenders) {
+    Rivalry { property, rivals, winners } = rivalry
     if @may_roll_back {
-      under_selectors.extend(rollbacks.contests_for(rivals, winners, none))
-      on_elements.extend(rollbacks.contests_for(rivals, winners, tree))
+      under_selectors.extend(rollbacks.contests_for(rivalry, none))
+      on_elements.extend(rollbacks.contests_for(rivalry, tree))
       continue
     }
 
     under_selectors.add(winners)
     on_elements.add(winners.filter(at => not is_matched[at]))
-    if rivals.first_where(rival => is_matched[rival.0]) is some((first, position)) {
-      declaration = contenders[first].declaration
+    matched = rivals.filter(rival => is_matched[rival.at])
+    if matched.first() is some(first) {
       entries.push(Entry {
-        selector: declaration.selectors[position],
-        property: declaration.property,
-        rivals: possible_winners(
-          rivals.map(rival => rival.0).filter(at => is_matched[at]),
-          contenders,
-        ),
+        selector: first.subject.selector else panic("its rule is matched"),
+        property,
+        rivals: possible_winners(matched, contenders),
         winners: Set.of(winners),
       })
     }
@@ -114,16 +111,25 @@ fn Applied.loaded(
   Loaded { by_element, by_selector }
 }
 
-// Lists each subject's contenders, and its position among each one's subjects.
-fn by_subject(contenders: [Contender]) -> Map<Text, List<(Size, Size)>> {
-  var rivals = Map<Text, List<(Size, Size)>>()
+// A contender, by its position, under one of its subjects.
+pub data Rival { at: Size, subject: read Subject }
+
+// The contenders that share a property and a subject's spelling, latest first. The winners are
+// those that may win if no other subject is considered.
+pub data Rivalry { property: Str, rivals: List<Rival>, winners: Contest }
+
+fn rivalries_among(contenders: [Contender]) -> List<Rivalry> {
+  var groups = Map<(Str, Str), List<Rival>>()
   for at, contender in contenders {
-    for position, subject in contender.declaration.subjects {
-      rivals.get_or_insert(subject, []).push((at, position))
+    property = contender.declaration.property[..]
+    for subject in contender.declaration.subjects {
+      groups.get_or_insert((subject.spelling[..], property), []).push(Rival { at, subject })
     }
   }
 
-  rivals
+  groups.map(((_, property), rivals) => {
+    Rivalry { property, rivals, winners: possible_winners(rivals, contenders) }
+  })
 }
 
 pub type Matches {
@@ -139,7 +145,8 @@ fn Matches.of(contenders: [Contender], tree: read Tree?, is_fully_checked: Bool)
   var matches = Matches { tree, is_fully_checked, elements: Map() }
   known = tree else return matches
   for contender in contenders {
-    for each in contender.declaration.selectors {
+    for subject in contender.declaration.subjects {
+      each = subject.selector else continue
       if not matches.elements.has(each) { matches.elements[each] = known.matching(each) }
     }
   }
@@ -150,12 +157,13 @@ fn Matches.of(contenders: [Contender], tree: read Tree?, is_fully_checked: Bool)
 // Whether a rule is charged just where it wins. A script may add an element for one that has none.
 pub fn Matches.is_matched(self, declaration: Declaration) -> Bool {
   var has_element = false
-  for each in declaration.selectors {
+  for subject in declaration.subjects {
+    each = subject.selector else return false
     some(some(elements)) = @elements.get(each) else return false
     if not elements.is_empty() { has_element = true }
   }
 
-  has_element or (@is_fully_checked and not declaration.selectors.is_empty())
+  has_element or @is_fully_checked
 }
 
 pub fn Matches.elements_of(self, selector: Selector) -> [Size] {
@@ -301,8 +309,10 @@ fn new_condition(when: Condition, id: SheetId, stronger: [Condition]) -> Conditi
 }
 
 // Takes the declarations for one selector and property, latest first.
-fn possible_winners(rivals: [Size], contenders: [Contender]) -> Contest {
-  without_losers(rivals.sorted_by(rival => contenders[rival].rank()), contenders)
+fn possible_winners(rivals: [Rival], contenders: [Contender]) -> Contest {
+  var ranked = rivals.map(rival => rival.at)
+  ranked.sort_by(at => contenders[at].rank())
+  without_losers(ranked, contenders)
 }
 
 pub fn Contender.rank(self) -> Int { rank(@declaration.is_important, @is_layered) }

@@ -111,7 +111,7 @@ fn values_in(
   var unsure = sharing.unsure, rivals = Map<(Text, Place), List<(cascade.Weakness, Size)>>()
   for at, contender in contenders {
     variable = contender.declaration.variable else continue
-    selectors = contender.declaration.selectors
+    selectors = contender.declaration.selectors()
     is_matched = matches.is_matched(contender.declaration)
     if not is_matched and (selectors.is_empty() or not selectors.all(each => each.is_for_root())) {
       unsure.add(variable.name)
@@ -167,7 +167,7 @@ fn groups_for(
   if user.declaration.variable is not none or formula.condition is none { return none }
 
   places = if matches.is_matched(user.declaration) {
-    user.declaration.selectors.flat_map(each => places_of(each, matches))
+    user.declaration.selectors().flat_map(each => places_of(each, matches))
   } else {
     []
   }
@@ -284,7 +284,7 @@ fn in_use_at(everywhere: [read Declaration], flow: Flow, tree: read Tree?) -> Se
 
 // Returns those that it's known to be for.
 fn elements_for(declaration: Declaration, tree: read Tree?) -> List<Size> {
-  declaration.selectors.flat_map(each => {
+  declaration.selectors().flat_map(each => {
     if each.is_for_root() { [Size(0)] } else { tree?.matching(each) else [] }
   })
 }

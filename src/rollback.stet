@@ -1,7 +1,8 @@
 // Finds the pictures that revert-layer may uncover. Those are in a layer, since a declaration
 // outside any is reverted along with the one that replaces it.
-import ./cascade { Contender, Contest }
+import ./cascade { Contender, Contest, Rivalry }
 import ./condition
+import ./stylesheet { Subject }
 import ./tree { Tree }
 
 pub type Rollbacks { contenders: [Contender], found: List<Rollback> }
@@ -15,7 +16,7 @@ pub fn find_in(contenders: [Contender], tree: read Tree?) -> Rollbacks {
   var found = List<Rollback>()
   for at, contender in contenders {
     if not contender.declaration.reverts_layer { continue }
-    selectors = contender.declaration.selectors
+    selectors = contender.declaration.selectors()
     matched = selectors.filter_map(each => Set.of(try tree?.matching(each)))
     is_known = not selectors.is_empty() and matched.size == selectors.size
     found.push(Rollback { at, elements: if is_known { matched } else { none } })
@@ -27,38 +28,26 @@ pub fn find_in(contenders: [Contender], tree: read Tree?) -> Rollbacks {
 // Which of a subject's elements a declaration may roll back.
 type Reach = nowhere | all_alike | unevenly
 
-// Takes one subject's declarations, each with the subject's position in it, and those that may win
-// if none is rolled back.
-pub fn Rollbacks.contests_for(
-  self,
-  rivals: [(Size, Size)],
-  winners: Contest,
-  tree: read Tree?,
-) -> List<Contest> {
-  layered = rivals.map(rival => rival.0).filter(at => @contenders[at].is_layered)
+pub fn Rollbacks.contests_for(self, rivalry: Rivalry, tree: read Tree?) -> List<Contest> {
+  Rivalry { property, rivals, winners } = rivalry
+  layered = rivals.map(rival => rival.at).filter(at => @contenders[at].is_layered)
   if layered.is_empty() { return [winners] }
-
-  (first, position) = rivals[0]
-  declaration = @contenders[first].declaration
-  selector = declaration.subjects[position].trim_suffix(declaration.property)
 
   // A shorthand's name begins the names of the properties that it sets.
   related = @found.filter(each => {
     reverted = @contenders[each.at].declaration.property
-    reverted == "all" or declaration.property.starts_with(reverted)
+    reverted == "all" or property.starts_with(reverted)
   })
 
-  // Once one of them wins, a weaker one may win in turn.
-  if not related.any(each => @may_win(each.at, selector, winners)) { return [winners] }
+  subject = rivals[0].subject
 
-  elements = if declaration.selectors.get(position) is some(each) {
-    tree?.matching(each)
-  } else {
-    none
-  }
+  // Once one of them wins, a weaker one may win in turn.
+  if not related.any(each => @may_win(each.at, subject, winners)) { return [winners] }
+
+  elements = if subject.selector is some(each) { tree?.matching(each) } else { none }
 
   reaches = related.map(each => {
-    if @has_only(each.at, selector) { Reach.all_alike } else { each.reach(elements) }
+    if @has_only(each.at, subject) { Reach.all_alike } else { each.reach(elements) }
   })
 
   unlayered = winners.filter(at => not @contenders[at].is_layered)
@@ -69,17 +58,16 @@ pub fn Rollbacks.contests_for(
   }
 }
 
-fn Rollbacks.has_only(self, at: Size, selector: Str) -> Bool {
-  declaration = @contenders[at].declaration
-  declaration.subjects == [selector + declaration.property]
+fn Rollbacks.has_only(self, at: Size, subject: Subject) -> Bool {
+  @contenders[at].declaration.subjects is [only] and only.spelling == subject.spelling
 }
 
-fn Rollbacks.may_win(self, at: Size, selector: Str, winners: Contest) -> Bool {
+fn Rollbacks.may_win(self, at: Size, subject: Subject, winners: Contest) -> Bool {
   last = winners[winners.size - 1]
   (rollback, rival) = (@contenders[at], @contenders[last])
   if rival.condition != condition.always { return true }
   if rival.rank() != rollback.rank() { return rollback.rank() < rival.rank() }
-  not rollback.is_layered and (at < last or not @has_only(at, selector))
+  not rollback.is_layered and (at < last or not @has_only(at, subject))
 }
 
 fn Rollback.reach(self, subject: List<Size>?) -> Reach {

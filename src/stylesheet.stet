@@ -18,10 +18,16 @@ pub data Import {
   encoding: Encoding = :unstated,  // for a sheet that declares none
 }
 
+// What a declaration is for, which is usually one of its rule's selectors. Declarations of one
+// property compete if they have a subject with the same spelling.
+pub data Subject {
+  spelling: Text,
+  selector: Selector? = none,  // if all of the rule's selectors can be matched against a page
+}
+
 pub data Declaration {
   kind: Kind,
-  subjects: List<Text>,       // a selector and a property each: declarations that share one compete
-  selectors: List<Selector>,  // one for each subject, or none if the rule can't be matched
+  subjects: List<Subject>,
   property: Text,
   is_important: Bool,
   is_layered: Bool,     // whether it's in an @layer
@@ -37,6 +43,16 @@ pub data Declaration {
 pub data Formula { value: List<Node>, base: Base, condition: Condition? }
 
 pub fn Formula.names(self) -> List<Text> { variables_in(@value) }
+
+// Returns an empty list if its rule can't be matched.
+pub fn Declaration.selectors(self) -> List<read Selector> {
+  var selectors = List<read Selector>()
+  for subject in @subjects {
+    if subject.selector is some(each) { selectors.push(each) }
+  }
+
+  selectors
+}
 
 pub fn Declaration.has_variables(self) -> Bool { @variable is not none or @formula is not none }
 
@@ -74,8 +90,7 @@ type Contents = rules | nested_properties | properties | font_face
 // Where a block is: the selectors or the at-rule that it belongs to, and when it applies.
 data Context {
   base: Base,
-  selectors: List<Text>,
-  matchable: List<Selector> = [],  // the same ones, if they can all be matched against a page
+  subjects: List<Subject>,
   condition: Condition,
   holds: Contents = :rules,
   is_in_keyframes: Bool = false,
@@ -88,7 +103,8 @@ pub fn read_sheet(source: Str, base: Base, when: Condition = condition.always) -
 
   // With a namespace, a selector may mean other elements than it does in another sheet.
   outer = if nodes.has(:at_word("namespace")) { own_selector(nodes, base) } else { "" }
-  read_block(nodes, Context { base, selectors: [outer], condition: when }, takes_imports: true)
+  context = Context { base, subjects: [Subject { spelling: outer }], condition: when }
+  read_block(nodes, context, takes_imports: true)
 }
 
 // Gives the sheets that these rules import the encoding of the file that the rules are in.
@@ -104,8 +120,7 @@ pub fn read_style_attribute(source: Str, base: Base) -> (Text, List<Rule>) {
   name = "[style={own_selector(nodes, base)}]"
   rules = read_block(nodes, Context {
     base,
-    selectors: [name],
-    matchable: [Selector.for_attribute(name)],
+    subjects: [Subject { spelling: name, selector: Selector.for_attribute(name) }],
     condition: condition.always,
     holds: :properties,
   })
@@ -118,7 +133,7 @@ pub fn read_inline(source: Str, base: Base) -> List<Rule> {
   nodes = css_syntax.parse(source)
   read_block(nodes, Context {
     base,
-    selectors: [own_selector(nodes, base)],
+    subjects: [Subject { spelling: own_selector(nodes, base) }],
     condition: condition.always,
     holds: :properties,
   })
@@ -235,16 +250,9 @@ fn acceptance_of(nodes: [Node]) -> Condition {
 
 fn Context.in_style_rule(self, prelude: [Node]) -> Context {
   items = css_syntax.items(prelude)
-  outer = @selectors.join(",")
-  var selectors = items.map(selector.spelling)
-
-  // Splitting nested lists too would multiply them at each level.
-  if not outer.is_empty() { selectors = ["{outer}\{{selectors.join(",")}"] }
-  simple = items.filter_map(selector.read)
   inside = Context {
     ..self,
-    selectors,
-    matchable: if outer.is_empty() and simple.size == items.size { simple } else { [] },
+    subjects: @subjects_for(items),
     holds: if @is_in_keyframes { :properties } else { :nested_properties },
   }
 
@@ -257,6 +265,24 @@ fn Context.in_style_rule(self, prelude: [Node]) -> Context {
   }
 }
 
+// Takes the selectors of a rule that's in this context.
+fn Context.subjects_for(self, items: [[Node]]) -> List<Subject> {
+  outer = @spelling()
+
+  // Splitting nested lists too would multiply them at each level.
+  if not outer.is_empty() {
+    return [Subject { spelling: "{outer}\{{items.map(selector.spelling).join(",")}" }]
+  }
+
+  var subjects =
+    items.map(item => Subject { spelling: selector.spelling(item), selector: selector.read(item) })
+  if subjects.any(each => each.selector is none) {
+    for edit each in subjects { each.selector = none }
+  }
+
+  subjects
+}
+
 fn Context.entered(self, prelude: [Node], block: [Node]) -> Context {
   [:at_word(name), ..] = prelude else return @in_style_rule(prelude)
   match name {
@@ -266,8 +292,7 @@ fn Context.entered(self, prelude: [Node], block: [Node]) -> Context {
     "supports" => @only_if(:question(:browser, css_syntax.spelling(prelude)))
     "font-face" => Context {
       ..self,
-      selectors: [own_selector(block, @base)],
-      matchable: [],
+      subjects: [Subject { spelling: own_selector(block, @base) }],
       holds: :font_face,
     }
     // Without a selector, it's for whichever element the sheet is in.
@@ -283,8 +308,10 @@ fn Context.entered(self, prelude: [Node], block: [Node]) -> Context {
 
 // Declarations in the new context only compete with others that are within the same thing.
 fn Context.within(self, name: Str) -> Context {
-  Context { ..self, selectors: ["{@selectors.join(",")}\{{name}"], matchable: [] }
+  Context { ..self, subjects: [Subject { spelling: "{@spelling()}\{{name}" }] }
 }
+
+fn Context.spelling(self) -> Text { @subjects.map(each => each.spelling[..]).join(",") }
 
 fn Context.only_if(self, inner: Condition) -> Context {
   Context { ..self, condition: :all_of([@condition, inner]) }
@@ -319,11 +346,15 @@ fn read_declaration(nodes: [Node], context: Context) -> Rule? {
     and not (is_important and context.is_in_keyframes)
     and not reverts_layer
     and css_value.has_only_sound_variables(value)
-  is_matchable = name.starts_with("--") or not context.matchable.any(each => each.has_root())
+  is_matchable =
+    name.starts_with("--") or not context.subjects.any(each => each.selector?.has_root() == true)
   :declares(Declaration {
     kind: if context.holds == :font_face { :font } else { :picture },
-    subjects: context.selectors.map(selector => "{selector}\{{name}"),
-    selectors: if is_matchable { context.matchable } else { [] },
+    subjects: if is_matchable {
+      context.subjects
+    } else {
+      context.subjects.map(each => Subject { spelling: each.spelling })
+    },
     property: name,
     is_important,
     is_layered: context.is_layered,

@@ -39,10 +39,12 @@ test outline {
   `@font-face { src: local(A), url(a?#iefix) format("embedded-opentype"), url(b) format(woff2), url(c) }` => "font b yes"
 }
 
-fn subjects(source: Str) -> List<Text> {
+// Lists each subject's spelling, with its declaration's property.
+fn subjects(source: Str) -> List<(Text, Text)> {
   read_sheet(source, :folder([])).flat_map(rule => match rule {
-    :declares(declaration) => declaration.subjects
-    :imports(_) | :uses(_) | :rolls_back => List<Text>()
+    :declares(declaration) =>
+      declaration.subjects.map(each => (each.spelling, declaration.property))
+    :imports(_) | :uses(_) | :rolls_back => List<(Text, Text)>()
   })
 }
 
@@ -78,7 +80,8 @@ test "what's kept of a long block doesn't grow with the square of its length" {
   )
   expect rules.size == 500
   for rule in rules {
-    expect rule is :declares(declaration) and declaration.subjects.join("").size < 100
+    expect rule is :declares(declaration)
+      and declaration.subjects.sum(each => each.spelling.size + declaration.property.size) < 99
   }
 }
 
