@@ -3,6 +3,7 @@ import ./address { Target }
 import ./banner { Banner, SheetId }
 import ./condition { Condition }
 import ./filling { Filled, Filling }
+import ./matching { Matches }
 import ./offer { Offer }
 import ./rollback
 import ./screen { Screen }
@@ -51,64 +52,85 @@ pub fn loaded_by(
   screen: Screen,
 ) -> Loaded {
   applied = follow_imports(banner, styles, screen)
-  var loaded = applied.loaded(tree, is_fully_checked, sharing, screen)
-
-  // Variables were filled in by element, so that account isn't yet as if nothing were matched.
-  if tree is not none and not applied.with_variables.is_empty() {
-    loaded.by_selector = applied.loaded(none, is_fully_checked, sharing, screen).by_selector
+  cascade = Cascade.of(applied, tree, is_fully_checked, sharing, screen)
+  rivalries = rivalries_in(cascade.filled)
+  by_element = cascade.by_element(rivalries, tree)
+  if tree is none or applied.with_variables.is_empty() {
+    return Loaded { by_element, by_selector: cascade.by_selector(rivalries) }
   }
 
-  loaded
+  // Variables were filled in by element, so the other account needs them filled in without a tree.
+  unmatched = Cascade.of(applied, none, is_fully_checked, sharing, screen)
+  Loaded { by_element, by_selector: unmatched.by_selector(rivalries_in(unmatched.filled)) }
 }
 
-fn Applied.loaded(
-  self,
+// The styles that apply on a screen, with their selectors matched and their variables filled in.
+data Cascade {
+  applied: read Applied,
+  matches: Matches,
+  filled: Filled,
+  sharing: read Sharing,
+  screen: Screen,
+}
+
+fn Cascade.of(
+  applied: Applied,
   tree: read Tree?,
   is_fully_checked: Bool,
   sharing: Sharing,
   screen: Screen,
-) -> Loaded {
-  matches = Matches.of(@contenders, if @may_roll_back { none } else { tree }, is_fully_checked)
-  filled = filling.fill_in(@contenders, matches, sharing, screen)
-  contenders = filled.contenders[..filled.listed]
-  is_matched = contenders.map(each => matches.is_matched(each.declaration))
+) -> Cascade {
+  // A rollback may let a weaker selector win after all, so then every rule is counted by selector.
+  against = if applied.may_roll_back { none } else { tree }
+  matches = Matches.of(applied.contenders, against, is_fully_checked)
+  filled = filling.fill_in(applied.contenders, matches, sharing, screen)
+  Cascade { applied, matches, filled, sharing, screen }
+}
 
+fn Cascade.by_element(self, rivalries: [Rivalry], tree: read Tree?) -> List<List<Offer>> {
+  @offers_for(
+    if @applied.may_roll_back {
+      rollback.contests_for(rivalries, @filled.listed(), tree)
+    } else {
+      @contests_by_element(rivalries)
+    }
+  )
+}
+
+fn Cascade.by_selector(self, rivalries: [Rivalry]) -> List<List<Offer>> {
+  @offers_for(
+    if @applied.may_roll_back {
+      rollback.contests_for(rivalries, @filled.listed(), none)
+    } else {
+      rivalries.map(each => each.winners)
+    }
+  )
+}
+
+// Rules that are matched compete on each element, and the others only under their own selectors.
+fn Cascade.contests_by_element(self, rivalries: [Rivalry]) -> List<Contest> {
+  contenders = @filled.listed()
+  is_matched = contenders.map(each => @matches.is_matched(each.declaration))
+  var contests = rivalries.map(each => each.winners.filter(at => not is_matched[at]))
+  entries = rivalries.filter_map(each => each.entry(contenders, is_matched))
+  for _, rivals in entries.group_by(entry => (Text(entry.property), entry.selector.part)) {
+    contests.append(contests_on_elements(rivals, @matches, @filled))
+  }
+
+  contests
+}
+
+fn Cascade.offers_for(self, contests: [Contest]) -> List<List<Offer>> {
   // Selectors that are always listed together have the same winner, and so do elements that match
   // the same ones.
-  var on_elements = Set<Contest>(), under_selectors = Set<Contest>(), entries = List<Entry>()
-  rollbacks = rollback.find_in(contenders, tree)
-  for rivalry in rivalries_among(contenders) {
-    Rivalry { property, rivals, winners } = rivalry
-    if @may_roll_back {
-      under_selectors.extend(rollbacks.contests_for(rivalry, none))
-      on_elements.extend(rollbacks.contests_for(rivalry, tree))
-      continue
-    }
-
-    under_selectors.add(winners)
-    on_elements.add(winners.filter(at => not is_matched[at]))
-    matched = rivals.filter(rival => is_matched[rival.at])
-    if matched.first() is some(first) {
-      entries.push(Entry {
-        selector: first.subject.selector else panic("its rule is matched"),
-        property,
-        rivals: possible_winners(matched, contenders),
-        winners: Set.of(winners),
-      })
-    }
+  distinct = Set.of(contests).into_list()
+  charged = @filled.charged(distinct, @applied.with_variables, @applied.flow, @matches, @sharing)
+  var offers = @applied.sheets.map(sheet => List.filled(1, Offer.only(sheet)))
+  for contest in charged {
+    offers.append(layers_of(contest.map(at => @filled.contenders[at]), @screen))
   }
 
-  for _, rivals in entries.group_by(entry => (Text(entry.property), entry.selector.part)) {
-    on_elements.extend(contests_on_elements(rivals, matches, filled))
-  }
-
-  [by_element, by_selector] = [on_elements, under_selectors].map(contests => {
-    charged = filled.charged(contests.keys(), @with_variables, @flow, matches, sharing)
-    @sheets.map(sheet => List.filled(1, Offer.only(sheet)))
-      + charged.flat_map(contest => layers_of(contest.map(at => filled.contenders[at]), screen))
-  }) else panic("there are two accounts")
-
-  Loaded { by_element, by_selector }
+  offers
 }
 
 // A contender, by its position, under one of its subjects.
@@ -118,7 +140,8 @@ pub data Rival { at: Size, subject: read Subject }
 // those that may win if no other subject is considered.
 pub data Rivalry { property: Str, rivals: List<Rival>, winners: Contest }
 
-fn rivalries_among(contenders: [Contender]) -> List<Rivalry> {
+fn rivalries_in(filled: Filled) -> List<Rivalry> {
+  contenders = filled.listed()
   var groups = Map<(Str, Str), List<Rival>>()
   for at, contender in contenders {
     property = contender.declaration.property[..]
@@ -132,53 +155,23 @@ fn rivalries_among(contenders: [Contender]) -> List<Rivalry> {
   })
 }
 
-pub type Matches {
-  pub readonly tree: read Tree?,
-  pub readonly is_fully_checked: Bool,
-  // those that each selector matches, unless that's uncertain
-  elements: Map<Selector, List<Size>?>,
-}
-
-fn Matches.of(contenders: [Contender], tree: read Tree?, is_fully_checked: Bool) -> Matches {
-  from tree
-
-  var matches = Matches { tree, is_fully_checked, elements: Map() }
-  known = tree else return matches
-  for contender in contenders {
-    for subject in contender.declaration.subjects {
-      each = subject.selector else continue
-      if not matches.elements.has(each) { matches.elements[each] = known.matching(each) }
-    }
-  }
-
-  matches
-}
-
-// Whether a rule is charged just where it wins. A script may add an element for one that has none.
-pub fn Matches.is_matched(self, declaration: Declaration) -> Bool {
-  var has_element = false
-  for subject in declaration.subjects {
-    each = subject.selector else return false
-    some(some(elements)) = @elements.get(each) else return false
-    if not elements.is_empty() { has_element = true }
-  }
-
-  has_element or @is_fully_checked
-}
-
-pub fn Matches.elements_of(self, selector: Selector) -> [Size] {
-  from self
-
-  @elements[selector] else panic("its rule is matched")
-}
-
-pub fn Matches.may_be_copied(self, element: Size) -> Bool {
-  @tree is some(tree) and tree.has_copies and tree.elements[element].can_be_copied
-}
-
 // What one selector may set a property to, on each element that it matches. A rival that isn't
 // among its winners is replaced by a rule that isn't matched, but it still beats other selectors.
 data Entry { selector: read Selector, property: Str, rivals: Contest, winners: Set<Size> }
+
+// Returns none unless one of its rules is matched.
+fn Rivalry.entry(self, contenders: [Contender], is_matched: [Bool]) -> Entry? {
+  from self
+
+  matched = @rivals.filter(rival => is_matched[rival.at])
+  subject = try matched.first()?.subject
+  Entry {
+    selector: subject.selector else panic("its rule is matched"),
+    property: @property,
+    rivals: possible_winners(matched, contenders),
+    winners: Set.of(@winners),
+  }
+}
 
 // Takes the entries for one property.
 fn contests_on_elements(entries: [Entry], matches: Matches, filled: Filled) -> List<Contest> {

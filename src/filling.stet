@@ -1,9 +1,10 @@
 // Puts variables' values in the declarations that use them, so that a picture competes where it's
 // used. Where that can't be done, it's charged where it's set.
 import ./address { Target }
-import ./cascade { Contender, Contest, Matches }
+import ./cascade { Contender, Contest }
 import ./condition { Condition }
 import ./css_syntax
+import ./matching { Matches }
 import ./offer { Offer }
 import ./screen { Screen }
 import ./selector { Selector }
@@ -23,9 +24,12 @@ pub type Filling =
 
 pub type Filled {
   pub readonly contenders: List<Contender> = [],
-  pub readonly listed: Size = 0,  // those past this many are only reached through `on_element`
+  listed_count: Size = 0,
   on_element: Map<(Size, Place), Contest> = Map(),
 }
+
+// Leaves out the variants that are only reached through `contest_on`.
+pub fn Filled.listed(self) -> [Contender] { @contenders[..@listed_count] }
 
 pub fn fill_in(
   contenders: [Contender],
@@ -57,7 +61,7 @@ pub fn fill_in(
     }
   }
 
-  filled.listed = filled.contenders.size
+  filled.listed_count = filled.contenders.size
   for (at, declared_at, groups) in waiting {
     for variants, places in groups {
       first = filled.contenders.size

@@ -5,12 +5,23 @@ import ./condition
 import ./stylesheet { Subject }
 import ./tree { Tree }
 
-pub type Rollbacks { contenders: [Contender], found: List<Rollback> }
+// Returns each rivalry's winners, with the declarations that may be uncovered in their place. The
+// tree only tells which elements a rollback reaches.
+pub fn contests_for(
+  rivalries: [Rivalry],
+  contenders: [Contender],
+  tree: read Tree?,
+) -> List<Contest> {
+  rollbacks = find_in(contenders, tree)
+  rivalries.flat_map(each => rollbacks.contests_in(each, tree))
+}
+
+type Rollbacks { contenders: [Contender], found: List<Rollback> }
 
 // Its place among the contenders, and the elements that its selectors match, if that's known.
 data Rollback { at: Size, elements: List<Set<Size>>? }
 
-pub fn find_in(contenders: [Contender], tree: read Tree?) -> Rollbacks {
+fn find_in(contenders: [Contender], tree: read Tree?) -> Rollbacks {
   from contenders
 
   var found = List<Rollback>()
@@ -28,7 +39,7 @@ pub fn find_in(contenders: [Contender], tree: read Tree?) -> Rollbacks {
 // Which of a subject's elements a declaration may roll back.
 type Reach = nowhere | all_alike | unevenly
 
-pub fn Rollbacks.contests_for(self, rivalry: Rivalry, tree: read Tree?) -> List<Contest> {
+fn Rollbacks.contests_in(self, rivalry: Rivalry, tree: read Tree?) -> List<Contest> {
   Rivalry { property, rivals, winners } = rivalry
   layered = rivals.map(rival => rival.at).filter(at => @contenders[at].is_layered)
   if layered.is_empty() { return [winners] }
@@ -62,11 +73,19 @@ fn Rollbacks.has_only(self, at: Size, subject: Subject) -> Bool {
   @contenders[at].declaration.subjects is [only] and only.spelling == subject.spelling
 }
 
+// Whether the rollback at this position may come before the weakest of a subject's winners.
 fn Rollbacks.may_win(self, at: Size, subject: Subject, winners: Contest) -> Bool {
   last = winners[winners.size - 1]
-  (rollback, rival) = (@contenders[at], @contenders[last])
-  if rival.condition != condition.always { return true }
-  if rival.rank() != rollback.rank() { return rollback.rank() < rival.rank() }
+  (rollback, weakest) = (@contenders[at], @contenders[last])
+
+  // Some visitor may then have none of the winners, and any rollback is strong enough.
+  if weakest.condition != condition.always { return true }
+
+  // Importance comes before selectors and order.
+  if weakest.rank() != rollback.rank() { return rollback.rank() < weakest.rank() }
+
+  // What always applies isn't in a layer, so it beats a rollback that is. Any other wins by being
+  // later, which is a lower position, or may win by having a more specific selector.
   not rollback.is_layered and (at < last or not @has_only(at, subject))
 }
 
