@@ -201,3 +201,10 @@ pub fn spelling(nodes: [Node]) -> Text {
 fn quoted(text: Str) -> Text {
   "\"" + text.replace("\\", "\\\\").replace("\"", "\\\"") + "\""
 }
+
+pub fn has_keyword(nodes: [Node], keyword: Str) -> Bool {
+  nodes.any(node => match node {
+    :call(_, arguments) => has_keyword(arguments, keyword)
+    else => node.is_keyword(keyword)
+  })
+}

@@ -1,6 +1,46 @@
-// Recognizes the declarations of pictures and fonts that every current browser accepts. It knows
-// only the common forms, so one that it doesn't recognize may still be right.
+// Recognizes the keywords and variables in a CSS value, and the declarations of pictures and fonts
+// that every current browser accepts. It knows only their common forms, so a declaration that it
+// doesn't recognize may still be right.
+import ./condition { Condition }
 import ./css_syntax { Node }
+
+pub fn is_none(value: [Node]) -> Bool { value is [only] and only.is_keyword("none") }
+
+pub fn variables_in(nodes: [Node]) -> List<Text> {
+  var names = List<Text>()
+  for node in nodes {
+    :call(function, arguments) = node else continue
+    if function is "var" | "inherit" and css_syntax.trim(arguments) is [:word(name), ..] {
+      names.push(longhand(name))
+    }
+
+    names.append(variables_in(arguments))
+  }
+
+  names
+}
+
+pub fn rolls_back(nodes: [Node]) -> Bool {
+  css_syntax.has_keyword(nodes, "revert-layer") or css_syntax.has_keyword(nodes, "revert-rule")
+}
+
+// What a browser may drop is still charged, but only as an alternative to what it would replace.
+pub fn acceptance_of(nodes: [Node]) -> Condition {
+  :question(:browser, "accepts {css_syntax.spelling(nodes)}")
+}
+
+// Returns the one name that stands for all the properties that set the same picture.
+pub fn longhand(property: Str) -> Text {
+  if property.starts_with("--") { return property.replace("\\", "") }
+
+  match property.lower_ascii() {
+    "background" => "background-image"
+    "border-image" => "border-image-source"
+    "list-style" => "list-style-image"
+    "mask" | "-webkit-mask" | "-webkit-mask-image" => "mask-image"
+    name => name
+  }
+}
 
 // What one part of a value is.
 type Term =

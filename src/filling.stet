@@ -13,6 +13,8 @@ import ./substitution { Place, Settings, Values }
 import ./tree { Tree }
 import ./variable_sharing { Sharing }
 import ./variables { Flow }
+import ./css_value
+import ./css_offers
 
 // One value that a declaration may come to, and when it does if the declaration applies.
 pub data Variant { condition: Condition, layers: List<List<Offer>> }
@@ -215,14 +217,14 @@ fn variants_on(
     }
 
     value = css_syntax.without_spaces(outcomes[at].nodes else continue)
-    layers = stylesheet.read_pictures(
+    layers = css_offers.read_pictures(
       user.declaration.property,
       value,
       written => formula.base.resolve(written),
     )
     found = layers.flat_map(offer.all_targets)
     if not found.all(target => targets.has(target) or own.has(target)) { return none }
-    if not layers.is_empty() or stylesheet.is_none(value) {
+    if not layers.is_empty() or css_value.is_none(value) {
       variants.push(Variant { condition: outcomes[at].condition, layers })
     }
   }

@@ -2,12 +2,13 @@
 import codec
 import sha256
 import ./address { Base, Target }
-import ./condition { Amount, Condition }
+import ./condition { Condition }
+import ./css_offers
 import ./css_syntax { Node }
 import ./css_value
 import ./encoding { Encoding }
 import ./kind { Kind }
-import ./offer { Candidate, Offer }
+import ./offer { Offer }
 import ./selector { Selector }
 
 // A browser fetches an imported sheet on every screen, but only applies it if the condition holds.
@@ -42,7 +43,7 @@ pub data Declaration {
 // only under its declaration's, which doubts any value that can't be verified as it's written.
 pub data Formula { value: List<Node>, base: Base, condition: Condition? }
 
-pub fn Formula.names(self) -> List<Text> { variables_in(@value) }
+pub fn Formula.names(self) -> List<Text> { css_value.variables_in(@value) }
 
 // Returns an empty list if its rule can't be matched.
 pub fn Declaration.selectors(self) -> List<read Selector> {
@@ -65,10 +66,8 @@ pub fn Declaration.targets(self) -> List<Target> { @layers.flat_map(offer.all_ta
 // A variable's other values only matter to those that use it.
 pub fn Declaration.competes(self) -> Bool {
   variable = @variable else return true
-  not @layers.is_empty() or @reverts_layer or is_none(variable.value)
+  not @layers.is_empty() or @reverts_layer or css_value.is_none(variable.value)
 }
-
-pub fn is_none(value: [Node]) -> Bool { value is [only] and only.is_keyword("none") }
 
 // A custom property, with what addresses start from where it's set.
 pub data Variable { name: Text, base: Base, value: List<Node> }
@@ -147,7 +146,7 @@ fn own_selector(block: [Node], base: Base) -> Text {
 
 fn read_block(nodes: [Node], context: Context, takes_imports: Bool = false) -> List<Rule> {
   var rules = List<Rule>(), start = 0
-  var place: Place = if takes_imports { :top } else { :body }
+  var stage: Stage = if takes_imports { :top } else { :body }
   for at in 0..=nodes.size {
     if at < nodes.size and nodes[at] is not :block(_) | :mark(';') { continue }
     before = css_syntax.trim(nodes[start..at])
@@ -158,8 +157,8 @@ fn read_block(nodes: [Node], context: Context, takes_imports: Bool = false) -> L
     start = at + 1
     if nodes.get(at) is some(:block(inner)) {
       inside = context.entered(before, inner)
-      is_dropped = place == :spoiled or context.holds is :properties | :font_face
-      is_doubtful = is_dropped or has_keyword(inner, "revert-rule")
+      is_dropped = stage == :spoiled or context.holds is :properties | :font_face
+      is_doubtful = is_dropped or css_syntax.has_keyword(inner, "revert-rule")
       rules.append(
         read_block(inner, if is_doubtful { inside.only_if(condition.unknown) } else { inside })
       )
@@ -170,21 +169,21 @@ fn read_block(nodes: [Node], context: Context, takes_imports: Bool = false) -> L
         rules.push(found)
       }
 
-      place = :body
+      stage = :body
       continue
     }
 
     rule = if before is [:at_word("import"), ..] {
-      read_import(css_syntax.trim(before[1..]), context, is_in_place: place is :top | :imports)
+      read_import(css_syntax.trim(before[1..]), context, is_in_place: stage is :top | :imports)
     } else {
       read_declaration(before, context)
     }
 
     if rule is some(found) { rules.push(found) }
-    if rolls_back(before) { rules.push(:rolls_back) }
-    for name in variables_in(before) {
+    if css_value.rolls_back(before) { rules.push(:rolls_back) }
+    for name in css_value.variables_in(before) {
       effect: Effect = if is_custom_property(before) and before is [:word(other), ..] {
-        :passed_to(longhand(other))
+        :passed_to(css_value.longhand(other))
       } else {
         :resolved_from(context.base)
       }
@@ -192,35 +191,10 @@ fn read_block(nodes: [Node], context: Context, takes_imports: Bool = false) -> L
       rules.push(:uses(Use { name, effect }))
     }
 
-    if context.holds == :rules { place = place.after(before) }
+    if context.holds == :rules { stage = stage.after(before) }
   }
 
   rules
-}
-
-fn variables_in(nodes: [Node]) -> List<Text> {
-  var names = List<Text>()
-  for node in nodes {
-    :call(function, arguments) = node else continue
-    if function is "var" | "inherit" and css_syntax.trim(arguments) is [:word(name), ..] {
-      names.push(longhand(name))
-    }
-
-    names.append(variables_in(arguments))
-  }
-
-  names
-}
-
-pub fn rolls_back(nodes: [Node]) -> Bool {
-  has_keyword(nodes, "revert-layer") or has_keyword(nodes, "revert-rule")
-}
-
-pub fn has_keyword(nodes: [Node], keyword: Str) -> Bool {
-  nodes.any(node => match node {
-    :call(_, arguments) => has_keyword(arguments, keyword)
-    else => node.is_keyword(keyword)
-  })
 }
 
 // Its value may have braces in it.
@@ -231,9 +205,9 @@ fn is_custom_property(nodes: [Node]) -> Bool {
 
 // How far a list of rules has come. A browser drops an @import in the body. It reads a stray
 // semicolon as part of the next selector, which spoils everything to the end of that rule.
-type Place = top | imports | body | spoiled
+type Stage = top | imports | body | spoiled
 
-fn Place.after(self, statement: [Node]) -> Place {
+fn Stage.after(self, statement: [Node]) -> Stage {
   [:at_word(name), ..] = statement else return :spoiled
   match (self, name) {
     (:spoiled, _) => :spoiled
@@ -241,11 +215,6 @@ fn Place.after(self, statement: [Node]) -> Place {
     (:top | :imports, "import") => :imports
     else => :body
   }
-}
-
-// What a browser may drop is still charged, but only as an alternative to what it would replace.
-fn acceptance_of(nodes: [Node]) -> Condition {
-  :question(:browser, "accepts {css_syntax.spelling(nodes)}")
 }
 
 fn Context.in_style_rule(self, prelude: [Node]) -> Context {
@@ -261,7 +230,7 @@ fn Context.in_style_rule(self, prelude: [Node]) -> Context {
   if is_alone or items.all(selector.is_surely_valid) {
     inside
   } else {
-    inside.only_if(acceptance_of(prelude))
+    inside.only_if(css_value.acceptance_of(prelude))
   }
 }
 
@@ -323,23 +292,26 @@ fn read_declaration(nodes: [Node], context: Context) -> Rule? {
   is_important =
     tokens.last_items(2) is [:mark('!'), :word(word)] and word.equals_no_case_ascii("important")
   value = tokens[2..tokens.size - if is_important { 2 } else { 0 }]
-  name = longhand(property)
+  name = css_value.longhand(property)
 
   layers = if context.holds == :font_face and name != "cursor" {
-    as_layer(read_font_sources(value, context.base))
+    css_offers.read_font_sources(value, context.base)
   } else {
-    read_pictures(name, value, written => context.base.resolve(written))
+    css_offers.read_pictures(name, value, written => context.base.resolve(written))
   }
 
   // Browsers drop a value that they don't know, so only `none` is trusted to remove a picture.
-  (reverts_layer, used) = (has_keyword(value, "revert-layer"), variables_in(value))
+  (reverts_layer, used) =
+    (css_syntax.has_keyword(value, "revert-layer"), css_value.variables_in(value))
   has_variables = name.starts_with("--") or not used.is_empty()
-  if layers.is_empty() and not (is_none(value) or reverts_layer or has_variables) { return none }
+  if layers.is_empty() and not (css_value.is_none(value) or reverts_layer or has_variables) {
+    return none
+  }
 
   when = if not reverts_layer and is_surely_accepted(nodes, property, is_important, context) {
     context.condition
   } else {
-    Condition.all_of([context.condition, acceptance_of(nodes)])
+    Condition.all_of([context.condition, css_value.acceptance_of(nodes)])
   }
 
   is_sound = context.holds is :properties | :nested_properties
@@ -378,22 +350,6 @@ fn read_declaration(nodes: [Node], context: Context) -> Rule? {
   })
 }
 
-pub fn read_pictures(
-  property: Str,
-  value: [Node],
-  resolve: fn(Str) -> Target,
-) -> List<List<Offer>> {
-  if property == "cursor" {
-    as_layer(read_cursors(value, resolve))
-  } else {
-    read_layers(value, resolve)
-  }
-}
-
-fn as_layer(take offers: List<Offer>) -> List<List<Offer>> {
-  if offers.is_empty() { [] } else { [offers] }
-}
-
 fn is_surely_accepted(
   declaration: [Node],
   property: Str,
@@ -408,19 +364,6 @@ fn is_surely_accepted(
   }
 
   not (is_important and context.is_in_keyframes) and css_value.is_surely_valid(property, value)
-}
-
-// Returns the one name that stands for all the properties that set the same picture.
-pub fn longhand(property: Str) -> Text {
-  if property.starts_with("--") { return property.replace("\\", "") }
-
-  match property.lower_ascii() {
-    "background" => "background-image"
-    "border-image" => "border-image-source"
-    "list-style" => "list-style-image"
-    "mask" | "-webkit-mask" | "-webkit-mask-image" => "mask-image"
-    name => name
-  }
 }
 
 fn read_import(nodes: [Node], context: Context, is_in_place: Bool) -> Rule? {
@@ -447,102 +390,4 @@ fn read_import(nodes: [Node], context: Context, is_in_place: Bool) -> Rule? {
     condition: :all_of(conditions),
     is_layered: has_layer,
   })
-}
-
-// Reads a list of which only the first usable address loads.
-fn read_cursors(value: [Node], resolve: fn(Str) -> Target) -> List<Offer> {
-  var offers = List<Offer>()
-  for item in css_syntax.items(value) {
-    match item {
-      [:url(written), ..] => offers.push(Offer.only(resolve(written)))
-      [:call("image-set" | "-webkit-image-set", set), ..] =>
-        offers.append(read_image_set(set, resolve))
-      [:call("var", fallback), ..] => for each in read_cursors(fallback, resolve) {
-        offers.push(Offer { ..each, condition: condition.unknown })
-      }
-      else => {}
-    }
-  }
-
-  offers
-}
-
-// A browser skips a source that it can't use or doesn't understand, and loads the next.
-fn read_font_sources(value: [Node], base: Base) -> List<Offer> {
-  css_syntax.items(value).filter_map(item => {
-    [:url(written), ..] = item else return none
-    target = base.resolve(written)
-    when = match css_syntax.without_spaces(item[1..]) {
-      [] => offer.support_by_name(:font, target)
-      [:call("format", arguments)]
-        if css_syntax.trim(arguments) is [:string(format) | :word(format)] =>
-          offer.support_for(:font, format)
-      else => acceptance_of(item[1..])
-    }
-
-    Offer.only(target, when)
-  })
-}
-
-// Looks for the type("image/avif") that may follow an address.
-fn support_in(item: [Node]) -> Condition {
-  for node in item {
-    if node is :call("type", arguments) and css_syntax.trim(arguments) is [:string(format), ..] {
-      return offer.support_for(:picture, format)
-    }
-  }
-
-  condition.always
-}
-
-pub fn read_layers(value: [Node], resolve: fn(Str) -> Target) -> List<List<Offer>> {
-  var layers = List<List<Offer>>()
-  for node in value {
-    match node {
-      :url(written) => layers.push([Offer.only(resolve(written))])
-      :call("image-set" | "-webkit-image-set", set) => layers.push(read_image_set(set, resolve))
-      :call(_, arguments) => layers.append(read_layers(arguments, resolve))
-      else => {}
-    }
-  }
-
-  layers
-}
-
-// A browser chooses among the formats that it knows, which may be only the common ones.
-fn read_image_set(set: [Node], resolve: fn(Str) -> Target) -> List<Offer> {
-  var all = List<Candidate>(), common = List<Candidate>(), rare = List<Offer>()
-  for item in css_syntax.items(set) {
-    [:url(written) | :string(written), ..] = item else continue
-    densities = item.filter_map(node => if node is :word(word) {
-      condition.read_resolution(word)
-    } else {
-      none
-    })
-
-    sharpness = offer.Sharpness.density(Amount(densities.first() else 1.0))
-    candidate = Candidate { target: resolve(written), sharpness }
-    all.push(candidate)
-    support = support_in(item)
-    if support == condition.always {
-      common.push(candidate)
-    } else {
-      rare.push(Offer.only(candidate.target, support))
-    }
-  }
-
-  // With several rare formats, any one may be the best that a browser knows.
-  var offers: List<Offer> = if Set.of(rare.map(each => each.condition)).keys() is [support] {
-    [Offer { condition: support, candidates: all }]
-  } else {
-    rare
-  }
-
-  if set.any(may_hide_picture) { offers.push(Offer.only(:unknown, condition.unknown)) }
-  offers + [Offer { condition: condition.always, candidates: common }]
-}
-
-// Such as var() or calc(), which may give an option its address or its density.
-fn may_hide_picture(node: Node) -> Bool {
-  node is :call(name, _) and name != "type" and not name.ends_with("gradient")
 }

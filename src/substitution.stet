@@ -1,10 +1,9 @@
 // Works out what a value with var() in it may come to on an element.
 import ./condition { Condition }
-import ./css_syntax { Node }
+import ./css_syntax { Node, has_keyword }
 import ./css_value
 import ./screen { Screen }
 import ./selector { Part }
-import ./stylesheet { has_keyword }
 import ./tree { Tree }
 
 // An element, or its ::before or ::after.
@@ -106,7 +105,7 @@ fn Values.fill_in_node(edit self, node: Node, place: Place?, steps: Int) -> List
 
 fn Values.fill_in_var(edit self, arguments: [Node], place: Place?, steps: Int) -> List<Outcome>? {
   [:word(name)] = css_syntax.items(arguments)[0] else return none
-  values = try @value_of(stylesheet.longhand(name), place, steps + 1)
+  values = try @value_of(css_value.longhand(name), place, steps + 1)
   comma = arguments.find(:mark(',')) else return values
 
   // Even a fallback that isn't taken may close a cycle.
@@ -157,7 +156,7 @@ fn Values.value_set_to(
     return none
   }
 
-  if stylesheet.rolls_back(value) { none } else { @fill_in(value, origin, steps) }
+  if css_value.rolls_back(value) { none } else { @fill_in(value, origin, steps) }
 }
 
 const inheriting: List<Str> = ["inherit", "revert", "unset"]

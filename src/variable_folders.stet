@@ -5,6 +5,7 @@ import ./banner { Banner, Files }
 import ./offer { Offer }
 import ./stylesheet { Rule, Use, Variable }
 import ./variables { Flow }
+import ./css_offers
 
 // The file that sets a variable, and its name.
 type VariableId = (FilePath, Text)
@@ -109,7 +110,7 @@ fn layers_from(
   users: Users,
   files: Files,
 ) -> List<List<Offer>> {
-  stylesheet.read_layers(variable.value, written => {
+  css_offers.read_layers(variable.value, written => {
     own = variable.base.resolve(written)
     is_loaded = own is :outside(_) or (own is :file(path) and files.has(path))
     find_from(folder, written, files)

@@ -4,6 +4,7 @@ import ./banner { Banner }
 import ./css_value
 import ./stylesheet { Declaration, Rule }
 import ./variables { Flow }
+import ./css_syntax
 
 pub fn drop_those_without_pictures(edit banner: Banner) {
   kept = picture_variables(banner)
@@ -26,7 +27,7 @@ fn picture_variables(banner: Banner) -> PictureVariables {
   for each in declarations {
     variable = each.variable else continue
     if not each.layers.is_empty() { pictures.push(variable.name) }
-    if stylesheet.has_keyword(variable.value, "none") { blanks.push(variable.name) }
+    if css_syntax.has_keyword(variable.value, "none") { blanks.push(variable.name) }
   }
 
   found = PictureVariables {
@@ -43,7 +44,7 @@ fn PictureVariables.affect(self, user: Declaration) -> Bool {
   formula = user.formula else return false
   names = formula.names()
   may_be_blank =
-    stylesheet.has_keyword(formula.value, "none") or names.any(name => @blanks.has(name))
+    css_syntax.has_keyword(formula.value, "none") or names.any(name => @blanks.has(name))
   not user.layers.is_empty()
     or user.reverts_layer
     or names.any(name => @pictures.has(name))
