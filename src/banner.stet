@@ -279,7 +279,7 @@ fn mention_rules(source: FilePath, rules: [Rule], edit mentions: List<Mention>) 
       :declares(declaration) => for target in declaration.targets() {
         mentions.push(Mention { source, kind: declaration.kind, target })
       }
-      :uses(_) | :rolls_back => {}
+      :uses(_) | :registers(_, _) | :rolls_back => {}
     }
   }
 }

@@ -83,7 +83,7 @@ fn Cascade.of(
   // A rollback may let a weaker selector win after all, so then every rule is counted by selector.
   against = if applied.may_roll_back { none } else { tree }
   matches = Matches.of(applied.contenders, against, is_fully_checked)
-  filled = filling.fill_in(applied.contenders, matches, sharing, screen)
+  filled = filling.fill_in(applied.contenders, applied.registered, matches, sharing, screen)
   Cascade { applied, matches, filled, sharing, screen }
 }
 
@@ -233,12 +233,14 @@ data Applied {
   contenders: List<Contender>,
   with_variables: List<read Declaration>,  // those that set or use one, on any screen
   flow: Flow,
+  registered: Set<Text>,  // the variables that have an @property
   may_roll_back: Bool,
 }
 
 fn follow_imports(banner: Banner, styles: [Rule], screen: Screen) -> Applied {
-  var sheets = List<Target>(), contenders = List<Contender>(), may_roll_back = false, flow = Flow()
+  var sheets = List<Target>(), contenders = List<Contender>(), may_roll_back = false
   var opened = Map<(SheetId, Bool), List<Condition>>(), with_variables = List<read Declaration>()
+  var flow = Flow(), registered = Set<Text>()
 
   // Rules come off this stack last first, which is their order of strength.
   var waiting = List<(read Rule, Route)>()
@@ -269,12 +271,15 @@ fn follow_imports(banner: Banner, styles: [Rule], screen: Screen) -> Applied {
 
         if declaration.has_variables() { with_variables.push(declaration) }
       }
+      :registers(name, when) => {
+        if outer.condition.along_with(when, screen) != :fixed(:no) { registered.add(name) }
+      }
       :rolls_back => may_roll_back = true
       :uses(used) => flow.add(used)
     }
   }
 
-  Applied { sheets, contenders, with_variables, flow, may_roll_back }
+  Applied { sheets, contenders, with_variables, flow, registered, may_roll_back }
 }
 
 // Imports can multiply the ways to a sheet, and the terms of each. Past this many of either, one

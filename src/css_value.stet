@@ -6,6 +6,8 @@ import ./css_syntax { Node }
 
 pub fn is_none(value: [Node]) -> Bool { value is [only] and only.is_keyword("none") }
 
+pub fn is_variable(property: Str) -> Bool { property.starts_with("--") }
+
 pub fn variables_in(nodes: [Node]) -> List<Text> {
   var names = List<Text>()
   for node in nodes {
@@ -31,7 +33,7 @@ pub fn acceptance_of(nodes: [Node]) -> Condition {
 
 // Returns the one name that stands for all the properties that set the same picture.
 pub fn longhand(property: Str) -> Text {
-  if property.starts_with("--") { return property.replace("\\", "") }
+  if is_variable(property) { return property.replace("\\", "") }
 
   match property.lower_ascii() {
     "background" => "background-image"
@@ -56,7 +58,7 @@ type Term =
 // `value` comes with its spaces, and without any !important.
 pub fn is_surely_valid(property: Str, value: [Node]) -> Bool {
   if not is_well_formed(value) { return false }
-  if property.starts_with("--") { return true }
+  if is_variable(property) { return true }
 
   layers = css_syntax.items(value).map(terms_in)
   (earlier, last) = (layers[..layers.size - 1], layers[layers.size - 1])
@@ -83,7 +85,7 @@ fn is_well_formed(nodes: [Node]) -> Bool {
 pub fn has_only_sound_variables(value: [Node]) -> Bool {
   value.all(node => match node {
     :call("var", arguments) => css_syntax.items(arguments)[0] is [:word(name)]
-      and name.starts_with("--")
+      and is_variable(name)
       and name.size > 2
       and not name.has('.')
       and has_only_sound_variables(arguments)

@@ -35,13 +35,14 @@ pub fn Filled.listed(self) -> [Contender] { @contenders[..@listed_count] }
 
 pub fn fill_in(
   contenders: [Contender],
+  registered: Set<Text>,
   matches: Matches,
   sharing: Sharing,
   screen: Screen,
 ) -> Filled {
   from contenders
 
-  var values = values_in(contenders, matches, sharing, screen), filled = Filled {}
+  var values = values_in(contenders, registered, matches, sharing, screen), filled = Filled {}
   var waiting = List<(Size, Size, Groups)>()
   targets = Set.of(contenders.flat_map(each => {
     if each.declaration.variable is none { [] } else { each.declaration.targets() }
@@ -108,13 +109,15 @@ fn filled_in_when(contender: Contender, screen: Screen) -> Condition {
 
 fn values_in(
   contenders: [Contender],
+  registered: Set<Text>,
   matches: Matches,
   sharing: Sharing,
   screen: Screen,
 ) -> Values {
   from contenders, matches
 
-  var unsure = sharing.unsure, rivals = Map<(Text, Place), List<(cascade.Weakness, Size)>>()
+  var unsure = sharing.unsure.union(registered)
+  var rivals = Map<(Text, Place), List<(cascade.Weakness, Size)>>()
   for at, contender in contenders {
     variable = contender.declaration.variable else continue
     selectors = contender.declaration.selectors()

@@ -98,6 +98,7 @@ fn styles(source: Str) -> List<Text> {
     :declares(declaration) =>
       "{names(declaration.layers[0])} {declaration.condition.on(rectangle_at_2x)}"
     :uses(variable) => "uses {variable.name}"
+    :registers(name, _) => "registers {name}"
     :rolls_back => "rolls back"
   })
 }

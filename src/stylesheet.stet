@@ -81,7 +81,17 @@ pub type Rule =
   | imports(Import)
   | declares(Declaration)
   | uses(Use)
+  | registers(Text, Condition)  // @property, which may give a variable values that no rule sets
   | rolls_back  // a value such as revert-layer, which lets a weaker declaration win after all
+
+// Returns the variable that it sets or registers.
+pub fn Rule.defined_variable(self) -> Str? {
+  match self {
+    :declares(declaration) => declaration.variable?.name
+    :registers(name, _) => name
+    :imports(_) | :uses(_) | :rolls_back => none
+  }
+}
 
 // Only a style rule's properties can have more rules among them.
 type Contents = rules | nested_properties | properties | font_face
@@ -163,12 +173,7 @@ fn read_block(nodes: [Node], context: Context, takes_imports: Bool = false) -> L
         read_block(inner, if is_doubtful { inside.only_if(condition.unknown) } else { inside })
       )
 
-      // A registered variable may have other values than those that are set.
-      if css_syntax.without_spaces(before) is [:at_word("property"), name]
-          and read_declaration([name, :mark(':')], inside) is some(found) {
-        rules.push(found)
-      }
-
+      if registered_by(before) is some(name) { rules.push(:registers(name, context.condition)) }
       stage = :body
       continue
     }
@@ -197,10 +202,16 @@ fn read_block(nodes: [Node], context: Context, takes_imports: Bool = false) -> L
   rules
 }
 
+fn registered_by(prelude: [Node]) -> Text? {
+  [:at_word("property"), ..] = prelude else return none
+  [:word(name)] = css_syntax.trim(prelude[1..]) else return none
+  if css_value.is_variable(name) { css_value.longhand(name) } else { none }
+}
+
 // Its value may have braces in it.
 fn is_custom_property(nodes: [Node]) -> Bool {
   nodes is [:word(name), :mark(':'), ..] | [:word(name), :space, :mark(':'), ..]
-    and name.starts_with("--")
+    and css_value.is_variable(name)
 }
 
 // How far a list of rules has come. A browser drops an @import in the body. It reads a stray

@@ -19,6 +19,7 @@ fn outline(source: Str) -> Text {
         "{declaration.kind} {layers.join(" ")} {declaration.condition.on(at_2x)}"
       }
       :uses(variable) => "uses {variable.name}"
+      :registers(name, _) => "registers {name}"
       :rolls_back => "rolls back"
     })
     .join(", ")
@@ -37,6 +38,7 @@ test outline {
   `@supports (background: url(a)) { p { --hero: url(b) } }`                   => "picture b maybe"
   `p { color: red; &:hover { background: url(a) } background: url(b)`         => "picture a yes, picture b yes"
   `@font-face { src: local(A), url(a?#iefix) format("embedded-opentype"), url(b) format(woff2), url(c) }` => "font b yes"
+  `@property --a { inherits: false } @property b {} @property --c --d {}`     => "registers --a"
 }
 
 // Lists each subject's spelling, with its declaration's property.
@@ -44,7 +46,7 @@ fn subjects(source: Str) -> List<(Text, Text)> {
   read_sheet(source, :folder([])).flat_map(rule => match rule {
     :declares(declaration) =>
       declaration.subjects.map(each => (each.spelling, declaration.property))
-    :imports(_) | :uses(_) | :rolls_back => List<(Text, Text)>()
+    :imports(_) | :uses(_) | :registers(_, _) | :rolls_back => List<(Text, Text)>()
   })
 }
 

@@ -64,9 +64,7 @@ fn add_users(styles: [(FilePath, [Rule])], edit users: Map<VariableId, Set<Base>
         }
       }
 
-      if rule is :declares(declaration) and declaration.variable is some(variable) {
-        set_in.add((path, variable.name))
-      }
+      if rule.defined_variable() is some(name) { set_in.add((path, name)) }
     }
   }
 

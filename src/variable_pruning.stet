@@ -62,6 +62,7 @@ fn PictureVariables.need(self, rule: Rule) -> Bool {
     }
     :uses(used) =>
       @pictures.has(used.name) or (used.effect is :passed_to(output) and @involved.has(output))
+    :registers(name, _) => @involved.has(name)
     :imports(_) | :rolls_back => true
   }
 }

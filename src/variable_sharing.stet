@@ -50,10 +50,10 @@ data Names { set: List<Text>, used: List<Text> }
 
 fn names_in(cascade: [Rule], banner: Banner) -> Names {
   imported = banner.sheets_behind([cascade]).map(id => banner.sheets[id][..])
-  declarations = variables.declarations_in([cascade] + imported)
+  styles = [cascade] + imported
   Names {
-    set: declarations.filter_map(each => each.variable?.name),
-    used: declarations.flat_map(each => each.names_used()),
+    set: styles.flat_map(rules => rules.filter_map(rule => Text(try rule.defined_variable()))),
+    used: variables.declarations_in(styles).flat_map(each => each.names_used()),
   }
 }
 
