@@ -2,13 +2,14 @@
 import ./address { Target }
 import ./banner { Banner, SheetId }
 import ./condition { Condition }
+import ./declaration { Declaration, Subject }
 import ./filling { Filled, Filling }
 import ./matching { Matches }
 import ./offer { Offer }
 import ./rollback
 import ./screen { Screen }
 import ./selector { Selector }
-import ./stylesheet { Declaration, Rule, Subject }
+import ./stylesheet { Rule }
 import ./substitution { Place }
 import ./tree { Tree }
 import ./variable_sharing { Sharing }

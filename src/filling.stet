@@ -3,18 +3,18 @@
 import ./address { Target }
 import ./cascade { Contender, Contest }
 import ./condition { Condition }
+import ./css_offers
 import ./css_syntax
+import ./css_value
+import ./declaration { Declaration, Formula }
 import ./matching { Matches }
 import ./offer { Offer }
 import ./screen { Screen }
 import ./selector { Selector }
-import ./stylesheet { Declaration, Formula }
 import ./substitution { Place, Settings, Values }
 import ./tree { Tree }
 import ./variable_sharing { Sharing }
 import ./variables { Flow }
-import ./css_value
-import ./css_offers
 
 // One value that a declaration may come to, and when it does if the declaration applies.
 pub data Variant { condition: Condition, layers: List<List<Offer>> }

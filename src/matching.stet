@@ -1,7 +1,7 @@
 // Matches a cascade's selectors against its page, once each.
 import ./cascade { Contender }
+import ./declaration { Declaration }
 import ./selector { Selector }
-import ./stylesheet { Declaration }
 import ./tree { Tree }
 
 pub type Matches {

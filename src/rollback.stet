@@ -2,7 +2,7 @@
 // outside any is reverted along with the one that replaces it.
 import ./cascade { Contender, Contest, Rivalry }
 import ./condition
-import ./stylesheet { Subject }
+import ./declaration { Subject }
 import ./tree { Tree }
 
 // Returns each rivalry's winners, with the declarations that may be uncovered in their place. The

@@ -1,14 +1,12 @@
-// Finds what a stylesheet imports, and which of its declarations load pictures or fonts.
+// Reads a stylesheet's blocks, to find its imports and declarations, and where each applies.
 import codec
 import sha256
 import ./address { Base, Target }
 import ./condition { Condition }
-import ./css_offers
 import ./css_syntax { Node }
 import ./css_value
+import ./declaration { Declaration, Subject }
 import ./encoding { Encoding }
-import ./kind { Kind }
-import ./offer { Offer }
 import ./selector { Selector }
 
 // A browser fetches an imported sheet on every screen, but only applies it if the condition holds.
@@ -19,70 +17,21 @@ pub data Import {
   encoding: Encoding = :unstated,  // for a sheet that declares none
 }
 
-// What a declaration is for, which is usually one of its rule's selectors. Declarations of one
-// property compete if they have a subject with the same spelling.
-pub data Subject {
-  spelling: Text,
-  selector: Selector? = none,  // if all of the rule's selectors can be matched against a page
-}
-
-pub data Declaration {
-  kind: Kind,
-  subjects: List<Subject>,
-  property: Text,
-  is_important: Bool,
-  is_layered: Bool,     // whether it's in an @layer
-  reverts_layer: Bool,  // its value may be revert-layer
-  condition: Condition,
-  layers: List<List<Offer>>,  // each is loaded, as in `background: url(a), url(b)`
-  variable: Variable?,        // if it sets one
-  formula: Formula?,          // if it uses any
-}
-
-// A value with var() in it. Unless a browser may drop it, it applies under this condition, and not
-// only under its declaration's, which doubts any value that can't be verified as it's written.
-pub data Formula { value: List<Node>, base: Base, condition: Condition? }
-
-pub fn Formula.names(self) -> List<Text> { css_value.variables_in(@value) }
-
-// Returns an empty list if its rule can't be matched.
-pub fn Declaration.selectors(self) -> List<read Selector> {
-  var selectors = List<read Selector>()
-  for subject in @subjects {
-    if subject.selector is some(each) { selectors.push(each) }
-  }
-
-  selectors
-}
-
-pub fn Declaration.has_variables(self) -> Bool { @variable is not none or @formula is not none }
-
-pub fn Declaration.names_used(self) -> List<Text> {
-  if @formula is some(formula) { formula.names() } else { [] }
-}
-
-pub fn Declaration.targets(self) -> List<Target> { @layers.flat_map(offer.all_targets) }
-
-// A variable's other values only matter to those that use it.
-pub fn Declaration.competes(self) -> Bool {
-  variable = @variable else return true
-  not @layers.is_empty() or @reverts_layer or css_value.is_none(variable.value)
-}
-
-// A custom property, with what addresses start from where it's set.
-pub data Variable { name: Text, base: Base, value: List<Node> }
-
 // A var() either has its addresses resolved where it stands, or passes them on to another variable.
 // Every var() has one, even in a statement that can't be read as a declaration.
 pub data Use { name: Text, effect: Effect }
 pub type Effect = resolved_from(Base) | passed_to(Text)
 
+// `rolls_back` and a declaration's `reverts_layer` do different jobs. The first stops a whole
+// cascade's selectors from being matched, on every screen. It also stands for revert-rule, and for
+// statements that aren't kept as declarations. The second tells rollback.stet which property may be
+// uncovered, on which elements and when.
 pub type Rule =
   | imports(Import)
   | declares(Declaration)
   | uses(Use)
   | registers(Text, Condition)  // @property, which may give a variable values that no rule sets
-  | rolls_back  // a value such as revert-layer, which lets a weaker declaration win after all
+  | rolls_back                  // a value that lets a weaker declaration win after all
 
 // Returns the variable that it sets or registers.
 pub fn Rule.defined_variable(self) -> Str? {
@@ -94,10 +43,10 @@ pub fn Rule.defined_variable(self) -> Str? {
 }
 
 // Only a style rule's properties can have more rules among them.
-type Contents = rules | nested_properties | properties | font_face
+pub type Contents = rules | nested_properties | properties | font_face
 
 // Where a block is: the selectors or the at-rule that it belongs to, and when it applies.
-data Context {
+pub data Context {
   base: Base,
   subjects: List<Subject>,
   condition: Condition,
@@ -160,7 +109,11 @@ fn read_block(nodes: [Node], context: Context, takes_imports: Bool = false) -> L
   for at in 0..=nodes.size {
     if at < nodes.size and nodes[at] is not :block(_) | :mark(';') { continue }
     before = css_syntax.trim(nodes[start..at])
-    if nodes.get(at) is some(:block(_)) and context.holds != :rules and is_custom_property(before) {
+
+    // A variable's value may have braces in it.
+    if nodes.get(at) is some(:block(_))
+        and context.holds != :rules
+        and variable_set_by(before) is not none {
       continue
     }
 
@@ -178,28 +131,33 @@ fn read_block(nodes: [Node], context: Context, takes_imports: Bool = false) -> L
       continue
     }
 
-    rule = if before is [:at_word("import"), ..] {
-      read_import(css_syntax.trim(before[1..]), context, is_in_place: stage is :top | :imports)
-    } else {
-      read_declaration(before, context)
-    }
-
-    if rule is some(found) { rules.push(found) }
-    if css_value.rolls_back(before) { rules.push(:rolls_back) }
-    for name in css_value.variables_in(before) {
-      effect: Effect = if is_custom_property(before) and before is [:word(other), ..] {
-        :passed_to(css_value.longhand(other))
-      } else {
-        :resolved_from(context.base)
-      }
-
-      rules.push(:uses(Use { name, effect }))
-    }
-
+    add_statement(edit rules, before, context, stage)
     if context.holds == :rules { stage = stage.after(before) }
   }
 
   rules
+}
+
+// Adds the rules for something that ends at a semicolon, and has no block.
+fn add_statement(edit rules: List<Rule>, statement: [Node], context: Context, stage: Stage) {
+  if statement is [:at_word("import"), ..] {
+    sheet =
+      read_import(css_syntax.trim(statement[1..]), context, is_in_place: stage is :top | :imports)
+    if sheet is some(found) { rules.push(found) }
+  } else if Declaration.of(statement, context) is some(found) {
+    rules.push(:declares(found))
+  }
+
+  if css_value.rolls_back(statement) { rules.push(:rolls_back) }
+  for name in css_value.variables_in(statement) {
+    effect: Effect = if variable_set_by(statement) is some(other) {
+      :passed_to(css_value.longhand(other))
+    } else {
+      :resolved_from(context.base)
+    }
+
+    rules.push(:uses(Use { name, effect }))
+  }
 }
 
 fn registered_by(prelude: [Node]) -> Text? {
@@ -208,10 +166,9 @@ fn registered_by(prelude: [Node]) -> Text? {
   if css_value.is_variable(name) { css_value.longhand(name) } else { none }
 }
 
-// Its value may have braces in it.
-fn is_custom_property(nodes: [Node]) -> Bool {
-  nodes is [:word(name), :mark(':'), ..] | [:word(name), :space, :mark(':'), ..]
-    and css_value.is_variable(name)
+fn variable_set_by(statement: [Node]) -> Str? {
+  [:word(name), :mark(':'), ..] | [:word(name), :space, :mark(':'), ..] = statement else return none
+  if css_value.is_variable(name) { name } else { none }
 }
 
 // How far a list of rules has come. A browser drops an @import in the body. It reads a stray
@@ -295,86 +252,6 @@ fn Context.spelling(self) -> Text { @subjects.map(each => each.spelling[..]).joi
 
 fn Context.only_if(self, inner: Condition) -> Context {
   Context { ..self, condition: :all_of([@condition, inner]) }
-}
-
-fn read_declaration(nodes: [Node], context: Context) -> Rule? {
-  tokens = css_syntax.without_spaces(nodes)
-  [:word(property), :mark(':'), ..] = tokens else return none
-  is_important =
-    tokens.last_items(2) is [:mark('!'), :word(word)] and word.equals_no_case_ascii("important")
-  value = tokens[2..tokens.size - if is_important { 2 } else { 0 }]
-  name = css_value.longhand(property)
-
-  layers = if context.holds == :font_face and name != "cursor" {
-    css_offers.read_font_sources(value, context.base)
-  } else {
-    css_offers.read_pictures(name, value, written => context.base.resolve(written))
-  }
-
-  // Browsers drop a value that they don't know, so only `none` is trusted to remove a picture.
-  (reverts_layer, used) =
-    (css_syntax.has_keyword(value, "revert-layer"), css_value.variables_in(value))
-  has_variables = name.starts_with("--") or not used.is_empty()
-  if layers.is_empty() and not (css_value.is_none(value) or reverts_layer or has_variables) {
-    return none
-  }
-
-  when = if not reverts_layer and is_surely_accepted(nodes, property, is_important, context) {
-    context.condition
-  } else {
-    Condition.all_of([context.condition, css_value.acceptance_of(nodes)])
-  }
-
-  is_sound = context.holds is :properties | :nested_properties
-    and not (is_important and context.is_in_keyframes)
-    and not reverts_layer
-    and css_value.has_only_sound_variables(value)
-  is_matchable =
-    name.starts_with("--") or not context.subjects.any(each => each.selector?.has_root() == true)
-  :declares(Declaration {
-    kind: if context.holds == :font_face { :font } else { :picture },
-    subjects: if is_matchable {
-      context.subjects
-    } else {
-      context.subjects.map(each => Subject { spelling: each.spelling })
-    },
-    property: name,
-    is_important,
-    is_layered: context.is_layered,
-    reverts_layer,
-    condition: when,
-    layers,
-    variable: if name.starts_with("--") {
-      Variable { name, base: context.base, value }
-    } else {
-      none
-    },
-    formula: if used.is_empty() {
-      none
-    } else {
-      Formula {
-        value,
-        base: context.base,
-        condition: if is_sound { context.condition } else { none },
-      }
-    },
-  })
-}
-
-fn is_surely_accepted(
-  declaration: [Node],
-  property: Str,
-  is_important: Bool,
-  context: Context,
-) -> Bool {
-  colon = declaration.find(:mark(':')) else return false
-  bang = if is_important { declaration.find_last_where(node => node is :mark('!')) } else { none }
-  value = declaration[colon + 1..(bang else declaration.size)]
-  if context.holds == :font_face {
-    return not is_important and css_value.is_surely_font_source(property, value)
-  }
-
-  not (is_important and context.is_in_keyframes) and css_value.is_surely_valid(property, value)
 }
 
 fn read_import(nodes: [Node], context: Context, is_in_place: Bool) -> Rule? {

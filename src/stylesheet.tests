@@ -1,3 +1,4 @@
+import ./offer
 import ./screen { Screen }
 
 const at_2x = Screen { viewport: none, density: 2 }
@@ -88,13 +89,13 @@ test "what's kept of a long block doesn't grow with the square of its length" {
 }
 
 // Whether a browser is sure to accept the last declaration, whatever its variables hold.
-fn is_sound(source: Str) -> Bool {
+fn is_accepted_for_its_variables(source: Str) -> Bool {
   read_sheet(source, :folder([])).any(rule => {
     rule is :declares(declaration) and declaration.formula?.condition is not none
   })
 }
 
-test is_sound {
+test is_accepted_for_its_variables {
   `p { mask: typo var( --a , f(var(--b,))) !important }` => true
   `p { mask: var(a) }`                                   => false
   `p { mask: var(--a b) }`                               => false

@@ -2,10 +2,11 @@
 // they're used, which may be in another folder than where they're set.
 import ./address { Base, FilePath, Target }
 import ./banner { Banner, Files }
-import ./offer { Offer }
-import ./stylesheet { Rule, Use, Variable }
-import ./variables { Flow }
 import ./css_offers
+import ./declaration { Variable }
+import ./offer { Offer }
+import ./stylesheet { Rule, Use }
+import ./variables { Flow }
 
 // The file that sets a variable, and its name.
 type VariableId = (FilePath, Text)

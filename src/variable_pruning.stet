@@ -1,10 +1,11 @@
 // Drops the CSS variables that have nothing to do with pictures. Most hold colors and lengths, and
 // needn't be worked out for each screen.
 import ./banner { Banner }
-import ./css_value
-import ./stylesheet { Declaration, Rule }
-import ./variables { Flow }
 import ./css_syntax
+import ./css_value
+import ./declaration { Declaration }
+import ./stylesheet { Rule }
+import ./variables { Flow }
 
 pub fn drop_those_without_pictures(edit banner: Banner) {
   kept = picture_variables(banner)

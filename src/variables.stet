@@ -6,7 +6,8 @@
 // which of them other styles may set or use, and filling.stet puts their values where they're used,
 // as substitution.stet works them out.
 import graph
-import ./stylesheet { Declaration, Rule, Use }
+import ./declaration { Declaration }
+import ./stylesheet { Rule, Use }
 
 // In `--b: var(--a)`, --a is an input of --b, and --b is an output of --a.
 pub type Flow { inputs: Map<Text, List<Text>>, outputs: Map<Text, List<Text>> }
