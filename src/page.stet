@@ -1,12 +1,14 @@
 // Works out what the tags of an HTML page or an SVG document refer to.
 import ./address { Base, Target }
+import ./attributes { charset, href, media, word }
 import ./condition { Condition }
-import ./css_syntax
 import ./encoding { Encoding }
 import ./html_parser { Attribute, HtmlParser, Tag }
 import ./kind { Kind }
 import ./nesting { Builder }
-import ./offer { Candidate, Offer }
+import ./offer { Offer }
+import ./page_pictures { PictureReader }
+import ./page_players { Player }
 import ./screen { Dimensions, Pixels }
 import ./stylesheet { Import, Rule }
 import ./tree { Tree }
@@ -126,9 +128,9 @@ type Reader {
   has_style_policy: Bool,  // it may block some styles, so that others win
   page: Page = Page {},
   inline_frames: List<(Text, Base)> = [],
-  picture_sources: List<Offer>? = none,  // from a <picture> up to its <img>
   parent: Text = "",  // the element that was opened last, apart from those that hold nothing
-  player: Reference? = none,  // the <video> or <audio> that's open
+  pictures: PictureReader = PictureReader(),
+  player: Player? = none,
   style_condition: Condition = condition.always,
   runs_script_text: Bool = false,  // of the <script> that was opened last
   first_title: Text? = none,       // of the styles that have one
@@ -168,7 +170,7 @@ fn Reader.start(edit self, tag: Tag) {
     "meta" => @read_meta(tag)
     "noscript" => @noscript_depth += 1
     "object" => @add_embedded(tag, "data")
-    "picture" => @picture_sources = some([])
+    "picture" => @pictures.open()
     "script" => @read_script(tag)
     "source" => @read_source(tag)
     "style" => @style_condition = @read_style_condition(tag)
@@ -191,7 +193,7 @@ fn Reader.end(edit self, name: Str) {
   match name {
     "audio" | "video" => @close_player()
     "noscript" => if @noscript_depth > 0 { @noscript_depth -= 1 }
-    "picture" => @picture_sources = none
+    "picture" => @pictures.close()
     "template" => @close_template()
     else => {}
   }
@@ -216,22 +218,6 @@ fn Reader.close_template(edit self) {
     @page.shadow_styles.push(@page.styles.split_off(first_style))
   }
 }
-
-// Returns an attribute whose value is a keyword, or "" if it's missing.
-fn word(tag: Tag, name: Str) -> Text { (tag.get(name) else "").trim().lower_ascii() }
-
-// An SVG file chooses its own name for xlink.
-fn href(tag: Tag) -> Str? {
-  if (tag.get("href") else tag.get("xlink:href")) is some(written) { return written }
-  attribute = try tag.attributes.first_where(each => each.name.ends_with(":href"))
-  attribute.value
-}
-
-fn media(tag: Tag) -> Condition {
-  condition.read_media(css_syntax.parse(tag.get("media") else ""))
-}
-
-fn charset(tag: Tag) -> Encoding { Encoding.of_label(tag.get("charset") else return :unstated) }
 
 fn Reader.add(edit self, kind: Kind, written: Str?, is_document: Bool = false) {
   target = @base.resolve(written else return)
@@ -392,7 +378,7 @@ fn Reader.read_link(edit self, tag: Tag) {
       "modulepreload" => @add_script(tag.get("href"), encoding.utf8)
       "prerender" => @add_frame(tag.get("href"))
       "prefetch" => @add(preloaded_kind(word(tag, "as")), tag.get("href"))
-      "preload" => @read_preload(tag)
+      "preload" => @read_preload(tag, target)
       "dns-prefetch" | "preconnect" => if target is :outside(_) { @note(:other, target) }
       else => if relations.contains("icon") {
         @page.icons.push(target)
@@ -403,16 +389,16 @@ fn Reader.read_link(edit self, tag: Tag) {
   }
 }
 
-fn Reader.read_preload(edit self, tag: Tag) {
+fn Reader.read_preload(edit self, tag: Tag, target: Target) {
   kind = preloaded_kind(word(tag, "as"))
   offers: List<Offer> = if kind == :picture {
-    @picture_offers(tag, "href", "imagesrcset", "imagesizes", media(tag))
+    page_pictures.read_preload(tag, @base)
   } else {
-    [Offer.only(@base.resolve(tag.get("href") else ""), media(tag))]
+    [Offer.only(target, media(tag))]
   }
 
   var preloaded = Reference { kind, offers }
-  preloaded.note_playlist(tag)
+  if page_players.is_playlist(kind, target, tag) { preloaded.playlists.add(target) }
   @page.references.push(preloaded)
 }
 
@@ -500,17 +486,19 @@ fn Reader.read_iframe(edit self, tag: Tag) {
 }
 
 fn Reader.add_frame(edit self, written: Str?) {
-  kind = match @base.resolve(written else return) {
-    :file(path) => framed_kind(address.extension(path))
-    else => Kind.frame
-  }
-
-  @add(kind, written, is_document: kind == :frame)
+  @page.references.push(framed(@base.resolve(written else return)))
 }
 
 fn Reader.add_embedded(edit self, tag: Tag, attribute: Str) {
-  @add_frame(tag.get(attribute) else return)
-  @page.references[@page.references.size - 1].note_playlist(tag)
+  target = @base.resolve(tag.get(attribute) else return)
+  var embedded = framed(target)
+  if page_players.is_playlist(embedded.kind, target, tag) { embedded.playlists.add(target) }
+  @page.references.push(embedded)
+}
+
+fn framed(take target: Target) -> Reference {
+  kind = if target is :file(path) { framed_kind(address.extension(path)) } else { Kind.frame }
+  Reference { kind, offers: [Offer.only(target)], is_document: kind == :frame }
 }
 
 table framed_kind(extension: Str) -> Kind {
@@ -521,105 +509,25 @@ table framed_kind(extension: Str) -> Kind {
 }
 
 fn Reader.read_img(edit self, tag: Tag) {
-  var sources = @picture_sources.take() else []
-
-  // A browser ignores the sources if the <img> is wrapped in another element, such as a link.
-  if @parent != "picture" {
-    for edit source in sources {
-      source.condition = :all_of([condition.unknown, source.condition])
-    }
-  }
-
-  own = @picture_offers(tag, "src", "srcset", "sizes", condition.always)
-  if own[0].sizes is [first, ..] and first.length is :laid_out {
-    for edit source in sources {
-      if source.sizes.is_empty() { source.sizes = own[0].sizes }
-    }
-  }
-
-  @page.references.push(Reference { kind: :picture, offers: sources + own })
-}
-
-// The plain address is one more candidate for 1x, unless the set is by width and so replaces it.
-fn Reader.picture_offers(
-  self,
-  tag: Tag,
-  plain: Str,
-  set: Str,
-  sizes: Str,
-  when: Condition,
-) -> List<Offer> {
-  var offers: List<Offer> = [@set_offer(tag, set, sizes, when)]
-  target = @base.resolve(tag.get(plain) else "")
-  if target is :nothing { return offers }
-
-  if offers[0].candidates.any(candidate => candidate.sharpness is :width(_)) {
-    offers.push(Offer.only(target, :fixed(:no)))
-  } else {
-    offers[0].candidates.push(Candidate { target })
-  }
-
-  offers
-}
-
-fn Reader.set_offer(self, tag: Tag, set: Str, sizes: Str, take when: Condition) -> Offer {
-  // A source is as lazy as the <img> that's still to come.
-  is_lazy = tag.name == "source" or word(tag, "loading") == "lazy"
-  Offer {
-    condition: when,
-    candidates: offer.read_srcset(tag.get(set) else "", @base),
-    sizes: offer.read_sizes(css_syntax.parse(tag.get(sizes) else ""), is_lazy),
-  }
+  offers = @pictures.read_img(tag, @parent, @base)
+  @page.references.push(Reference { kind: :picture, offers })
 }
 
 fn Reader.read_source(edit self, tag: Tag) {
-  format = word(tag, "type")
   if tag.get("src") is some(written) and edit @player is some(player) {
-    target = @base.resolve(written)
-    support = if format == "" or target is :nothing {
-      offer.support_by_name(:playback, target)
-    } else {
-      offer.support_for(:playback, format)
-    }
-
-    // A browser ignores a source that's wrapped in another element.
-    placing = if @parent is "audio" | "video" { condition.always } else { condition.unknown }
-    player.offers.push(Offer.only(target, :all_of([support, placing, media(tag)])))
-    player.note_playlist(tag)
-    return
-  }
-
-  when = Condition.all_of([offer.support_for(:picture, format), media(tag)])
-  source = @set_offer(tag, "srcset", "sizes", when)
-  if not source.candidates.is_empty() and edit @picture_sources is some(sources) {
-    sources.push(source)
+    player.add_source(@base.resolve(written), tag, @parent)
+  } else {
+    @pictures.read_source(tag, @base)
   }
 }
 
 fn Reader.open_player(edit self, kind: Kind, tag: Tag) {
   @close_player()
   @add(:picture, tag.get("poster"))
-  var player = Reference { kind, offers: [] }
-  if tag.get("src") is some(written) {
-    player.offers.push(Offer.only(@base.resolve(written)))
-    player.note_playlist(tag)
-  }
-
-  @player = player
-}
-
-// Takes the tag that the last offer is from.
-fn Reference.note_playlist(edit self, tag: Tag) {
-  if @kind is not :video | :audio { return }
-  :file(path) = @offers[@offers.size - 1].candidates[0].target else return
-
-  // The types of HLS and of M3U are spelled in many ways, such as application/x-mpegurl.
-  format = word(tag, "type")
-  is_by_type =
-    ["mpegurl", "dash+xml", "dash.mpd"].any(end => format.cut(';').0.trim().ends_with(end))
-  if is_by_type or address.extension(path) is "m3u" | "m3u8" | "mpd" { @playlists.add(:file(path)) }
+  @player = Player(kind, tag, @base)
 }
 
 fn Reader.close_player(edit self) {
-  if @player.take() is some(player) { @page.references.push(player) }
+  player = @player.take() else return
+  @page.references.push(player.finish())
 }
