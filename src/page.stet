@@ -1,16 +1,17 @@
 // Works out what the tags of an HTML page or an SVG document refer to.
 import ./address { Base, Target }
 import ./attributes { charset, href, media, word }
-import ./condition { Condition }
 import ./encoding { Encoding }
-import ./html_parser { Attribute, HtmlParser, Tag }
+import ./html_parser { Attribute, Event, HtmlParser, Tag }
 import ./kind { Kind }
 import ./nesting { Builder }
 import ./offer { Offer }
+import ./page_meta { MetaReader }
 import ./page_pictures { PictureReader }
 import ./page_players { Player }
-import ./screen { Dimensions, Pixels }
-import ./stylesheet { Import, Rule }
+import ./page_styles { StyleReader }
+import ./screen { Dimensions }
+import ./stylesheet { Rule }
 import ./tree { Tree }
 
 // One thing that a page loads, from one of its offers. A document's own references load too.
@@ -86,59 +87,61 @@ pub fn read(source: Str, base: Base, is_xml: Bool = false) -> List<Page> {
     }
 
     var reader = Reader {
+      page: Page { is_xml: written_as == :xml },
       base: next_base,
       builder: Builder(written_as),
-      has_style_policy,
-      starts_with_charset: next_source.first_bytes(1024).lower_ascii().contains("charset"),
+      styles: StyleReader(has_style_policy),
+      meta: MetaReader(next_source),
     }
 
-    for event in HtmlParser.parse(next_source, written_as == :xml) {
-      reader.builder.read(event)
-      match event {
-        :start(tag) => reader.start(tag)
-        :end(name) => reader.end(name)
-        :style_text(text) => reader.add_style(text)
-        :script_text(text) => if reader.runs_script_text { reader.note(:script, :script(text)) }
-        :cut_short => reader.doubt(:cut_short)
-        :ambiguous => reader.doubt(:ambiguous)
-        :doctype(_) | :text | :self_closed | :capitals(_) => {}
-      }
-    }
-
-    reader.page.base = reader.base
-    reader.page.is_xml = written_as == :xml
-    reader.close_player()
-    while not reader.templates.is_empty() { reader.close_template() }
-    has_style_policy = reader.has_style_policy
-    if not has_style_policy { reader.page.tree = (take reader.builder).finish() }
-    waiting.append(take reader.inline_frames)
-    pages.push(take reader.page)
+    for event in HtmlParser.parse(next_source, written_as == :xml) { reader.read(event) }
+    has_style_policy = reader.styles.has_policy
+    waiting.append(replace(edit reader.inline_frames, []))
+    pages.push(reader.finish())
   }
 
   pages
 }
 
+// Reads links, scripts and frames itself, and passes other tags on to their own readers.
 type Reader {
+  page: Page,
   base: Base,
   builder: Builder,
-  starts_with_charset: Bool,  // a browser looks no further into the body for an encoding
-  has_body_tag: Bool = false,
-  has_base_tag: Bool = false,
-  is_past_head: Bool = false,
-  has_style_policy: Bool,  // it may block some styles, so that others win
-  page: Page = Page {},
-  inline_frames: List<(Text, Base)> = [],
-  parent: Text = "",  // the element that was opened last, apart from those that hold nothing
+  styles: StyleReader,
+  meta: MetaReader,
   pictures: PictureReader = PictureReader(),
   player: Player? = none,
-  style_condition: Condition = condition.always,
+  inline_frames: List<(Text, Base)> = [],
+  has_base_tag: Bool = false,
+  is_past_head: Bool = false,
+  parent: Text = "",  // the element that was opened last, apart from those that hold nothing
   runs_script_text: Bool = false,  // of the <script> that was opened last
-  first_title: Text? = none,       // of the styles that have one
-  noscript_depth: Size = 0,
-  templates: List<Template> = [],  // those that are open
 }
 
-type Template = inert | shadow_tree(first_style: Size)
+fn Reader.read(edit self, event: Event) {
+  @builder.read(event)
+  match event {
+    :start(tag) => @start(tag)
+    :end(name) => @end(name)
+    :style_text(text) => @styles.read_style_text(text, @base)
+    :script_text(text) => if @runs_script_text { @note(:script, :script(text)) }
+    :cut_short => @doubt(:cut_short)
+    :ambiguous => @doubt(:ambiguous)
+    :doctype(_) | :text | :self_closed | :capitals(_) => {}
+  }
+}
+
+fn Reader.finish(take self) -> Page {
+  @close_player()
+  var page = take @page
+  page.base = take @base
+  page.declared_size = @meta.ad_size
+  page.declared_encoding = @meta.encoding
+  if not @styles.has_policy { page.tree = (take @builder).finish() }
+  (take @styles).finish(edit page)
+  page
+}
 
 fn Reader.start(edit self, tag: Tag) {
   @read_common_attributes(tag)
@@ -149,7 +152,7 @@ fn Reader.start(edit self, tag: Tag) {
     "animate" | "set" => @read_animation(tag)
     "audio" => @open_player(:audio, tag)
     "base" => @read_base(tag)
-    "body" => @has_body_tag = true
+    "body" => @meta.open_body()
     "button" => @add_link(tag.get("formaction"))
     "embed" | "frame" => @add_embedded(tag, "src")
     "feimage" => @add(:picture, href(tag))
@@ -168,13 +171,13 @@ fn Reader.start(edit self, tag: Tag) {
     }
     "link" => @read_link(tag)
     "meta" => @read_meta(tag)
-    "noscript" => @noscript_depth += 1
+    "noscript" => @styles.open_noscript()
     "object" => @add_embedded(tag, "data")
     "picture" => @pictures.open()
     "script" => @read_script(tag)
     "source" => @read_source(tag)
-    "style" => @style_condition = @read_style_condition(tag)
-    "template" => @open_template(tag)
+    "style" => @styles.open_style(tag, @builder)
+    "template" => @styles.open_template(tag)
     "track" => @add(:other, tag.get("src"))
     "video" => @open_player(:video, tag)
     "xml-stylesheet" => @read_xml_stylesheet(tag)
@@ -192,9 +195,9 @@ fn Reader.end(edit self, name: Str) {
   if not holds_nothing(name) { @parent = "" }
   match name {
     "audio" | "video" => @close_player()
-    "noscript" => if @noscript_depth > 0 { @noscript_depth -= 1 }
+    "noscript" => @styles.close_noscript()
     "picture" => @pictures.close()
-    "template" => @close_template()
+    "template" => @styles.close_template()
     else => {}
   }
 }
@@ -202,21 +205,10 @@ fn Reader.end(edit self, name: Str) {
 // Further on it may be in SVG or a <noscript>, for instance, where it has no effect.
 fn Reader.read_base(edit self, tag: Tag) {
   written = tag.get("href") else return
-  if @has_base_tag or not @templates.is_empty() { return }
+  if @has_base_tag or @styles.is_in_template() { return }
   if @is_past_head { @doubt(:late_base) }
   @base = @base.moved_to(written)
   @has_base_tag = true
-}
-
-fn Reader.open_template(edit self, tag: Tag) {
-  is_shadow_tree = word(tag, "shadowrootmode") is "open" | "closed"
-  @templates.push(if is_shadow_tree { :shadow_tree(@page.styles.size) } else { :inert })
-}
-
-fn Reader.close_template(edit self) {
-  if @templates.pop() is some(:shadow_tree(first_style)) {
-    @page.shadow_styles.push(@page.styles.split_off(first_style))
-  }
 }
 
 fn Reader.add(edit self, kind: Kind, written: Str?, is_document: Bool = false) {
@@ -245,14 +237,16 @@ fn Reader.read_common_attributes(edit self, tag: Tag) {
     if @loads_the_base(tag, attribute) { @doubt(:no_path) }
     match attribute.name {
       "style" => if attribute.value == tag.get("style") {
-        @add_style_attribute(attribute.value)
+        @styles.read_style_attribute(attribute.value, @base, edit @builder)
       } else {
-        @add_inline_style(attribute.value)  // A repeated attribute replaces nothing.
+        @styles.read_inline(attribute.value, @base)  // A repeated attribute replaces nothing.
       }
       "background" => if takes_background(tag.name) { @add(:picture, attribute.value) }
       "clip-path" | "cursor" | "fill" | "filter" | "marker-end" | "marker-mid" | "marker-start"
           | "mask" | "stroke" => {
-        if attribute.value.has('(') { @add_inline_style("{attribute.name}: {attribute.value}") }
+        if attribute.value.has('(') {
+          @styles.read_inline("{attribute.name}: {attribute.value}", @base)
+        }
       }
       else => for script in @scripts_in(attribute) { @note(:script, script) }
     }
@@ -316,53 +310,7 @@ fn Reader.read_script(edit self, tag: Tag) {
   @add_script(tag.get("src") else href(tag), if is_module { encoding.utf8 } else { charset(tag) })
 }
 
-// Styles that may not apply are still charged, but never replace another style's picture.
-fn Reader.read_style_condition(edit self, tag: Tag) -> Condition {
-  may_be_ignored = @noscript_depth > 0
-    or @templates.has(:inert)
-    or not @builder.takes_styles_from(tag)
-    or tag.get("disabled") is not none
-    or word(tag, "rel").words().has("alternate")
-    or word(tag, "type") is not "" | "text/css"
-
-  // If the first sheet with a title may be ignored, no title is sure to be the first.
-  title = tag.get("title") else ""
-  if title != "" and @first_title is none {
-    @first_title = if may_be_ignored { "" } else { title }
-  }
-
-  if may_be_ignored or (title != "" and @first_title != title) {
-    return :all_of([condition.unknown, media(tag)])
-  }
-
-  if @has_style_policy { :all_of([@passes_policy(tag), media(tag)]) } else { media(tag) }
-}
-
-// A policy treats linked files alike, but may allow just one <style>, by its digest.
-fn Reader.passes_policy(self, tag: Tag) -> Condition {
-  which = if tag.name == "style" { "{@page.styles.size}" } else { word(tag, "nonce") }
-  :question(:page, "the policy allows {tag.name} {which}")
-}
-
-fn Reader.add_style(edit self, source: Str) {
-  @page.styles.append(stylesheet.read_sheet(source, @base, @style_condition))
-}
-
-fn Reader.add_style_attribute(edit self, source: Str) {
-  (name, rules) = stylesheet.read_style_attribute(source, @base)
-  if not rules.is_empty() { @builder.add_name(name) }
-  @page.styles.append(rules)
-}
-
-fn Reader.add_inline_style(edit self, source: Str) {
-  @page.styles.append(stylesheet.read_inline(source, @base))
-}
-
-fn Reader.add_sheet(edit self, tag: Tag) {
-  target = @base.resolve(tag.get("href") else return)
-  when = @read_style_condition(tag)
-  @page.styles.push(:imports(Import { target, condition: when, encoding: charset(tag) }))
-}
+fn Reader.add_sheet(edit self, tag: Tag) { @styles.read_link(tag, @base, @builder) }
 
 // Any type but CSS is taken for XSLT, which is a program that writes the page.
 fn Reader.read_xml_stylesheet(edit self, tag: Tag) {
@@ -412,70 +360,13 @@ table preloaded_kind(destination: Str) -> Kind {
   else     => :other
 }
 
-fn encoding_in(meta: Tag) -> Encoding {
-  if meta.get("charset") is some(label) { return Encoding.of_declaration(label) }
-  if word(meta, "http-equiv") != "content-type" { return :unstated }
-  encoding.setting_in(word(meta, "content"), "charset")
-}
-
 fn Reader.read_meta(edit self, tag: Tag) {
-  if @starts_with_charset or not @has_body_tag {
-    @page.declared_encoding = @page.declared_encoding.or_else(encoding_in(tag))
-  }
-
-  content = tag.get("content") else return
-  if word(tag, "name") == "ad.size" and @page.declared_size is none {
-    @read_ad_size(content.lower_ascii())
-  }
-
-  if word(tag, "http-equiv") == "content-security-policy"
-      and ["default-src", "style-src"].any(name => word(tag, "content").contains(name)) {
-    @has_style_policy = true
-  }
+  @meta.read_encoding(tag)
+  if @meta.read_ad_size(tag) is some(doubt) { @doubt(doubt) }
+  if page_meta.is_style_policy(tag) { @styles.has_policy = true }
 
   // The next page loads without a click, so it's charged as a frame.
-  if word(tag, "http-equiv") == "refresh" { @add_frame(refresh_address(content)) }
-}
-
-const delay_ends = ascii_set(";, \t\n\r\x0c")
-
-// Reads "5; url='next.html'", or as little as "5 next.html".
-fn refresh_address(content: Str) -> Str? {
-  whole = content.trim()
-  var rest = whole[whole.skip(try whole.find_in(delay_ends), delay_ends)..]
-  if rest.cut('=') is (key, some(value)) and key.trim().equals_no_case_ascii("url") {
-    rest = value.trim()
-  }
-
-  match try rest.get(0) {
-    '"' => rest[1..].cut('"').0
-    '\'' => rest[1..].cut('\'').0
-    else => rest
-  }
-}
-
-const setting_ends = ascii_set(";,")
-
-// Reads "width=300,height=250". A size of 0 is the convention for a banner that fits any space.
-fn Reader.read_ad_size(edit self, content: Str) {
-  (width, height) = (pixels_for("width", content), pixels_for("height", content))
-  if width == 0 and height == 0 { return }
-
-  @page.declared_size = dimensions_of(width, height)
-  if @page.declared_size is none { @doubt(:unread_size) }
-}
-
-fn pixels_for(name: Str, settings: Str) -> Int? {
-  for setting in settings.split_in(setting_ends) {
-    (key, some(value)) = setting.cut('=') else continue
-    if key.trim() == name { return value.trim().trim_suffix("px").to_int() }
-  }
-
-  none
-}
-
-fn dimensions_of(width: Int?, height: Int?) -> Dimensions? {
-  Dimensions { width: try Pixels.of(try width), height: try Pixels.of(try height) }
+  @add_frame(page_meta.refresh_address(tag))
 }
 
 fn Reader.read_iframe(edit self, tag: Tag) {
