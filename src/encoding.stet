@@ -1,11 +1,12 @@
-// Decides how a page, a stylesheet or a script is decoded, and decodes it.
+// Decides how a page, a stylesheet or a script is decoded, and decodes it. A page's encoding
+// also depends on the pages that frame it, as page_encodings.stet explains.
 import extra/mime
 
 // A label is in lower case, and is one that can be decoded.
 pub type Encoding =
   | unstated  // UTF-8 if the bytes are valid as that, and otherwise Windows-1252
   | stated(Text)
-  | borrowed(Text)  // from the page around a frame, which a browser may pass over for UTF-8
+  | from_parent(Text)  // for a frame, and one that a browser may pass over for UTF-8
 
 pub const utf8: Encoding = :stated("utf-8")
 
@@ -31,17 +32,17 @@ pub fn Encoding.or_else(self, other: Encoding) -> Encoding {
 }
 
 // Returns what a page that declares none takes from this one, in a frame.
-pub fn Encoding.lent(self) -> Encoding {
+pub fn Encoding.for_frames(self) -> Encoding {
   match self {
-    :stated(label) => if @decode("ascii") == "ascii" { :borrowed(label) } else { :unstated }
-    :unstated | :borrowed(_) => self
+    :stated(label) => if @decode("ascii") == "ascii" { :from_parent(label) } else { :unstated }
+    :unstated | :from_parent(_) => self
   }
 }
 
 // A byte order mark comes before any other encoding.
 pub fn Encoding.decode(self, bytes: [u8], media_type: Str = "text/plain") -> Text {
-  is_utf8 = self is :borrowed(_) and not bytes.is_ascii() and bytes.utf8() is not none
-  if self is :stated(label) | :borrowed(label) and not is_utf8 {
+  is_utf8 = self is :from_parent(_) and not bytes.is_ascii() and bytes.utf8() is not none
+  if self is :stated(label) | :from_parent(label) and not is_utf8 {
     mime.decode_web_page_lossy(bytes, "{media_type}; charset={label}")
   } else {
     mime.decode_web_page_lossy(bytes, media_type)

@@ -3,7 +3,7 @@ import io
 import json
 import system
 import ./address { FilePath }
-import ./banner
+import ./crawl
 import ./folder { BannerFolder }
 import ./placement
 import ./report
@@ -45,7 +45,8 @@ fn run(options: Options) -> u8 {
   placements = placement.read(io.read(options.limits.path()))
   measured = read_weights(options.weights)
   source = BannerFolder.open(options.banner.path())
-  traced = banner.read(FilePath(options.page), source.files(), measured, path => source.read(path))
+  traced =
+    crawl.read_banner(FilePath(options.page), source.files(), measured, path => source.read(path))
   inspection = verdict.inspect(traced, placements)
   possible_savings = savings.find(traced, inspection.loads, path => source.read(path))
   io.write_stdout(report.write(traced, placements, inspection, possible_savings))
@@ -62,7 +63,7 @@ pub fn main() -> u8 {
         file = options.weights else panic("only a weights file can be invalid")
         "{file.text()}: {error.reason}"
       }
-      banner.Unreadable(file) => "{file.path}: {file.reason}"
+      crawl.Unreadable(file) => "{file.path}: {file.reason}"
     }
 
     io.report(2, "banner-inspector: {system.unquoted_line(message)}")

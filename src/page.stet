@@ -46,8 +46,8 @@ pub data Page {
   base: Base = :folder([]),              // once the whole page has been read
   is_xml: Bool = false,
   declared_size: Dimensions? = none,
-  declared_encoding: Encoding = :unstated,
-  encoding: Encoding = :unstated,  // for the sheets and scripts that declare none
+  meta_encoding: Encoding = :unstated,  // what its <meta> tags say
+  encoding: Encoding = :unstated,       // as page_encodings.stet settles it
   doubts: List<Doubt> = [],
 }
 
@@ -137,7 +137,7 @@ fn Reader.finish(take self) -> Page {
   var page = take @page
   page.base = take @base
   page.declared_size = @meta.ad_size
-  page.declared_encoding = @meta.encoding
+  page.meta_encoding = @meta.encoding
   if not @styles.has_policy { page.tree = (take @builder).finish() }
   (take @styles).finish(edit page)
   page

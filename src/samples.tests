@@ -1,6 +1,7 @@
 // Banners that are held in memory, for other modules' tests.
 import ./address { FilePath }
 import ./banner { Banner }
+import ./crawl
 import ./weights { Weight, Weights }
 
 // Makes a banner from its text files, and from the sizes of files that are never opened.
@@ -12,7 +13,7 @@ pub fn banner_of(
   var files: banner.Files = Map()
   for (name, text) in texts { files[FilePath(name)] = text.size }
   for (name, size) in sizes { files[FilePath(name)] = size }
-  banner.read("index.html", files, weights, path => {
+  crawl.read_banner("index.html", files, weights, path => {
     (_, text) = texts.first_where(((name, _)) => name == path) else panic("{path} was opened")
     copy text.bytes
   })
@@ -22,7 +23,7 @@ pub fn banner_of(
 pub fn banner_of_bytes(contents: Map<Text, List<u8>>) -> Banner {
   var files: banner.Files = Map()
   for name, bytes in contents { files[FilePath(name)] = bytes.size }
-  banner.read("index.html", files, Map(), path => contents[path])
+  crawl.read_banner("index.html", files, Map(), path => contents[path])
 }
 
 // Takes each address without its https://, with its bytes and the addresses that it loads.

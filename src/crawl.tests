@@ -1,3 +1,4 @@
+import ./banner { Mention }
 import ./samples { banner_of }
 
 test "frames, imports and linked pages are each read once, even in a cycle" {
@@ -23,7 +24,7 @@ test "a page is read in the encoding that it names" {
   windows_1252 = concat([`<meta charset=windows-1252><img src="caf`, [0xe9], `.png">`])
   utf_16 = concat([[0xff, 0xfe], `<img src="café.png">`.char_list().flat_map(c => [u8(Int(c)), 0])])
   for bytes in [windows_1252, utf_16] {
-    sample = read("index.html", Map.of_pairs([("index.html", 1)]), Map(), _ => bytes)
+    sample = read_banner("index.html", Map.of_pairs([("index.html", 1)]), Map(), _ => bytes)
     expect sample.mentions.map(mention => mention.target) == [:file("café.png")]
   }
 }
@@ -35,7 +36,7 @@ test "a stylesheet is read in the encoding that it names" {
     concat([`p { mask: url(ł.png) }`]),
   )
   files: Files = Map.of_pairs([("index.html", 1), ("a.css", 1)])
-  sample = read("index.html", files, Map(), path => {
+  sample = read_banner("index.html", files, Map(), path => {
     if path == "a.css" { css } else { concat(["<link rel=stylesheet href=a.css>"]) }
   })
 
