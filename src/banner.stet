@@ -3,11 +3,9 @@ import graph
 import ./address { FilePath, Target }
 import ./encoding { Encoding }
 import ./kind { Kind }
-import ./offer { all_targets }
 import ./page { Page }
 import ./screen { Dimensions }
 import ./stylesheet { Import, Rule }
-import ./variable_folders
 import ./weights { Weights }
 
 // The size in bytes of each regular file in the folder.
@@ -71,46 +69,6 @@ pub fn Banner.rules_by_file(self) -> List<(FilePath, [Rule])> {
   }
 
   found
-}
-
-// Returns banners that load what this one would without its scripts' names, and without its
-// weights, as far as it has either. Their mentions aren't brought up to date.
-pub fn Banner.without_an_addition(self) -> List<Banner> {
-  var lesser = List<Banner>()
-  if @pages.size > @direct_pages.size
-      or @pages.any((_, pages) => pages.any(each => each.has_names())) {
-    lesser.push(@without_names())
-  }
-
-  if not @weights.is_empty() { lesser.push(@without_weights()) }
-  lesser
-}
-
-fn Banner.without_names(self) -> Banner {
-  var lesser = self
-  variable_folders.resolve_without_names(edit lesser)
-  lesser.pages.retain((path, _) => @direct_pages.has(path))
-  for _, edit pages in lesser.pages {
-    for edit each_page in pages {
-      each_page.references.retain(each => not each.is_named)
-      each_page.named_styles.clear()
-    }
-  }
-
-  lesser
-}
-
-fn Banner.without_weights(self) -> Banner {
-  var lesser = Banner { ..self, weights: Map() }
-  for _, edit pages in lesser.pages {
-    for edit each_page in pages {
-      each_page.references.retain(each => {
-        not (each.is_named and all_targets(each.offers).any(target => target is :outside(_)))
-      })
-    }
-  }
-
-  lesser
 }
 
 // Returns none unless the target is a file that the folder has.

@@ -3,6 +3,7 @@ import ./asset {
   Asset, View, any_needs_request, asks_for, is_part_of, is_true_to, shares_a_file, stands_for,
 }
 import ./banner { Banner }
+import ./baseline
 import ./cascade { Account }
 import ./frames { ShownPage, pages_on }
 import ./load { Choice, Free, Load, Request, counted_weight_of }
@@ -102,15 +103,15 @@ pub fn load_on(banner: Banner, screen: Screen, free: Free = Set()) -> Load {
   }
 
   // Two alternatives for one thing aren't both charged without a reason.
-  spec floors = lesser_loads(banner, pages_on(banner, screen), screen)
-  spec on_offer = assets_of(banner, pages_on(banner, screen), floors, screen, free)
+  spec baselines = baseline_loads(banner, pages_on(banner, screen), screen)
+  spec on_offer = assets_of(banner, pages_on(banner, screen), baselines, screen, free)
   claim keeps_alternatives_apart(result.requests, on_offer, showings_on(banner, on_offer, screen))
 
   // Matching selectors never makes a load heavier.
   tested claim is_no_heavier(result, load_by_selector(banner, screen, free), free)
 
   pages = pages_on(banner, screen)
-  assets = assets_of(banner, pages, lesser_loads(banner, pages, screen), screen, free)
+  assets = assets_of(banner, pages, baseline_loads(banner, pages, screen), screen, free)
   charged = charge(assets, showings_on(banner, assets, screen), free)
 
   prove every request in charged.requests { is_true_to(request, banner) }
@@ -126,18 +127,19 @@ pub fn load_on(banner: Banner, screen: Screen, free: Free = Set()) -> Load {
   charged
 }
 
-// Returns the most bytes that count on a screen. A name or a weight mustn't lower those either, and
+// Returns the most bytes that count on a screen. These mustn't fall below a baseline's either, and
 // `load_on` only sees to that for the full weights.
 pub fn counted_bytes_on(banner: Banner, screen: Screen, free: Free) -> Int {
   spec own = counted_weight_of(load_on(banner, screen, free).requests, free)
-  spec floors = lesser_loads(banner, pages_on(banner, screen), screen, free)
+  spec baselines = baseline_loads(banner, pages_on(banner, screen), screen, free)
   claim result >= own
-    and every floor in floors { result >= counted_weight_of(floor.requests, free) }
-  claim result == own or any floor in floors { result == counted_weight_of(floor.requests, free) }
+    and every baseline in baselines { result >= counted_weight_of(baseline.requests, free) }
+  claim result == own
+    or any baseline in baselines { result == counted_weight_of(baseline.requests, free) }
 
   var most = load_on(banner, screen, free).counted_bytes(free)
-  for floor in lesser_loads(banner, pages_on(banner, screen), screen, free) {
-    most = max(most, floor.counted_bytes(free))
+  for baseline in baseline_loads(banner, pages_on(banner, screen), screen, free) {
+    most = max(most, baseline.counted_bytes(free))
   }
 
   most
@@ -264,7 +266,7 @@ spec fn is_kept_or_replaced(asset: Asset, assets: [Asset], by_selector: [Asset])
 fn assets_of(
   banner: Banner,
   pages: [ShownPage],
-  floors: [Load],
+  baselines: [Load],
   screen: Screen,
   free: Free,
 ) -> List<Asset> {
@@ -298,7 +300,8 @@ fn assets_of(
 
   onward = onward_assets(tagged, by_element, banner)
   unstyled = tagged + onward
-  stand_ins = lighter_by_selector(banner, unstyled, by_element, by_selector, floors, screen, free)
+  accounts = Accounts { unstyled, by_element, by_selector }
+  stand_ins = accounts.recounted(banner, baselines, screen, free)
   styled = asset.replaced(by_element, stand_ins)
   prove every each in by_element {
     is_kept_or_replaced(each, styled, style_assets(pages, :by_selector, banner))
@@ -320,43 +323,46 @@ fn onward_assets(tagged: [Asset], styled: [Asset], banner: Banner) -> List<Asset
   asset.loaded_in_turn(tagged, banner) + asset.loaded_in_turn(styled, banner)
 }
 
-// Elements that differ in one unsettled rule each take their own worst case, even among the
-// alternatives that they share, so their selectors may come to less. Returns those that do.
-fn lighter_by_selector(
+// A screen's assets, with those of its styles counted in both ways.
+data Accounts { unstyled: [Asset], by_element: [Asset], by_selector: [Asset] }
+
+// Returns the assets that are counted by selector after all. That's done for each part of the load
+// that would otherwise be heavier than its selectors are, or lighter than a baseline.
+fn Accounts.recounted(
+  self,
   banner: Banner,
-  unstyled: [Asset],
-  by_element: [Asset],
-  by_selector: [Asset],
-  floors: [Load],
+  baselines: [Load],
   screen: Screen,
   free: Free,
 ) -> List<Asset> {
-  claim every each in result { by_selector.has(each) }
+  claim every each in result { @by_selector.has(each) }
 
   // Selectors without alternatives are charged for every file, which is never less.
-  if by_selector == by_element or by_selector.all(each => each.choice.size == 1) { return [] }
+  if @by_selector == @by_element or @by_selector.all(each => each.choice.size == 1) { return [] }
 
-  (first, second) = (distinct(unstyled + by_element), distinct(unstyled + by_selector))
-  choices = (first + by_selector).map(each => each.choice)
+  (first, second) = (distinct(@unstyled + @by_element), distinct(@unstyled + @by_selector))
+  choices = (first + @by_selector).map(each => each.choice)
   showings = showings_on(banner, first, screen)
+
+  // Elements that differ in one unsettled rule each take their own worst case, even among the
+  // alternatives that they share, so their selectors may come to less.
   matched = charge(first, showings, free)
   unmatched = charge(second, showings_on(banner, second, screen), free)
-  var recounted = load.heavier_parts(matched, unmatched, choices, free)
+  var names = load.heavier_parts(matched, unmatched, choices, free)
 
-  // A part that was counted by selector may have had more requests that way. A name or a weight
-  // mustn't take those away by making the count by element the lighter. This goes by the full
-  // weights, or else making a host free could tip a part to its heavier count.
+  // A part that a baseline counted by selector may have had more requests that way. This goes by
+  // the full weights, or else making a host free could tip a part to its heavier count.
   in_full = if free.is_empty() { matched } else { charge(first, showings) }
-  for floor in floors {
-    recounted.add_all(load.heavier_parts(floor, in_full, choices))
+  for baseline in baselines {
+    names.add_all(load.heavier_parts(baseline, in_full, choices))
   }
 
-  by_selector.filter(each => recounted.has(each.choice[0].name()))
+  @by_selector.filter(each => names.has(each.choice[0].name()))
 }
 
-// Returns the screen's loads without the scripts' names, and without the weights. They're only
-// worked out if there's a choice between two ways of counting alternatives.
-fn lesser_loads(
+// Returns the screen's baselines, which baseline.stet explains. They're only worked out if there's
+// a choice between two ways of counting alternatives.
+fn baseline_loads(
   banner: Banner,
   pages: [ShownPage],
   screen: Screen,
@@ -367,10 +373,10 @@ fn lesser_loads(
     return []
   }
 
-  banner.without_an_addition().map(lesser => {
-    shown = pages_on(lesser, screen)
-    assets = assets_of(lesser, shown, lesser_loads(lesser, shown, screen), screen, free)
-    charge(assets, showings_on(lesser, assets, screen), free)
+  baseline.banners_for(banner).map(each => {
+    shown = pages_on(each, screen)
+    assets = assets_of(each, shown, baseline_loads(each, shown, screen), screen, free)
+    charge(assets, showings_on(each, assets, screen), free)
   })
 }
 

@@ -17,7 +17,7 @@ data Users { first: List<Base>, added: List<Base> }
 
 pub fn resolve_where_used(edit banner: Banner) { resolve_for(edit banner, users_in(banner)) }
 
-// Takes back the pictures that were added by what scripts name.
+// For a baseline, takes back the pictures that were added by what scripts name.
 pub fn resolve_without_names(edit banner: Banner) {
   var users = users_in(banner)
   for _, edit each in users { each.added.clear() }
