@@ -1,11 +1,7 @@
 // In these tests, the file "old" is heavier than "new", so it's charged unless it's surely
 // replaced.
 import ./contents
-import ./samples { banner_of }
-import ./screen { Dimensions }
-import ./trace
-
-const rectangle_at_2x = Screen { viewport: Dimensions { width: 300, height: 250 }, density: 2 }
+import ./samples { banner_of, loaded, rectangle_at_2x, stop_matching }
 
 // Names the pictures that are charged.
 fn charged(source: Str) -> Text {
@@ -20,15 +16,14 @@ fn charged(source: Str) -> Text {
     ],
     [("old", 200), ("new", 100)],
   )
-  load = trace.load_on(sample, rectangle_at_2x)
-  ["old", "new"].filter(name => load.requests.any(request => request.name() == name)).join(" ")
+  names = loaded(sample, rectangle_at_2x)
+  ["old", "new"].filter(name => names.words().has(name)).join(" ")
 }
 
-// The same ones have to be charged whether or not selectors are matched, which a stray tag
-// prevents.
+// The same ones have to be charged whether or not selectors are matched.
 fn with_page(source: Str) -> Text {
   matched = charged("<p></p><q></q>{source}")
-  expect charged("</b>{source}") == matched
+  expect charged(stop_matching + source) == matched
   matched
 }
 
@@ -317,7 +312,8 @@ test "a comment only leaves a rule in force if it's between two tokens" {
   expect charged(page).contains("old") == (cut > 0)
 }
 
-// What a tag is written in, and whether every browser applies a <link> or a <style> there.
+// What a tag is written in, and whether every browser applies a <link> or a <style> there. In
+// untidy_svg, a stray end tag leaves the page with no tree, but the SVG still has to be noticed.
 table Holder  | markup: Str                                   | takes_link: Bool                   | takes_style: Bool {
   div         | `<div>$</div>`                                | true                               | true
   svg         | `<svg>$</svg>`                                | false                              | true

@@ -1,6 +1,5 @@
+import ./samples { rectangle_at_2x }
 import ./screen { Dimensions }
-
-const rectangle_at_2x = Screen { viewport: Dimensions { width: 300, height: 250 }, density: 2 }
 
 fn on_rectangle(queries: Str) -> Truth { read_media(css_syntax.parse(queries)).on(rectangle_at_2x) }
 

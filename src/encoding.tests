@@ -1,8 +1,6 @@
 // Each file here is saved in the encoding that a browser would read it in, and names one picture.
 import ./contents
-import ./samples { banner_of_bytes }
-import ./screen { Screen }
-import ./trace
+import ./samples { banner_of, loaded }
 
 // The bytes are those of the letter ф.
 table Charset  | label: Str     | letter: [u8] {
@@ -31,9 +29,8 @@ fn save(edit folder: Folder, path: Str, source: Str, charset: Charset) {
 }
 
 fn expect_all_of_it_loads(folder: Folder) {
-  sample = banner_of_bytes(folder)
-  load = trace.load_on(sample, Screen { viewport: none, density: 1 })
-  expect load.requests.map(request => Text(request.name())).sorted() == folder.keys().sorted()
+  sample = banner_of(folder.map((path, bytes) => (path[..], bytes[..])))
+  expect loaded(sample) == folder.keys().filter(path => path != "index.html").sorted().join(" ")
   expect not contents.has_faults(sample)
 }
 
@@ -141,7 +138,7 @@ test "a file that two pages load is read for each in its own encoding" {
 
 // Names the pictures that a.css refers to.
 fn referred_to(page: [u8], css: [u8]) -> List<Text> {
-  sample = banner_of_bytes(Map.of_pairs([("index.html", copy page), ("a.css", copy css)]))
+  sample = banner_of([("index.html", page), ("a.css", css)])
   sample.mentions.filter_map(mention => {
     if mention.kind == :picture and mention.target is :file(path) { Text(path) } else { none }
   })
@@ -176,11 +173,11 @@ test "a frame's files are still read as UTF-8 if that's what they are" {
 test "a page that reads differently in two frames leaves the banner partly checked" {
   (letter, is_alike) = each((concat([[0xf4]]), false), (concat(["ф"]), true), (concat(["f"]), true))
   frame = "<iframe src=2.html></iframe>"
-  sample = banner_of_bytes(Map.of_pairs([
+  sample = banner_of([
     ("index.html", concat(["<meta charset=windows-1251><iframe src=1.html></iframe>", frame])),
     ("1.html", concat(["<meta charset=koi8-r>", frame])),
-    ("2.html", concat([link])),
+    ("2.html", link),
     ("a.css", concat([`p::after { content: "`, letter, `" }`])),
-  ]))
+  ])
   expect contents.is_fully_checked(sample) == is_alike
 }

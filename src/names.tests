@@ -1,13 +1,5 @@
 import ./contents
-import ./samples { banner_of, weights_of }
-import ./screen { Density, Screen }
-import ./trace
-
-// Names what loads, apart from the first page.
-fn loaded(sample: Banner, density: Density = 1) -> Text {
-  load = trace.load_on(sample, Screen { viewport: none, density })
-  load.requests[1..].map(request => request.name().trim_prefix("https://")).sorted().join(" ")
-}
+import ./samples { banner_of, loaded, unsized_at, weights_of }
 
 fn with_script(page: Str, source: Str) -> Text {
   sample = banner_of(
@@ -80,7 +72,7 @@ fn by_density(named: Str, markup: Str) -> Text {
     words.filter(word => not word.starts_with("//")).map(word => (word, 1)),
     weights_of(words.filter_map(word => (try word.strip_prefix("//"), 1, ""))),
   )
-  "{loaded(sample, 1)} | {loaded(sample, 1.5)} | {loaded(sample, 3)}"
+  [unsized_at(1), unsized_at(1.5), unsized_at(3)].map(screen => loaded(sample, screen)).join(" | ")
 }
 
 const pair = "a.png a@2x.png"

@@ -1,6 +1,4 @@
-import ./screen { Screen }
-
-const rectangle_at_2x = Screen { viewport: Dimensions { width: 300, height: 250 }, density: 2 }
+import ./samples { rectangle_at_2x }
 
 fn pages_of(source: Str) -> List<Page> {
   read(source, :folder([]), is_xml: source.starts_with("<?xml"))

@@ -2,33 +2,30 @@ import ./browser { Visit }
 import ./contents
 import ./design { Art, Design, Item, Link, Query, Sheet, Style }
 import ./layout { Layout }
-import ./samples { banner_of, weights_of }
-import ./screen { Density, Dimensions }
+import ./samples { banner_of, loaded, rectangle_at, stop_matching, unsized_at, weights_of }
+import ./screen { Density }
 import ./theme { Theme }
 import ./address { FilePath }
 import ./weights { Weight, Weights }
 
-// Names the files that load, apart from the first page.
-fn loaded(texts: [(Str, Str)], density: Density) -> Text {
-  screen = Screen { viewport: Dimensions { width: 300, height: 250 }, density }
-
-  // Each page gets elements for its styles to match.
+// Each page gets elements for its styles to match.
+fn with_files(texts: [(Str, Str)], density: Density) -> Text {
   pages = texts.map(((path, text)) => {
     (path, if path.ends_with(".html") { "<p></p><q></q>{text}" } else { Text(text) })
   })
 
   sample =
-    banner_of(pages.map(((path, text)) => (path, text[..])), [("a", 100), ("b", 200), ("c", 300)])
-  load = load_on(sample, screen)
-  expect load.requests[0].name() == "index.html"
-  load.requests[1..].map(request => request.name()).sorted().join(" ")
+    banner_of(pages.map(((path, text)) => (path, text.bytes)), [("a", 100), ("b", 200), ("c", 300)])
+  loaded(sample, rectangle_at(density))
 }
 
-fn with_page(source: Str, density: Density) -> Text { loaded([("index.html", source)], density) }
+fn with_page(source: Str, density: Density) -> Text {
+  with_files([("index.html", source)], density)
+}
 
 test with_page {
   `<img src=a><img src="./x/../%61?v=2"><p style="mask:url(a)">`, 1     => "a"
-  `<img src=//a.test/a><img src="https://A.test/a#b"><img src=gone>`, 1 => "https://a.test/a"
+  `<img src=//a.test/a><img src="https://A.test/a#b"><img src=gone>`, 1 => "a.test/a"
   `<style/>p{mask:url(a)}</style>`, 1                                   => "a"
   `<img src=a srcset="b 2x, c 3x">`, 2                                  => "b"
   `<img srcset="a 1w, b 2w" sizes=auto><img srcset="b 2w, a 1w" sizes=auto>`, 1 => "b"
@@ -56,6 +53,11 @@ test with_css {
   `@font-face{src:url(c);src:url(a) format("woff2"),url(b)}`, 1          => "a"
 }
 
+test "a stray end tag stops selectors from being matched" {
+  page = `<style>.gone{mask:url(a)}</style>`
+  expect with_page(page, 1) == "" and with_page(page + stop_matching, 1) == "a"
+}
+
 test "a stylesheet is always fetched, but its pictures only load where it applies" {
   texts: List<(Str, Str)> = [
     (
@@ -66,14 +68,14 @@ test "a stylesheet is always fetched, but its pictures only load where it applie
     ("2.css", `@import "3.css"; p{mask:url(b)}`),
     ("3.css", `@import "2.css"; p{mask:url(c)}`),
   ]
-  expect loaded(texts, 1) == "1.css 2.css 3.css a"
-  expect loaded(texts, 2) == "1.css 2.css 3.css b"
+  expect with_files(texts, 1) == "1.css 2.css 3.css a"
+  expect with_files(texts, 2) == "1.css 2.css 3.css b"
 }
 
 test "a sheet that's linked twice counts from its later place" {
   links =
     `<link rel=stylesheet href=1.css><style>p{mask:url(b)}</style><link rel=stylesheet href=1.css>`
-  expect loaded([("index.html", links), ("1.css", `p{mask:url(a)}`)], 1) == "1.css a"
+  expect with_files([("index.html", links), ("1.css", `p{mask:url(a)}`)], 1) == "1.css a"
 }
 
 test "a frame has its own styles, and a linked page doesn't load" {
@@ -82,7 +84,7 @@ test "a frame has its own styles, and a linked page doesn't load" {
     ("in/1.html", `<style>p{mask:url(../b)}</style><iframe src=../index.html></iframe>`),
     ("2.html", `<img src=c>`),
   ]
-  expect loaded(texts, 1) == "a b in/1.html"
+  expect with_files(texts, 1) == "a b in/1.html"
 }
 
 const dark = "(prefers-color-scheme: dark)"
@@ -129,7 +131,7 @@ test in_two_frames {
 }
 
 fn with_frames(in_first_page: Str, in_middle_page: Str) -> Text {
-  loaded(
+  with_files(
     [
       ("index.html", frames(in_first_page)),
       ("1.html", frames(in_middle_page)),
@@ -156,11 +158,11 @@ test with_frames {
 test "a lazy picture chooses for itself, in each frame and for each source" {
   lazy = `<picture><source srcset="a 1w, b 2w" sizes=auto><img loading=lazy></picture>`
   expect with_both(lazy, lazy) == "a b"
-  expect loaded([("index.html", frames("1 1")), ("1.html", lazy)], 1) == "1.html a b"
+  expect with_files([("index.html", frames("1 1")), ("1.html", lazy)], 1) == "1.html a b"
 }
 
 test "an SVG that's shown as a picture loads nothing more, even if a link leads to it" {
-  expect loaded(
+  expect with_files(
     [("index.html", `<a href=1.svg><img src=1.svg></a>`), ("1.svg", `<svg><image href=a /></svg>`)],
     1,
   ) == "1.svg"
@@ -175,7 +177,7 @@ test "the first page has another width where it's framed" {
 fn with_links(links: [(Str, Str)]) -> Text {
   tags = links.map(((name, media)) => "<link rel=stylesheet href={name} media='{media}'>")
   page = `<style>p,q{mask:url(b)}</style>` + tags.join("")
-  loaded([("index.html", page), ("p", `p{mask:url(a)}`), ("q", `q{mask:url(a)}`)], 1)
+  with_files([("index.html", page), ("p", `p{mask:url(a)}`), ("q", `q{mask:url(a)}`)], 1)
 }
 
 test with_links {
@@ -225,7 +227,7 @@ test "a screen is charged once for each file that it shows, and for no other" (
         == if density == 1 or artwork.technique == :plain { artwork.normal } else { artwork.sharp }
     }))
 
-    load = load_on(sample, Screen { viewport: none, density })
+    load = load_on(sample, unsized_at(density))
     expect load.requests.size == 2 + shown.size
     expect load.bytes() == first.size + sources[1].size + shown.sum(picture => picture.bytes)
   }
@@ -240,17 +242,15 @@ test "a screen is charged once for each file that it shows, and for no other" (
   }
 }
 
-fn rectangle_at(density: Int) -> Screen {
-  Screen {
-    viewport: Dimensions { width: 300, height: 250 },
-    density: if density == 1 { 1 } else { 2 },
-  }
+// The models take a density of 1 or 2 as an Int.
+fn screen_at(density: Int) -> Screen {
+  rectangle_at(if density == 1 { 1 } else { 2 })
 }
 
 fn expect_no_visit_exceeds_the_charge(drawn: Design) {
   sample = drawn.banner()
   for density in 1..=2 {
-    load = load_on(sample, rectangle_at(density))
+    load = load_on(sample, screen_at(density))
     (bytes, requests) = browser.worst_visit(drawn, density)
     expect load.bytes() >= bytes and load.requests.size >= requests
   }
@@ -312,7 +312,7 @@ test "where the screen settles everything, it's charged for exactly what a visit
   settled = drawn.settled()
   sample = settled.banner()
   for density in 1..=2 {
-    load = load_on(sample, rectangle_at(density))
+    load = load_on(sample, screen_at(density))
     fetched = browser.requests(settled, Visit { density, is_dark: false })
     expect load.requests.map(request => Text(request.name())).sorted() == fetched.keys().sorted()
     expect load.bytes() == browser.weight(settled, fetched)
@@ -355,7 +355,7 @@ test "so it is for any conditions on two links, an import and two rules" {
 }
 
 fn pictures_charged(sample: Banner, density: Int) -> Set<layout.Picture> {
-  load = load_on(sample, rectangle_at(density))
+  load = load_on(sample, screen_at(density))
   Set.of(load.requests.filter_map(request => layout.Picture.from_name(request.name())))
 }
 
@@ -388,7 +388,7 @@ test "whatever the selectors, no visit loads more than its screen is charged for
 fn expect_rolling_back_is_covered(drawn: Layout) {
   charged = pictures_charged(drawn.banner("", :reverted), 2)
   expect drawn.visits(2, :reverted).all(shown => is_within(shown, charged))
-  expect is_within(charged, pictures_charged(drawn.banner("</b>", :reverted), 2))
+  expect is_within(charged, pictures_charged(drawn.banner(stop_matching, :reverted), 2))
 }
 
 test "nor does it where values roll the cascade back" (drawn: Layout) {
@@ -402,8 +402,7 @@ test "nor for any rollback of a rule above a layer" {
 }
 
 test "matching selectors never makes a load heavier" (drawn: Layout) {
-  // A stray end tag prevents matching.
-  (matched, unmatched) = (drawn.banner(), drawn.banner("</b>"))
+  (matched, unmatched) = (drawn.banner(), drawn.banner(stop_matching))
   for density in 1..=2 {
     expect is_within(pictures_charged(matched, density), pictures_charged(unmatched, density))
   }
@@ -423,7 +422,7 @@ test "whatever the variables, no visit loads more than is charged, and matching 
   drawn: Theme,
 ) {
   for script in ["", "<b onclick=go()>"] {
-    (matched, unmatched) = (drawn.banner(script), drawn.banner("{script}</i>"))
+    (matched, unmatched) = (drawn.banner(script), drawn.banner("{script}{stop_matching}"))
     for density in 1..=2 {
       charged = pictures_charged(matched, density)
       expect drawn.visits(density).all(shown => is_within(shown, charged))
@@ -453,13 +452,13 @@ test "that costs no other picture what matching saves" {
     [("index.html", "<style>{css}</style><p></p><p class=odd></p><q class=logo></q>")],
     [("1", 500), ("2", 600), ("3", 100), ("4", 20), ("5", 10), ("6", 1)],
   )
-  names = load_on(sample, rectangle_at(1)).requests.map(request => request.name())
-  expect names.sorted() == ["2", "3", "4", "index.html"]
+  expect loaded(sample, rectangle_at(1)) == "2 3 4"
 }
 
 test "a page is read as XML or as HTML, by its name" {
   xhtml = `<html><style><![CDATA[p{mask:url(a)}]]></style><p/><svg><image x:href="b"/></svg></html>`
-  expect loaded([("index.html", "<iframe src=1.xhtml>"), ("1.xhtml", xhtml)], 1) == "1.xhtml a b"
+  expect with_files([("index.html", "<iframe src=1.xhtml>"), ("1.xhtml", xhtml)], 1)
+    == "1.xhtml a b"
   expect with_page(`<style>p{mask:url(b)}</style><x:style>p{mask:url(a)}</x:style>`, 1) == "b"
 }
 
@@ -476,7 +475,7 @@ table Fallback | markup: Str {
 
 fn reaches_heavy(source: Str, name: Str) -> Bool {
   sample = banner_of([("index.html", source)], [(name, 1), ("heavy", 9)])
-  load_on(sample, rectangle_at(1)).requests.any(request => request.name() == "heavy")
+  loaded(sample, rectangle_at(1)).words().has("heavy")
 }
 
 fn Fallback.is_charged(self, detail: Str, name: Str = "light") -> Bool {
@@ -564,12 +563,9 @@ fn expect_only_additions(page: Str, sizes: [(Str, Size)], named: [Text], weights
   var loads = List<Load>()
   for source in [" ".repeat(script.size), script] {
     for listed in [Weights(), weights] {
-      // A stray end tag prevents matching.
-      pair = ["    ", "</b>"].map(last_tag => {
-        texts: List<(Str, Str)> = [
-          ("index.html", "{page}<iframe srcdoc=\"<script>{source}</script>\"></iframe>{last_tag}"),
-        ]
-        load_on(banner_of(texts, sizes, listed), rectangle_at(2))
+      pair = [" ".repeat(stop_matching.size), Text(stop_matching)].map(last_tag => {
+        framing = "{page}<iframe srcdoc=\"<script>{source}</script>\"></iframe>{last_tag}"
+        load_on(banner_of([("index.html", framing)], sizes, listed), rectangle_at(2))
       })
 
       expect is_at_most(pair[0], pair[1])
@@ -601,13 +597,13 @@ test "names and weights only ever add, and matching selectors still never does" 
     page = page.replace("url({picture})", "url({address})")
     if is_named { named.push(address) }
     if hosting is :listed | :loads_another {
-      loaded = if hosting == :loads_another { entries.last()?.0 else "" } else { "" }
-      entries.push(("x/{picture}", picture.bytes, loaded))
+      onward = if hosting == :loads_another { entries.last()?.0 else "" } else { "" }
+      entries.push(("x/{picture}", picture.bytes, onward))
     }
   }
 
   sizes = layout.Picture.all.map(picture => (picture.name, picture.bytes))
-  weights = weights_of(entries.map(((name, bytes, loaded)) => (name[..], bytes, loaded[..])))
+  weights = weights_of(entries.map(((name, bytes, onward)) => (name[..], bytes, onward[..])))
   expect_only_additions(page, sizes, named, weights)
 }
 
@@ -724,8 +720,7 @@ fn expect_rules_hold_for_what_counts(page: Str, cast: Cast) {
   expect counted_with(page, unnamed) <= bytes
   expect counted_with(page, cast, has_weights: false) <= bytes
 
-  // A stray end tag prevents matching.
-  expect bytes <= counted_with("{page}</b>", cast)
+  expect bytes <= counted_with("{page}{stop_matching}", cast)
 }
 
 test "freeing and matching never add to what counts, and names and weights never take from it" (

@@ -1,12 +1,13 @@
 import ./banner { Banner }
 import ./contents
-import ./samples { banner_of }
-import ./screen { Screen }
-import ./trace
+import ./samples { banner_of, loaded, stop_matching, unsized_at }
+import ./screen { Density }
 
-fn pictures_on(sample: Banner, density: screen.Density = 1) -> List<Text> {
-  load = trace.load_on(sample, Screen { viewport: none, density })
-  load.requests.map(request => Text(request.name())).filter(name => name.ends_with(".png")).sorted()
+fn pictures_on(sample: Banner, density: Density = 1) -> List<Text> {
+  loaded(sample, unsized_at(density))
+    .words()
+    .filter(name => name.ends_with(".png"))
+    .map(name => Text(name))
 }
 
 // Where styles are written, and what a.png and ../a.png mean there.
@@ -175,7 +176,7 @@ test "where an element's value can't be told, the variable is charged where it's
     (`p:hover{--a:url(b$)}`, Text("<p>")),
     (`@keyframes k{to{--a:url(b$)}}`, Text("<p>")),
     (`.later{--a:url(b$)}`, "<p>{script}"),
-    (`body{--a:url(b$)}`, Text("<p></b>")),
+    (`body{--a:url(b$)}`, "<p>{stop_matching}"),
     (`q{--a:url(b$)} @property --a{syntax:"*"; inherits:false}`, Text("<q><p>")),
     ("", Text(`<svg><g id=g><a/></g><use href=#g style="--a:url(b$)"/></svg>`)),
     (
