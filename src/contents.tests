@@ -147,48 +147,6 @@ test "a <use> of a file that isn't read as a page leaves a doubt" {
   expect not is_fully_checked(page_of(`<svg><use href="a.swf#logo"/></svg>`))
 }
 
-fn with_sheet(page: Str, css: Str) -> Banner {
-  banner_of(
-    [("index.html", "<link rel=stylesheet href=css/a.css>{page}"), ("css/a.css", css)],
-    [("a.png", 1), ("css/a.png", 9)],
-  )
-}
-
-test "a banner isn't passed as whole if a picture's address depends on a variable" {
-  expect not is_fully_checked(with_sheet("", `p { --a: "a.png"; mask: image-set(var(--a) 1x) }`))
-  expect not is_fully_checked(with_sheet(`<p style="--a:url(a.png)">`, `p { mask: var(--a) }`))
-}
-
-type Home = page | sheet
-
-test "wherever a variable is set and used, its file is found or the banner is partly checked" {
-  (set_in, used_in) = (each(Home.all), each(Home.all))
-  passed_on_in = each(none, some(Home.page), some(Home.sheet))
-  value = each("url(a.png)", `image-set("a.png" 1x)`)
-  var css: [Text; 2] = ["", ""]
-  css[Int(set_in)].add("html \{ --a: {value} }")
-  if passed_on_in is some(home) { css[Int(home)].add("body \{ --b: var(--a) }") }
-  css[Int(used_in)].add(
-    "p \{ background: red var({if passed_on_in is none { "--a" } else { "--b" }}) }"
-  )
-
-  sample = with_sheet("<style>{css[0]}</style>", css[1])
-  loaded: FilePath = if used_in == :page { "a.png" } else { "css/a.png" }
-  expect not is_fully_checked(sample) or not unused_files(sample).has(loaded)
-  if set_in == used_in and passed_on_in is none { expect is_fully_checked(sample) }
-}
-
-test "a variable's picture is looked for where the variable is used" {
-  sample = with_sheet(`<p style="--hero: url(../a.png)">`, `p { background: var(--hero) }`)
-  expect not has_faults(sample) and unused_files(sample).keys() == ["css/a.png"]
-  expect gaps(sample) == [("css/a.css", :unknown_address)]
-}
-
-test "a variable without a relative address leaves no doubt" {
-  value = each("red", "none", "url(data:,)", "url(#glow)")
-  expect is_fully_checked(with_sheet("<p style='--a:{value}'>", `p { background: var(--a) }`))
-}
-
 test "an image-set that isn't a plain list of files leaves the banner partly checked" {
   option = each(
     "var(--a)",
@@ -197,7 +155,10 @@ test "an image-set that isn't a plain list of files leaves the banner partly che
     `"a.png" calc(2x)`,
     "cross-fade(url(a.png), red)",
   )
-  expect not is_fully_checked(with_sheet("", "p \{ mask: image-set(\"a.png\" 1x, {option}) }"))
+  css = "p \{ mask: image-set(\"a.png\" 1x, {option}) }"
+  sample =
+    banner_of([("index.html", "<link rel=stylesheet href=a.css>"), ("a.css", css)], [("a.png", 1)])
+  expect not is_fully_checked(sample)
 }
 
 test "a <base> can't hide what a frame shows" {

@@ -20,38 +20,6 @@ test "frames, imports and linked pages are each read once, even in a cycle" {
   expect sample.mentions.has(Mention { source: "b.css", kind: :picture, target: :file("in/x.png") })
 }
 
-test "a page is read in the encoding that it names" {
-  windows_1252 = concat([`<meta charset=windows-1252><img src="caf`, [0xe9], `.png">`])
-  utf_16 = concat([[0xff, 0xfe], `<img src="café.png">`.char_list().flat_map(c => [u8(Int(c)), 0])])
-  for bytes in [windows_1252, utf_16] {
-    sample = read_banner("index.html", Map.of_pairs([("index.html", 1)]), Map(), _ => bytes)
-    expect sample.mentions.map(mention => mention.target) == [:file("café.png")]
-  }
-}
-
-test "a stylesheet is read in the encoding that it names" {
-  css = each(
-    concat([`@charset "iso-8859-2"; p { mask: url(`, [0xb3], `.png) }`]),
-    concat([`@charset "utf-16"; p { mask: url(ł.png) }`]),
-    concat([`p { mask: url(ł.png) }`]),
-  )
-  files: Files = Map.of_pairs([("index.html", 1), ("a.css", 1)])
-  sample = read_banner("index.html", files, Map(), path => {
-    if path == "a.css" { css } else { concat(["<link rel=stylesheet href=a.css>"]) }
-  })
-
-  expect sample.mentions.has(Mention { source: "a.css", kind: :picture, target: :file("ł.png") })
-}
-
-test "a stylesheet's byte order mark doesn't hide its first rule" {
-  sample = banner_of([
-    ("index.html", `<link rel=stylesheet href=a.css>`),
-    ("a.css", "\u{feff}@import 'b.css';"),
-    ("b.css", ""),
-  ])
-  expect sample.sheets.any((id, _) => id.path == "b.css")
-}
-
 // Each of these is well-formed XML by itself, and loads nothing.
 table Filler      | source: Str {
   comment         | `<!-- <img src="hidden"/> <![CDATA[ <? -->`

@@ -1,4 +1,5 @@
 // Each file here is saved in the encoding that a browser would read it in, and names one picture.
+import ./banner { Mention }
 import ./contents
 import ./samples { banner_of, loaded }
 
@@ -158,6 +159,34 @@ test "where nothing declares an encoding, a sheet is UTF-8 if it can be, or else
 }
 
 fn in_utf16(text: Str) -> List<u8> { text.char_list().flat_map(c => [u8(Int(c)), 0]) }
+
+test "a page is read in the encoding that it names" {
+  page = each(
+    concat([`<meta charset=windows-1252><img src="caf`, [0xe9], `.png">`]),
+    concat([[0xff, 0xfe], in_utf16(`<img src="café.png">`)]),
+  )
+  sample = banner_of([("index.html", page)])
+  expect sample.mentions.map(mention => mention.target) == [:file("café.png")]
+}
+
+test "a stylesheet is read in the encoding that it names" {
+  css = each(
+    concat([`@charset "iso-8859-2"; p { mask: url(`, [0xb3], `.png) }`]),
+    concat([`@charset "utf-16"; p { mask: url(ł.png) }`]),
+    concat([`p { mask: url(ł.png) }`]),
+  )
+  sample = banner_of([("index.html", link), ("a.css", css)])
+  expect sample.mentions.has(Mention { source: "a.css", kind: :picture, target: :file("ł.png") })
+}
+
+test "a stylesheet's byte order mark doesn't hide its first rule" {
+  sample = banner_of([
+    ("index.html", `<link rel=stylesheet href=a.css>`),
+    ("a.css", "\u{feff}@import 'b.css';"),
+    ("b.css", ""),
+  ])
+  expect sample.sheets.any((id, _) => id.path == "b.css")
+}
 
 test "a sheet takes UTF-16 from a page that has its mark, but not from one that only names it" {
   css = `p{mask:url(é)}`

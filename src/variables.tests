@@ -1,3 +1,4 @@
+// Tests where variables' pictures are looked for and charged, through all the modules on variables.
 import ./banner { Banner }
 import ./contents
 import ./samples { banner_of, loaded, stop_matching, unsized_at }
@@ -17,6 +18,18 @@ table Home | beside: Str     | above: Str? {
   imported | "css/sub/a.png" | "css/a.png"
 }
 
+// Takes the styles of each Home.
+fn styled_in_homes(css: [Text; 3], body: Str, pictures: [Str]) -> Banner {
+  banner_of(
+    [
+      ("index.html", "<link rel=stylesheet href=css/1.css><style>{css[0]}</style>{body}"),
+      ("css/1.css", "@import 'sub/2.css'; {css[1]}"),
+      ("css/sub/2.css", css[2]),
+    ],
+    pictures.map(path => (path, 1)),
+  )
+}
+
 data Usage { home: Home, passed_on_in: List<Home> }
 
 test "a variable's picture is charged from each folder that uses it, or else from its own" (
@@ -27,7 +40,7 @@ test "a variable's picture is charged from each folder that uses it, or else fro
 ) {
   set_time_limit(120s)
 
-  var css = List.filled(3, Text("")), elements = ""
+  var css: [Text; 3] = ["", "", ""], elements = ""
   css[Int(set_in)].add("html \{ --a: url({if climbs { "../" } else { "" }}a.png) }")
   for id, usage in usages {
     var name = Text("--a")
@@ -41,15 +54,7 @@ test "a variable's picture is charged from each folder that uses it, or else fro
   }
 
   pictures = Home.all.filter(home => has_picture[Int(home)]).map(home => home.beside)
-  sample = banner_of(
-    [
-      ("index.html", "<link rel=stylesheet href=css/1.css><style>{css[0]}</style>{elements}"),
-      ("css/1.css", "@import 'sub/2.css'; {css[1]}"),
-      ("css/sub/2.css", css[2]),
-    ],
-    pictures.map(path => (path, 1)),
-  )
-
+  sample = styled_in_homes(css, elements, pictures)
   found = Home.all.map(home => {
     path = if climbs { try home.above } else { home.beside }
     if pictures.has(path) { Text(path) } else { none }
@@ -62,6 +67,48 @@ test "a variable's picture is charged from each folder that uses it, or else fro
   expect contents.unused_files(sample).size == pictures.size - expected.size
   expect contents.is_fully_checked(sample)
     == usages.all(usage => usage.home == set_in and usage.passed_on_in.is_empty())
+}
+
+test "wherever a variable is set and used, its file is found or the banner is partly checked" {
+  (set_in, used_in) = (each(Home.all), each(Home.all))
+  passed_on_in = each(none, some(Home.page), some(Home.sheet))
+  value = each("url(a.png)", `image-set("a.png" 1x)`)
+  var css: [Text; 3] = ["", "", ""]
+  css[Int(set_in)].add("html \{ --a: {value} }")
+  if passed_on_in is some(home) { css[Int(home)].add("body \{ --b: var(--a) }") }
+  css[Int(used_in)].add(
+    "p \{ background: red var({if passed_on_in is none { "--a" } else { "--b" }}) }"
+  )
+
+  sample = styled_in_homes(css, "", Home.all.map(home => home.beside))
+  is_unused = contents.unused_files(sample).any(path => path == used_in.beside)
+  expect not contents.is_fully_checked(sample) or not is_unused
+  if set_in == used_in and passed_on_in is none { expect contents.is_fully_checked(sample) }
+}
+
+fn with_sheet(body: Str, css: Str) -> Banner {
+  styled_in_homes(["", css, ""], body, ["a.png", "css/a.png"])
+}
+
+test "a banner isn't passed as whole if a picture's address depends on a variable" {
+  expect not contents.is_fully_checked(
+    with_sheet("", `p { --a: "a.png"; mask: image-set(var(--a) 1x) }`)
+  )
+  expect not contents.is_fully_checked(
+    with_sheet(`<p style="--a:url(a.png)">`, `p { mask: var(--a) }`)
+  )
+}
+
+test "a variable's picture is looked for where the variable is used" {
+  sample = with_sheet(`<p style="--hero: url(../a.png)">`, `p { background: var(--hero) }`)
+  expect not contents.has_faults(sample) and contents.unused_files(sample).keys() == ["css/a.png"]
+  expect contents.gaps(sample) == [("css/1.css", :unknown_address)]
+}
+
+test "a variable without a relative address leaves no doubt" {
+  value = each("red", "none", "url(data:,)", "url(#glow)")
+  sample = with_sheet("<p style='--a:{value}'>", `p { background: var(--a) }`)
+  expect contents.is_fully_checked(sample)
 }
 
 test "each of a variable's alternatives is looked for by itself, and a screen takes just one" {
