@@ -90,7 +90,7 @@ test "an @import at the top of a sheet replaces a picture" {
   expect after_old(before + `@import "new.css";`) == "new"
 }
 
-test "an @import anywhere else doesn't" {
+test "an @import that isn't at the top of a sheet replaces no picture" {
   css = each(
     `q { color: red } @import "new.css";`,
     `@media print {} @import "new.css"`,
@@ -142,7 +142,7 @@ test "one selector that a browser may not know spoils its whole list" {
   expect after_old(`{ p{mask:url(new)} }`) == "old"
 }
 
-test "common selectors don't" {
+test "a common selector doesn't spoil its list" {
   selector = each(
     "*",
     "a#b.c:hover",
@@ -168,7 +168,7 @@ test after_old {
   `p { mask: none\9 }`                                   => "old"
 }
 
-test "one that may be dropped is still charged if it's the heavier" {
+test "a declaration that may be dropped is still charged if it's the heavier" {
   expect with_css(`p { mask: url(new); mask: url(old) var(--place) }`) == "old"
 }
 
@@ -259,12 +259,12 @@ test "a rule that isn't matched is charged, and replaces no other selector's pic
   expect on_elements(`#a p{mask:url(new)}` + rule.replace("$", "mask:url(old)")) == "old new"
 }
 
-test "but it still competes under the same selector" {
+test "a rule that isn't matched still competes under the same selector" {
   expect on_elements(`.b{mask:url(old)} .b, a:hover{mask:url(new)}`) == "new"
   expect on_elements(`.b, a:hover{mask:url(old)} a:hover{mask:none} .b{mask:url(new)}`) == "new"
 }
 
-test "a rule that it replaces still beats the weaker ones" {
+test "a rule that an unmatched one replaces still beats the weaker ones" {
   expect on_elements(`p{mask:url(old)} .b{mask:url(old)} .b, a:hover{mask:url(new)}`) == "new"
 }
 
@@ -380,7 +380,7 @@ test "a sheet's own losers aren't charged, however many conditions it's linked u
   expect with_page(links.join("")) == "new"
 }
 
-test "nor is one that a rule under fewer conditions replaces" {
+test "a picture isn't charged if a rule under fewer conditions replaces it" {
   loser = `@media (hover) and (color){p{mask:url(old)}}`
   expect with_css("{loser} @media (color)\{p\{mask:url(new)}}") == "new"
   expect with_css("{loser} @media (color) and (grid)\{p\{mask:url(new)}}") == "old"

@@ -20,7 +20,7 @@ test "common declarations are recognized" {
   )
 }
 
-test "a shorthand with a mistake isn't" {
+test "a shorthand with a mistake isn't recognized" {
   rest = each(
     "norepeat",
     "url(b)",
@@ -52,7 +52,7 @@ test "a shorthand with a mistake isn't" {
   expect not is_recognized("background: url(a) {rest}")
 }
 
-test "nor is a value that its property doesn't take" {
+test "a value that its property doesn't take isn't recognized" {
   expect not is_recognized(
     each(
       `background-image: url(a) no-repeat`,

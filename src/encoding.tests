@@ -105,7 +105,7 @@ test "a stylesheet is read in its own encoding, or else in that of whatever load
 
 type ScriptLoader = classic(Charset?) | module(Charset?) | module_preload
 
-test "so is a script, unless it's a module" (
+test "a script is read in its tag's encoding or else its page's, unless it's a module" (
   header: Header,
   of_page: Charset,
   place: Place,

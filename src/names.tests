@@ -57,7 +57,7 @@ test "a named page is a link, so it's judged and in use, but isn't charged" {
   expect contents.outside_hosts(sample).keys() == ["x"]
 }
 
-test "but a listed address that ends in .html is charged, and judged as a frame" {
+test "a named, listed address that ends in .html is charged, and judged as a frame" {
   page = `<script>"//x/1.html"</script>`
   sample = banner_of([("index.html", page)], [], weights_of([("x/1.html", 1, "")]))
   expect loaded(sample) == "x/1.html" and contents.has_kind(sample, :frame)
@@ -156,7 +156,7 @@ test "a named sheet's use of a variable adds its picture, and takes none away" {
   expect with_sheets(uses, sets, "") == "a"
 }
 
-test "nor does a named page's use take one away" {
+test "a named page's use of a variable takes no picture away" {
   link = "<link rel=stylesheet href=css/1.css>"
   sample = banner_of(
     [

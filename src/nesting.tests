@@ -94,7 +94,7 @@ test "there's no tree where a browser would repair the markup" {
   expect tree_of(source) is none
 }
 
-test "nor is there one that's deeper than a browser's" {
+test "there's no tree that's deeper than a browser's" {
   expect tree_of("<div>".repeat(400)) is not none and tree_of("<div>".repeat(512)) is none
 }
 

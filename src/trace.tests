@@ -275,7 +275,7 @@ fn choice_between(
 }
 
 // Generated designs seldom have two such pictures with nothing else that loads their files.
-test "nor does it for any two pictures that have the same files" {
+test "no visit loads more than is charged, for any two pictures that have the same files" {
   first = choice_between(each(false, true), :p, each(Query.dark, :wide), :a)
   second = choice_between(each(false, true), :q, each(Query.all), each(Art.a, :b))
   page = design.Page { items: first + second }
@@ -284,7 +284,7 @@ test "nor does it for any two pictures that have the same files" {
   expect_no_visit_exceeds_the_charge(Design { inner: page, frames: [:narrow, :wide] })
 }
 
-test "nor does it for any conditions on a link and on the import inside it" {
+test "no visit loads more than is charged, for any conditions on a link and its import" {
   (outer, inner) = (each(Query.all), each(Query.all))
   (plain, imported) = each((Art.a, Art.b), (Art.b, Art.a))
   first = Sheet { imports: [Link { sheet: :two, query: inner }] }
@@ -334,7 +334,7 @@ test "however its sheets are linked, a screen is only charged for what some visi
 }
 
 // Generated designs seldom have two rules that compete behind several conditions.
-test "so it is for any conditions on two links, an import and two rules" {
+test "only what some visitor loads is charged, for any conditions on links, imports and rules" {
   queries = [Query.everywhere, :print, :dark]
   styles: design.Styles = [
     Style { selectors: :p, query: each(queries), layers: [:c] },
@@ -391,13 +391,13 @@ fn expect_rolling_back_is_covered(drawn: Layout) {
   expect is_within(charged, pictures_charged(drawn.banner(stop_matching, :reverted), 2))
 }
 
-test "nor does it where values roll the cascade back" (drawn: Layout) {
+test "no visit loads more than is charged where values roll the cascade back" (drawn: Layout) {
   expect_rolling_back_is_covered(drawn)
   expect_rolling_back_is_covered(drawn.crowded())
 }
 
 // Generated layouts seldom have a layer, a rule above it and a rollback on the same element.
-test "nor for any rollback of a rule above a layer" {
+test "no visit loads more than is charged, for any rollback of a rule above a layer" {
   expect_rolling_back_is_covered(layout.any_rollback())
 }
 
@@ -442,7 +442,7 @@ test "elements that differ in one rule don't each take another of a shared pictu
   expect with_tiles(picture(dark, "c", "b")) == "a c"
 }
 
-test "that costs no other picture what matching saves" {
+test "counting one picture by selector costs no other picture what matching saves" {
   css = `
     p { mask: url(1) } @media (hover) { p { mask: url(2) } } @media (pointer) { .odd { mask: url(3) } }
     q { mask: url(4) } @media (hover) { .logo { mask: url(5) } }
@@ -731,6 +731,9 @@ test "freeing and matching never add to what counts, and names and weights never
   expect_rules_hold_for_what_counts(tangle, cast)
 }
 
-test "nor do they where the pictures are in variables" (drawn: Theme, cast: Cast) {
+test "with variables, freeing and matching never add, and names and weights never take away" (
+  drawn: Theme,
+  cast: Cast,
+) {
   expect_rules_hold_for_what_counts(drawn.page(), cast)
 }

@@ -177,7 +177,7 @@ test "a screen takes one of the alternatives in variables, wherever they're set"
   expect charged(pair.replace(":root", holder) + by_density, body) == "a b"
 }
 
-test "those on the root don't depend on matching their users" {
+test "variables on the root don't depend on matching their users" {
   expect charged(pair + by_density, "<li><li><p></ul>") == "a b"
   expect charged(pair + by_density.replace("p\{", "p:hover\{")) == "a b"
 }

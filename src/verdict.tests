@@ -144,7 +144,9 @@ test "a generated banner is refused if some visit passes a limit, even by one" (
   expect verdicts[2] is :refused(reasons) and reasons.any(each => each is :folder_too_heavy(_, _))
 }
 
-test "one that the screen settles isn't refused for limits that it just meets" (drawn: Design) {
+test "a banner that the screen settles isn't refused for limits that it just meets" (
+  drawn: Design,
+) {
   settled = drawn.settled()
   expect inspect(settled.banner(), [tightest_slot(settled)]).verdicts
     == [expected_verdict(settled, expected_refusals(settled, :exact, none))]
@@ -269,6 +271,6 @@ test "a banner that declares another size is never eligible, however it's writte
   expect verdict_on("<meta name=ad.size content='{content}{more}'>", open_slot) != :eligible
 }
 
-test "one that declares a size of 0 fits any placement" {
+test "a banner that declares a size of 0 fits any placement" {
   expect verdict_on(`<meta name=ad.size content="width=0,height=0">`, open_slot) == :eligible
 }

@@ -28,7 +28,7 @@ test "a mistake in the weights is refused" {
   expect with_entries(entries) fails Invalid { .. }
 }
 
-test "so is a file of another shape" {
+test "a weights file of another shape is refused" {
   expect read(each("", "[]", `{}`, `{"addresses": [], "more": 1}`)) fails Invalid { .. }
 }
 
