@@ -1,11 +1,15 @@
 # Banner Bundle Inspector
-Traces what an HTML banner loads at each screen density, and says which publishers' limits it meets. It follows frames, stylesheets and the names in scripts, but runs no script and fetches nothing. Pages are read by Python's html.parser, in a sandbox.
+This command is for the designers and staff of an advertising network. It takes the folder of an HTML banner and a file of publishers' limits, and works out what the banner loads at each screen density. Then it says which placements the banner is eligible for, which files are unused, and where the most bytes could be saved.
+
+It follows frames, stylesheets and the names in scripts, but it runs no script and fetches nothing. So a banner that has a script, or that loads from an outside address, is marked as only partly checked. Pages are read by Python's html.parser, in a sandbox.
 
 ## Running it
-Building needs Python 3.11 and a C compiler. Keep the folder tmp/main.foreign beside the program.
+To build it you need Stet, Python 3.11 and a C compiler. Run these commands in this folder, to build the program and inspect the example banner:
 
     stet build
     tmp/main example/summer-sale --limits example/publishers.json
+
+The second command prints this report:
 
 ```text
 Banner
@@ -50,8 +54,49 @@ The first page is index.html, unless `--page NAME` gives another. `--weights FIL
 | 2 | It couldn't be inspected, or the report couldn't be written. |
 | 3 | Some placement's limits are met as far as could be traced, but the banner is only partly checked, as it is if it has a script or an outside address. |
 
+If you move the program, keep the folder tmp/main.foreign beside it. To check a change to the code, run `stet prove --thorough` and then `stet test --thorough --scripts`.
+
+## What's proved and what's only tested
+The step from what was found in a banner to its verdicts is proved. Finding the banner's files, its references, their kinds and the styles that win is only tested, and a reference that's missed can make a banner eligible with no warning. The cases that we know of are under [Known faults](#known-faults). Nothing has been compared with a real browser.
+
+**These rules are proved,** given what was found:
+- A placement refuses a banner exactly when its size, weight, requests, hosts, kinds of content or broken references break that placement's limits, on any of its densities. That includes adding up the bytes and matching a host.
+- Of what's charged, a placement's weight leaves out just the addresses on its own free hosts. No other placement's hosts affect it. With no free hosts, it's the screen's full weight.
+- A banner that isn't refused is called eligible exactly when no script, outside address, unread part or doubtful markup was found in it.
+- A screen is charged for the first page, and for one alternative of each thing that the page or its frames may request. It's also charged for all that the weights say any of those alternatives loads, directly or in turn. Where a style is counted by selector, the alternative may be one of that selector's pictures.
+- Anything else that's charged is offered by a shown page's tags, its scripts' names or its winning styles.
+- A file is charged at most once, only if it's in the folder, and at its size there. An address is charged at most once, at its listed weight if it has one.
+- A script's string counts as a name exactly when it leads to a file in the folder or to a listed address.
+- A condition, such as a media query, that's taken to be true or false on a screen is so for every visitor, whatever their other settings.
+- Of a list of competing conditions, one is only passed over if every visitor who meets it meets an earlier one too. That two unknown conditions, such as two layers', are never taken for the same is only tested.
+- A source that a visitor would take is never left out of the alternatives. A source is left out if its condition is taken to be false, or an earlier one's to be true.
+- Two pictures with alternatives share one choice only if they have the same files under the same unsettled conditions, or are counted by selector.
+- One choice is charged for just one of its alternatives, unless another choice offers one of them too, or its page is in several frames. It's only tested that a picture is never counted as several choices, which could charge all its alternatives.
+- A file is called unused exactly when it isn't the first page, and no reference or link to it was found.
+
+The proofs cover runs that finish, and don't rule out a panic.
+
+**These are checked on every run.** A path that's read has no `..` in it, and is opened below the banner's folder without following links. Python can't reach the banner's files or the network.
+
+**These jobs and rules are only tested:**
+- Choosing each file's encoding, and recognizing a playlist.
+- Reading HTML and CSS: finding the references, their kinds, their conditions, the scripts and the doubtful markup, and resolving an address to one file or host, or a variable's to its users' files. So is gathering those references into the one list that hosts, kinds, broken references and unused files are judged by.
+- Reading the limits file, the weights file and the banner's `ad.size`, listing the folder's files and sizes, and which extension is which kind.
+- Finding a script's strings, which file a name prefers, which named pictures are alternatives, and which are left to the page.
+- Building a page's tree, matching selectors, the cascade with its imports and rollbacks, filling in variables, and which styles a browser is sure to accept.
+- That no visitor loads more than is charged, that matching selectors never makes a load heavier, and that names and weights never make one lighter. Each is tested for full weights and for the bytes that count.
+- That making a host free never raises Bytes, and changes no other reason for refusal.
+- With free hosts, what a screen would load without the scripts' names or without the weights. If more would count that way, the placement is judged by it.
+- Comparing a screen's size or density with a number in a media query, and that a condition which those settle is never left unsettled.
+- Narrowing a `srcset` to the one file that a screen takes, and whether a condition has the same answer in another element or frame.
+- That only framed pages are shown, how many times each is, and how many alternatives a repeated page is charged for.
+- That the alternatives which are charged make the heaviest load, in full or by what counts. This is compared with trying every choice.
+- The savings and the report's text, including the reasons that it gives for a refusal.
+
+The HTML tags and their attributes are compared with a second tokenizer's, and have to be the same unless the banner is marked as partly checked. Generated banners, with stylesheets, frames, dark mode, scripts and their names, outside addresses and their weights, and broken references, are compared with a model of a browser as far as their verdicts. No visit may load more than is charged, and where the screen settles everything, the two have to be equal. Generated elements and selectors are compared with another model in the same way, and a picture that wins for no visitor mustn't be charged. Generated variables, and what uses them, are compared with a third. The trees are only compared with examples written from the HTML standard.
+
 ## The limits file
-It's JSON with a list of `placements`, like [example/publishers.json](example/publishers.json). An unknown field is an error.
+The limits file is JSON with a list of `placements`, like [example/publishers.json](example/publishers.json). An unknown field is an error.
 
 | Field | Meaning | If it's left out |
 |-|-|-|
@@ -133,68 +178,33 @@ Where it can't be told which value an element takes, the variable's pictures are
 - the value takes over 64 steps or 10,000 bytes to write out, or has over 64 unsettled forms.
 
 ## Known faults
-These can still give a wrong verdict or wrong advice. [REVIEWS.md](REVIEWS.md) has an input for most of them.
+These can give a wrong verdict or wrong advice.
 
-Passed, or charged too little, with no warning:
-- An `<iframe>` that shows a picture or a video isn't judged as a frame.
-- A `<picture>` with a second `<img>` in a `<noscript>` is charged for one file, where two may load.
+In these cases a banner is passed, is charged too little or has files listed as unused, with no warning:
+- An `<iframe>` that shows a picture or a video, such as `<iframe src=a.png>`, passes where frames are forbidden.
+- A `<picture>` with a second `<img>` in a `<noscript>` is charged for one file, though two may load when scripts are off.
 - A query doesn't make a second file, so `a.png?1` and `a.png?2` are charged as one request, though a browser makes two.
-- An icon's host isn't judged.
-- A kind goes by the tag and not the file, so a prefetched video passes where video is forbidden.
+- An icon's host isn't judged, so a `<link rel=icon>` passes even if its host isn't allowed.
+- The kind of content goes by the tag and not the file. So `<link rel=prefetch href=a.mp4>` passes where video is forbidden, and `<video src=a.mp3>` passes where audio is.
 - A link to a folder, such as `terms/`, doesn't reach its index.html, which isn't judged and is listed as unused.
-- A playlist isn't recognized in a `data:` address, or where only a link leads to it.
-- With several sizes in one folder, the other sizes' files are listed as unused.
+- A playlist isn't recognized in a `data:` address, or where only a link leads to it, so it doesn't leave the banner partly checked.
+- If one folder holds a banner in several sizes, and `--page` chooses one, the other sizes' files are listed as unused.
+- Under a security policy for styles, a `<style>` in a shadow tree and a later one in the page may be taken to be allowed or blocked together. If they choose between the same two pictures, only one is charged, though both may load.
 
-Charged too little, or listed as unused, in a banner that's marked as partly checked:
-- An outside video or font with no stated format is taken to work, so the source after it isn't charged.
-- A picture that a script names isn't charged if the page's styles have it too and it loses there. Nor is one that wins once a script removes a class.
-- What a library loads from an attribute such as `data-src` is missed. So are the pictures of a preloaded sheet that a handler switches on.
-- A page that a script puts in a frame is only a link, so it isn't charged.
-- A module's import is looked for beside the page first, where another file may have its name.
-- An `<embed>` of an outside video, or of a .mov, passes where video is forbidden.
+In these cases a banner is marked as partly checked, but is also passed, is charged too little or has files listed as unused:
+- A video or a font at an outside address is taken to work if it has no stated format, even if it ends in .ogv or .eot. So the source after it isn't charged.
+- A picture that a script names isn't charged if the page's styles have it too and it loses there. Nor is a style's picture that only wins once a script removes a class, such as `no-js`.
+- What a library loads from an attribute, such as `data-src`, is missed. So are the pictures of a preloaded stylesheet that an `onload` handler switches on.
+- A page that a script puts in a frame is treated as a link, so neither it nor its pictures are charged.
+- A module's import is looked for beside the page first. If another file there has its name, that one is charged, and the real one is listed as unused.
+- An `<embed>` of a video at an outside address, or of a .mov file, passes where video is forbidden.
 
-Refused, or charged too much:
-- Fallbacks that no current browser loads are charged: a `nomodule` script, an SVG `<image>`'s `src`, a nested `<object>` and `_background`. So is every picture of a `-moz-`, `-o-` or `-ms-image-set`.
-- An `<img>`'s picture is charged beside the `@2x` one that a script swaps in, and that one is charged even at 1x.
-- These are broken references: `mraid.js`, a missing `behavior` file, a doubled slash, and a host that isn't ASCII.
-- A `preconnect`, a `dns-prefetch` and a prefetched picture count as other files, and a page that refreshes to itself as a frame.
-- Any attribute that starts with "on" is a script, such as Inkscape's `only_selected`.
+In these cases a banner is refused, or is charged too much:
+- Some fallbacks are charged though no current browser loads them. They are a `nomodule` script, an SVG `<image>`'s `src`, an `<object>` inside a video or another object, and Internet Explorer's `_background`.
+- Every picture of a `-moz-image-set`, an `-o-image-set` or a `-ms-image-set` is charged, though they're alternatives.
+- If a script swaps an `<img>`'s `a.png` for `a@2x.png`, and names only the second, both are charged, even at 1x.
+- Some harmless addresses count as broken references. They are `mraid.js`, which an app supplies, a missing file in Internet Explorer's `behavior`, a doubled slash as in `img//a.png`, and a host whose name isn't ASCII. A weights file can't list such a host either.
+- A `preconnect`, a `dns-prefetch` and a prefetched picture are refused where `other` files are forbidden. A page that refreshes to itself is refused where frames are.
+- Any attribute that starts with "on" counts as a script, even Inkscape's `only_selected`.
 
-## How far to trust it
-The proofs start from what was found in the banner: its files, its references, their kinds and the styles that win. Finding those is only tested, and a reference that's missed can make a banner eligible with no warning. The known cases are listed above.
-
-**Proved,** given what was found:
-- A placement refuses a banner exactly when its size, weight, requests, hosts, kinds of content or broken references break that placement's limits, on any of its densities. That includes adding up the bytes and matching a host.
-- Of what's charged, a placement's weight leaves out just the addresses on its own free hosts. No other placement's hosts affect it. With no free hosts, it's the screen's full weight.
-- A banner that isn't refused is called eligible exactly when no script, outside address, unread part or doubtful markup was found in it.
-- A screen is charged for the first page, and for one alternative of each thing that the page or its frames may request. It's also charged for all that the weights say any of those alternatives loads, directly or in turn. Where a style is counted by selector, the alternative may be one of that selector's pictures.
-- Anything else that's charged is offered by a shown page's tags, its scripts' names or its winning styles.
-- A file is charged at most once, only if it's in the folder, and at its size there. An address is charged at most once, at its listed weight if it has one.
-- A script's string counts as a name exactly when it leads to a file in the folder or to a listed address.
-- A condition, such as a media query, that's taken to be true or false on a screen is so for every visitor, whatever their other settings.
-- Of a list of competing conditions, one is only passed over if every visitor who meets it meets an earlier one too. That two unknown conditions, such as two layers', are never taken for the same is only tested.
-- A source that a visitor would take is never left out of the alternatives. A source is left out if its condition is taken to be false, or an earlier one's to be true.
-- Two pictures with alternatives share one choice only if they have the same files under the same unsettled conditions, or are counted by selector.
-- One choice is charged for just one of its alternatives, unless another choice offers one of them too, or its page is in several frames. It's only tested that a picture is never counted as several choices, which could charge all its alternatives.
-- A file is called unused exactly when it isn't the first page, and no reference or link to it was found.
-
-The proofs cover runs that finish, and don't rule out a panic.
-
-**Checked on every run:** a path that's read has no `..` in it, and is opened below the banner's folder without following links. Python can't reach the banner's files or the network.
-
-**Only tested:**
-- Choosing each file's encoding, and recognizing a playlist.
-- Reading HTML and CSS: finding the references, their kinds, their conditions, the scripts and the doubtful markup, and resolving an address to one file or host, or a variable's to its users' files. So is gathering those references into the one list that hosts, kinds, broken references and unused files are judged by.
-- Reading the limits file, the weights file and the banner's `ad.size`, listing the folder's files and sizes, and which extension is which kind.
-- Finding a script's strings, which file a name prefers, which named pictures are alternatives, and which are left to the page.
-- Building a page's tree, matching selectors, the cascade with its imports and rollbacks, filling in variables, and which styles a browser is sure to accept.
-- That no visitor loads more than is charged, that matching selectors never makes a load heavier, and that names and weights never make one lighter. Each is tested for full weights and for the bytes that count.
-- That making a host free never raises Bytes, and changes no other reason for refusal.
-- With free hosts, what a screen would load without the scripts' names or without the weights. If more would count that way, the placement is judged by it.
-- Comparing a screen's size or density with a number in a media query, and that a condition which those settle is never left unsettled.
-- Narrowing a `srcset` to the one file that a screen takes, and whether a condition has the same answer in another element or frame.
-- That only framed pages are shown, how many times each is, and how many alternatives a repeated page is charged for.
-- That the alternatives which are charged make the heaviest load, in full or by what counts. This is compared with trying every choice.
-- The savings and the report's text, including the reasons that it gives for a refusal.
-
-The HTML tags and their attributes are compared with a second tokenizer's, and have to be the same unless the banner is marked as partly checked. Generated banners, with stylesheets, frames, dark mode, scripts and their names, outside addresses and their weights, and broken references, are compared with a model of a browser as far as their verdicts. No visit may load more than is charged, and where the screen settles everything, the two have to be equal. Generated elements and selectors are compared with another model in the same way, and a picture that wins for no visitor mustn't be charged. Generated variables, and what uses them, are compared with a third. The trees are only compared with examples written from the HTML standard. Nothing has been compared with a real browser.
+Very large styles are slow to inspect, since they're worked out again for each frame and each screen. Fifty frames that share a 2 MB stylesheet have taken minutes.
