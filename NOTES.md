@@ -12,6 +12,7 @@
 9. What scripts name and what the weights give only ever add: no screen has fewer bytes or requests than it would without either or both.
 10. One placement's free hosts never change another placement's figures or verdict.
 11. Making a host free never raises a placement's Bytes, and changes no reason for refusal but "too heavy".
+12. The report shows the ten largest savings, largest first, or all of them if there are fewer.
 
 Rules 7 to 9 hold both for full weights and for the bytes that count for a placement.
 
@@ -89,3 +90,9 @@ These add to the rules in SPEC.md and README.md.
   - a playlist that's preloaded or embedded as a video or a sound. A playlist that's missing is only a broken reference.
   - a `<base>` after the page's head, or a `src` that's only a query such as `?x`, or only a `#` after a `<base>`.
   - an `ad.size` that can't be read. A size of 0 by 0 fits any placement.
+
+### Savings
+- A change that saves nothing isn't shown. All the unused files are one saving, and so is each set of identical files.
+- Identical pages and stylesheets aren't a saving, since the same text means other files in another folder.
+- Metadata is only looked for in files that end in .png, .jpg or .jpeg. Color profiles and Exif don't count, since they change how a picture looks.
+- A density is compared with the next lower one that's checked at the same size.

@@ -45,6 +45,14 @@ Largest savings
   114 bytes  off the folder  remove the unused files
 ```
 
+The report shows the ten largest savings, largest first, or all of them if there are fewer. So a list of ten may have left some out. Four kinds are looked for:
+- Removing the unused files. This makes the folder lighter, but no screen's load, so it doesn't help a banner that's too heavy on a screen.
+- Referring to just one of some identical files that load together, on the same screen.
+- Stripping the metadata from a PNG or a JPEG that loads.
+- Giving a screen the files for a lower density.
+
+**The savings don't add up.** Each is worked out by itself, and one that's "off the load" is the most that it could save on one screen. Other screens may save less, and two savings may count the same bytes. Say that giving 2x screens the files for 1x saves 590 bytes, and referring to just one of two identical 2x pictures saves 400. Doing both saves only 590, since neither of those pictures then loads. So inspect the banner again after a change.
+
 The first page is index.html, unless `--page NAME` gives another. `--weights FILE` says what outside addresses weigh. Under Placements, the bytes and the requests are those of the placement's worst screen. Bytes leaves out what comes from its free hosts.
 
 | Exit code | Meaning |
