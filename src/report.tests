@@ -361,3 +361,193 @@ test "a rollback on just one of a selector's elements gets both pictures charged
   run = inspected([("index.html", page.pad_end(200))], [("a.png", 100), ("b.png", 300)], limits)
   expect run == CommandResult { exit_code: 0, stdout: expected + "\n" }
 }
+
+test "savings that overlap are each shown in full" with scenarios {
+  page = `<img src=a.png srcset="a2.png 2x"><img src=b.png srcset="b2.png 2x">`
+  limits = `
+    {"placements": [
+      {"publisher": "Daily Post", "name": "Sidebar", "width": 300, "height": 250,
+       "densities": [1, 2], "max_bytes": 200}
+    ]}
+    `
+  expected = """
+    Banner
+      index.html: no declared size, 5 files, 1,078 bytes
+
+    Placements
+      Publisher   Placement  Size     Bytes  Limit  Requests  Limit  Verdict
+      Daily Post  Sidebar    300x250    868    200         3      -  refused
+
+    Why it's refused
+      Daily Post  Sidebar  78 bytes too heavy at 1x
+      Daily Post  Sidebar  668 bytes too heavy at 2x
+
+    What loads at 300x250
+      File          1x   2x
+      a.png        100    -
+      a2.png         -  400
+      b.png        110    -
+      b2.png         -  400
+      index.html    68   68
+      Total bytes  278  868
+      Requests       3    3
+
+    Largest savings
+      590 bytes  off the load  give 2x screens the files for 1x
+      400 bytes  off the load  refer to just one of the identical a2.png, b2.png
+    """
+  picture = "x".repeat(400)
+  run = inspected(
+    [("index.html", page), ("a2.png", picture), ("b2.png", picture)],
+    [("a.png", 100), ("b.png", 110)],
+    limits,
+  )
+  expect run == CommandResult { exit_code: 1, stdout: expected + "\n" }
+}
+
+test "the smallest of eleven savings is left out" with scenarios {
+  var pictures = List<(Text, Text)>()
+  for at, letter in "abcdefghijk".char_list() {
+    for number in 1..=2 {
+      pictures.push(("{letter}{number}.png", "{letter}".repeat(20 + 10 * at)))
+    }
+  }
+
+  page = pictures.map(((name, _)) => "<img src={name}>").join("")
+  limits = `
+    {"placements": [
+      {"publisher": "Daily Post", "name": "Sidebar", "width": 300, "height": 250,
+       "densities": [1], "max_bytes": 5000}
+    ]}
+    `
+  expected = """
+    Banner
+      index.html: no declared size, 23 files, 1,892 bytes
+
+    Placements
+      Publisher   Placement  Size     Bytes  Limit  Requests  Limit  Verdict
+      Daily Post  Sidebar    300x250  1,892  5,000        23      -  eligible
+
+    What loads at 300x250
+      File            1x
+      a1.png          20
+      a2.png          20
+      b1.png          30
+      b2.png          30
+      c1.png          40
+      c2.png          40
+      d1.png          50
+      d2.png          50
+      e1.png          60
+      e2.png          60
+      f1.png          70
+      f2.png          70
+      g1.png          80
+      g2.png          80
+      h1.png          90
+      h2.png          90
+      i1.png         100
+      i2.png         100
+      index.html     352
+      j1.png         110
+      j2.png         110
+      k1.png         120
+      k2.png         120
+      Total bytes  1,892
+      Requests        23
+
+    Largest savings
+      120 bytes  off the load  refer to just one of the identical k1.png, k2.png
+      110 bytes  off the load  refer to just one of the identical j1.png, j2.png
+      100 bytes  off the load  refer to just one of the identical i1.png, i2.png
+       90 bytes  off the load  refer to just one of the identical h1.png, h2.png
+       80 bytes  off the load  refer to just one of the identical g1.png, g2.png
+       70 bytes  off the load  refer to just one of the identical f1.png, f2.png
+       60 bytes  off the load  refer to just one of the identical e1.png, e2.png
+       50 bytes  off the load  refer to just one of the identical d1.png, d2.png
+       40 bytes  off the load  refer to just one of the identical c1.png, c2.png
+       30 bytes  off the load  refer to just one of the identical b1.png, b2.png
+    """
+  var texts: List<(Str, Str)> = [("index.html", page)]
+  for (name, picture) in pictures { texts.push((name, picture)) }
+  run = inspected(texts, [], limits)
+  expect run == CommandResult { exit_code: 0, stdout: expected + "\n" }
+}
+
+test "identical files save what they would on the screen that loads most of them" with scenarios {
+  page = `<img src=a.png><img src=b.png><img src=small.png srcset="c.png 2x">`
+  limits = `
+    {"placements": [
+      {"publisher": "Daily Post", "name": "Sidebar", "width": 300, "height": 250,
+       "densities": [1, 2], "max_bytes": 5000}
+    ]}
+    `
+  expected = """
+    Banner
+      index.html: no declared size, 5 files, 1,017 bytes
+
+    Placements
+      Publisher   Placement  Size     Bytes  Limit  Requests  Limit  Verdict
+      Daily Post  Sidebar    300x250    967  5,000         4      -  eligible
+
+    What loads at 300x250
+      File          1x   2x
+      a.png        300  300
+      b.png        300  300
+      c.png          -  300
+      index.html    67   67
+      small.png     50    -
+      Total bytes  717  967
+      Requests       4    4
+
+    Largest savings
+      600 bytes  off the load  refer to just one of the identical a.png, b.png, c.png
+      250 bytes  off the load  give 2x screens the files for 1x
+    """
+  picture = "x".repeat(300)
+  run = inspected(
+    [("index.html", page), ("a.png", picture), ("b.png", picture), ("c.png", picture)],
+    [("small.png", 50)],
+    limits,
+  )
+  expect run == CommandResult { exit_code: 0, stdout: expected + "\n" }
+}
+
+test "identical files that never load together aren't shown as a saving" with scenarios {
+  page = `<img src=a.png srcset="b.png 2x">`
+  limits = `
+    {"placements": [
+      {"publisher": "Daily Post", "name": "Sidebar", "width": 300, "height": 250,
+       "densities": [1, 2], "max_bytes": 5000}
+    ]}
+    `
+  expected = """
+    Banner
+      index.html: no declared size, 4 files, 933 bytes
+
+    Placements
+      Publisher   Placement  Size     Bytes  Limit  Requests  Limit  Verdict
+      Daily Post  Sidebar    300x250    333  5,000         2      -  eligible
+
+    What loads at 300x250
+      File          1x   2x
+      a.png        300    -
+      b.png          -  300
+      index.html    33   33
+      Total bytes  333  333
+      Requests       2    2
+
+    Unused files
+      old.png  300 bytes
+
+    Largest savings
+      300 bytes  off the folder  remove the unused files
+    """
+  picture = "x".repeat(300)
+  run = inspected(
+    [("index.html", page), ("a.png", picture), ("b.png", picture), ("old.png", picture)],
+    [],
+    limits,
+  )
+  expect run == CommandResult { exit_code: 0, stdout: expected + "\n" }
+}
