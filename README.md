@@ -99,7 +99,7 @@ The proofs cover runs that finish, and don't rule out a panic.
 - Narrowing a `srcset` to the one file that a screen takes, and whether a condition has the same answer in another element or frame.
 - That only framed pages are shown, how many times each is, and how many alternatives a repeated page is charged for.
 - That the alternatives which are charged make the heaviest load, in full or by what counts. This is compared with trying every choice.
-- The savings and the report's text, including the reasons that it gives for a refusal.
+- The savings and the report's text, including the reasons that it gives for a refusal. That just the ten largest savings are shown, in order, is tested on generated banners with all four kinds.
 
 The HTML tags and their attributes are compared with a second tokenizer's, and have to be the same unless the banner is marked as partly checked. Generated banners, with stylesheets, frames, dark mode, scripts and their names, outside addresses and their weights, and broken references, are compared with a model of a browser as far as their verdicts. No visit may load more than is charged, and where the screen settles everything, the two have to be equal. Generated elements and selectors are compared with another model in the same way, and a picture that wins for no visitor mustn't be charged. Generated variables, and what uses them, are compared with a third. The trees are only compared with examples written from the HTML standard.
 
